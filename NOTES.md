@@ -1,0 +1,49 @@
+# Notes
+
+## Open questions
+The brief is silent on these. Each says what the app does today.
+
+- **Is a makeup word owed for a round that everyone missed?** No. That round put nobody out, so it couldn't have put the returning student out either.
+- **What if everyone is marked wrong, and one of them appeals?** The next round waits for the teacher's decision. If the appeal is upheld, someone was right after all, so the others are out. Once the next round begins, those misses are forgiven for good and can't be appealed.
+- **Who is shown the list of makeup words?** The teacher sees the words. Students see which rounds are owed, because the words are still unused.
+- **May the judge, who is a student, see a word?** Only once the teacher has called someone to write it. It counts as used from then on.
+- **How long is there to appeal?** Until the teacher names the champion. The app never does that by itself, so the runner-up has time to appeal too.
+
+## Rules that always hold
+
+### Who may see and do what
+- **A teacher** sets up bees. In their own bee, and in no other, they choose the students, the judge and the words, call students to the board, begin rounds, decide appeals and name the champion.
+- **The judge** is a student who isn't competing in that bee. Only the judge records a word as right or wrong.
+- **A contestant** follows the bee, and may appeal their own misses and nobody else's.
+- **An admin** is a teacher who also gives out roles. That gives no way into another teacher's bee.
+- Anyone else can't tell that a bee exists.
+
+### The contest
+- One miss puts a student out, unless everyone misses in that round.
+- A round that everyone misses eliminates nobody.
+- Somebody is always left in.
+- Only the teacher decides appeals, and a decision is final.
+- An upheld appeal makes the word count as right. Before rejoining, the student owes one makeup word for each round that began without them.
+- No champion is named while an appeal or a makeup word is outstanding.
+- The champion is the only student left, and once there is one the bee never changes.
+
+### Secrets
+- Students never see unused words.
+- Only the teacher and the judge see a word while it's being written. The class sees it once it's judged.
+- No word is read twice in a bee.
+- The class sees that a miss was appealed, and the outcome. Only that student and the teacher see the reason and the reply.
+
+## Other rules
+- Each miss can be appealed once. A missed makeup word puts the student out, and can be appealed like any other.
+- Makeup words are written oldest round first. One for the current round waits until somebody has got that round right, since everyone may yet miss it.
+- Rounds may go on while an appeal or a makeup word is outstanding, if two students are in. Each such round adds to what's owed.
+- Words come off the top of the teacher's list, makeup words first. So the word that's listed for a student can change until they're called.
+- The teacher may swap the word at the board, as when someone calls out the answer. The old word is spent.
+- The judge may correct the latest verdict until it's appealed, or the teacher calls the next student or begins the next round.
+- A student who is entered after the bee has begun makes up the missed rounds too.
+- Before round 1 a student can be taken off the list. After that, the teacher can withdraw one who is due to write, unless they're the last one in the round. That's final.
+- The teacher may replace the judge at any time before the end.
+- A bee has at most 60 contestants, and 500 unused words at a time. Words can be added while it runs.
+- Pasted words that the bee already has are skipped. If any line can't be read, none is added.
+- Only a teacher can change their own name, so that a student's name on the projector stays the one that the teacher entered.
+- A teacher may delete their bee at any time, with its words and results.
