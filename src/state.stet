@@ -3,6 +3,7 @@
 import server/members
 import server/saved_state
 import server/store
+import ./contest { Contest }
 import ./roles { Role }
 
 // A form shows the message that follows each `where`.
@@ -12,7 +13,7 @@ pub type UserName = Text
 pub type Title = Text
   where not it.is_blank() and it.char_count() <= 60, "Name the bee, in up to 60 characters."
 
-pub data Bee { title: Title, teacher_id: Text }
+pub data Bee { title: Title, teacher_id: Text, contest: Contest = Contest {} }
 
 pub data BeeIndexes { person: store.Index<Text> }
 

@@ -1,0 +1,40 @@
+// The rules of the contest, as plain functions that know nothing of accounts or the store.
+//
+// A Contest records only what has happened. Who is in and who is out is worked out from that
+// record each time, so a verdict that changes can't leave a student's standing out of date.
+part contest/rounds, contest/standing
+
+import calls
+import ./word { Word }
+
+pub type Verdict = right | wrong
+
+// One student's word for one round. Rounds are numbered from 1.
+pub data Slot { student_id: Text, round: Int }
+
+// A word that has been read out, and not yet judged.
+pub data Reading { slot: Slot, word_id: Text }
+
+// A word that has been judged. It's no longer a secret, so the turn has its own copy.
+pub data Turn { slot: Slot, word: Word, verdict: Verdict }
+
+pub data Contest {
+  contestants: List<Text> = [],
+  withdrawn: List<Text> = [],
+  deck: List<Text> = [],  // The ids of the unused words, in the order that they'll be read.
+  lineups: List<List<Text>> = [],  // For each round, the students who were in when it began.
+  at_board: Reading? = none,
+  turns: List<Turn> = [],
+  is_verdict_fresh: Bool = false,  // Whether the bee has yet to move on from the last turn.
+}
+
+// This is 0 until the bee begins.
+pub fn Contest.round(self) -> Int { @lineups.size }
+
+fn Contest.was_lined_up(self, slot: Slot) -> Bool {
+  1 <= slot.round <= @lineups.size and @lineups[slot.round - 1].has(slot.student_id)
+}
+
+fn Contest.is_written(self, slot: Slot) -> Bool { @turns.any(turn => turn.slot == slot) }
+
+pub fn Turn.is_right(self) -> Bool { @verdict is :right }

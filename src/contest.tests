@@ -1,0 +1,27 @@
+// Helpers for the tests of each part. The students are "a", "b", "c" and so on.
+
+pub const any_word = Word { characters: "水", pinyin: "shuǐ" }
+
+// The words' ids are "w0", "w1" and so on.
+pub fn contest_of(students: Str, word_count: Int = 100) -> Contest {
+  Contest {
+    contestants: students.words().list().map(id => Text(id)),
+    deck: List.filled_by(word_count, i => "w{i}"),
+  }
+}
+
+// Has a student write the first word that they're due.
+pub fn write(edit bee: Contest, student_id: Str, verdict: Verdict) {
+  slot = bee.queue().first_where(it => it.student_id == student_id) else panic("they aren't due")
+  bee.call_to_board(slot)
+  word_id = copy (bee.at_board else panic("they were called")).word_id
+  bee.record(word_id, any_word, verdict)
+}
+
+// Plays a whole round, in which everyone is right but the students in `missed_by`.
+pub fn play_round(edit bee: Contest, missed_by: Str = "") {
+  bee.begin_round(bee.round() + 1)
+  for id in bee.yet_to_write() {
+    write(edit bee, id, if missed_by.words().list().has(id) { :wrong } else { :right })
+  }
+}

@@ -1,0 +1,87 @@
+// Beginning a round, reading out its words, and judging them.
+part of contest
+
+// Says why the next round can't begin, if it can't.
+pub fn Contest.next_round_refusal(self) -> Text? {
+  if not @yet_to_write().is_empty() { return "Round {@round()} isn't over yet." }
+  if @next_lineup().size < 2 { return "A round needs at least two students who are in." }
+  none
+}
+
+fn Contest.next_lineup(self) -> List<Text> { @remaining() }
+
+// The caller names the round, so that a screen that's out of date can't begin a later one.
+pub fn Contest.begin_round(edit self, round: Int) {
+  if round != @round() + 1 { fail calls.invalid("Round {round} isn't the next round.") }
+  if @next_round_refusal() is some(reason) { fail calls.invalid(reason) }
+  @lineups.push(@next_lineup())
+  @is_verdict_fresh = false
+}
+
+// The words that are waiting to be read. The first gets the top of the deck, and so on down.
+pub fn Contest.queue(self) -> List<Slot> {
+  this_round = @yet_to_write().map(student_id => Slot { student_id, round: @round() })
+  this_round.filter(slot => @at_board?.slot != slot)
+}
+
+// Says why a word can't be read now, if it can't.
+pub fn Contest.call_refusal(self, slot: Slot) -> Text? {
+  place = @queue().find(slot) else return "That student isn't waiting for that word."
+  if place >= @deck.size { return "There's no word left for them. Add more words." }
+  none
+}
+
+pub fn Contest.call_to_board(edit self, slot: Slot) {
+  if @at_board is not none { fail calls.invalid("Someone is at the board already.") }
+  if @call_refusal(slot) is some(reason) { fail calls.invalid(reason) }
+  place = @queue().find(slot) else panic("call_refusal has just found it")
+  @at_board = Reading { slot, word_id: @deck.remove(place) }
+  @is_verdict_fresh = false
+}
+
+// A word is only read once, so its id says exactly which reading a screen was showing.
+fn Contest.reading_of(self, word_id: Str) -> Reading {
+  if @at_board is some(reading) and reading.word_id == word_id { return reading }
+  fail calls.invalid("That word is no longer at the board.")
+}
+
+// The new word is the first that isn't listed for someone else, or else the last that is.
+pub fn Contest.swap_word(edit self, word_id: Str) {
+  slot = @reading_of(word_id).slot
+  if @deck.is_empty() { fail calls.invalid("There's no word left to swap it for.") }
+  place = min(@queue().size, @deck.size - 1)
+  @at_board = Reading { slot, word_id: @deck.remove(place) }
+}
+
+pub fn Contest.record(edit self, word_id: Str, word: Word, verdict: Verdict) {
+  slot = @reading_of(word_id).slot
+  @turns.push(Turn { slot, word, verdict })
+  @at_board = none
+  @is_verdict_fresh = true
+}
+
+pub fn Contest.can_correct(self, turn_index: Int) -> Bool {
+  @is_verdict_fresh and turn_index >= 0 and turn_index == @turns.size - 1
+}
+
+pub fn Contest.correct(edit self, turn_index: Int, verdict: Verdict) {
+  if not @can_correct(turn_index) { fail calls.invalid("It's too late to correct that verdict.") }
+  @turns[turn_index].verdict = verdict
+}
+
+// Only a student who is due to write can be withdrawn. Otherwise the one whose right answer has
+// put the others out could leave, and nobody would be left.
+pub fn Contest.withdraw(edit self, student_id: Str) {
+  is_at_board = @at_board?.slot.student_id == student_id
+  if not is_at_board and not @queue().any(slot => slot.student_id == student_id) {
+    fail calls.invalid("Only a student who is due to write can be withdrawn.")
+  }
+
+  others = @remaining().filter(id => id != student_id)
+  if not others.any(id => @was_lined_up(Slot { student_id: id, round: @round() })) {
+    fail calls.invalid("They're the last student in this round, so they can't be withdrawn.")
+  }
+
+  @withdrawn.push(student_id)
+  if is_at_board { @at_board = none }
+}

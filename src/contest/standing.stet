@@ -1,0 +1,47 @@
+// Who is in, and who is out.
+part of contest
+
+pub type Standing =
+  | still_in
+  | at_risk  // They've missed, but so has everyone else so far in this round.
+  | out(round: Int)
+  | withdrawn
+
+pub fn Contest.standing(self, student_id: Str) -> Standing {
+  if @withdrawn.has(student_id) { return :withdrawn }
+  if @round_put_out(student_id) is some(round) { return :out(round) }
+  slot = Slot { student_id, round: @round() }
+  has_missed = @turns.any(turn => turn.slot == slot and not turn.is_right())
+  if has_missed and not @everyone_missed(@round()) { :at_risk } else { :still_in }
+}
+
+// The students who can still win.
+pub fn Contest.remaining(self) -> List<Text> { @contestants.filter(id => @remains(id)) }
+
+fn Contest.remains(self, student_id: Str) -> Bool {
+  not @withdrawn.has(student_id) and @round_put_out(student_id) is none
+}
+
+fn Contest.round_put_out(self, student_id: Str) -> Int? {
+  @turns.first_where(turn => turn.slot.student_id == student_id and @puts_out(turn))?.slot.round
+}
+
+fn Contest.puts_out(self, turn: Turn) -> Bool {
+  not turn.is_right() and @has_right_answer(turn.slot.round)
+}
+
+fn Contest.has_right_answer(self, round: Int) -> Bool {
+  @turns.any(turn => turn.slot.round == round and turn.is_right())
+}
+
+pub fn Contest.everyone_missed(self, round: Int) -> Bool {
+  not @has_right_answer(round) and (round < @round() or @yet_to_write().is_empty())
+}
+
+// The students whom the current round is waiting for, including one who is at the board.
+fn Contest.yet_to_write(self) -> List<Text> {
+  lineup = @lineups.last() else return []
+  lineup.filter(student_id => {
+    not @withdrawn.has(student_id) and not @is_written(Slot { student_id, round: @round() })
+  })
+}
