@@ -2,7 +2,7 @@
 //
 // A Contest records only what has happened. Who is in and who is out is worked out from that
 // record each time, so a verdict that changes can't leave a student's standing out of date.
-part contest/rounds, contest/standing
+part contest/appeals, contest/rounds, contest/standing
 
 import calls
 import ./word { Word }
@@ -16,7 +16,7 @@ pub data Slot { student_id: Text, round: Int }
 pub data Reading { slot: Slot, word_id: Text }
 
 // A word that has been judged. It's no longer a secret, so the turn has its own copy.
-pub data Turn { slot: Slot, word: Word, verdict: Verdict }
+pub data Turn { slot: Slot, word: Word, verdict: Verdict, appeal: Appeal? = none }
 
 pub data Contest {
   contestants: List<Text> = [],
@@ -31,10 +31,12 @@ pub data Contest {
 // This is 0 until the bee begins.
 pub fn Contest.round(self) -> Int { @lineups.size }
 
+pub fn Contest.rounds(self) -> List<Int> { List.filled_by(@lineups.size, i => i + 1) }
+
 fn Contest.was_lined_up(self, slot: Slot) -> Bool {
   1 <= slot.round <= @lineups.size and @lineups[slot.round - 1].has(slot.student_id)
 }
 
 fn Contest.is_written(self, slot: Slot) -> Bool { @turns.any(turn => turn.slot == slot) }
 
-pub fn Turn.is_right(self) -> Bool { @verdict is :right }
+pub fn Turn.is_right(self) -> Bool { @verdict is :right or @outcome() == :upheld }

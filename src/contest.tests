@@ -25,3 +25,18 @@ pub fn play_round(edit bee: Contest, missed_by: Str = "") {
     write(edit bee, id, if missed_by.words().list().has(id) { :wrong } else { :right })
   }
 }
+
+// Appeals a student's latest word, and returns that turn's index.
+pub fn appeal_latest(edit bee: Contest, student_id: Str) -> Int {
+  index = bee.turns.find_last_where(it => it.slot.student_id == student_id) else panic("no turn")
+  bee.appeal(student_id, index, :variant_form, "")
+  index
+}
+
+pub const upheld = Ruling { is_upheld: true, reply: "" }
+pub const denied = Ruling { is_upheld: false, reply: "" }
+
+pub fn appeal_and_win(edit bee: Contest, student_id: Str) {
+  index = appeal_latest(edit bee, student_id)
+  bee.decide(index, upheld)
+}

@@ -5,10 +5,19 @@ part of contest
 pub fn Contest.next_round_refusal(self) -> Text? {
   if not @yet_to_write().is_empty() { return "Round {@round()} isn't over yet." }
   if @next_lineup().size < 2 { return "A round needs at least two students who are in." }
+
+  // If that appeal is upheld, somebody was right after all, and the others are out.
+  is_appealed = @turns.any(turn => turn.slot.round == @round() and turn.outcome() == :pending)
+  if is_appealed and @everyone_missed(@round()) {
+    return "Decide the appeals from round {@round()} first. They settle whether everyone missed."
+  }
+
   none
 }
 
-fn Contest.next_lineup(self) -> List<Text> { @remaining() }
+fn Contest.next_lineup(self) -> List<Text> {
+  @remaining().filter(id => @rounds_owed(id).is_empty())
+}
 
 // The caller names the round, so that a screen that's out of date can't begin a later one.
 pub fn Contest.begin_round(edit self, round: Int) {
@@ -21,14 +30,14 @@ pub fn Contest.begin_round(edit self, round: Int) {
 // The words that are waiting to be read. The first gets the top of the deck, and so on down.
 pub fn Contest.queue(self) -> List<Slot> {
   this_round = @yet_to_write().map(student_id => Slot { student_id, round: @round() })
-  this_round.filter(slot => @at_board?.slot != slot)
+  (@makeups_owed() + this_round).filter(slot => @at_board?.slot != slot)
 }
 
 // Says why a word can't be read now, if it can't.
 pub fn Contest.call_refusal(self, slot: Slot) -> Text? {
   place = @queue().find(slot) else return "That student isn't waiting for that word."
   if place >= @deck.size { return "There's no word left for them. Add more words." }
-  none
+  if @is_makeup(slot) { @makeup_refusal(slot) } else { none }
 }
 
 pub fn Contest.call_to_board(edit self, slot: Slot) {
@@ -61,7 +70,8 @@ pub fn Contest.record(edit self, word_id: Str, word: Word, verdict: Verdict) {
 }
 
 pub fn Contest.can_correct(self, turn_index: Int) -> Bool {
-  @is_verdict_fresh and turn_index >= 0 and turn_index == @turns.size - 1
+  turn = @turns.get(turn_index) else return false
+  @is_verdict_fresh and turn_index == @turns.size - 1 and turn.appeal is none
 }
 
 pub fn Contest.correct(edit self, turn_index: Int, verdict: Verdict) {

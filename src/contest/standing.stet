@@ -4,12 +4,16 @@ part of contest
 pub type Standing =
   | still_in
   | at_risk  // They've missed, but so has everyone else so far in this round.
+  | making_up(rounds: List<Int>)
   | out(round: Int)
   | withdrawn
 
 pub fn Contest.standing(self, student_id: Str) -> Standing {
   if @withdrawn.has(student_id) { return :withdrawn }
   if @round_put_out(student_id) is some(round) { return :out(round) }
+  owed = @rounds_owed(student_id)
+  if not owed.is_empty() { return :making_up(owed) }
+
   slot = Slot { student_id, round: @round() }
   has_missed = @turns.any(turn => turn.slot == slot and not turn.is_right())
   if has_missed and not @everyone_missed(@round()) { :at_risk } else { :still_in }

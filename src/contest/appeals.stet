@@ -1,0 +1,75 @@
+// Appeals, and the makeup words that follow one that's upheld.
+part of contest
+
+pub type Ground = variant_form | misjudged | unclear_word | other
+
+pub type Note = Text where it.char_count() <= 300, "Keep it to 300 characters."
+
+pub type Outcome = pending | upheld | denied
+
+pub data Ruling { is_upheld: Bool, reply: Note }
+pub data Appeal { ground: Ground, note: Note, ruling: Ruling? = none }
+
+// This is none if the turn hasn't been appealed.
+pub fn Turn.outcome(self) -> Outcome? {
+  ruling = (try @appeal).ruling else return :pending
+  if ruling.is_upheld { :upheld } else { :denied }
+}
+
+// Says why this student can't appeal this turn, if they can't.
+pub fn Contest.appeal_refusal(self, student_id: Str, turn: Turn) -> Text? {
+  if turn.slot.student_id != student_id { return "You can only appeal your own words." }
+  if turn.verdict is :right { return "That word was marked right." }
+  if turn.appeal is not none { return "You've appealed that word already." }
+  if turn.slot.round < @round() and not @puts_out(turn) {
+    return "Everyone missed in that round, so it didn't put you out."
+  }
+
+  none
+}
+
+pub fn Contest.appeal(edit self, student_id: Str, turn_index: Int, ground: Ground, note: Note) {
+  turn = @turns.get(turn_index) else fail calls.not_found("There's no such word in this bee.")
+  if @appeal_refusal(student_id, turn) is some(reason) { fail calls.invalid(reason) }
+  @turns[turn_index].appeal = Appeal { ground, note }
+}
+
+pub fn Contest.decide(edit self, turn_index: Int, ruling: Ruling) {
+  appeal = @turns.get(turn_index)?.appeal else fail calls.not_found("There's no such appeal.")
+  if appeal.ruling is not none { fail calls.invalid("That appeal has been decided already.") }
+  @turns[turn_index].appeal = Appeal { ..appeal, ruling }
+}
+
+// The rounds that a student has to make up before they rejoin, oldest first.
+pub fn Contest.rounds_owed(self, student_id: Str) -> List<Int> {
+  if @remains(student_id) { @rounds_missed(student_id) } else { [] }
+}
+
+// For a student who is out, this is what they'd owe if they came back now.
+pub fn Contest.rounds_missed(self, student_id: Str) -> List<Int> {
+  @rounds().filter(round => @needs_makeup(Slot { student_id, round }))
+}
+
+fn Contest.needs_makeup(self, slot: Slot) -> Bool {
+  @is_makeup(slot) and not @everyone_missed(slot.round) and not @is_written(slot)
+}
+
+pub fn Contest.is_makeup(self, slot: Slot) -> Bool { not @was_lined_up(slot) }
+
+fn Contest.makeups_owed(self) -> List<Slot> {
+  @contestants.flat_map(id => @rounds_owed(id).map(round => Slot { student_id: id, round }))
+}
+
+// Says why a makeup word that's owed has to wait, if it does.
+fn Contest.makeup_refusal(self, slot: Slot) -> Text? {
+  if @rounds_owed(slot.student_id).first() != slot.round {
+    return "An earlier makeup word comes first."
+  }
+
+  // If everyone goes on to miss, this word won't be owed at all.
+  if not @has_right_answer(slot.round) {
+    return "This waits until someone gets round {slot.round} right."
+  }
+
+  none
+}
