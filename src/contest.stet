@@ -2,7 +2,7 @@
 //
 // A Contest records only what has happened. Who is in and who is out is worked out from that
 // record each time, so a verdict that changes can't leave a student's standing out of date.
-part contest/appeals, contest/rounds, contest/standing
+part contest/appeals, contest/champion, contest/rounds, contest/standing
 
 import calls
 import ./word { Word }
@@ -26,6 +26,7 @@ pub data Contest {
   at_board: Reading? = none,
   turns: List<Turn> = [],
   is_verdict_fresh: Bool = false,  // Whether the bee has yet to move on from the last turn.
+  champion_id: Text? = none,
 }
 
 // This is 0 until the bee begins.

@@ -1,0 +1,30 @@
+// Ending the bee.
+part of contest
+
+// Says why no champion can be named yet, if none can.
+pub fn Contest.champion_refusal(self) -> Text? {
+  if @round() == 0 { return "The bee hasn't begun." }
+  if @has_pending_appeal() {
+    return "No champion can be named while an appeal is waiting."
+  }
+
+  if @contestants.any(id => not @rounds_owed(id).is_empty()) {
+    return "No champion can be named while a makeup word is owed."
+  }
+
+  if @at_board is not none or not @yet_to_write().is_empty() {
+    return "Round {@round()} isn't over yet."
+  }
+
+  if @remaining().size != 1 { return "More than one student is still in." }
+  none
+}
+
+pub fn Contest.has_pending_appeal(self) -> Bool { @turns.any(turn => turn.outcome() == :pending) }
+
+// The caller says whom they expect, so that a screen that's out of date can't crown someone else.
+pub fn Contest.name_champion(edit self, student_id: Str) {
+  if @champion_refusal() is some(reason) { fail calls.invalid(reason) }
+  if not @remaining().has(student_id) { fail calls.invalid("They aren't the last student in.") }
+  @champion_id = student_id
+}

@@ -1,0 +1,101 @@
+// Plays random bees beside a model, which keeps score as a teacher would on paper: by crossing
+// names out as it goes. The contest works standings out from its record, so they share no code.
+import random { Rng }
+import ./contest { Contest, Ruling, Slot, Standing, any_word, contest_of }
+
+data Pupil {
+  out_in: Int? = none,
+  absent_from: List<Int> = [],
+  is_due: Bool = false,
+  has_missed: Bool = false,
+  has_left: Bool = false,
+}
+
+data Paper { pupils: Map<Text, Pupil>, round: Int = 0, is_anyone_right: Bool = false }
+
+fn Paper.is_round_over(self) -> Bool { not @pupils.any((_, pupil) => pupil.is_due) }
+
+fn Paper.debts(self, id: Str) -> List<Int> {
+  is_wiped = @is_round_over() and not @is_anyone_right
+  @pupils[id].absent_from.filter(round => round < @round or not is_wiped)
+}
+
+fn Paper.standing(self, id: Str) -> Standing {
+  pupil = @pupils[id]
+  if pupil.has_left { return :withdrawn }
+  if pupil.out_in is some(round) { return :out(round) }
+  if not @debts(id).is_empty() { return :making_up(@debts(id)) }
+  if pupil.has_missed and not @is_round_over() { :at_risk } else { :still_in }
+}
+
+fn Paper.next_round(self) -> Paper {
+  var next = Paper { pupils: @pupils, round: @round + 1 }
+  for id, pupil in @pupils {
+    is_due = @standing(id) is :still_in
+    var absent_from = @debts(id)
+    if not is_due { absent_from.push(next.round) }
+    next.pupils[id] = Pupil { ..pupil, absent_from, is_due, has_missed: false }
+  }
+
+  next
+}
+
+fn Paper.mark(edit self, slot: Slot, is_right: Bool) {
+  edit writer = @pupils[slot.student_id]
+  is_makeup = writer.absent_from.has(slot.round)
+  writer.absent_from.retain(round => round != slot.round)
+  writer.is_due = false
+  writer.has_missed = not is_right and not is_makeup
+  writer.out_in = if not is_right and is_makeup { slot.round } else { none }
+
+  if is_right and slot.round == @round { @is_anyone_right = true }
+  for id in @pupils.keys() {
+    if @is_anyone_right and @pupils[id].has_missed { @pupils[id].out_in = @round }
+  }
+}
+
+// Tries one random thing, which the contest may refuse.
+fn take_step(edit bee: Contest, edit paper: Paper, edit rng: Rng) {
+  student_id = rng.choice(bee.contestants) else return
+  latest = bee.turns.find_last_where(turn => turn.slot.student_id == student_id) else -1
+  is_right = rng.chance(0.6)
+  match rng.below(40) {
+    0..=7 => {
+      bee.begin_round(bee.round() + 1)
+      paper = paper.next_round()
+    }
+    8..=19 => bee.call_to_board(rng.choice(bee.queue()) else return)
+    20..=31 => {
+      reading = copy (bee.at_board else return)
+      bee.record(reading.word_id, any_word, if is_right { :right } else { :wrong })
+      paper.mark(reading.slot, is_right)
+    }
+    32..=34 => bee.appeal(student_id, latest, :other, "")
+    35..=38 => {
+      bee.decide(latest, Ruling { is_upheld: is_right, reply: "" })
+      if is_right { paper.mark(bee.turns[latest].slot, true) }
+    }
+    else => {
+      bee.withdraw(student_id)
+      paper.pupils[student_id] = Pupil { has_left: true }
+    }
+  }
+}
+
+fn can_go_on(bee: Contest) -> Bool {
+  bee.at_board is not none
+    or bee.has_pending_appeal()
+    or bee.queue().any(slot => bee.call_refusal(slot) is none)
+    or bee.next_round_refusal() is none
+    or bee.champion_refusal() is none
+}
+
+test "a random bee agrees with the paper, never gets stuck, and never loses everyone" (seed: u32) {
+  var rng = random.new(seed), bee = contest_of(each("a b", "a b c d"), word_count: 300)
+  var paper = Paper { pupils: Map.of(bee.contestants, id => (id, Pupil {})) }
+  for _ in 0..300 {
+    take_step(edit bee, edit paper, edit rng) catch _ {}
+    for id in bee.contestants { expect bee.standing(id) == paper.standing(id) }
+    expect can_go_on(bee) and not bee.remaining().is_empty()
+  }
+}
