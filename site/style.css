@@ -18,6 +18,14 @@
 .one-line { display: flex; flex-flow: row wrap; align-items: end; gap: .75rem; max-width: none }
 .one-line > div { flex: 1 1 14rem }
 
+/* Two columns, which stack on a phone. */
+.halves { display: grid; grid-template-columns: minmax(0, 1fr); gap: 1.25rem; align-items: start }
+@media (min-width: 56rem) {
+  .halves { grid-template-columns: repeat(2, minmax(0, 1fr)) }
+}
+
+.progress { justify-self: start; font-size: .875rem }
+
 .bee-cards { display: grid; grid-template-columns: repeat(auto-fill, minmax(min(18rem, 100%), 1fr)); gap: 1rem; padding: 0; list-style: none }
 .bee-cards .card { display: grid; gap: .5rem; height: 100%; color: inherit; text-decoration: none }
 .bee-cards .card:hover { border-color: var(--primary) }

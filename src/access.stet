@@ -5,16 +5,52 @@ import server/backend { User }
 import ./roles { Role }
 import ./state { Bee, State }
 
-// Someone who is no longer a teacher loses the bees that they set up.
-pub fn teaches(user: User, bee: Bee) -> Bool {
-  user.id == bee.teacher_id and user.role >= Role.teacher.rank()
+// What someone is in one bee.
+pub type Seat = teacher | judge | contestant
+
+pub type Action = follow | see_plans | run | record | appeal | decide | delete
+
+// This is none for a stranger. Someone who is no longer a teacher loses the bees that they set up.
+pub fn seat(user: User, bee: Bee) -> Seat? {
+  if user.id == bee.teacher_id and user.role >= Role.teacher.rank() { return :teacher }
+  if bee.judge_id == user.id { return :judge }
+  if bee.contest.contestants.has(user.id) { :contestant } else { none }
 }
 
-// The bees that the user has a part in, newest first, each with its id.
+// Says why someone in this seat may not do that, if they may not. The first matching row wins.
+table refusal(action: Action, held: Seat) -> Str? {
+  :follow         | _           => none
+  :record         | :judge      => none
+  :record         | _           => "Only the judge records a word as right or wrong."
+  :appeal         | :contestant => none
+  :appeal         | _           => "Only a contestant can appeal."
+  _               | :teacher    => none
+  :decide         | _           => "Only the teacher decides appeals."
+  :see_plans      | _           => "Only the teacher can see that."
+  :run or :delete | _           => "Only the teacher can do that."
+}
+
+// Returns the bee if `user` may do `action` in it. Otherwise the page shows why they may not.
+pub fn bee(db: State, user: User, id: Str, action: Action) -> Bee {
+  saved = db.bees.get(id) else fail no_such_bee()
+  held = seat(user, saved) else fail no_such_bee()
+  if refusal(action, held) is some(reason) { fail calls.forbidden(reason) }
+  if saved.is_over() and action is :run | :record | :appeal | :decide {
+    fail calls.invalid("This bee is over. Its champion has been named.")
+  }
+
+  saved
+}
+
+fn no_such_bee() -> calls.CallError {
+  calls.not_found("That bee has been deleted, or you aren't in it.")
+}
+
+// The bees that the user has a seat in, newest first, each with its id.
 pub fn my_bees(db: State, user: User) -> List<(Text, Bee)> {
   db.bees
     .all_with_key(it => it.person, user.id)
     .reversed()
     .map(row => (row.key(), row.value()))
-    .filter(((_, bee)) => teaches(user, bee))
+    .filter(((_, saved)) => seat(user, saved) is not none)
 }

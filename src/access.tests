@@ -2,16 +2,25 @@ import server/access_test { Customer }
 import server/scenarios { anonymous }
 import server/two_worlds
 import ./account { joined, signed_in }
+import ./classroom { pupil }
 import ./main { play }
 import ./people { invited }
+import ./bees
+import ./students
 
 // This fails if a user can see or change what's another's, or use what's only for teachers. It
 // finds each export by itself.
 test "each route keeps users apart" with scenarios {
   set_time_limit(5m)
-  access_test.run(play, set_up_users, [
+  access_test.run(play, set_up_class, [
     :shared("/_calls/account/join"),
     :shared("/_calls/reset/*"),
+
+    // Every teacher sees the school's accounts, and may enter any student in their own bee.
+    :shared("/_calls/people/*"),
+    :shared_reply("/_calls/students/roster"),
+    :shared_input("/_calls/students/enter", "student_ids"),
+    :shared_input("/_calls/students/make_judge", "student_id"),
   ])
 }
 
@@ -36,18 +45,34 @@ const only_for_admins = """
   /_calls/people/set_disabled
   """
 
-// This is called for each of two users, on one server. If the test can't make an export work, it
-// prints a line to add here, and a release waits for that.
-fn set_up_users(name: Str) -> Customer {
-  (user, signed_out, admin) = (joined(name), joined("old-{name}"), signed_in("admin"))
+// This is called for each of two classes, on one server. If the test can't make an export work, it
+// prints a line to add here.
+fn set_up_class(name: Str) -> Customer {
+  (signed_out, admin) = (joined("old-{name}"), signed_in("admin"))
   expect signed_out.post("/_calls/sign_out", "").status() == 204
-  ((clerk, _), (leaver, leaver_id)) =
-    (invited("clerk-{name}", :teacher), invited("left-{name}", :teacher))
+  (teacher, _) = invited(name, :teacher)
+  (judge, student, leaver) = (pupil("judge-{name}"), pupil("student-{name}"), pupil("left-{name}"))
+
+  id = teacher.send(Server.bees.create("{name}'s bee"))
+  teacher.send(Server.students.enter(id, [student.id, leaver.id, judge.id]))
+  teacher.send(Server.students.take_off(id, judge.id))
+  teacher.send(Server.students.make_judge(id, judge.id))
+
   Customer {
-    people: [user],
-    staff: [copy admin, copy clerk],  // They may see every user's data.
-    staff_only: ["/_calls/people/*", "/_calls/bees/create"],
-    refused: [(signed_out, "/_calls/account/my_name"), (clerk, only_for_admins)],
-    leavers: [(leaver, admin.new_call(Server.people.set_disabled(leaver_id, true)))],
+    people: [teacher, judge.client, student.client],
+    staff: [copy admin],
+    staff_only: ["/_calls/people/set_role"],
+    refused: [
+      (signed_out, "/_calls/account/my_name"),
+      (teacher, only_for_admins),
+      (judge.client, not_for_students),
+      (student.client, not_for_students),
+    ],
+    leavers: [(leaver.client, admin.new_call(Server.people.set_disabled(leaver.id, true)))],
   }
 }
+
+const not_for_students = """
+  /_calls/* except /_calls/account/* /_calls/reset/* /_calls/session /_calls/sign_out
+  /_calls/bees/mine /_calls/bees/summary
+  """

@@ -1,19 +1,44 @@
-// Setting up a bee, and listing the ones that a person has a part in.
+// Setting up a bee, and listing the ones that a person has a seat in.
 import server/backend { Staff, Tx, User }
 import ./access
-import ./account
+import ./account { name_of }
 import ./state { Bee, State }
 
 pub type Title = state.Title
+pub type Seat = access.Seat
 
-pub data ListedBee { key id: Text, title: Text, teacher: Text }
+pub data Summary {
+  key id: Text,
+  title: Text,
+  my_seat: Seat,
+  teacher: Text,
+  judge: Text?,
+  round: Int,
+  entered: Int,
+  remaining: Int,
+  champion: Text?,
+}
 
-export query mine(user: User, db: State) -> List<ListedBee> {
-  access.my_bees(db, user).map(((id, bee)) => ListedBee {
+fn summarize(db: State, user: User, id: Str, bee: Bee) -> Summary {
+  Summary {
     id,
     title: bee.title,
-    teacher: account.name_of(db, bee.teacher_id),
-  })
+    my_seat: access.seat(user, bee) else panic("access only gives a user their own bees"),
+    teacher: name_of(db, bee.teacher_id),
+    judge: bee.judge_id.map(judge_id => name_of(db, judge_id)),
+    round: bee.contest.round(),
+    entered: bee.contest.contestants.size,
+    remaining: bee.contest.remaining().size,
+    champion: bee.contest.champion_id.map(champion_id => name_of(db, champion_id)),
+  }
+}
+
+export query mine(user: User, db: State) -> List<Summary> {
+  access.my_bees(db, user).map(((id, bee)) => summarize(db, user, id, bee))
+}
+
+export query summary(user: User, db: State, id: Text) -> Summary {
+  summarize(db, user, id, access.bee(db, user, id, :follow))
 }
 
 export mutation create(teacher: Staff, edit db: State, edit tx: Tx, title: Title) -> Text {

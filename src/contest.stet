@@ -2,7 +2,7 @@
 //
 // A Contest records only what has happened. Who is in and who is out is worked out from that
 // record each time, so a verdict that changes can't leave a student's standing out of date.
-part contest/appeals, contest/champion, contest/rounds, contest/standing
+part contest/appeals, contest/champion, contest/entries, contest/rounds, contest/standing
 
 import calls
 import ./word { Word }

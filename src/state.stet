@@ -13,12 +13,33 @@ pub type UserName = Text
 pub type Title = Text
   where not it.is_blank() and it.char_count() <= 60, "Name the bee, in up to 60 characters."
 
-pub data Bee { title: Title, teacher_id: Text, contest: Contest = Contest {} }
+pub data Bee {
+  title: Title,
+  teacher_id: Text,
+  judge_id: Text? = none,
+  contest: Contest = Contest {},
+}
+
+pub fn Bee.is_over(self) -> Bool { @contest.champion_id is not none }
+
+pub fn Bee.is_judge_competing(self) -> Bool {
+  @judge_id is some(judge_id) and @contest.contestants.has(judge_id)
+}
+
+// The ids of everyone who has a seat in this bee.
+pub fn Bee.people(self) -> Set<Text> {
+  var ids = Set.of(@contest.contestants)
+  ids.add(@teacher_id)
+  if @judge_id is some(judge_id) { ids.add(judge_id) }
+  ids
+}
 
 pub data BeeIndexes { person: store.Index<Text> }
 
 pub BeeIndexes is store.Indexes<Text, Bee> {
-  fn add_keys(edit self, _id: Text, bee: Bee) { @person.add(bee.teacher_id) }
+  fn add_keys(edit self, _id: Text, bee: Bee) {
+    for id in bee.people() { @person.add(id) }
+  }
 }
 
 pub type State {

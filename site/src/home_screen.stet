@@ -1,7 +1,9 @@
 // The first screen lists a person's bees, and lets a teacher set up another.
 import icons { Icon }
+import router
 import ../../src/account
-import ../../src/bees { ListedBee }
+import ../../src/bees { Summary }
+import ./bee_layout { Progress }
 import ./layout { Field, PlainLayout }
 
 view Home() at "/" in PlainLayout {
@@ -34,8 +36,9 @@ view NewBeeForm() {
   <form
     class="card one-line"
     on.submit={
-      _ = await Server.bees.create(form)
+      id = await Server.bees.create(form)
       form.reset()
+      router.push("/bees/{id}/students")
     }
   >
     <Field label="Name a new bee" name="title" placeholder="Form 2 East, Term 1" required/>
@@ -43,11 +46,18 @@ view NewBeeForm() {
   </form>
 }
 
-view BeeCard(bee: ListedBee) {
+view BeeCard(bee: Summary) {
   <li>
-    <div class="card">
+    <a class="card" href="/bees/{bee.id}/students">
+      <Progress bee={bee}/>
       <h2>{bee.title}</h2>
-      <p class="muted">{bee.teacher}</p>
-    </div>
+      <p class="muted">
+        match bee.my_seat {
+          :teacher => "{bee.entered.with_noun("contestant", "contestants")}"
+          :judge => "You're the judge"
+          :contestant => "You're competing, with {bee.teacher}"
+        }
+      </p>
+    </a>
   </li>
 }

@@ -1,0 +1,50 @@
+// Goes around the screens of one bee.
+import icons { Icon }
+import ../../src/account
+import ../../src/bees { Summary }
+import ./layout { AccountMenu, Brand, Layout, NavLink }
+
+pub view BeeLayout(id: Text, children: view()) at "/bees/{id}" in Layout {
+  live name = await Server.account.my_name()
+  live bee = await Server.bees.summary(id)
+
+  task live { await Server.follow_changes() }
+
+  <title>{@bee.title}</title>
+  <div class="shell">
+    <header>
+      <Brand/>
+      <nav>
+        if @bee.my_seat is :teacher {
+          <NavLink to="/bees/{id}/students"><Icon name={icons.users}/>"Students"</NavLink>
+        }
+      </nav>
+      <AccountMenu name={@name}/>
+    </header>
+    <main class="flow">
+      <header>
+        <hgroup>
+          <h1>{@bee.title}</h1>
+          <p>
+            "With {@bee.teacher}"
+            if @bee.judge is some(judge) { ", judged by {judge}" }
+          </p>
+        </hgroup>
+        <Progress bee={@bee}/>
+      </header>
+      children()
+    </main>
+  </div>
+}
+
+pub view Progress(bee: Summary) {
+  if bee.champion is some(champion) {
+    <span class="badge warning progress"><Icon name={icons.trophy}/>"Won by {champion}"</span>
+  } else if bee.round == 0 {
+    <span class="badge progress">"Getting ready"</span>
+  } else {
+    <span class="badge success progress">
+      "Round {bee.round} · {bee.remaining} of {bee.entered} left"
+    </span>
+  }
+}

@@ -1,0 +1,71 @@
+// A teacher's choice of contestants and a judge.
+import calls
+import fields
+import unicode
+import server/backend { Tx, User }
+import server/members { Member }
+import ./access
+import ./account { name_of }
+import ./roles { Role }
+import ./state { database, State }
+
+// The address tells apart two students who have the same name.
+pub data Student { key id: Text, name: Text, email: Text }
+
+pub Student is fields.Fields
+
+// `others` has the school's students who aren't in this bee, in order of name.
+pub data Roster { judge: Student?, contestants: List<Student>, others: List<Student> }
+
+export query roster(user: User, id: Text) -> Roster {
+  bee = access.bee(database.state(), user, id, :see_plans)
+  others = database.members()
+    .list().items
+    .filter(member => is_student(member) and not bee.people().has(member.id))
+
+  Roster {
+    judge: bee.judge_id.map(judge_id => describe(judge_id)),
+    contestants: bee.contest.contestants.map(student_id => describe(student_id)),
+    others: others.map(member => describe(member.id)).sorted_by(it => unicode.name_key(it.name)),
+  }
+}
+
+fn describe(id: Str) -> Student {
+  Student {
+    id,
+    name: name_of(database.state(), id),
+    email: database.members().get(id)?.name else "",
+  }
+}
+
+// An invitation can still be deleted, which would leave a bee with a student who has no name.
+fn is_student(member: Member) -> Bool {
+  member.role == Role.student.rank() and not member.disabled and not member.invited
+}
+
+fn check_is_student(tx: Tx, id: Str) {
+  if tx.members.get(id) is some(member) and is_student(member) { return }
+  fail calls.invalid("That isn't the account of a current student.")
+}
+
+export mutation enter(user: User, edit db: State, edit tx: Tx, id: Text, student_ids: List<Text>) {
+  var bee = access.bee(db, user, id, :run)
+  for student_id in student_ids { check_is_student(tx, student_id) }
+  bee.contest.enter(student_ids)
+  if bee.is_judge_competing() { fail calls.invalid("The judge can't compete too.") }
+  db.bees.put(id, bee)
+}
+
+export mutation take_off(user: User, edit db: State, id: Text, student_id: Text) {
+  var bee = access.bee(db, user, id, :run)
+  bee.contest.take_off(student_id)
+  db.bees.put(id, bee)
+}
+
+export mutation make_judge(user: User, edit db: State, edit tx: Tx, id: Text, student_id: Text) {
+  var bee = access.bee(db, user, id, :run)
+  check_is_student(tx, student_id)
+  bee.contest.take_off(student_id)
+  bee.judge_id = student_id
+  db.bees.put(id, bee)
+}
