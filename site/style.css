@@ -7,6 +7,7 @@
   --radius: 10px;
   --font-size: 16px;
   --font-heading: "Iowan Old Style", Palatino, Georgia, "Liberation Serif", serif;
+  --font-hanzi: "Kaiti SC", KaiTi, STKaiti, "Noto Serif CJK SC", "Noto Sans CJK SC", serif;
   --background: light-dark(#fcf9f3, #171412);
 }
 
@@ -29,6 +30,10 @@
 .bee-cards { display: grid; grid-template-columns: repeat(auto-fill, minmax(min(18rem, 100%), 1fr)); gap: 1rem; padding: 0; list-style: none }
 .bee-cards .card { display: grid; gap: .5rem; height: 100%; color: inherit; text-decoration: none }
 .bee-cards .card:hover { border-color: var(--primary) }
+
+.word-row { display: flex; flex: 1; align-items: center; gap: .25rem; min-width: 0 }
+.word-row > :first-child { flex: 1 }
+textarea[name=pasted] { min-height: 8rem; max-height: 24rem }
 
 /* Signing in */
 .visitor { padding-top: 10vh }

@@ -2,8 +2,10 @@
 // test the user themselves.
 import calls
 import server/backend { User }
+import server/private_rows
 import ./roles { Role }
 import ./state { Bee, State }
+import ./word { Word }
 
 // What someone is in one bee.
 pub type Seat = teacher | judge | contestant
@@ -53,4 +55,17 @@ pub fn my_bees(db: State, user: User) -> List<(Text, Bee)> {
     .reversed()
     .map(row => (row.key(), row.value()))
     .filter(((_, saved)) => seat(user, saved) is not none)
+}
+
+// All of a bee's words, used or not, by id. It fails for anyone but the teacher.
+pub fn words(db: State, user: User, bee_id: Str) -> Map<Text, Word> {
+  _ = bee(db, user, bee_id, :see_plans)
+  var by_id = Map<Text, Word>()
+  for row in db.words.all().under(bee_id) {
+    stored = row.value()
+    by_id[row.key().1] =
+      stored.read(private_rows.read_as(bee_id)) else panic("a bee owns its words")
+  }
+
+  by_id
 }

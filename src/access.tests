@@ -1,5 +1,5 @@
 import server/access_test { Customer }
-import server/scenarios { anonymous }
+import server/scenarios { TestClient, anonymous }
 import server/two_worlds
 import ./account { joined, signed_in }
 import ./classroom { pupil }
@@ -7,6 +7,8 @@ import ./main { play }
 import ./people { invited }
 import ./bees
 import ./students
+import ./word { Word }
+import ./words
 
 // This fails if a user can see or change what's another's, or use what's only for teachers. It
 // finds each export by itself.
@@ -57,6 +59,7 @@ fn set_up_class(name: Str) -> Customer {
   teacher.send(Server.students.enter(id, [student.id, leaver.id, judge.id]))
   teacher.send(Server.students.take_off(id, judge.id))
   teacher.send(Server.students.make_judge(id, judge.id))
+  set_up_words(teacher, id, name)
 
   Customer {
     people: [teacher, judge.client, student.client],
@@ -70,6 +73,15 @@ fn set_up_class(name: Str) -> Customer {
     ],
     leavers: [(leaver.client, admin.new_call(Server.people.set_disabled(leaver.id, true)))],
   }
+}
+
+fn set_up_words(teacher: TestClient, id: Str, name: Str) {
+  lines = List.filled_by(20, i => "水{i}, shui3, {name}")
+  _ = teacher.send(Server.words.paste(id, lines.join("\n")))
+  deck = teacher.send(Server.words.unused(id))
+  change = calls.Edit.of(deck[9].word, Word { characters: "火", pinyin: "huo3", meaning: name })
+  _ = teacher.send(Server.words.update(id, deck[9].id, change))
+  teacher.send(Server.words.move(id, deck[9].id, deck[8].id))
 }
 
 const not_for_students = """

@@ -1,10 +1,12 @@
 // What the server saves, and the rules that it follows. Rows are held in memory, and each change is
 // synced to a log on disk before the reply is sent.
 import server/members
+import server/private_rows { Private }
 import server/saved_state
 import server/store
 import ./contest { Contest }
 import ./roles { Role }
+import ./word { Word }
 
 // A form shows the message that follows each `where`.
 pub type UserName = Text
@@ -46,6 +48,10 @@ pub type State {
   // By user id. Show these to others, and not email addresses.
   pub names: store.Table<Text, UserName> = store.Table(),
   pub bees: store.Table<Text, Bee, store.InMemory, BeeIndexes> = store.Table(),  // by id
+
+  // By the bee's id and the word's. A Bee has only the ids of its unused words, so it's safe to
+  // show.
+  pub words: store.Table<(Text, Text), Private<Word>> = store.Table(),
 }
 
 pub State is store.Tables
@@ -71,7 +77,7 @@ pub State is saved_state.Stored {
   // This runs after every change, whichever mutation, job or sign-up made it. If a rule is broken,
   // nothing is saved. state.tests breaks each of them on purpose.
   fn rules(before: State, after: State, edit tx: saved_state.Tx) {
-    State { names, bees } = after
+    State { names, bees, words } = after
 
     only_own_name = names.all_changes(before.names, (member_id, _, _) => member_id == tx.user_id)
     tx.guard_rule(
@@ -86,5 +92,11 @@ pub State is saved_state.Stored {
     })
 
     tx.guard_rule("a bee belongs to the teacher who set it up", has_owner)
+
+    is_own_list = words.all_changes(before.words, ((bee_id, _), _, _) => {
+      before.bees.get(bee_id)?.teacher_id == tx.user_id
+    })
+
+    tx.guard_rule("only its teacher changes a bee's words", is_own_list)
   }
 }

@@ -31,3 +31,9 @@ test "a bee belongs to the teacher who set it up" {
   expect not is_allowed(each("li", "wang"), db => db.bees.put("bee", bee_of("wang")))
   expect not is_allowed("wang", db => db.bees.remove("bee"))
 }
+
+test "only its teacher changes a bee's words" {
+  water = Private("bee", Word { characters: "水", pinyin: "shuǐ" })
+  expect is_allowed("li", db => db.words.put(("bee", "w"), water))
+  expect not is_allowed(each("wang", "amina"), db => db.words.put(("bee", "w"), water))
+}

@@ -1,4 +1,5 @@
 // A word that the teacher reads out.
+import json { Json }
 
 pub type Characters = Text
   where not it.is_blank() and it.char_count() <= 8, "Write the word in 1 to 8 characters."
@@ -16,3 +17,6 @@ pub data Word {
   meaning: Meaning = "",
   variants: Variants = "",
 }
+
+// Whoever may see a word may see all of it.
+pub Word is Json

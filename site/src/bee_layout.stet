@@ -17,6 +17,7 @@ pub view BeeLayout(id: Text, children: view()) at "/bees/{id}" in Layout {
       <nav>
         if @bee.my_seat is :teacher {
           <NavLink to="/bees/{id}/students"><Icon name={icons.users}/>"Students"</NavLink>
+          <NavLink to="/bees/{id}/words"><Icon name={icons.book_lock}/>"Words"</NavLink>
         }
       </nav>
       <AccountMenu name={@name}/>

@@ -1,0 +1,122 @@
+// A teacher's list of unused words.
+import calls { Edit, Seen }
+import random
+import server/backend { After, Tx, User }
+import server/private_rows { Private }
+import ./access
+import ./packs { Pack }
+import ./state { Bee, State }
+import ./word { Word }
+import ./word_list
+
+const max_unused = 500
+
+pub type Pasted = Text where it.size <= 100_000, "That's too long. Paste it in parts."
+
+pub data UnusedWord { key id: Text, word: Word }
+pub data Added { count: Int, skipped: Int }
+
+// These are in the order that they'll be read.
+export query unused(user: User, db: State, id: Text) -> List<UnusedWord> {
+  (bee, by_id) = (access.bee(db, user, id, :see_plans), access.words(db, user, id))
+  bee.contest.deck.map(word_id => UnusedWord { id: word_id, word: by_id[word_id] })
+}
+
+export mutation paste(user: User, edit db: State, edit tx: Tx, id: Text, pasted: Pasted) -> Added {
+  add_words(user, edit db, edit tx, id, word_list.parse(pasted))
+}
+
+// A word that has been used is skipped too, since the class has seen it.
+fn add_words(user: User, edit db: State, edit tx: Tx, id: Str, offered: [Word]) -> Added {
+  var bee = access.bee(db, user, id, :run), count = 0
+  var known = Set.of(access.words(db, user, id).values().map(it => it.characters))
+  for new_word in offered {
+    if known.has(new_word.characters) { continue }
+    known.add(new_word.characters)
+    word_id = tx.new_id()
+    db.words.insert((id, word_id), Private(id, new_word))
+    bee.contest.deck.push(word_id)
+    count += 1
+  }
+
+  if bee.contest.deck.size > max_unused {
+    fail calls.invalid("A bee has room for {max_unused} unused words.")
+  }
+
+  db.bees.put(id, bee)
+  Added { count, skipped: offered.size - count }
+}
+
+// A pack is shuffled, or a student who had met it in another bee would know what comes next.
+export mutation add_pack(_user: User, id: Text, pack: Pack) -> After<NewWords, Added> {
+  var shuffled = packs.words_in(pack), rng = new_rng()
+  rng.shuffle(edit shuffled)
+  After(NewWords { id, shuffled })
+}
+
+data NewWords { id: Text, shuffled: List<Word> }
+
+NewWords is backend.Change {
+  fn save(self, user: User, edit db: State, edit tx: Tx) -> Added {
+    add_words(user, edit db, edit tx, @id, @shuffled)
+  }
+}
+
+export mutation shuffle(_user: User, id: Text) -> After<Shuffle, ()> {
+  After(Shuffle { id, rng: new_rng() })
+}
+
+data Shuffle { id: Text, rng: random.Rng }
+
+Shuffle is backend.Change {
+  fn save(self, user: User, edit db: State, edit _tx: Tx) {
+    var bee = access.bee(db, user, @id, :run), rng = copy @rng
+    rng.shuffle(edit bee.contest.deck)
+    db.bees.put(@id, bee)
+  }
+}
+
+fn new_rng() -> random.Rng { random.new(Random.bytes(8).load_le64(0)) }
+
+// Puts a word just before another, or last if `before` is none.
+export mutation move(user: User, edit db: State, id: Text, word_id: Text, before: Text?) {
+  var bee = access.bee(db, user, id, :run)
+  _ = bee.contest.deck.remove(place_of(bee, word_id))
+  place = if before is some(next_id) { place_of(bee, next_id) } else { bee.contest.deck.size }
+  bee.contest.deck.insert(place, word_id)
+  db.bees.put(id, bee)
+}
+
+// allow(mass-assignment): The teacher sets every part of a word.
+export mutation update(
+  user: User,
+  edit db: State,
+  id: Text,
+  word_id: Text,
+  change: Edit<Word>,
+) -> Word {
+  _ = place_of(access.bee(db, user, id, :run), word_id)
+  by_id = access.words(db, user, id)
+  typed = change.over(by_id[word_id])
+  edited = word_list.tidy(typed.characters, typed.pinyin, typed.meaning, typed.variants)
+  if by_id.any((other_id, other) => other_id != word_id and other.characters == edited.characters) {
+    fail calls.invalid("This bee has that word already.")
+  }
+
+  db.words.put((id, word_id), Private(id, edited))
+  edited
+}
+
+// allow(mass-assignment): What was seen is only compared.
+export mutation remove(user: User, edit db: State, id: Text, seen: Seen<UnusedWord>) {
+  var bee = access.bee(db, user, id, :run)
+  word_id = bee.contest.deck.remove(place_of(bee, seen.value.id))
+  seen.check_unchanged(UnusedWord { id: word_id, word: access.words(db, user, id)[word_id] })
+  db.words.remove((id, word_id))
+  db.bees.put(id, bee)
+}
+
+// Fails unless the word is unused.
+fn place_of(bee: Bee, word_id: Str) -> Int {
+  bee.contest.deck.find(word_id) else fail calls.invalid("That word has been used or removed.")
+}

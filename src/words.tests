@@ -1,0 +1,81 @@
+import test_tabs { css }
+import server/scenarios
+import ./classroom { Classroom, new_classroom }
+import ./main { play }
+
+with scenarios
+
+fn deck_of(room: Classroom) -> List<UnusedWord> { room.teacher.send(Server.words.unused(room.id)) }
+
+test "a teacher pastes, edits, reorders and removes words" with test_tabs {
+  play(() => {
+    room = new_classroom(pasted: "")
+    tab = room.teacher.open_tab("/bees/{room.id}/words")
+    tab.type("One word on each line", "水, shui3\nfire")
+    tab.click("Add these words")
+    expect tab.is_visible("Line 2: Begin with the word in Chinese characters.")
+    expect tab.is_visible("Unused words (0)")
+
+    tab.type("One word on each line", "水, shui3\n火, huo2\n水, shui3\n山, shan1")
+    tab.click("Add these words")
+    expect tab.is_visible("Added 3 words. Skipped 1 that this bee already has.")
+
+    tab.click("Edit 火")
+    tab.type("Pinyin", "huo3")
+    tab.click("Save")
+    tab.click("Remove 山")
+    expect tab.texts(css(".deck .pinyin")) == ["shuǐ", "huǒ"]
+
+    tab.press_in(css(".deck li:first-child > button"), "enter")
+    tab.press("arrowdown")
+    tab.press("enter")
+    expect deck_of(room).map(it => it.word.pinyin) == ["huǒ", "shuǐ"]
+  })
+}
+
+test "a pack comes shuffled, and shuffling again keeps every word" with test_tabs {
+  play(() => {
+    room = new_classroom(pasted: "")
+    tab = room.teacher.open_tab("/bees/{room.id}/words")
+    tab.click("Add Around Kenya")
+    first = deck_of(room)
+    expect tab.is_visible("Unused words (30)")
+    expect first.map(it => it.word) != packs.words_in(:around_kenya)
+    tab.click("Shuffle")
+    expect deck_of(room) != first and deck_of(room).sorted_by(it => it.id) == first
+  })
+}
+
+test "a bee has room for 500 unused words, which all differ" {
+  play(() => {
+    room = new_classroom(pasted: List.filled_by(500, i => "水{i}, shui3").join("\n"))
+    expect room.teacher.send(Server.words.paste(room.id, "火, huo3")) fails e
+      and e.message == "A bee has room for 500 unused words."
+
+    deck = deck_of(room)
+    copying = Server.words.update(room.id, deck[0].id, Edit.of(deck[0].word, deck[1].word))
+    expect room.teacher.send(copying) fails e and e.message == "This bee has that word already."
+  })
+}
+
+test "neither a contestant nor the judge can see or change the words" {
+  play(() => {
+    room = new_classroom()
+    before = deck_of(room)
+    top = before[0]
+    for student in [room.amina.client, room.judge.client] {
+      replies = [
+        student.post_call(Server.words.unused(room.id)),
+        student.post_call(Server.words.paste(room.id, "一, yi1")),
+        student.post_call(Server.words.add_pack(room.id, :around_kenya)),
+        student.post_call(Server.words.shuffle(room.id)),
+        student.post_call(Server.words.move(room.id, top.id, none)),
+        student.post_call(Server.words.update(room.id, top.id, Edit.of(top.word, top.word))),
+        student.post_call(Server.words.remove(room.id, Seen.of(top))),
+      ]
+      expect replies.all(reply => reply.status() == 403)
+    }
+
+    expect deck_of(room) == before
+  })
+}
