@@ -10,7 +10,7 @@ import ./word { Word }
 // What someone is in one bee.
 pub type Seat = teacher | judge | contestant
 
-pub type Action = follow | see_plans | run | record | appeal | decide | delete
+pub type Action = follow | see_answer | see_plans | run | record | appeal | decide | delete
 
 // This is none for a stranger. Someone who is no longer a teacher loses the bees that they set up.
 pub fn seat(user: User, bee: Bee) -> Seat? {
@@ -27,6 +27,8 @@ table refusal(action: Action, held: Seat) -> Str? {
   :appeal         | :contestant => none
   :appeal         | _           => "Only a contestant can appeal."
   _               | :teacher    => none
+  :see_answer     | :judge      => none
+  :see_answer     | _           => "Only the teacher and the judge see a word while it's being written."
   :decide         | _           => "Only the teacher decides appeals."
   :see_plans      | _           => "Only the teacher can see that."
   :run or :delete | _           => "Only the teacher can do that."
@@ -68,4 +70,11 @@ pub fn words(db: State, user: User, bee_id: Str) -> Map<Text, Word> {
   }
 
   by_id
+}
+
+// The one word that the judge may see before the class does.
+pub fn word_at_board(db: State, user: User, bee_id: Str) -> Word? {
+  reading = try bee(db, user, bee_id, :see_answer).contest.at_board
+  stored = try db.words.get((bee_id, reading.word_id))
+  stored.read(private_rows.read_as(bee_id))
 }

@@ -2,13 +2,15 @@ import server/access_test { Customer }
 import server/scenarios { TestClient, anonymous }
 import server/two_worlds
 import ./account { joined, signed_in }
-import ./classroom { pupil }
+import ./classroom { Classroom, answer_id, call_up, play_round, pupil, write }
 import ./main { play }
 import ./people { invited }
 import ./bees
 import ./students
 import ./word { Word }
 import ./words
+import ./desk
+import ./judging
 
 // This fails if a user can see or change what's another's, or use what's only for teachers. It
 // finds each export by itself.
@@ -52,14 +54,23 @@ const only_for_admins = """
 fn set_up_class(name: Str) -> Customer {
   (signed_out, admin) = (joined("old-{name}"), signed_in("admin"))
   expect signed_out.post("/_calls/sign_out", "").status() == 204
-  (teacher, _) = invited(name, :teacher)
+  (teacher, teacher_id) = invited(name, :teacher)
   (judge, student, leaver) = (pupil("judge-{name}"), pupil("student-{name}"), pupil("left-{name}"))
 
-  id = teacher.send(Server.bees.create("{name}'s bee"))
-  teacher.send(Server.students.enter(id, [student.id, leaver.id, judge.id]))
-  teacher.send(Server.students.take_off(id, judge.id))
-  teacher.send(Server.students.make_judge(id, judge.id))
-  set_up_words(teacher, id, name)
+  room = Classroom {
+    id: "",
+    teacher,
+    teacher_id,
+    judge,
+    amina: student,
+    baraka: leaver,
+    chege: pupil("absent-{name}"),
+  }
+
+  set_up_bees(room, name)
+  teacher.send(Server.people.invite("new-{name}", "new-{name}@example.com", :student))
+  invitee_id = teacher.send(Server.people.list()).last()?.id else panic("they were invited")
+  teacher.send(Server.people.withdraw(invitee_id))
 
   Customer {
     people: [teacher, judge.client, student.client],
@@ -68,11 +79,38 @@ fn set_up_class(name: Str) -> Customer {
     refused: [
       (signed_out, "/_calls/account/my_name"),
       (teacher, only_for_admins),
-      (judge.client, not_for_students),
+      (judge.client, "{not_for_students} /_calls/judging/*"),
       (student.client, not_for_students),
     ],
     leavers: [(leaver.client, admin.new_call(Server.people.set_disabled(leaver.id, true)))],
   }
+}
+
+// Most calls only work at one point in a bee, so this leaves bees at several.
+fn set_up_bees(class: Classroom, name: Str) {
+  _ = another_bee(class, name)
+
+  finished = another_bee(class, name)
+  play_round(finished, missed_by: ["left-{name}"])
+  class.judge.client.send(Server.judging.correct(finished.id, 2, :wrong))
+  class.teacher.send(Server.desk.name_champion(finished.id, class.amina.id))
+
+  running = another_bee(class, name)
+  play_round(running, missed_by: ["student-{name}"])
+  class.teacher.send(Server.desk.begin_round(running.id, 2))
+  class.teacher.send(Server.desk.withdraw(running.id, class.chege.id))
+  call_up(running, "left-{name}")
+  class.teacher.send(Server.desk.swap_word(running.id, answer_id(running)))
+}
+
+fn another_bee(class: Classroom, name: Str) -> Classroom {
+  id = class.teacher.send(Server.bees.create("{name}'s bee"))
+  everyone = [class.amina, class.baraka, class.chege, class.judge].map(it => it.id)
+  class.teacher.send(Server.students.enter(id, everyone))
+  class.teacher.send(Server.students.take_off(id, class.judge.id))
+  class.teacher.send(Server.students.make_judge(id, class.judge.id))
+  set_up_words(class.teacher, id, name)
+  Classroom { ..class, id }
 }
 
 fn set_up_words(teacher: TestClient, id: Str, name: Str) {
@@ -86,5 +124,5 @@ fn set_up_words(teacher: TestClient, id: Str, name: Str) {
 
 const not_for_students = """
   /_calls/* except /_calls/account/* /_calls/reset/* /_calls/session /_calls/sign_out
-  /_calls/bees/mine /_calls/bees/summary
+  /_calls/bees/mine /_calls/bees/summary /_calls/board/*
   """

@@ -1,6 +1,10 @@
 // A class for the scenes to share. Amina, Baraka and Chege compete, and Juma judges.
 import server/scenarios { TestClient }
 import ./bees
+import ./board { Board }
+import ./contest { Standing, Verdict }
+import ./desk
+import ./judging
 import ./people { invited }
 import ./students
 import ./words
@@ -44,4 +48,36 @@ pub fn new_classroom(pasted: Str = numbers) -> Classroom {
   teacher.send(Server.students.make_judge(id, judge.id))
   _ = teacher.send(Server.words.paste(id, pasted))
   Classroom { id, teacher, teacher_id, judge, amina, baraka, chege }
+}
+
+pub fn board_of(room: Classroom) -> Board { room.amina.client.send(Server.board.now(room.id)) }
+
+pub fn standings(room: Classroom) -> List<Standing> {
+  board_of(room).entrants.map(it => it.standing)
+}
+
+// Calls a student for the first word that they're due.
+pub fn call_up(room: Classroom, name: Str) {
+  queue = room.teacher.send(Server.desk.plan(room.id)).queue
+  due = queue.first_where(it => it.name == name) else panic("they aren't due")
+  room.teacher.send(Server.desk.call_to_board(room.id, due.student_id, due.round))
+}
+
+// The id of the word at the board.
+pub fn answer_id(room: Classroom) -> Text {
+  room.teacher.send(Server.judging.answer(room.id))?.word_id else panic("nobody is at the board")
+}
+
+pub fn write(room: Classroom, name: Str, verdict: Verdict) {
+  call_up(room, name)
+  room.judge.client.send(Server.judging.record(room.id, answer_id(room), verdict))
+}
+
+// Plays a whole round, in which everyone is right but the students in `missed_by`.
+pub fn play_round(room: Classroom, missed_by: [Str] = []) {
+  room.teacher.send(Server.desk.begin_round(room.id, board_of(room).round + 1))
+  for due in room.teacher.send(Server.desk.plan(room.id)).queue {
+    if due.is_makeup { continue }
+    write(room, due.name, if missed_by.has(due.name) { :wrong } else { :right })
+  }
 }

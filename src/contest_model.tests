@@ -83,9 +83,12 @@ fn take_step(edit bee: Contest, edit paper: Paper, edit rng: Rng) {
 }
 
 fn can_go_on(bee: Contest) -> Bool {
+  for place, slot in bee.queue() {
+    if bee.call_refusal(slot, place) is none { return true }
+  }
+
   bee.at_board is not none
     or bee.has_pending_appeal()
-    or bee.queue().any(slot => bee.call_refusal(slot) is none)
     or bee.next_round_refusal() is none
     or bee.champion_refusal() is none
 }

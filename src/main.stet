@@ -18,7 +18,7 @@ import ./routes
 import ./state { database }
 
 // No other code can look inside the table of words.
-claim never uses private_rows.read_as except [access.words]
+claim never uses private_rows.read_as except [access.words, access.word_at_board]
 
 fn main() {
   system.private_file_modes()  // so that this machine's other users can't read what it saves

@@ -4,6 +4,9 @@ import server/http
 import ./account
 import ./account_mail
 import ./bees
+import ./board
+import ./desk
+import ./judging
 import ./people
 import ./reset
 import ./state { database }
@@ -21,6 +24,9 @@ pub fn config() -> http.Config {
 pub fn add(edit router: backend.Router) {
   account.add_routes(edit router)
   bees.add_routes(edit router)
+  board.add_routes(edit router)
+  desk.add_routes(edit router)
+  judging.add_routes(edit router)
   people.add_routes(edit router)
   reset.add_routes(edit router)
   students.add_routes(edit router)

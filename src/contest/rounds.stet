@@ -33,17 +33,16 @@ pub fn Contest.queue(self) -> List<Slot> {
   (@makeups_owed() + this_round).filter(slot => @at_board?.slot != slot)
 }
 
-// Says why a word can't be read now, if it can't.
-pub fn Contest.call_refusal(self, slot: Slot) -> Text? {
-  place = @queue().find(slot) else return "That student isn't waiting for that word."
+// Says why the word at this place in the queue can't be read now, if it can't.
+pub fn Contest.call_refusal(self, slot: Slot, place: Int) -> Text? {
   if place >= @deck.size { return "There's no word left for them. Add more words." }
   if @is_makeup(slot) { @makeup_refusal(slot) } else { none }
 }
 
 pub fn Contest.call_to_board(edit self, slot: Slot) {
   if @at_board is not none { fail calls.invalid("Someone is at the board already.") }
-  if @call_refusal(slot) is some(reason) { fail calls.invalid(reason) }
-  place = @queue().find(slot) else panic("call_refusal has just found it")
+  place = @queue().find(slot) else fail calls.invalid("That student isn't waiting for that word.")
+  if @call_refusal(slot, place) is some(reason) { fail calls.invalid(reason) }
   @at_board = Reading { slot, word_id: @deck.remove(place) }
   @is_verdict_fresh = false
 }

@@ -1,0 +1,92 @@
+// What the teacher sees and does while running a bee.
+import calls
+import server/backend { User }
+import ./access
+import ./account { name_of }
+import ./contest { Slot }
+import ./state { Bee, State }
+import ./word { Word }
+
+// A word that's waiting to be read. `word` is none if the list has run out, and `refusal` says why
+// it can't be read yet.
+pub data Waiting {
+  student_id: Text,
+  name: Text,
+  round: Int,
+  is_makeup: Bool,
+  word: Word?,
+  refusal: Text?,
+}
+
+// What comes once the round's words have all been read.
+pub type NextStep =
+  | begin_round(round: Int)
+  | name_champion(student_id: Text, name: Text)
+  | wait(reason: Text)
+
+pub data Plan { queue: List<Waiting>, next_step: NextStep, words_left: Int }
+
+export query plan(user: User, db: State, id: Text) -> Plan {
+  (bee, by_id) = (access.bee(db, user, id, :see_plans), access.words(db, user, id))
+  var queue = List<Waiting>()
+  for place, slot in bee.contest.queue() {
+    queue.push(Waiting {
+      student_id: slot.student_id,
+      name: name_of(db, slot.student_id),
+      round: slot.round,
+      is_makeup: bee.contest.is_makeup(slot),
+      word: bee.contest.deck.get(place).map(word_id => by_id[word_id]),
+      refusal: bee.contest.call_refusal(slot, place),
+    })
+  }
+
+  Plan { queue, next_step: next_step(db, bee), words_left: bee.contest.deck.size }
+}
+
+fn next_step(db: State, bee: Bee) -> NextStep {
+  if bee.contest.round() > 0 and bee.contest.remaining() is [last_id] {
+    if bee.contest.champion_refusal() is some(reason) { return :wait(reason) }
+    return :name_champion(last_id, name_of(db, last_id))
+  }
+
+  if bee.contest.next_round_refusal() is some(reason) { return :wait(reason) }
+  if what_is_missing(bee) is some(reason) { return :wait(reason) }
+  :begin_round(bee.contest.round() + 1)
+}
+
+fn what_is_missing(bee: Bee) -> Text? {
+  if bee.judge_id is none { return "Choose a judge first." }
+  if bee.contest.deck.is_empty() { return "Add some words first." }
+  none
+}
+
+export mutation begin_round(user: User, edit db: State, id: Text, round: Int) {
+  var bee = access.bee(db, user, id, :run)
+  if what_is_missing(bee) is some(reason) { fail calls.invalid(reason) }
+  bee.contest.begin_round(round)
+  db.bees.put(id, bee)
+}
+
+export mutation call_to_board(user: User, edit db: State, id: Text, student_id: Text, round: Int) {
+  var bee = access.bee(db, user, id, :run)
+  bee.contest.call_to_board(Slot { student_id, round })
+  db.bees.put(id, bee)
+}
+
+export mutation swap_word(user: User, edit db: State, id: Text, word_id: Text) {
+  var bee = access.bee(db, user, id, :run)
+  bee.contest.swap_word(word_id)
+  db.bees.put(id, bee)
+}
+
+export mutation withdraw(user: User, edit db: State, id: Text, student_id: Text) {
+  var bee = access.bee(db, user, id, :run)
+  bee.contest.withdraw(student_id)
+  db.bees.put(id, bee)
+}
+
+export mutation name_champion(user: User, edit db: State, id: Text, student_id: Text) {
+  var bee = access.bee(db, user, id, :run)
+  bee.contest.name_champion(student_id)
+  db.bees.put(id, bee)
+}
