@@ -25,6 +25,7 @@
   .halves { grid-template-columns: repeat(2, minmax(0, 1fr)) }
 }
 
+.my-standing { font-size: 1.05rem; font-weight: 600 }
 .progress { justify-self: start; font-size: .875rem }
 
 .bee-cards { display: grid; grid-template-columns: repeat(auto-fill, minmax(min(18rem, 100%), 1fr)); gap: 1rem; padding: 0; list-style: none }

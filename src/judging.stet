@@ -2,32 +2,16 @@
 import calls
 import server/backend { User }
 import ./access
-import ./account
 import ./contest { Verdict }
 import ./state { State }
 import ./word { Word }
 
-pub data Answer {
-  word_id: Text,
-  word: Word,
-  student_id: Text,
-  name: Text,
-  round: Int,
-  is_makeup: Bool,
-}
+pub data Answer { word_id: Text, word: Word }
 
 // This is none if nobody is at the board.
 export query answer(user: User, db: State, id: Text) -> Answer? {
-  bee = access.bee(db, user, id, :see_answer)
-  reading = try bee.contest.at_board
-  Answer {
-    word_id: reading.word_id,
-    word: try access.word_at_board(db, user, id),
-    student_id: reading.slot.student_id,
-    name: account.name_of(db, reading.slot.student_id),
-    round: reading.slot.round,
-    is_makeup: bee.contest.is_makeup(reading.slot),
-  }
+  reading = try access.bee(db, user, id, :see_answer).contest.at_board
+  Answer { word_id: reading.word_id, word: try access.word_at_board(db, user, id) }
 }
 
 export mutation record(user: User, edit db: State, id: Text, word_id: Text, verdict: Verdict) {

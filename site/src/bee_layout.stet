@@ -15,6 +15,7 @@ pub view BeeLayout(id: Text, children: view()) at "/bees/{id}" in Layout {
     <header>
       <Brand/>
       <nav>
+        <NavLink to="/bees/{id}"><Icon name={icons.presentation}/>"Live"</NavLink>
         if @bee.my_seat is :teacher {
           <NavLink to="/bees/{id}/students"><Icon name={icons.users}/>"Students"</NavLink>
           <NavLink to="/bees/{id}/words"><Icon name={icons.book_lock}/>"Words"</NavLink>

@@ -38,7 +38,7 @@ view NewBeeForm() {
     on.submit={
       id = await Server.bees.create(form)
       form.reset()
-      router.push("/bees/{id}/students")
+      router.push("/bees/{id}")
     }
   >
     <Field label="Name a new bee" name="title" placeholder="Form 2 East, Term 1" required/>
@@ -48,7 +48,7 @@ view NewBeeForm() {
 
 view BeeCard(bee: Summary) {
   <li>
-    <a class="card" href="/bees/{bee.id}/students">
+    <a class="card" href="/bees/{bee.id}">
       <Progress bee={bee}/>
       <h2>{bee.title}</h2>
       <p class="muted">

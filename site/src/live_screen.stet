@@ -1,0 +1,31 @@
+// The bee as it happens. Everyone sees the board and who remains, and has their own controls.
+import ../../src/bees
+import ../../src/board
+import ./bee_layout { BeeLayout }
+import ./judge_panel { JudgePanel }
+import ./my_standing { MyStanding }
+import ./stage { Stage }
+import ./standings { Standings }
+
+view LiveScreen(id: Text) at "/bees/{id}" in BeeLayout {
+  live bee = await Server.bees.summary(id)
+  live scene = await Server.board.now(id)
+
+  <div class="halves">
+    <div class="stack">
+      if @scene.champion is not none {
+        <Stage scene={@scene}/>
+      } else {
+        match @bee.my_seat {
+          :teacher => <Stage scene={@scene}/>
+          :judge => <JudgePanel id={id} scene={@scene}/>
+          :contestant => {
+            <MyStanding scene={@scene}/>
+            <Stage scene={@scene}/>
+          }
+        }
+      }
+    </div>
+    <Standings scene={@scene}/>
+  </div>
+}

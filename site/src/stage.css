@@ -1,0 +1,17 @@
+/* Sizes are in ems, so that the projector can enlarge it all. */
+.stage {
+  display: flex; flex-direction: column; align-items: center; justify-content: center; gap: .6em;
+  min-height: 22em; padding: 1.25em 1em; text-align: center; overflow-wrap: anywhere;
+  color: #d5e0d6; background: radial-gradient(ellipse at 30% 15%, #2f4c41, #1c3029 75%);
+  border: .45em solid #a97c4f; border-radius: .75em; box-shadow: inset 0 0 1.5em #0006;
+}
+h2 { font-size: 2em; line-height: 1.15; color: #fffdf5 }
+p { font-size: 1em }
+.eyebrow { font-size: .8em; font-weight: 600; letter-spacing: .12em; text-transform: uppercase; color: #f1d38a }
+.reading { font-size: 1.3em }
+.reading strong { color: #fffdf5 }
+.variants span { font: 1.6em / 1 var(--font-hanzi); vertical-align: middle; color: #fffdf5 }
+.verdict { display: flex; align-items: center; gap: .35em; padding: .3em 1em; border-radius: 2em; font-weight: 700; color: #fff; background: #c23b30 }
+.verdict.right { color: #12301f; background: #a5e3b5 }
+.reprieve { padding: .4em .9em; border-radius: .4em; font-weight: 600; color: #3a2b05; background: #f1d38a }
+.trophy { width: 5em; height: 5em; color: #f1d38a; stroke-width: 1.25 }

@@ -1,0 +1,51 @@
+// Who remains, and who is out.
+import avatar { Avatar }
+import ../../src/board { Board, Entrant }
+
+pub view Standings(scene: Board) {
+  live remaining = scene.entrants.filter(it => not is_gone(it))
+  live gone = scene.entrants.filter(is_gone)
+
+  <section class="standings">
+    <h2>"Still in ({@remaining.size})"</h2>
+    if scene.entrants.is_empty() { <p class="muted">"Nobody has been entered yet."</p> }
+    <ul class="remaining">
+      for entrant in @remaining {
+        <Tile entrant={entrant} is_writing={scene.writer?.student_id == entrant.id}/>
+      }
+    </ul>
+    if not @gone.is_empty() {
+      <h2>"Out ({@gone.size})"</h2>
+      <ul class="gone">
+        for entrant in @gone { <Tile entrant={entrant} is_writing={false}/> }
+      </ul>
+    }
+  </section>
+}
+
+fn is_gone(entrant: Entrant) -> Bool { entrant.standing is :out(_) | :withdrawn }
+
+view Tile(entrant: Entrant, is_writing: Bool) {
+  <li
+    class.writing={is_writing}
+    class.unsettled={entrant.is_appealing or entrant.standing is :at_risk | :making_up(_)}
+  >
+    <Avatar name={entrant.name} class="face"/>
+    <div>
+      <strong>{entrant.name}</strong>
+      if caption(entrant, is_writing) is some(words) { <small>{words}</small> }
+    </div>
+  </li>
+}
+
+fn caption(entrant: Entrant, is_writing: Bool) -> Text? {
+  if is_writing { return "At the board" }
+  if entrant.is_appealing { return "Appealing" }
+  match entrant.standing {
+    :still_in => none
+    :at_risk => "Missed, at risk"
+    :making_up(rounds) => "Owes {rounds.size.with_noun("word", "words")}"
+    :out(round) => "Out in round {round}"
+    :withdrawn => "Withdrawn"
+  }
+}
