@@ -1,6 +1,6 @@
-// These call the server directly, as anyone could.
 import tasks
-import server/scenarios { kill, start }
+import test_tabs { css }
+import server/scenarios { kill, start, wait }
 import ./account { signed_in }
 import ./classroom { answer_id, board_of, call_up, new_classroom, play_round, standings, write }
 import ./contest { Verdict }
@@ -9,8 +9,57 @@ import ./main { play }
 import ./people
 import ./students
 import ./words
+import ./bees
 
 with scenarios
+
+// ## Through the page
+
+test "a new bee tells its teacher what it still needs" with test_tabs {
+  play(() => {
+    room = new_classroom(pasted: "")
+    tab = room.teacher.open_tab("/bees/{room.id}")
+    expect tab.texts(css(".checklist .done a")) == ["Enter the students", "Choose a judge"]
+    expect tab.is_visible("Add some words first.") and not tab.is_visible("Begin round 1")
+    expect room.teacher.send(Server.desk.begin_round(room.id, 1)) fails e
+      and e.message == "Add some words first."
+
+    unjudged = room.teacher.send(Server.bees.create("Form 3"))
+    expect room.teacher.send(Server.desk.begin_round(unjudged, 1)) fails e
+      and e.message == "Choose a judge first."
+  })
+}
+
+test "a teacher runs a bee from its first round to its champion" with test_tabs {
+  play(() => {
+    room = new_classroom()
+    (tab, judge) =
+      (room.teacher.open_tab("/bees/{room.id}"), room.judge.client.open_tab("/bees/{room.id}"))
+    tab.click("Begin round 1")
+    expect tab.texts(css(".this-round strong, .this-round .hanzi"))
+      == ["amina", "一", "baraka", "二", "chege", "三"]
+    tab.click("Withdraw chege")
+    tab.click("Withdraw")
+
+    tab.click("Call baraka for round 1")
+    expect tab.texts(css(".square")) == ["二"]
+    tab.click("Swap word")
+    expect tab.texts(css(".square")) == ["三"] and tab.has_text(css("main"), "8 unused words left.")
+    wait(3s)
+    judge.click("Right")
+    wait(3s)
+    tab.click("Call amina to the board")
+    wait(3s)
+    judge.click("Wrong")
+    wait(3s)
+
+    tab.click("Name baraka the champion")
+    tab.click("End the bee")
+    expect tab.is_visible("Won by baraka") and tab.texts(css(".stage h2")) == ["baraka"]
+  })
+}
+
+// ## Without the page, as anyone could call the server
 
 test "a bee runs to its champion, through a restart, and is then closed" {
   play(() => {

@@ -6,6 +6,7 @@ import ./judge_panel { JudgePanel }
 import ./my_standing { MyStanding }
 import ./stage { Stage }
 import ./standings { Standings }
+import ./teacher_panel { TeacherPanel }
 
 view LiveScreen(id: Text) at "/bees/{id}" in BeeLayout {
   live bee = await Server.bees.summary(id)
@@ -17,7 +18,7 @@ view LiveScreen(id: Text) at "/bees/{id}" in BeeLayout {
         <Stage scene={@scene}/>
       } else {
         match @bee.my_seat {
-          :teacher => <Stage scene={@scene}/>
+          :teacher => <TeacherPanel bee={@bee} scene={@scene}/>
           :judge => <JudgePanel id={id} scene={@scene}/>
           :contestant => {
             <MyStanding scene={@scene}/>

@@ -1,0 +1,83 @@
+// The words that are waiting to be read, with the makeup words first.
+import icons { Icon }
+import widgets/dialog
+import ../../src/desk { Plan, Waiting }
+import ./hanzi { WordLine }
+import ./stage { round_label }
+
+pub view Queue(id: Text, plan: Plan, is_board_free: Bool) {
+  live makeups = plan.queue.filter(it => it.is_makeup)
+  live this_round = plan.queue.filter(it => not it.is_makeup)
+  live is_short = plan.words_left < plan.queue.size
+
+  <p class={if @is_short { "alert warning" } else { "muted" }}>
+    <span>
+      "{plan.words_left.with_noun("unused word", "unused words")} left. "
+      <a href="/bees/{id}/words">"Add more"</a>
+    </span>
+  </p>
+  if not @makeups.is_empty() {
+    <section class="card stack makeups">
+      <h2>"Makeup words owed"</h2>
+      <Rows id={id} rows={@makeups} is_board_free={is_board_free}/>
+    </section>
+  }
+  if not @this_round.is_empty() {
+    <section class="card stack this-round">
+      <h2>"Still to write"</h2>
+      <Rows id={id} rows={@this_round} is_board_free={is_board_free}/>
+    </section>
+  }
+}
+
+view Rows(id: Text, rows: List<Waiting>, is_board_free: Bool) {
+  <ul class="list">
+    for due in rows key (due.student_id, due.round) {
+      <li>
+        <div class="who">
+          <strong>{due.name}</strong>
+          if due.is_makeup { <small>{round_label(due.round, true)}</small> }
+          if due.refusal is some(reason) { <small>{reason}</small> }
+        </div>
+        <span class="what">
+          if due.word is some(entry) { <WordLine entry={entry}/> }
+        </span>
+        <span class="buttons">
+          <button
+            class="small"
+            aria-label="Call {due.name} for round {due.round}"
+            disabled={not is_board_free or due.refusal is not none}
+            on.click={await Server.desk.call_to_board(id, due.student_id, due.round)}
+          >
+            "Call"
+          </button>
+          <WithdrawButton id={id} student_id={due.student_id} name={due.name}/>
+        </span>
+      </li>
+    }
+  </ul>
+}
+
+pub view WithdrawButton(id: Text, student_id: Text, name: Text) {
+  <button
+    key={student_id}
+    class="ghost icon small"
+    aria-label="Withdraw {name}"
+    title="Withdraw {name}"
+    on.click={await withdraw(id, student_id, name)}
+  >
+    <Icon name={icons.user_x}/>
+  </button>
+}
+
+fn withdraw(id: Text, student_id: Text, name: Text) {
+  detail = "Do this if they're absent or have had to leave. They can't come back into this bee."
+  if await dialog.confirm(
+    "Withdraw {name}?",
+    detail: detail,
+    accept: "Withdraw",
+    is_destructive: true,
+  ) {
+    await Server.desk.withdraw(id, student_id)
+  }
+}

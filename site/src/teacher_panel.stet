@@ -1,0 +1,113 @@
+// The teacher runs the bee from here. One large button always does the next thing.
+import icons { Icon }
+import widgets/dialog
+import ../../src/bees { Summary }
+import ../../src/board { Board, Writer }
+import ../../src/desk { Plan }
+import ../../src/judging
+import ./queue { Queue, WithdrawButton }
+import ./stage { Stage }
+
+pub view TeacherPanel(bee: Summary, scene: Board) {
+  live plan = Server.desk.plan(bee.id)
+  live loaded = Server.judging.answer(bee.id)
+  live answer = @loaded else none
+
+  if scene.round > 0 { <Stage scene={scene} answer={@answer?.word}/> }
+  if @plan is some(plan) {
+    if scene.round == 0 { <Checklist bee={bee} word_count={plan.words_left}/> }
+    if scene.writer is some(writer) {
+      if @answer is some(answer) {
+        <WhileWriting bee={bee} writer={writer} word_id={answer.word_id}/>
+      }
+    } else {
+      <NextButton id={bee.id} plan={plan}/>
+    }
+    if scene.round > 0 {
+      <Queue id={bee.id} plan={plan} is_board_free={scene.writer is none}/>
+    }
+  }
+}
+
+view Checklist(bee: Summary, word_count: Int) {
+  <section class="card stack">
+    <h2>"Before round 1"</h2>
+    <ul class="list checklist">
+      <Chore to="/bees/{bee.id}/students" title="Enter the students" is_done={bee.entered >= 2}>
+        "{bee.entered} entered"
+      </Chore>
+      <Chore to="/bees/{bee.id}/students" title="Choose a judge" is_done={bee.judge is not none}>
+        {bee.judge else "Nobody yet"}
+      </Chore>
+      <Chore
+        to="/bees/{bee.id}/words"
+        title="Add the words"
+        is_done={word_count >= max(1, bee.entered)}
+      >
+        "{word_count} so far. Each round takes one for each student who is in."
+      </Chore>
+    </ul>
+  </section>
+}
+
+view Chore(to: Href, title: Str, is_done: Bool, children: view()) {
+  <li class.done={is_done}>
+    <Icon name={if is_done { icons.circle_check } else { icons.circle_dashed }} class="tick"/>
+    <div><a href={to}>{title}</a><small>children()</small></div>
+  </li>
+}
+
+view WhileWriting(bee: Summary, writer: Writer, word_id: Text) {
+  <div class="row waiting">
+    <p>"Read it out. {bee.judge else "The judge"} records the verdict."</p>
+    <button class="end" on.click={await Server.desk.swap_word(bee.id, word_id)}>
+      <Icon name={icons.refresh_cw}/>"Swap word"
+    </button>
+    <WithdrawButton id={bee.id} student_id={writer.student_id} name={writer.name}/>
+  </div>
+}
+
+view NextButton(id: Text, plan: Plan) {
+  if plan.queue.first_where(it => it.refusal is none) is some(due) {
+    <button
+      class="primary next"
+      on.click={await Server.desk.call_to_board(id, due.student_id, due.round)}
+    >
+      if due.is_makeup {
+        "Call {due.name} for a makeup word"
+      } else {
+        "Call {due.name} to the board"
+      }
+    </button>
+    return
+  }
+
+  match plan.next_step {
+    :begin_round(round) => {
+      <button class="primary next" on.click={await Server.desk.begin_round(id, round)}>
+        "Begin round {round}"
+      </button>
+    }
+    :name_champion(student_id, name) => <CrownButton
+      key={student_id}
+      id={id}
+      student_id={student_id}
+      name={name}
+    />
+    :wait(reason) => <p class="alert warning" role="status">{reason}</p>
+  }
+}
+
+view CrownButton(id: Text, student_id: Text, name: Text) {
+  <button
+    class="primary next"
+    on.click={
+      detail = "This ends the bee, and nobody can appeal afterward. Ask for any last appeals first."
+      if await dialog.confirm("Name {name} the champion?", detail: detail, accept: "End the bee") {
+        await Server.desk.name_champion(id, student_id)
+      }
+    }
+  >
+    <Icon name={icons.trophy}/>"Name {name} the champion"
+  </button>
+}
