@@ -3,6 +3,7 @@
 import calls
 import server/backend { User }
 import server/private_rows
+import ./contest { Turn }
 import ./roles { Role }
 import ./state { Bee, State }
 import ./word { Word }
@@ -48,6 +49,11 @@ pub fn bee(db: State, user: User, id: Str, action: Action) -> Bee {
 
 fn no_such_bee() -> calls.CallError {
   calls.not_found("That bee has been deleted, or you aren't in it.")
+}
+
+// Whether the user may read why a turn was appealed, and the reply.
+pub fn may_read_appeal(user: User, saved: Bee, turn: Turn) -> Bool {
+  turn.slot.student_id == user.id or seat(user, saved) == :teacher
 }
 
 // The bees that the user has a seat in, newest first, each with its id.

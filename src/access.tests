@@ -11,6 +11,7 @@ import ./word { Word }
 import ./words
 import ./desk
 import ./judging
+import ./appeals
 
 // This fails if a user can see or change what's another's, or use what's only for teachers. It
 // finds each export by itself.
@@ -80,7 +81,7 @@ fn set_up_class(name: Str) -> Customer {
       (signed_out, "/_calls/account/my_name"),
       (teacher, only_for_admins),
       (judge.client, "{not_for_students} /_calls/judging/*"),
-      (student.client, not_for_students),
+      (student.client, "{not_for_students} /_calls/appeals/file"),
     ],
     leavers: [(leaver.client, admin.new_call(Server.people.set_disabled(leaver.id, true)))],
   }
@@ -97,6 +98,7 @@ fn set_up_bees(class: Classroom, name: Str) {
 
   running = another_bee(class, name)
   play_round(running, missed_by: ["student-{name}"])
+  class.amina.client.send(Server.appeals.file(running.id, 0, :other, "{name}'s reason"))
   class.teacher.send(Server.desk.begin_round(running.id, 2))
   class.teacher.send(Server.desk.withdraw(running.id, class.chege.id))
   call_up(running, "left-{name}")
@@ -124,5 +126,5 @@ fn set_up_words(teacher: TestClient, id: Str, name: Str) {
 
 const not_for_students = """
   /_calls/* except /_calls/account/* /_calls/reset/* /_calls/session /_calls/sign_out
-  /_calls/bees/mine /_calls/bees/summary /_calls/board/*
+  /_calls/bees/mine /_calls/bees/summary /_calls/board/* /_calls/appeals/docket
   """

@@ -16,6 +16,7 @@ pub data Summary {
   round: Int,
   entered: Int,
   remaining: Int,
+  appeals_waiting: Int,
   champion: Text?,
 }
 
@@ -29,6 +30,7 @@ fn summarize(db: State, user: User, id: Str, bee: Bee) -> Summary {
     round: bee.contest.round(),
     entered: bee.contest.contestants.size,
     remaining: bee.contest.remaining().size,
+    appeals_waiting: bee.contest.turns.count(turn => turn.outcome() == :pending),
     champion: bee.contest.champion_id.map(champion_id => name_of(db, champion_id)),
   }
 }

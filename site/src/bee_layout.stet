@@ -16,6 +16,10 @@ pub view BeeLayout(id: Text, children: view()) at "/bees/{id}" in Layout {
       <Brand/>
       <nav>
         <NavLink to="/bees/{id}"><Icon name={icons.presentation}/>"Live"</NavLink>
+        <NavLink to="/bees/{id}/appeals">
+          <Icon name={icons.scale}/>
+          if @bee.appeals_waiting > 0 { "Appeals ({@bee.appeals_waiting})" } else { "Appeals" }
+        </NavLink>
         if @bee.my_seat is :teacher {
           <NavLink to="/bees/{id}/students"><Icon name={icons.users}/>"Students"</NavLink>
           <NavLink to="/bees/{id}/words"><Icon name={icons.book_lock}/>"Words"</NavLink>

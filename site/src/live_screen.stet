@@ -21,7 +21,7 @@ view LiveScreen(id: Text) at "/bees/{id}" in BeeLayout {
           :teacher => <TeacherPanel bee={@bee} scene={@scene}/>
           :judge => <JudgePanel id={id} scene={@scene}/>
           :contestant => {
-            <MyStanding scene={@scene}/>
+            <MyStanding id={id} scene={@scene}/>
             <Stage scene={@scene}/>
           }
         }

@@ -1,7 +1,12 @@
-// Tells a contestant where they stand.
+// Tells a contestant where they stand, and offers an appeal if they've missed.
+import ../../src/appeals
 import ../../src/board { Board, Entrant }
+import ./appeal_form { AppealOffer }
+import ./wording { list_rounds }
 
-pub view MyStanding(scene: Board) {
+pub view MyStanding(id: Text, scene: Board) {
+  live docket = Server.appeals.docket(id)
+
   me = scene.entrants.first_where(it => it.is_me) else return
 
   <p
@@ -12,16 +17,18 @@ pub view MyStanding(scene: Board) {
   >
     {news_for(me, scene)}
   </p>
+  for attempt in @docket?.appealable else [] { <AppealOffer id={id} attempt={attempt}/> }
 }
 
 fn news_for(me: Entrant, scene: Board) -> Text {
   if scene.writer?.student_id == me.id { return "It's your turn. Go to the board, and listen." }
+  if me.is_appealing { return "Your appeal is with your teacher." }
   match me.standing {
     :still_in => if scene.round == 0 { "You're entered. Good luck!" } else { "You're still in." }
     :at_risk => "You missed. You stay in only if everyone misses this round."
     :making_up(rounds) => {
       owed = rounds.size.with_noun("makeup word", "makeup words")
-      "Before you rejoin, you owe {owed}: {rounds.map(round => "round {round}").join(", ")}."
+      "Before you rejoin, you owe {owed}, for {list_rounds(rounds)}."
     }
     :out(round) => "You went out in round {round}."
     :withdrawn => "Your teacher has withdrawn you from this bee."

@@ -3,7 +3,7 @@ import icons { Icon }
 import widgets/dialog
 import ../../src/desk { Plan, Waiting }
 import ./hanzi { WordLine }
-import ./stage { round_label }
+import ./wording { round_label }
 
 pub view Queue(id: Text, plan: Plan, is_board_free: Bool) {
   live makeups = plan.queue.filter(it => it.is_makeup)

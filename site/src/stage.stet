@@ -3,6 +3,7 @@ import icons { Icon }
 import ../../src/board { Attempt, Board, Writer }
 import ../../src/word { Word }
 import ./hanzi { EmptySquare, Squares }
+import ./wording { round_label, verdict_label }
 
 // `answer` is the word that's being written, for the teacher and the judge.
 pub view Stage(scene: Board, answer: Word? = none) {
@@ -60,18 +61,5 @@ view Spelling(entry: Word) {
   </p>
   if not entry.variants.is_empty() {
     <p class="variants">"Also accepted: " <span lang="zh">{entry.variants}</span></p>
-  }
-}
-
-pub fn round_label(round: Int, is_makeup: Bool) -> Text {
-  if is_makeup { "Makeup for round {round}" } else { "Round {round}" }
-}
-
-pub fn verdict_label(attempt: Attempt) -> Text {
-  match attempt.appeal {
-    some(:pending) => "Wrong, under appeal"
-    some(:upheld) => "Right, on appeal"
-    some(:denied) => "Wrong, appeal denied"
-    none => if attempt.is_right { "Right" } else { "Wrong" }
   }
 }

@@ -13,6 +13,11 @@ pub view TeacherPanel(bee: Summary, scene: Board) {
   live loaded = Server.judging.answer(bee.id)
   live answer = @loaded else none
 
+  if bee.appeals_waiting > 0 {
+    <a class="alert warning" href="/bees/{bee.id}/appeals">
+      <Icon name={icons.scale}/>"Decide {bee.appeals_waiting.with_noun("appeal", "appeals")}"
+    </a>
+  }
   if scene.round > 0 { <Stage scene={scene} answer={@answer?.word}/> }
   if @plan is some(plan) {
     if scene.round == 0 { <Checklist bee={bee} word_count={plan.words_left}/> }

@@ -34,7 +34,7 @@ fn Contest.puts_out(self, turn: Turn) -> Bool {
   not turn.is_right() and @has_right_answer(turn.slot.round)
 }
 
-fn Contest.has_right_answer(self, round: Int) -> Bool {
+pub fn Contest.has_right_answer(self, round: Int) -> Bool {
   @turns.any(turn => turn.slot.round == round and turn.is_right())
 }
 

@@ -1,0 +1,24 @@
+// Phrases that several screens use.
+import ../../src/board { Attempt }
+
+pub fn round_label(round: Int, is_makeup: Bool) -> Text {
+  if is_makeup { "Makeup for round {round}" } else { "Round {round}" }
+}
+
+pub fn verdict_label(attempt: Attempt) -> Text {
+  match attempt.appeal {
+    some(:pending) => "Wrong, under appeal"
+    some(:upheld) => "Right, on appeal"
+    some(:denied) => "Wrong, appeal denied"
+    none => if attempt.is_right { "Right" } else { "Wrong" }
+  }
+}
+
+pub fn list_rounds(rounds: [Int]) -> Text {
+  last = rounds.last() else return "no rounds"
+  if rounds.size == 1 { return "round {last}" }
+  "rounds {rounds[..rounds.size - 1].map(round => "{round}").join(", ")} and {last}"
+}
+
+expect list_rounds([2]) == "round 2"
+expect list_rounds([2, 3, 5]) == "rounds 2, 3 and 5"

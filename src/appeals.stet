@@ -1,0 +1,83 @@
+// Making appeals, and deciding them.
+import server/backend { User }
+import ./access
+import ./board { Attempt }
+import ./contest { Appeal, Contest, Ground, Note, Ruling, Turn }
+import ./state { Bee, State }
+
+// What the student and the teacher said to each other.
+pub data Exchange { ground: Ground, note: Text, reply: Text }
+
+pub data Case {
+  attempt: Attempt,
+  exchange: Exchange?,       // This is none for the rest of the class.
+  makeup_rounds: List<Int>,  // What the student owes, or would if it were upheld now.
+  is_round_at_stake: Bool,   // Whether upholding it would make the others' misses count.
+}
+
+// `appealable` has the user's own misses that they can still appeal. `cases` is latest first.
+pub data Docket { appealable: List<Attempt> = [], cases: List<Case> = [] }
+
+export query docket(user: User, db: State, id: Text) -> Docket {
+  bee = access.bee(db, user, id, :follow)
+  var found = Docket {}
+  for index, turn in reverse bee.contest.turns {
+    if turn.appeal is some(appeal) {
+      found.cases.push(Case {
+        attempt: board.attempt(db, bee.contest, index),
+        exchange: if access.may_read_appeal(user, bee, turn) { exchange(appeal) } else { none },
+        makeup_rounds: makeup_rounds(bee.contest, turn),
+        is_round_at_stake: not bee.contest.has_right_answer(turn.slot.round),
+      })
+    } else if not bee.is_over() and bee.contest.appeal_refusal(user.id, turn) is none {
+      found.appealable.push(board.attempt(db, bee.contest, index))
+    }
+  }
+
+  found
+}
+
+fn exchange(appeal: Appeal) -> Exchange {
+  Exchange { ground: appeal.ground, note: appeal.note, reply: appeal.ruling?.reply else "" }
+}
+
+// If a student has appealed more than once, what they owe goes with their latest appeal.
+fn makeup_rounds(bee: Contest, appealed: Turn) -> List<Int> {
+  (student_id, round) = (appealed.slot.student_id, appealed.slot.round)
+  has_later_appeal = bee.turns.any(turn => {
+    turn.slot.student_id == student_id and turn.slot.round > round and turn.appeal is not none
+  })
+
+  match appealed.outcome() {
+    some(:pending) => bee.rounds_missed(student_id)
+    some(:upheld) if not has_later_appeal => bee.rounds_owed(student_id)
+    else => []
+  }
+}
+
+export mutation file(
+  user: User,
+  edit db: State,
+  id: Text,
+  turn_index: Int,
+  ground: Ground,
+  note: Note,
+) {
+  var bee = access.bee(db, user, id, :appeal)
+  bee.contest.appeal(user.id, turn_index, ground, note)
+  db.bees.put(id, bee)
+}
+
+// An appeal can't be edited and is decided once, so its index says just what the teacher read.
+export mutation decide(
+  user: User,
+  edit db: State,
+  id: Text,
+  turn_index: Int,
+  is_upheld: Bool,
+  reply: Note,
+) {
+  var bee = access.bee(db, user, id, :decide)
+  bee.contest.decide(turn_index, Ruling { is_upheld, reply })
+  db.bees.put(id, bee)
+}
