@@ -28,7 +28,7 @@ pub data Board {
   entrants: List<Entrant>,
   writer: Writer?,
   latest: Attempt?,  // This is none once the bee has moved on from it.
-  did_everyone_miss: Bool,
+  announcement: Text?,
   champion: Text?,
 }
 
@@ -44,9 +44,20 @@ export query now(user: User, db: State, id: Text) -> Board {
       is_makeup: bee.is_makeup(reading.slot),
     }),
     latest: if bee.is_verdict_fresh { attempt(db, bee, bee.turns.size - 1) } else { none },
-    did_everyone_miss: bee.round() > 0 and bee.everyone_missed(bee.round()),
+    announcement: announcement(db, bee),
     champion: bee.champion_id.map(champion_id => name_of(db, champion_id)),
   }
+}
+
+// Says where the bee stands, if that isn't plain from who remains.
+fn announcement(db: State, bee: Contest) -> Text? {
+  if bee.round() == 0 or bee.champion_id is not none { return none }
+  if bee.next_lineup() is [last_id] {
+    return bee.champion_refusal() else "{name_of(db, last_id)} is the last one in. Any appeals?"
+  }
+
+  if not bee.everyone_missed(bee.round()) { return none }
+  "Everyone missed in round {bee.round()}, so it puts nobody out."
 }
 
 fn entrant(db: State, user: User, bee: Contest, id: Str) -> Entrant {
@@ -56,6 +67,16 @@ fn entrant(db: State, user: User, bee: Contest, id: Str) -> Entrant {
     standing: bee.standing(id),
     is_appealing: bee.turns.any(turn => turn.slot.student_id == id and turn.outcome() == :pending),
     is_me: id == user.id,
+  }
+}
+
+pub data History { attempts: List<Attempt>, missed_by_everyone: List<Int> }
+
+export query history(user: User, db: State, id: Text) -> History {
+  bee = access.bee(db, user, id, :follow).contest
+  History {
+    attempts: List.filled_by(bee.turns.size, index => attempt(db, bee, index)),
+    missed_by_everyone: bee.rounds().filter(round => bee.everyone_missed(round)),
   }
 }
 

@@ -68,7 +68,8 @@ test "a bee runs to its champion, through a restart, and is then closed" {
     play_round(room, missed_by: ["amina", "baraka"])
     kill()
     start([])
-    expect standings(room) == [:still_in, :still_in, :out(1)] and board_of(room).did_everyone_miss
+    expect standings(room) == [:still_in, :still_in, :out(1)]
+    expect board_of(room).announcement == "Everyone missed in round 2, so it puts nobody out."
 
     play_round(room, missed_by: ["baraka"])
     room.teacher.send(Server.desk.name_champion(room.id, room.amina.id))

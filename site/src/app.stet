@@ -7,7 +7,9 @@ import ./appeals_screen
 import ./home_screen
 import ./live_screen
 import ./people_screen
+import ./projector_screen
 import ./reset_screens
+import ./rounds_screen
 import ./sign_in { SignInForm }
 import ./students_screen
 import ./words_screen

@@ -16,6 +16,7 @@ pub view BeeLayout(id: Text, children: view()) at "/bees/{id}" in Layout {
       <Brand/>
       <nav>
         <NavLink to="/bees/{id}"><Icon name={icons.presentation}/>"Live"</NavLink>
+        <NavLink to="/bees/{id}/rounds"><Icon name={icons.table}/>"Rounds"</NavLink>
         <NavLink to="/bees/{id}/appeals">
           <Icon name={icons.scale}/>
           if @bee.appeals_waiting > 0 { "Appeals ({@bee.appeals_waiting})" } else { "Appeals" }
@@ -36,7 +37,12 @@ pub view BeeLayout(id: Text, children: view()) at "/bees/{id}" in Layout {
             if @bee.judge is some(judge) { ", judged by {judge}" }
           </p>
         </hgroup>
-        <Progress bee={@bee}/>
+        <div class="row">
+          <Progress bee={@bee}/>
+          <a class="button ghost wide-only" href="/projector/{id}" target="_blank">
+            <Icon name={icons.projector}/>"Projector"
+          </a>
+        </div>
       </header>
       children()
     </main>

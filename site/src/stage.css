@@ -13,5 +13,5 @@ p { font-size: 1em }
 .variants span { font: 1.6em / 1 var(--font-hanzi); vertical-align: middle; color: #fffdf5 }
 .verdict { display: flex; align-items: center; gap: .35em; padding: .3em 1em; border-radius: 2em; font-weight: 700; color: #fff; background: #c23b30 }
 .verdict.right { color: #12301f; background: #a5e3b5 }
-.reprieve { padding: .4em .9em; border-radius: .4em; font-weight: 600; color: #3a2b05; background: #f1d38a }
+.announcement { padding: .4em .9em; border-radius: .4em; font-weight: 600; color: #3a2b05; background: #f1d38a }
 .trophy { width: 5em; height: 5em; color: #f1d38a; stroke-width: 1.25 }

@@ -26,9 +26,7 @@ pub view Stage(scene: Board, answer: Word? = none) {
         if scene.round == 0 { "The bee hasn't begun yet." } else { "Listen for the next name." }
       </p>
     }
-    if scene.did_everyone_miss and scene.champion is none {
-      <p class="reprieve">"Everyone missed in round {scene.round}, so it puts nobody out."</p>
-    }
+    if scene.announcement is some(news) { <p class="announcement">{news}</p> }
   </section>
 }
 

@@ -1,6 +1,7 @@
 // Who remains, and who is out.
 import avatar { Avatar }
 import ../../src/board { Board, Entrant }
+import ./wording { standing_label }
 
 pub view Standings(scene: Board) {
   live remaining = scene.entrants.filter(it => not is_gone(it))
@@ -40,12 +41,9 @@ view Tile(entrant: Entrant, is_writing: Bool) {
 
 fn caption(entrant: Entrant, is_writing: Bool) -> Text? {
   if is_writing { return "At the board" }
-  if entrant.is_appealing { return "Appealing" }
-  match entrant.standing {
-    :still_in => none
-    :at_risk => "Missed, at risk"
-    :making_up(rounds) => "Owes {rounds.size.with_noun("word", "words")}"
-    :out(round) => "Out in round {round}"
-    :withdrawn => "Withdrawn"
+  if entrant.standing is :still_in and not entrant.is_appealing {
+    none
+  } else {
+    standing_label(entrant)
   }
 }

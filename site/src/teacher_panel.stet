@@ -52,6 +52,9 @@ view Checklist(bee: Summary, word_count: Int) {
         "{word_count} so far. Each round takes one for each student who is in."
       </Chore>
     </ul>
+    <p class="muted">
+      "Once you begin, this screen shows the answers. To show the class, open Projector."
+    </p>
   </section>
 }
 

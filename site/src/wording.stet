@@ -1,5 +1,5 @@
 // Phrases that several screens use.
-import ../../src/board { Attempt }
+import ../../src/board { Attempt, Entrant }
 
 pub fn round_label(round: Int, is_makeup: Bool) -> Text {
   if is_makeup { "Makeup for round {round}" } else { "Round {round}" }
@@ -11,6 +11,17 @@ pub fn verdict_label(attempt: Attempt) -> Text {
     some(:upheld) => "Right, on appeal"
     some(:denied) => "Wrong, appeal denied"
     none => if attempt.is_right { "Right" } else { "Wrong" }
+  }
+}
+
+pub fn standing_label(entrant: Entrant) -> Text {
+  if entrant.is_appealing { return "Appealing" }
+  match entrant.standing {
+    :still_in => "Still in"
+    :at_risk => "Missed, at risk"
+    :making_up(rounds) => "Owes {rounds.size.with_noun("word", "words")}"
+    :out(round) => "Out in round {round}"
+    :withdrawn => "Withdrawn"
   }
 }
 

@@ -15,7 +15,8 @@ pub fn Contest.next_round_refusal(self) -> Text? {
   none
 }
 
-fn Contest.next_lineup(self) -> List<Text> {
+// The students who are in, and have nothing to make up.
+pub fn Contest.next_lineup(self) -> List<Text> {
   @remaining().filter(id => @rounds_owed(id).is_empty())
 }
 

@@ -1,0 +1,14 @@
+.projector { display: grid; gap: 1.5vw 2vw; min-height: 100dvh; padding: 2vw }
+header { display: flex; align-items: center; justify-content: space-between; gap: 1rem }
+.front { display: grid }
+
+@media (min-width: 48rem) {
+  .projector { grid-template: auto minmax(0, 1fr) / repeat(2, minmax(0, 1fr)); height: 100dvh }
+  header { grid-column: 1 / -1 }
+  h1 { font-size: 2.8vw }
+  header :global(.progress) { height: auto; padding: .3em .8em; font-size: 1.7vw; line-height: 1.3 }
+  .front { font-size: min(1.9vw, 3.3vh) }
+  .names { font-size: min(1.4vw, 2.1vh); overflow-y: auto; padding: 2px }
+  .crowded { grid-template-columns: minmax(0, 2fr) minmax(0, 3fr) }
+  .crowded .names { font-size: min(1.02vw, 1.55vh) }
+}
