@@ -18,6 +18,7 @@
 /* A form with one field and its button beside it. */
 .one-line { display: flex; flex-flow: row wrap; align-items: end; gap: .75rem; max-width: none }
 .one-line > div { flex: 1 1 14rem }
+.one-line > button { align-self: end }
 
 /* Two columns, which stack on a phone. */
 .halves { display: grid; grid-template-columns: minmax(0, 1fr); gap: 1.25rem; align-items: start }
@@ -30,6 +31,7 @@
 
 .bee-cards { display: grid; grid-template-columns: repeat(auto-fill, minmax(min(18rem, 100%), 1fr)); gap: 1rem; padding: 0; list-style: none }
 .bee-cards .card { display: grid; gap: .5rem; height: 100%; color: inherit; text-decoration: none }
+.bee-cards h2 { margin: 0; font: 700 1.35rem var(--font-heading) }
 .bee-cards .card:hover { border-color: var(--primary) }
 
 .word-row { display: flex; flex: 1; align-items: center; gap: .25rem; min-width: 0 }

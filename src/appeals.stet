@@ -15,7 +15,8 @@ pub data Case {
   is_round_at_stake: Bool,   // Whether upholding it would make the others' misses count.
 }
 
-// `appealable` has the user's own misses that they can still appeal. `cases` is latest first.
+// `appealable` has the user's own misses that they can still appeal. `cases` has those that
+// are waiting first.
 pub data Docket { appealable: List<Attempt> = [], cases: List<Case> = [] }
 
 export query docket(user: User, db: State, id: Text) -> Docket {
@@ -34,6 +35,7 @@ export query docket(user: User, db: State, id: Text) -> Docket {
     }
   }
 
+  found.cases.sort_by(filed => filed.attempt.appeal != :pending)
   found
 }
 

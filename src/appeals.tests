@@ -33,6 +33,7 @@ test "a student appeals, and is told which rounds they owe but not the words" wi
     expect teacher.is_visible("If this is upheld now, chege makes up rounds 2 and 3.")
     teacher.type("Reply to chege (optional)", "Well argued.")
     teacher.click("Uphold chege's appeal")
+    teacher.click("Uphold it")
     expect teacher.texts(css(".owed li > div, .owed .hanzi")) == ["Round 2", "八", "Round 3", "九"]
 
     wait(3s)
@@ -81,6 +82,7 @@ test "the teacher is warned when upholding would put others out, and may deny" w
     tab = room.teacher.open_tab("/bees/{room.id}/appeals")
     expect tab.has_text(css(".stakes"), "the others who missed are out")
     tab.click("Deny amina's appeal")
+    tab.click("Deny it")
     wait(3s)
     expect classmate.is_visible("Denied") and not classmate.received_text().contains("Look again")
     expect standings(room) == [:still_in, :still_in, :still_in]

@@ -27,14 +27,13 @@ test "the scoresheet has each word, and counts upheld appeals and makeups as rig
     write(room, "chege", :right)
     wait(3s)
 
-    expect tab.texts(css("thead th"))[3..]
+    expect tab.texts(css("thead th"))[2..]
       == ["Round 1", "Round 2", "Round 3 (all missed)", "Round 4"]
-    expect column(tab, 1) == ["baraka", "amina", "chege"]
-    expect column(tab, 2) == ["Still in", "Out in round 4", "Owes 1 word"]
-    expect column(tab, 3) == ["3", "2", "2"]
-    expect column(tab, 4) == ["二 èr Right", "一 yī Right", "三 sān Right, on appeal"]
-    expect column(tab, 5) == ["五 wǔ Right", "四 sì Right", "十 shí Right Makeup"]
-    expect column(tab, 7) == ["九 jiǔ Right", "八 bā Wrong", "Owed"]
+    expect column(tab, 1) == ["baraka Still in", "amina Out in round 4", "chege Owes 1 word"]
+    expect column(tab, 2) == ["3", "2", "2"]
+    expect column(tab, 3) == ["二 èr Right", "一 yī Right", "三 sān Right, on appeal"]
+    expect column(tab, 4) == ["五 wǔ Right", "四 sì Right", "十 shí Right Makeup"]
+    expect column(tab, 6) == ["九 jiǔ Right", "八 bā Wrong", "Owed"]
   })
 }
 

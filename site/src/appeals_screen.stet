@@ -1,5 +1,6 @@
 // Every appeal in a bee. The teacher decides them here.
 import icons { Icon }
+import widgets/dialog
 import ../../src/appeals { Case, Exchange }
 import ../../src/bees
 import ../../src/contest { Note }
@@ -81,24 +82,25 @@ fn stakes(filed: Case) -> Text {
 
 view Decision(id: Text, filed: Case) {
   var reply: Note = ""
-  live index = filed.attempt.index
+  live name = filed.attempt.name
 
-  <Field label="Reply to {filed.attempt.name} (optional)" maxlength="300" value={edit @reply}/>
+  fn decide(is_upheld: Bool) {
+    verb = if is_upheld { "Uphold" } else { "Deny" }
+    if await dialog.confirm(
+      "{verb} {@name}'s appeal?",
+      detail: "Your decision is final.",
+      accept: "{verb} it",
+    ) {
+      await Server.appeals.decide(id, filed.attempt.index, is_upheld, @reply)
+    }
+  }
+
+  <Field label="Reply to {@name} (optional)" maxlength="300" value={edit @reply}/>
   <div class="row">
-    <button
-      class="primary"
-      aria-label="Uphold {filed.attempt.name}'s appeal"
-      on.click={await Server.appeals.decide(id, @index, true, @reply)}
-    >
+    <button class="primary" aria-label="Uphold {@name}'s appeal" on.click={await decide(true)}>
       "Uphold"
     </button>
-    <button
-      aria-label="Deny {filed.attempt.name}'s appeal"
-      on.click={await Server.appeals.decide(id, @index, false, @reply)}
-    >
-      "Deny"
-    </button>
-    <small class="muted">"Your decision is final."</small>
+    <button aria-label="Deny {@name}'s appeal" on.click={await decide(false)}>"Deny"</button>
   </div>
 }
 

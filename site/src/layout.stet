@@ -23,7 +23,9 @@ pub view Layout(children: view()) {
 }
 
 // Goes around the screens that a visitor may see.
-pub view VisitorLayout(children: view()) in Layout {
+pub view VisitorLayout(children: view()) in Layout { <VisitorFrame>children()</VisitorFrame> }
+
+pub view VisitorFrame(children: view()) {
   <main class="flow narrow visitor">
     <Brand/>
     children()

@@ -14,7 +14,11 @@ view ProjectorScreen(id: Text) at "/projector/{id}" in Layout {
   task live { await Server.follow_changes() }
 
   <title>"Projector · {@bee.title}"</title>
-  <main class="projector" class.crowded={@scene.entrants.size > 24}>
+  <main
+    class="projector"
+    class.roomy={@scene.entrants.size <= 14}
+    class.crowded={@scene.entrants.size > 24}
+  >
     <header><h1>{@bee.title}</h1><Progress bee={@bee}/></header>
     <div class="front"><Stage scene={@scene}/></div>
     <div class="names"><Standings scene={@scene}/></div>

@@ -7,3 +7,4 @@
 .sign { flex: none; color: inherit }
 [lang] { font: 1.35rem var(--font-hanzi) }
 small { color: inherit; font-size: .75rem }
+.standing { color: var(--muted-foreground) }

@@ -24,26 +24,24 @@ view RoundsScreen(id: Text) at "/bees/{id}/rounds" in BeeLayout {
 view Scoresheet(scene: Board, history: History) {
   live scores = scene.entrants.map(entrant => score_of(entrant, scene, history))
   live columns = columns_for(scene.round, history)
+  var query = data_table.Query { page_size: 100 }  // The whole class fits on one page.
   live table = data_table.table(
     @scores,
     score => score.id,
     @columns,
-    default_sort: "-right,name",
-    is_paged: false,
+    @query,
+    default_sort: "-right",
+    on.query: @query = value,
   )
   live attempts = Map.of(history.attempts, it => ((it.student_id, it.round), it))
 
-  <data_table.Table
-    table={@table}
-    label="Scoresheet"
-    cards={false}
-    class="pin-first"
-    style.max-height="75vh"
-  >
+  <data_table.Table table={@table} label="Scoresheet" cards={false} class="pin-first">
     view cell(score, field) {
       round = field.to_int() else 0
-      if round == 0 {
-        "{@table.cell_text(score, field)}"
+      if field == "name" {
+        <div>{score.name}</div><small class="standing">{score.standing}</small>
+      } else if field == "right" {
+        "{score.right}"
       } else if @attempts.get((score.id, round)) is some(attempt) {
         <Mark attempt={attempt}/>
       } else if is_owed(scene, score.id, round) {
@@ -67,7 +65,6 @@ fn score_of(entrant: Entrant, scene: Board, history: History) -> Score {
 fn columns_for(round_count: Int, history: History) -> List<data_table.Column> {
   var columns: List<data_table.Column> = [
     data_table.column("name", "Student"),
-    data_table.column("standing", "Standing"),
     data_table.column("right", "Right"),
   ]
 

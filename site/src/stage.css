@@ -5,11 +5,12 @@
   color: #d5e0d6; background: radial-gradient(ellipse at 30% 15%, #2f4c41, #1c3029 75%);
   border: .45em solid #a97c4f; border-radius: .75em; box-shadow: inset 0 0 1.5em #0006;
 }
-h2 { font-size: 2em; line-height: 1.15; color: #fffdf5 }
+h2, p { margin: 0 }
+h2 { font: 700 2em / 1.15 var(--font-heading); color: #fffdf5 }
 p { font-size: 1em }
 .eyebrow { font-size: .8em; font-weight: 600; letter-spacing: .12em; text-transform: uppercase; color: #f1d38a }
 .reading { font-size: 1.3em }
-.reading strong { color: #fffdf5 }
+.reading strong { font-weight: 500; color: #fffdf5 }
 .variants span { font: 1.6em / 1 var(--font-hanzi); vertical-align: middle; color: #fffdf5 }
 .verdict { display: flex; align-items: center; gap: .35em; padding: .3em 1em; border-radius: 2em; font-weight: 700; color: #fff; background: #c23b30 }
 .verdict.right { color: #12301f; background: #a5e3b5 }
