@@ -1,4 +1,5 @@
 // Setting up a bee, and listing the ones that a person has a seat in.
+import calls { Edit, Seen }
 import server/backend { Staff, Tx, User }
 import ./access
 import ./account { name_of }
@@ -9,7 +10,7 @@ pub type Seat = access.Seat
 
 pub data Summary {
   key id: Text,
-  title: Text,
+  title: Title,
   my_seat: Seat,
   teacher: Text,
   judge: Text?,
@@ -47,4 +48,18 @@ export mutation create(teacher: Staff, edit db: State, edit tx: Tx, title: Title
   id = tx.new_id()
   db.bees.insert(id, Bee { title, teacher_id: teacher.id })
   id
+}
+
+export mutation rename(user: User, edit db: State, id: Text, title: Edit<Title>) -> Title {
+  var bee = access.bee(db, user, id, :run)
+  bee.title = title.over(bee.title)
+  db.bees.put(id, bee)
+  bee.title
+}
+
+export mutation delete(user: User, edit db: State, seen: Seen<Summary>) {
+  id = seen.value.id
+  seen.check_unchanged(summarize(db, user, id, access.bee(db, user, id, :delete)))
+  for key in db.words.all().under(id).keys() { db.words.remove(key) }
+  db.bees.remove(id)
 }

@@ -7,7 +7,7 @@ import server/members { Member }
 import ./access
 import ./account { name_of }
 import ./roles { Role }
-import ./state { database, State }
+import ./state { Bee, database, State }
 
 // The address tells apart two students who have the same name.
 pub data Student { key id: Text, name: Text, email: Text }
@@ -43,9 +43,14 @@ fn is_student(member: Member) -> Bool {
   member.role == Role.student.rank() and not member.disabled and not member.invited
 }
 
+fn is_student_id(tx: Tx, id: Str) -> Bool {
+  tx.members.get(id) is some(member) and is_student(member)
+}
+
 fn check_is_student(tx: Tx, id: Str) {
-  if tx.members.get(id) is some(member) and is_student(member) { return }
-  fail calls.invalid("That isn't the account of a current student.")
+  if not is_student_id(tx, id) {
+    fail calls.invalid("That isn't the account of a current student.")
+  }
 }
 
 export mutation enter(user: User, edit db: State, edit tx: Tx, id: Text, student_ids: List<Text>) {
@@ -68,4 +73,21 @@ export mutation make_judge(user: User, edit db: State, edit tx: Tx, id: Text, st
   bee.contest.take_off(student_id)
   bee.judge_id = student_id
   db.bees.put(id, bee)
+}
+
+// Sets up another bee for the same class, without anyone who has since left, and returns its id.
+export mutation rematch(
+  user: User,
+  edit db: State,
+  edit tx: Tx,
+  id: Text,
+  title: state.Title,
+) -> Text {
+  earlier = access.bee(db, user, id, :see_plans)
+  var bee = Bee { title, teacher_id: user.id }
+  bee.contest.enter(earlier.contest.contestants.filter(student_id => is_student_id(tx, student_id)))
+  if earlier.judge_id is some(judge_id) and is_student_id(tx, judge_id) { bee.judge_id = judge_id }
+  new_id = tx.new_id()
+  db.bees.insert(new_id, bee)
+  new_id
 }

@@ -2,6 +2,7 @@
 import icons { Icon }
 import ../../src/account
 import ../../src/bees { Summary }
+import ./bee_menu { BeeMenu }
 import ./layout { AccountMenu, Brand, Layout, NavLink }
 
 pub view BeeLayout(id: Text, children: view()) at "/bees/{id}" in Layout {
@@ -42,6 +43,7 @@ pub view BeeLayout(id: Text, children: view()) at "/bees/{id}" in Layout {
           <a class="button ghost wide-only" href="/projector/{id}" target="_blank">
             <Icon name={icons.projector}/>"Projector"
           </a>
+          if @bee.my_seat is :teacher { <BeeMenu key={id} bee={@bee}/> }
         </div>
       </header>
       children()
