@@ -1,12 +1,32 @@
 // A user's own account.
+import editing { Draft }
 import ../../src/account
 import ./layout { Field, PlainLayout }
 
 view AccountScreen() at "/account" in PlainLayout {
-  var is_changed = false
+  live name = await Server.account.my_name()
+  live is_teacher = await Server.account.is_teacher()
 
   <title>"Your account"</title>
   <h1>"Your account"</h1>
+  <div class="halves">
+    <PasswordForm/>
+    if @is_teacher { <NameForm name={@name}/> }
+  </div>
+}
+
+view NameForm(name: Text) {
+  var draft = Draft.of(name)
+
+  <form class="card" edits={edit @draft} key={1} on.submit={await Server.account.rename(form)}>
+    <Field label="The name that your students see" value={edit @draft} required/>
+    <button>"Change name"</button>
+  </form>
+}
+
+view PasswordForm() {
+  var is_changed = false
+
   <form
     class="card"
     on.submit={
