@@ -1,5 +1,5 @@
 // Joining, signing in, and a user's own account.
-import calls { Edit }
+import calls
 import server/backend { Password, Session, Staff, User }
 import ../share/joining { anyone_may_join }
 import ./account_mail
@@ -13,11 +13,8 @@ pub fn name_of(db: State, user_id: Str) -> Text { db.names.get(user_id) else "" 
 export query my_name(user: User, db: State) -> Text { name_of(db, user.id) }
 
 // Students can't do this, since their names are on the projector.
-export mutation rename(teacher: Staff, edit db: State, name: Edit<Text>) -> Text {
-  typed = UserName.of(name.over(name_of(db, teacher.id)))
-    else fail calls.invalid("Enter a name of up to 100 characters.")
-  db.names.put(teacher.id, typed)
-  typed
+export mutation rename(teacher: Staff, edit db: State, name: UserName) {
+  db.names.put(teacher.id, name)
 }
 
 export query is_teacher(user: User) -> Bool { user.role >= Role.teacher.rank() }

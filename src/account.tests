@@ -88,7 +88,6 @@ test "a teacher can change their name, and a student can't" with scenarios, test
     tab.type("The name that your students see", "Li Laoshi")
     tab.click("Change name")
     expect admin.send(Server.account.my_name()) == "Li Laoshi"
-    expect joined("ann").send(Server.account.rename(Edit.of("ann", "Boss"))) fails e
-      and e.kind is :forbidden
+    expect joined("ann").send(Server.account.rename("Boss")) fails e and e.kind is :forbidden
   })
 }

@@ -1,5 +1,4 @@
 // A user's own account.
-import editing { Draft }
 import ../../src/account
 import ./layout { Field, PlainLayout }
 
@@ -16,10 +15,8 @@ view AccountScreen() at "/account" in PlainLayout {
 }
 
 view NameForm(name: Text) {
-  var draft = Draft.of(name)
-
-  <form class="card" edits={edit @draft} key={1} on.submit={await Server.account.rename(form)}>
-    <Field label="The name that your students see" value={edit @draft} required/>
+  <form class="card" on.submit={await Server.account.rename(form)}>
+    <Field label="The name that your students see" name="name" value={name} required/>
     <button>"Change name"</button>
   </form>
 }
