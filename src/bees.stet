@@ -44,9 +44,9 @@ export query summary(user: User, db: State, id: Text) -> Summary {
   summarize(db, user, id, access.bee(db, user, id, :follow))
 }
 
-export mutation create(teacher: Staff, edit db: State, edit tx: Tx, title: Title) -> Text {
+export mutation create(_: Staff, edit db: State, edit tx: Tx, title: Title) -> Text {
   id = tx.new_id()
-  db.bees.insert(id, Bee { title, teacher_id: teacher.id })
+  db.bees.insert(id, Bee { title, teacher_id: tx.user_id })
   id
 }
 

@@ -5,6 +5,7 @@ import server/private_rows { Private }
 import server/saved_state
 import server/store
 import ./contest { Contest }
+import ./fair_play
 import ./roles { Role }
 import ./word { Word }
 
@@ -26,6 +27,11 @@ pub fn Bee.is_over(self) -> Bool { @contest.champion_id is not none }
 
 pub fn Bee.is_judge_competing(self) -> Bool {
   @judge_id is some(judge_id) and @contest.contestants.has(judge_id)
+}
+
+pub fn Bee.set_judge(edit self, student_id: Str) {
+  @contest.take_off(student_id)
+  @judge_id = student_id
 }
 
 // The ids of everyone who has a seat in this bee.
@@ -91,12 +97,77 @@ pub State is saved_state.Stored {
       else => old_bee?.teacher_id == new_bee?.teacher_id
     })
 
-    tx.guard_rule("a bee belongs to the teacher who set it up", has_owner)
+    kept_has_owner = tx.keeps_rule("a bee belongs to the teacher who set it up", has_owner)
+    proved require kept_has_owner
 
     is_own_list = words.all_changes(before.words, ((bee_id, _), _, _) => {
       before.bees.get(bee_id)?.teacher_id == tx.user_id
     })
 
-    tx.guard_rule("only its teacher changes a bee's words", is_own_list)
+    kept_is_own_list = tx.keeps_rule("only its teacher changes a bee's words", is_own_list)
+    proved require kept_is_own_list
+
+    run_by_teacher = all_edits(before, after, (was, now) => {
+      was.teacher_id == tx.user_id or fair_play.has_same_plan(was, now)
+    })
+
+    kept_run_by_teacher = tx.keeps_rule("only its teacher runs a bee", run_by_teacher)
+    proved require kept_run_by_teacher
+
+    judged_by_judge = all_edits(before, after, (was, now) => {
+      was.judge_id == tx.user_id or fair_play.has_same_verdicts(was.contest, now.contest)
+    })
+
+    kept_judged_by_judge = tx.keeps_rule("only the judge records a verdict", judged_by_judge)
+    proved require kept_judged_by_judge
+
+    own_appeals = all_edits(before, after, (was, now) => {
+      fair_play.only_appeals_by(tx.user_id, was.contest, now.contest)
+    })
+
+    kept_own_appeals = tx.keeps_rule("a student appeals only their own words", own_appeals)
+    proved require kept_own_appeals
+
+    decided_once = all_edits(before, after, (was, now) => {
+      fair_play.keeps_rulings(was.contest, now.contest, may_decide: was.teacher_id == tx.user_id)
+    })
+
+    kept_decided_once =
+      tx.keeps_rule("only the teacher decides an appeal, and that's final", decided_once)
+    proved require kept_decided_once
+
+    history = all_edits(before, after, (was, now) => {
+      fair_play.keeps_turns(was.contest, now.contest) and (not was.is_over() or was == now)
+    })
+
+    kept_history = tx.keeps_rule("no turn is erased, and a finished bee never changes", history)
+    proved require kept_history
   }
+
+  fn invariants(before: State, after: State, edit checks: saved_state.Checks) {
+    fair_champion = after.bees.all_changes(before.bees, (_, _, new_bee) => {
+      bee = new_bee else return true
+      champion_id = bee.contest.champion_id else return true
+      fair_play.has_won(bee.contest, champion_id)
+    })
+
+    kept_fair_champion =
+      checks.keeps_rule("the champion is the last one in, with nothing outstanding", fair_champion)
+    proved require kept_fair_champion
+
+    fair_judge = after.bees.all_changes(before.bees, (_, old_bee, new_bee) => {
+      new_bee?.is_judge_competing() != true or old_bee?.is_judge_competing() == true
+    })
+
+    kept_fair_judge = checks.keeps_rule("the judge isn't competing", fair_judge)
+    proved require kept_fair_judge
+  }
+}
+
+// Tests each bee that a change has edited, as it was and as it is now.
+fn all_edits(before: State, after: State, is_fair: fn(Bee, Bee) -> Bool) -> Bool {
+  after.bees.all_changes(before.bees, (_, old_bee, new_bee) => {
+    (some(was), some(now)) = (old_bee, new_bee) else return true
+    is_fair(was, now)
+  })
 }

@@ -70,8 +70,7 @@ export mutation take_off(user: User, edit db: State, id: Text, student_id: Text)
 export mutation make_judge(user: User, edit db: State, edit tx: Tx, id: Text, student_id: Text) {
   var bee = access.bee(db, user, id, :run)
   check_is_student(tx, student_id)
-  bee.contest.take_off(student_id)
-  bee.judge_id = student_id
+  bee.set_judge(student_id)
   db.bees.put(id, bee)
 }
 
@@ -86,7 +85,7 @@ export mutation rematch(
   earlier = access.bee(db, user, id, :see_plans)
   var bee = Bee { title, teacher_id: user.id }
   bee.contest.enter(earlier.contest.contestants.filter(student_id => is_student_id(tx, student_id)))
-  if earlier.judge_id is some(judge_id) and is_student_id(tx, judge_id) { bee.judge_id = judge_id }
+  if earlier.judge_id is some(judge_id) and is_student_id(tx, judge_id) { bee.set_judge(judge_id) }
   new_id = tx.new_id()
   db.bees.insert(new_id, bee)
   new_id

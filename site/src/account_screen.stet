@@ -15,6 +15,7 @@ view AccountScreen() at "/account" in PlainLayout {
 }
 
 view NameForm(name: Text) {
+  // allow(unchecked-edit): Nobody else can change this name.
   <form class="card" on.submit={await Server.account.rename(form)}>
     <Field label="The name that your students see" name="name" value={name} required/>
     <button>"Change name"</button>
