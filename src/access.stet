@@ -67,6 +67,10 @@ pub fn my_bees(db: State, user: User) -> List<(Text, Bee)> {
 
 // All of a bee's words, used or not, by id. It fails for anyone but the teacher.
 pub fn words(db: State, user: User, bee_id: Str) -> Map<Text, Word> {
+  claim if succeeds {
+    db.bees.row(bee_id)?.teacher_id == user.id and user.role > Role.student.rank()
+  }
+
   _ = bee(db, user, bee_id, :see_plans)
   var by_id = Map<Text, Word>()
   for row in db.words.all().under(bee_id) {
@@ -80,6 +84,12 @@ pub fn words(db: State, user: User, bee_id: Str) -> Map<Text, Word> {
 
 // The one word that the judge may see before the class does.
 pub fn word_at_board(db: State, user: User, bee_id: Str) -> Word? {
+  claim if succeeds and result is not none {
+    db.bees.row(bee_id) is some(saved)
+      and saved.contest.at_board is not none
+      and (saved.teacher_id == user.id or saved.judge_id == user.id)
+  }
+
   reading = try bee(db, user, bee_id, :see_answer).contest.at_board
   stored = try db.words.get((bee_id, reading.word_id))
   stored.read(private_rows.read_as(bee_id))

@@ -5,6 +5,7 @@
 part contest/appeals, contest/champion, contest/entries, contest/rounds, contest/standing
 
 import calls
+import ./fair_play
 import ./word { Word }
 
 pub type Verdict = right | wrong

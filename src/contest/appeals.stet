@@ -35,6 +35,14 @@ pub fn Contest.appeal(edit self, student_id: Str, turn_index: Int, ground: Groun
 }
 
 pub fn Contest.decide(edit self, turn_index: Int, ruling: Ruling) {
+  // If somebody was right in that round already, no decision can put anyone out.
+  claim if (old @turns).get(turn_index) is some(turn)
+      and fair_play.anyone_was_right(old self, turn.slot.round) {
+    every id in @contestants {
+      if fair_play.is_left(old self, id) { fair_play.is_left(self, id) }
+    }
+  }
+
   appeal = @turns.get(turn_index)?.appeal else fail calls.not_found("There's no such appeal.")
   if appeal.ruling is not none { fail calls.invalid("That appeal has been decided already.") }
   @turns[turn_index].appeal = Appeal { ..appeal, ruling }
@@ -42,6 +50,21 @@ pub fn Contest.decide(edit self, turn_index: Int, ruling: Ruling) {
 
 // The rounds that a student has to make up before they rejoin, oldest first.
 pub fn Contest.rounds_owed(self, student_id: Str) -> List<Int> {
+  // Every missed round that somebody got right is listed.
+  claim every i, lineup in @lineups {
+    if fair_play.is_left(self, student_id)
+        and not lineup.has(student_id)
+        and fair_play.anyone_was_right(self, i + 1) {
+      result.has(i + 1) or fair_play.has_written(self, student_id, i + 1)
+    }
+  }
+
+  // Nobody writes twice for one round, or makes up an earlier round that everyone missed.
+  claim every round in result {
+    not fair_play.has_written(self, student_id, round)
+      and (round == @lineups.size or fair_play.anyone_was_right(self, round))
+  }
+
   if @remains(student_id) { @rounds_missed(student_id) } else { [] }
 }
 

@@ -22,6 +22,20 @@ pub fn Contest.next_lineup(self) -> List<Text> {
 
 // The caller names the round, so that a screen that's out of date can't begin a later one.
 pub fn Contest.begin_round(edit self, round: Int) {
+  // Nobody joins a round while they're out, or before they've made up what they missed.
+  claim if succeeds {
+    every id in @lineups[round - 1] {
+      fair_play.is_left(old self, id) and fair_play.owes_nothing(old self, id)
+    }
+  }
+
+  // Everyone else does.
+  claim every id in @contestants {
+    if succeeds and fair_play.is_left(old self, id) and fair_play.owes_nothing(old self, id) {
+      @lineups[round - 1].has(id)
+    }
+  }
+
   if round != @round() + 1 { fail calls.invalid("Round {round} isn't the next round.") }
   if @next_round_refusal() is some(reason) { fail calls.invalid(reason) }
   @lineups.push(@next_lineup())

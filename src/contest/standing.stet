@@ -9,6 +9,19 @@ pub type Standing =
   | withdrawn
 
 pub fn Contest.standing(self, student_id: Str) -> Standing {
+  // One miss puts a student out, unless nobody is right in that round.
+  claim (result is :out(_) | :withdrawn) == not fair_play.is_left(self, student_id)
+  claim (result is :withdrawn) == @withdrawn.has(student_id)
+
+  // Nobody goes out in a round that everyone missed, or on a word whose appeal they won.
+  claim if result is :out(round) {
+    fair_play.anyone_was_right(self, round) and any turn in @turns {
+      turn.slot == Slot { student_id, round }
+        and turn.verdict is :wrong
+        and turn.appeal?.ruling?.is_upheld != true
+    }
+  }
+
   if @withdrawn.has(student_id) { return :withdrawn }
   if @round_put_out(student_id) is some(round) { return :out(round) }
   owed = @rounds_owed(student_id)
