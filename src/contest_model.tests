@@ -54,32 +54,46 @@ fn Paper.mark(edit self, slot: Slot, is_right: Bool) {
   }
 }
 
+// What the teacher would write down after a step.
+type Event = nothing_new | new_round | marked(slot: Slot, is_right: Bool) | left(student_id: Text)
+
+fn Paper.note(edit self, event: Event) {
+  match event {
+    :nothing_new => {}
+    :new_round => self = @next_round()
+    :marked(slot, is_right) => @mark(slot, is_right)
+    :left(student_id) => @pupils[student_id] = Pupil { has_left: true }
+  }
+}
+
 // Tries one random thing, which the contest may refuse.
-fn take_step(edit bee: Contest, edit paper: Paper, edit rng: Rng) {
-  student_id = rng.choice(bee.contestants) else return
+fn take_step(edit bee: Contest, edit rng: Rng) -> Event {
+  student_id = copy bee.contestants[rng.below(bee.contestants.size)]
   latest = bee.turns.find_last_where(turn => turn.slot.student_id == student_id) else -1
   is_right = rng.chance(0.6)
   match rng.below(40) {
     0..=7 => {
       bee.begin_round(bee.round() + 1)
-      paper = paper.next_round()
+      return :new_round
     }
-    8..=19 => bee.call_to_board(rng.choice(bee.queue()) else return)
+    8..=19 => bee.call_to_board(rng.choice(bee.queue()) else return :nothing_new)
     20..=31 => {
-      reading = copy (bee.at_board else return)
+      reading = copy (bee.at_board else return :nothing_new)
       bee.record(reading.word_id, any_word, if is_right { :right } else { :wrong })
-      paper.mark(reading.slot, is_right)
+      return :marked(reading.slot, is_right)
     }
     32..=34 => bee.appeal(student_id, latest, :other, "")
     35..=38 => {
       bee.decide(latest, Ruling { is_upheld: is_right, reply: "" })
-      if is_right { paper.mark(bee.turns[latest].slot, true) }
+      if is_right { return :marked(bee.turns[latest].slot, true) }
     }
     else => {
       bee.withdraw(student_id)
-      paper.pupils[student_id] = Pupil { has_left: true }
+      return :left(student_id)
     }
   }
+
+  :nothing_new
 }
 
 fn can_go_on(bee: Contest) -> Bool {
@@ -97,8 +111,46 @@ test "a random bee agrees with the paper, never gets stuck, and never loses ever
   var rng = random.new(seed), bee = contest_of(each("a b", "a b c d"), word_count: 300)
   var paper = Paper { pupils: Map.of(bee.contestants, id => (id, Pupil {})) }
   for _ in 0..300 {
-    take_step(edit bee, edit paper, edit rng) catch _ {}
+    paper.note(take_step(edit bee, edit rng) catch _ { :nothing_new })
     for id in bee.contestants { expect bee.standing(id) == paper.standing(id) }
     expect can_go_on(bee) and not bee.remaining().is_empty()
   }
+}
+
+// Tries one of the things that the paper has no way to record.
+fn interrupt(edit bee: Contest, edit rng: Rng) {
+  match rng.below(12) {
+    0..=1 => bee.correct(bee.turns.size - 1, if rng.chance(0.5) { :right } else { :wrong })
+    2 => bee.swap_word(copy (bee.at_board else return).word_id)
+    3 if rng.chance(0.1) => bee.enter(["late"])
+    else => {}
+  }
+}
+
+test "corrections, swaps and latecomers can't repeat a word or crown the wrong student" (
+  seed: u32,
+) {
+  var rng = random.new(seed), bee = contest_of("a b c", word_count: 400), words_read = List<Text>()
+  for step in 0..400 {
+    earlier = copy bee.at_board
+    if step % 2 == 0 {
+      _ = take_step(edit bee, edit rng) catch _ {}
+    } else {
+      interrupt(edit bee, edit rng) catch _ {}
+    }
+
+    if bee.at_board is some(reading) and bee.at_board != earlier {
+      expect not words_read.has(reading.word_id) and not bee.deck.has(reading.word_id)
+      words_read.push(reading.word_id)
+    }
+
+    expect can_go_on(bee) and not bee.remaining().is_empty()
+    if bee.champion_refusal() is none { expect was_never_beaten(bee, bee.remaining()[0]) }
+  }
+}
+
+// Whether they were right in every round that anyone was.
+fn was_never_beaten(bee: Contest, student_id: Str) -> Bool {
+  right = bee.turns.filter(turn => turn.is_right()).map(turn => turn.slot)
+  right.all(slot => right.has(Slot { student_id, round: slot.round }))
 }

@@ -1,0 +1,80 @@
+// Each of these plays a scene twice, changing only a secret, and fails if any route then sends a
+// student something different.
+import calls { Edit }
+import server/scenarios { Reply, anonymous }
+import server/two_worlds
+import ./appeals
+import ./classroom { Classroom, call_up, new_classroom, play_round }
+import ./desk
+import ./main { play }
+import ./word { Word }
+import ./words { UnusedWord }
+
+with scenarios
+
+const lion = Word { characters: "狮子", pinyin: "shīzi", meaning: "lion", variants: "獅子" }
+const giraffe = Word { characters: "长颈鹿", pinyin: "chángjǐnglù", meaning: "giraffe" }
+
+fn unused_at(room: Classroom, place: Int) -> UnusedWord {
+  copy room.teacher.send(Server.words.unused(room.id))[place]
+}
+
+fn rewrite(room: Classroom, unused: UnusedWord, secret: Word) -> Reply {
+  room.teacher.post_call(Server.words.update(room.id, unused.id, Edit.of(unused.word, secret)))
+}
+
+test "no student can tell what an unused word is, even the judge or the one who owes it" {
+  set_time_limit(5m)
+  two_worlds.run(play, worlds => {
+    room = new_classroom()
+    play_round(room, missed_by: ["chege"])
+    play_round(room)
+    play_round(room)
+    room.chege.client.send(Server.appeals.file(room.id, 2, :variant_form, ""))
+    room.teacher.send(Server.appeals.decide(room.id, 2, true, ""))
+    second_makeup = unused_at(room, 1)
+    _ = worlds.secretly_either(
+      owner: room.teacher,
+      outsiders: [room.chege.client, room.judge.client, anonymous()],
+      () => rewrite(room, second_makeup, lion),
+      () => rewrite(room, second_makeup, giraffe),
+    )
+    call_up(room, "chege")
+
+    // A refusal mustn't confirm a guess.
+    for student in [room.chege.client, room.judge.client] {
+      _ = student.post_call(Server.words.paste(room.id, "狮子, shi1zi"))
+      _ = student.post_call(Server.words.update(room.id, second_makeup.id, Edit.of(lion, lion)))
+    }
+  })
+}
+
+test "a contestant can't tell what the word at the board is" {
+  set_time_limit(5m)
+  two_worlds.run(play, worlds => {
+    room = new_classroom()
+    first = unused_at(room, 0)
+    _ = worlds.secretly_either(
+      owner: room.teacher,
+      outsiders: [room.amina.client, room.baraka.client],
+      () => rewrite(room, first, lion),
+      () => rewrite(room, first, giraffe),
+    )
+    room.teacher.send(Server.desk.begin_round(room.id, 1))
+    call_up(room, "amina")
+  })
+}
+
+test "neither a classmate nor the judge can tell why a student appealed" {
+  set_time_limit(5m)
+  two_worlds.run(play, worlds => {
+    room = new_classroom()
+    play_round(room, missed_by: ["chege"])
+    _ = worlds.secretly_either(
+      owner: room.chege.client,
+      outsiders: [room.amina.client, room.judge.client],
+      () => room.chege.client.post_call(Server.appeals.file(room.id, 2, :misjudged, "Unfair!")),
+      () => room.chege.client.post_call(Server.appeals.file(room.id, 2, :variant_form, "")),
+    )
+  })
+}
