@@ -59,10 +59,20 @@ pub fn Contest.rounds_owed(self, student_id: Str) -> List<Int> {
     }
   }
 
-  // Nobody writes twice for one round, or makes up an earlier round that everyone missed.
+  // Nobody writes twice for one round, or makes up a round that everyone missed.
   claim every round in result {
-    not fair_play.has_written(self, student_id, round)
-      and (round == @lineups.size or fair_play.anyone_was_right(self, round))
+    1 <= round <= @lineups.size
+      and not @lineups[round - 1].has(student_id)
+      and not fair_play.has_written(self, student_id, round)
+  }
+
+  claim every round in result {
+    fair_play.anyone_was_right(self, round)
+      or (round == @round() and not @yet_to_write().is_empty())
+  }
+
+  claim if result.first() is some(round) and @yet_to_write().is_empty() {
+    fair_play.anyone_was_right(self, round) and not fair_play.owes_nothing(self, student_id)
   }
 
   if @remains(student_id) { @rounds_missed(student_id) } else { [] }
