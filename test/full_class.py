@@ -1,0 +1,113 @@
+#!/usr/bin/env python3
+"""Plays a bee of 60 contestants and 500 words on the built server, from sign-up to champion."""
+import http.cookiejar
+import json
+import os
+import re
+import subprocess
+import time
+import urllib.request
+from concurrent.futures import ThreadPoolExecutor
+
+URL = os.environ["URL"].rstrip("/")
+PASSWORD = "chalk-and-brush"
+CLASS_SIZE, WORD_COUNT, ROUNDS = 60, 500, 8
+
+
+class Person:
+    def __init__(self):
+        cookies = urllib.request.HTTPCookieProcessor(http.cookiejar.CookieJar())
+        self.browser = urllib.request.build_opener(urllib.request.ProxyHandler({}), cookies)
+
+    def call(self, export, **arguments):
+        headers = {"content-type": "application/json", "origin": URL}
+        request = urllib.request.Request(f"{URL}/_calls/{export}", json.dumps(arguments).encode(), headers)
+        try:
+            return json.loads(self.browser.open(request, timeout=30).read() or "null")
+        except urllib.error.HTTPError as refusal:
+            raise AssertionError(f"{export}: {refusal.read().decode()}") from None
+
+
+def wait_for(find):
+    for _ in range(1500):
+        if found := find():
+            return found
+        time.sleep(0.02)
+    raise TimeoutError
+
+
+def is_up():
+    try:
+        return Person().browser.open(f"{URL}/healthz", timeout=5)
+    except OSError:
+        return None
+
+
+def mailed_codes():
+    with open("server.log") as log:
+        return re.findall(r"mail: +(\w{4}-\w{4}-\w{4})\n", log.read())
+
+
+def join(name):
+    student, earlier = Person(), len(mailed_codes())
+    details = {"name": name, "email": f"{name}@example.com", "password": PASSWORD}
+    student.call("account/join", **details)
+    student.call("account/join", **details, code=wait_for(lambda: mailed_codes()[earlier:])[0])
+    return student
+
+
+def set_up(teacher):
+    bee = teacher.call("bees/create", title="The whole year")
+    judge_id, *student_ids = [it["id"] for it in teacher.call("students/roster", id=bee)["others"]]
+    teacher.call("students/enter", id=bee, student_ids=student_ids)
+    teacher.call("students/make_judge", id=bee, student_id=judge_id)
+    lines = [f"{chr(0x4E00 + n)}, zi4, {'m' * 100}" for n in range(WORD_COUNT)]
+    teacher.call("words/paste", id=bee, pasted="\n".join(lines))
+    return bee, student_ids
+
+
+def read_queue(teacher, judge, bee, is_right):
+    for due in teacher.call("desk/plan", id=bee)["queue"]:
+        teacher.call("desk/call_to_board", id=bee, student_id=due["student_id"], round=due["round"])
+        answer = judge.call("judging/answer", id=bee)
+        assert answer["word"] == due["word"]
+        verdict = "right" if is_right(due["student_id"]) else "wrong"
+        judge.call("judging/record", id=bee, word_id=answer["word_id"], verdict=verdict)
+
+
+def play():
+    teacher = Person()
+    teacher.call("account/sign_in", email="li@example.com", password=PASSWORD)
+    judge, students = join("judge"), [join(f"student{n:02}") for n in range(CLASS_SIZE)]
+    bee, ids = set_up(teacher)
+
+    # All but two miss their first word, and win an appeal as late as they can.
+    for number in range(1, ROUNDS):
+        teacher.call("desk/begin_round", id=bee, round=number)
+        read_queue(teacher, judge, bee, lambda student_id: student_id in ids[:2])
+    for index in range(2, CLASS_SIZE):
+        students[index].call("appeals/file", id=bee, turn_index=index, ground="other", note="n" * 300)
+        teacher.call("appeals/decide", id=bee, turn_index=index, is_upheld=True, reply="")
+    read_queue(teacher, judge, bee, lambda _: True)
+
+    teacher.call("desk/begin_round", id=bee, round=ROUNDS)
+    read_queue(teacher, judge, bee, lambda student_id: student_id == ids[-1])
+    teacher.call("desk/name_champion", id=bee, student_id=ids[-1])
+
+    began = time.monotonic()
+    with ThreadPoolExecutor(CLASS_SIZE) as phones:
+        boards = list(phones.map(lambda student: student.call("board/now", id=bee), students))
+    print(f"The whole class read the board in {time.monotonic() - began:.2f} s.")
+    assert all(board["champion"] == "student59" for board in boards)
+    assert len(judge.call("board/history", id=bee)["attempts"]) == CLASS_SIZE * ROUNDS
+
+
+settings = {"ADMIN_EMAIL": "li@example.com", "ADMIN_PASSWORD": PASSWORD, "SMTP": "log"}
+with open("server.log", "w") as output:
+    server = subprocess.Popen([os.environ["PROGRAM"]], env=os.environ | settings, stdout=output, stderr=output)
+try:
+    wait_for(is_up)
+    play()
+finally:
+    server.terminate()
+    server.wait()
