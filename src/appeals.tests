@@ -89,6 +89,20 @@ test "the teacher is warned when upholding would put others out, and may deny" w
   })
 }
 
+test "a student who wins two appeals has what they owe listed once" with test_tabs {
+  play(() => {
+    room = after_three_rounds()
+    room.chege.client.send(Server.appeals.file(room.id, 2, :variant_form, ""))
+    room.teacher.send(Server.appeals.decide(room.id, 2, true, ""))
+    write(room, "chege", :wrong)
+    room.chege.client.send(Server.appeals.file(room.id, 7, :misjudged, ""))
+    room.teacher.send(Server.appeals.decide(room.id, 7, true, ""))
+    tab = room.chege.client.open_tab("/bees/{room.id}/appeals")
+    expect tab.texts(css(".case hgroup p")) == ["Makeup for round 2", "Round 1"]
+    expect tab.texts(css(".case .alert")) == ["Still to make up: round 3."]
+  })
+}
+
 test "only the student appeals, and only their own teacher decides" {
   play(() => {
     room = after_three_rounds()

@@ -62,3 +62,15 @@ test "the class is told why the last student in isn't the champion yet" with tes
     expect tab.is_visible("No champion can be named while an appeal is waiting.")
   })
 }
+
+test "the standings show who is at the board, at risk, or appealing" with test_tabs {
+  play(() => {
+    room = new_classroom()
+    room.teacher.send(Server.desk.begin_round(room.id, 1))
+    for name in ["amina", "chege"] { write(room, name, :wrong) }
+    room.chege.client.send(Server.appeals.file(room.id, 1, :other, ""))
+    call_up(room, "baraka")
+    tab = room.amina.client.open_tab("/bees/{room.id}")
+    expect tab.texts(css(".remaining small")) == ["Missed, at risk", "At the board", "Appealing"]
+  })
+}

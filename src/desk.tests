@@ -56,6 +56,10 @@ test "a teacher runs a bee from its first round to its champion" with test_tabs 
     tab.click("Name baraka the champion")
     tab.click("End the bee")
     expect tab.is_visible("Won by baraka") and tab.texts(css(".stage h2")) == ["baraka"]
+    tab.click("Rounds")
+    expect tab.texts(css(".standing")) == ["Champion", "Out in round 1", "Withdrawn"]
+    tab.visit("/")
+    expect tab.is_visible("3 contestants") and tab.is_visible("Won by baraka")
   })
 }
 
