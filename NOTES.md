@@ -46,4 +46,7 @@ The brief is silent on these. Each says what the app does today.
 - A bee has at most 60 contestants, and 500 unused words at a time. Words can be added while it runs.
 - Pasted words that the bee already has are skipped. If any line can't be read, none is added.
 - Only a teacher can change their own name, so that a student's name on the projector stays the one that the teacher entered.
+- Every teacher sees the school's accounts, and can enter any student who has signed up and isn't disabled.
+- A teacher who is made a student can't reach their bees until they're a teacher again.
+- The ready-made packs are shuffled as they're added, and accept traditional forms. Pasted words keep their order.
 - A teacher may delete their bee at any time, with its words and results.
