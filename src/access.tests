@@ -2,16 +2,16 @@ import server/access_test { Customer }
 import server/scenarios { TestClient, anonymous }
 import server/two_worlds
 import ./account { joined, signed_in }
+import ./appeals
+import ./bees
 import ./classroom { Classroom, answer_id, call_up, play_round, pupil, write }
+import ./desk
+import ./judging
 import ./main { play }
 import ./people { invited }
-import ./bees
 import ./students
 import ./word { Word }
 import ./words
-import ./desk
-import ./judging
-import ./appeals
 
 // This fails if a user can see or change what's another's, or use what's only for teachers. It
 // finds each export by itself.

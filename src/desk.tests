@@ -2,6 +2,7 @@ import tasks
 import test_tabs { css }
 import server/scenarios { kill, start, wait }
 import ./account { signed_in }
+import ./bees
 import ./classroom { answer_id, board_of, call_up, new_classroom, play_round, standings, write }
 import ./contest { Verdict }
 import ./judging
@@ -9,7 +10,6 @@ import ./main { play }
 import ./people
 import ./students
 import ./words
-import ./bees
 
 with scenarios
 

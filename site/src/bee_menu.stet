@@ -6,8 +6,8 @@ import router
 import widgets/dialog
 import widgets/menus
 import ../../src/bees { Summary }
-import ./layout { Field }
 import ../../src/students
+import ./layout { Field }
 
 pub view BeeMenu(bee: Summary) {
   live decision = calls.deciding_on(bee)

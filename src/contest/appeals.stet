@@ -71,6 +71,7 @@ pub fn Contest.rounds_owed(self, student_id: Str) -> List<Int> {
       or (round == @round() and not @yet_to_write().is_empty())
   }
 
+  // `begin_round`'s proof uses this to tell that a student with nothing to make up isn't held back.
   claim if result.first() is some(round) and @yet_to_write().is_empty() {
     fair_play.anyone_was_right(self, round) and not fair_play.owes_nothing(self, student_id)
   }
