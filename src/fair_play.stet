@@ -22,18 +22,53 @@ pub fn keeps_turns(was: Contest, now: Contest) -> Bool {
   }
 }
 
+// Whether every past lineup and withdrawal stands, and once the bee has begun, every entry.
+pub fn keeps_rounds(was: Contest, now: Contest) -> Bool {
+  keeps_lineups = every i, lineup in was.lineups { now.lineups.get(i) == lineup }
+  keeps_lineups
+    and was.withdrawn.all(id => now.withdrawn.has(id))
+    and (was.lineups.is_empty() or was.contestants.all(id => now.contestants.has(id)))
+}
+
+// Whether any new turn is that of the student who was at the board, and ends their time there.
+pub fn judges_the_board(was: Contest, now: Contest) -> Bool {
+  added = now.turns.get(was.turns.size) else return true
+  was.at_board?.slot == added.slot and now.at_board is none and now.turns.size == was.turns.size + 1
+}
+
+// Whether every verdict stands, apart from the latest while it's fresh and hasn't been appealed.
+pub fn keeps_verdicts(was: Contest, now: Contest) -> Bool {
+  every i, turn in was.turns {
+    now.turns.get(i)?.verdict == turn.verdict
+      or (was.is_verdict_fresh and i == was.turns.size - 1 and turn.appeal is none)
+  }
+}
+
+// Whether a verdict is fresh only from when it's given until the next call or round.
+pub fn lets_verdict_settle(was: Contest, now: Contest) -> Bool {
+  is_called = was.at_board is none and now.at_board is not none
+  has_moved_on = is_called or now.lineups.size > was.lineups.size
+  is_judged = now.turns.size > was.turns.size
+  not now.is_verdict_fresh or (not has_moved_on and (is_judged or was.is_verdict_fresh))
+}
+
 pub fn has_same_verdicts(was: Contest, now: Contest) -> Bool {
   every i, turn in now.turns { was.turns.get(i)?.verdict == turn.verdict }
 }
 
-// Whether no appeal has gone, and any new one is this student's.
+// Whether any new appeal is against a miss of this student's.
 pub fn only_appeals_by(student_id: Str, was: Contest, now: Contest) -> Bool {
   every i, turn in now.turns {
-    if was.turns.get(i)?.appeal is none {
-      turn.appeal is none or turn.slot.student_id == student_id
-    } else {
-      turn.appeal is not none
-    }
+    is_new = was.turns.get(i)?.appeal is none and turn.appeal is not none
+    not is_new or (turn.slot.student_id == student_id and turn.verdict is :wrong)
+  }
+}
+
+// Whether every appeal is still there, with the ground and the note that it was made with.
+pub fn keeps_appeals(was: Contest, now: Contest) -> Bool {
+  every i, turn in was.turns {
+    kept = now.turns.get(i)?.appeal
+    turn.appeal is none or (kept?.ground == turn.appeal?.ground and kept?.note == turn.appeal?.note)
   }
 }
 

@@ -125,7 +125,7 @@ pub State is saved_state.Stored {
       fair_play.only_appeals_by(tx.user_id, was.contest, now.contest)
     })
 
-    kept_own_appeals = tx.keeps_rule("a student appeals only their own words", own_appeals)
+    kept_own_appeals = tx.keeps_rule("a student appeals only their own misses", own_appeals)
     proved require kept_own_appeals
 
     decided_once = all_edits(before, after, (was, now) => {
@@ -142,6 +142,43 @@ pub State is saved_state.Stored {
 
     kept_history = tx.keeps_rule("no turn is erased, and a finished bee never changes", history)
     proved require kept_history
+
+    // Who is out and what is owed are worked out from the record, so the rest keep it honest.
+    starts_blank = bees.all_changes(before.bees, (_, old_bee, new_bee) => {
+      (none, some(added)) = (old_bee, new_bee) else return true
+      added.contest == Contest { contestants: added.contest.contestants }
+    })
+
+    kept_starts_blank = tx.keeps_rule("a new bee has nothing but its students", starts_blank)
+    proved require kept_starts_blank
+
+    rounds_stand =
+      all_edits(before, after, (was, now) => { fair_play.keeps_rounds(was.contest, now.contest) })
+
+    kept_rounds_stand = tx.keeps_rule("no lineup, withdrawal or entry is undone", rounds_stand)
+    proved require kept_rounds_stand
+
+    for_the_writer = all_edits(before, after, (was, now) => {
+      fair_play.judges_the_board(was.contest, now.contest)
+    })
+
+    kept_for_the_writer = tx.keeps_rule("a verdict is for the student at the board", for_the_writer)
+    proved require kept_for_the_writer
+
+    verdicts_stand = all_edits(before, after, (was, now) => {
+      fair_play.keeps_verdicts(was.contest, now.contest)
+        and fair_play.lets_verdict_settle(was.contest, now.contest)
+    })
+
+    kept_verdicts_stand =
+      tx.keeps_rule("a verdict stands once it's appealed or the bee moves on", verdicts_stand)
+    proved require kept_verdicts_stand
+
+    appeals_stand =
+      all_edits(before, after, (was, now) => { fair_play.keeps_appeals(was.contest, now.contest) })
+
+    kept_appeals_stand = tx.keeps_rule("no appeal is erased or rewritten", appeals_stand)
+    proved require kept_appeals_stand
   }
 
   fn invariants(before: State, after: State, edit checks: saved_state.Checks) {

@@ -1,6 +1,6 @@
 // These tests break each rule in `State.rules` on purpose. The mutations never do, so nothing else
 // would notice if a rule were weakened or removed.
-import ./contest { Slot, appeal_latest, contest_of, denied, play_round, upheld, write }
+import ./contest { Appeal, any_word, appeal_latest, contest_of, denied, play_round, upheld, write }
 
 // Li and Wang are teachers, and everyone else is a student.
 fn broken_rule(before: State, user_id: Str, make_edit: fn(edit State)) -> Text? {
@@ -57,18 +57,30 @@ fn rule_against(user_id: Str, was: Contest, now: Contest) -> Text? {
   })
 }
 
+// Makes a change to a copy of a bee.
+fn changed<E>(bee: Contest, change: fn(edit Contest) fails E) -> Contest {
+  var now = copy bee
+  change(edit now)
+  now
+}
+
+// Round 2 has begun without C, and A is at the board.
+fn mid_round() -> Contest {
+  var bee = contest_of("a b c")
+  play_round(edit bee, missed_by: "c")
+  bee.begin_round(2)
+  bee.call_to_board(bee.queue()[0])
+  bee
+}
+
 test "only its teacher runs a bee" {
-  was = two_rounds()
-  now = each(
-    Contest { ..was, deck: [] },
-    Contest { ..was, contestants: ["a"] },
-    Contest { ..was, withdrawn: ["b"] },
-    Contest { ..was, lineups: [] },
-    Contest { ..was, champion_id: "a" },
-    Contest {
-      ..was,
-      at_board: contest.Reading { slot: Slot { student_id: "a", round: 2 }, word_id: "w9" },
-    },
+  (was, now) = each(
+    (two_rounds(), Contest { ..two_rounds(), deck: [] }),
+    (two_rounds(), Contest { ..two_rounds(), champion_id: "a" }),
+    (contest_of("a b c"), contest_of("a")),
+    (contest_of("a b"), changed(contest_of("a b"), bee => bee.begin_round(1))),
+    (mid_round(), changed(mid_round(), bee => bee.withdraw("b"))),
+    (mid_round(), changed(mid_round(), bee => bee.swap_word("w3"))),
   )
   expect rule_against("li", was, now) is none
   expect rule_against(each("a", "juma", "wang"), was, now) == "only its teacher runs a bee"
@@ -81,12 +93,27 @@ test "only the judge records a verdict" {
   expect rule_against(each("b", "li"), two_rounds(), now) == "only the judge records a verdict"
 }
 
-test "a student appeals only their own words, and nobody makes an appeal vanish" {
-  var appealed = two_rounds()
+test "a student appeals only their own misses" {
+  rule = "a student appeals only their own misses"
+  var appealed = two_rounds(), contented = two_rounds()
   _ = appeal_latest(edit appealed, "b")
   expect rule_against("b", two_rounds(), appealed) is none
-  expect rule_against("c", two_rounds(), appealed) == "a student appeals only their own words"
-  expect rule_against("li", appealed, two_rounds()) == "a student appeals only their own words"
+  expect rule_against("c", two_rounds(), appealed) == rule
+
+  contented.turns[1].appeal = Appeal { ground: :other, note: "" }
+  expect rule_against("b", two_rounds(), contented) == rule
+}
+
+test "no appeal is erased or rewritten" {
+  var appealed = two_rounds()
+  index = appeal_latest(edit appealed, "b")
+  var now = copy appealed
+  now.turns[index].appeal = each(
+    none,
+    some(Appeal { ground: :other, note: "" }),
+    some(Appeal { ground: :variant_form, note: "I was wrong." }),
+  )
+  expect rule_against(each("b", "li"), appealed, now) == "no appeal is erased or rewritten"
 }
 
 test "only the teacher decides an appeal, and that's final" {
@@ -106,6 +133,66 @@ test "no turn is erased, and a finished bee never changes" {
   rule = "no turn is erased, and a finished bee never changes"
   expect rule_against("li", two_rounds(), Contest { ..two_rounds(), turns: [] }) == rule
   expect rule_against("li", Contest { ..two_rounds(), champion_id: "a" }, two_rounds()) == rule
+}
+
+test "a new bee has nothing but its students" {
+  expect is_allowed("li", db => db.bees.put("new", Bee {
+    ..bee_of("li"),
+    contest: contest_of("a b", word_count: 0),
+  }))
+
+  rigged = Bee { ..bee_of("li"), contest: Contest { ..two_rounds(), deck: [] } }
+  expect broken_rule(State {}, "li", db => db.bees.put("new", rigged))
+    == "a new bee has nothing but its students"
+}
+
+test "no lineup, withdrawal or entry is undone" {
+  was = changed(mid_round(), bee => bee.withdraw("b"))
+  now = each(
+    Contest { ..was, lineups: [["a", "b", "c"]] },
+    Contest { ..was, lineups: [["a", "b", "c"], ["a", "b", "c"]] },
+    Contest { ..was, lineups: [["a", "b"], ["a", "b"]] },
+    Contest { ..was, withdrawn: [] },
+    Contest { ..was, contestants: ["a", "b"] },
+  )
+  expect rule_against("li", was, now) == "no lineup, withdrawal or entry is undone"
+}
+
+test "a verdict is for the student at the board" {
+  rule = "a verdict is for the student at the board"
+  judged = changed(mid_round(), bee => bee.record("w3", any_word, :right))
+  expect rule_against("juma", mid_round(), judged) is none
+
+  unfair = each(
+    changed(judged, bee => { bee.turns[3].slot.student_id = "b" }),
+    changed(judged, bee => { bee.turns[3].slot.round = 1 }),
+    changed(judged, bee => bee.turns.push(copy judged.turns[3])),
+    Contest { ..judged, at_board: mid_round().at_board },
+  )
+  expect rule_against("juma", mid_round(), unfair) == rule
+  expect rule_against("juma", Contest { ..mid_round(), at_board: none }, judged) == rule
+}
+
+const verdict_rule = "a verdict stands once it's appealed or the bee moves on"
+
+test "the judge can't change a verdict that's old, appealed or no longer fresh" {
+  (was, index) = each(
+    (two_rounds(), 2),
+    (changed(two_rounds(), bee => bee.appeal("b", 4, :other, "")), 4),
+    (mid_round(), 2),
+  )
+  now = changed(was, bee => { bee.turns[index].verdict = :right })
+  expect rule_against("juma", was, now) == verdict_rule
+}
+
+test "a verdict isn't made fresh again, or kept fresh after the next call or round" {
+  over = changed(contest_of("a b"), bee => play_round(edit bee))
+  begun = changed(over, bee => bee.begin_round(2))
+  judged = changed(begun, bee => write(edit bee, "a", :right))
+  called = changed(judged, bee => bee.call_to_board(bee.queue()[0]))
+  (was, now) = each((begun, begun), (over, begun), (judged, called))
+  expect rule_against("li", was, now) is none
+  expect rule_against("li", was, Contest { ..now, is_verdict_fresh: true }) == verdict_rule
 }
 
 fn can_crown(bee: Contest, student_id: Str) -> Bool {
