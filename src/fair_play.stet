@@ -81,13 +81,40 @@ pub fn keeps_rulings(was: Contest, now: Contest, may_decide: Bool) -> Bool {
 
 fn ruling_at(bee: Contest, index: Int) -> Ruling? { bee.turns.get(index)?.appeal?.ruling }
 
-// Whether this student alone is left, with no appeal or makeup word outstanding.
+// Whether any new round follows one that's over, and has just the students who are in and owe
+// nothing.
+pub fn begins_rounds_fairly(was: Contest, now: Contest) -> Bool {
+  lineup = now.lineups.get(was.lineups.size) else return true
+  now.lineups.size == was.lineups.size + 1
+    and is_round_over(was)
+    and not could_appeal_change_round(was)
+    and lineup.all(id => was.contestants.has(id))
+    and was.contestants.all(id => lineup.has(id) == (is_left(was, id) and owes_nothing(was, id)))
+}
+
+// Whether everyone in the latest round has written, or been withdrawn.
+pub fn is_round_over(bee: Contest) -> Bool {
+  lineup = bee.lineups.last() else return true
+  lineup.all(id => bee.withdrawn.has(id) or has_written(bee, id, bee.lineups.size))
+}
+
+// Whether nobody is right in the latest round, unless an appeal that's waiting is upheld.
+fn could_appeal_change_round(bee: Contest) -> Bool {
+  bee.turns.any(turn => turn.slot.round == bee.lineups.size and is_waiting(turn))
+    and not anyone_was_right(bee, bee.lineups.size)
+}
+
+fn is_waiting(turn: Turn) -> Bool { turn.appeal is not none and turn.appeal?.ruling is none }
+
+// Whether the last round is over, and this student alone is left, with no appeal or makeup word
+// outstanding.
 pub fn has_won(bee: Contest, champion_id: Str) -> Bool {
   is_alone = bee.contestants.all(id => is_left(bee, id) == (id == champion_id))
-  no_appeal_waits = bee.turns.all(turn => turn.appeal is none or turn.appeal?.ruling is not none)
+  is_played_out = not bee.lineups.is_empty() and is_round_over(bee) and bee.at_board is none
   bee.contestants.has(champion_id)
     and is_alone
-    and no_appeal_waits
+    and is_played_out
+    and not bee.turns.any(is_waiting)
     and owes_nothing(bee, champion_id)
 }
 

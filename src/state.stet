@@ -158,6 +158,14 @@ pub State is saved_state.Stored {
     kept_rounds_stand = tx.keeps_rule("no lineup, withdrawal or entry is undone", rounds_stand)
     proved require kept_rounds_stand
 
+    fair_rounds = all_edits(before, after, (was, now) => {
+      fair_play.begins_rounds_fairly(was.contest, now.contest)
+    })
+
+    kept_fair_rounds =
+      tx.keeps_rule("a round begins after the last, with those who are in", fair_rounds)
+    proved require kept_fair_rounds
+
     for_the_writer = all_edits(before, after, (was, now) => {
       fair_play.judges_the_board(was.contest, now.contest)
     })

@@ -158,6 +158,30 @@ test "no lineup, withdrawal or entry is undone" {
   expect rule_against("li", was, now) == "no lineup, withdrawal or entry is undone"
 }
 
+fn with_round(bee: Contest, lineup: List<Text>) -> Contest {
+  Contest { ..bee, lineups: bee.lineups + [lineup], is_verdict_fresh: false }
+}
+
+test "a round begins after the last, with those who are in" {
+  over = changed(contest_of("a b c"), bee => play_round(edit bee, missed_by: "c"))
+  expect rule_against("li", over, with_round(over, ["a", "b"])) is none
+
+  owing = changed(over, bee => bee.enter(["late"]))
+  var disputed = contest_of("a b")
+  play_round(edit disputed, missed_by: "a b")
+  _ = appeal_latest(edit disputed, "a")
+  (was, now) = each(
+    (over, with_round(over, ["a"])),
+    (over, with_round(over, ["a", "b", "c"])),
+    (over, with_round(over, ["a", "b", "stranger"])),
+    (over, with_round(with_round(over, ["a", "b"]), ["a", "b"])),
+    (owing, with_round(owing, ["a", "b", "late"])),
+    (mid_round(), with_round(mid_round(), ["a", "b"])),
+    (disputed, with_round(disputed, ["a", "b"])),
+  )
+  expect rule_against("li", was, now) == "a round begins after the last, with those who are in"
+}
+
 test "a verdict is for the student at the board" {
   rule = "a verdict is for the student at the board"
   judged = changed(mid_round(), bee => bee.record("w3", any_word, :right))
@@ -208,6 +232,19 @@ test "the champion is the last one in, with nothing outstanding" {
   expect not can_crown(bee, "a") and not can_crown(Contest { ..bee, withdrawn: ["a"] }, "c")
   write(edit bee, "c", :wrong)
   expect can_crown(bee, "a")
+}
+
+test "the last one in isn't champion before the bee begins, or until the round is over" {
+  expect not can_crown(contest_of("a"), "a")
+
+  var bee = contest_of("a b")
+  bee.begin_round(1)
+  bee.withdraw("b")
+  expect not can_crown(bee, "a")
+  bee.call_to_board(bee.queue()[0])
+  reading = copy bee.at_board
+  bee.record("w0", any_word, :right)
+  expect can_crown(bee, "a") and not can_crown(Contest { ..bee, at_board: reading }, "a")
 }
 
 test "the judge isn't competing" {
