@@ -48,5 +48,6 @@ The brief is silent on these. Each says what the app does today.
 - Only a teacher can change their own name, so that a student's name on the projector stays the one that the teacher entered.
 - Every teacher sees the school's accounts, and can enter any student who has signed up and isn't disabled.
 - A teacher who is made a student can't reach their bees until they're a teacher again.
+- A judge who is made a teacher can't reach the bees that they judge until they're a student again, so a bee that's running needs a new judge.
 - The ready-made packs are shuffled as they're added, and accept traditional forms. Pasted words keep their order.
 - A teacher may delete their bee at any time, with its words and results.

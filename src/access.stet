@@ -13,10 +13,11 @@ pub type Seat = teacher | judge | contestant
 
 pub type Action = follow | see_answer | see_plans | run | record | appeal | decide | delete
 
-// This is none for a stranger. Someone who is no longer a teacher loses the bees that they set up.
+// This is none for a stranger. Someone who is no longer a teacher loses the bees that they set up,
+// and someone who is no longer a student loses those that they judge.
 pub fn seat(user: User, bee: Bee) -> Seat? {
   if user.id == bee.teacher_id and user.role >= Role.teacher.rank() { return :teacher }
-  if bee.judge_id == user.id { return :judge }
+  if bee.judge_id == user.id and user.role == Role.student.rank() { return :judge }
   if bee.contest.contestants.has(user.id) { :contestant } else { none }
 }
 

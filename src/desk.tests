@@ -131,6 +131,22 @@ test "a judge who is replaced, or a teacher who is demoted, no longer sees the w
   })
 }
 
+test "a judge who is made a teacher can't judge until they're a student again" {
+  play(() => {
+    (room, admin) = (new_classroom(), signed_in("admin"))
+    room.teacher.send(Server.desk.begin_round(room.id, 1))
+    call_up(room, "amina")
+    verdict = Server.judging.record(room.id, answer_id(room), :right)
+    admin.send(Server.people.set_role(room.judge.id, :teacher))
+    expect room.judge.client.send(Server.judging.answer(room.id)) fails e and e.kind is :not_found
+    expect room.judge.client.send(verdict) fails e and e.kind is :not_found
+
+    admin.send(Server.people.set_role(room.judge.id, :student))
+    room.judge.client.send(verdict)
+    expect board_of(room).latest?.is_right == true
+  })
+}
+
 test "of calls or verdicts that are sent at once, exactly one is taken" {
   play(() => {
     room = new_classroom()

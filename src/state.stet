@@ -85,15 +85,19 @@ pub State is saved_state.Stored {
   fn rules(before: State, after: State, edit tx: saved_state.Tx) {
     State { names, bees, words } = after
 
-    only_own_name = names.all_changes(before.names, (member_id, _, _) => member_id == tx.user_id)
-    tx.guard_rule(
-      "only a teacher can set someone else's name",
-      only_own_name or tx.role >= Role.teacher.rank(),
-    )
+    is_staff = tx.role >= Role.teacher.rank()
+
+    is_joining = names.all_changes(before.names, (member_id, old_name, _) => {
+      member_id == tx.user_id and old_name is none
+    })
+
+    kept_names =
+      tx.keeps_rule("a student sets no name but their own, as they join", is_joining or is_staff)
+    proved require kept_names
 
     has_owner = bees.all_changes(before.bees, (_, old_bee, new_bee) => match (old_bee, new_bee) {
-      (none, some(added)) => added.teacher_id == tx.user_id and tx.role >= Role.teacher.rank()
-      (some(removed), none) => removed.teacher_id == tx.user_id
+      (none, some(added)) => is_run_by(added, tx)
+      (some(removed), none) => is_run_by(removed, tx)
       else => old_bee?.teacher_id == new_bee?.teacher_id
     })
 
@@ -101,21 +105,35 @@ pub State is saved_state.Stored {
     proved require kept_has_owner
 
     is_own_list = words.all_changes(before.words, ((bee_id, _), _, _) => {
-      before.bees.get(bee_id)?.teacher_id == tx.user_id
+      before.bees.get(bee_id) is some(bee) and is_run_by(bee, tx)
     })
 
     kept_is_own_list = tx.keeps_rule("only its teacher changes a bee's words", is_own_list)
     proved require kept_is_own_list
 
     run_by_teacher = all_edits(before, after, (was, now) => {
-      was.teacher_id == tx.user_id or fair_play.has_same_plan(was, now)
+      is_run_by(was, tx) or fair_play.has_same_plan(was, now)
     })
 
     kept_run_by_teacher = tx.keeps_rule("only its teacher runs a bee", run_by_teacher)
     proved require kept_run_by_teacher
 
+    seats_students = bees.all_changes(before.bees, (_, old_bee, new_bee) => {
+      bee = new_bee else return true
+      has_fair_judge =
+        bee.judge_id == old_bee?.judge_id or (bee.judge_id is some(id) and is_student(id, tx))
+      has_fair_judge and bee.contest.contestants.all(id => {
+        old_bee?.contest.contestants.has(id) == true or is_student(id, tx)
+      })
+    })
+
+    kept_seats_students =
+      tx.keeps_rule("only a student is entered, or made the judge", seats_students)
+    proved require kept_seats_students
+
     judged_by_judge = all_edits(before, after, (was, now) => {
-      was.judge_id == tx.user_id or fair_play.has_same_verdicts(was.contest, now.contest)
+      (was.judge_id == tx.user_id and not is_staff)
+        or fair_play.has_same_verdicts(was.contest, now.contest)
     })
 
     kept_judged_by_judge = tx.keeps_rule("only the judge records a verdict", judged_by_judge)
@@ -129,7 +147,7 @@ pub State is saved_state.Stored {
     proved require kept_own_appeals
 
     decided_once = all_edits(before, after, (was, now) => {
-      fair_play.keeps_rulings(was.contest, now.contest, may_decide: was.teacher_id == tx.user_id)
+      fair_play.keeps_rulings(was.contest, now.contest, may_decide: is_run_by(was, tx))
     })
 
     kept_decided_once =
@@ -207,6 +225,14 @@ pub State is saved_state.Stored {
     kept_fair_judge = checks.keeps_rule("the judge isn't competing", fair_judge)
     proved require kept_fair_judge
   }
+}
+
+fn is_run_by(bee: Bee, tx: saved_state.Tx) -> Bool {
+  bee.teacher_id == tx.user_id and tx.role >= Role.teacher.rank()
+}
+
+fn is_student(member_id: Str, tx: saved_state.Tx) -> Bool {
+  tx.members.get(member_id)?.role == Role.student.rank()
 }
 
 // Tests each bee that a change has edited, as it was and as it is now.

@@ -3,26 +3,49 @@
 import ./contest { Appeal, any_word, appeal_latest, contest_of, denied, play_round, upheld, write }
 
 // Li and Wang are teachers, and everyone else is a student.
-fn broken_rule(before: State, user_id: Str, make_edit: fn(edit State)) -> Text? {
+fn tx_of(user_id: Str) -> saved_state.Tx {
   role: Role = if user_id is "li" | "wang" { :teacher } else { :student }
-  var after = copy before, tx = saved_state.fake_tx(user_id, Moment.epoch(), role.rank())
+  saved_state.fake_tx(user_id, Moment.epoch(), role.rank())
+}
+
+fn rule_broken_in(take tx: saved_state.Tx, before: State, make_edit: fn(edit State)) -> Text? {
+  var after = copy before
   make_edit(edit after)
   saved_state.run_rules(before, after, edit tx)
   tx.broken_rule.map(rule => "{rule.text()}")
 }
 
+fn broken_rule(before: State, user_id: Str, make_edit: fn(edit State)) -> Text? {
+  rule_broken_in(tx_of(user_id), before, make_edit)
+}
+
+// Adds an account to the school that this change sees, and returns its id.
+fn add_member(edit tx: saved_state.Tx, name: Str, role: Role) -> Text {
+  id = members.add_account(edit tx, name, members.no_password(), database).id
+  members.set_role(edit tx, id, role.rank(), members.allowed_by_app(), database)
+  id
+}
+
+fn state_with(bee: Bee) -> State {
+  var db = State {}
+  db.bees.insert("bee", bee)
+  db
+}
+
 fn is_allowed(user_id: Str, make_edit: fn(edit State)) -> Bool {
-  var before = State {}
-  before.bees.insert("bee", bee_of("li"))
-  broken_rule(before, user_id, make_edit) is none
+  broken_rule(state_with(bee_of("li")), user_id, make_edit) is none
 }
 
 fn bee_of(teacher_id: Str) -> Bee { Bee { title: "Form 2", teacher_id } }
 
-test "only a teacher can set someone else's name" {
+test "a student sets no name but their own, as they join" {
   expect is_allowed("amina", db => db.names.put("amina", "Amina"))
   expect not is_allowed("baraka", db => db.names.put("amina", "Amina"))
   expect is_allowed("li", db => db.names.put("amina", "Amina"))
+
+  var joined = State {}
+  joined.names.put("amina", "Amina")
+  expect broken_rule(joined, "amina", db => db.names.put("amina", "The champion")) is not none
 }
 
 test "a bee belongs to the teacher who set it up" {
@@ -39,6 +62,26 @@ test "only its teacher changes a bee's words" {
   expect not is_allowed(each("wang", "amina"), db => db.words.put(("bee", "w"), water))
 }
 
+test "only a student is entered, or made the judge" {
+  var tx = tx_of("li")
+  (amina, wang) = (add_member(edit tx, "amina", :student), add_member(edit tx, "wang", :teacher))
+  id = each(amina, wang, "li")
+  seated = each(
+    Bee { ..bee_of("li"), judge_id: id },
+    Bee { ..bee_of("li"), contest: Contest { contestants: [id] } },
+  )
+  broken =
+    rule_broken_in(tx, state_with(bee_of("li")), db => db.bees.put(each("bee", "new"), seated))
+  expect broken == if id == amina { none } else { "only a student is entered, or made the judge" }
+}
+
+test "a teacher who is now a student can't change their bee" {
+  before = state_with(bee_of("amina"))
+  expect broken_rule(before, "amina", db => db.bees.remove("bee")) is not none
+  renamed = Bee { ..bee_of("amina"), title: "Mine" }
+  expect broken_rule(before, "amina", db => db.bees.put("bee", renamed)) is not none
+}
+
 // ## Rules about one bee, which Li teaches and Juma judges
 
 // C went out on turn 2 in round 1, and B on turn 4 in round 2. That leaves A.
@@ -50,8 +93,7 @@ fn two_rounds() -> Contest {
 }
 
 fn rule_against(user_id: Str, was: Contest, now: Contest) -> Text? {
-  var before = State {}
-  before.bees.insert("bee", Bee { ..bee_of("li"), judge_id: "juma", contest: was })
+  before = state_with(Bee { ..bee_of("li"), judge_id: "juma", contest: was })
   broken_rule(before, user_id, db => {
     _ = db.bees.update("bee", bee => { bee.contest = now })
   })
@@ -91,6 +133,13 @@ test "only the judge records a verdict" {
   now.turns[4].verdict = :right
   expect rule_against("juma", two_rounds(), now) is none
   expect rule_against(each("b", "li"), two_rounds(), now) == "only the judge records a verdict"
+}
+
+test "a judge who is now a teacher can't record a verdict" {
+  was = Bee { ..bee_of("li"), judge_id: "wang", contest: mid_round() }
+  now = Bee { ..was, contest: changed(mid_round(), bee => bee.record("w3", any_word, :right)) }
+  expect broken_rule(state_with(was), "wang", db => db.bees.put("bee", now))
+    == "only the judge records a verdict"
 }
 
 test "a student appeals only their own misses" {
@@ -136,12 +185,11 @@ test "no turn is erased, and a finished bee never changes" {
 }
 
 test "a new bee has nothing but its students" {
-  expect is_allowed("li", db => db.bees.put("new", Bee {
+  rigged = Bee {
     ..bee_of("li"),
-    contest: contest_of("a b", word_count: 0),
-  }))
+    contest: each(Contest { lineups: [[]] }, Contest { turns: two_rounds().turns }),
+  }
 
-  rigged = Bee { ..bee_of("li"), contest: Contest { ..two_rounds(), deck: [] } }
   expect broken_rule(State {}, "li", db => db.bees.put("new", rigged))
     == "a new bee has nothing but its students"
 }
@@ -248,5 +296,10 @@ test "the last one in isn't champion before the bee begins, or until the round i
 }
 
 test "the judge isn't competing" {
-  expect rule_against("li", contest_of("a"), contest_of("a juma")) == "the judge isn't competing"
+  var tx = tx_of("li")
+  juma = add_member(edit tx, "juma", :student)
+  was = Bee { ..bee_of("li"), judge_id: juma }
+  now = Bee { ..was, contest: Contest { contestants: [juma] } }
+  expect rule_broken_in(tx, state_with(was), db => db.bees.put("bee", now))
+    == "the judge isn't competing"
 }

@@ -47,15 +47,13 @@ fn is_student_id(tx: Tx, id: Str) -> Bool {
   tx.members.get(id) is some(member) and is_student(member)
 }
 
-fn check_is_student(tx: Tx, id: Str) {
-  if not is_student_id(tx, id) {
-    fail calls.invalid("That isn't the account of a current student.")
-  }
+fn not_a_student() -> calls.CallError {
+  calls.invalid("That isn't the account of a current student.")
 }
 
 export mutation enter(user: User, edit db: State, edit tx: Tx, id: Text, student_ids: List<Text>) {
   var bee = access.bee(db, user, id, :run)
-  for student_id in student_ids { check_is_student(tx, student_id) }
+  if not student_ids.all(student_id => is_student_id(tx, student_id)) { fail not_a_student() }
   bee.contest.enter(student_ids)
   if bee.is_judge_competing() { fail calls.invalid("The judge can't compete too.") }
   db.bees.put(id, bee)
@@ -69,7 +67,7 @@ export mutation take_off(user: User, edit db: State, id: Text, student_id: Text)
 
 export mutation make_judge(user: User, edit db: State, edit tx: Tx, id: Text, student_id: Text) {
   var bee = access.bee(db, user, id, :run)
-  check_is_student(tx, student_id)
+  if not is_student_id(tx, student_id) { fail not_a_student() }
   bee.set_judge(student_id)
   db.bees.put(id, bee)
 }

@@ -5,8 +5,16 @@ pub const max_contestants = 60
 
 // Someone who is entered late wasn't in the earlier lineups, so they owe makeup words for those.
 pub fn Contest.enter(edit self, student_ids: [Text]) {
+  // These students are entered, and nobody else is.
+  claim if succeeds { student_ids.all(id => @contestants.has(id)) }
+  claim every id in @contestants { (old @contestants).has(id) or student_ids.has(id) }
+
   var entered = copy @contestants
-  for id in student_ids {
+  for done, id in student_ids {
+    invariant student_ids[..done].all(it => entered.has(it))
+    invariant every it in @contestants { entered.has(it) }
+    invariant every it in entered { @contestants.has(it) or student_ids.has(it) }
+
     if not entered.has(id) { entered.push(id) }
   }
 
