@@ -1,8 +1,10 @@
 // Making appeals, and deciding them.
 import server/backend { User }
 import ./access
+import ./as_given { edits_one_turn, is_competing, is_teaching, turn_at }
 import ./board { Attempt }
 import ./contest { Appeal, Contest, Ground, Note, Ruling, Turn }
+import ./fair_play
 import ./state { Bee, State }
 
 // What the student and the teacher said to each other.
@@ -65,6 +67,24 @@ export mutation file(
   ground: Ground,
   note: Note,
 ) {
+  // Until the bee is over, a contestant can appeal each miss of theirs once, unless it's forgiven.
+  claim succeeds
+    == ((old db).bees.row(id) is some(was)
+      and is_competing(user, was)
+      and not was.is_over()
+      and was.contest.turns.get(turn_index) is some(turn)
+      and turn.slot.student_id == user.id
+      and turn.verdict is :wrong
+      and turn.appeal is none
+      and (turn.slot.round >= was.contest.lineups.size
+        or fair_play.anyone_was_right(was.contest, turn.slot.round)))
+
+  claim if succeeds {
+    edits_one_turn(old db, db, id, turn_index)
+      and turn_at(old db, id, turn_index) is some(turn)
+      and turn_at(db, id, turn_index) == Turn { ..turn, appeal: Appeal { ground, note } }
+  }
+
   var bee = access.bee(db, user, id, :appeal)
   bee.contest.appeal(user.id, turn_index, ground, note)
   db.bees.put(id, bee)
@@ -79,6 +99,22 @@ export mutation decide(
   is_upheld: Bool,
   reply: Note,
 ) {
+  // The teacher can decide any appeal that's waiting.
+  claim succeeds
+    == ((old db).bees.row(id) is some(was)
+      and is_teaching(user, was)
+      and not was.is_over()
+      and turn_at(old db, id, turn_index)?.appeal is some(appeal)
+      and appeal.ruling is none)
+
+  claim if succeeds {
+    edits_one_turn(old db, db, id, turn_index)
+      and turn_at(old db, id, turn_index) is some(turn)
+      and turn.appeal is some(appeal)
+      and turn_at(db, id, turn_index)
+        == Turn { ..turn, appeal: Appeal { ..appeal, ruling: Ruling { is_upheld, reply } } }
+  }
+
   var bee = access.bee(db, user, id, :decide)
   bee.contest.decide(turn_index, Ruling { is_upheld, reply })
   db.bees.put(id, bee)

@@ -86,6 +86,8 @@ export mutation withdraw(user: User, edit db: State, id: Text, student_id: Text)
 }
 
 export mutation name_champion(user: User, edit db: State, id: Text, student_id: Text) {
+  claim if succeeds { db.bees.row(id)?.contest.champion_id == student_id }
+
   var bee = access.bee(db, user, id, :run)
   bee.contest.name_champion(student_id)
   db.bees.put(id, bee)
