@@ -2,7 +2,7 @@
 // test the user themselves.
 import calls
 import server/backend { User }
-import server/private_rows
+import server/private_rows { Private }
 import ./contest { Turn }
 import ./roles { Role }
 import ./state { Bee, State }
@@ -85,10 +85,11 @@ pub fn words(db: State, user: User, bee_id: Str) -> Map<Text, Word> {
 
 // The one word that the judge may see before the class does.
 pub fn word_at_board(db: State, user: User, bee_id: Str) -> Word? {
-  claim if succeeds and result is not none {
+  claim if succeeds and result is some(shown) {
     db.bees.row(bee_id) is some(saved)
-      and saved.contest.at_board is not none
       and (saved.teacher_id == user.id or saved.judge_id == user.id)
+      and saved.contest.at_board is some(reading)
+      and db.words.row((bee_id, reading.word_id)) == Private(bee_id, shown)
   }
 
   reading = try bee(db, user, bee_id, :see_answer).contest.at_board

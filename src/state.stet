@@ -6,6 +6,7 @@ import server/saved_state
 import server/store
 import ./contest { Contest }
 import ./fair_play
+import ./fair_words
 import ./roles { Role }
 import ./word { Word }
 
@@ -205,6 +206,34 @@ pub State is saved_state.Stored {
 
     kept_appeals_stand = tx.keeps_rule("no appeal is erased or rewritten", appeals_stand)
     proved require kept_appeals_stand
+
+    // A word goes from the unused list to the board, and from there to the class, and never back.
+    in_order = after.bees.all_changes(before.bees, (id, old_bee, new_bee) => {
+      (some(was), some(now)) = (old_bee, new_bee) else return true
+      fair_words.reads_unused_word(was.contest, now.contest)
+        and fair_words.adds_only_new_words(before, id, was.contest, now.contest)
+    })
+
+    kept_in_order = tx.keeps_rule("only an unused word is read, and none is unused again", in_order)
+    proved require kept_in_order
+
+    shows_the_board = after.bees.all_changes(before.bees, (id, old_bee, new_bee) => {
+      (some(was), some(now)) = (old_bee, new_bee) else return true
+      fair_words.shows_word_at_board(before, id, was.contest, now.contest)
+    })
+
+    kept_shows_the_board =
+      tx.keeps_rule("the class is shown the word that was at the board", shows_the_board)
+    proved require kept_shows_the_board
+
+    used_words_stand = words.all_changes(before.words, ((bee_id, word_id), old_word, _) => {
+      (some(was), true) = (before.bees.get(bee_id), bees.has(bee_id)) else return true
+      not was.is_over() and (old_word is none or was.contest.deck.has(word_id))
+    })
+
+    kept_used_words_stand =
+      tx.keeps_rule("no used word changes, nor any of a finished bee's", used_words_stand)
+    proved require kept_used_words_stand
   }
 
   fn invariants(before: State, after: State, edit checks: saved_state.Checks) {

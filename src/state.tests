@@ -1,6 +1,8 @@
 // These tests break each rule in `State.rules` on purpose. The mutations never do, so nothing else
 // would notice if a rule were weakened or removed.
-import ./contest { Appeal, any_word, appeal_latest, contest_of, denied, play_round, upheld, write }
+import ./contest {
+  Reading, Slot, Appeal, any_word, appeal_latest, contest_of, denied, play_round, upheld, write,
+}
 
 // Li and Wang are teachers, and everyone else is a student.
 fn tx_of(user_id: Str) -> saved_state.Tx {
@@ -93,8 +95,7 @@ fn two_rounds() -> Contest {
 }
 
 fn rule_against(user_id: Str, was: Contest, now: Contest) -> Text? {
-  before = state_with(Bee { ..bee_of("li"), judge_id: "juma", contest: was })
-  broken_rule(before, user_id, db => {
+  broken_rule(state_with_words(was), user_id, db => {
     _ = db.bees.update("bee", bee => { bee.contest = now })
   })
 }
@@ -266,6 +267,55 @@ test "a verdict isn't made fresh again, or kept fresh after the next call or rou
   expect rule_against("li", was, now) is none
   expect rule_against("li", was, Contest { ..now, is_verdict_fresh: true }) == verdict_rule
 }
+
+// ## Rules about a bee's words
+
+// Each of the bee's 100 words is `any_word`, apart from w4, which is the next to be read.
+fn state_with_words(bee: Contest) -> State {
+  var db = state_with(Bee { ..bee_of("li"), judge_id: "juma", contest: bee })
+  for i in 0..100 { db.words.put(("bee", "w{i}"), Private("bee", any_word)) }
+  db.words.put(("bee", "w4"), Private("bee", fire))
+  db
+}
+
+const fire = Word { characters: "火", pinyin: "huǒ" }
+
+test "only an unused word is read, and none is unused again" {
+  was = mid_round()
+  expect rule_against("li", was, changed(was, bee => bee.deck.push("new"))) is none
+
+  now = each(
+    changed(was, bee => bee.deck.push("w0")),
+    changed(was, bee => bee.deck.push("w3")),
+    Contest { ..was, at_board: was.at_board.map(it => Reading { ..it, word_id: "w0" }) },
+    Contest {
+      ..was,
+      at_board: was.at_board.map(it => Reading { ..it, slot: Slot { student_id: "b", round: 2 } }),
+    },
+  )
+  expect rule_against("li", was, now) == "only an unused word is read, and none is unused again"
+}
+
+test "the class is shown the word that was at the board" {
+  leaked = changed(mid_round(), bee => bee.record("w3", fire, :right))
+  expect rule_against("juma", mid_round(), leaked)
+    == "the class is shown the word that was at the board"
+}
+
+test "no used word changes, nor any of a finished bee's" {
+  rule = "no used word changes, nor any of a finished bee's"
+  (running, used) = (state_with_words(mid_round()), each("w0", "w3"))
+  expect broken_rule(running, "li", db => db.words.put(("bee", "w5"), Private("bee", fire))) is none
+  expect broken_rule(running, "li", db => db.words.put(("bee", used), Private("bee", fire))) == rule
+  expect broken_rule(running, "li", db => db.words.remove(("bee", used))) == rule
+
+  (finished, unused) =
+    (state_with_words(Contest { ..two_rounds(), champion_id: "a" }), each("w9", "new"))
+  expect broken_rule(finished, "li", db => db.words.put(("bee", unused), Private("bee", fire)))
+    == rule
+}
+
+// ## Rules about how a bee ends, and who judges it
 
 fn can_crown(bee: Contest, student_id: Str) -> Bool {
   rule_against("li", bee, Contest { ..bee, champion_id: student_id }) is none

@@ -30,7 +30,16 @@ export mutation paste(user: User, edit db: State, edit tx: Tx, id: Text, pasted:
 fn add_words(user: User, edit db: State, edit tx: Tx, id: Str, offered: [Word]) -> Added {
   var bee = access.bee(db, user, id, :run), count = 0
   var known = Set.of(access.words(db, user, id).values().map(it => it.characters))
+  spec deck = bee.contest.deck
   for new_word in offered {
+    invariant every key: (Text, Text) {
+      if (old db).words.row(key) is some(stored) { db.words.row(key) == stored }
+    }
+
+    invariant every word_id in bee.contest.deck {
+      deck.has(word_id) or (old db).words.row((id, word_id)) is none
+    }
+
     if known.has(new_word.characters) { continue }
     known.add(new_word.characters)
     word_id = tx.new_id()
