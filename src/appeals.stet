@@ -22,9 +22,13 @@ pub data Case {
 pub data Docket { appealable: List<Attempt> = [], cases: List<Case> = [] }
 
 export query docket(user: User, db: State, id: Text) -> Docket {
+  claim if succeeds { result.cases.all(filed => is_discreet(user, db, id, filed)) }
+
   bee = access.bee(db, user, id, :follow)
   var found = Docket {}
   for index, turn in reverse bee.contest.turns {
+    invariant found.cases.all(filed => is_discreet(user, db, id, filed))
+
     if turn.appeal is some(appeal) {
       found.cases.push(Case {
         attempt: board.attempt(db, bee.contest, index),
@@ -39,6 +43,13 @@ export query docket(user: User, db: State, id: Text) -> Docket {
 
   found.cases.sort_by(filed => filed.attempt.appeal != :pending)
   found
+}
+
+// Only the student who appealed, and the teacher, are sent the reason and the reply.
+spec fn is_discreet(user: User, db: State, id: Str, filed: Case) -> Bool {
+  filed.exchange is none
+    or turn_at(db, id, filed.attempt.index)?.slot.student_id == user.id
+    or (db.bees.row(id) is some(saved) and is_teaching(user, saved))
 }
 
 fn exchange(appeal: Appeal) -> Exchange {

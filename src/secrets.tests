@@ -65,6 +65,21 @@ test "a contestant can't tell what the word at the board is" {
   })
 }
 
+test "neither a classmate nor the judge can tell what the teacher replied" {
+  set_time_limit(5m)
+  two_worlds.run(play, worlds => {
+    room = new_classroom()
+    play_round(room, missed_by: ["chege"])
+    room.chege.client.send(Server.appeals.file(room.id, 2, :misjudged, ""))
+    _ = worlds.secretly_either(
+      owner: room.teacher,
+      outsiders: [room.amina.client, room.judge.client],
+      () => room.teacher.post_call(Server.appeals.decide(room.id, 2, false, "Revise more.")),
+      () => room.teacher.post_call(Server.appeals.decide(room.id, 2, false, "")),
+    )
+  })
+}
+
 test "neither a classmate nor the judge can tell why a student appealed" {
   set_time_limit(5m)
   two_worlds.run(play, worlds => {
