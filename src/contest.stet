@@ -6,6 +6,7 @@ part contest/appeals, contest/champion, contest/entries, contest/rounds, contest
 
 import calls
 import ./fair_play
+import ./soundness { has_no_repeats, is_sound }
 import ./word { Word }
 
 pub type Verdict = right | wrong

@@ -3,7 +3,9 @@ import calls
 import server/backend { User }
 import ./access
 import ./account { name_of }
+import ./as_given { is_teaching }
 import ./contest { Slot }
+import ./fair_play
 import ./state { Bee, State }
 import ./word { Word }
 
@@ -86,6 +88,13 @@ export mutation withdraw(user: User, edit db: State, id: Text, student_id: Text)
 }
 
 export mutation name_champion(user: User, edit db: State, id: Text, student_id: Text) {
+  // The teacher can name whoever has won, and that's who is saved.
+  claim if (old db).is_valid() and (old db).bees.row(id) is some(was) {
+    if is_teaching(user, was) and not was.is_over() and fair_play.has_won(was.contest, student_id) {
+      succeeds
+    }
+  }
+
   claim if succeeds { db.bees.row(id)?.contest.champion_id == student_id }
 
   var bee = access.bee(db, user, id, :run)

@@ -104,7 +104,7 @@ fn could_appeal_change_round(bee: Contest) -> Bool {
     and not anyone_was_right(bee, bee.lineups.size)
 }
 
-fn is_waiting(turn: Turn) -> Bool { turn.appeal is not none and turn.appeal?.ruling is none }
+pub fn is_waiting(turn: Turn) -> Bool { turn.appeal is not none and turn.appeal?.ruling is none }
 
 // Whether the last round is over, and this student alone is left, with no appeal or makeup word
 // outstanding.
@@ -116,6 +116,10 @@ pub fn has_won(bee: Contest, champion_id: Str) -> Bool {
     and is_played_out
     and not bee.turns.any(is_waiting)
     and owes_nothing(bee, champion_id)
+}
+
+pub fn has_anyone_left(bee: Contest) -> Bool {
+  bee.lineups.is_empty() or bee.contestants.any(id => is_left(bee, id))
 }
 
 // A student is out just if they've missed in a round that somebody got right.
@@ -146,6 +150,6 @@ pub fn anyone_was_right(bee: Contest, round: Int) -> Bool {
   bee.turns.any(turn => turn.slot.round == round and counts_as_right(turn))
 }
 
-fn counts_as_right(turn: Turn) -> Bool {
+pub fn counts_as_right(turn: Turn) -> Bool {
   turn.verdict is :right or turn.appeal?.ruling?.is_upheld == true
 }

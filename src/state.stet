@@ -8,6 +8,7 @@ import ./contest { Contest }
 import ./fair_play
 import ./fair_words
 import ./roles { Role }
+import ./soundness
 import ./word { Word }
 
 // A form shows the message that follows each `where`.
@@ -62,6 +63,15 @@ pub type State {
 }
 
 pub State is store.Tables
+
+// A new server starts out valid, and `rules` proves that every change keeps it so.
+pub spec fn State.is_valid(self) -> Bool {
+  every id: Text {
+    if @bees.row(id) is some(bee) { soundness.is_sound(bee.contest) }
+  }
+}
+
+pub proof fn new_state_is_valid() { claim State {}.is_valid() }
 
 pub const database = saved_state.Database<State>.new()
 
@@ -234,6 +244,11 @@ pub State is saved_state.Stored {
     kept_used_words_stand =
       tx.keeps_rule("no used word changes, nor any of a finished bee's", used_words_stand)
     proved require kept_used_words_stand
+
+    // The tests that break a rule on purpose skip its proof. package.stet lets nothing else do so.
+    if not tx.skips_proof {
+      proved require if before.is_valid() { after.is_valid() }
+    }
   }
 
   fn invariants(before: State, after: State, edit checks: saved_state.Checks) {
@@ -253,6 +268,13 @@ pub State is saved_state.Stored {
 
     kept_fair_judge = checks.keeps_rule("the judge isn't competing", fair_judge)
     proved require kept_fair_judge
+
+    // soundness.stet proves this of a valid State. It's checked too, for rows from another release.
+    anyone_left = after.bees.all_changes(before.bees, (_, _, new_bee) => {
+      fair_play.has_anyone_left((new_bee else return true).contest)
+    })
+
+    checks.guard_rule("somebody is always left in", anyone_left)
   }
 }
 

@@ -317,6 +317,11 @@ test "no used word changes, nor any of a finished bee's" {
 
 // ## Rules about how a bee ends, and who judges it
 
+test "somebody is always left in" {
+  expect rule_against("li", two_rounds(), Contest { ..two_rounds(), withdrawn: ["a"] })
+    == "somebody is always left in"
+}
+
 fn can_crown(bee: Contest, student_id: Str) -> Bool {
   rule_against("li", bee, Contest { ..bee, champion_id: student_id }) is none
 }

@@ -29,12 +29,16 @@ pub fn Contest.appeal_refusal(self, student_id: Str, turn: Turn) -> Text? {
 }
 
 pub fn Contest.appeal(edit self, student_id: Str, turn_index: Int, ground: Ground, note: Note) {
+  claim if is_sound(old self) { is_sound(self) }
+
   turn = @turns.get(turn_index) else fail calls.not_found("There's no such word in this bee.")
   if @appeal_refusal(student_id, turn) is some(reason) { fail calls.invalid(reason) }
   @turns[turn_index].appeal = Appeal { ground, note }
 }
 
 pub fn Contest.decide(edit self, turn_index: Int, ruling: Ruling) {
+  claim if is_sound(old self) { is_sound(self) }
+
   // If somebody was right in that round already, no decision can put anyone out.
   claim if (old @turns).get(turn_index) is some(turn)
       and fair_play.anyone_was_right(old self, turn.slot.round) {

@@ -24,6 +24,19 @@ pub fn Contest.has_pending_appeal(self) -> Bool { @turns.any(turn => turn.outcom
 
 // The caller says whom they expect, so that a screen that's out of date can't crown someone else.
 pub fn Contest.name_champion(edit self, student_id: Str) {
+  claim if is_sound(old self) { is_sound(self) }
+  claim if is_sound(old self) and fair_play.has_won(old self, student_id) { succeeds }
+
+  prove if is_sound(self) and fair_play.has_won(self, student_id) {
+    @remaining() == @contestants.filter(id => id == student_id)
+  }
+
+  prove if is_sound(self) and fair_play.has_won(self, student_id) { @remaining().size == 1 }
+  prove if fair_play.has_won(self, student_id) { @yet_to_write().is_empty() }
+  prove if fair_play.has_won(self, student_id) {
+    every id in @contestants { @rounds_owed(id).is_empty() }
+  }
+
   if @champion_refusal() is some(reason) { fail calls.invalid(reason) }
   if not @remaining().has(student_id) { fail calls.invalid("They aren't the last student in.") }
   @champion_id = student_id

@@ -5,12 +5,15 @@ pub const max_contestants = 60
 
 // Someone who is entered late wasn't in the earlier lineups, so they owe makeup words for those.
 pub fn Contest.enter(edit self, student_ids: [Text]) {
+  claim if is_sound(old self) { is_sound(self) }
+
   // These students are entered, and nobody else is.
   claim if succeeds { student_ids.all(id => @contestants.has(id)) }
   claim every id in @contestants { (old @contestants).has(id) or student_ids.has(id) }
 
   var entered = copy @contestants
   for done, id in student_ids {
+    invariant if has_no_repeats(@contestants) { has_no_repeats(entered) }
     invariant student_ids[..done].all(it => entered.has(it))
     invariant every it in @contestants { entered.has(it) }
     invariant every it in entered { @contestants.has(it) or student_ids.has(it) }
@@ -26,6 +29,12 @@ pub fn Contest.enter(edit self, student_ids: [Text]) {
 }
 
 pub fn Contest.take_off(edit self, student_id: Str) {
+  claim if is_sound(old self) { is_sound(self) }
+
+  claim if succeeds {
+    @contestants == (old @contestants).filter(id => id != student_id)
+  }
+
   if @round() > 0 and @contestants.has(student_id) {
     fail calls.invalid("The bee has begun, and they're competing in it.")
   }

@@ -17,11 +17,19 @@ pub fn Contest.next_round_refusal(self) -> Text? {
 
 // The students who are in, and have nothing to make up.
 pub fn Contest.next_lineup(self) -> List<Text> {
+  claim every id in result {
+    @contestants.has(id)
+      and fair_play.is_left(self, id)
+      and (not @yet_to_write().is_empty() or fair_play.owes_nothing(self, id))
+  }
+
   @remaining().filter(id => @rounds_owed(id).is_empty())
 }
 
 // The caller names the round, so that a screen that's out of date can't begin a later one.
 pub fn Contest.begin_round(edit self, round: Int) {
+  claim if is_sound(old self) { is_sound(self) }
+
   // Nobody joins a round while they're out, or before they've made up what they missed.
   claim if succeeds {
     every id in @lineups[round - 1] {
@@ -38,12 +46,38 @@ pub fn Contest.begin_round(edit self, round: Int) {
 
   if round != @round() + 1 { fail calls.invalid("Round {round} isn't the next round.") }
   if @next_round_refusal() is some(reason) { fail calls.invalid(reason) }
+  prove if is_sound(self) and @at_board is some(reading) {
+    not @was_lined_up(reading.slot) and not fair_play.owes_nothing(self, reading.slot.student_id)
+  }
+
   @lineups.push(@next_lineup())
   @is_verdict_fresh = false
+  prove every r: Int {
+    fair_play.anyone_was_right(self, r) == fair_play.anyone_was_right(old self, r)
+  }
+
+  prove every id in @lineups[round - 1] {
+    fair_play.is_left(old self, id) and fair_play.owes_nothing(old self, id)
+  }
+
+  prove every id in @lineups[round - 1] { fair_play.owes_nothing(self, id) }
+  prove if is_sound(old self) {
+    every turn in @turns { turn.slot.round < round }
+  }
 }
 
 // The words that are waiting to be read. The first gets the top of the deck, and so on down.
 pub fn Contest.queue(self) -> List<Slot> {
+  claim every slot in result {
+    not fair_play.has_written(self, slot.student_id, slot.round)
+      and not @withdrawn.has(slot.student_id)
+      and if @was_lined_up(slot) {
+        slot.round == @round()
+      } else {
+        @rounds_owed(slot.student_id).has(slot.round)
+      }
+  }
+
   this_round = @yet_to_write().map(student_id => Slot { student_id, round: @round() })
   (@makeups_owed() + this_round).filter(slot => @at_board?.slot != slot)
 }
@@ -55,6 +89,8 @@ pub fn Contest.call_refusal(self, slot: Slot, place: Int) -> Text? {
 }
 
 pub fn Contest.call_to_board(edit self, slot: Slot) {
+  claim if is_sound(old self) { is_sound(self) }
+
   if @at_board is not none { fail calls.invalid("Someone is at the board already.") }
   place = @queue().find(slot) else fail calls.invalid("That student isn't waiting for that word.")
   if @call_refusal(slot, place) is some(reason) { fail calls.invalid(reason) }
@@ -70,6 +106,8 @@ fn Contest.reading_of(self, word_id: Str) -> Reading {
 
 // The new word is the first that isn't listed for someone else, or else the last that is.
 pub fn Contest.swap_word(edit self, word_id: Str) {
+  claim if is_sound(old self) { is_sound(self) }
+
   slot = @reading_of(word_id).slot
   if @deck.is_empty() { fail calls.invalid("There's no word left to swap it for.") }
   place = min(@queue().size, @deck.size - 1)
@@ -77,6 +115,8 @@ pub fn Contest.swap_word(edit self, word_id: Str) {
 }
 
 pub fn Contest.record(edit self, word_id: Str, word: Word, verdict: Verdict) {
+  claim if is_sound(old self) { is_sound(self) }
+
   slot = @reading_of(word_id).slot
   @turns.push(Turn { slot, word, verdict })
   @at_board = none
@@ -89,13 +129,24 @@ pub fn Contest.can_correct(self, turn_index: Int) -> Bool {
 }
 
 pub fn Contest.correct(edit self, turn_index: Int, verdict: Verdict) {
+  claim if is_sound(old self) { is_sound(self) }
+
   if not @can_correct(turn_index) { fail calls.invalid("It's too late to correct that verdict.") }
+  spec round = @turns[turn_index].slot.round
+  prove if is_sound(self) and round != @round() { fair_play.anyone_was_right(self, round) }
   @turns[turn_index].verdict = verdict
+  prove every r: Int {
+    if r != round and fair_play.anyone_was_right(self, r) {
+      fair_play.anyone_was_right(old self, r)
+    }
+  }
 }
 
 // Only a student who is due to write can be withdrawn. Otherwise the one whose right answer has
 // put the others out could leave, and nobody would be left.
 pub fn Contest.withdraw(edit self, student_id: Str) {
+  claim if is_sound(old self) { is_sound(self) }
+
   is_at_board = @at_board?.slot.student_id == student_id
   if not is_at_board and not @queue().any(slot => slot.student_id == student_id) {
     fail calls.invalid("Only a student who is due to write can be withdrawn.")
@@ -104,6 +155,10 @@ pub fn Contest.withdraw(edit self, student_id: Str) {
   others = @remaining().filter(id => id != student_id)
   if not others.any(id => @was_lined_up(Slot { student_id: id, round: @round() })) {
     fail calls.invalid("They're the last student in this round, so they can't be withdrawn.")
+  }
+
+  prove if is_sound(self) and @was_lined_up(Slot { student_id, round: @round() }) {
+    not fair_play.has_written(self, student_id, @round())
   }
 
   @withdrawn.push(student_id)

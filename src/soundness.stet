@@ -1,0 +1,93 @@
+// What is true of every bee's record, however it was played. Each of the contest's methods is
+// proved to keep it true, and it's why somebody is always left in. None of this is ever run.
+import ./contest { Contest, Slot, Turn }
+import ./fair_play {
+  anyone_was_right, counts_as_right, has_written, is_left, is_waiting, owes_nothing,
+}
+
+pub spec fn is_sound(bee: Contest) -> Bool {
+  opaque
+
+  has_no_repeats(bee.contestants)
+    and has_fair_turns(bee)
+    and has_fair_board(bee)
+    and has_settled_rounds(bee)
+    and has_fit_lineup(bee)
+}
+
+pub spec fn has_no_repeats(ids: [Text]) -> Bool {
+  every id: Text { ids.count(it => it == id) <= 1 }
+}
+
+pub spec fn is_lined_up(bee: Contest, slot: Slot) -> Bool {
+  1 <= slot.round <= bee.lineups.size and bee.lineups[slot.round - 1].has(slot.student_id)
+}
+
+// Whether this turn is a right answer from someone who began that round.
+pub spec fn wins_round(bee: Contest, turn: Turn, round: Int) -> Bool {
+  turn.slot.round == round and is_lined_up(bee, turn.slot) and counts_as_right(turn)
+}
+
+// Nobody writes twice for one round, and a round is only made up once someone has got it right.
+pub spec fn has_fair_turns(bee: Contest) -> Bool {
+  every i, turn in bee.turns {
+    (every j in 0..i { bee.turns[j].slot != turn.slot })
+      and (is_lined_up(bee, turn.slot)
+        or any j in 0..i { wins_round(bee, bee.turns[j], turn.slot.round) })
+  }
+}
+
+// Whoever is at the board is due to write, and a verdict is only fresh until the next call or
+// round.
+pub spec fn has_fair_board(bee: Contest) -> Bool {
+  if bee.at_board is some(reading) {
+    slot = reading.slot
+    is_current(bee, slot)
+      and (is_lined_up(bee, slot) or anyone_was_right(bee, slot.round))
+      and not has_written(bee, slot.student_id, slot.round)
+      and not bee.withdrawn.has(slot.student_id)
+      and not bee.is_verdict_fresh
+  } else {
+    not bee.is_verdict_fresh or (bee.turns.last() is some(turn) and is_current(bee, turn.slot))
+  }
+}
+
+// Those who began this round write for it, and anyone else writes only makeup words.
+pub spec fn is_current(bee: Contest, slot: Slot) -> Bool {
+  if is_lined_up(bee, Slot { ..slot, round: bee.lineups.size }) {
+    slot.round == bee.lineups.size
+  } else {
+    not is_lined_up(bee, slot)
+  }
+}
+
+// No appeal can change whether anyone was right in a round that's past.
+pub spec fn has_settled_rounds(bee: Contest) -> Bool {
+  every turn in bee.turns {
+    not is_waiting(turn)
+      or turn.slot.round == bee.lineups.size
+      or anyone_was_right(bee, turn.slot.round)
+  }
+}
+
+// Only this round can put out someone who began it, and they haven't all been withdrawn.
+pub spec fn has_fit_lineup(bee: Contest) -> Bool {
+  lineup = bee.lineups.last() else return true
+  round = bee.lineups.size
+  (any id in lineup { not bee.withdrawn.has(id) })
+    and (every id in lineup { bee.contestants.has(id) and owes_nothing(bee, id) })
+    and every turn in bee.turns {
+      if lineup.has(turn.slot.student_id) {
+        if turn.slot.round == round {
+          not bee.withdrawn.has(turn.slot.student_id)
+        } else {
+          counts_as_right(turn) or not anyone_was_right(bee, turn.slot.round)
+        }
+      }
+    }
+}
+
+pub proof fn somebody_is_left(bee: Contest) {
+  require is_sound(bee)
+  claim fair_play.has_anyone_left(bee)
+}
