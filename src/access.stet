@@ -7,6 +7,7 @@ import ./contest { Turn }
 import ./roles { Role }
 import ./state { Bee, State }
 import ./word { Word }
+import ./word_soundness { word_of }
 
 // What someone is in one bee.
 pub type Seat = teacher | judge | contestant
@@ -72,9 +73,20 @@ pub fn words(db: State, user: User, bee_id: Str) -> Map<Text, Word> {
     db.bees.row(bee_id)?.teacher_id == user.id and user.role > Role.student.rank()
   }
 
+  claim if succeeds {
+    every word_id: Text { result.get(word_id) == word_of(db.words, bee_id, word_id) }
+  }
+
   _ = bee(db, user, bee_id, :see_plans)
   var by_id = Map<Text, Word>()
   for row in db.words.all().under(bee_id) {
+    invariant every word_id, found in by_id { word_of(db.words, bee_id, word_id) == found }
+    invariant every word_id: Text {
+      db.words.row((bee_id, word_id)) is none
+        or by_id.has(word_id)
+        or _rest.rows_left().has((bee_id, word_id))
+    }
+
     stored = row.value()
     by_id[row.key().1] =
       stored.read(private_rows.read_as(bee_id)) else panic("a bee owns its words")

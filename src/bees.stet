@@ -4,6 +4,7 @@ import server/backend { Staff, Tx, User }
 import ./access
 import ./account { name_of }
 import ./state { Bee, State }
+import ./word_soundness { word_of }
 
 pub type Title = state.Title
 pub type Seat = access.Seat
@@ -58,8 +59,17 @@ export mutation rename(user: User, edit db: State, id: Text, title: Edit<Title>)
 }
 
 export mutation delete(user: User, edit db: State, seen: Seen<Summary>) {
+  // A bee's words go with it, and no other bee's do.
+  claim every bee_id: Text {
+    every word_id: Text {
+      is_deleted = succeeds and bee_id == seen.value.id
+      word_of(db.words, bee_id, word_id)
+        == if is_deleted { none } else { word_of((old db).words, bee_id, word_id) }
+    }
+  }
+
   id = seen.value.id
   seen.check_unchanged(summarize(db, user, id, access.bee(db, user, id, :delete)))
-  for key in db.words.all().under(id).keys() { db.words.remove(key) }
+  _ = db.words.remove_range(:under(id))
   db.bees.remove(id)
 }

@@ -8,6 +8,7 @@ import calls
 import ./fair_play
 import ./soundness { has_no_repeats, is_sound }
 import ./word { Word }
+import ./word_soundness { draws_word }
 
 pub type Verdict = right | wrong
 

@@ -2,6 +2,11 @@
 
 pub const any_word = Word { characters: "水", pinyin: "shuǐ" }
 
+// A bee's words all differ.
+pub fn word_with(word_id: Str) -> Word {
+  Word { ..any_word, characters: word.Characters.of("水{word_id}") else panic("the id is short") }
+}
+
 // The words' ids are "w0", "w1" and so on.
 pub fn contest_of(students: Str, word_count: Int = 100) -> Contest {
   Contest {
@@ -15,7 +20,7 @@ pub fn write(edit bee: Contest, student_id: Str, verdict: Verdict) {
   slot = bee.queue().first_where(it => it.student_id == student_id) else panic("they aren't due")
   bee.call_to_board(slot)
   word_id = copy (bee.at_board else panic("they were called")).word_id
-  bee.record(word_id, any_word, verdict)
+  bee.record(word_id, word_with(word_id), verdict)
 }
 
 // Plays a whole round, in which everyone is right but the students in `missed_by`.

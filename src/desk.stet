@@ -89,7 +89,7 @@ export mutation withdraw(user: User, edit db: State, id: Text, student_id: Text)
 
 export mutation name_champion(user: User, edit db: State, id: Text, student_id: Text) {
   // The teacher can name whoever has won, and that's who is saved.
-  claim if (old db).is_valid() and (old db).bees.row(id) is some(was) {
+  claim if (old db).has_sound_bees() and (old db).bees.row(id) is some(was) {
     if is_teaching(user, was) and not was.is_over() and fair_play.has_won(was.contest, student_id) {
       succeeds
     }

@@ -22,3 +22,10 @@ pub fn shows_word_at_board(before: State, bee_id: Str, was: Contest, now: Contes
   reading = was.at_board else return false
   before.words.get((bee_id, reading.word_id)) == Private(bee_id, added.word)
 }
+
+// Whether no two turns have the same word, and no word is listed twice or while it's at the board.
+pub fn has_no_word_twice(bee: Contest) -> Bool {
+  (judged, unused) = (Set.of(bee.turns.map(turn => turn.word.characters)), Set.of(bee.deck))
+  is_board_listed = bee.at_board is some(reading) and unused.has(reading.word_id)
+  judged.size == bee.turns.size and unused.size == bee.deck.size and not is_board_listed
+}

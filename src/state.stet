@@ -10,6 +10,7 @@ import ./fair_words
 import ./roles { Role }
 import ./soundness
 import ./word { Word }
+import ./word_soundness
 
 // A form shows the message that follows each `where`.
 pub type UserName = Text
@@ -64,14 +65,22 @@ pub type State {
 
 pub State is store.Tables
 
-// A new server starts out valid, and `rules` proves that every change keeps it so.
-pub spec fn State.is_valid(self) -> Bool {
+// These two are true of a new server, and `rules` proves that every change keeps them true.
+pub spec fn State.has_sound_bees(self) -> Bool {
   every id: Text {
     if @bees.row(id) is some(bee) { soundness.is_sound(bee.contest) }
   }
 }
 
-pub proof fn new_state_is_valid() { claim State {}.is_valid() }
+pub spec fn State.has_sound_words(self) -> Bool {
+  word_soundness.all_differ(@words) and every id: Text {
+    if @bees.row(id) is some(bee) { word_soundness.are_in_place(@words, id, bee.contest) }
+  }
+}
+
+pub proof fn new_state_is_sound() {
+  claim State {}.has_sound_bees() and State {}.has_sound_words()
+}
 
 pub const database = saved_state.Database<State>.new()
 
@@ -247,7 +256,8 @@ pub State is saved_state.Stored {
 
     // The tests that break a rule on purpose skip its proof. package.stet lets nothing else do so.
     if not tx.skips_proof {
-      proved require if before.is_valid() { after.is_valid() }
+      proved require if before.has_sound_bees() { after.has_sound_bees() }
+      proved require if before.has_sound_words() { after.has_sound_words() }
     }
   }
 
@@ -269,12 +279,15 @@ pub State is saved_state.Stored {
     kept_fair_judge = checks.keeps_rule("the judge isn't competing", fair_judge)
     proved require kept_fair_judge
 
-    // soundness.stet proves this of a valid State. It's checked too, for rows from another release.
-    anyone_left = after.bees.all_changes(before.bees, (_, _, new_bee) => {
-      fair_play.has_anyone_left((new_bee else return true).contest)
-    })
-
-    checks.guard_rule("somebody is always left in", anyone_left)
+    // These follow from what `rules` proves. They're checked too, for rows from another release.
+    checks.guard_rule(
+      "somebody is always left in",
+      all_bees(before, after, fair_play.has_anyone_left),
+    )
+    checks.guard_rule(
+      "no word is read twice",
+      all_bees(before, after, fair_words.has_no_word_twice),
+    )
   }
 }
 
@@ -292,4 +305,12 @@ fn all_edits(before: State, after: State, is_fair: fn(Bee, Bee) -> Bool) -> Bool
     (some(was), some(now)) = (old_bee, new_bee) else return true
     is_fair(was, now)
   })
+}
+
+// Tests the contest of each bee that a change has added or edited.
+fn all_bees(before: State, after: State, is_fair: fn(Contest) -> Bool) -> Bool {
+  after.bees.all_changes(
+    before.bees,
+    (_, _, new_bee) => is_fair((new_bee else return true).contest),
+  )
 }

@@ -1,7 +1,7 @@
 // These tests break each rule in `State.rules` on purpose. The mutations never do, so nothing else
 // would notice if a rule were weakened or removed.
 import ./contest {
-  Reading, Slot, Appeal, any_word, appeal_latest, contest_of, denied, play_round, upheld, write,
+  Reading, Slot, Appeal, word_with, appeal_latest, contest_of, denied, play_round, upheld, write,
 }
 
 // Li and Wang are teachers, and everyone else is a student.
@@ -138,7 +138,11 @@ test "only the judge records a verdict" {
 
 test "a judge who is now a teacher can't record a verdict" {
   was = Bee { ..bee_of("li"), judge_id: "wang", contest: mid_round() }
-  now = Bee { ..was, contest: changed(mid_round(), bee => bee.record("w3", any_word, :right)) }
+  now = Bee {
+    ..was,
+    contest: changed(mid_round(), bee => bee.record("w3", word_with("w3"), :right)),
+  }
+
   expect broken_rule(state_with(was), "wang", db => db.bees.put("bee", now))
     == "only the judge records a verdict"
 }
@@ -233,7 +237,7 @@ test "a round begins after the last, with those who are in" {
 
 test "a verdict is for the student at the board" {
   rule = "a verdict is for the student at the board"
-  judged = changed(mid_round(), bee => bee.record("w3", any_word, :right))
+  judged = changed(mid_round(), bee => bee.record("w3", word_with("w3"), :right))
   expect rule_against("juma", mid_round(), judged) is none
 
   unfair = each(
@@ -270,11 +274,12 @@ test "a verdict isn't made fresh again, or kept fresh after the next call or rou
 
 // ## Rules about a bee's words
 
-// Each of the bee's 100 words is `any_word`, apart from w4, which is the next to be read.
 fn state_with_words(bee: Contest) -> State {
   var db = state_with(Bee { ..bee_of("li"), judge_id: "juma", contest: bee })
-  for i in 0..100 { db.words.put(("bee", "w{i}"), Private("bee", any_word)) }
-  db.words.put(("bee", "w4"), Private("bee", fire))
+  for i in 0..100 {
+    db.words.put(("bee", "w{i}"), Private("bee", word_with("w{i}")))
+  }
+
   db
 }
 
@@ -297,7 +302,7 @@ test "only an unused word is read, and none is unused again" {
 }
 
 test "the class is shown the word that was at the board" {
-  leaked = changed(mid_round(), bee => bee.record("w3", fire, :right))
+  leaked = changed(mid_round(), bee => bee.record("w3", word_with("w4"), :right))
   expect rule_against("juma", mid_round(), leaked)
     == "the class is shown the word that was at the board"
 }
@@ -313,6 +318,22 @@ test "no used word changes, nor any of a finished bee's" {
     (state_with_words(Contest { ..two_rounds(), champion_id: "a" }), each("w9", "new"))
   expect broken_rule(finished, "li", db => db.words.put(("bee", unused), Private("bee", fire)))
     == rule
+}
+
+test "no word is read twice" {
+  repeated = changed(two_rounds(), bee => { bee.turns[4].word = word_with("w0") })
+  (was, now) = each(
+    (mid_round(), changed(mid_round(), bee => bee.deck.push("w4"))),
+    (
+      mid_round(),
+      Contest {
+        ..mid_round(),
+        at_board: mid_round().at_board.map(it => Reading { ..it, word_id: "w4" }),
+      },
+    ),
+    (repeated, Contest { ..repeated, deck: [] }),
+  )
+  expect rule_against("li", was, now) == "no word is read twice"
 }
 
 // ## Rules about how a bee ends, and who judges it
@@ -346,7 +367,7 @@ test "the last one in isn't champion before the bee begins, or until the round i
   expect not can_crown(bee, "a")
   bee.call_to_board(bee.queue()[0])
   reading = copy bee.at_board
-  bee.record("w0", any_word, :right)
+  bee.record("w0", word_with("w0"), :right)
   expect can_crown(bee, "a") and not can_crown(Contest { ..bee, at_board: reading }, "a")
 }
 

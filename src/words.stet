@@ -4,10 +4,14 @@ import random
 import server/backend { After, Tx, User }
 import server/private_rows { Private }
 import ./access
+import ./contest { Contest }
 import ./packs { Pack }
 import ./state { Bee, State }
 import ./word { Word }
 import ./word_list
+import ./word_soundness {
+  Saved, all_differ, are_in_place, is_new, is_to_come, puts_one_word, word_of,
+}
 
 const max_unused = 500
 
@@ -40,11 +44,21 @@ fn add_words(user: User, edit db: State, edit tx: Tx, id: Str, offered: [Word]) 
       deck.has(word_id) or (old db).words.row((id, word_id)) is none
     }
 
+    invariant every word_id: Text {
+      if word_of(db.words, id, word_id) is some(saved) { known.has(saved.characters) }
+    }
+
+    invariant if (old db).has_sound_words() {
+      all_differ(db.words) and are_in_place(db.words, id, bee.contest)
+    }
+
+    invariant every key: (Text, Text) {
+      key.0 == id or db.words.row(key) == (old db).words.row(key)
+    }
+
     if known.has(new_word.characters) { continue }
     known.add(new_word.characters)
-    word_id = tx.new_id()
-    db.words.insert((id, word_id), Private(id, new_word))
-    bee.contest.deck.push(word_id)
+    add_word(edit db.words, id, edit bee.contest, tx.new_id(), new_word)
     count += 1
   }
 
@@ -54,6 +68,16 @@ fn add_words(user: User, edit db: State, edit tx: Tx, id: Str, offered: [Word]) 
 
   db.bees.put(id, bee)
   Added { count, skipped: offered.size - count }
+}
+
+fn add_word(edit saved: Saved, bee_id: Str, edit bee: Contest, word_id: Str, new_word: Word) {
+  claim if are_in_place(old saved, bee_id, old bee) { are_in_place(saved, bee_id, bee) }
+  claim if all_differ(old saved) and is_new(old saved, bee_id, new_word) { all_differ(saved) }
+
+  saved.insert((bee_id, word_id), Private(bee_id, new_word))
+  bee.deck.push(word_id)
+  proof puts_one_word(old saved, saved, bee_id, word_id, new_word)
+  prove if are_in_place(old saved, bee_id, old bee) { not is_to_come(old bee, word_id) }
 }
 
 // A pack is shuffled, or a student who had met it in another bee would know what comes next.
@@ -104,6 +128,8 @@ export mutation update(
   word_id: Text,
   change: Edit<Word>,
 ) -> Word {
+  claim if succeeds { word_of(db.words, id, word_id) == result }
+
   _ = place_of(access.bee(db, user, id, :run), word_id)
   by_id = access.words(db, user, id)
   typed = change.over(by_id[word_id])
@@ -113,6 +139,13 @@ export mutation update(
   }
 
   db.words.put((id, word_id), Private(id, edited))
+  proof puts_one_word((old db).words, db.words, id, word_id, edited)
+  prove every other_id: Text {
+    if other_id != word_id {
+      word_of((old db).words, id, other_id)?.characters != edited.characters
+    }
+  }
+
   edited
 }
 

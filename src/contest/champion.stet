@@ -26,6 +26,7 @@ pub fn Contest.has_pending_appeal(self) -> Bool { @turns.any(turn => turn.outcom
 pub fn Contest.name_champion(edit self, student_id: Str) {
   claim if is_sound(old self) { is_sound(self) }
   claim if is_sound(old self) and fair_play.has_won(old self, student_id) { succeeds }
+  claim if succeeds { fair_play.has_won(self, student_id) }
 
   prove if is_sound(self) and fair_play.has_won(self, student_id) {
     @remaining() == @contestants.filter(id => id == student_id)
@@ -39,5 +40,8 @@ pub fn Contest.name_champion(edit self, student_id: Str) {
 
   if @champion_refusal() is some(reason) { fail calls.invalid(reason) }
   if not @remaining().has(student_id) { fail calls.invalid("They aren't the last student in.") }
+  prove @remaining() == [student_id]
+  prove every id in @contestants { fair_play.is_left(self, id) == @remaining().has(id) }
+  prove fair_play.owes_nothing(self, student_id) and fair_play.is_round_over(self)
   @champion_id = student_id
 }

@@ -91,11 +91,22 @@ pub fn Contest.call_refusal(self, slot: Slot, place: Int) -> Text? {
 pub fn Contest.call_to_board(edit self, slot: Slot) {
   claim if is_sound(old self) { is_sound(self) }
 
+  claim if succeeds { draws_word(old self, self) }
+
   if @at_board is not none { fail calls.invalid("Someone is at the board already.") }
   place = @queue().find(slot) else fail calls.invalid("That student isn't waiting for that word.")
   if @call_refusal(slot, place) is some(reason) { fail calls.invalid(reason) }
-  @at_board = Reading { slot, word_id: @deck.remove(place) }
+  @at_board = Reading { slot, word_id: draw(edit @deck, place) }
   @is_verdict_fresh = false
+}
+
+fn draw(edit deck: List<Text>, place: Int) -> Text {
+  claim result == (old deck)[place] and deck.all(word_id => (old deck).has(word_id))
+  claim if has_no_repeats(old deck) { has_no_repeats(deck) and not deck.has(result) }
+
+  word_id = deck.remove(place)
+  prove deck.count(it => it == word_id) == (old deck).count(it => it == word_id) - 1
+  word_id
 }
 
 // A word is only read once, so its id says exactly which reading a screen was showing.
@@ -108,10 +119,12 @@ fn Contest.reading_of(self, word_id: Str) -> Reading {
 pub fn Contest.swap_word(edit self, word_id: Str) {
   claim if is_sound(old self) { is_sound(self) }
 
+  claim if succeeds { draws_word(old self, self) }
+
   slot = @reading_of(word_id).slot
   if @deck.is_empty() { fail calls.invalid("There's no word left to swap it for.") }
   place = min(@queue().size, @deck.size - 1)
-  @at_board = Reading { slot, word_id: @deck.remove(place) }
+  @at_board = Reading { slot, word_id: draw(edit @deck, place) }
 }
 
 pub fn Contest.record(edit self, word_id: Str, word: Word, verdict: Verdict) {
