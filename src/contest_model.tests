@@ -11,7 +11,7 @@ data Pupil {
   has_left: Bool = false,
 }
 
-data Paper { pupils: Map<Text, Pupil>, round: Int = 0, is_anyone_right: Bool = false }
+pub type Paper { pupils: Map<Text, Pupil>, round: Int = 0, is_anyone_right: Bool = false }
 
 fn Paper.is_round_over(self) -> Bool { not @pupils.any((_, pupil) => pupil.is_due) }
 
@@ -20,7 +20,7 @@ fn Paper.debts(self, id: Str) -> List<Int> {
   @pupils[id].absent_from.filter(round => round < @round or not is_wiped)
 }
 
-fn Paper.standing(self, id: Str) -> Standing {
+pub fn Paper.standing(self, id: Str) -> Standing {
   pupil = @pupils[id]
   if pupil.has_left { return :withdrawn }
   if pupil.out_in is some(round) { return :out(round) }
@@ -55,7 +55,7 @@ fn Paper.mark(edit self, slot: Slot, is_right: Bool) {
 }
 
 // What the teacher would write down after a step.
-type Event = nothing_new | new_round | marked(slot: Slot, is_right: Bool) | left(student_id: Text)
+pub type Event = nothing_new | new_round | marked(slot: Slot, is_right: Bool) | left(student_id: Text) | entered(student_id: Text)
 
 fn Paper.note(edit self, event: Event) {
   match event {
@@ -63,7 +63,16 @@ fn Paper.note(edit self, event: Event) {
     :new_round => self = @next_round()
     :marked(slot, is_right) => @mark(slot, is_right)
     :left(student_id) => @pupils[student_id] = Pupil { has_left: true }
+    :entered(student_id) => @pupils[student_id].out_in = none
   }
+}
+
+// Until the latecomer is entered, the paper has them as out from the start.
+pub fn paper_after(student_ids: [Text], latecomer_id: Str, events: [Event]) -> Paper {
+  var paper = Paper { pupils: Map.of(student_ids, id => (id, Pupil {})) }
+  paper.pupils[latecomer_id] = Pupil { out_in: 0 }
+  for event in events { paper.note(event) }
+  paper
 }
 
 // Tries one random thing, which the contest may refuse.
@@ -117,7 +126,7 @@ test "a random bee agrees with the paper, never gets stuck, and never loses ever
   }
 }
 
-// Tries one of the things that the paper has no way to record.
+// Tries one of the things that `take_step` leaves out.
 fn interrupt(edit bee: Contest, edit rng: Rng) {
   match rng.below(12) {
     0..=1 => bee.correct(bee.turns.size - 1, if rng.chance(0.5) { :right } else { :wrong })

@@ -1,0 +1,192 @@
+// Plays random bees through the routes, while the teacher changes the list of words. The standings
+// are compared with the paper model, and the words with a plain list.
+import calls { Edit, Seen }
+import random { Rng }
+import server/scenarios
+import ./appeals
+import ./board
+import ./classroom { Classroom, answer_id, board_of, new_classroom, pupil }
+import ./contest { Slot, Verdict }
+import ./contest_model { Event, paper_after }
+import ./desk
+import ./judging
+import ./main { play }
+import ./students
+import ./word { Characters, Word }
+import ./words
+
+with scenarios
+
+// What someone who sat beside the teacher would have noted. Words are noted by their characters.
+data Notes {
+  events: List<Event> = [],
+  latest_verdict: Int = 0,  // Its place in `events`.
+  unused: List<Text> = [],
+  read: List<Text> = [],
+  judged: List<Text> = [],
+}
+
+fn Notes.has_word(self, characters: Str) -> Bool {
+  @unused.has(characters) or @read.has(characters)
+}
+
+fn Notes.read_out(edit self, characters: Str) {
+  expect @unused.has(characters) and not @read.has(characters)
+  @unused.retain(it => it != characters)
+  @read.push(characters)
+}
+
+// There are few enough of these that the teacher often offers one that the bee has had.
+fn any_characters(edit rng: Rng) -> Characters {
+  Characters.of("水{rng.below(60)}水") else panic("that's short enough")
+}
+
+fn unused_characters(room: Classroom) -> List<Text> {
+  room.teacher.send(Server.words.unused(room.id)).map(it => it.word.characters)
+}
+
+fn paste_words(room: Classroom, edit notes: Notes, edit rng: Rng) {
+  offered = List.filled_by(5, _ => any_characters(edit rng))
+  _ = room.teacher.send(Server.words.paste(room.id, offered.map(it => "{it}, shui3").join("\n")))
+  for characters in offered {
+    if not notes.has_word(characters) { notes.unused.push(characters) }
+  }
+}
+
+fn change_words(room: Classroom, edit notes: Notes, edit rng: Rng) {
+  deck = room.teacher.send(Server.words.unused(room.id))
+  if deck.size < 3 { return paste_words(room, edit notes, edit rng) }
+  place = rng.below(deck.size)
+  picked = deck[place]
+  match rng.below(5) {
+    0 => paste_words(room, edit notes, edit rng)
+    1 => {
+      characters = any_characters(edit rng)
+      change = Edit.of(picked.word, Word { ..picked.word, characters })
+      reply = room.teacher.post_call(Server.words.update(room.id, picked.id, change))
+      is_taken = notes.has_word(characters) and characters != picked.word.characters
+      expect reply.status() == if is_taken { 400 } else { 200 }
+      if not is_taken { notes.unused[place] = characters }
+    }
+    2 => {
+      next = deck.get(if place == 0 { deck.size } else { rng.below(place) })
+      room.teacher.send(Server.words.move(room.id, picked.id, next?.id))
+      moved = notes.unused.remove(place)
+      notes.unused.insert(
+        notes.unused.find(next?.word.characters else "") else notes.unused.size,
+        moved,
+      )
+    }
+    3 => {
+      room.teacher.send(Server.words.remove(room.id, Seen.of(picked)))
+      _ = notes.unused.remove(place)
+    }
+    else => {
+      room.teacher.send(Server.words.shuffle(room.id))
+      shuffled = unused_characters(room)
+      expect shuffled.sorted() == notes.unused.sorted()
+      notes.unused = shuffled
+    }
+  }
+}
+
+fn characters_at_board(room: Classroom) -> Text {
+  room.judge.client.send(Server.judging.answer(room.id))?.word.characters
+    else panic("nobody is there")
+}
+
+// Does what the screens offer next, which the server has to accept.
+fn move_on(room: Classroom, edit notes: Notes, edit rng: Rng) {
+  plan = room.teacher.send(Server.desk.plan(room.id))
+  ready = plan.queue.filter(due => due.refusal is none)
+  if board_of(room).writer is some(writer) {
+    is_right = rng.chance(0.7)
+    room.judge.client.send(Server.judging.record(room.id, answer_id(room), verdict_of(is_right)))
+    notes.latest_verdict = notes.events.size
+    notes.events.push(
+      :marked(Slot { student_id: writer.student_id, round: writer.round }, is_right)
+    )
+    notes.judged.push(notes.read.last() else panic("a word was read"))
+  } else if plan.next_step is :begin_round(round) and (ready.is_empty() or rng.chance(0.3)) {
+    room.teacher.send(Server.desk.begin_round(room.id, round))
+    notes.events.push(:new_round)
+  } else if rng.choice(ready) is some(due) {
+    room.teacher.send(Server.desk.call_to_board(room.id, due.student_id, due.round))
+    expect due.word?.characters == characters_at_board(room)
+    notes.read_out(characters_at_board(room))
+  }
+}
+
+fn verdict_of(is_right: Bool) -> Verdict {
+  if is_right { :right } else { :wrong }
+}
+
+// Tries something out of turn, which the server may refuse.
+fn interrupt(room: Classroom, late_id: Str, edit notes: Notes, edit rng: Rng) {
+  student = copy [room.amina, room.baraka, room.chege][rng.below(3)]
+  attempts = student.client.send(Server.board.history(room.id)).attempts
+  latest = attempts.last_where(it => it.student_id == student.id) else return
+  is_right = rng.chance(0.7)
+  match rng.below(20) {
+    0..=6 => student.client.send(Server.appeals.file(room.id, latest.index, :other, ""))
+    7..=13 => {
+      room.teacher.send(Server.appeals.decide(room.id, latest.index, is_right, ""))
+      if is_right {
+        notes.events.push(:marked(Slot { student_id: student.id, round: latest.round }, true))
+      }
+    }
+    14..=15 => {
+      room.judge.client.send(Server.judging.correct(room.id, latest.index, verdict_of(is_right)))
+      notes.events[notes.latest_verdict] =
+        :marked(Slot { student_id: student.id, round: latest.round }, is_right)
+    }
+    16..=17 => {
+      answer = room.teacher.send(Server.judging.answer(room.id)) else return
+      room.teacher.send(Server.desk.swap_word(room.id, answer.word_id))
+      notes.read_out(characters_at_board(room))
+    }
+    18 => {
+      room.teacher.send(Server.desk.withdraw(room.id, student.id))
+      notes.events.push(:left(student.id))
+    }
+    else => {
+      room.teacher.send(Server.students.enter(room.id, [late_id]))
+      if not notes.events.has(:entered(late_id)) { notes.events.push(:entered(late_id)) }
+    }
+  }
+}
+
+fn compare(room: Classroom, late_id: Str, notes: Notes) {
+  paper = paper_after([room.amina.id, room.baraka.id, room.chege.id], late_id, notes.events)
+  entrants = board_of(room).entrants
+  for entrant in entrants { expect entrant.standing == paper.standing(entrant.id) }
+  expect entrants.any(it => it.standing is not :out(_) | :withdrawn)
+
+  expect unused_characters(room) == notes.unused
+  history = room.amina.client.send(Server.board.history(room.id))
+  expect history.attempts.map(it => it.word.characters) == notes.judged
+}
+
+test "a random bee agrees with the notes, and reads each listed word once" (seed: u32) {
+  set_time_limit(2m)
+  play(() => {
+    (room, late) = (new_classroom(pasted: ""), pupil("dalia"))
+    var rng = random.new(seed), notes = Notes {}
+    for _ in 0..120 {
+      match rng.below(10) {
+        0..=1 => change_words(room, edit notes, edit rng)
+        2..=5 => interrupt(room, late.id, edit notes, edit rng) catch refusal {
+          expect refusal.kind is :invalid | :not_found
+        }
+        else => move_on(room, edit notes, edit rng)
+      }
+
+      compare(room, late.id, notes)
+    }
+
+    if room.teacher.send(Server.desk.plan(room.id)).next_step is :name_champion(student_id, name) {
+      room.teacher.send(Server.desk.name_champion(room.id, student_id))
+      expect board_of(room).champion == name
+    }
+  })
+}
