@@ -1,0 +1,138 @@
+// Calls that arrive together, at the moments when the order matters most. Each race has to end as
+// if one call had come first. A scene is too long for `simulate` to try it in many orders, so these
+// take a generated lead, and each input is run in a different order of the server's tasks.
+import tasks
+import server/scenarios { Reply, set_disk_fault, wait }
+import ./appeals
+import ./classroom { answer_id, board_of, call_up, new_classroom, play_round, standings }
+import ./desk
+import ./judging
+import ./main { play }
+
+with scenarios
+
+// How many milliseconds the first call is ahead by. If it's negative, the second is ahead.
+type Lead = Int where -100 <= it <= 100
+
+// Sends two calls, and says of each whether it was accepted. The disk is slow, so that the later
+// one often arrives while the earlier one is still being saved.
+fn race(
+  lead: Lead,
+  first: concurrent fn() -> Reply,
+  second: concurrent fn() -> Reply,
+) -> (Bool, Bool) {
+  set_disk_fault(:slow(60ms))
+  (one, other) = tasks.all(
+    () => {
+      wait(1ms * max(-lead, 0))
+      first()
+    },
+    () => {
+      wait(1ms * max(lead, 0))
+      second()
+    },
+  )
+  set_disk_fault(:ok)
+
+  // Whichever is well ahead is accepted, so both ways of ending are tried.
+  expect one.status() is 200 | 400 and other.status() is 200 | 400
+  expect (lead < 50 or one.status() == 200) and (lead > -50 or other.status() == 200)
+  (one.status() == 200, other.status() == 200)
+}
+
+test "an appeal or the champion's naming is accepted, and never both" (lead: Lead) {
+  play(() => {
+    room = new_classroom()
+    play_round(room, missed_by: ["baraka", "chege"])
+    (is_appealed, is_named) = race(
+      lead,
+      () => room.baraka.client.post_call(Server.appeals.file(room.id, 1, :misjudged, "")),
+      () => room.teacher.post_call(Server.desk.name_champion(room.id, room.amina.id)),
+    )
+    expect is_appealed != is_named
+    expect board_of(room).entrants[1].is_appealing == is_appealed
+    expect board_of(room).champion == if is_named { "amina" } else { none }
+  })
+}
+
+test "after everyone has missed, an appeal or the next round is accepted, and never both" (
+  lead: Lead,
+) {
+  play(() => {
+    room = new_classroom()
+    play_round(room, missed_by: ["amina", "baraka", "chege"])
+    (is_appealed, has_begun) = race(
+      lead,
+      () => room.amina.client.post_call(Server.appeals.file(room.id, 0, :misjudged, "")),
+      () => room.teacher.post_call(Server.desk.begin_round(room.id, 2)),
+    )
+    expect is_appealed != has_begun and board_of(room).round == if has_begun { 2 } else { 1 }
+
+    // Nobody who has begun round 2 is put out for a miss in round 1.
+    upholding = room.teacher.post_call(Server.appeals.decide(room.id, 0, true, ""))
+    expect upholding.status() == if is_appealed { 200 } else { 404 }
+    expect standings(room)
+      == if is_appealed { [:still_in, :out(1), :out(1)] } else { [:still_in, :still_in, :still_in] }
+  })
+}
+
+test "a correction or the champion's naming is accepted, and never both" (lead: Lead) {
+  play(() => {
+    room = new_classroom()
+    play_round(room, missed_by: ["baraka", "chege"])
+    (is_corrected, is_named) = race(
+      lead,
+      () => room.judge.client.post_call(Server.judging.correct(room.id, 2, :right)),
+      () => room.teacher.post_call(Server.desk.name_champion(room.id, room.amina.id)),
+    )
+    expect is_corrected != is_named and (board_of(room).champion is none) == is_corrected
+    expect standings(room)[2] == if is_corrected { :still_in } else { :out(1) }
+  })
+}
+
+test "a correction or an appeal of that verdict is accepted, and never both" (lead: Lead) {
+  play(() => {
+    room = new_classroom()
+    play_round(room, missed_by: ["chege"])
+    (is_corrected, is_appealed) = race(
+      lead,
+      () => room.judge.client.post_call(Server.judging.correct(room.id, 2, :right)),
+      () => room.chege.client.post_call(Server.appeals.file(room.id, 2, :misjudged, "")),
+    )
+    latest = board_of(room).latest else panic("the verdict is still fresh")
+    expect is_corrected != is_appealed
+    expect latest.is_right == is_corrected and (latest.appeal == :pending) == is_appealed
+  })
+}
+
+test "a verdict or a swap of that word is accepted, and never both" (lead: Lead) {
+  play(() => {
+    room = new_classroom()
+    room.teacher.send(Server.desk.begin_round(room.id, 1))
+    call_up(room, "amina")
+    word_id = answer_id(room)
+    (is_judged, is_swapped) = race(
+      lead,
+      () => room.judge.client.post_call(Server.judging.record(room.id, word_id, :wrong)),
+      () => room.teacher.post_call(Server.desk.swap_word(room.id, word_id)),
+    )
+    expect is_judged != is_swapped
+    expect board_of(room).latest?.word.characters == if is_judged { "一" } else { none }
+    expect room.teacher.send(Server.desk.plan(room.id)).words_left == if is_judged { 9 } else { 8 }
+  })
+}
+
+test "of two calls to the board, exactly one is accepted" (lead: Lead) {
+  play(() => {
+    room = new_classroom()
+    room.teacher.send(Server.desk.begin_round(room.id, 1))
+    (is_amina, is_baraka) = race(
+      lead,
+      () => room.teacher.post_call(Server.desk.call_to_board(room.id, room.amina.id, 1)),
+      () => room.teacher.post_call(Server.desk.call_to_board(room.id, room.baraka.id, 1)),
+    )
+    expect is_amina != is_baraka
+      and board_of(room).writer?.name == if is_amina { "amina" } else { "baraka" }
+    expect room.teacher.send(Server.desk.plan(room.id)).words_left == 9
+  })
+}
