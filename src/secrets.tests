@@ -4,9 +4,11 @@ import calls { Edit }
 import server/scenarios { Reply, anonymous }
 import server/two_worlds
 import ./appeals
-import ./classroom { Classroom, call_up, new_classroom, play_round }
+import ./classroom { Classroom, call_up, new_classroom, play_round, pupil }
 import ./desk
 import ./main { play }
+import ./people { invited }
+import ./students
 import ./word { Word }
 import ./words { UnusedWord }
 
@@ -90,6 +92,19 @@ test "neither a classmate nor the judge can tell why a student appealed" {
       outsiders: [room.amina.client, room.judge.client],
       () => room.chege.client.post_call(Server.appeals.file(room.id, 2, :misjudged, "Unfair!")),
       () => room.chege.client.post_call(Server.appeals.file(room.id, 2, :variant_form, "")),
+    )
+  })
+}
+
+test "neither another student nor another teacher can tell that a bee exists" {
+  set_time_limit(5m)
+  two_worlds.run(play, worlds => {
+    room = new_classroom()
+    (dalia, (wang, _)) = (pupil("dalia"), invited("wang", :teacher))
+    _ = worlds.secretly(
+      owner: room.teacher,
+      outsiders: [dalia.client, wang],
+      () => room.teacher.post_call(Server.students.rematch(room.id, "The final")),
     )
   })
 }
