@@ -55,7 +55,12 @@ fn Paper.mark(edit self, slot: Slot, is_right: Bool) {
 }
 
 // What the teacher would write down after a step.
-pub type Event = nothing_new | new_round | marked(slot: Slot, is_right: Bool) | left(student_id: Text) | entered(student_id: Text)
+pub type Event =
+  | nothing_new
+  | new_round
+  | marked(slot: Slot, is_right: Bool)
+  | left(student_id: Text)
+  | entered(student_id: Text)
 
 fn Paper.note(edit self, event: Event) {
   match event {

@@ -5,6 +5,7 @@ import server/private_rows { Private }
 import server/saved_state
 import server/store
 import ./contest { Contest }
+import ./edit_rules { EditRule }
 import ./fair_play
 import ./fair_words
 import ./roles { Role }
@@ -105,14 +106,14 @@ pub State is saved_state.Stored {
   fn rules(before: State, after: State, edit tx: saved_state.Tx) {
     State { names, bees, words } = after
 
-    is_staff = tx.role >= Role.teacher.rank()
-
     is_joining = names.all_changes(before.names, (member_id, old_name, _) => {
       member_id == tx.user_id and old_name is none
     })
 
-    kept_names =
-      tx.keeps_rule("a student sets no name but their own, as they join", is_joining or is_staff)
+    kept_names = tx.keeps_rule(
+      "a student sets no name but their own, as they join",
+      is_joining or is_staff(tx),
+    )
     proved require kept_names
 
     has_owner = bees.all_changes(before.bees, (_, old_bee, new_bee) => match (old_bee, new_bee) {
@@ -131,13 +132,6 @@ pub State is saved_state.Stored {
     kept_is_own_list = tx.keeps_rule("only its teacher changes a bee's words", is_own_list)
     proved require kept_is_own_list
 
-    run_by_teacher = all_edits(before, after, (was, now) => {
-      is_run_by(was, tx) or fair_play.has_same_plan(was, now)
-    })
-
-    kept_run_by_teacher = tx.keeps_rule("only its teacher runs a bee", run_by_teacher)
-    proved require kept_run_by_teacher
-
     seats_students = bees.all_changes(before.bees, (_, old_bee, new_bee) => {
       bee = new_bee else return true
       has_fair_judge =
@@ -151,102 +145,25 @@ pub State is saved_state.Stored {
       tx.keeps_rule("only a student is entered, or made the judge", seats_students)
     proved require kept_seats_students
 
-    judged_by_judge = all_edits(before, after, (was, now) => {
-      (was.judge_id == tx.user_id and not is_staff)
-        or fair_play.has_same_verdicts(was.contest, now.contest)
-    })
-
-    kept_judged_by_judge = tx.keeps_rule("only the judge records a verdict", judged_by_judge)
-    proved require kept_judged_by_judge
-
-    own_appeals = all_edits(before, after, (was, now) => {
-      fair_play.only_appeals_by(tx.user_id, was.contest, now.contest)
-    })
-
-    kept_own_appeals = tx.keeps_rule("a student appeals only their own misses", own_appeals)
-    proved require kept_own_appeals
-
-    decided_once = all_edits(before, after, (was, now) => {
-      fair_play.keeps_rulings(was.contest, now.contest, may_decide: is_run_by(was, tx))
-    })
-
-    kept_decided_once =
-      tx.keeps_rule("only the teacher decides an appeal, and that's final", decided_once)
-    proved require kept_decided_once
-
-    history = all_edits(before, after, (was, now) => {
-      fair_play.keeps_turns(was.contest, now.contest) and (not was.is_over() or was == now)
-    })
-
-    kept_history = tx.keeps_rule("no turn is erased, and a finished bee never changes", history)
-    proved require kept_history
-
-    // Who is out and what is owed are worked out from the record, so the rest keep it honest.
     starts_blank = bees.all_changes(before.bees, (_, old_bee, new_bee) => {
-      (none, some(added)) = (old_bee, new_bee) else return true
-      added.contest == Contest { contestants: added.contest.contestants }
+      added = new_bee else return true
+      old_bee is not none or added.contest == Contest { contestants: added.contest.contestants }
     })
 
     kept_starts_blank = tx.keeps_rule("a new bee has nothing but its students", starts_blank)
     proved require kept_starts_blank
 
-    rounds_stand =
-      all_edits(before, after, (was, now) => { fair_play.keeps_rounds(was.contest, now.contest) })
-
-    kept_rounds_stand = tx.keeps_rule("no lineup, withdrawal or entry is undone", rounds_stand)
-    proved require kept_rounds_stand
-
-    fair_rounds = all_edits(before, after, (was, now) => {
-      fair_play.begins_rounds_fairly(was.contest, now.contest)
+    fair_edits = all_edits(before, after, (id, was, now) => {
+      EditRule.all.all(rule => rule.allows(before, tx, id, was, now))
     })
 
-    kept_fair_rounds =
-      tx.keeps_rule("a round begins after the last, with those who are in", fair_rounds)
-    proved require kept_fair_rounds
-
-    for_the_writer = all_edits(before, after, (was, now) => {
-      fair_play.judges_the_board(was.contest, now.contest)
-    })
-
-    kept_for_the_writer = tx.keeps_rule("a verdict is for the student at the board", for_the_writer)
-    proved require kept_for_the_writer
-
-    verdicts_stand = all_edits(before, after, (was, now) => {
-      fair_play.keeps_verdicts(was.contest, now.contest)
-        and fair_play.lets_verdict_settle(was.contest, now.contest)
-    })
-
-    kept_verdicts_stand =
-      tx.keeps_rule("a verdict stands once it's appealed or the bee moves on", verdicts_stand)
-    proved require kept_verdicts_stand
-
-    appeals_stand =
-      all_edits(before, after, (was, now) => { fair_play.keeps_appeals(was.contest, now.contest) })
-
-    kept_appeals_stand = tx.keeps_rule("no appeal is erased or rewritten", appeals_stand)
-    proved require kept_appeals_stand
-
-    // A word goes from the unused list to the board, and from there to the class, and never back.
-    in_order = after.bees.all_changes(before.bees, (id, old_bee, new_bee) => {
-      (some(was), some(now)) = (old_bee, new_bee) else return true
-      fair_words.reads_unused_word(was.contest, now.contest)
-        and fair_words.adds_only_new_words(before, id, was.contest, now.contest)
-    })
-
-    kept_in_order = tx.keeps_rule("only an unused word is read, and none is unused again", in_order)
-    proved require kept_in_order
-
-    shows_the_board = after.bees.all_changes(before.bees, (id, old_bee, new_bee) => {
-      (some(was), some(now)) = (old_bee, new_bee) else return true
-      fair_words.shows_word_at_board(before, id, was.contest, now.contest)
-    })
-
-    kept_shows_the_board =
-      tx.keeps_rule("the class is shown the word that was at the board", shows_the_board)
-    proved require kept_shows_the_board
+    if not fair_edits { name_broken_rule(before, after, edit tx) }
+    kept_fair_edits = tx.keeps_rule("each edit of a bee follows edit_rules.stet", fair_edits)
+    proved require kept_fair_edits
 
     used_words_stand = words.all_changes(before.words, ((bee_id, word_id), old_word, _) => {
-      (some(was), true) = (before.bees.get(bee_id), bees.has(bee_id)) else return true
+      if not bees.has(bee_id) { return true }  // It's being deleted.
+      was = before.bees.get(bee_id) else return true
       not was.is_over() and (old_word is none or was.contest.deck.has(word_id))
     })
 
@@ -291,19 +208,30 @@ pub State is saved_state.Stored {
   }
 }
 
-fn is_run_by(bee: Bee, tx: saved_state.Tx) -> Bool {
-  bee.teacher_id == tx.user_id and tx.role >= Role.teacher.rank()
+pub fn is_staff(tx: saved_state.Tx) -> Bool { tx.role >= Role.teacher.rank() }
+
+pub fn is_run_by(bee: Bee, tx: saved_state.Tx) -> Bool {
+  bee.teacher_id == tx.user_id and is_staff(tx)
 }
 
 fn is_student(member_id: Str, tx: saved_state.Tx) -> Bool {
   tx.members.get(member_id)?.role == Role.student.rank()
 }
 
-// Tests each bee that a change has edited, as it was and as it is now.
-fn all_edits(before: State, after: State, is_fair: fn(Bee, Bee) -> Bool) -> Bool {
-  after.bees.all_changes(before.bees, (_, old_bee, new_bee) => {
-    (some(was), some(now)) = (old_bee, new_bee) else return true
-    is_fair(was, now)
+// This puts the rule's own wording in the log.
+fn name_broken_rule(before: State, after: State, edit tx: saved_state.Tx) {
+  for rule in EditRule.all {
+    is_kept = all_edits(before, after, (id, was, now) => rule.allows(before, tx, id, was, now))
+    tx.guard_rule(rule.wording, is_kept)
+  }
+}
+
+// Tests each bee that a change has edited, given its id, and the bee as it was and as it is now.
+fn all_edits(before: State, after: State, is_fair: fn(Str, Bee, Bee) -> Bool) -> Bool {
+  after.bees.all_changes(before.bees, (id, old_bee, new_bee) => {
+    was = old_bee else return true
+    now = new_bee else return true
+    is_fair(id, was, now)
   })
 }
 
