@@ -73,6 +73,7 @@ pub fn words(db: State, user: User, bee_id: Str) -> Map<Text, Word> {
     db.bees.row(bee_id)?.teacher_id == user.id and user.role > Role.student.rank()
   }
 
+  // The checks for a repeated word rely on its missing none.
   claim if succeeds {
     every word_id: Text { result.get(word_id) == word_of(db.words, bee_id, word_id) }
   }

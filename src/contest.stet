@@ -2,7 +2,12 @@
 //
 // A Contest records only what has happened. Who is in and who is out is worked out from that
 // record each time, so a verdict that changes can't leave a student's standing out of date.
-part contest/appeals, contest/champion, contest/entries, contest/rounds, contest/standing
+part contest/appeals
+part contest/champion
+part contest/entries
+part contest/lemmas
+part contest/rounds
+part contest/standing
 
 import calls
 import ./fair_play

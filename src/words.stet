@@ -36,24 +36,26 @@ fn add_words(user: User, edit db: State, edit tx: Tx, id: Str, offered: [Word]) 
   var known = Set.of(access.words(db, user, id).values().map(it => it.characters))
   spec deck = bee.contest.deck
   for new_word in offered {
+    // Words are only added, and only to this bee.
     invariant every key: (Text, Text) {
       if (old db).words.row(key) is some(stored) { db.words.row(key) == stored }
+    }
+
+    invariant every key: (Text, Text) {
+      key.0 == id or db.words.row(key) == (old db).words.row(key)
     }
 
     invariant every word_id in bee.contest.deck {
       deck.has(word_id) or (old db).words.row((id, word_id)) is none
     }
 
+    // `known` has all of the bee's words, so none is added twice.
     invariant every word_id: Text {
       if word_of(db.words, id, word_id) is some(saved) { known.has(saved.characters) }
     }
 
     invariant if (old db).has_sound_words() {
       all_differ(db.words) and are_in_place(db.words, id, bee.contest)
-    }
-
-    invariant every key: (Text, Text) {
-      key.0 == id or db.words.row(key) == (old db).words.row(key)
     }
 
     if known.has(new_word.characters) { continue }
@@ -77,7 +79,6 @@ fn add_word(edit saved: Saved, bee_id: Str, edit bee: Contest, word_id: Str, new
   saved.insert((bee_id, word_id), Private(bee_id, new_word))
   bee.deck.push(word_id)
   proof puts_one_word(old saved, saved, bee_id, word_id, new_word)
-  prove if are_in_place(old saved, bee_id, old bee) { not is_to_come(old bee, word_id) }
 }
 
 // A pack is shuffled, or a student who had met it in another bee would know what comes next.
@@ -140,11 +141,6 @@ export mutation update(
 
   db.words.put((id, word_id), Private(id, edited))
   proof puts_one_word((old db).words, db.words, id, word_id, edited)
-  prove every other_id: Text {
-    if other_id != word_id {
-      word_of((old db).words, id, other_id)?.characters != edited.characters
-    }
-  }
 
   edited
 }

@@ -28,14 +28,8 @@ pub fn Contest.name_champion(edit self, student_id: Str) {
   claim if is_sound(old self) and fair_play.has_won(old self, student_id) { succeeds }
   claim if succeeds { fair_play.has_won(self, student_id) }
 
-  prove if is_sound(self) and fair_play.has_won(self, student_id) {
-    @remaining() == @contestants.filter(id => id == student_id)
-  }
-
-  prove if is_sound(self) and fair_play.has_won(self, student_id) { @remaining().size == 1 }
-  prove if fair_play.has_won(self, student_id) { @yet_to_write().is_empty() }
-  prove if fair_play.has_won(self, student_id) {
-    every id in @contestants { @rounds_owed(id).is_empty() }
+  proof if is_sound(self) and fair_play.has_won(self, student_id) {
+    nothing_holds_winner_back(self, student_id)
   }
 
   if @champion_refusal() is some(reason) { fail calls.invalid(reason) }

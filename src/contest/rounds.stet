@@ -46,28 +46,24 @@ pub fn Contest.begin_round(edit self, round: Int) {
 
   if round != @round() + 1 { fail calls.invalid("Round {round} isn't the next round.") }
   if @next_round_refusal() is some(reason) { fail calls.invalid(reason) }
+
+  // Anyone who is still at the board is making up a word, so they aren't in the new round.
   prove if is_sound(self) and @at_board is some(reading) {
     not @was_lined_up(reading.slot) and not fair_play.owes_nothing(self, reading.slot.student_id)
   }
 
   @lineups.push(@next_lineup())
   @is_verdict_fresh = false
-  prove every r: Int {
-    fair_play.anyone_was_right(self, r) == fair_play.anyone_was_right(old self, r)
-  }
-
   prove every id in @lineups[round - 1] {
     fair_play.is_left(old self, id) and fair_play.owes_nothing(old self, id)
   }
 
-  prove every id in @lineups[round - 1] { fair_play.owes_nothing(self, id) }
-  prove if is_sound(old self) {
-    every turn in @turns { turn.slot.round < round }
-  }
+  proof if is_sound(old self) { new_round_is_sound(old self, self, @lineups[round - 1]) }
 }
 
 // The words that are waiting to be read. The first gets the top of the deck, and so on down.
 pub fn Contest.queue(self) -> List<Slot> {
+  // Nobody is listed who has written that word already, or who isn't due to.
   claim every slot in result {
     not fair_play.has_written(self, slot.student_id, slot.round)
       and not @withdrawn.has(slot.student_id)
@@ -90,7 +86,6 @@ pub fn Contest.call_refusal(self, slot: Slot, place: Int) -> Text? {
 
 pub fn Contest.call_to_board(edit self, slot: Slot) {
   claim if is_sound(old self) { is_sound(self) }
-
   claim if succeeds { draws_word(old self, self) }
 
   if @at_board is not none { fail calls.invalid("Someone is at the board already.") }
@@ -118,7 +113,6 @@ fn Contest.reading_of(self, word_id: Str) -> Reading {
 // The new word is the first that isn't listed for someone else, or else the last that is.
 pub fn Contest.swap_word(edit self, word_id: Str) {
   claim if is_sound(old self) { is_sound(self) }
-
   claim if succeeds { draws_word(old self, self) }
 
   slot = @reading_of(word_id).slot
@@ -145,14 +139,7 @@ pub fn Contest.correct(edit self, turn_index: Int, verdict: Verdict) {
   claim if is_sound(old self) { is_sound(self) }
 
   if not @can_correct(turn_index) { fail calls.invalid("It's too late to correct that verdict.") }
-  spec round = @turns[turn_index].slot.round
-  prove if is_sound(self) and round != @round() { fair_play.anyone_was_right(self, round) }
   @turns[turn_index].verdict = verdict
-  prove every r: Int {
-    if r != round and fair_play.anyone_was_right(self, r) {
-      fair_play.anyone_was_right(old self, r)
-    }
-  }
 }
 
 // Only a student who is due to write can be withdrawn. Otherwise the one whose right answer has
@@ -170,6 +157,7 @@ pub fn Contest.withdraw(edit self, student_id: Str) {
     fail calls.invalid("They're the last student in this round, so they can't be withdrawn.")
   }
 
+  // They're due to write, so it isn't their answer that has put anyone out of this round.
   prove if is_sound(self) and @was_lined_up(Slot { student_id, round: @round() }) {
     not fair_play.has_written(self, student_id, @round())
   }

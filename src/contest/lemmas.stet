@@ -1,0 +1,28 @@
+// Steps of the contest's longer proofs, kept out of the way of its code.
+part of contest
+
+proof fn nothing_holds_winner_back(bee: Contest, student_id: Str) {
+  require is_sound(bee) and fair_play.has_won(bee, student_id)
+
+  claim bee.remaining() == [student_id] and bee.yet_to_write().is_empty()
+  claim every id in bee.contestants { bee.rounds_owed(id).is_empty() }
+
+  prove bee.remaining() == bee.contestants.filter(id => id == student_id)
+  prove bee.remaining().size == 1
+}
+
+// Rounds that are past stay as they were, so those who begin the new one owe nothing for them.
+proof fn new_round_is_sound(was: Contest, now: Contest, lineup: [Text]) {
+  require is_sound(was) and now.turns == was.turns and now.lineups.size == was.lineups.size + 1
+  require now.lineups[..was.lineups.size] == was.lineups and now.lineups[was.lineups.size] == lineup
+  require every id in lineup {
+    fair_play.is_left(was, id) and fair_play.owes_nothing(was, id)
+  }
+
+  claim every round: Int {
+    fair_play.anyone_was_right(now, round) == fair_play.anyone_was_right(was, round)
+  }
+
+  claim every id in lineup { fair_play.owes_nothing(now, id) }
+  claim every turn in now.turns { turn.slot.round < now.lineups.size }
+}
