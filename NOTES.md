@@ -8,6 +8,7 @@ The brief is silent on these. Each says what the app does today.
 - **Who is shown the list of makeup words?** The teacher sees the words. Students see which rounds are owed, because the words are still unused.
 - **May the judge, who is a student, see a word?** Only once the teacher has called someone to write it. It counts as used from then on.
 - **How long is there to appeal?** Until the teacher names the champion. The app never does that by itself, so the runner-up has time to appeal too.
+- **What if the judge is made a teacher?** The judge has to be a student, so they can't reach the bees that they judge until they're a student again. A bee that's running needs a new judge. A contestant who is made a teacher goes on competing.
 
 ## Rules that always hold
 
@@ -25,7 +26,7 @@ The brief is silent on these. Each says what the app does today.
 - Only the teacher decides appeals, and a decision is final.
 - An upheld appeal makes the word count as right. Before rejoining, the student owes one makeup word for each round that began without them.
 - No champion is named while an appeal or a makeup word is outstanding.
-- The champion is the only student left, and once there is one the bee never changes.
+- The champion is the only student left when a round is over, and once there is one the bee never changes.
 
 ### Secrets
 - Students never see unused words.
@@ -44,10 +45,10 @@ The brief is silent on these. Each says what the app does today.
 - Before round 1 a student can be taken off the list. After that, the teacher can withdraw one who is due to write, unless they're the last one in the round. That's final.
 - The teacher may replace the judge at any time before the end.
 - A bee has at most 60 contestants, and 500 unused words at a time. Words can be added while it runs.
+- Two words are the same if their main characters are, whatever their other accepted forms. So 学校 and 學校 can both be in one bee.
 - Pasted words that the bee already has are skipped. If any line can't be read, none is added.
 - Only a teacher can change their own name, so that a student's name on the projector stays the one that the teacher entered.
 - Every teacher sees the school's accounts, and can enter any student who has signed up and isn't disabled.
 - A teacher who is made a student can't reach their bees until they're a teacher again.
-- A judge who is made a teacher can't reach the bees that they judge until they're a student again, so a bee that's running needs a new judge.
 - The ready-made packs are shuffled as they're added, and accept traditional forms. Pasted words keep their order.
 - A teacher may delete their bee at any time, with its words and results.

@@ -21,25 +21,46 @@ Open http://127.0.0.1:8081 and sign in as that admin, who can run bees and make 
 Start reading at src/contest.stet for the contest, src/state.stet for what's saved and the rules on it, and src/access.stet for who may do what. The page is in site/src/.
 
 ## What's proved
-Of every mutation, and also checked as each change is saved:
-- No champion is named while an appeal or a makeup word is outstanding, or while anyone else is in. After that the bee can only be deleted.
-- Only a bee's own teacher decides an appeal, and the decision is final. Only they change its students, its judge, its words or its rounds.
-- Only the judge records a verdict, and the judge isn't competing.
-- A student appeals only their own words. No appeal or judged word is erased from a bee.
+The proofs take the store and sign-in on trust, and say nothing of a call that panics.
 
-Of the functions that work the contest out:
+**Of every mutation,** and also checked as each change is saved (src/state.stet, src/edit_rules.stet):
+- No champion is named until the last round is over, with nobody at the board, no appeal or makeup word outstanding, and nobody else in. After that the bee and its words can only be deleted.
+- Only a bee's own teacher decides an appeal, and the decision is final. Only they change its students, its judge, its words or its rounds, and only while they're still a teacher.
+- Only a student can be entered or made the judge, and the judge isn't competing. Only the judge records a verdict, and only while they're still a student.
+- A verdict is for the student at the board. Only the latest can be changed, and not once it's appealed or the teacher has called someone or begun a round.
+- A student appeals only their own misses. No appeal is erased, and its ground and note never change.
+- A bee starts with an empty record. No judged word, lineup or withdrawal is taken out of it, and no contestant once it has begun.
+- A round begins only after the last is over, with exactly the students who are in and owe nothing. If everyone has missed, it waits for that round's appeals.
+- The word at the board comes from the unused list, and it's the one that's saved with the verdict for the class to see. A word that has left that list never changes or goes back on it.
+- A student can't change anyone's name, even their own, once they've joined.
+
+**Of every bee that this code has played,** starting from an empty server (src/soundness.stet, src/word_soundness.stet):
+- Once a bee has begun, somebody is always left in.
+- No word is read twice. A bee's words all have different characters, and none that's unused or at the board has been shown with a verdict. That holds however they're added, edited, moved, removed, shuffled or swapped.
+
+Bees that another release saved aren't covered by those two. So at each change, and when a release with new rules starts, the server also checks that somebody is left and that no word has been judged twice or listed twice.
+
+**Of particular requests:**
+- A verdict, a correction, an appeal and a decision are each saved as they were given, on the right turn. Each is accepted just when the rules allow it.
+- The teacher can always name a student who has won, and that's who is saved.
+- Deleting a bee deletes its words, and no other bee's.
+
+**Of the functions that work the contest out:**
 - A student who hasn't been withdrawn is out just if they missed in a round that somebody got right, where an upheld appeal counts as right. So a round that everyone misses eliminates nobody.
 - A returning student owes a word for each round that went on without them and that somebody got right, and none for a round that everyone missed.
-- A new round has exactly the students who are in and owe nothing.
 - Deciding an appeal can't put anyone out, if somebody was already right in that round.
 
-Only two functions can read the table of words. One answers only the bee's teacher, and the other only the teacher or the judge, while someone is at the board.
+**Of secrets:**
+- Only two functions can read the table of words. One answers only the bee's teacher. The other gives only the word at the board, and only to the teacher or the judge.
+- Changing a saved word makes no difference to a student's replies or refusals, unless they're the judge and it's at the board. That covers each query that a student may make about bees, the teacher's plan and list of words, and five writes, all listed in src/privacy.stet. It doesn't cover timing, or a route that isn't listed there.
+- The list of appeals gives a reason or a reply only to the student who appealed and the teacher.
 
 ## What's only tested
-- That no route gives a student an unused word, a contestant the word at the board, or a classmate the reason for an appeal. src/secrets.tests changes each secret and compares their replies.
-- That somebody is always left, a bee with words to spare can't get stuck, and no word is read twice. These are tried on thousands of random bees, as is agreement with a separate model.
-- That the makeup words which are listed are the ones that are read, and that fair requests are accepted.
-- Reading pasted lists, tone marks, accounts, races, lost replies and restarts.
+- That no other route gives away a word, or an appeal's reason or reply, and that an outsider can't tell that a bee exists. src/secrets.tests changes each secret and compares the replies.
+- That a bee with words to spare can't get stuck, and that the standings which the class is sent agree with a separate model. Random bees are played on the contest's functions, and through the routes while the teacher changes the words.
+- That the words which are listed, including makeup words, are the ones that are read, and in what order. Who may be withdrawn, the limits on a bee's size, and that the teacher's other fair requests are accepted.
+- Races. src/races.tests sends six pairs of calls on a slow disk, with either one ahead by up to 100 ms. They include an appeal against the naming of the champion, and against the next round after everyone has missed.
+- Reading pasted lists, tone marks, accounts, lost replies and restarts.
 - Everything on the page. The screens were looked at without a Chinese font, so the characters' own look is unchecked. No teacher has reviewed the word packs.
 
 ## Stet's parts
