@@ -31,7 +31,7 @@ The proofs take the store and sign-in on trust, and say nothing of a call that p
 - A student appeals only their own misses. No appeal is erased, and its ground and note never change.
 - A bee starts with an empty record. No judged word, lineup or withdrawal is taken out of it, and no contestant once it has begun.
 - A round begins only after the last is over, with exactly the students who are in and owe nothing. If everyone has missed, it waits for that round's appeals.
-- The word at the board comes from the unused list, and it's the one that's saved with the verdict for the class to see. A word that has left that list never changes or goes back on it.
+- The word at the board comes from the unused list, and it's the one that's saved with the verdict for the class to see. A word that has been read never changes or goes back on that list.
 - A student can't change anyone's name, even their own, once they've joined.
 
 **Of every bee that this code has played,** starting from an empty server (src/soundness.stet, src/word_soundness.stet):
