@@ -1,6 +1,7 @@
 import test_tabs { css }
 import server/scenarios
-import ./classroom { Classroom, new_classroom }
+import ./classroom { Classroom, board_of, new_classroom, write }
+import ./desk
 import ./main { play }
 
 with scenarios
@@ -55,6 +56,18 @@ test "a bee has room for 500 unused words, which all differ" {
     deck = deck_of(room)
     copying = Server.words.update(room.id, deck[0].id, Edit.of(deck[0].word, deck[1].word))
     expect room.teacher.send(copying) fails e and e.message == "This bee has that word already."
+  })
+}
+
+test "the class isn't shown an unused word as another word's accepted form" {
+  play(() => {
+    room = new_classroom(
+      pasted: "学校/學校, xue2xiao4\n學校, xue2xiao4\n学\u{200b}校, xue2xiao4\n水, shui3"
+    )
+    room.teacher.send(Server.desk.begin_round(room.id, 1))
+    write(room, "amina", :right)
+    expect board_of(room).latest?.word.variants == "學校"
+    expect deck_of(room).map(it => it.word.characters) == ["水"]
   })
 }
 
