@@ -1,5 +1,6 @@
 // A word that the teacher reads out.
 import json { Json }
+import unicode
 
 pub type Characters = Text
   where not it.is_blank() and it.char_count() <= 8, "Write the word in 1 to 8 characters."
@@ -20,3 +21,23 @@ pub data Word {
 
 // Whoever may see a word may see all of it.
 pub Word is Json
+
+// Each way of writing this word that the judge accepts, and so that the class is shown. Two words
+// that share one are the same word.
+pub fn Word.forms(self) -> List<Text> {
+  others = unicode.split_where(unicode.nfkc(@variants), mark => mark is '/' | ',' | ';' | '、')
+  [as_written(@characters)] + others.filter(has_chinese).map(as_written)
+}
+
+// Text that's copied from a web page or a PDF often has spaces or invisible characters in it.
+fn as_written(form: Str) -> Text {
+  unicode.split_where(form, it => it.is_space() or unicode.is_default_ignorable(it)).join("")
+}
+
+pub fn has_chinese(text: Str) -> Bool {
+  for letter in text.chars {
+    if unicode.script(letter) is :han { return true }
+  }
+
+  false
+}

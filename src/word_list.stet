@@ -5,7 +5,7 @@
 import calls
 import unicode
 import ./pinyin
-import ./word { Characters, Meaning, Pinyin, Variants, Word }
+import ./word { Characters, Meaning, Pinyin, Variants, Word, has_chinese }
 
 pub fn parse(pasted: Str) -> List<Word> {
   var found = List<Word>()
@@ -49,12 +49,4 @@ pub fn tidy(characters: Str, sound: Str, meaning: Str, variants: Str) -> Word {
     variants: Variants.of(unicode.trim(variants))
       else fail calls.invalid("There are too many other forms."),
   }
-}
-
-fn has_chinese(text: Str) -> Bool {
-  for letter in text.chars {
-    if unicode.script(letter) is :han { return true }
-  }
-
-  false
 }

@@ -13,7 +13,12 @@ pub spec fn word_of(words: Saved, bee_id: Str, word_id: Str) -> Word? {
   stored.read(private_rows.read_as(bee_id))
 }
 
-// No two of a bee's words, used or not, are written alike.
+// Whether knowing one word's answer gives no answer to the other.
+pub spec fn are_unlike(one: Word, other: Word) -> Bool {
+  every form in one.forms() { not other.forms().has(form) }
+}
+
+// No two of a bee's words, used or not, can be written alike.
 pub spec fn all_differ(words: Saved) -> Bool {
   every bee_id: Text {
     every a: Text {
@@ -21,7 +26,7 @@ pub spec fn all_differ(words: Saved) -> Bool {
         if a != b
             and word_of(words, bee_id, a) is some(one)
             and word_of(words, bee_id, b) is some(other) {
-          one.characters != other.characters
+          are_unlike(one, other)
         }
       }
     }
@@ -42,7 +47,7 @@ pub spec fn are_in_place(words: Saved, bee_id: Str, bee: Contest) -> Bool {
     })
     and (every turn in bee.turns { is_spent(words, bee_id, bee, turn.word) })
     and every i, turn in bee.turns {
-      every j in 0..i { bee.turns[j].word.characters != turn.word.characters }
+      every j in 0..i { are_unlike(bee.turns[j].word, turn.word) }
     }
 }
 
@@ -57,7 +62,7 @@ pub proof fn no_judged_word_is_to_come(words: Saved, bee_id: Str, bee: Contest, 
   require all_differ(words) and are_in_place(words, bee_id, bee) and is_to_come(bee, word_id)
 
   claim word_of(words, bee_id, word_id) is some(coming)
-    and bee.turns.all(turn => turn.word.characters != coming.characters)
+    and bee.turns.all(turn => are_unlike(turn.word, coming))
 }
 
 // ## For the proofs of the mutations
@@ -72,7 +77,7 @@ pub spec fn draws_word(was: Contest, now: Contest) -> Bool {
 
 pub spec fn is_new(words: Saved, bee_id: Str, offered: Word) -> Bool {
   every word_id: Text {
-    word_of(words, bee_id, word_id)?.characters != offered.characters
+    if word_of(words, bee_id, word_id) is some(saved) { are_unlike(saved, offered) }
   }
 }
 

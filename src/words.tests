@@ -1,5 +1,8 @@
+import random { Rng }
 import test_tabs { css }
 import server/scenarios
+import ./account { signed_in }
+import ./bees
 import ./classroom { Classroom, board_of, new_classroom, write }
 import ./desk
 import ./main { play }
@@ -90,5 +93,54 @@ test "neither a contestant nor the judge can see or change the words" {
     }
 
     expect deck_of(room) == before
+  })
+}
+
+// ## Words that are the same
+
+// Each row has ways in which one written form might be typed or copied.
+const spellings: [[Str]] = [
+  ["学校", "学 校", "学\u{200b}校"],
+  ["學校", " 學校\u{3000}", "學\u{ad}校"],
+  ["斈校", "\u{2060}斈校"],
+  ["学", "学\u{fe00}"],
+  ["里", "\u{2fa5}", "\u{f9e9}"],
+  ["裡"],
+  ["裏", "裏\u{e0100}"],
+  ["T恤", "\u{ff34}恤"],
+]
+
+// Returns a word, and the rows of `spellings` that its forms are from.
+fn any_word(edit rng: Rng) -> (Word, List<Int>) {
+  rows = List.filled_by(1 + rng.below(3), _ => rng.below(spellings.size))
+  typed = rows.map(row => Text(spellings[row][rng.below(spellings[row].size)]))
+  mark = ["/", " / ", "\u{ff0f}", "、", ", ", "，", "; "][rng.below(7)]
+  remark = if rng.chance(0.3) { "{mark}traditional" } else { "" }
+  (Word { characters: typed[0], pinyin: "zì", variants: typed[1..].join(mark) + remark }, rows)
+}
+
+test "a word is taken just if none of its forms is another's, however they're typed" (seed: u32) {
+  play(() => {
+    teacher = signed_in("admin")
+    id = teacher.send(Server.bees.create("Form 2"))
+    var rng = random.new(seed), saved = List<List<Int>>()
+    for _ in 0..20 {
+      (offered, rows) = any_word(edit rng)
+      deck = teacher.send(Server.words.unused(id))
+      expect deck.size == saved.size
+
+      // One place past the end stands for adding a word.
+      place = if rng.chance(0.5) { deck.size } else { rng.below(deck.size + 1) }
+      is_repeat = any i in 0..saved.size { i != place and saved[i].any(row => rows.has(row)) }
+      if deck.get(place) is some(unused) {
+        editing = Server.words.update(id, unused.id, Edit.of(unused.word, offered))
+        expect teacher.post_call(editing).status() == if is_repeat { 400 } else { 200 }
+        if not is_repeat { saved[place] = rows }
+      } else if not offered.variants.contains(",") and not offered.variants.contains("，") {
+        added = teacher.send(Server.words.paste(id, "{offered.characters}/{offered.variants}, zi4"))
+        expect added.skipped == if is_repeat { 1 } else { 0 }
+        if not is_repeat { saved.push(rows) }
+      }
+    }
   })
 }
