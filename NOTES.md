@@ -45,7 +45,7 @@ The brief is silent on these. Each says what the app does today.
 - Before round 1 a student can be taken off the list. After that, the teacher can withdraw one who is due to write, unless they're the last one in the round. That's final.
 - The teacher may replace the judge at any time before the end.
 - A bee has at most 60 contestants, and 500 unused words at a time. Words can be added while it runs.
-- Two words are the same if their main characters are, whatever their other accepted forms. So 学校 and 學校 can both be in one bee.
+- Two words are the same if any form that's accepted for one is accepted for the other, ignoring spaces and invisible characters. So a bee that has 学校/學校 can't also have 學校.
 - Pasted words that the bee already has are skipped. If any line can't be read, none is added.
 - Only a teacher can change their own name, so that a student's name on the projector stays the one that the teacher entered.
 - Every teacher sees the school's accounts, and can enter any student who has signed up and isn't disabled.

@@ -36,9 +36,9 @@ The proofs take the store and sign-in on trust, and say nothing of a call that p
 
 **Of every bee that this code has played,** starting from an empty server (src/soundness.stet, src/word_soundness.stet):
 - Once a bee has begun, somebody is always left in.
-- No word is read twice. A bee's words all have different characters, and none that's unused or at the board has been shown with a verdict. That holds however they're added, edited, moved, removed, shuffled or swapped.
+- No word is read twice. No two of a bee's words share an accepted form, so none that's unused or at the board has been shown as another's answer. That holds however they're added, edited, moved, removed, shuffled or swapped. Picking the forms out of what the teacher typed is only tested.
 
-Bees that another release saved aren't covered by those two. So at each change, and when a release with new rules starts, the server also checks that somebody is left and that no word has been judged twice or listed twice.
+Bees that another release saved aren't covered by those two. So at each change, and when a release with new rules starts, the server also checks that somebody is left and that no word has been judged twice or listed twice. That check goes by the main characters alone, so an older bee may still have two words that share another form.
 
 **Of particular requests:**
 - A verdict, a correction, an appeal and a decision are each saved as they were given, on the right turn. Each is accepted just when the rules allow it.

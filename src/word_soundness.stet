@@ -4,18 +4,13 @@ import server/private_rows { Private }
 import server/store
 import ./contest { Contest }
 import ./soundness { has_no_repeats }
-import ./word { Word }
+import ./word { Word, are_unlike }
 
 pub type Saved = store.Table<(Text, Text), Private<Word>>
 
 pub spec fn word_of(words: Saved, bee_id: Str, word_id: Str) -> Word? {
   stored = try words.row((bee_id, word_id))
   stored.read(private_rows.read_as(bee_id))
-}
-
-// Whether knowing one word's answer gives no answer to the other.
-pub spec fn are_unlike(one: Word, other: Word) -> Bool {
-  every form in one.forms() { not other.forms().has(form) }
 }
 
 // No two of a bee's words, used or not, can be written alike.

@@ -7,7 +7,7 @@ import ./access
 import ./contest { Contest }
 import ./packs { Pack }
 import ./state { Bee, State }
-import ./word { Word }
+import ./word { Word, are_unlike }
 import ./word_list
 import ./word_soundness {
   Saved, all_differ, are_in_place, is_new, is_to_come, puts_one_word, word_of,
@@ -32,10 +32,10 @@ export mutation paste(user: User, edit db: State, edit tx: Tx, id: Text, pasted:
 
 // A word that has been used is skipped too, since the class has seen it.
 fn add_words(user: User, edit db: State, edit tx: Tx, id: Str, offered: [Word]) -> Added {
-  var bee = access.bee(db, user, id, :run), count = 0
-  var known = Set.of(access.words(db, user, id).values().map(it => it.characters))
+  var bee = access.bee(db, user, id, :run)
+  new_words = without_repeats(access.words(db, user, id), offered)
   spec deck = bee.contest.deck
-  for new_word in offered {
+  for done, new_word in new_words {
     // Words are only added, and only to this bee.
     invariant every key: (Text, Text) {
       if (old db).words.row(key) is some(stored) { db.words.row(key) == stored }
@@ -49,19 +49,12 @@ fn add_words(user: User, edit db: State, edit tx: Tx, id: Str, offered: [Word]) 
       deck.has(word_id) or (old db).words.row((id, word_id)) is none
     }
 
-    // `known` has all of the bee's words, so none is added twice.
-    invariant every word_id: Text {
-      if word_of(db.words, id, word_id) is some(saved) { known.has(saved.characters) }
-    }
-
+    invariant every i in done..new_words.size { is_new(db.words, id, new_words[i]) }
     invariant if (old db).has_sound_words() {
       all_differ(db.words) and are_in_place(db.words, id, bee.contest)
     }
 
-    if known.has(new_word.characters) { continue }
-    known.add(new_word.characters)
     add_word(edit db.words, id, edit bee.contest, tx.new_id(), new_word)
-    count += 1
   }
 
   if bee.contest.deck.size > max_unused {
@@ -69,7 +62,38 @@ fn add_words(user: User, edit db: State, edit tx: Tx, id: Str, offered: [Word]) 
   }
 
   db.bees.put(id, bee)
-  Added { count, skipped: offered.size - count }
+  Added { count: new_words.size, skipped: offered.size - new_words.size }
+}
+
+// Leaves out each word that shares a form with one that's saved, or with one that's kept before it.
+fn without_repeats(saved: Map<Text, Word>, offered: [Word]) -> List<Word> {
+  claim every it in result {
+    every _, other in saved { are_unlike(other, it) }
+  }
+
+  claim every i, it in result {
+    every j in 0..i { are_unlike(result[j], it) }
+  }
+
+  var known = Set.of(saved.values().flat_map(it => it.forms())), kept = List<Word>()
+  for new_word in offered {
+    invariant every _, other in saved { other.forms().all(form => known.has(form)) }
+    invariant every it in kept { it.forms().all(form => known.has(form)) }
+    invariant every it in kept {
+      every _, other in saved { are_unlike(other, it) }
+    }
+
+    invariant every i, it in kept {
+      every j in 0..i { are_unlike(kept[j], it) }
+    }
+
+    forms = new_word.forms()
+    if forms.any(form => known.has(form)) { continue }
+    known.extend(forms)
+    kept.push(new_word)
+  }
+
+  kept
 }
 
 fn add_word(edit saved: Saved, bee_id: Str, edit bee: Contest, word_id: Str, new_word: Word) {
@@ -135,12 +159,13 @@ export mutation update(
   by_id = access.words(db, user, id)
   typed = change.over(by_id[word_id])
   edited = word_list.tidy(typed.characters, typed.pinyin, typed.meaning, typed.variants)
-  if by_id.any((other_id, other) => other_id != word_id and other.characters == edited.characters) {
+  if by_id.any((other_id, other) => other_id != word_id and other.is_like(edited)) {
     fail calls.invalid("This bee has that word already.")
   }
 
   db.words.put((id, word_id), Private(id, edited))
   proof puts_one_word((old db).words, db.words, id, word_id, edited)
+  prove if all_differ((old db).words) { all_differ(db.words) }
 
   edited
 }
