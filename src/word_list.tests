@@ -14,6 +14,15 @@ test "a mistake is reported with its line" {
   expect parse("水, shui3, {"w".repeat(101)}") fails e and e.message.contains("meaning is too long")
 }
 
+test "no part of a line is taken for another" {
+  expect parse("你好，老师\tnǐ hǎo, lǎoshī\thello, teacher")
+    == [Word { characters: "你好,老师", pinyin: "nǐ hǎo, lǎoshī", meaning: "hello, teacher" }]
+  expect parse("学校\u{ff0f}學校，xue2xiao4")
+    == [Word { characters: "学校", pinyin: "xuéxiào", variants: "學校" }]
+  expect parse(each("水\t\twater", "水,,water", "学校\t學校\txue2xiao4\tschool")) fails e
+    and e.message.starts_with("Line 1: Give the pinyin")
+}
+
 test "any text is either read or refused" (text: Text) {
   _ = parse(each("", "水,") + text) catch e { expect e.kind is :invalid }
 }
