@@ -1,3 +1,5 @@
+import random { Rng }
+
 test "a list can be typed with either comma, or pasted from a spreadsheet" {
   expect parse("学校/學校, xue2xiao4, school\n\n水，shuǐ\r\n 走\tzou3\tto walk, to leave") == [
     Word { characters: "学校", pinyin: "xuéxiào", meaning: "school", variants: "學校" },
@@ -21,6 +23,37 @@ test "no part of a line is taken for another" {
     == [Word { characters: "学校", pinyin: "xuéxiào", variants: "學校" }]
   expect parse(each("水\t\twater", "水,,water", "学校\t學校\txue2xiao4\tschool")) fails e
     and e.message.starts_with("Line 1: Give the pinyin")
+}
+
+fn pick(edit rng: Rng, choices: [Str]) -> Text { Text(choices[rng.below(choices.size)]) }
+
+test "a line or the editor gives back the word that was written, or refuses it" (seed: u32) {
+  var rng = random.new(seed)
+  for _ in 0..50 {
+    gap = pick(edit rng, ["\t", ",", ", ", "，", ",\t"])
+
+    // Only between tabs can the word or its pinyin have a comma.
+    comma = if gap == "\t" { pick(edit rng, ["", ",", "，"]) } else { "" }
+    characters = pick(edit rng, ["水", "T恤", "你好{comma}老师"])
+    variants = pick(edit rng, ["", "學校", "裡/裏"])
+    sound = pick(edit rng, ["shuǐ", "xíng{comma} háng", "", " ", "學校"])
+    meaning = pick(edit rng, ["", "water", "to walk, to leave", "as in 水果"])
+
+    slash = pick(edit rng, ["/", "\u{ff0f}"])
+    forms = if variants.is_empty() { characters } else { "{characters}/{variants}" }
+    typed = forms.replace("/", slash)
+    line = [typed, sound, meaning].join(gap) + pick(edit rng, ["", "\t", gap])
+    if sound.is_blank() or sound == "學校" {
+      expect parse(line) fails e and e.message.starts_with("Line 1: Give the pinyin")
+      expect tidy(typed, sound, meaning, "") fails e and e.message.starts_with("Give the pinyin")
+      continue
+    }
+
+    written = Word { characters: characters.replace("，", ","), pinyin: sound, meaning, variants }
+    expect parse(line) == [written]
+    expect tidy(typed, sound, meaning, "") == written
+    expect tidy(characters, sound, meaning, variants) == written
+  }
 }
 
 test "any text is either read or refused" (text: Text) {
