@@ -46,7 +46,8 @@ The brief is silent on these. Each says what the app does today.
 - The teacher may replace the judge at any time before the end.
 - A bee has at most 60 contestants, and 500 unused words at a time. Words can be added while it runs.
 - Two words are the same if any form that's accepted for one is accepted for the other, ignoring spaces and invisible characters. So a bee that has 学校/學校 can't also have 學校.
-- Pasted words that the bee already has are skipped. If any line can't be read, none is added.
+- Pasted words that the bee already has are skipped. If any line can't be read, none is added. A line with no pinyin, or with characters in its place, can't be read.
+- In a row from a spreadsheet, only tabs divide the columns, so a phrase or its pinyin can have a comma. In a typed line, the first two commas do.
 - Only a teacher can change their own name, so that a student's name on the projector stays the one that the teacher entered.
 - Every teacher sees the school's accounts, and can enter any student who has signed up and isn't disabled.
 - A teacher who is made a student can't reach their bees until they're a teacher again.

@@ -11,7 +11,7 @@ pub fn parse(pasted: Str) -> List<Word> {
   var found = List<Word>()
   for index, line in pasted.lines() {
     if unicode.trim(line).is_empty() { continue }
-    parsed = parse_line(line) catch mistake {
+    parsed = parse_line(unicode.trim(line)) catch mistake {
       fail calls.invalid("Line {index + 1}: {mistake.message}", field: "pasted")
     }
 
@@ -22,22 +22,46 @@ pub fn parse(pasted: Str) -> List<Word> {
 }
 
 fn parse_line(line: Str) -> Word {
-  (forms, rest) = first_column(line)
-  (sound, meaning) = first_column(rest)
-  (characters, variants) = forms.cut('/')
-  tidy(characters, sound, meaning, variants else "")
+  is_row = is_spreadsheet_row(line)
+  (forms, rest) = first_column(line, is_row)
+  (sound, meaning) = first_column(rest, is_row)
+  tidy(forms, sound, without_commas_at_ends(meaning), "")
+}
+
+// Whether the line has a tab, and nothing but the word before it.
+fn is_spreadsheet_row(line: Str) -> Bool {
+  (first, rest) = line.cut('\t')
+  rest is not none
+    and unicode.split_where(first, is_comma).all(part => part.is_blank() or has_chinese(part))
+}
+
+// In a spreadsheet's row only a tab ends a column, since a phrase and its pinyin may have commas.
+// A column may be empty, so just one mark comes off the rest.
+fn first_column(line: Str, is_row: Bool) -> (Str, Str) {
+  (column, rest) =
+    unicode.split_prefix_where(line, it => it != '\t' and (is_row or not is_comma(it)))
+  (without_commas_at_ends(column), rest[unicode.first_graphemes(rest, 1).size..])
+}
+
+fn without_commas_at_ends(column: Str) -> Str {
+  unicode.trim_where(column, it => it.is_space() or is_comma(it))
 }
 
 // A Chinese keyboard types a wide comma.
-fn first_column(line: Str) -> (Str, Str) {
-  (column, rest) = unicode.split_prefix_where(line, letter => letter is not '\t' | ',' | '，')
-  (column, unicode.split_prefix_where(rest, letter => letter is '\t' | ',' | '，').1)
-}
+fn is_comma(letter: Char) -> Bool { letter is ',' | '，' }
 
 // Makes a word of what was typed, or says what's wrong with it.
-pub fn tidy(characters: Str, sound: Str, meaning: Str, variants: Str) -> Word {
+pub fn tidy(forms: Str, sound: Str, meaning: Str, more_forms: Str) -> Word {
+  typed = "{forms}/{more_forms}".replace("\u{ff0f}", "/")  // That's the wide slash.
+  (characters, variants) = typed.cut('/')
   if not has_chinese(characters) {
     fail calls.invalid("Begin with the word in Chinese characters.")
+  }
+
+  if has_chinese(sound) {
+    fail calls.invalid(
+      "Give the pinyin in letters, and put any other form of the word after a slash."
+    )
   }
 
   Word {
@@ -46,7 +70,7 @@ pub fn tidy(characters: Str, sound: Str, meaning: Str, variants: Str) -> Word {
     pinyin: Pinyin.of(pinyin.with_tone_marks(unicode.trim(sound)))
       else fail calls.invalid("Give the pinyin after a comma, in up to 60 letters."),
     meaning: Meaning.of(unicode.trim(meaning)) else fail calls.invalid("The meaning is too long."),
-    variants: Variants.of(unicode.trim(variants))
+    variants: Variants.of(unicode.trim_where(variants else "", it => it.is_space() or it == '/'))
       else fail calls.invalid("There are too many other forms."),
   }
 }
