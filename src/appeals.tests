@@ -71,6 +71,22 @@ test "the teacher reads the makeup words that were listed, and the student rejoi
   })
 }
 
+test "the teacher can begin the next round while a makeup word is owed" with test_tabs {
+  play(() => {
+    room = new_classroom()
+    play_round(room, missed_by: ["chege"])
+    play_round(room)
+    room.chege.client.send(Server.appeals.file(room.id, 2, :variant_form, ""))
+    room.teacher.send(Server.appeals.decide(room.id, 2, true, ""))
+
+    tab = room.teacher.open_tab("/bees/{room.id}")
+    expect tab.is_visible("Call chege for a makeup word")
+    tab.click("Begin round 3")
+    expect tab.texts(css(".this-round strong")) == ["amina", "baraka"]
+    expect standings(room) == [:still_in, :still_in, :making_up([2, 3])]
+  })
+}
+
 test "the teacher is warned when upholding would put others out, and may deny" with test_tabs {
   play(() => {
     room = new_classroom()
