@@ -1,8 +1,10 @@
 // Plays random bees through the routes, while the teacher changes the list of words. The standings
-// are compared with the paper model, and the words with a plain list.
+// are compared with the paper model, the words with a plain list, and the teacher's buttons with
+// the server's plan.
 import calls { Edit, Seen }
 import random { Rng }
-import server/scenarios
+import test_tabs { BrowserTab, css }
+import server/scenarios { wait }
 import ./appeals
 import ./board
 import ./classroom { Classroom, answer_id, board_of, new_classroom, pupil }
@@ -187,6 +189,43 @@ test "a random bee agrees with the notes, and reads each listed word once" (seed
     if room.teacher.send(Server.desk.plan(room.id)).next_step is :name_champion(student_id, name) {
       room.teacher.send(Server.desk.name_champion(room.id, student_id))
       expect board_of(room).champion == name
+    }
+  })
+}
+
+// While the board is free, the page has to offer each step that the server allows, and no other.
+fn compare_buttons(room: Classroom, tab: BrowserTab) {
+  (plan, scene) = (room.teacher.send(Server.desk.plan(room.id)), board_of(room))
+  if scene.writer is not none { return }
+  wait(3s)
+  expect tab.is_visible("Begin round {scene.round + 1}") == (plan.next_step is :begin_round(_))
+  expect tab.count(css(".next", text: "the champion"))
+    == if plan.next_step is :name_champion(_, _) { 1 } else { 0 }
+  for due in plan.queue {
+    expect tab.is_enabled("Call {due.name} for round {due.round}") == (due.refusal is none)
+  }
+}
+
+test "the teacher's page offers just the steps that the server allows" (seed: u32) with test_tabs {
+  set_time_limit(2m)
+  play(() => {
+    (room, late) = (new_classroom(pasted: ""), pupil("dalia"))
+    tab = room.teacher.open_tab("/bees/{room.id}")
+    var rng = random.new(seed), notes = Notes {}
+    for _ in 0..3 { paste_words(room, edit notes, edit rng) }
+    for _ in 0..60 {
+      match rng.below(10) {
+        0 => paste_words(room, edit notes, edit rng)
+        1..=3 => interrupt(room, late.id, edit notes, edit rng) catch refusal {
+          expect refusal.kind is :invalid | :not_found
+        }
+
+        // A latecomer owes makeup words, which few bees this short would otherwise have.
+        4 => room.teacher.send(Server.students.enter(room.id, [late.id]))
+        else => move_on(room, edit notes, edit rng)
+      }
+
+      compare_buttons(room, tab)
     }
   })
 }
