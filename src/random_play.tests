@@ -3,7 +3,7 @@
 // the server's plan.
 import calls { Edit, Seen }
 import random { Rng }
-import test_tabs { BrowserTab, css }
+import test_tabs { BrowserTab }
 import server/scenarios { wait }
 import ./appeals
 import ./board
@@ -199,19 +199,26 @@ fn compare_buttons(room: Classroom, tab: BrowserTab) {
   if scene.writer is not none { return }
   wait(3s)
   expect tab.is_visible("Begin round {scene.round + 1}") == (plan.next_step is :begin_round(_))
-  expect tab.count(css(".next", text: "the champion"))
-    == if plan.next_step is :name_champion(_, _) { 1 } else { 0 }
+  for entrant in scene.entrants {
+    has_won = plan.next_step == :name_champion(entrant.id, entrant.name)
+    expect tab.is_visible("Name {entrant.name} the champion") == has_won
+  }
+
   for due in plan.queue {
     expect tab.is_enabled("Call {due.name} for round {due.round}") == (due.refusal is none)
   }
 }
 
-test "the teacher's page offers just the steps that the server allows" (seed: u32) with test_tabs {
+// Each bee takes a few seconds in a browser.
+type PageSeed = Int where 0 <= it < 32
+
+test "the teacher's page offers just the steps that the server allows" (seed: PageSeed)
+    with test_tabs {
   set_time_limit(2m)
   play(() => {
     (room, late) = (new_classroom(pasted: ""), pupil("dalia"))
     tab = room.teacher.open_tab("/bees/{room.id}")
-    var rng = random.new(seed), notes = Notes {}
+    var rng = random.new(u32(seed)), notes = Notes {}
     for _ in 0..3 { paste_words(room, edit notes, edit rng) }
     for _ in 0..60 {
       match rng.below(10) {

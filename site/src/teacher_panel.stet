@@ -87,6 +87,14 @@ view NextButton(id: Text, plan: Plan) {
         "Call {due.name} to the board"
       }
     </button>
+    if plan.next_step is :begin_round(round) {
+      <div class="row waiting">
+        <p class="muted">"If you go on first, anyone who owes a word makes up that round too."</p>
+        <button class="end" on.click={await Server.desk.begin_round(id, round)}>
+          "Begin round {round}"
+        </button>
+      </div>
+    }
     return
   }
 
