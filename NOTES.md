@@ -4,11 +4,15 @@
 The brief is silent on these. Each says what the app does today.
 
 - **Is a makeup word owed for a round that everyone missed?** No. That round put nobody out, so it couldn't have put the returning student out either.
-- **What if everyone is marked wrong, and one of them appeals?** The next round waits for the teacher's decision. If the appeal is upheld, someone was right after all, so the others are out. Once the next round begins, those misses are forgiven for good and can't be appealed.
+- **What if everyone is marked wrong, and one of them appeals?** The next round waits for the teacher's decision. If the appeal is upheld, someone was right after all, so the others are out. Once the next round begins, those misses are forgiven for good and can't be appealed. The page doesn't warn the teacher, so a student who was right and is still typing loses the win.
 - **Who is shown the list of makeup words?** The teacher sees the words. Students see which rounds are owed, because the words are still unused.
 - **May the judge, who is a student, see a word?** Only once the teacher has called someone to write it. It counts as used from then on.
 - **How long is there to appeal?** Until the teacher names the champion. The app never does that by itself, so the runner-up has time to appeal too.
-- **What if the judge is made a teacher?** The judge has to be a student, so they can't reach the bees that they judge until they're a student again. A bee that's running needs a new judge. A contestant who is made a teacher goes on competing.
+- **What if the judge is made a teacher?** The judge has to be a student, so they can't reach the bees that they judge until they're a student again. A bee that's running needs a new judge.
+- **What if a contestant is made a teacher?** They go on competing. Like any teacher they can then read the ready-made packs, change their own name, and disable a rival's account or the judge's. The alternative is to withdraw them.
+- **Who judges if the judge leaves, and the rest of the class is entered?** Nobody can, until another student signs up. The bee waits. The alternative is to allow a student who is out or withdrawn, though one who is out may still appeal.
+- **May the teacher withdraw a student who owes makeup words?** Yes, so that an absent student can't hold up the bee for ever. That cancels what they owe, and a champion can be named at once, though their appeal was upheld.
+- **Are 飞机 and 飛機 the same word, if neither lists the other as a form?** No, since the app has no table of simplified and traditional characters. Both can be in one bee, and seeing the first helps with the second.
 
 ## Rules that always hold
 
@@ -49,6 +53,7 @@ The brief is silent on these. Each says what the app does today.
 - Pasted words that the bee already has are skipped. If any line can't be read, none is added. A line with no pinyin, or with characters in its place, can't be read.
 - In a row from a spreadsheet, only tabs divide the columns, so a phrase or its pinyin can have a comma. In a typed line, the first two commas do.
 - Only a teacher can change their own name, so that a student's name on the projector stays the one that the teacher entered.
+- Changing the search for students clears the ticks that it hides, so each search's students have to be entered before the next.
 - Every teacher sees the school's accounts, and can enter any student who has signed up and isn't disabled.
 - A teacher who is made a student can't reach their bees until they're a teacher again.
 - The ready-made packs are shuffled as they're added, and accept traditional forms. Pasted words keep their order.

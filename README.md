@@ -24,7 +24,7 @@ Start reading at src/contest.stet for the contest, src/state.stet for what's sav
 The proofs take the store and sign-in on trust, and say nothing of a call that panics.
 
 **Of every mutation,** and also checked as each change is saved (src/state.stet, src/edit_rules.stet):
-- No champion is named until the last round is over, with nobody at the board, no appeal or makeup word outstanding, and nobody else in. After that the bee and its words can only be deleted.
+- No champion is named until the last round is over, with nobody at the board, no appeal or makeup word outstanding, and nobody else in. A student who has been withdrawn owes nothing. After that the bee and its words can only be deleted.
 - Only a bee's own teacher decides an appeal, and the decision is final. Only they change its students, its judge, its words or its rounds, and only while they're still a teacher.
 - Only a student can be entered or made the judge, and the judge isn't competing. Only the judge records a verdict, and only while they're still a student.
 - A verdict is for the student at the board. Only the latest can be changed, and not once it's appealed or the teacher has called someone or begun a round.
@@ -57,11 +57,11 @@ Bees that another release saved aren't covered by those two. So at each change, 
 
 ## What's only tested
 - That no other route gives away a word, or an appeal's reason or reply, and that an outsider can't tell that a bee exists. src/secrets.tests changes each secret and compares the replies.
-- That a bee with words to spare can't get stuck, and that the standings which the class is sent agree with a separate model. Random bees are played on the contest's functions, and through the routes while the teacher changes the words.
-- That the words which are listed, including makeup words, are the ones that are read, and in what order. Who may be withdrawn, the limits on a bee's size, and that the teacher's other fair requests are accepted.
+- That a bee with a judge and words to spare can't get stuck, and that the standings which the class is sent agree with a separate model. Random bees are played on the contest's functions, and through the routes while the teacher changes the words.
+- That the words which are listed, including makeup words, are the ones that are read, and in what order. That a student who is out isn't called, who may be withdrawn, the limits on a bee's size, and that the teacher's other fair requests are accepted.
 - Races. src/races.tests sends six pairs of calls on a slow disk, with either one ahead by up to 100 ms. They include an appeal against the naming of the champion, and against the next round after everyone has missed.
 - Reading pasted lists, tone marks, accounts, lost replies and restarts.
-- Everything on the page. The screens were looked at without a Chinese font, so the characters' own look is unchecked. No teacher has reviewed the word packs.
+- Everything on the page. In random bees, the teacher's buttons are compared with what the server allows. The screens were looked at without a Chinese font, so the characters' own look is unchecked. No teacher has reviewed the word packs.
 
 ## Stet's parts
 The page uses the starter's look, data_table, sortable, dialog, menus, toasts, avatar and icons. It leaves out tabs, since each of a bee's screens has its own address, and MultiSelect, since a table's checkboxes enter a whole class at once.
