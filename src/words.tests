@@ -74,6 +74,33 @@ test "the class isn't shown an unused word as another word's accepted form" {
   })
 }
 
+test "the class isn't shown an unused word that was pasted again with marks around it" {
+  play(() => {
+    room =
+      new_classroom(pasted: "学校, xue2xiao4\n2. 学校, xue2xiao4\n学校。, xue2xiao4\n水, shui3")
+    room.teacher.send(Server.desk.begin_round(room.id, 1))
+    write(room, "amina", :right)
+    expect board_of(room).latest?.word.characters == "学校"
+    expect deck_of(room).map(it => it.word.characters) == ["水"]
+  })
+}
+
+test "list numbers are dropped, and a paste with brackets or quotation marks adds nothing" {
+  play(() => {
+    room = new_classroom(pasted: "1. 学校, xue2xiao4\n2、老师，lao3shi1\n3月, san1yue4")
+    expect room.teacher.send(Server.words.paste(room.id, "学校。, xue2xiao4\n7) 老师, lao3shi1"))
+      == Added { count: 0, skipped: 2 }
+
+    for line in ["飞机（飛機）, fei1ji1", `"朋友","peng2you"`] {
+      expect room.teacher.send(Server.words.paste(room.id, "水, shui3\n{line}")) fails e
+        and e.message
+          == "Line 2: Leave out quotation marks and brackets, and put any other form of the word after a slash."
+    }
+
+    expect deck_of(room).map(it => it.word.characters) == ["学校", "老师", "3月"]
+  })
+}
+
 test "neither a contestant nor the judge can see or change the words" {
   play(() => {
     room = new_classroom()
