@@ -25,7 +25,15 @@ test "no part of a line is taken for another" {
     and e.message.starts_with("Line 1: Give the pinyin")
 }
 
-fn pick(edit rng: Rng, choices: [Str]) -> Text { Text(choices[rng.below(choices.size)]) }
+pub fn pick(edit rng: Rng, choices: [Str]) -> Text { Text(choices[rng.below(choices.size)]) }
+
+// Half of these are empty. A word processor puts a tab after its numbers.
+fn any_list_number(edit rng: Rng) -> Text {
+  if rng.chance(0.5) { return "" }
+  pick(edit rng, ["1", "07", "500", "１２", " 3", "\u{feff}1"])
+    + pick(edit rng, [".", "．", "。", "｡", "、", "､", ")", "）", "]", "】"])
+    + pick(edit rng, ["", " ", "\u{3000}", "\t"])
+}
 
 test "a line or the editor gives back the word that was written, or refuses it" (seed: u32) {
   var rng = random.new(seed)
@@ -34,7 +42,7 @@ test "a line or the editor gives back the word that was written, or refuses it" 
 
     // Only between tabs can the word or its pinyin have a comma.
     comma = if gap == "\t" { pick(edit rng, ["", ",", "，"]) } else { "" }
-    characters = pick(edit rng, ["水", "T恤", "你好{comma}老师"])
+    characters = pick(edit rng, ["水", "T恤", "3月", "你好{comma}老师"])
     variants = pick(edit rng, ["", "學校", "裡/裏"])
     sound = pick(edit rng, ["shuǐ", "xíng{comma} háng", "", " ", "學校"])
     meaning = pick(edit rng, ["", "water", "to walk, to leave", "as in 水果"])
@@ -42,7 +50,9 @@ test "a line or the editor gives back the word that was written, or refuses it" 
     slash = pick(edit rng, ["/", "\u{ff0f}"])
     forms = if variants.is_empty() { characters } else { "{characters}/{variants}" }
     typed = forms.replace("/", slash)
-    line = [typed, sound, meaning].join(gap) + pick(edit rng, ["", "\t", gap])
+    line = any_list_number(edit rng)
+      + [typed, sound, meaning].join(gap)
+      + pick(edit rng, ["", "\t", gap])
     if sound.is_blank() or sound == "學校" {
       expect parse(line) fails e and e.message.starts_with("Line 1: Give the pinyin")
       expect tidy(typed, sound, meaning, "") fails e and e.message.starts_with("Give the pinyin")
@@ -53,6 +63,25 @@ test "a line or the editor gives back the word that was written, or refuses it" 
     expect parse(line) == [written]
     expect tidy(typed, sound, meaning, "") == written
     expect tidy(characters, sound, meaning, variants) == written
+  }
+}
+
+test "a quotation mark or a bracket is refused anywhere in a word's forms, and nowhere else" {
+  for mark in "\"'`\u{ff02}＇“”‘’«»「」『』\u{301d}\u{301e}()（）[]［］【】〔〕\{}<>＜＞《》〈〉".chars {
+    for forms in [
+      "{mark}学校",
+      "学{mark}校",
+      "学校{mark}",
+      "学校/{mark}學校",
+      "学校/學校/斈校{mark}",
+    ] {
+      expect parse("{forms}, xue2xiao4") fails e and e.message.starts_with("Line 1: Leave out")
+      expect tidy(forms, "xue2xiao4", "", "") fails e and e.message.starts_with("Leave out")
+      expect tidy("水", "shui3", "", forms) fails e and e.message.starts_with("Leave out")
+    }
+
+    expect parse("女儿, nǚ'ér, {mark}daughter")
+      == [Word { characters: "女儿", pinyin: "nǚ'ér", meaning: "{mark}daughter" }]
   }
 }
 

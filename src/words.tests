@@ -1,11 +1,13 @@
 import random { Rng }
 import test_tabs { css }
+import unicode
 import server/scenarios
 import ./account { signed_in }
 import ./bees
 import ./classroom { Classroom, board_of, new_classroom, write }
 import ./desk
 import ./main { play }
+import ./word_list { pick }
 
 with scenarios
 
@@ -135,12 +137,24 @@ const spellings: [[Str]] = [
   ["裡"],
   ["裏", "裏\u{e0100}"],
   ["T恤", "\u{ff34}恤"],
+  ["3月", "\u{ff13}月", "3 月"],
+  ["4月"],
+  ["\u{2eae}"],  // Unicode counts these two radicals as symbols.
+  ["\u{2e8c}"],
 ]
+
+// Returns one of a row's spellings, perhaps with a list number, and punctuation before or after.
+fn any_spelling(edit rng: Rng, row: Int) -> Text {
+  number = pick(edit rng, ["", "", "1.", "27. ", "２．", "3。"])
+  (before, after) =
+    (pick(edit rng, ["", "", "• ", "-", "*"]), pick(edit rng, ["", "。", "?", "…", "～"]))
+  number + before + pick(edit rng, spellings[row]) + after
+}
 
 // Returns a word, and the rows of `spellings` that its forms are from.
 fn any_word(edit rng: Rng) -> (Word, List<Int>) {
   rows = List.filled_by(1 + rng.below(3), _ => rng.below(spellings.size))
-  typed = rows.map(row => Text(spellings[row][rng.below(spellings[row].size)]))
+  typed = rows.map(row => any_spelling(edit rng, row))
   mark = ["/", " / ", "\u{ff0f}", "、", ", ", "，", "; "][rng.below(7)]
   remark = if rng.chance(0.3) { "{mark}traditional" } else { "" }
   (Word { characters: typed[0], pinyin: "zì", variants: typed[1..].join(mark) + remark }, rows)
@@ -170,4 +184,31 @@ test "a word is taken just if none of its forms is another's, however they're ty
       }
     }
   })
+}
+
+// A bee from an earlier release may have words that could no longer be typed.
+test "no punctuation makes a word differ from itself, wherever it's put" {
+  marks = unicode.category_ranges("P") else panic("that's a category")
+  plain = Word { characters: "学校", pinyin: "xuéxiào" }
+  for range in marks.chunks(2) {
+    for code in range[0]..=range[1] {
+      mark = Char.of(code) else panic("that's a character")
+      if word.has_chinese("{mark}") { continue }
+      for typed in ["{mark}学校", "学{mark}校", "学校{mark}"] {
+        characters = word.Characters.of(unicode.nfkc(typed)) else panic("that's short enough")
+        expect Word { ..plain, characters }.is_like(plain)
+
+        // A slash begins another form.
+        if characters != "学/校" {
+          expect Word { ..plain, characters: "學校", variants: characters }.is_like(plain)
+        }
+      }
+    }
+  }
+}
+
+test "a word from an earlier release is the same as each form in it" {
+  saved = Word { characters: each("学校(學校)", `"學校"`, "2. 學校", "7) 學校"), pinyin: "xuéxiào" }
+  expect saved.is_like(Word { characters: "學校", pinyin: "xuéxiào" })
+  expect not saved.is_like(Word { characters: "學", pinyin: "xué" })
 }
