@@ -1,8 +1,10 @@
 # Notes
 
 ## Open questions
-The brief is silent on these. Each says what the app does today.
+Each says what the app does today.
 
+- **Should other kinds of numbering be dropped too?** The ticket asks for simple rules, and also that no numbering lets a word be seen. The app keeps to the simple rules, since 3月 and 一、二 can be words. So `1 学校`, `①学校` and `一、学校` each still differ from 学校. README.md has the limits.
+- **Should a bee that was saved with both 学校 and `2. 学校` lose one?** It keeps both, so that it plays on as the teacher set it up. Judging the first still shows the second, unless the teacher removes it.
 - **In a new bee with the same class, does a stand-in judge compete or judge?** They compete, since they were entered. If they were the last to judge, the teacher has to choose a judge for the new bee.
 
 ## Rules that always hold
@@ -48,7 +50,7 @@ The brief is silent on these. Each says what the app does today.
 - A judge who is made a teacher can't reach the bees that they judge until they're a student again. A bee that's running needs a new judge.
 - A contestant who is made a teacher goes on competing. Like any teacher they can then read the ready-made packs, change their own name, and disable a rival's account or the judge's.
 - A bee has at most 60 contestants, and 500 unused words at a time. Words can be added while it runs.
-- Two words are the same if any form that's accepted for one is accepted for the other, ignoring spaces and invisible characters. So a bee that has 学校/學校 can't also have 學校.
+- Two words are the same if any form that's accepted for one is accepted for the other, ignoring spaces, invisible characters, punctuation and a list number. So a bee that has 学校/學校 can't also have 學校.
 - 飞机 and 飛機 are different words if neither lists the other as a form, since the app has no table of simplified and traditional characters.
 - Pasted words that the bee already has are skipped. If any line can't be read, none is added. A line with no pinyin, or with characters in its place, can't be read.
 - In a row from a spreadsheet, only tabs divide the columns, so a phrase or its pinyin can have a comma. In a typed line, the first two commas do.

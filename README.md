@@ -20,6 +20,15 @@ Open http://127.0.0.1:8081 and sign in as that admin, who can run bees and make 
 
 Start reading at src/contest.stet for the contest, src/state.stet for what's saved and the rules on it, and src/access.stet for who may do what. The page is in site/src/.
 
+## Word lists
+Each line has the word, any other forms after slashes, the pinyin, and perhaps a meaning: `学校/學校, xue2xiao4, school`. Three simple rules tidy a pasted list, and each has its limits.
+
+- **A list number is dropped.** That's digits at the start of a line, followed at once by a full stop, 、 or a closing bracket, wide or narrow. So `3月` is kept whole, but `1.5米` becomes 5米. The editor drops nothing, so mend such a word there. Any other numbering, such as `1 学校`, `1: 学校`, `①学校`, `A. 学校` or `一、学校`, stays in the word and makes it differ from 学校, so take it out first.
+- **Quotation marks and brackets are refused** in a word or another form, whether it's pasted or edited. That includes `(1) 学校`. They're kept in the pinyin and the meaning.
+- **Punctuation, symbols and spaces don't make two words different.** A repeat is skipped, and the first is kept as it was typed. Letters and digits do count, and two forms with no slash after the first, as in `学校 學校`, are one long word. Meanings aren't compared, so one that quotes an unused word gives it away.
+
+A bee that was saved before these rules keeps its words as they are, even a repeat. New words are compared with them by these rules.
+
 ## What's proved
 The proofs take the store and sign-in on trust, and say nothing of a call that panics.
 

@@ -29,8 +29,16 @@ pub fn Word.forms(self) -> List<Text> {
   claim never panics
   claim terminates
 
-  others = unicode.split_where(unicode.nfkc(@variants), mark => mark is '/' | ',' | ';' | '、')
-  [as_written(@characters)] + others.filter(has_chinese).map(as_written)
+  // A comma may be inside a phrase or between two forms, so this reads it both ways.
+  variants = unicode.nfkc(@variants)
+  typed = [@characters[..]]
+    + unicode.split_where(variants, mark => mark == '/')
+    + unicode.split_where(variants, mark => mark is '/' | ',' | ';' | '、')
+
+  // The editor keeps a list number, and a word from an earlier release may have brackets.
+  unnumbered = typed.map(without_list_number)
+  parts = unnumbered.flat_map(form => unicode.split_where(form, is_quote_or_bracket))
+  [as_written(@characters)] + (typed + unnumbered + parts).filter(has_chinese).map(as_written)
 }
 
 pub fn Word.is_like(self, other: Word) -> Bool {
@@ -56,9 +64,36 @@ pub proof fn same_characters_are_alike(one: Word, other: Word) {
   }
 }
 
-// Text that's copied from a web page or a PDF often has spaces or invisible characters in it.
 fn as_written(form: Str) -> Text {
-  unicode.split_where(form, it => it.is_space() or unicode.is_default_ignorable(it)).join("")
+  unicode.split_where(form, it => is_unseen(it) or is_punctuation(it)).join("")
+}
+
+// Text that's copied from a web page or a PDF often has spaces or invisible characters in it.
+fn is_unseen(letter: Char) -> Bool { letter.is_space() or unicode.is_default_ignorable(letter) }
+
+// Unicode counts ～ as a symbol, and `nfkc` turns ‾ into an accent. Some radicals are symbols too,
+// but a student may be asked to write those.
+fn is_punctuation(letter: Char) -> Bool {
+  (unicode.is_punctuation_or_symbol(letter) or unicode.category(letter) is :nonspacing_mark)
+    and unicode.script(letter) is not :han
+}
+
+pub fn is_quote_or_bracket(mark: Char) -> Bool {
+  mark is '"' | '\'' | '`' | '<' | '>'
+    or unicode.category(mark) is :open_punctuation | :close_punctuation | :initial_punctuation
+      | :final_punctuation
+}
+
+// Drops the "1.", "2、" or "3)" that begins a line of a numbered list.
+pub fn without_list_number(line: Str) -> Str {
+  (_, seen) = unicode.split_prefix_where(line, is_unseen)
+  (digits, rest) = unicode.split_prefix_where(seen, unicode.is_digit)
+  (marks, item) = unicode.split_prefix_where(rest, ends_list_number)
+  if digits.is_empty() or marks.is_empty() { line } else { unicode.trim(item) }
+}
+
+fn ends_list_number(mark: Char) -> Bool {
+  mark is '.' | '．' | '。' | '｡' | '、' | '､' or unicode.category(mark) is :close_punctuation
 }
 
 pub fn has_chinese(text: Str) -> Bool {

@@ -5,13 +5,16 @@
 import calls
 import unicode
 import ./pinyin
-import ./word { Characters, Meaning, Pinyin, Variants, Word, has_chinese }
+import ./word {
+  Characters, Meaning, Pinyin, Variants, Word, has_chinese, is_quote_or_bracket,
+  without_list_number,
+}
 
 pub fn parse(pasted: Str) -> List<Word> {
   var found = List<Word>()
   for index, line in pasted.lines() {
     if unicode.trim(line).is_empty() { continue }
-    parsed = parse_line(unicode.trim(line)) catch mistake {
+    parsed = parse_line(without_list_number(unicode.trim(line))) catch mistake {
       fail calls.invalid("Line {index + 1}: {mistake.message}", field: "pasted")
     }
 
@@ -56,6 +59,14 @@ pub fn tidy(forms: Str, sound: Str, meaning: Str, more_forms: Str) -> Word {
   (characters, variants) = typed.cut('/')
   if not has_chinese(characters) {
     fail calls.invalid("Begin with the word in Chinese characters.")
+  }
+
+  for mark in unicode.nfkc(typed).chars {
+    if is_quote_or_bracket(mark) {
+      fail calls.invalid(
+        "Leave out quotation marks and brackets, and put any other form of the word after a slash."
+      )
+    }
   }
 
   if has_chinese(sound) {

@@ -144,10 +144,11 @@ const spellings: [[Str]] = [
 ]
 
 // Returns one of a row's spellings, perhaps with a list number, and punctuation before or after.
+// It fits in a word's 8 characters.
 fn any_spelling(edit rng: Rng, row: Int) -> Text {
-  number = pick(edit rng, ["", "", "1.", "27. ", "２．", "3。"])
+  number = pick(edit rng, ["", "", "1.", "7.", "２．", "3。"])
   (before, after) =
-    (pick(edit rng, ["", "", "• ", "-", "*"]), pick(edit rng, ["", "。", "?", "…", "～"]))
+    (pick(edit rng, ["", "", "•", "-", "*"]), pick(edit rng, ["", "。", "?", "！", "～"]))
   number + before + pick(edit rng, spellings[row]) + after
 }
 
