@@ -51,3 +51,5 @@ expect with_tone_marks("nv3'er2 lu:4") == "nǚ'ér lǜ"
 expect with_tone_marks("ma1ma5 Ou1zhou1") == "māma Ōuzhōu"
 expect with_tone_marks("dui4buqi3 ba4ba hao3") == "duìbuqǐ bàba hǎo"
 expect with_tone_marks("péngyou") == "péngyou"
+expect with_tone_marks("nv3er2 xi1an1 ke3ai4") == "nǚ'ér xī'ān kě'ài"
+expect with_tone_marks("xi1 an1 xian1 ai4") == "xī ān xiān ài"
