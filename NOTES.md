@@ -53,6 +53,7 @@ Each says what the app does today.
 - Two words are the same if any form that's accepted for one is accepted for the other, ignoring spaces, invisible characters, punctuation and a list number. So a bee that has 学校/學校 can't also have 學校.
 - 飞机 and 飛機 are different words if neither lists the other as a form, since the app has no table of simplified and traditional characters.
 - Pasted words that the bee already has are skipped. If any line can't be read, none is added. A line with no pinyin, or with characters in its place, can't be read.
+- In pinyin, a syllable that begins with a, e or o straight after a tone number takes one apostrophe, so xi1an1 is xī'ān. Pinyin that's already saved isn't changed.
 - In a row from a spreadsheet, only tabs divide the columns, so a phrase or its pinyin can have a comma. In a typed line, the first two commas do.
 - Only a teacher can change their own name, so that a student's name on the projector stays the one that the teacher entered.
 - When choosing students, a tick stays while a search hides it. The page shows how many are ticked, and entering them enters them all.

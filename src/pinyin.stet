@@ -6,13 +6,18 @@ const accents: [Str] = ["\u{304}", "\u{301}", "\u{30C}", "\u{300}", ""]
 
 // Turns "xue2xiao4" into "xuéxiào", and leaves pinyin that has its marks as it is.
 pub fn with_tone_marks(typed: Str) -> Text {
-  var marked = "", syllable = List<Char>()
+  var marked = "", syllable = List<Char>(), follows_number = false
   for letter in unicode.nfc(typed).replace("v", "ü").replace("u:", "ü").chars {
     if letter.to_digit(10) is some(tone) and 1 <= tone <= 5 {
       marked.add(spell(syllable, accents[tone - 1]))
       syllable.clear()
+      follows_number = true
       continue
     }
+
+    // Without its apostrophe, xī'ān would read as one syllable.
+    if follows_number and is_a_e_or_o(letter) { marked.add("'") }
+    follows_number = false
 
     // A neutral syllable often has no number, so it ends where the next one's vowels begin.
     if is_vowel(letter) and syllable.last() is some(previous) and not is_vowel(previous) {
@@ -39,6 +44,11 @@ fn spell(syllable: [Char], accent: Str) -> Text {
   }
 
   spelled
+}
+
+// It may have its tone mark already.
+fn is_a_e_or_o(letter: Char) -> Bool {
+  unicode.nfd(unicode.lower("{letter}")).bytes.first() is some('a' | 'e' | 'o')
 }
 
 fn is_vowel(letter: Char) -> Bool {
