@@ -78,10 +78,12 @@ export mutation file(
   ground: Ground,
   note: Note,
 ) {
-  // Until the bee is over, a contestant can appeal each miss of theirs once, unless it's forgiven.
+  // Until the bee is over, a contestant can appeal each miss of theirs once, unless it's forgiven
+  // or they've judged.
   claim succeeds
     == ((old db).bees.row(id) is some(was)
       and is_competing(user, was)
+      and not was.contest.stand_ins.has(user.id)
       and not was.is_over()
       and was.contest.turns.get(turn_index) is some(turn)
       and turn.slot.student_id == user.id

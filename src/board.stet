@@ -65,7 +65,7 @@ fn entrant(db: State, user: User, bee: Contest, id: Str) -> Entrant {
     id,
     name: name_of(db, id),
     standing: bee.standing(id),
-    is_appealing: bee.turns.any(turn => turn.slot.student_id == id and turn.outcome() == :pending),
+    is_appealing: bee.is_appealing(id),
     is_me: id == user.id,
   }
 }

@@ -35,6 +35,7 @@ pub data Contest {
   turns: List<Turn> = [],
   is_verdict_fresh: Bool = false,  // Whether the bee has yet to move on from the last turn.
   champion_id: Text? = none,
+  stand_ins: List<Text> = [],  // The contestants who have taken the judge's seat, now or earlier.
 }
 
 // This is 0 until the bee begins.

@@ -30,11 +30,18 @@ pub data Bee {
 pub fn Bee.is_over(self) -> Bool { @contest.champion_id is not none }
 
 pub fn Bee.is_judge_competing(self) -> Bool {
-  @judge_id is some(judge_id) and @contest.contestants.has(judge_id)
+  @judge_id is some(judge_id)
+    and @contest.contestants.has(judge_id)
+    and not @contest.stand_ins.has(judge_id)
 }
 
 pub fn Bee.set_judge(edit self, student_id: Str) {
-  @contest.take_off(student_id)
+  if @contest.round() > 0 and @contest.contestants.has(student_id) {
+    @contest.stand_in(student_id)
+  } else {
+    @contest.take_off(student_id)
+  }
+
   @judge_id = student_id
 }
 

@@ -55,7 +55,10 @@ export mutation enter(user: User, edit db: State, edit tx: Tx, id: Text, student
   var bee = access.bee(db, user, id, :run)
   if not student_ids.all(student_id => is_student_id(tx, student_id)) { fail not_a_student() }
   bee.contest.enter(student_ids)
-  if bee.is_judge_competing() { fail calls.invalid("The judge can't compete too.") }
+  if student_ids.any(student_id => bee.judge_id == student_id) {
+    fail calls.invalid("The judge can't compete too.")
+  }
+
   db.bees.put(id, bee)
 }
 
@@ -73,6 +76,7 @@ export mutation make_judge(user: User, edit db: State, edit tx: Tx, id: Text, st
 }
 
 // Sets up another bee for the same class, without anyone who has since left, and returns its id.
+// A stand-in judge competes again.
 export mutation rematch(
   user: User,
   edit db: State,
@@ -83,7 +87,12 @@ export mutation rematch(
   earlier = access.bee(db, user, id, :see_plans)
   var bee = Bee { title, teacher_id: user.id }
   bee.contest.enter(earlier.contest.contestants.filter(student_id => is_student_id(tx, student_id)))
-  if earlier.judge_id is some(judge_id) and is_student_id(tx, judge_id) { bee.set_judge(judge_id) }
+  if earlier.judge_id is some(judge_id)
+      and is_student_id(tx, judge_id)
+      and not earlier.contest.stand_ins.has(judge_id) {
+    bee.set_judge(judge_id)
+  }
+
   new_id = tx.new_id()
   db.bees.insert(new_id, bee)
   new_id

@@ -1,7 +1,15 @@
 import test_tabs { css }
-import server/scenarios { wait }
+import server/scenarios { kill, start, wait }
 import ./account { signed_in }
-import ./classroom { new_classroom, pupil }
+import ./appeals
+import ./bees
+import ./board
+import ./classroom {
+  Classroom, Pupil, answer_id, board_of, call_up, new_classroom, play_round, pupil, standings,
+  write,
+}
+import ./desk
+import ./judging
 import ./main { play }
 import ./people
 
@@ -56,5 +64,105 @@ test "a student can't see or change the roster" {
         expect student.send(call) fails e and e.message == "Only the teacher can do that."
       }
     }
+  })
+}
+
+// ## A stand-in judge
+
+// Baraka and Chege are right, and then Amina is wrong, on turn 2.
+fn after_amina_misses() -> Classroom {
+  room = new_classroom()
+  room.teacher.send(Server.desk.begin_round(room.id, 1))
+  write(room, "baraka", :right)
+  write(room, "chege", :right)
+  write(room, "amina", :wrong)
+  room
+}
+
+// Returns the class with its new judge.
+fn judged_by(room: Classroom, judge: Pupil) -> Classroom {
+  room.teacher.send(Server.students.make_judge(room.id, judge.id))
+  Classroom { ..room, judge }
+}
+
+test "a contestant who is out can judge, and that ends their contest for good" {
+  play(() => {
+    room = after_amina_misses()
+    (amina, filing) = (room.amina.client, Server.appeals.file(room.id, 2, :misjudged, ""))
+    results = amina.send(Server.board.history(room.id))
+    stood_in = judged_by(room, room.amina)
+    expect amina.send(Server.judging.correct(room.id, 2, :right)) fails e
+      and e.message == "It's too late to correct that verdict."
+    expect amina.send(filing) fails e and e.kind is :forbidden
+    expect amina.send(Server.board.history(room.id)) == results
+
+    room.teacher.send(Server.desk.begin_round(room.id, 2))
+    call_up(room, "baraka")
+    verdict = Server.judging.record(room.id, answer_id(room), :right)
+    expect room.judge.client.send(verdict) fails e and e.kind is :not_found
+    amina.send(verdict)
+    write(stood_in, "chege", :wrong)
+
+    _ = judged_by(room, room.judge)
+    kill()
+    start([])
+    room.teacher.send(Server.students.enter(room.id, [room.amina.id]))
+    expect amina.send(Server.appeals.docket(room.id)).appealable.is_empty()
+    expect amina.send(filing) fails e
+      and e.message == "You've judged in this bee, so you can't appeal."
+
+    room.teacher.send(Server.desk.name_champion(room.id, room.baraka.id))
+    expect board_of(room).champion == "baraka" and standings(room) == [:out(1), :still_in, :out(2)]
+  })
+}
+
+test "a contestant who is in, or whose appeal is waiting, can't judge" {
+  play(() => {
+    room = after_amina_misses()
+    room.amina.client.send(Server.appeals.file(room.id, 2, :misjudged, ""))
+    expect judged_by(room, room.amina) fails e and e.message.contains("their appeal is waiting")
+    expect judged_by(room, room.baraka) fails e and e.message.contains("they're competing")
+
+    is_upheld = each(false, true)
+    room.teacher.send(Server.appeals.decide(room.id, 2, is_upheld, ""))
+    seating = room.teacher.post_call(Server.students.make_judge(room.id, room.amina.id))
+    expect seating.status() == if is_upheld { 400 } else { 200 }
+  })
+}
+
+test "a contestant who is withdrawn can judge, and one who is only at risk can't" {
+  play(() => {
+    room = new_classroom()
+    room.teacher.send(Server.desk.begin_round(room.id, 1))
+    room.teacher.send(Server.desk.withdraw(room.id, room.chege.id))
+    stood_in = judged_by(room, room.chege)
+    write(stood_in, "amina", :wrong)
+    expect judged_by(room, room.amina) fails e and e.message.contains("they're competing")
+    write(stood_in, "baraka", :right)
+    expect standings(room) == [:out(1), :still_in, :withdrawn]
+  })
+}
+
+test "no judge can bring a stand-in back by correcting the answer that put them out" {
+  play(() => {
+    room = new_classroom()
+    play_round(room, missed_by: ["amina", "baraka"])
+    judge = judged_by(judged_by(room, room.amina), each(room.amina, room.judge)).judge
+    expect judge.client.send(Server.judging.correct(room.id, 2, :wrong)) fails e
+      and e.message == "It's too late to correct that verdict."
+  })
+}
+
+test "a latecomer can be entered under a stand-in, who competes again in a new bee" {
+  play(() => {
+    first = after_amina_misses()
+    room = judged_by(first, first.amina)
+    room.teacher.send(Server.students.enter(room.id, [first.judge.id]))
+    expect room.teacher.send(Server.students.enter(room.id, [room.amina.id])) fails e
+      and e.message == "The judge can't compete too."
+
+    next_id = room.teacher.send(Server.students.rematch(room.id, "Term 2"))
+    next = room.amina.client.send(Server.bees.summary(next_id))
+    expect next.my_seat is :contestant and next.entered == 4 and next.judge is none
   })
 }

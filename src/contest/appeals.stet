@@ -16,9 +16,14 @@ pub fn Turn.outcome(self) -> Outcome? {
   if ruling.is_upheld { :upheld } else { :denied }
 }
 
+pub fn Contest.is_appealing(self, student_id: Str) -> Bool {
+  @turns.any(turn => turn.slot.student_id == student_id and turn.outcome() == :pending)
+}
+
 // Says why this student can't appeal this turn, if they can't.
 pub fn Contest.appeal_refusal(self, student_id: Str, turn: Turn) -> Text? {
   if turn.slot.student_id != student_id { return "You can only appeal your own words." }
+  if @stand_ins.has(student_id) { return "You've judged in this bee, so you can't appeal." }
   if turn.verdict is :right { return "That word was marked right." }
   if turn.appeal is not none { return "You've appealed that word already." }
   if turn.slot.round < @round() and not @puts_out(turn) {

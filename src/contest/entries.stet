@@ -41,3 +41,20 @@ pub fn Contest.take_off(edit self, student_id: Str) {
 
   @contestants.retain(id => id != student_id)
 }
+
+// Says why this contestant can't take the judge's seat once the bee has begun, if they can't.
+pub fn Contest.stand_in_refusal(self, student_id: Str) -> Text? {
+  if @remains(student_id) { return "The bee has begun, and they're competing in it." }
+  if @is_appealing(student_id) { return "They can't judge while their appeal is waiting." }
+  none
+}
+
+pub fn Contest.stand_in(edit self, student_id: Str) {
+  claim if is_sound(old self) { is_sound(self) }
+
+  if @stand_in_refusal(student_id) is some(reason) { fail calls.invalid(reason) }
+  if not @stand_ins.has(student_id) { @stand_ins.push(student_id) }
+
+  // The latest verdict may be their own miss, or the one right answer that has put them out.
+  @is_verdict_fresh = false
+}
