@@ -1,7 +1,7 @@
 // Plays random bees beside a model, which keeps score as a teacher would on paper: by crossing
 // names out as it goes. The contest works standings out from its record, so they share no code.
 import random { Rng }
-import ./contest { Contest, Ruling, Slot, Standing, any_word, contest_of }
+import ./contest { Contest, Ruling, Slot, Standing, Turn, any_word, contest_of }
 
 data Pupil {
   out_in: Int? = none,
@@ -167,4 +167,34 @@ test "corrections, swaps and latecomers can't repeat a word or crown the wrong s
 fn was_never_beaten(bee: Contest, student_id: Str) -> Bool {
   right = bee.turns.filter(turn => turn.is_right()).map(turn => turn.slot)
   right.all(slot => right.has(Slot { student_id, round: slot.round }))
+}
+
+// A student's standing, and every word that they've written, with its verdict and any appeal.
+fn results_of(bee: Contest, student_id: Str) -> (Standing, List<Turn>) {
+  (bee.standing(student_id), bee.turns.filter(turn => turn.slot.student_id == student_id))
+}
+
+test "whatever happens after a stand-in is seated, their results stay as they were" (seed: u32) {
+  var rng = random.new(seed), bee = contest_of("a b c d e", word_count: 400)
+  var seated = Map<Text, (Standing, List<Turn>)>()
+  for _ in 0..400 {
+    if rng.chance(0.1) {
+      id = copy bee.contestants[rng.below(bee.contestants.size)]
+      (standing, turns) = results_of(bee, id)
+      may_judge = standing is :out(_) | :withdrawn and turns.all(it => it.outcome() != :pending)
+      expect (bee.stand_in(id) fails _) != may_judge
+      if may_judge { seated[id] = (standing, turns) }
+    }
+
+    if rng.chance(0.5) {
+      _ = take_step(edit bee, edit rng) catch _ {}
+    } else {
+      interrupt(edit bee, edit rng) catch _ {}
+    }
+
+    expect can_go_on(bee) and not bee.remaining().is_empty()
+    for id, results in seated {
+      expect results_of(bee, id) == results and bee.at_board?.slot.student_id != id
+    }
+  }
 }

@@ -16,6 +16,7 @@ pub table EditRule | wording: Literal {
   for_the_writer   | "a verdict is for the student at the board"
   verdicts_stand   | "a verdict stands once it's appealed or the bee moves on"
   appeals_stand    | "no appeal is erased or rewritten"
+  fair_stand_ins   | "only a finished contestant judges, and they never appeal again"
   reads_unused     | "only an unused word is read, and none is unused again"
   shows_the_board  | "the class is shown the word that was at the board"
 }
@@ -39,6 +40,7 @@ pub fn EditRule.allows(self, before: State, tx: Tx, id: Str, old_bee: Bee, new_b
     :verdicts_stand =>
       fair_play.keeps_verdicts(was, now) and fair_play.lets_verdict_settle(was, now)
     :appeals_stand => fair_play.keeps_appeals(was, now)
+    :fair_stand_ins => fair_play.seats_stand_ins_fairly(was, now) and fair_play.keeps_stand_ins(was, now)
 
     // A word goes from the unused list to the board, and from there to the class, and never back.
     :reads_unused => fair_words.reads_unused_word(was, now)

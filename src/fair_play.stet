@@ -10,6 +10,7 @@ pub fn has_same_plan(was: Bee, now: Bee) -> Bool {
     and was.judge_id == now.judge_id
     and was.contest.contestants == now.contest.contestants
     and was.contest.withdrawn == now.contest.withdrawn
+    and was.contest.stand_ins == now.contest.stand_ins
     and was.contest.deck == now.contest.deck
     and was.contest.lineups == now.contest.lineups
     and was.contest.champion_id == now.contest.champion_id
@@ -80,6 +81,32 @@ pub fn keeps_rulings(was: Contest, now: Contest, may_decide: Bool) -> Bool {
 }
 
 fn ruling_at(bee: Contest, index: Int) -> Ruling? { bee.turns.get(index)?.appeal?.ruling }
+
+// Whether every stand-in judge stays one, and makes no new appeal.
+pub fn keeps_stand_ins(was: Contest, now: Contest) -> Bool {
+  was.stand_ins.all(id => now.stand_ins.has(id)) and every i, turn in now.turns {
+    is_new = was.turns.get(i)?.appeal is none and turn.appeal is not none
+    not is_new or not now.stand_ins.has(turn.slot.student_id)
+  }
+}
+
+// Whether any new stand-in judge had finished, and the latest verdict can no longer be corrected.
+pub fn seats_stand_ins_fairly(was: Contest, now: Contest) -> Bool {
+  now.stand_ins.all(id => {
+    was.stand_ins.has(id) or (has_finished(was, id) and not now.is_verdict_fresh)
+  })
+}
+
+// Whether a student is out or withdrawn, with no appeal waiting.
+pub fn has_finished(bee: Contest, student_id: Str) -> Bool {
+  not is_left(bee, student_id)
+    and not bee.turns.any(turn => turn.slot.student_id == student_id and is_waiting(turn))
+}
+
+// Whether no stand-in judge is back in or at the board.
+pub fn are_stand_ins_out(bee: Contest) -> Bool {
+  bee.stand_ins.all(id => has_finished(bee, id) and bee.at_board?.slot.student_id != id)
+}
 
 // Whether any new round follows one that's over, and has just the students who are in and owe
 // nothing.

@@ -8,6 +8,7 @@ import ./classroom { answer_id, board_of, call_up, new_classroom, play_round, st
 import ./desk
 import ./judging
 import ./main { play }
+import ./students
 
 with scenarios
 
@@ -20,6 +21,7 @@ fn race(
   lead: Lead,
   first: concurrent fn() -> Reply,
   second: concurrent fn() -> Reply,
+  first_refusal: Int = 400,
 ) -> (Bool, Bool) {
   set_disk_fault(:slow(60ms))
   (one, other) = tasks.all(
@@ -35,7 +37,7 @@ fn race(
   set_disk_fault(:ok)
 
   // Whichever is well ahead is accepted, so both ways of ending are tried.
-  expect one.status() is 200 | 400 and other.status() is 200 | 400
+  expect (one.status() == 200 or one.status() == first_refusal) and other.status() is 200 | 400
   expect (lead < 50 or one.status() == 200) and (lead > -50 or other.status() == 200)
   (one.status() == 200, other.status() == 200)
 }
@@ -102,6 +104,41 @@ test "a correction or an appeal of that verdict is accepted, and never both" (le
     latest = board_of(room).latest else panic("the verdict is still fresh")
     expect is_corrected != is_appealed
     expect latest.is_right == is_corrected and (latest.appeal == :pending) == is_appealed
+  })
+}
+
+test "an appeal or that student's seat as judge is accepted, and never both" (lead: Lead) {
+  play(() => {
+    room = new_classroom()
+    play_round(room, missed_by: ["amina"])
+
+    // The judge is forbidden to appeal, which is another kind of refusal.
+    (is_appealed, is_seated) = race(
+      lead,
+      () => room.amina.client.post_call(Server.appeals.file(room.id, 0, :misjudged, "")),
+      () => room.teacher.post_call(Server.students.make_judge(room.id, room.amina.id)),
+      first_refusal: 403,
+    )
+    expect is_appealed != is_seated and board_of(room).entrants[0].is_appealing == is_appealed
+  })
+}
+
+test "a correction that brings a student back or their seat as judge is accepted, and never both" (
+  lead: Lead,
+) {
+  play(() => {
+    room = new_classroom()
+    play_round(room, missed_by: ["amina", "baraka"])
+
+    // A judge who has been replaced is no longer in the bee.
+    (is_corrected, is_seated) = race(
+      lead,
+      () => room.judge.client.post_call(Server.judging.correct(room.id, 2, :wrong)),
+      () => room.teacher.post_call(Server.students.make_judge(room.id, room.amina.id)),
+      first_refusal: 404,
+    )
+    expect is_corrected != is_seated
+    expect standings(room)[0] == if is_corrected { :still_in } else { :out(1) }
   })
 }
 

@@ -209,6 +209,10 @@ pub State is saved_state.Stored {
       all_bees(before, after, fair_play.has_anyone_left),
     )
     checks.guard_rule(
+      "a stand-in judge stays out",
+      all_bees(before, after, fair_play.are_stand_ins_out),
+    )
+    checks.guard_rule(
       "no word is read twice",
       all_bees(before, after, fair_words.has_no_word_twice),
     )

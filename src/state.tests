@@ -124,6 +124,7 @@ test "only its teacher runs a bee" {
     (contest_of("a b"), changed(contest_of("a b"), bee => bee.begin_round(1))),
     (mid_round(), changed(mid_round(), bee => bee.withdraw("b"))),
     (mid_round(), changed(mid_round(), bee => bee.swap_word("w3"))),
+    (two_rounds(), changed(two_rounds(), bee => bee.stand_in("c"))),
   )
   expect rule_against("li", was, now) is none
   expect rule_against(each("a", "juma", "wang"), was, now) == "only its teacher runs a bee"
@@ -378,4 +379,52 @@ test "the judge isn't competing" {
   now = Bee { ..was, contest: Contest { contestants: [juma] } }
   expect rule_broken_in(tx, state_with(was), db => db.bees.put("bee", now))
     == "the judge isn't competing"
+}
+
+test "a contestant who is made the judge is recorded as a stand-in" {
+  var tx = tx_of("li")
+  id = add_member(edit tx, "amina", :student)
+  was = Bee {
+    ..bee_of("li"),
+    contest: changed(contest_of("a {id}"), bee => play_round(edit bee, missed_by: id)),
+  }
+
+  is_recorded = each(true, false)
+  now = Bee {
+    ..was,
+    judge_id: id,
+    contest: if is_recorded { changed(was.contest, bee => bee.stand_in(id)) } else { was.contest },
+  }
+
+  expect rule_broken_in(tx, state_with(was), db => db.bees.put("bee", now))
+    == if is_recorded { none } else { "the judge isn't competing" }
+}
+
+fn with_stand_in(bee: Contest, student_id: Str) -> Contest {
+  Contest { ..bee, stand_ins: [student_id], is_verdict_fresh: false }
+}
+
+test "only a finished contestant judges, and they never appeal again" {
+  seated = with_stand_in(two_rounds(), "b")
+  appealed = changed(two_rounds(), bee => bee.appeal("b", 4, :other, ""))
+  (user_id, was, now) = each(
+    ("li", two_rounds(), with_stand_in(two_rounds(), "a")),
+    ("li", appealed, with_stand_in(appealed, "b")),
+    ("li", two_rounds(), Contest { ..seated, is_verdict_fresh: true }),
+    ("li", seated, Contest { ..seated, stand_ins: [] }),
+    ("b", seated, with_stand_in(appealed, "b")),
+  )
+  expect rule_against(user_id, was, now)
+    == "only a finished contestant judges, and they never appeal again"
+}
+
+test "a stand-in judge stays out" {
+  seated = with_stand_in(two_rounds(), "b")
+  reading = Reading { slot: Slot { student_id: "b", round: 2 }, word_id: "w5" }
+  called = Contest { ..seated, at_board: reading, deck: seated.deck[1..] }
+  expect rule_against("li", seated, called) == "a stand-in judge stays out"
+
+  unsettled = Contest { ..seated, is_verdict_fresh: true }
+  corrected = changed(unsettled, bee => bee.correct(4, :right))
+  expect rule_against("juma", unsettled, corrected) == "a stand-in judge stays out"
 }
