@@ -40,7 +40,8 @@ pub fn EditRule.allows(self, before: State, tx: Tx, id: Str, old_bee: Bee, new_b
     :verdicts_stand =>
       fair_play.keeps_verdicts(was, now) and fair_play.lets_verdict_settle(was, now)
     :appeals_stand => fair_play.keeps_appeals(was, now)
-    :fair_stand_ins => fair_play.seats_stand_ins_fairly(was, now) and fair_play.keeps_stand_ins(was, now)
+    :fair_stand_ins =>
+      fair_play.seats_stand_ins_fairly(was, now) and fair_play.keeps_stand_ins(was, now)
 
     // A word goes from the unused list to the board, and from there to the class, and never back.
     :reads_unused => fair_words.reads_unused_word(was, now)

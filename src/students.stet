@@ -14,8 +14,12 @@ pub data Student { key id: Text, name: Text, email: Text }
 
 pub Student is fields.Fields
 
-// `others` has the school's students who aren't in this bee, in order of name.
-pub data Roster { judge: Student?, contestants: List<Student>, others: List<Student> }
+pub data Roster {
+  judge: Student?,
+  contestants: List<Student>,
+  may_stand_in: List<Text>,  // The ids of the contestants who could take over as judge.
+  others: List<Student>,     // The school's students who aren't in this bee, in order of name.
+}
 
 export query roster(user: User, id: Text) -> Roster {
   bee = access.bee(database.state(), user, id, :see_plans)
@@ -26,6 +30,11 @@ export query roster(user: User, id: Text) -> Roster {
   Roster {
     judge: bee.judge_id.map(judge_id => describe(judge_id)),
     contestants: bee.contest.contestants.map(student_id => describe(student_id)),
+    may_stand_in: bee.contest.contestants.filter(student_id => {
+      not bee.is_over()
+        and bee.judge_id != student_id
+        and bee.contest.stand_in_refusal(student_id) is none
+    }),
     others: others.map(member => describe(member.id)).sorted_by(it => unicode.name_key(it.name)),
   }
 }

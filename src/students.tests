@@ -116,6 +116,49 @@ test "a contestant who is out can judge, and that ends their contest for good" {
   })
 }
 
+test "the page offers the seat to those who have finished, and asks first" with test_tabs {
+  play(() => {
+    room = after_amina_misses()
+    tab = room.teacher.open_tab("/bees/{room.id}/students")
+    amina = room.amina.client.open_tab("/bees/{room.id}")
+    expect tab.count(css(".entered button")) == 1 and amina.is_visible("Appeal")
+    tab.click("Make amina the judge")
+    expect tab.has_text(
+      css("dialog"),
+      "This ends their contest for good. They can't appeal or come back",
+    )
+    tab.click("Cancel")
+    expect tab.texts(css(".judge strong")) == ["juma"]
+
+    tab.click("Make amina the judge")
+    tab.click("Make them the judge")
+    expect tab.texts(css(".judge strong")) == ["amina"] and tab.count(css(".entered button")) == 0
+    expect tab.texts(css(".entered strong")) == ["amina", "baraka", "chege"]
+    wait(3s)
+    expect amina.has_text(css("main"), "You're the judge.")
+    expect not amina.is_visible("Appeal") and not amina.is_visible("Change it to right")
+
+    room.teacher.send(Server.desk.begin_round(room.id, 2))
+    for (name, verdict) in [("baraka", "Right"), ("chege", "Wrong")] {
+      call_up(room, name)
+      wait(3s)
+      amina.click(verdict)
+    }
+
+    // Juma isn't in the contest, so there's nothing to ask.
+    tab.click("Make juma the judge")
+    wait(3s)
+    expect amina.is_visible("You went out in round 1.") and not amina.is_visible("Appeal")
+    expect tab.count(css(".entered button")) == 2
+
+    room.teacher.send(Server.desk.name_champion(room.id, room.baraka.id))
+    wait(3s)
+    expect tab.count(css(".entered button")) == 0
+    expect amina.texts(css(".gone strong, .gone small"))
+      == ["amina", "Out in round 1", "chege", "Out in round 2"]
+  })
+}
+
 test "a contestant who is in, or whose appeal is waiting, can't judge" {
   play(() => {
     room = after_amina_misses()

@@ -71,7 +71,9 @@ view RematchForm(id: Text, on.close) {
       }
     >
       <Field label="Name of the new bee" name="title" required/>
-      <small class="muted">"It starts with the same contestants and judge, and no words."</small>
+      <small class="muted">
+        "It starts with the same contestants and judge, and no words. A contestant who stood in as judge competes again."
+      </small>
       <footer>
         <button type="button" on.click={on.close()}>"Cancel"</button>
         <button class="primary">"Set it up"</button>

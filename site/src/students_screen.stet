@@ -2,6 +2,7 @@
 import avatar { Avatar }
 import icons { Icon }
 import extra/data_table
+import widgets/dialog
 import ../../src/bees { Summary }
 import ../../src/students { Student }
 import ./bee_layout { BeeLayout }
@@ -19,12 +20,21 @@ view StudentsScreen(id: Text) at "/bees/{id}/students" in BeeLayout {
       } else {
         <p class="muted">"Choose one student to record the verdicts. They won't compete."</p>
       }
+      if @bee.round > 0 and @bee.champion is none {
+        <p class="muted">"A contestant who is out or withdrawn can take over as judge."</p>
+      }
       <h2>"Contestants ({@roster.contestants.size})"</h2>
       if @roster.contestants.is_empty() {
         <p class="muted">"Tick at least two students, and enter them."</p>
       }
       <ul class="list entered">
-        for student in @roster.contestants { <Contestant bee={@bee} student={student}/> }
+        for student in @roster.contestants {
+          <Contestant
+            bee={@bee}
+            student={student}
+            may_stand_in={@roster.may_stand_in.has(student.id)}
+          />
+        }
       </ul>
     </section>
     if @bee.champion is none { <OtherStudents bee={@bee} others={@roster.others}/> }
@@ -36,7 +46,7 @@ view Person(student: Student) {
   <div><strong>{student.name}</strong><small>{student.email}</small></div>
 }
 
-view Contestant(bee: Summary, student: Student) {
+view Contestant(bee: Summary, student: Student, may_stand_in: Bool) {
   <li>
     <Person student={student}/>
     if bee.round == 0 {
@@ -48,18 +58,33 @@ view Contestant(bee: Summary, student: Student) {
       >
         <Icon name={icons.x}/>
       </button>
+    } else if may_stand_in {
+      <MakeJudge id={bee.id} student={student} ends_contest={true}/>
     }
   </li>
 }
 
-view MakeJudge(id: Text, student: Student) {
+view MakeJudge(id: Text, student: Student, ends_contest: Bool = false) {
   <button
     class="ghost small"
     aria-label="Make {student.name} the judge"
-    on.click={await Server.students.make_judge(id, student.id)}
+    on.click={await make_judge(id, student, ends_contest)}
   >
     "Make judge"
   </button>
+}
+
+fn make_judge(id: Text, student: Student, ends_contest: Bool) {
+  detail = "This ends their contest for good. They can't appeal or come back, even after another judge takes over. It will also be too late to correct the latest verdict."
+  if not ends_contest
+      or await dialog.confirm(
+        "Make {student.name} the judge?",
+        detail: detail,
+        accept: "Make them the judge",
+        is_destructive: true,
+      ) {
+    await Server.students.make_judge(id, student.id)
+  }
 }
 
 view OtherStudents(bee: Summary, others: List<Student>) {
