@@ -26,7 +26,8 @@ pub type NextStep =
   | name_champion(student_id: Text, name: Text)
   | wait(reason: Text)
 
-pub data Plan { queue: List<Waiting>, next_step: NextStep, words_left: Int }
+// `everyone_missed` says that beginning the next round would forgive this one's misses.
+pub data Plan { queue: List<Waiting>, next_step: NextStep, words_left: Int, everyone_missed: Bool }
 
 export query plan(user: User, db: State, id: Text) -> Plan {
   (bee, by_id) = (access.bee(db, user, id, :see_plans), access.words(db, user, id))
@@ -42,7 +43,13 @@ export query plan(user: User, db: State, id: Text) -> Plan {
     })
   }
 
-  Plan { queue, next_step: next_step(db, bee), words_left: bee.contest.deck.size }
+  round = bee.contest.round()
+  Plan {
+    queue,
+    next_step: next_step(db, bee),
+    words_left: bee.contest.deck.size,
+    everyone_missed: round > 0 and bee.contest.everyone_missed(round),
+  }
 }
 
 fn next_step(db: State, bee: Bee) -> NextStep {

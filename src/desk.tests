@@ -2,6 +2,7 @@ import tasks
 import test_tabs { css }
 import server/scenarios { kill, start, wait }
 import ./account { signed_in }
+import ./appeals
 import ./bees
 import ./classroom { answer_id, board_of, call_up, new_classroom, play_round, standings, write }
 import ./contest { Verdict }
@@ -60,6 +61,46 @@ test "a teacher runs a bee from its first round to its champion" with test_tabs 
     expect tab.texts(css(".standing")) == ["Champion", "Out in round 1", "Withdrawn"]
     tab.visit("/")
     expect tab.is_visible("3 contestants") and tab.is_visible("Won by baraka")
+  })
+}
+
+test "the teacher is asked before misses are forgiven, and can wait for an appeal" with test_tabs {
+  play(() => {
+    room = new_classroom()
+    play_round(room, missed_by: ["amina", "baraka", "chege"])
+    tab = room.teacher.open_tab("/bees/{room.id}")
+    tab.click("Begin round 2")
+    expect tab.has_text(css("dialog"), "Nobody can appeal round 1 afterward.")
+    tab.click("Cancel")
+    expect board_of(room).round == 1
+
+    room.amina.client.send(Server.appeals.file(room.id, 0, :misjudged, ""))
+    room.teacher.send(Server.appeals.decide(room.id, 0, true, ""))
+    expect standings(room) == [:still_in, :out(1), :out(1)]
+
+    // The round has a right answer now, so nothing is forgiven.
+    room.baraka.client.send(Server.appeals.file(room.id, 1, :misjudged, ""))
+    room.teacher.send(Server.appeals.decide(room.id, 1, true, ""))
+    wait(3s)
+    tab.click("Begin round 2")
+    expect tab.count(css("dialog")) == 0 and board_of(room).round == 2
+  })
+}
+
+test "the button beside a makeup word asks too, and goes on if the teacher agrees" with test_tabs {
+  play(() => {
+    room = new_classroom()
+    play_round(room, missed_by: ["chege"])
+    play_round(room)
+    play_round(room, missed_by: ["amina", "baraka"])
+    room.chege.client.send(Server.appeals.file(room.id, 2, :misjudged, ""))
+    room.teacher.send(Server.appeals.decide(room.id, 2, true, ""))
+    tab = room.teacher.open_tab("/bees/{room.id}")
+    expect tab.is_visible("Call chege for a makeup word")
+    tab.click("Begin round 4")
+    expect tab.has_text(css("dialog"), "Nobody can appeal round 3 afterward.")
+    tab.click("Forgive and begin")
+    expect tab.texts(css(".this-round strong")) == ["amina", "baraka"]
   })
 }
 

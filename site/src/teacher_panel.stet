@@ -90,7 +90,7 @@ view NextButton(id: Text, plan: Plan) {
     if plan.next_step is :begin_round(round) {
       <div class="row waiting">
         <p class="muted">"If you go on first, anyone who owes a word makes up that round too."</p>
-        <button class="end" on.click={await Server.desk.begin_round(id, round)}>
+        <button class="end" on.click={await begin_round(id, plan, round)}>
           "Begin round {round}"
         </button>
       </div>
@@ -100,7 +100,7 @@ view NextButton(id: Text, plan: Plan) {
 
   match plan.next_step {
     :begin_round(round) => {
-      <button class="primary next" on.click={await Server.desk.begin_round(id, round)}>
+      <button class="primary next" on.click={await begin_round(id, plan, round)}>
         "Begin round {round}"
       </button>
     }
@@ -111,6 +111,14 @@ view NextButton(id: Text, plan: Plan) {
       name={name}
     />
     :wait(reason) => <p class="alert warning" role="status">{reason}</p>
+  }
+}
+
+fn begin_round(id: Text, plan: Plan, round: Int) {
+  detail = "Everyone was marked wrong, so those misses will be forgiven. Nobody can appeal round {round - 1} afterward. Ask for any appeals first."
+  if not plan.everyone_missed
+      or await dialog.confirm("Begin round {round}?", detail: detail, accept: "Forgive and begin") {
+    await Server.desk.begin_round(id, round)
   }
 }
 
