@@ -1,5 +1,5 @@
 import tasks
-import test_tabs { css }
+import test_tabs { css, in_row }
 import server/scenarios { kill, start, wait }
 import ./account { signed_in }
 import ./appeals
@@ -101,6 +101,35 @@ test "the button beside a makeup word asks too, and goes on if the teacher agree
     expect tab.has_text(css("dialog"), "Nobody can appeal round 3 afterward.")
     tab.click("Forgive and begin")
     expect tab.texts(css(".this-round strong")) == ["amina", "baraka"]
+  })
+}
+
+test "the question before a withdrawal says how many makeup words are cancelled" with test_tabs {
+  play(() => {
+    room = new_classroom()
+    play_round(room, missed_by: ["amina"])
+    play_round(room)
+    play_round(room)
+    room.amina.client.send(Server.appeals.file(room.id, 0, :misjudged, ""))
+    room.teacher.send(Server.appeals.decide(room.id, 0, true, ""))
+    tab = room.teacher.open_tab("/bees/{room.id}")
+    tab.click(in_row("Makeup for round 2", "Withdraw amina"))
+    expect tab.has_text(css("dialog"), "2 makeup words will be cancelled.")
+    tab.click("Cancel")
+
+    // The word at the board is still owed.
+    write(room, "amina", :right)
+    call_up(room, "amina")
+    wait(3s)
+    tab.click("Withdraw amina")
+    expect tab.has_text(css("dialog"), "1 makeup word will be cancelled.")
+    tab.click("Withdraw")
+    expect standings(room) == [:withdrawn, :still_in, :still_in]
+
+    tab.click("Begin round 4")
+    tab.click("Withdraw baraka")
+    expect tab.has_text(css("dialog"), "Withdraw baraka?")
+      and not tab.has_text(css("dialog"), "makeup")
   })
 }
 

@@ -1,11 +1,12 @@
 // The words that are waiting to be read, with the makeup words first.
 import icons { Icon }
 import widgets/dialog
+import ../../src/board { Board }
 import ../../src/desk { Plan, Waiting }
 import ./hanzi { WordLine }
 import ./wording { round_label }
 
-pub view Queue(id: Text, plan: Plan, is_board_free: Bool) {
+pub view Queue(id: Text, plan: Plan, scene: Board) {
   live makeups = plan.queue.filter(it => it.is_makeup)
   live this_round = plan.queue.filter(it => not it.is_makeup)
   live is_short = plan.words_left < plan.queue.size
@@ -19,18 +20,18 @@ pub view Queue(id: Text, plan: Plan, is_board_free: Bool) {
   if not @makeups.is_empty() {
     <section class="card stack makeups">
       <h2>"Makeup words owed"</h2>
-      <Rows id={id} rows={@makeups} is_board_free={is_board_free}/>
+      <Rows id={id} rows={@makeups} scene={scene}/>
     </section>
   }
   if not @this_round.is_empty() {
     <section class="card stack this-round">
       <h2>"Still to write"</h2>
-      <Rows id={id} rows={@this_round} is_board_free={is_board_free}/>
+      <Rows id={id} rows={@this_round} scene={scene}/>
     </section>
   }
 }
 
-view Rows(id: Text, rows: List<Waiting>, is_board_free: Bool) {
+view Rows(id: Text, rows: List<Waiting>, scene: Board) {
   <ul class="list">
     for due in rows key (due.student_id, due.round) {
       <li>
@@ -46,32 +47,38 @@ view Rows(id: Text, rows: List<Waiting>, is_board_free: Bool) {
           <button
             class="small"
             aria-label="Call {due.name} for round {due.round}"
-            disabled={not is_board_free or due.refusal is not none}
+            disabled={scene.writer is not none or due.refusal is not none}
             on.click={await Server.desk.call_to_board(id, due.student_id, due.round)}
           >
             "Call"
           </button>
-          <WithdrawButton id={id} student_id={due.student_id} name={due.name}/>
+          <WithdrawButton id={id} scene={scene} student_id={due.student_id} name={due.name}/>
         </span>
       </li>
     }
   </ul>
 }
 
-pub view WithdrawButton(id: Text, student_id: Text, name: Text) {
+pub view WithdrawButton(id: Text, scene: Board, student_id: Text, name: Text) {
   <button
     key={student_id}
     class="ghost icon small"
     aria-label="Withdraw {name}"
     title="Withdraw {name}"
-    on.click={await withdraw(id, student_id, name)}
+    on.click={await withdraw(id, scene, student_id, name)}
   >
     <Icon name={icons.user_x}/>
   </button>
 }
 
-fn withdraw(id: Text, student_id: Text, name: Text) {
-  detail = "Do this if they're absent or have had to leave. They can't come back into this bee."
+fn withdraw(id: Text, scene: Board, student_id: Text, name: Text) {
+  var detail = "Do this if they're absent or have had to leave. They can't come back into this bee."
+
+  // Unlike the queue, their standing counts a makeup word that's at the board.
+  if scene.entrants.first_where(it => it.id == student_id)?.standing is some(:making_up(rounds)) {
+    detail.add(" {rounds.size.with_noun("makeup word", "makeup words")} will be cancelled.")
+  }
+
   if await dialog.confirm(
     "Withdraw {name}?",
     detail: detail,

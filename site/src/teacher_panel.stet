@@ -23,13 +23,13 @@ pub view TeacherPanel(bee: Summary, scene: Board) {
     if scene.round == 0 { <Checklist bee={bee} word_count={plan.words_left}/> }
     if scene.writer is some(writer) {
       if @answer is some(answer) {
-        <WhileWriting bee={bee} writer={writer} word_id={answer.word_id}/>
+        <WhileWriting bee={bee} scene={scene} writer={writer} word_id={answer.word_id}/>
       }
     } else {
       <NextButton id={bee.id} plan={plan}/>
     }
     if scene.round > 0 {
-      <Queue id={bee.id} plan={plan} is_board_free={scene.writer is none}/>
+      <Queue id={bee.id} plan={plan} scene={scene}/>
     }
   }
 }
@@ -65,13 +65,13 @@ view Chore(to: Href, title: Str, is_done: Bool, children: view()) {
   </li>
 }
 
-view WhileWriting(bee: Summary, writer: Writer, word_id: Text) {
+view WhileWriting(bee: Summary, scene: Board, writer: Writer, word_id: Text) {
   <div class="row waiting">
     <p>"Read it out. {bee.judge else "The judge"} records the verdict."</p>
     <button class="end" on.click={await Server.desk.swap_word(bee.id, word_id)}>
       <Icon name={icons.refresh_cw}/>"Swap word"
     </button>
-    <WithdrawButton id={bee.id} student_id={writer.student_id} name={writer.name}/>
+    <WithdrawButton id={bee.id} scene={scene} student_id={writer.student_id} name={writer.name}/>
   </div>
 }
 
