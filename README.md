@@ -73,7 +73,7 @@ Bees that another release saved aren't covered by those two. So at each change, 
 - Everything on the page. In random bees, the teacher's buttons are compared with what the server allows. The screens were looked at without a Chinese font, so the characters' own look is unchecked. No teacher has reviewed the word packs.
 
 ## Stet's parts
-The page uses the starter's look, data_table, sortable, dialog, menus, toasts, avatar and icons. It leaves out tabs, since each of a bee's screens has its own address, and MultiSelect, since a table's checkboxes enter a whole class at once.
+The page uses the starter's look, data_table, sortable, dialog, menus, toasts, avatar and icons. It leaves out tabs, since each of a bee's screens has its own address, and MultiSelect, since a table's checkboxes enter a whole class at once. Those checkboxes are drawn by hand over data_table's selection module, since the table's own drop each tick that a search hides.
 
 ## Putting it online
 Stet's pages are experimental, and `stet doc KNOWN.pages` lists their known bugs.

@@ -34,6 +34,8 @@
 .bee-cards h2 { margin: 0; font: 700 1.35rem var(--font-heading) }
 .bee-cards .card:hover { border-color: var(--primary) }
 
+.others tbody tr:has(:checked) { --row-background: color-mix(in srgb, var(--primary) 10%, transparent) }
+
 .word-row { display: flex; flex: 1; align-items: center; gap: .25rem; min-width: 0 }
 .word-row > :first-child { flex: 1 }
 textarea[name=pasted] { min-height: 8rem; max-height: 24rem }

@@ -1,4 +1,4 @@
-import test_tabs { css }
+import test_tabs { BrowserTab, css }
 import server/scenarios { kill, start, wait }
 import ./account { signed_in }
 import ./appeals
@@ -31,6 +31,64 @@ test "a teacher enters students and picks a judge, and the bee appears for them"
     wait(5s)
     expect phones[2].is_visible("You're the judge")
     expect phones[0].is_visible("Form 2") and not phones[3].is_visible("Form 2")
+  })
+}
+
+test "a tick stays while a search hides it, and is entered with the rest" with test_tabs {
+  play(() => {
+    for name in ["amina", "baraka", "chege", "dalia"] { _ = pupil(name) }
+    teacher = signed_in("admin")
+    tab = teacher.open_tab("/bees/{teacher.send(Server.bees.create("Form 2"))}/students")
+    for name in ["amina", "chege"] {
+      search_for(tab, name)
+      expect tab.count(css("tbody tr")) == 1
+      tab.click("Select {name}")
+    }
+
+    expect tab.is_visible("2 ticked")
+
+    // The box at the top only ticks or unticks those who are shown.
+    search_for(tab, "dalia")
+    tab.click("Select all rows shown")
+    expect tab.is_visible("3 ticked")
+    tab.click("Select all rows shown")
+    search_for(tab, "")
+    expect tab.is_checked("Select amina") and not tab.is_checked("Select dalia")
+
+    // Whoever is made the judge no longer counts.
+    tab.click("Select baraka")
+    tab.click("Make baraka the judge")
+    search_for(tab, "nobody")
+    expect tab.is_visible("2 ticked")
+    tab.click("Enter ticked students")
+    expect tab.texts(css(".entered strong")) == ["amina", "chege"]
+    expect tab.is_visible("0 ticked") and tab.is_disabled("Enter ticked students")
+  })
+}
+
+fn search_for(tab: BrowserTab, name: Str) {
+  tab.type("Search", name)
+  wait(1s)
+}
+
+test "a run of students, or all of them on every page, can be ticked at once" with test_tabs {
+  play(() => {
+    for number in 10..37 { _ = pupil("s{number}") }
+    teacher = signed_in("admin")
+    tab = teacher.open_tab("/bees/{teacher.send(Server.bees.create("Form 2"))}/students")
+    tab.click("Select s11")
+    tab.key_down("shift")
+    tab.click("Select s14")
+    tab.key_up("shift")
+    expect tab.is_visible("4 ticked") and tab.count(css("tbody input:checked")) == 4
+    tab.click("Clear selection")
+    expect tab.count(css("input:checked")) == 0
+
+    tab.click("Select all rows shown")
+    expect tab.is_visible("25 ticked")
+    tab.click("Select all 27")
+    tab.click("Enter ticked students")
+    expect tab.is_visible("Contestants (27)")
   })
 }
 

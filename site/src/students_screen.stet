@@ -2,6 +2,7 @@
 import avatar { Avatar }
 import icons { Icon }
 import extra/data_table
+import extra/data_table/selection
 import widgets/dialog
 import ../../src/bees { Summary }
 import ../../src/students { Student }
@@ -89,10 +90,22 @@ fn make_judge(id: Text, student: Student, ends_contest: Bool) {
 
 view OtherStudents(bee: Summary, others: List<Student>) {
   live columns = [
+    data_table.column("tick", "Ticked", width: 48, has_data: false),
     data_table.column("name", "Student", also_shows: ["email"]),
     data_table.actions_column("Judge", width: 130),
   ]
-  live table = data_table.table(others, student => student.id, @columns, selectable: true)
+  live table = data_table.table(others, student => student.id, @columns)
+
+  // The table's own checkboxes would drop each tick that a search hides.
+  var ticks = selection.empty<Student>()
+  live ticked = others.filter(student => @ticks.picked.has(student.id))
+  live shown = with_ids(@table.page.map(row => row.record))
+  live ticked_here = @shown.count(((id, _)) => @ticks.picked.has(id))
+
+  fn tick(student: Student, is_run: Bool) {
+    at = @shown.find_where(((id, _)) => id == student.id) else return
+    @ticks.click(@shown, at, is_run)
+  }
 
   <section class="card stack">
     <h2>"Other students"</h2>
@@ -104,31 +117,67 @@ view OtherStudents(bee: Summary, others: List<Student>) {
     </p>
     <div class="row">
       <data_table.Search table={@table}/>
-      <button
-        class="primary end"
-        disabled={@table.selected_rows().is_empty()}
-        on.click={
-          await Server.students.enter(bee.id, @table.selected_rows().map(student => student.id))
-          @table.clear_selection()
-        }
-      >
-        "Enter ticked students"
-      </button>
+      <div class="row end">
+        <span role="status">"{@ticked.size} ticked"</span>
+        <button
+          class="primary"
+          disabled={@ticked.is_empty()}
+          on.click={
+            await Server.students.enter(bee.id, @ticked.map(student => student.id))
+            @ticks = selection.empty()
+          }
+        >
+          "Enter ticked students"
+        </button>
+      </div>
     </div>
     <data_table.Table
       table={@table}
       label="Other students"
       empty="There's nobody else."
       cards={false}
+      class="others"
     >
+      view header(index, column) {
+        if column.field == "tick" {
+          <th scope="col">
+            <input
+              type="checkbox"
+              aria-label="Select all rows shown"
+              checked={0 < @ticked_here == @shown.size}
+              indeterminate={0 < @ticked_here < @shown.size}
+              on.change={@ticks.set(@shown, checked)}
+            />
+          </th>
+        } else {
+          <data_table.Header table={@table} index={index} column={column}/>
+        }
+      }
       view cell(student, field) {
-        if field == "name" {
+        if field == "tick" {
+          <input
+            type="checkbox"
+            aria-label="Select {student.name}"
+            checked={@ticks.picked.has(student.id)}
+            on.click={tick(student, event.shift)}
+          />
+        } else if field == "name" {
           <div>{student.name}</div><small class="muted">{student.email}</small>
         } else {
           <MakeJudge id={bee.id} student={student}/>
         }
       }
     </data_table.Table>
+    if not @ticked.is_empty() {
+      <div class="row">
+        <button class="ghost small" on.click={@ticks.set(with_ids(@table.matching_rows()), true)}>
+          "Select all {@table.matching_rows().size}"
+        </button>
+        <button class="ghost small" on.click={@ticks = selection.empty()}>"Clear selection"</button>
+      </div>
+    }
     <data_table.Footer table={@table}/>
   </section>
 }
+
+fn with_ids(rows: [Student]) -> List<(Text, Student)> { rows.map(student => (student.id, student)) }
