@@ -1,5 +1,6 @@
 // What is true of every bee's record, however it was played. Each of the contest's methods is
-// proved to keep it true, and it's why somebody is always left in. None of this is ever run.
+// proved to keep it true, and it's why somebody is always left in, and a stand-in judge stays out.
+// None of this is ever run.
 import ./contest { Contest, Slot, Turn }
 import ./fair_play {
   anyone_was_right, counts_as_right, has_written, is_left, is_waiting, owes_nothing,
@@ -13,6 +14,7 @@ pub spec fn is_sound(bee: Contest) -> Bool {
     and has_fair_board(bee)
     and has_settled_rounds(bee)
     and has_fit_lineup(bee)
+    and has_settled_stand_ins(bee)
 }
 
 pub spec fn has_no_repeats(ids: [Text]) -> Bool {
@@ -45,7 +47,7 @@ pub spec fn has_fair_board(bee: Contest) -> Bool {
     is_current(bee, slot)
       and (is_lined_up(bee, slot) or anyone_was_right(bee, slot.round))
       and not has_written(bee, slot.student_id, slot.round)
-      and not bee.withdrawn.has(slot.student_id)
+      and is_left(bee, slot.student_id)
       and not bee.is_verdict_fresh
   } else {
     not bee.is_verdict_fresh or (bee.turns.last() is some(turn) and is_current(bee, turn.slot))
@@ -85,6 +87,39 @@ pub spec fn has_fit_lineup(bee: Contest) -> Bool {
         }
       }
     }
+}
+
+// Whether the judge can no longer correct this turn.
+pub spec fn is_settled(bee: Contest, index: Int) -> Bool {
+  not bee.is_verdict_fresh or index < bee.turns.size - 1
+}
+
+// No appeal or correction can bring a stand-in judge back, whether it's of their own word or of the
+// right answer that put them out.
+pub spec fn has_settled_stand_ins(bee: Contest) -> Bool {
+  every id in bee.stand_ins {
+    (every i, turn in bee.turns {
+      if turn.slot.student_id == id { is_settled(bee, i) and not is_waiting(turn) }
+    })
+      and (bee.withdrawn.has(id) or any miss in bee.turns {
+        miss.slot.student_id == id and not counts_as_right(miss) and any i, answer in bee.turns {
+          answer.slot.round == miss.slot.round and counts_as_right(answer) and is_settled(bee, i)
+        }
+      })
+  }
+}
+
+// Across any change that follows the rules on editing a bee, a stand-in judge writes nothing, wins
+// nothing, and keeps each verdict that they had.
+pub proof fn stand_in_is_done(was: Contest, now: Contest, id: Text) {
+  require is_sound(was) and is_sound(now) and was.stand_ins.has(id)
+  require fair_play.keeps_stand_ins(was, now) and fair_play.keeps_turns(was, now)
+  require fair_play.judges_the_board(was, now) and fair_play.keeps_verdicts(was, now)
+
+  claim fair_play.are_stand_ins_out(now) and not fair_play.has_won(now, id)
+  claim every i, turn in now.turns {
+    if turn.slot.student_id == id { was.turns.get(i)?.verdict == turn.verdict }
+  }
 }
 
 pub proof fn somebody_is_left(bee: Contest) {

@@ -36,6 +36,18 @@ pub fn Bee.is_judge_competing(self) -> Bool {
 }
 
 pub fn Bee.set_judge(edit self, student_id: Str) {
+  // Once the bee has begun, a contestant is given the seat just if they've finished.
+  spec is_from_within =
+    not (old @contest).lineups.is_empty() and (old @contest).contestants.has(student_id)
+  claim succeeds == (not is_from_within or fair_play.has_finished(old @contest, student_id))
+
+  // That settles the latest verdict, and changes nobody's results.
+  claim if succeeds and is_from_within {
+    @contest.stand_ins.has(student_id)
+      and @contest
+        == Contest { ..old @contest, stand_ins: @contest.stand_ins, is_verdict_fresh: false }
+  }
+
   if @contest.round() > 0 and @contest.contestants.has(student_id) {
     @contest.stand_in(student_id)
   } else {

@@ -96,6 +96,7 @@ export mutation rematch(
   earlier = access.bee(db, user, id, :see_plans)
   var bee = Bee { title, teacher_id: user.id }
   bee.contest.enter(earlier.contest.contestants.filter(student_id => is_student_id(tx, student_id)))
+  prove bee.contest.contestants.all(student_id => is_student_id(tx, student_id))
   if earlier.judge_id is some(judge_id)
       and is_student_id(tx, judge_id)
       and not earlier.contest.stand_ins.has(judge_id) {

@@ -91,6 +91,7 @@ pub fn Contest.call_to_board(edit self, slot: Slot) {
   if @at_board is not none { fail calls.invalid("Someone is at the board already.") }
   place = @queue().find(slot) else fail calls.invalid("That student isn't waiting for that word.")
   if @call_refusal(slot, place) is some(reason) { fail calls.invalid(reason) }
+  prove if is_sound(self) { fair_play.is_left(self, slot.student_id) }
   @at_board = Reading { slot, word_id: draw(edit @deck, place) }
   @is_verdict_fresh = false
 }
