@@ -15,9 +15,10 @@ pub type Paper { pupils: Map<Text, Pupil>, round: Int = 0, is_anyone_right: Bool
 
 fn Paper.is_round_over(self) -> Bool { not @pupils.any((_, pupil) => pupil.is_due) }
 
+pub fn Paper.is_wiped(self) -> Bool { @round > 0 and @is_round_over() and not @is_anyone_right }
+
 fn Paper.debts(self, id: Str) -> List<Int> {
-  is_wiped = @is_round_over() and not @is_anyone_right
-  @pupils[id].absent_from.filter(round => round < @round or not is_wiped)
+  @pupils[id].absent_from.filter(round => round < @round or not @is_wiped())
 }
 
 pub fn Paper.standing(self, id: Str) -> Standing {

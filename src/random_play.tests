@@ -26,6 +26,7 @@ data Notes {
   unused: List<Text> = [],
   read: List<Text> = [],
   judged: List<Text> = [],
+  stand_ins: List<Text> = [],
 }
 
 fn Notes.has_word(self, characters: Str) -> Bool {
@@ -123,13 +124,26 @@ fn verdict_of(is_right: Bool) -> Verdict {
   if is_right { :right } else { :wrong }
 }
 
+// Offers a contestant the judge's seat, and then gives it back to Juma.
+fn stand_in(room: Classroom, student_id: Text, edit notes: Notes) {
+  me = board_of(room).entrants.first_where(it => it.id == student_id) else panic("they compete")
+  may_judge = me.standing is :out(_) | :withdrawn and not me.is_appealing
+  roster = room.teacher.send(Server.students.roster(room.id))
+  expect roster.may_stand_in.has(student_id) == may_judge
+
+  seating = room.teacher.post_call(Server.students.make_judge(room.id, student_id))
+  expect seating.status() == if may_judge { 200 } else { 400 }
+  if may_judge { notes.stand_ins.push(student_id) }
+  room.teacher.send(Server.students.make_judge(room.id, room.judge.id))
+}
+
 // Tries something out of turn, which the server may refuse.
 fn interrupt(room: Classroom, late_id: Str, edit notes: Notes, edit rng: Rng) {
   student = copy [room.amina, room.baraka, room.chege][rng.below(3)]
   attempts = student.client.send(Server.board.history(room.id)).attempts
   latest = attempts.last_where(it => it.student_id == student.id) else return
   is_right = rng.chance(0.7)
-  match rng.below(20) {
+  match rng.below(22) {
     0..=6 => student.client.send(Server.appeals.file(room.id, latest.index, :other, ""))
     7..=13 => {
       room.teacher.send(Server.appeals.decide(room.id, latest.index, is_right, ""))
@@ -151,6 +165,7 @@ fn interrupt(room: Classroom, late_id: Str, edit notes: Notes, edit rng: Rng) {
       room.teacher.send(Server.desk.withdraw(room.id, student.id))
       notes.events.push(:left(student.id))
     }
+    19..=20 => stand_in(room, student.id, edit notes)
     else => {
       room.teacher.send(Server.students.enter(room.id, [late_id]))
       if not notes.events.has(:entered(late_id)) { notes.events.push(:entered(late_id)) }
@@ -163,6 +178,12 @@ fn compare(room: Classroom, late_id: Str, notes: Notes) {
   entrants = board_of(room).entrants
   for entrant in entrants { expect entrant.standing == paper.standing(entrant.id) }
   expect entrants.any(it => it.standing is not :out(_) | :withdrawn)
+  for entrant in entrants {
+    if not notes.stand_ins.has(entrant.id) { continue }
+    expect entrant.standing is :out(_) | :withdrawn and not entrant.is_appealing
+  }
+
+  expect room.teacher.send(Server.desk.plan(room.id)).everyone_missed == paper.is_wiped()
 
   expect unused_characters(room) == notes.unused
   history = room.amina.client.send(Server.board.history(room.id))
