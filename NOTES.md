@@ -50,7 +50,7 @@ Each says what the app does today.
 - A judge who is made a teacher can't reach the bees that they judge until they're a student again. A bee that's running needs a new judge.
 - A contestant who is made a teacher goes on competing. Like any teacher they can then read the ready-made packs, change their own name, and disable a rival's account or the judge's.
 - A bee has at most 60 contestants, and 500 unused words at a time. Words can be added while it runs.
-- Two words are the same if any form that's accepted for one is accepted for the other, ignoring spaces, invisible characters, punctuation and a list number. So a bee that has 学校/學校 can't also have 學校.
+- Two words are the same if any form that's accepted for one is accepted for the other, ignoring spaces, invisible characters, punctuation, symbols and a list number. So a bee that has 学校/學校 can't also have 學校.
 - 飞机 and 飛機 are different words if neither lists the other as a form, since the app has no table of simplified and traditional characters.
 - Pasted words that the bee already has are skipped. If any line can't be read, none is added. A line with no pinyin, or with characters in its place, can't be read.
 - In pinyin, a syllable that begins with a, e or o straight after a tone number takes one apostrophe, so xi1an1 is xī'ān. Pinyin that's already saved isn't changed.
