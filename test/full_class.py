@@ -1,46 +1,13 @@
 #!/usr/bin/env python3
 """Plays a bee of 60 contestants and 500 words on the built server, from sign-up to champion."""
-import http.cookiejar
-import json
-import os
 import re
-import subprocess
 import time
-import urllib.request
 from concurrent.futures import ThreadPoolExecutor
 
-URL = os.environ["URL"].rstrip("/")
+from built_server import Person, serving, wait_for
+
 PASSWORD = "chalk-and-brush"
 CLASS_SIZE, WORD_COUNT, ROUNDS = 60, 500, 8
-
-
-class Person:
-    def __init__(self):
-        cookies = urllib.request.HTTPCookieProcessor(http.cookiejar.CookieJar())
-        self.browser = urllib.request.build_opener(urllib.request.ProxyHandler({}), cookies)
-
-    def call(self, export, **arguments):
-        headers = {"content-type": "application/json", "origin": URL}
-        request = urllib.request.Request(f"{URL}/_calls/{export}", json.dumps(arguments).encode(), headers)
-        try:
-            return json.loads(self.browser.open(request, timeout=30).read() or "null")
-        except urllib.error.HTTPError as refusal:
-            raise AssertionError(f"{export}: {refusal.read().decode()}") from None
-
-
-def wait_for(find):
-    for _ in range(1500):
-        if found := find():
-            return found
-        time.sleep(0.02)
-    raise TimeoutError
-
-
-def is_up():
-    try:
-        return Person().browser.open(f"{URL}/healthz", timeout=5)
-    except OSError:
-        return None
 
 
 def mailed_codes():
@@ -102,12 +69,5 @@ def play():
     assert len(judge.call("board/history", id=bee)["attempts"]) == CLASS_SIZE * ROUNDS
 
 
-settings = {"ADMIN_EMAIL": "li@example.com", "ADMIN_PASSWORD": PASSWORD, "SMTP": "log"}
-with open("server.log", "w") as output:
-    server = subprocess.Popen([os.environ["PROGRAM"]], env=os.environ | settings, stdout=output, stderr=output)
-try:
-    wait_for(is_up)
+with serving(ADMIN_EMAIL="li@example.com", ADMIN_PASSWORD=PASSWORD):
     play()
-finally:
-    server.terminate()
-    server.wait()
