@@ -2,7 +2,7 @@ import tasks
 import test_tabs { css }
 import server/scenarios { kill, start, wait }
 import ./account { signed_in }
-import ./classroom { Classroom, board_of, new_classroom, play_round, standings, write }
+import ./classroom { Classroom, board_of, latest_of, new_classroom, play_round, standings, write }
 import ./desk
 import ./main { play }
 
@@ -61,7 +61,7 @@ test "the teacher reads the makeup words that were listed, and the student rejoi
       expect room.teacher.send(Server.desk.name_champion(room.id, room.amina.id)) fails e
         and e.message == "No champion can be named while a makeup word is owed."
       write(room, "chege", :right)
-      expect board_of(room).latest?.word.characters == listed
+      expect latest_of(room)?.word.characters == listed
     }
 
     wait(3s)

@@ -3,13 +3,21 @@
 import server/backend { User }
 import ./access
 import ./account { name_of }
-import ./contest { Contest, Outcome, Standing }
+import ./contest { Contest, Group, Outcome, Standing }
 import ./state { State }
 import ./word { Word }
 
-pub data Entrant { key id: Text, name: Text, standing: Standing, is_appealing: Bool, is_me: Bool }
+pub data Entrant {
+  key id: Text,
+  name: Text,
+  standing: Standing,
+  is_writing: Bool,
+  is_appealing: Bool,
+  is_me: Bool,
+}
 
-pub data Writer { student_id: Text, name: Text, round: Int, is_makeup: Bool }
+pub data Writer { key student_id: Text, name: Text }
+pub data AtBoard { writers: List<Writer>, round: Int, is_makeup: Bool }
 
 // A word that has been judged. `is_right` is also true of a miss whose appeal was upheld.
 pub data Attempt {
@@ -26,27 +34,31 @@ pub data Attempt {
 pub data Board {
   round: Int,
   entrants: List<Entrant>,
-  writer: Writer?,
-  latest: Attempt?,  // This is none once the bee has moved on from it.
+  at_board: AtBoard?,
+  latest: List<Attempt>,  // The last group's. This is empty once the bee has moved on from them.
   announcement: Text?,
   champion: Text?,
 }
 
 export query now(user: User, db: State, id: Text) -> Board {
   bee = access.bee(db, user, id, :follow).contest
+  fresh = bee.fresh_turn_count()
   Board {
     round: bee.round(),
     entrants: bee.contestants.map(student_id => entrant(db, user, bee, student_id)),
-    writer: bee.at_board.map(reading => Writer {
-      student_id: reading.slot.student_id,
-      name: name_of(db, reading.slot.student_id),
-      round: reading.slot.round,
-      is_makeup: bee.is_makeup(reading.slot),
+    at_board: bee.at_board.map(reading => AtBoard {
+      writers: writers(db, reading.group),
+      round: reading.group.round,
+      is_makeup: bee.is_for_makeup(reading.group),
     }),
-    latest: if bee.is_verdict_fresh { attempt(db, bee, bee.turns.size - 1) } else { none },
+    latest: List.filled_by(fresh, place => attempt(db, bee, bee.turns.size - fresh + place)),
     announcement: announcement(db, bee),
     champion: bee.champion_id.map(champion_id => name_of(db, champion_id)),
   }
+}
+
+pub fn writers(db: State, group: Group) -> List<Writer> {
+  group.student_ids.map(student_id => Writer { student_id, name: name_of(db, student_id) })
 }
 
 // Says where the bee stands, if that isn't plain from who remains.
@@ -65,6 +77,7 @@ fn entrant(db: State, user: User, bee: Contest, id: Str) -> Entrant {
     id,
     name: name_of(db, id),
     standing: bee.standing(id),
+    is_writing: bee.is_writing(id),
     is_appealing: bee.is_appealing(id),
     is_me: id == user.id,
   }

@@ -1,7 +1,7 @@
 import test_tabs { BrowserTab, css }
 import server/scenarios { wait }
 import ./appeals
-import ./classroom { answer_id, call_up, new_classroom, play_round, write }
+import ./classroom { all_marked, answer_id, call_up, new_classroom, play_round, write }
 import ./desk
 import ./judging
 import ./main { play }
@@ -45,7 +45,9 @@ test "the projector is sent no word before it's judged, even as the teacher" wit
     call_up(room, "amina")
     wait(3s)
     expect tab.texts(css(".stage h2")) == ["amina"] and not tab.received_text().contains("一")
-    room.judge.client.send(Server.judging.record(room.id, answer_id(room), :right))
+    room.judge.client.send(
+      Server.judging.record(room.id, answer_id(room), all_marked(room, :right))
+    )
     wait(3s)
     expect tab.texts(css(".square")) == ["一"] and not tab.received_text().contains("二")
   })

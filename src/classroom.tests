@@ -1,8 +1,8 @@
 // A class for the scenes to share. Amina, Baraka and Chege compete, and Juma judges.
 import server/scenarios { TestClient }
 import ./bees
-import ./board { Board }
-import ./contest { Standing, Verdict }
+import ./board { Attempt, Board }
+import ./contest { Mark, Standing, Verdict }
 import ./desk
 import ./judging
 import ./people { invited }
@@ -52,6 +52,17 @@ pub fn new_classroom(pasted: Str = numbers) -> Classroom {
 
 pub fn board_of(room: Classroom) -> Board { room.amina.client.send(Server.board.now(room.id)) }
 
+// The latest verdict, if it's still fresh, in a bee whose students write alone.
+pub fn latest_of(room: Classroom) -> Attempt? {
+  latest = board_of(room).latest
+  expect latest.size <= 1
+  copy latest.first()
+}
+
+pub fn names_at_board(room: Classroom) -> List<Text> {
+  board_of(room).at_board?.writers.map(it => it.name) else []
+}
+
 pub fn standings(room: Classroom) -> List<Standing> {
   board_of(room).entrants.map(it => it.standing)
 }
@@ -68,9 +79,15 @@ pub fn answer_id(room: Classroom) -> Text {
   room.teacher.send(Server.judging.answer(room.id))?.word_id else panic("nobody is at the board")
 }
 
+// The same mark for everyone at the board.
+pub fn all_marked(room: Classroom, verdict: Verdict) -> List<Mark> {
+  answer = room.teacher.send(Server.judging.answer(room.id)) else panic("nobody is at the board")
+  answer.writers.map(it => Mark { student_id: it.student_id, verdict })
+}
+
 pub fn write(room: Classroom, name: Str, verdict: Verdict) {
   call_up(room, name)
-  room.judge.client.send(Server.judging.record(room.id, answer_id(room), verdict))
+  room.judge.client.send(Server.judging.record(room.id, answer_id(room), all_marked(room, verdict)))
 }
 
 // Plays a whole round, in which everyone is right but the students in `missed_by`.

@@ -10,6 +10,7 @@ part contest/rounds
 part contest/standing
 
 import calls
+import server/store
 import ./fair_play
 import ./soundness { has_no_repeats, is_sound }
 import ./word { Word }
@@ -20,11 +21,38 @@ pub type Verdict = right | wrong
 // One student's word for one round. Rounds are numbered from 1.
 pub data Slot { student_id: Text, round: Int }
 
-// A word that has been read out, and not yet judged.
-pub data Reading { slot: Slot, word_id: Text }
+// The students who write one word at the same time. There may be just one.
+pub data Group { student_ids: List<Text>, round: Int }
 
-// A word that has been judged. It's no longer a secret, so the turn has its own copy.
-pub data Turn { slot: Slot, word: Word, verdict: Verdict, appeal: Appeal? = none }
+// A word that has been read out, and not yet judged.
+pub data Reading { group: Group, word_id: Text } where not group.student_ids.is_empty()
+
+pub Reading is store.Row {
+  version = 2
+  fn upgrade(take old: LoneReading) -> Reading {
+    Reading { group: alone(old.slot), word_id: old.word_id }
+  }
+}
+
+// This is how a Reading was saved before there were groups.
+data LoneReading { slot: Slot, word_id: Text }
+
+pub LoneReading is store.Row
+
+fn alone(slot: Slot) -> Group { Group { student_ids: [slot.student_id], round: slot.round } }
+
+// What the judge hands in for one writer.
+pub data Mark { student_id: Text, verdict: Verdict }
+
+// One student's word, once it has been judged. It's no longer a secret, so the turn has its own
+// copy.
+pub data Turn {
+  slot: Slot,
+  word: Word,
+  verdict: Verdict,
+  appeal: Appeal? = none,
+  place_in_group: Size = 0,  // A group's turns are saved one after another, and numbered from 0.
+}
 
 pub data Contest {
   contestants: List<Text> = [],
@@ -33,7 +61,7 @@ pub data Contest {
   lineups: List<List<Text>> = [],  // For each round, the students who were in when it began.
   at_board: Reading? = none,
   turns: List<Turn> = [],
-  is_verdict_fresh: Bool = false,  // Whether the bee has yet to move on from the last turn.
+  is_verdict_fresh: Bool = false,  // Whether the bee has yet to move on from the last group.
   champion_id: Text? = none,
   stand_ins: List<Text> = [],  // The contestants who have taken the judge's seat, now or earlier.
 }
@@ -48,5 +76,13 @@ fn Contest.was_lined_up(self, slot: Slot) -> Bool {
 }
 
 fn Contest.is_written(self, slot: Slot) -> Bool { @turns.any(turn => turn.slot == slot) }
+
+pub fn Contest.is_writing(self, student_id: Str) -> Bool {
+  @at_board is some(reading) and reading.group.student_ids.has(student_id)
+}
+
+fn Contest.is_at_board(self, slot: Slot) -> Bool {
+  @is_writing(slot.student_id) and @at_board?.group.round == slot.round
+}
 
 pub fn Turn.is_right(self) -> Bool { @verdict is :right or @outcome() == :upheld }

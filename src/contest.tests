@@ -9,18 +9,39 @@ pub fn word_with(word_id: Str) -> Word {
 
 // The words' ids are "w0", "w1" and so on.
 pub fn contest_of(students: Str, word_count: Int = 100) -> Contest {
-  Contest {
-    contestants: students.words().list().map(id => Text(id)),
-    deck: List.filled_by(word_count, i => "w{i}"),
-  }
+  Contest { contestants: ids_of(students), deck: List.filled_by(word_count, i => "w{i}") }
 }
 
 // Has a student write the first word that they're due.
 pub fn write(edit bee: Contest, student_id: Str, verdict: Verdict) {
   slot = bee.queue().first_where(it => it.student_id == student_id) else panic("they aren't due")
   bee.call_to_board(slot)
-  word_id = copy (bee.at_board else panic("they were called")).word_id
-  bee.record(word_id, word_with(word_id), verdict)
+  judge(edit bee, missed_by: if verdict is :wrong { student_id } else { "" })
+}
+
+pub fn ids_of(students: Str) -> List<Text> { students.words().list().map(id => Text(id)) }
+
+pub fn marks_for(students: Str, verdict: Verdict) -> List<Mark> {
+  ids_of(students).map(student_id => Mark { student_id, verdict })
+}
+
+// Marks everyone at the board right, but the students in `missed_by`.
+pub fn judge(edit bee: Contest, missed_by: Str = "") {
+  reading = copy (bee.at_board else panic("nobody is at the board"))
+  marks = reading.group.student_ids.map(student_id => {
+    Mark { student_id, verdict: if ids_of(missed_by).has(student_id) { :wrong } else { :right } }
+  })
+
+  bee.record(reading.word_id, word_with(reading.word_id), marks)
+}
+
+// Round 1 has begun, and `writers` are at the board with "w0".
+pub fn with_group(students: Str, writers: Str) -> Contest {
+  var bee = contest_of(students)
+  bee.begin_round(1)
+  group = Group { student_ids: ids_of(writers), round: 1 }
+  bee.at_board = Reading { group, word_id: bee.deck.remove(0) }
+  bee
 }
 
 // Plays a whole round, in which everyone is right but the students in `missed_by`.

@@ -1,7 +1,7 @@
 // Plays random bees beside a model, which keeps score as a teacher would on paper: by crossing
 // names out as it goes. The contest works standings out from its record, so they share no code.
 import random { Rng }
-import ./contest { Contest, Ruling, Slot, Standing, Turn, any_word, contest_of }
+import ./contest { Contest, Ruling, Slot, Standing, Turn, any_word, contest_of, marks_for }
 
 data Pupil {
   out_in: Int? = none,
@@ -94,8 +94,13 @@ fn take_step(edit bee: Contest, edit rng: Rng) -> Event {
     8..=19 => bee.call_to_board(rng.choice(bee.queue()) else return :nothing_new)
     20..=31 => {
       reading = copy (bee.at_board else return :nothing_new)
-      bee.record(reading.word_id, any_word, if is_right { :right } else { :wrong })
-      return :marked(reading.slot, is_right)
+      writer = reading.group.student_ids[0]
+      bee.record(
+        reading.word_id,
+        any_word,
+        marks_for(writer, if is_right { :right } else { :wrong }),
+      )
+      return :marked(Slot { student_id: writer, round: reading.group.round }, is_right)
     }
     32..=34 => bee.appeal(student_id, latest, :other, "")
     35..=38 => {
@@ -195,7 +200,7 @@ test "whatever happens after a stand-in is seated, their results stay as they we
 
     expect can_go_on(bee) and not bee.remaining().is_empty()
     for id, results in seated {
-      expect results_of(bee, id) == results and bee.at_board?.slot.student_id != id
+      expect results_of(bee, id) == results and not bee.is_writing(id)
     }
   }
 }

@@ -4,7 +4,9 @@ import server/scenarios { kill, start, wait }
 import ./account { signed_in }
 import ./appeals
 import ./bees
-import ./classroom { answer_id, board_of, call_up, new_classroom, play_round, standings, write }
+import ./classroom {
+  all_marked, answer_id, board_of, call_up, latest_of, new_classroom, play_round, standings, write,
+}
 import ./contest { Verdict }
 import ./judging
 import ./main { play }
@@ -179,7 +181,7 @@ test "only the teacher runs the bee, and only the judge records a verdict" {
     expect room.amina.client.send(Server.judging.answer(room.id)) fails e and e.kind is :forbidden
     for caller in [room.amina.client, room.teacher] {
       for call in [
-        Server.judging.record(room.id, word_id, :right),
+        Server.judging.record(room.id, word_id, all_marked(room, :right)),
         Server.judging.correct(room.id, 0, :right),
       ] {
         expect caller.send(call) fails e and e.message.starts_with("Only the judge")
@@ -206,14 +208,14 @@ test "a judge who is made a teacher can't judge until they're a student again" {
     (room, admin) = (new_classroom(), signed_in("admin"))
     room.teacher.send(Server.desk.begin_round(room.id, 1))
     call_up(room, "amina")
-    verdict = Server.judging.record(room.id, answer_id(room), :right)
+    verdict = Server.judging.record(room.id, answer_id(room), all_marked(room, :right))
     admin.send(Server.people.set_role(room.judge.id, :teacher))
     expect room.judge.client.send(Server.judging.answer(room.id)) fails e and e.kind is :not_found
     expect room.judge.client.send(verdict) fails e and e.kind is :not_found
 
     admin.send(Server.people.set_role(room.judge.id, :student))
     room.judge.client.send(verdict)
-    expect board_of(room).latest?.is_right == true
+    expect latest_of(room)?.is_right == true
   })
 }
 
@@ -229,9 +231,9 @@ test "of calls or verdicts that are sent at once, exactly one is taken" {
       )
       expect called.count(reply => reply.status() == 200) == 1
 
-      word_id = answer_id(room)
+      (word_id, sheets) = (answer_id(room), Verdict.all.map(verdict => all_marked(room, verdict)))
       judged = tasks.map_index(2, i => {
-        room.judge.client.post_call(Server.judging.record(room.id, word_id, Verdict.all[i]))
+        room.judge.client.post_call(Server.judging.record(room.id, word_id, sheets[i]))
       })
 
       expect judged.count(reply => reply.status() == 200) == 1
@@ -246,11 +248,11 @@ test "a verdict is saved once, even if the server crashes or its disk fails" {
     room.teacher.send(Server.desk.begin_round(room.id, 1))
     write(room, "amina", :right)
     call_up(room, "baraka")
-    verdict = Server.judging.record(room.id, answer_id(room), :wrong)
+    verdict = Server.judging.record(room.id, answer_id(room), all_marked(room, :wrong))
     same_call = room.judge.client.with_header("idempotency-key", "baraka")
     _ = simulate(() => same_call.post_call(verdict))
     same_call.send(verdict)
-    expect board_of(room).latest?.index == 1 and standings(room) == [:still_in, :out(1), :still_in]
+    expect latest_of(room)?.index == 1 and standings(room) == [:still_in, :out(1), :still_in]
   })
 }
 

@@ -13,7 +13,7 @@ pub table EditRule | wording: Literal {
   turns_stand      | "no turn is erased, and a finished bee never changes"
   rounds_stand     | "no lineup, withdrawal or entry is undone"
   fair_rounds      | "a round begins after the last, with those who are in"
-  for_the_writer   | "a verdict is for the student at the board"
+  for_the_writers  | "each student at the board gets one verdict, all at once"
   verdicts_stand   | "a verdict stands once it's appealed or the bee moves on"
   appeals_stand    | "no appeal is erased or rewritten"
   fair_stand_ins   | "only a finished contestant judges, and they never appeal again"
@@ -36,7 +36,7 @@ pub fn EditRule.allows(self, before: State, tx: Tx, id: Str, old_bee: Bee, new_b
       fair_play.keeps_turns(was, now) and (not old_bee.is_over() or old_bee == new_bee)
     :rounds_stand => fair_play.keeps_rounds(was, now)
     :fair_rounds => fair_play.begins_rounds_fairly(was, now)
-    :for_the_writer => fair_play.judges_the_board(was, now)
+    :for_the_writers => fair_play.judges_the_board(was, now)
     :verdicts_stand =>
       fair_play.keeps_verdicts(was, now) and fair_play.lets_verdict_settle(was, now)
     :appeals_stand => fair_play.keeps_appeals(was, now)

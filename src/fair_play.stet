@@ -1,6 +1,6 @@
 // What `State.rules` asks of every change to a bee. These read the record for themselves, and use
 // none of the contest's own functions, so that a mistake there can't hide in a rule too.
-import ./contest { Contest, Ruling, Turn }
+import ./contest { Contest, Ruling, Slot, Turn }
 import ./state { Bee }
 
 // Whether everything that only the teacher may change is as it was.
@@ -19,7 +19,10 @@ pub fn has_same_plan(was: Bee, now: Bee) -> Bool {
 
 pub fn keeps_turns(was: Contest, now: Contest) -> Bool {
   every i, turn in was.turns {
-    now.turns.get(i) is some(kept) and kept.slot == turn.slot and kept.word == turn.word
+    now.turns.get(i) is some(kept)
+      and kept.slot == turn.slot
+      and kept.word == turn.word
+      and kept.place_in_group == turn.place_in_group
   }
 }
 
@@ -31,18 +34,30 @@ pub fn keeps_rounds(was: Contest, now: Contest) -> Bool {
     and (was.lineups.is_empty() or was.contestants.all(id => now.contestants.has(id)))
 }
 
-// Whether any new turn is that of the student who was at the board, and ends their time there.
+// Whether any new turns are just one for each student who was at the board, and end their time
+// there.
 pub fn judges_the_board(was: Contest, now: Contest) -> Bool {
-  added = now.turns.get(was.turns.size) else return true
-  was.at_board?.slot == added.slot and now.at_board is none and now.turns.size == was.turns.size + 1
+  if now.turns.size <= was.turns.size { return true }
+  group = was.at_board?.group else return false
+  now.at_board is none
+    and now.turns.size == was.turns.size + group.student_ids.size
+    and every place, student_id in group.student_ids {
+      added = now.turns[was.turns.size + place]
+      added.slot == Slot { student_id, round: group.round } and added.place_in_group == place
+    }
 }
 
-// Whether every verdict stands, apart from the latest while it's fresh and hasn't been appealed.
+// Whether every verdict stands, apart from those that are fresh and haven't been appealed.
 pub fn keeps_verdicts(was: Contest, now: Contest) -> Bool {
   every i, turn in was.turns {
-    now.turns.get(i)?.verdict == turn.verdict
-      or (was.is_verdict_fresh and i == was.turns.size - 1 and turn.appeal is none)
+    now.turns.get(i)?.verdict == turn.verdict or (is_fresh(was, i) and turn.appeal is none)
   }
+}
+
+// Whether this turn is one of the latest group's, and the bee has yet to move on from them.
+pub fn is_fresh(bee: Contest, index: Int) -> Bool {
+  last = bee.turns.last() else return false
+  bee.is_verdict_fresh and index >= bee.turns.size - 1 - last.place_in_group
 }
 
 // Whether a verdict is fresh only from when it's given until the next call or round.
@@ -105,7 +120,11 @@ pub fn has_finished(bee: Contest, student_id: Str) -> Bool {
 
 // Whether no stand-in judge is back in or at the board.
 pub fn are_stand_ins_out(bee: Contest) -> Bool {
-  bee.stand_ins.all(id => has_finished(bee, id) and bee.at_board?.slot.student_id != id)
+  bee.stand_ins.all(id => has_finished(bee, id) and not is_writing(bee, id))
+}
+
+pub fn is_writing(bee: Contest, student_id: Str) -> Bool {
+  bee.at_board is some(reading) and reading.group.student_ids.has(student_id)
 }
 
 // Whether any new round follows one that's over, and has just the students who are in and owe

@@ -1,6 +1,8 @@
 import test_tabs { css }
 import server/scenarios { wait }
-import ./classroom { answer_id, board_of, call_up, new_classroom, play_round, write }
+import ./classroom {
+  answer_id, board_of, call_up, latest_of, names_at_board, new_classroom, play_round, write,
+}
 import ./desk
 import ./main { play }
 
@@ -53,7 +55,7 @@ test "a verdict is recorded once, whatever the network does" with test_tabs {
     tab.set_network(each(:lost_request(1), :lost_reply(1), :repeat(5s)))
     tab.click("Right")
     wait(45s)
-    expect board_of(room).latest?.index == 0 and tab.is_visible("Change it to wrong")
+    expect latest_of(room)?.index == 0 and tab.is_visible("Change it to wrong")
   })
 }
 
@@ -69,6 +71,6 @@ test "a verdict that arrives after its word was swapped isn't applied to the new
     room.teacher.send(Server.desk.swap_word(room.id, answer_id(room)))
     wait(6s)
     expect tab.has_text(css("body"), "That word is no longer at the board.")
-    expect board_of(room).writer?.name == "amina"
+    expect names_at_board(room) == ["amina"]
   })
 }

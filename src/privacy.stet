@@ -8,7 +8,7 @@ import server/private_rows { Private }
 import ./appeals
 import ./bees
 import ./board
-import ./contest { Ground, Note, Verdict }
+import ./contest { Ground, Mark, Note, Verdict }
 import ./desk
 import ./judging
 import ./roles { Role }
@@ -101,7 +101,7 @@ pub fn kept_from_list(user: User, edit db: State, secret: Secret, id: Text) -> P
 
 // The writes that a student may make, and two whose refusals could confirm a guess at a word.
 pub type Write =
-  | record(word_id: Text, verdict: Verdict)
+  | record(word_id: Text, marks: List<Mark>)
   | correct(turn_index: Int, verdict: Verdict)
   | appeal(turn_index: Int, ground: Ground, note: Note)
   | update(word_id: Text, guess: Edit<Word>)
@@ -109,7 +109,7 @@ pub type Write =
 
 fn send(user: User, edit db: State, id: Text, write: Write) -> Word? {
   match write {
-    :record(word_id, verdict) => judging.record(user, edit db, id, word_id, verdict)
+    :record(word_id, marks) => judging.record(user, edit db, id, word_id, marks)
     :correct(turn_index, verdict) => judging.correct(user, edit db, id, turn_index, verdict)
     :appeal(turn_index, ground, note) => appeals.file(user, edit db, id, turn_index, ground, note)
     :update(word_id, guess) => return words.update(user, edit db, id, word_id, guess)

@@ -4,7 +4,10 @@
 import tasks
 import server/scenarios { Reply, set_disk_fault, wait }
 import ./appeals
-import ./classroom { answer_id, board_of, call_up, new_classroom, play_round, standings }
+import ./classroom {
+  all_marked, answer_id, board_of, call_up, latest_of, names_at_board, new_classroom, play_round,
+  standings,
+}
 import ./desk
 import ./judging
 import ./main { play }
@@ -101,7 +104,7 @@ test "a correction or an appeal of that verdict is accepted, and never both" (le
       () => room.judge.client.post_call(Server.judging.correct(room.id, 2, :right)),
       () => room.chege.client.post_call(Server.appeals.file(room.id, 2, :misjudged, "")),
     )
-    latest = board_of(room).latest else panic("the verdict is still fresh")
+    latest = latest_of(room) else panic("the verdict is still fresh")
     expect is_corrected != is_appealed
     expect latest.is_right == is_corrected and (latest.appeal == :pending) == is_appealed
   })
@@ -147,14 +150,14 @@ test "a verdict or a swap of that word is accepted, and never both" (lead: Lead)
     room = new_classroom()
     room.teacher.send(Server.desk.begin_round(room.id, 1))
     call_up(room, "amina")
-    word_id = answer_id(room)
+    (word_id, marks) = (answer_id(room), all_marked(room, :wrong))
     (is_judged, is_swapped) = race(
       lead,
-      () => room.judge.client.post_call(Server.judging.record(room.id, word_id, :wrong)),
+      () => room.judge.client.post_call(Server.judging.record(room.id, word_id, marks)),
       () => room.teacher.post_call(Server.desk.swap_word(room.id, word_id)),
     )
     expect is_judged != is_swapped
-    expect board_of(room).latest?.word.characters == if is_judged { "一" } else { none }
+    expect latest_of(room)?.word.characters == if is_judged { "一" } else { none }
     expect room.teacher.send(Server.desk.plan(room.id)).words_left == if is_judged { 9 } else { 8 }
   })
 }
@@ -169,7 +172,7 @@ test "of two calls to the board, exactly one is accepted" (lead: Lead) {
       () => room.teacher.post_call(Server.desk.call_to_board(room.id, room.baraka.id, 1)),
     )
     expect is_amina != is_baraka
-      and board_of(room).writer?.name == if is_amina { "amina" } else { "baraka" }
+      and names_at_board(room) == [if is_amina { "amina" } else { "baraka" }]
     expect room.teacher.send(Server.desk.plan(room.id)).words_left == 9
   })
 }

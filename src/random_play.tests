@@ -7,7 +7,7 @@ import test_tabs { BrowserTab }
 import server/scenarios { wait }
 import ./appeals
 import ./board
-import ./classroom { Classroom, answer_id, board_of, new_classroom, pupil }
+import ./classroom { Classroom, all_marked, answer_id, board_of, new_classroom, pupil }
 import ./contest { Slot, Verdict }
 import ./contest_model { Event, paper_after }
 import ./desk
@@ -102,13 +102,13 @@ fn characters_at_board(room: Classroom) -> Text {
 fn move_on(room: Classroom, edit notes: Notes, edit rng: Rng) {
   plan = room.teacher.send(Server.desk.plan(room.id))
   ready = plan.queue.filter(due => due.refusal is none)
-  if board_of(room).writer is some(writer) {
+  if board_of(room).at_board is some(group) and group.writers is [writer] {
     is_right = rng.chance(0.7)
-    room.judge.client.send(Server.judging.record(room.id, answer_id(room), verdict_of(is_right)))
-    notes.latest_verdict = notes.events.size
-    notes.events.push(
-      :marked(Slot { student_id: writer.student_id, round: writer.round }, is_right)
+    room.judge.client.send(
+      Server.judging.record(room.id, answer_id(room), all_marked(room, verdict_of(is_right)))
     )
+    notes.latest_verdict = notes.events.size
+    notes.events.push(:marked(Slot { student_id: writer.student_id, round: group.round }, is_right))
     notes.judged.push(notes.read.last() else panic("a word was read"))
   } else if plan.next_step is :begin_round(round) and (ready.is_empty() or rng.chance(0.3)) {
     room.teacher.send(Server.desk.begin_round(room.id, round))
@@ -217,7 +217,7 @@ test "a random bee agrees with the notes, and reads each listed word once" (seed
 // While the board is free, the page has to offer each step that the server allows, and no other.
 fn compare_buttons(room: Classroom, tab: BrowserTab) {
   (plan, scene) = (room.teacher.send(Server.desk.plan(room.id)), board_of(room))
-  if scene.writer is not none { return }
+  if scene.at_board is not none { return }
   wait(3s)
   expect tab.is_visible("Begin round {scene.round + 1}") == (plan.next_step is :begin_round(_))
   for entrant in scene.entrants {

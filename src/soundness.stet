@@ -3,7 +3,7 @@
 // None of this is ever run.
 import ./contest { Contest, Slot, Turn }
 import ./fair_play {
-  anyone_was_right, counts_as_right, has_written, is_left, is_waiting, owes_nothing,
+  anyone_was_right, counts_as_right, has_written, is_fresh, is_left, is_waiting, owes_nothing,
 }
 
 pub spec fn is_sound(bee: Contest) -> Bool {
@@ -12,6 +12,7 @@ pub spec fn is_sound(bee: Contest) -> Bool {
   has_no_repeats(bee.contestants)
     and has_fair_turns(bee)
     and has_fair_board(bee)
+    and has_fair_fresh_turns(bee)
     and has_settled_rounds(bee)
     and has_fit_lineup(bee)
     and has_settled_stand_ins(bee)
@@ -39,18 +40,27 @@ pub spec fn has_fair_turns(bee: Contest) -> Bool {
   }
 }
 
-// Whoever is at the board is due to write, and a verdict is only fresh until the next call or
-// round.
+// Whoever is at the board is due to write, and is there once. A makeup word is written alone.
 pub spec fn has_fair_board(bee: Contest) -> Bool {
-  if bee.at_board is some(reading) {
-    slot = reading.slot
-    is_current(bee, slot)
-      and (is_lined_up(bee, slot) or anyone_was_right(bee, slot.round))
-      and not has_written(bee, slot.student_id, slot.round)
-      and is_left(bee, slot.student_id)
-      and not bee.is_verdict_fresh
-  } else {
-    not bee.is_verdict_fresh or (bee.turns.last() is some(turn) and is_current(bee, turn.slot))
+  group = bee.at_board?.group else return true
+  not bee.is_verdict_fresh
+    and has_no_repeats(group.student_ids)
+    and every student_id in group.student_ids {
+      slot = Slot { student_id, round: group.round }
+      is_current(bee, slot)
+        and (is_lined_up(bee, slot)
+          or (anyone_was_right(bee, slot.round) and group.student_ids.size == 1))
+        and not has_written(bee, student_id, slot.round)
+        and is_left(bee, student_id)
+    }
+}
+
+// A group's verdicts are only fresh until the next call or round, and a makeup word's is alone.
+pub spec fn has_fair_fresh_turns(bee: Contest) -> Bool {
+  every i, turn in bee.turns {
+    if is_fresh(bee, i) {
+      is_current(bee, turn.slot) and (is_lined_up(bee, turn.slot) or not is_fresh(bee, i - 1))
+    }
   }
 }
 
@@ -89,21 +99,16 @@ pub spec fn has_fit_lineup(bee: Contest) -> Bool {
     }
 }
 
-// Whether the judge can no longer correct this turn.
-pub spec fn is_settled(bee: Contest, index: Int) -> Bool {
-  not bee.is_verdict_fresh or index < bee.turns.size - 1
-}
-
 // No appeal or correction can bring a stand-in judge back, whether it's of their own word or of the
 // right answer that put them out.
 pub spec fn has_settled_stand_ins(bee: Contest) -> Bool {
   every id in bee.stand_ins {
     (every i, turn in bee.turns {
-      if turn.slot.student_id == id { is_settled(bee, i) and not is_waiting(turn) }
+      if turn.slot.student_id == id { not is_fresh(bee, i) and not is_waiting(turn) }
     })
       and (bee.withdrawn.has(id) or any miss in bee.turns {
         miss.slot.student_id == id and not counts_as_right(miss) and any i, answer in bee.turns {
-          answer.slot.round == miss.slot.round and counts_as_right(answer) and is_settled(bee, i)
+          answer.slot.round == miss.slot.round and counts_as_right(answer) and not is_fresh(bee, i)
         }
       })
   }

@@ -1,7 +1,8 @@
 // These tests break each rule in `State.rules` on purpose. The mutations never do, so nothing else
 // would notice if a rule were weakened or removed.
 import ./contest {
-  Reading, Slot, Appeal, word_with, appeal_latest, contest_of, denied, play_round, upheld, write,
+  Appeal, Group, Reading, appeal_latest, contest_of, denied, judge, marks_for, play_round, upheld,
+  with_group, word_with, write,
 }
 
 // Li and Wang are teachers, and everyone else is a student.
@@ -139,10 +140,7 @@ test "only the judge records a verdict" {
 
 test "a judge who is now a teacher can't record a verdict" {
   was = Bee { ..bee_of("li"), judge_id: "wang", contest: mid_round() }
-  now = Bee {
-    ..was,
-    contest: changed(mid_round(), bee => bee.record("w3", word_with("w3"), :right)),
-  }
+  now = Bee { ..was, contest: changed(mid_round(), bee => judge(edit bee)) }
 
   expect broken_rule(state_with(was), "wang", db => db.bees.put("bee", now))
     == "only the judge records a verdict"
@@ -236,9 +234,9 @@ test "a round begins after the last, with those who are in" {
   expect rule_against("li", was, now) == "a round begins after the last, with those who are in"
 }
 
-test "a verdict is for the student at the board" {
-  rule = "a verdict is for the student at the board"
-  judged = changed(mid_round(), bee => bee.record("w3", word_with("w3"), :right))
+test "each student at the board gets one verdict, all at once" {
+  rule = "each student at the board gets one verdict, all at once"
+  judged = changed(mid_round(), bee => judge(edit bee))
   expect rule_against("juma", mid_round(), judged) is none
 
   unfair = each(
@@ -296,14 +294,17 @@ test "only an unused word is read, and none is unused again" {
     Contest { ..was, at_board: was.at_board.map(it => Reading { ..it, word_id: "w0" }) },
     Contest {
       ..was,
-      at_board: was.at_board.map(it => Reading { ..it, slot: Slot { student_id: "b", round: 2 } }),
+      at_board: was.at_board.map(it => Reading {
+        ..it,
+        group: Group { student_ids: ["b"], round: 2 },
+      }),
     },
   )
   expect rule_against("li", was, now) == "only an unused word is read, and none is unused again"
 }
 
 test "the class is shown the word that was at the board" {
-  leaked = changed(mid_round(), bee => bee.record("w3", word_with("w4"), :right))
+  leaked = changed(mid_round(), bee => bee.record("w3", word_with("w4"), marks_for("a", :right)))
   expect rule_against("juma", mid_round(), leaked)
     == "the class is shown the word that was at the board"
 }
@@ -368,7 +369,7 @@ test "the last one in isn't champion before the bee begins, or until the round i
   expect not can_crown(bee, "a")
   bee.call_to_board(bee.queue()[0])
   reading = copy bee.at_board
-  bee.record("w0", word_with("w0"), :right)
+  judge(edit bee)
   expect can_crown(bee, "a") and not can_crown(Contest { ..bee, at_board: reading }, "a")
 }
 
@@ -420,11 +421,60 @@ test "only a finished contestant judges, and they never appeal again" {
 
 test "a stand-in judge stays out" {
   seated = with_stand_in(two_rounds(), "b")
-  reading = Reading { slot: Slot { student_id: "b", round: 2 }, word_id: "w5" }
+  reading = Reading { group: Group { student_ids: ["b"], round: 2 }, word_id: "w5" }
   called = Contest { ..seated, at_board: reading, deck: seated.deck[1..] }
   expect rule_against("li", seated, called) == "a stand-in judge stays out"
 
   unsettled = Contest { ..seated, is_verdict_fresh: true }
   corrected = changed(unsettled, bee => bee.correct(4, :right))
   expect rule_against("juma", unsettled, corrected) == "a stand-in judge stays out"
+}
+
+// ## The same rules, for a group
+
+// A, B and C are writing "w0", and D is waiting.
+fn trio() -> Contest { with_group("a b c d", writers: "a b c") }
+
+fn judged_trio() -> Contest { changed(trio(), bee => judge(edit bee, missed_by: "b")) }
+
+test "a group's verdicts are saved together, one for each writer" {
+  judged = judged_trio()
+  expect rule_against("juma", trio(), judged) is none
+
+  unfair = each(
+    Contest { ..judged, turns: judged.turns[..2] },
+    changed(judged, bee => { bee.turns[2].slot.student_id = "a" }),
+    changed(judged, bee => { bee.turns[2].slot.student_id = "d" }),
+    changed(judged, bee => { bee.turns[2].place_in_group = 0 }),
+  )
+  expect rule_against("juma", trio(), unfair)
+    == "each student at the board gets one verdict, all at once"
+  expect rule_against("juma", trio(), changed(judged, bee => { bee.turns[2].word = fire }))
+    == "the class is shown the word that was at the board"
+}
+
+test "only the latest group's verdicts can change, and no turn can be moved into that group" {
+  first_corrected = changed(judged_trio(), bee => bee.correct(0, :wrong))
+  expect rule_against("juma", judged_trio(), first_corrected) is none
+
+  later = changed(judged_trio(), bee => write(edit bee, "d", :right))
+  expect rule_against("juma", later, changed(later, bee => { bee.turns[2].verdict = :wrong }))
+    == verdict_rule
+  expect rule_against("juma", later, changed(later, bee => { bee.turns[3].place_in_group = 3 }))
+    == "no turn is erased, and a finished bee never changes"
+}
+
+test "nobody joins a group at the board, or leaves it unless they're withdrawn" {
+  expect rule_against("li", trio(), changed(trio(), bee => bee.withdraw("b"))) is none
+  expect rule_against("li", trio(), with_group("a b c d", writers: each("a c", "a b c d")))
+    == "only an unused word is read, and none is unused again"
+}
+
+test "a group has one word, which no other group has" {
+  later = changed(judged_trio(), bee => write(edit bee, "d", :right))
+  was = each(
+    changed(later, bee => { bee.turns[3].word = word_with("w0") }),
+    changed(later, bee => { bee.turns[2].word = word_with("w1") }),
+  )
+  expect rule_against("li", was, Contest { ..was, deck: [] }) == "no word is read twice"
 }

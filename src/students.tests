@@ -5,8 +5,8 @@ import ./appeals
 import ./bees
 import ./board
 import ./classroom {
-  Classroom, Pupil, answer_id, board_of, call_up, new_classroom, play_round, pupil, standings,
-  write,
+  Classroom, Pupil, all_marked, answer_id, board_of, call_up, new_classroom, play_round, pupil,
+  standings, write,
 }
 import ./desk
 import ./judging
@@ -156,7 +156,7 @@ test "a contestant who is out can judge, and that ends their contest for good" {
 
     room.teacher.send(Server.desk.begin_round(room.id, 2))
     call_up(room, "baraka")
-    verdict = Server.judging.record(room.id, answer_id(room), :right)
+    verdict = Server.judging.record(room.id, answer_id(room), all_marked(room, :right))
     expect room.judge.client.send(verdict) fails e and e.kind is :not_found
     amina.send(verdict)
     write(stood_in, "chege", :wrong)

@@ -33,7 +33,7 @@ pub spec fn is_to_come(bee: Contest, word_id: Str) -> Bool {
   bee.deck.has(word_id) or bee.at_board?.word_id == word_id
 }
 
-// A word is in one place at a time: the unused list, the board, or one turn.
+// A word is in one place at a time: the unused list, the board, or one group's turns.
 pub spec fn are_in_place(words: Saved, bee_id: Str, bee: Contest) -> Bool {
   has_no_repeats(bee.deck)
     and (if bee.at_board is some(reading) { not bee.deck.has(reading.word_id) } else { true })
@@ -42,7 +42,7 @@ pub spec fn are_in_place(words: Saved, bee_id: Str, bee: Contest) -> Bool {
     })
     and (every turn in bee.turns { is_spent(words, bee_id, bee, turn.word) })
     and every i, turn in bee.turns {
-      every j in 0..i { are_unlike(bee.turns[j].word, turn.word) }
+      every j in 0..i - turn.place_in_group { are_unlike(bee.turns[j].word, turn.word) }
     }
 }
 

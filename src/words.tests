@@ -4,7 +4,7 @@ import unicode
 import server/scenarios
 import ./account { signed_in }
 import ./bees
-import ./classroom { Classroom, board_of, new_classroom, write }
+import ./classroom { Classroom, board_of, latest_of, new_classroom, write }
 import ./desk
 import ./main { play }
 import ./word_list { pick }
@@ -71,7 +71,7 @@ test "the class isn't shown an unused word as another word's accepted form" {
     )
     room.teacher.send(Server.desk.begin_round(room.id, 1))
     write(room, "amina", :right)
-    expect board_of(room).latest?.word.variants == "學校"
+    expect latest_of(room)?.word.variants == "學校"
     expect deck_of(room).map(it => it.word.characters) == ["水"]
   })
 }
@@ -82,7 +82,7 @@ test "the class isn't shown an unused word that was pasted again with marks arou
       new_classroom(pasted: "学校, xue2xiao4\n2. 学校, xue2xiao4\n学校。, xue2xiao4\n水, shui3")
     room.teacher.send(Server.desk.begin_round(room.id, 1))
     write(room, "amina", :right)
-    expect board_of(room).latest?.word.characters == "学校"
+    expect latest_of(room)?.word.characters == "学校"
     expect deck_of(room).map(it => it.word.characters) == ["水"]
   })
 }

@@ -38,8 +38,9 @@ def read_queue(teacher, judge, bee, is_right):
         teacher.call("desk/call_to_board", id=bee, student_id=due["student_id"], round=due["round"])
         answer = judge.call("judging/answer", id=bee)
         assert answer["word"] == due["word"]
-        verdict = "right" if is_right(due["student_id"]) else "wrong"
-        judge.call("judging/record", id=bee, word_id=answer["word_id"], verdict=verdict)
+        ids = [writer["student_id"] for writer in answer["writers"]]
+        marks = [{"student_id": it, "verdict": "right" if is_right(it) else "wrong"} for it in ids]
+        judge.call("judging/record", id=bee, word_id=answer["word_id"], marks=marks)
 
 
 def play():

@@ -20,7 +20,8 @@ def play():
     teacher, judge = signed_in("admin"), signed_in("juma")
     bee = teacher.call("bees/mine")[0]["id"]
     answer = judge.call("judging/answer", id=bee)
-    judge.call("judging/record", id=bee, word_id=answer["word_id"], verdict="right")
+    marks = [{"student_id": it["student_id"], "verdict": "right"} for it in answer["writers"]]
+    judge.call("judging/record", id=bee, word_id=answer["word_id"], marks=marks)
 
     attempts = judge.call("board/history", id=bee)["attempts"]
     results = [(it["name"], it["word"]["characters"], it["is_right"]) for it in attempts]

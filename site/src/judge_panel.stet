@@ -1,7 +1,7 @@
 // The judge compares what's on the board with the answer, and records a verdict.
 import icons { Icon }
 import ../../src/board { Attempt, Board }
-import ../../src/contest { Verdict }
+import ../../src/contest { Mark, Verdict }
 import ../../src/judging
 import ./stage { Stage }
 
@@ -11,21 +11,27 @@ pub view JudgePanel(id: Text, scene: Board) {
 
   <Stage scene={scene} answer={@answer?.word}/>
   if @answer is some(answer) {
-    <Verdicts key={answer.word_id} id={id} word_id={answer.word_id}/>
+    if answer.writers is [only] {
+      <Verdicts key={answer.word_id} id={id} word_id={answer.word_id} student_id={only.student_id}/>
+    }
   } else {
     <p class="alert">"You're the judge. The answer appears here when a student is called."</p>
-    if scene.latest is some(latest) and latest.appeal is none {
+    if scene.latest is [latest] and latest.appeal is none {
       <Correction id={id} attempt={latest}/>
     }
   }
 }
 
-view Verdicts(id: Text, word_id: Text) {
+view Verdicts(id: Text, word_id: Text, student_id: Text) {
+  fn record(verdict: Verdict) {
+    await Server.judging.record(id, word_id, [Mark { student_id, verdict }])
+  }
+
   <div class="verdicts">
-    <button class="right" on.click={await Server.judging.record(id, word_id, :right)}>
+    <button class="right" on.click={await record(:right)}>
       <Icon name={icons.check}/>"Right"
     </button>
-    <button class="wrong" on.click={await Server.judging.record(id, word_id, :wrong)}>
+    <button class="wrong" on.click={await record(:wrong)}>
       <Icon name={icons.x}/>"Wrong"
     </button>
   </div>

@@ -21,7 +21,7 @@ pub view MyStanding(id: Text, scene: Board) {
 }
 
 fn news_for(me: Entrant, scene: Board) -> Text {
-  if scene.writer?.student_id == me.id { return "It's your turn. Go to the board, and listen." }
+  if me.is_writing { return "It's your turn. Go to the board, and listen." }
   if me.is_appealing { return "Your appeal is with your teacher." }
   match me.standing {
     :still_in => if scene.round == 0 { "You're entered. Good luck!" } else { "You're still in." }

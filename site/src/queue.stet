@@ -47,7 +47,7 @@ view Rows(id: Text, rows: List<Waiting>, scene: Board) {
           <button
             class="small"
             aria-label="Call {due.name} for round {due.round}"
-            disabled={scene.writer is not none or due.refusal is not none}
+            disabled={scene.at_board is not none or due.refusal is not none}
             on.click={await Server.desk.call_to_board(id, due.student_id, due.round)}
           >
             "Call"

@@ -1,9 +1,9 @@
 // The blackboard, which shows who is writing, or how the last word was judged.
 import icons { Icon }
-import ../../src/board { Attempt, Board, Writer }
+import ../../src/board { AtBoard, Attempt, Board }
 import ../../src/word { Word }
 import ./hanzi { EmptySquare, Squares }
-import ./wording { round_label, verdict_label }
+import ./wording { name_group, round_label, verdict_label }
 
 // `answer` is the word that's being written, for the teacher and the judge.
 pub view Stage(scene: Board, answer: Word? = none) {
@@ -13,9 +13,9 @@ pub view Stage(scene: Board, answer: Word? = none) {
       <p class="eyebrow">"Champion · " <span lang="zh-Hans">"冠军"</span></p>
       <h2>{champion}</h2>
       <p>"The last one standing, after {scene.round.with_noun("round", "rounds")}."</p>
-    } else if scene.writer is some(writer) {
-      <Writing writer={writer} answer={answer}/>
-    } else if scene.latest is some(latest) {
+    } else if scene.at_board is some(group) {
+      <Writing group={group} answer={answer}/>
+    } else if scene.latest is [latest] {
       <Judged attempt={latest}/>
     } else {
       <EmptySquare/>
@@ -30,9 +30,9 @@ pub view Stage(scene: Board, answer: Word? = none) {
   </section>
 }
 
-view Writing(writer: Writer, answer: Word?) {
-  <p class="eyebrow">"{round_label(writer.round, writer.is_makeup)} · At the board"</p>
-  <h2>{writer.name}</h2>
+view Writing(group: AtBoard, answer: Word?) {
+  <p class="eyebrow">"{round_label(group.round, group.is_makeup)} · At the board"</p>
+  <h2>{name_group(group.writers)}</h2>
   if answer is some(shown) {
     <Spelling entry={shown}/>
   } else {

@@ -12,13 +12,13 @@ pub view Standings(scene: Board) {
     if scene.entrants.is_empty() { <p class="muted">"Nobody has been entered yet."</p> }
     <ul class="remaining">
       for entrant in @remaining {
-        <Tile entrant={entrant} is_writing={scene.writer?.student_id == entrant.id}/>
+        <Tile entrant={entrant}/>
       }
     </ul>
     if not @gone.is_empty() {
       <h2>"Out ({@gone.size})"</h2>
       <ul class="gone">
-        for entrant in @gone { <Tile entrant={entrant} is_writing={false}/> }
+        for entrant in @gone { <Tile entrant={entrant}/> }
       </ul>
     }
   </section>
@@ -26,21 +26,21 @@ pub view Standings(scene: Board) {
 
 fn is_gone(entrant: Entrant) -> Bool { entrant.standing is :out(_) | :withdrawn }
 
-view Tile(entrant: Entrant, is_writing: Bool) {
+view Tile(entrant: Entrant) {
   <li
-    class.writing={is_writing}
+    class.writing={entrant.is_writing}
     class.unsettled={entrant.is_appealing or entrant.standing is :at_risk | :making_up(_)}
   >
     <Avatar name={entrant.name} class="face"/>
     <div>
       <strong>{entrant.name}</strong>
-      if caption(entrant, is_writing) is some(words) { <small>{words}</small> }
+      if caption(entrant) is some(words) { <small>{words}</small> }
     </div>
   </li>
 }
 
-fn caption(entrant: Entrant, is_writing: Bool) -> Text? {
-  if is_writing { return "At the board" }
+fn caption(entrant: Entrant) -> Text? {
+  if entrant.is_writing { return "At the board" }
   if entrant.standing is :still_in and not entrant.is_appealing {
     none
   } else {

@@ -2,9 +2,9 @@
 import icons { Icon }
 import widgets/dialog
 import ../../src/bees { Summary }
-import ../../src/board { Board, Writer }
+import ../../src/board { Board }
 import ../../src/desk { Plan }
-import ../../src/judging
+import ../../src/judging { Answer }
 import ./queue { Queue, WithdrawButton }
 import ./stage { Stage }
 
@@ -21,9 +21,9 @@ pub view TeacherPanel(bee: Summary, scene: Board) {
   if scene.round > 0 { <Stage scene={scene} answer={@answer?.word}/> }
   if @plan is some(plan) {
     if scene.round == 0 { <Checklist bee={bee} word_count={plan.words_left}/> }
-    if scene.writer is some(writer) {
+    if scene.at_board is not none {
       if @answer is some(answer) {
-        <WhileWriting bee={bee} scene={scene} writer={writer} word_id={answer.word_id}/>
+        <WhileWriting bee={bee} scene={scene} answer={answer}/>
       }
     } else {
       <NextButton id={bee.id} plan={plan}/>
@@ -65,13 +65,15 @@ view Chore(to: Href, title: Str, is_done: Bool, children: view()) {
   </li>
 }
 
-view WhileWriting(bee: Summary, scene: Board, writer: Writer, word_id: Text) {
+view WhileWriting(bee: Summary, scene: Board, answer: Answer) {
   <div class="row waiting">
     <p>"Read it out. {bee.judge else "The judge"} records the verdict."</p>
-    <button class="end" on.click={await Server.desk.swap_word(bee.id, word_id)}>
+    <button class="end" on.click={await Server.desk.swap_word(bee.id, answer.word_id)}>
       <Icon name={icons.refresh_cw}/>"Swap word"
     </button>
-    <WithdrawButton id={bee.id} scene={scene} student_id={writer.student_id} name={writer.name}/>
+    for writer in answer.writers {
+      <WithdrawButton id={bee.id} scene={scene} student_id={writer.student_id} name={writer.name}/>
+    }
   </div>
 }
 

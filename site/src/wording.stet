@@ -1,5 +1,5 @@
 // Phrases that several screens use.
-import ../../src/board { Attempt, Entrant }
+import ../../src/board { Attempt, Entrant, Writer }
 
 pub fn round_label(round: Int, is_makeup: Bool) -> Text {
   if is_makeup { "Makeup for round {round}" } else { "Round {round}" }
@@ -22,6 +22,17 @@ pub fn standing_label(entrant: Entrant) -> Text {
     :making_up(rounds) => "Owes {rounds.size.with_noun("word", "words")}"
     :out(round) => "Out in round {round}"
     :withdrawn => "Withdrawn"
+  }
+}
+
+// Names up to three writers, and counts the rest of a larger group.
+pub fn name_group(writers: [Writer]) -> Text {
+  match writers {
+    [] => "nobody"
+    [only] => only.name
+    [first, second] => "{first.name} and {second.name}"
+    [first, second, third] => "{first.name}, {second.name} and {third.name}"
+    [first, ..] => "{first.name} and {writers.size - 1} others"
   }
 }
 

@@ -99,6 +99,10 @@ fn Contest.needs_makeup(self, slot: Slot) -> Bool {
 
 pub fn Contest.is_makeup(self, slot: Slot) -> Bool { not @was_lined_up(slot) }
 
+pub fn Contest.is_for_makeup(self, group: Group) -> Bool {
+  group.student_ids.any(student_id => @is_makeup(Slot { student_id, round: group.round }))
+}
+
 fn Contest.makeups_owed(self) -> List<Slot> {
   @contestants.flat_map(id => @rounds_owed(id).map(round => Slot { student_id: id, round }))
 }

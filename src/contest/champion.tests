@@ -22,6 +22,6 @@ test "no champion is named while an appeal or a makeup word is outstanding" {
   expect bee.name_champion("a") fails e and e.message.contains("while a makeup word is owed")
   bee.call_to_board(bee.queue()[0])
   expect bee.name_champion("a") fails e and e.message.contains("while a makeup word is owed")
-  bee.record("w5", any_word, :wrong)
+  bee.record("w5", any_word, marks_for("c", :wrong))
   bee.name_champion("a")
 }

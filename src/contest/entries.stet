@@ -55,6 +55,6 @@ pub fn Contest.stand_in(edit self, student_id: Str) {
   if @stand_in_refusal(student_id) is some(reason) { fail calls.invalid(reason) }
   if not @stand_ins.has(student_id) { @stand_ins.push(student_id) }
 
-  // The latest verdict may be their own miss, or the one right answer that has put them out.
+  // The latest verdicts may include their own miss, or the one right answer that has put them out.
   @is_verdict_fresh = false
 }

@@ -49,7 +49,10 @@ pub fn Contest.begin_round(edit self, round: Int) {
 
   // Anyone who is still at the board is making up a word, so they aren't in the new round.
   prove if is_sound(self) and @at_board is some(reading) {
-    not @was_lined_up(reading.slot) and not fair_play.owes_nothing(self, reading.slot.student_id)
+    every student_id in reading.group.student_ids {
+      not @was_lined_up(Slot { student_id, round: reading.group.round })
+        and not fair_play.owes_nothing(self, student_id)
+    }
   }
 
   @lineups.push(@next_lineup())
@@ -75,7 +78,7 @@ pub fn Contest.queue(self) -> List<Slot> {
   }
 
   this_round = @yet_to_write().map(student_id => Slot { student_id, round: @round() })
-  (@makeups_owed() + this_round).filter(slot => @at_board?.slot != slot)
+  (@makeups_owed() + this_round).filter(slot => not @is_at_board(slot))
 }
 
 // Says why the word at this place in the queue can't be read now, if it can't.
@@ -92,7 +95,7 @@ pub fn Contest.call_to_board(edit self, slot: Slot) {
   place = @queue().find(slot) else fail calls.invalid("That student isn't waiting for that word.")
   if @call_refusal(slot, place) is some(reason) { fail calls.invalid(reason) }
   prove if is_sound(self) { fair_play.is_left(self, slot.student_id) }
-  @at_board = Reading { slot, word_id: draw(edit @deck, place) }
+  @at_board = Reading { group: alone(slot), word_id: draw(edit @deck, place) }
   @is_verdict_fresh = false
 }
 
@@ -114,26 +117,49 @@ fn Contest.reading_of(self, word_id: Str) -> Reading {
 // The new word is the first that isn't listed for someone else, or else the last that is.
 pub fn Contest.swap_word(edit self, word_id: Str) {
   claim if is_sound(old self) { is_sound(self) }
-  claim if succeeds { draws_word(old self, self) }
+  claim if succeeds {
+    draws_word(old self, self) and @at_board?.group == (old @at_board)?.group
+  }
 
-  slot = @reading_of(word_id).slot
+  group = @reading_of(word_id).group
   if @deck.is_empty() { fail calls.invalid("There's no word left to swap it for.") }
   place = min(@queue().size, @deck.size - 1)
-  @at_board = Reading { slot, word_id: draw(edit @deck, place) }
+  @at_board = Reading { group, word_id: draw(edit @deck, place) }
 }
 
-pub fn Contest.record(edit self, word_id: Str, word: Word, verdict: Verdict) {
+// The marks may come in any order.
+pub fn Contest.record(edit self, word_id: Str, word: Word, marks: [Mark]) {
   claim if is_sound(old self) { is_sound(self) }
 
-  slot = @reading_of(word_id).slot
-  @turns.push(Turn { slot, word, verdict })
+  group = @reading_of(word_id).group
+  writers = group.student_ids
+  is_complete = writers.all(id => marks.count(mark => mark.student_id == id) == 1)
+  if not is_complete or not marks.all(mark => writers.has(mark.student_id)) {
+    fail calls.invalid("Give one mark to each student who is at the board now.")
+  }
+
+  @turns.append(List.filled_by(writers.size, place => {
+    student_id = writers[place]
+    Turn {
+      slot: Slot { student_id, round: group.round },
+      word,
+      verdict: if marks.has(Mark { student_id, verdict: :right }) { :right } else { :wrong },
+      place_in_group: place,
+    }
+  }))
+
   @at_board = none
   @is_verdict_fresh = true
 }
 
+// How many of the last turns are the latest group's. It's 0 once the bee has moved on from them.
+pub fn Contest.fresh_turn_count(self) -> Int {
+  if @is_verdict_fresh and @turns.last() is some(last) { last.place_in_group + 1 } else { 0 }
+}
+
 pub fn Contest.can_correct(self, turn_index: Int) -> Bool {
   turn = @turns.get(turn_index) else return false
-  @is_verdict_fresh and turn_index == @turns.size - 1 and turn.appeal is none
+  turn_index >= @turns.size - @fresh_turn_count() and turn.appeal is none
 }
 
 pub fn Contest.correct(edit self, turn_index: Int, verdict: Verdict) {
@@ -148,8 +174,7 @@ pub fn Contest.correct(edit self, turn_index: Int, verdict: Verdict) {
 pub fn Contest.withdraw(edit self, student_id: Str) {
   claim if is_sound(old self) { is_sound(self) }
 
-  is_at_board = @at_board?.slot.student_id == student_id
-  if not is_at_board and not @queue().any(slot => slot.student_id == student_id) {
+  if not @is_writing(student_id) and not @queue().any(slot => slot.student_id == student_id) {
     fail calls.invalid("Only a student who is due to write can be withdrawn.")
   }
 
@@ -164,5 +189,12 @@ pub fn Contest.withdraw(edit self, student_id: Str) {
   }
 
   @withdrawn.push(student_id)
-  if is_at_board { @at_board = none }
+  if @at_board is some(reading) { @at_board = reading.without(student_id) }
+}
+
+// This is none if nobody else is writing the word, which is then spent.
+fn Reading.without(self, student_id: Str) -> Reading? {
+  student_ids = @group.student_ids.filter(id => id != student_id)
+  if student_ids.is_empty() { return none }
+  Reading { group: Group { student_ids, round: @group.round }, word_id: @word_id }
 }

@@ -50,7 +50,8 @@ test "a swapped word is spent, and can't be judged" {
   bee.call_to_board(bee.queue()[0])
   bee.swap_word("w0")
   expect bee.at_board?.word_id == "w2" and bee.deck == ["w1"]
-  expect bee.record("w0", any_word, :wrong) fails e and e.message.contains("no longer at the board")
+  expect bee.record("w0", any_word, marks_for("a", :wrong)) fails e
+    and e.message.contains("no longer at the board")
   bee.swap_word("w2")
   expect bee.swap_word("w1") fails e and e.message.contains("no word left")
 }
@@ -61,7 +62,7 @@ test "the latest verdict can be corrected until the bee moves on" {
   write(edit bee, "a", :right)
   bee.call_to_board(bee.queue()[0])
   expect bee.correct(0, :wrong) fails _
-  bee.record("w1", any_word, :wrong)
+  bee.record("w1", any_word, marks_for("b", :wrong))
   expect bee.correct(each(-1, 0, 2), :wrong) fails _
   bee.correct(1, :right)
   expect bee.remaining() == ["a", "b"]
@@ -84,4 +85,36 @@ test "the only student who was right can't be withdrawn" {
   bee.begin_round(1)
   write(edit bee, "a", :right)
   expect bee.withdraw("a") fails e and e.message.contains("due to write")
+}
+
+// ## Groups
+
+test "a group's marks are taken in any order, if there's just one for each writer" {
+  var bee = with_group("a b c d", writers: "a b c")
+  for students in ["", "a b", "a a b", "a b c c", "a b c d", "a b d"] {
+    expect bee.record("w0", any_word, marks_for(students, :right)) fails e
+      and e.message.starts_with("Give one mark to each student")
+  }
+
+  expect bee == with_group("a b c d", writers: "a b c")
+  bee.record("w0", any_word, marks_for("c", :wrong) + marks_for("b a", :right))
+  expect bee.turns.map(it => (it.slot.student_id, it.verdict))
+    == [("a", :right), ("b", :right), ("c", :wrong)]
+}
+
+test "any of the latest group's verdicts can be corrected, and none from before" {
+  var bee = with_group("a b c d", writers: "a b c")
+  judge(edit bee, missed_by: "b c")
+  _ = appeal_latest(edit bee, "b")
+  expect [0, 1, 2].map(index => bee.can_correct(index)) == [true, false, true]
+  write(edit bee, "d", :right)
+  expect [0, 1, 2, 3].map(index => bee.can_correct(index)) == [false, false, false, true]
+}
+
+test "the others go on with their word when a writer is withdrawn, until none is left" {
+  var bee = with_group("a b c", writers: "a b")
+  bee.withdraw("a")
+  expect bee.at_board == Reading { group: Group { student_ids: ["b"], round: 1 }, word_id: "w0" }
+  bee.withdraw("b")
+  expect bee.at_board is none and bee.turns.is_empty() and not bee.deck.has("w0")
 }
