@@ -4,7 +4,7 @@ import server/two_worlds
 import ./account { joined, signed_in }
 import ./appeals
 import ./bees
-import ./classroom { Classroom, answer_id, call_up, play_round, pupil, write }
+import ./classroom { Classroom, answer_id, call_up, play_round, pupil, set_size, write }
 import ./desk
 import ./judging
 import ./main { play }
@@ -89,7 +89,7 @@ fn set_up_class(name: Str) -> Customer {
 
 // Most calls only work at one point in a bee, so this leaves bees at several.
 fn set_up_bees(class: Classroom, name: Str) {
-  _ = another_bee(class, name)
+  set_size(another_bee(class, name), 2)
 
   finished = another_bee(class, name)
   play_round(finished, missed_by: ["left-{name}"])

@@ -1,9 +1,10 @@
 // A class for the scenes to share. Amina, Baraka and Chege compete, and Juma judges.
+import calls
 import server/scenarios { TestClient }
 import ./bees
 import ./board { Attempt, Board }
-import ./contest { Mark, Standing, Verdict }
-import ./desk
+import ./contest { GroupSize, Mark, Standing, Verdict }
+import ./desk { Waiting }
 import ./judging
 import ./people { invited }
 import ./students
@@ -67,11 +68,14 @@ pub fn standings(room: Classroom) -> List<Standing> {
   board_of(room).entrants.map(it => it.standing)
 }
 
-// Calls a student for the first word that they're due.
+pub fn ids_of(due: Waiting) -> List<Text> { due.writers.map(it => it.student_id) }
+
+// Calls a student for the first word that they're due, along with the rest of their group.
 pub fn call_up(room: Classroom, name: Str) {
   queue = room.teacher.send(Server.desk.plan(room.id)).queue
-  due = queue.first_where(it => it.name == name) else panic("they aren't due")
-  room.teacher.send(Server.desk.call_to_board(room.id, due.student_id, due.round))
+  due = queue.first_where(it => it.writers.any(writer => writer.name == name))
+    else panic("they aren't due")
+  room.teacher.send(Server.desk.call_to_board(room.id, ids_of(due), due.round))
 }
 
 // The id of the word at the board.
@@ -95,6 +99,34 @@ pub fn play_round(room: Classroom, missed_by: [Str] = []) {
   room.teacher.send(Server.desk.begin_round(room.id, board_of(room).round + 1))
   for due in room.teacher.send(Server.desk.plan(room.id)).queue {
     if due.is_makeup { continue }
-    write(room, due.name, if missed_by.has(due.name) { :wrong } else { :right })
+    call_up(room, due.writers[0].name)
+    hand_in(room, missed_by: missed_by)
   }
+}
+
+// Marks everyone at the board right, but the students in `missed_by`.
+pub fn hand_in(room: Classroom, missed_by: [Str] = []) {
+  answer = room.judge.client.send(Server.judging.answer(room.id)) else panic("nobody is there")
+  marks = answer.writers.map(it => {
+    Mark {
+      student_id: it.student_id,
+      verdict: if missed_by.has(it.name) { :wrong } else { :right },
+    }
+  })
+
+  room.judge.client.send(Server.judging.record(room.id, answer.word_id, marks))
+}
+
+pub fn set_size(room: Classroom, size: GroupSize) {
+  was = room.teacher.send(Server.desk.plan(room.id)).group_size
+  _ = room.teacher.send(Server.desk.set_group_size(room.id, calls.Edit.of(was, size)))
+}
+
+// Dalia and Eshe compete too, and round 1 has begun. Returns the class, and those two.
+pub fn class_of_five(size: GroupSize) -> (Classroom, Pupil, Pupil) {
+  (room, dalia, eshe) = (new_classroom(), pupil("dalia"), pupil("eshe"))
+  room.teacher.send(Server.students.enter(room.id, [dalia.id, eshe.id]))
+  set_size(room, size)
+  room.teacher.send(Server.desk.begin_round(room.id, 1))
+  (room, dalia, eshe)
 }

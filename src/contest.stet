@@ -5,6 +5,7 @@
 part contest/appeals
 part contest/champion
 part contest/entries
+part contest/groups
 part contest/lemmas
 part contest/rounds
 part contest/standing
@@ -23,6 +24,8 @@ pub data Slot { student_id: Text, round: Int }
 
 // The students who write one word at the same time. There may be just one.
 pub data Group { student_ids: List<Text>, round: Int }
+
+pub type GroupSize = Int where 1 <= it <= 60, "Choose from 1 to 60 writers."
 
 // A word that has been read out, and not yet judged.
 pub data Reading { group: Group, word_id: Text } where not group.student_ids.is_empty()
@@ -64,6 +67,7 @@ pub data Contest {
   is_verdict_fresh: Bool = false,  // Whether the bee has yet to move on from the last group.
   champion_id: Text? = none,
   stand_ins: List<Text> = [],  // The contestants who have taken the judge's seat, now or earlier.
+  group_size: GroupSize = 1,
 }
 
 // This is 0 until the bee begins.

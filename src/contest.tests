@@ -14,8 +14,9 @@ pub fn contest_of(students: Str, word_count: Int = 100) -> Contest {
 
 // Has a student write the first word that they're due.
 pub fn write(edit bee: Contest, student_id: Str, verdict: Verdict) {
-  slot = bee.queue().first_where(it => it.student_id == student_id) else panic("they aren't due")
-  bee.call_to_board(slot)
+  group =
+    bee.queue().first_where(it => it.student_ids == [student_id]) else panic("they aren't due")
+  bee.call_to_board(group)
   judge(edit bee, missed_by: if verdict is :wrong { student_id } else { "" })
 }
 
@@ -35,12 +36,11 @@ pub fn judge(edit bee: Contest, missed_by: Str = "") {
   bee.record(reading.word_id, word_with(reading.word_id), marks)
 }
 
-// Round 1 has begun, and `writers` are at the board with "w0".
-pub fn with_group(students: Str, writers: Str) -> Contest {
-  var bee = contest_of(students)
+// Round 1 has begun, and the first group is at the board with "w0".
+pub fn with_group(students: Str, size: GroupSize) -> Contest {
+  var bee = Contest { ..contest_of(students), group_size: size }
   bee.begin_round(1)
-  group = Group { student_ids: ids_of(writers), round: 1 }
-  bee.at_board = Reading { group, word_id: bee.deck.remove(0) }
+  bee.call_to_board(bee.queue()[0])
   bee
 }
 

@@ -117,8 +117,8 @@ fn take_step(edit bee: Contest, edit rng: Rng) -> Event {
 }
 
 fn can_go_on(bee: Contest) -> Bool {
-  for place, slot in bee.queue() {
-    if bee.call_refusal(slot, place) is none { return true }
+  for place, group in bee.queue() {
+    if bee.call_refusal(group, place) is none { return true }
   }
 
   bee.at_board is not none

@@ -1,24 +1,18 @@
 // What the teacher sees and does while running a bee.
-import calls
+import calls { Edit }
 import server/backend { User }
 import ./access
 import ./account { name_of }
 import ./as_given { is_teaching }
-import ./contest { Slot }
+import ./board { Writer }
+import ./contest { Contest, Group, GroupSize }
 import ./fair_play
 import ./state { Bee, State }
 import ./word { Word }
 
 // A word that's waiting to be read. `word` is none if the list has run out, and `refusal` says why
 // it can't be read yet.
-pub data Waiting {
-  student_id: Text,
-  name: Text,
-  round: Int,
-  is_makeup: Bool,
-  word: Word?,
-  refusal: Text?,
-}
+pub data Waiting { writers: List<Writer>, round: Int, is_makeup: Bool, word: Word?, refusal: Text? }
 
 // What comes once the round's words have all been read.
 pub type NextStep =
@@ -27,19 +21,24 @@ pub type NextStep =
   | wait(reason: Text)
 
 // `everyone_missed` says that beginning the next round would forgive this one's misses.
-pub data Plan { queue: List<Waiting>, next_step: NextStep, words_left: Int, everyone_missed: Bool }
+pub data Plan {
+  queue: List<Waiting>,
+  next_step: NextStep,
+  words_left: Int,
+  everyone_missed: Bool,
+  group_size: GroupSize,
+}
 
 export query plan(user: User, db: State, id: Text) -> Plan {
   (bee, by_id) = (access.bee(db, user, id, :see_plans), access.words(db, user, id))
   var queue = List<Waiting>()
-  for place, slot in bee.contest.queue() {
+  for place, group in bee.contest.queue() {
     queue.push(Waiting {
-      student_id: slot.student_id,
-      name: name_of(db, slot.student_id),
-      round: slot.round,
-      is_makeup: bee.contest.is_makeup(slot),
+      writers: board.writers(db, group),
+      round: group.round,
+      is_makeup: bee.contest.is_for_makeup(group),
       word: bee.contest.deck.get(place).map(word_id => by_id[word_id]),
-      refusal: bee.contest.call_refusal(slot, place),
+      refusal: bee.contest.call_refusal(group, place),
     })
   }
 
@@ -49,6 +48,7 @@ export query plan(user: User, db: State, id: Text) -> Plan {
     next_step: next_step(db, bee),
     words_left: bee.contest.deck.size,
     everyone_missed: round > 0 and bee.contest.everyone_missed(round),
+    group_size: bee.contest.group_size,
   }
 }
 
@@ -69,6 +69,24 @@ fn what_is_missing(bee: Bee) -> Text? {
   none
 }
 
+export mutation set_group_size(
+  user: User,
+  edit db: State,
+  id: Text,
+  size: Edit<GroupSize>,
+) -> GroupSize {
+  // Nothing else changes, so a group that's at the board stays as it is.
+  claim if succeeds {
+    (old db).bees.row(id)?.contest is some(was)
+      and db.bees.row(id)?.contest == Contest { ..was, group_size: result }
+  }
+
+  var bee = access.bee(db, user, id, :run)
+  bee.contest.group_size = size.over(bee.contest.group_size)
+  db.bees.put(id, bee)
+  bee.contest.group_size
+}
+
 export mutation begin_round(user: User, edit db: State, id: Text, round: Int) {
   var bee = access.bee(db, user, id, :run)
   if what_is_missing(bee) is some(reason) { fail calls.invalid(reason) }
@@ -76,9 +94,15 @@ export mutation begin_round(user: User, edit db: State, id: Text, round: Int) {
   db.bees.put(id, bee)
 }
 
-export mutation call_to_board(user: User, edit db: State, id: Text, student_id: Text, round: Int) {
+export mutation call_to_board(
+  user: User,
+  edit db: State,
+  id: Text,
+  student_ids: List<Text>,
+  round: Int,
+) {
   var bee = access.bee(db, user, id, :run)
-  bee.contest.call_to_board(Slot { student_id, round })
+  bee.contest.call_to_board(Group { student_ids, round })
   db.bees.put(id, bee)
 }
 

@@ -169,7 +169,7 @@ test "only the teacher runs the bee, and only the judge records a verdict" {
       expect caller.post_call(Server.desk.plan(room.id)).status() == status
       for call in [
         Server.desk.begin_round(room.id, 2),
-        Server.desk.call_to_board(room.id, room.baraka.id, 1),
+        Server.desk.call_to_board(room.id, [room.baraka.id], 1),
         Server.desk.swap_word(room.id, word_id),
         Server.desk.withdraw(room.id, room.baraka.id),
         Server.desk.name_champion(room.id, room.amina.id),
@@ -227,7 +227,7 @@ test "of calls or verdicts that are sent at once, exactly one is taken" {
       ids = [room.amina.id, room.baraka.id, room.chege.id]
       called = tasks.map_index(
         3,
-        i => room.teacher.post_call(Server.desk.call_to_board(room.id, ids[i], 1)),
+        i => room.teacher.post_call(Server.desk.call_to_board(room.id, [ids[i]], 1)),
       )
       expect called.count(reply => reply.status() == 200) == 1
 

@@ -11,6 +11,7 @@ pub fn has_same_plan(was: Bee, now: Bee) -> Bool {
     and was.contest.contestants == now.contest.contestants
     and was.contest.withdrawn == now.contest.withdrawn
     and was.contest.stand_ins == now.contest.stand_ins
+    and was.contest.group_size == now.contest.group_size
     and was.contest.deck == now.contest.deck
     and was.contest.lineups == now.contest.lineups
     and was.contest.champion_id == now.contest.champion_id

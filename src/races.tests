@@ -168,8 +168,8 @@ test "of two calls to the board, exactly one is accepted" (lead: Lead) {
     room.teacher.send(Server.desk.begin_round(room.id, 1))
     (is_amina, is_baraka) = race(
       lead,
-      () => room.teacher.post_call(Server.desk.call_to_board(room.id, room.amina.id, 1)),
-      () => room.teacher.post_call(Server.desk.call_to_board(room.id, room.baraka.id, 1)),
+      () => room.teacher.post_call(Server.desk.call_to_board(room.id, [room.amina.id], 1)),
+      () => room.teacher.post_call(Server.desk.call_to_board(room.id, [room.baraka.id], 1)),
     )
     expect is_amina != is_baraka
       and names_at_board(room) == [if is_amina { "amina" } else { "baraka" }]

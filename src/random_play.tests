@@ -114,7 +114,7 @@ fn move_on(room: Classroom, edit notes: Notes, edit rng: Rng) {
     room.teacher.send(Server.desk.begin_round(room.id, round))
     notes.events.push(:new_round)
   } else if rng.choice(ready) is some(due) {
-    room.teacher.send(Server.desk.call_to_board(room.id, due.student_id, due.round))
+    room.teacher.send(Server.desk.call_to_board(room.id, classroom.ids_of(due), due.round))
     expect due.word?.characters == characters_at_board(room)
     notes.read_out(characters_at_board(room))
   }
@@ -226,7 +226,8 @@ fn compare_buttons(room: Classroom, tab: BrowserTab) {
   }
 
   for due in plan.queue {
-    expect tab.is_enabled("Call {due.name} for round {due.round}") == (due.refusal is none)
+    expect tab.is_enabled("Call {due.writers[0].name} for round {due.round}")
+      == (due.refusal is none)
   }
 }
 

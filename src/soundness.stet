@@ -86,7 +86,8 @@ pub spec fn has_settled_rounds(bee: Contest) -> Bool {
 pub spec fn has_fit_lineup(bee: Contest) -> Bool {
   lineup = bee.lineups.last() else return true
   round = bee.lineups.size
-  (any id in lineup { not bee.withdrawn.has(id) })
+  has_no_repeats(lineup)
+    and (any id in lineup { not bee.withdrawn.has(id) })
     and (every id in lineup { bee.contestants.has(id) and owes_nothing(bee, id) })
     and every turn in bee.turns {
       if lineup.has(turn.slot.student_id) {

@@ -165,11 +165,13 @@ pub State is saved_state.Stored {
     proved require kept_seats_students
 
     starts_blank = bees.all_changes(before.bees, (_, old_bee, new_bee) => {
-      added = new_bee else return true
-      old_bee is not none or added.contest == Contest { contestants: added.contest.contestants }
+      added = new_bee?.contest else return true
+      old_bee is not none
+        or added == Contest { contestants: added.contestants, group_size: added.group_size }
     })
 
-    kept_starts_blank = tx.keeps_rule("a new bee has nothing but its students", starts_blank)
+    kept_starts_blank =
+      tx.keeps_rule("a new bee has nothing but its students and its group size", starts_blank)
     proved require kept_starts_blank
 
     fair_edits = all_edits(before, after, (id, was, now) => {

@@ -122,6 +122,7 @@ test "only its teacher runs a bee" {
     (two_rounds(), Contest { ..two_rounds(), deck: [] }),
     (two_rounds(), Contest { ..two_rounds(), champion_id: "a" }),
     (contest_of("a b c"), contest_of("a")),
+    (mid_round(), Contest { ..mid_round(), group_size: 2 }),
     (contest_of("a b"), changed(contest_of("a b"), bee => bee.begin_round(1))),
     (mid_round(), changed(mid_round(), bee => bee.withdraw("b"))),
     (mid_round(), changed(mid_round(), bee => bee.swap_word("w3"))),
@@ -188,14 +189,14 @@ test "no turn is erased, and a finished bee never changes" {
   expect rule_against("li", Contest { ..two_rounds(), champion_id: "a" }, two_rounds()) == rule
 }
 
-test "a new bee has nothing but its students" {
+test "a new bee has nothing but its students and its group size" {
   rigged = Bee {
     ..bee_of("li"),
     contest: each(Contest { lineups: [[]] }, Contest { turns: two_rounds().turns }),
   }
 
   expect broken_rule(State {}, "li", db => db.bees.put("new", rigged))
-    == "a new bee has nothing but its students"
+    == "a new bee has nothing but its students and its group size"
 }
 
 test "no lineup, withdrawal or entry is undone" {
@@ -433,7 +434,7 @@ test "a stand-in judge stays out" {
 // ## The same rules, for a group
 
 // A, B and C are writing "w0", and D is waiting.
-fn trio() -> Contest { with_group("a b c d", writers: "a b c") }
+fn trio() -> Contest { with_group("a b c d", size: 3) }
 
 fn judged_trio() -> Contest { changed(trio(), bee => judge(edit bee, missed_by: "b")) }
 
@@ -466,7 +467,7 @@ test "only the latest group's verdicts can change, and no turn can be moved into
 
 test "nobody joins a group at the board, or leaves it unless they're withdrawn" {
   expect rule_against("li", trio(), changed(trio(), bee => bee.withdraw("b"))) is none
-  expect rule_against("li", trio(), with_group("a b c d", writers: each("a c", "a b c d")))
+  expect rule_against("li", trio(), with_group("a b c d", size: each(2, 4)))
     == "only an unused word is read, and none is unused again"
 }
 

@@ -95,6 +95,7 @@ export mutation rematch(
 ) -> Text {
   earlier = access.bee(db, user, id, :see_plans)
   var bee = Bee { title, teacher_id: user.id }
+  bee.contest.group_size = earlier.contest.group_size
   bee.contest.enter(earlier.contest.contestants.filter(student_id => is_student_id(tx, student_id)))
   prove bee.contest.contestants.all(student_id => is_student_id(tx, student_id))
   if earlier.judge_id is some(judge_id)

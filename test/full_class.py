@@ -35,10 +35,10 @@ def set_up(teacher):
 
 def read_queue(teacher, judge, bee, is_right):
     for due in teacher.call("desk/plan", id=bee)["queue"]:
-        teacher.call("desk/call_to_board", id=bee, student_id=due["student_id"], round=due["round"])
+        ids = [writer["student_id"] for writer in due["writers"]]
+        teacher.call("desk/call_to_board", id=bee, student_ids=ids, round=due["round"])
         answer = judge.call("judging/answer", id=bee)
         assert answer["word"] == due["word"]
-        ids = [writer["student_id"] for writer in answer["writers"]]
         marks = [{"student_id": it, "verdict": "right" if is_right(it) else "wrong"} for it in ids]
         judge.call("judging/record", id=bee, word_id=answer["word_id"], marks=marks)
 

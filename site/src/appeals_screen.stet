@@ -108,7 +108,9 @@ view MakeupWords(id: Text, student_id: Text) {
   live plan = Server.desk.plan(id)
 
   <ul class="list owed">
-    for due in @plan?.queue else [] if due.student_id == student_id key due.round {
+    for due in @plan?.queue else []
+        if due.writers is [only] and only.student_id == student_id
+        key due.round {
       <li>
         <div>"Round {due.round}"</div>
         if due.word is some(entry) {

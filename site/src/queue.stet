@@ -1,10 +1,10 @@
 // The words that are waiting to be read, with the makeup words first.
 import icons { Icon }
 import widgets/dialog
-import ../../src/board { Board }
+import ../../src/board { Board, Writer }
 import ../../src/desk { Plan, Waiting }
 import ./hanzi { WordLine }
-import ./wording { round_label }
+import ./wording { name_group, round_label }
 
 pub view Queue(id: Text, plan: Plan, scene: Board) {
   live makeups = plan.queue.filter(it => it.is_makeup)
@@ -33,10 +33,10 @@ pub view Queue(id: Text, plan: Plan, scene: Board) {
 
 view Rows(id: Text, rows: List<Waiting>, scene: Board) {
   <ul class="list">
-    for due in rows key (due.student_id, due.round) {
+    for due in rows key (ids_of(due), due.round) {
       <li>
         <div class="who">
-          <strong>{due.name}</strong>
+          <strong>{name_group(due.writers)}</strong>
           if due.is_makeup { <small>{round_label(due.round, true)}</small> }
           if due.refusal is some(reason) { <small>{reason}</small> }
         </div>
@@ -46,26 +46,32 @@ view Rows(id: Text, rows: List<Waiting>, scene: Board) {
         <span class="buttons">
           <button
             class="small"
-            aria-label="Call {due.name} for round {due.round}"
+            aria-label="Call {name_group(due.writers)} for round {due.round}"
             disabled={scene.at_board is not none or due.refusal is not none}
-            on.click={await Server.desk.call_to_board(id, due.student_id, due.round)}
+            on.click={await call(id, due)}
           >
             "Call"
           </button>
-          <WithdrawButton id={id} scene={scene} student_id={due.student_id} name={due.name}/>
+          for writer in due.writers {
+            <WithdrawButton id={id} scene={scene} writer={writer}/>
+          }
         </span>
       </li>
     }
   </ul>
 }
 
-pub view WithdrawButton(id: Text, scene: Board, student_id: Text, name: Text) {
+fn ids_of(due: Waiting) -> List<Text> { due.writers.map(it => it.student_id) }
+
+pub fn call(id: Text, due: Waiting) { await Server.desk.call_to_board(id, ids_of(due), due.round) }
+
+pub view WithdrawButton(id: Text, scene: Board, writer: Writer) {
   <button
-    key={student_id}
+    key={writer.student_id}
     class="ghost icon small"
-    aria-label="Withdraw {name}"
-    title="Withdraw {name}"
-    on.click={await withdraw(id, scene, student_id, name)}
+    aria-label="Withdraw {writer.name}"
+    title="Withdraw {writer.name}"
+    on.click={await withdraw(id, scene, writer.student_id, writer.name)}
   >
     <Icon name={icons.user_x}/>
   </button>

@@ -7,6 +7,7 @@ import ../../src/desk { Plan }
 import ../../src/judging { Answer }
 import ./queue { Queue, WithdrawButton }
 import ./stage { Stage }
+import ./wording { name_group }
 
 pub view TeacherPanel(bee: Summary, scene: Board) {
   live plan = Server.desk.plan(bee.id)
@@ -72,21 +73,18 @@ view WhileWriting(bee: Summary, scene: Board, answer: Answer) {
       <Icon name={icons.refresh_cw}/>"Swap word"
     </button>
     for writer in answer.writers {
-      <WithdrawButton id={bee.id} scene={scene} student_id={writer.student_id} name={writer.name}/>
+      <WithdrawButton id={bee.id} scene={scene} writer={writer}/>
     }
   </div>
 }
 
 view NextButton(id: Text, plan: Plan) {
   if plan.queue.first_where(it => it.refusal is none) is some(due) {
-    <button
-      class="primary next"
-      on.click={await Server.desk.call_to_board(id, due.student_id, due.round)}
-    >
+    <button class="primary next" on.click={await queue.call(id, due)}>
       if due.is_makeup {
-        "Call {due.name} for a makeup word"
+        "Call {name_group(due.writers)} for a makeup word"
       } else {
-        "Call {due.name} to the board"
+        "Call {name_group(due.writers)} to the board"
       }
     </button>
     if plan.next_step is :begin_round(round) {

@@ -64,38 +64,16 @@ pub fn Contest.begin_round(edit self, round: Int) {
   proof if is_sound(old self) { new_round_is_sound(old self, self, @lineups[round - 1]) }
 }
 
-// The words that are waiting to be read. The first gets the top of the deck, and so on down.
-pub fn Contest.queue(self) -> List<Slot> {
-  // Nobody is listed who has written that word already, or who isn't due to.
-  claim every slot in result {
-    not fair_play.has_written(self, slot.student_id, slot.round)
-      and not @withdrawn.has(slot.student_id)
-      and if @was_lined_up(slot) {
-        slot.round == @round()
-      } else {
-        @rounds_owed(slot.student_id).has(slot.round)
-      }
-  }
-
-  this_round = @yet_to_write().map(student_id => Slot { student_id, round: @round() })
-  (@makeups_owed() + this_round).filter(slot => not @is_at_board(slot))
-}
-
-// Says why the word at this place in the queue can't be read now, if it can't.
-pub fn Contest.call_refusal(self, slot: Slot, place: Int) -> Text? {
-  if place >= @deck.size { return "There's no word left for them. Add more words." }
-  if @is_makeup(slot) { @makeup_refusal(slot) } else { none }
-}
-
-pub fn Contest.call_to_board(edit self, slot: Slot) {
+// The caller names the whole group, so that a screen that's out of date can't call another.
+pub fn Contest.call_to_board(edit self, group: Group) {
   claim if is_sound(old self) { is_sound(self) }
-  claim if succeeds { draws_word(old self, self) }
+  claim if succeeds { draws_word(old self, self) and @at_board?.group == group }
 
   if @at_board is not none { fail calls.invalid("Someone is at the board already.") }
-  place = @queue().find(slot) else fail calls.invalid("That student isn't waiting for that word.")
-  if @call_refusal(slot, place) is some(reason) { fail calls.invalid(reason) }
-  prove if is_sound(self) { fair_play.is_left(self, slot.student_id) }
-  @at_board = Reading { group: alone(slot), word_id: draw(edit @deck, place) }
+  place = @queue().find(group)
+    else fail calls.invalid("The list has changed, so choose again whom to call.")
+  if @call_refusal(group, place) is some(reason) { fail calls.invalid(reason) }
+  @at_board = Reading { group, word_id: draw(edit @deck, place) }
   @is_verdict_fresh = false
 }
 
@@ -114,7 +92,7 @@ fn Contest.reading_of(self, word_id: Str) -> Reading {
   fail calls.invalid("That word is no longer at the board.")
 }
 
-// The new word is the first that isn't listed for someone else, or else the last that is.
+// The new word is the first that isn't listed for another group, or else the last that is.
 pub fn Contest.swap_word(edit self, word_id: Str) {
   claim if is_sound(old self) { is_sound(self) }
   claim if succeeds {
@@ -174,7 +152,7 @@ pub fn Contest.correct(edit self, turn_index: Int, verdict: Verdict) {
 pub fn Contest.withdraw(edit self, student_id: Str) {
   claim if is_sound(old self) { is_sound(self) }
 
-  if not @is_writing(student_id) and not @queue().any(slot => slot.student_id == student_id) {
+  if not @is_writing(student_id) and not @queue().any(it => it.student_ids.has(student_id)) {
     fail calls.invalid("Only a student who is due to write can be withdrawn.")
   }
 

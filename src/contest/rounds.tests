@@ -3,8 +3,8 @@ test "one miss puts a student out, and the next round goes on without them" {
   play_round(edit bee, missed_by: "b")
   expect bee.standing("b") == :out(1) and bee.remaining() == ["a", "c"]
   bee.begin_round(2)
-  expect bee.queue().map(slot => slot.student_id) == ["a", "c"]
-  expect bee.call_to_board(Slot { student_id: "b", round: 2 }) fails _
+  expect bee.queue().map(group => group.student_ids) == [["a"], ["c"]]
+  expect bee.call_to_board(Group { student_ids: ["b"], round: 2 }) fails _
 }
 
 test "a round that everyone misses eliminates nobody, and brings nobody back" {
@@ -90,20 +90,20 @@ test "the only student who was right can't be withdrawn" {
 // ## Groups
 
 test "a group's marks are taken in any order, if there's just one for each writer" {
-  var bee = with_group("a b c d", writers: "a b c")
+  var bee = with_group("a b c d", size: 3)
   for students in ["", "a b", "a a b", "a b c c", "a b c d", "a b d"] {
     expect bee.record("w0", any_word, marks_for(students, :right)) fails e
       and e.message.starts_with("Give one mark to each student")
   }
 
-  expect bee == with_group("a b c d", writers: "a b c")
+  expect bee == with_group("a b c d", size: 3)
   bee.record("w0", any_word, marks_for("c", :wrong) + marks_for("b a", :right))
   expect bee.turns.map(it => (it.slot.student_id, it.verdict))
     == [("a", :right), ("b", :right), ("c", :wrong)]
 }
 
 test "any of the latest group's verdicts can be corrected, and none from before" {
-  var bee = with_group("a b c d", writers: "a b c")
+  var bee = with_group("a b c d", size: 3)
   judge(edit bee, missed_by: "b c")
   _ = appeal_latest(edit bee, "b")
   expect [0, 1, 2].map(index => bee.can_correct(index)) == [true, false, true]
@@ -112,7 +112,7 @@ test "any of the latest group's verdicts can be corrected, and none from before"
 }
 
 test "the others go on with their word when a writer is withdrawn, until none is left" {
-  var bee = with_group("a b c", writers: "a b")
+  var bee = with_group("a b c", size: 2)
   bee.withdraw("a")
   expect bee.at_board == Reading { group: Group { student_ids: ["b"], round: 1 }, word_id: "w0" }
   bee.withdraw("b")
