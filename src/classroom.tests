@@ -130,3 +130,17 @@ pub fn class_of_five(size: GroupSize) -> (Classroom, Pupil, Pupil) {
   room.teacher.send(Server.desk.begin_round(room.id, 1))
   (room, dalia, eshe)
 }
+
+// Each group on the teacher's list, with its word, as in "amina baraka 一".
+pub fn listed(room: Classroom) -> List<Text> {
+  room.teacher.send(Server.desk.plan(room.id)).queue.map(due => {
+    "{due.writers.map(it => it.name).join(" ")} {due.word?.characters else "none"}"
+  })
+}
+
+// What the class is shown of the latest group, as in "amina 一 right".
+pub fn verdicts(room: Classroom) -> List<Text> {
+  board_of(room).latest.map(it => {
+    "{it.name} {it.word.characters} {if it.is_right { "right" } else { "wrong" }}"
+  })
+}
