@@ -144,3 +144,17 @@ pub fn verdicts(room: Classroom) -> List<Text> {
     "{it.name} {it.word.characters} {if it.is_right { "right" } else { "wrong" }}"
   })
 }
+
+const given_names = ["Wanjiru", "Otieno", "Akinyi", "Mwangi", "Nafula", "Kipchoge"]
+const family_names = ["Kamau", "Odhiambo", "Wekesa", "Cheruiyot", "Mohamed"]
+
+// Amina, Baraka and Chege are joined by students with full names, to make a class of this many.
+pub fn large_class(count: Int, pasted: Str = numbers) -> Classroom {
+  room = new_classroom(pasted: pasted)
+  ids = List.filled_by(count - 3, i => {
+    invited("s{i}", shown_as: "{given_names[i % 6]} {family_names[i / 6 % 5]}").1
+  })
+
+  room.teacher.send(Server.students.enter(room.id, ids))
+  room
+}

@@ -34,9 +34,13 @@ pub view Queue(id: Text, plan: Plan, scene: Board) {
 view Rows(id: Text, rows: List<Waiting>, scene: Board) {
   <ul class="list">
     for due in rows key (ids_of(due), due.round) {
-      <li>
+      <li class.group={due.writers.size > 1}>
         <div class="who">
-          <strong>{name_group(due.writers)}</strong>
+          if due.writers is [only] {
+            <strong>{only.name}</strong>
+          } else {
+            <GroupNames id={id} scene={scene} writers={due.writers}/>
+          }
           if due.is_makeup { <small>{round_label(due.round, true)}</small> }
           if due.refusal is some(reason) { <small>{reason}</small> }
         </div>
@@ -52,13 +56,23 @@ view Rows(id: Text, rows: List<Waiting>, scene: Board) {
           >
             "Call"
           </button>
-          for writer in due.writers {
-            <WithdrawButton id={id} scene={scene} writer={writer}/>
-          }
+          if due.writers is [only] { <WithdrawButton id={id} scene={scene} writer={only}/> }
         </span>
       </li>
     }
   </ul>
+}
+
+// Each name has its own button, since writers are withdrawn one at a time.
+pub view GroupNames(id: Text, scene: Board, writers: List<Writer>) {
+  <div class="group-names">
+    for writer in writers {
+      <span>
+        <strong>{writer.name}</strong>
+        <WithdrawButton id={id} scene={scene} writer={writer}/>
+      </span>
+    }
+  </div>
 }
 
 fn ids_of(due: Waiting) -> List<Text> { due.writers.map(it => it.student_id) }

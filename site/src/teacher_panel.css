@@ -3,3 +3,4 @@
 .waiting p { flex: 1 1 12rem }
 .tick { width: 1.5rem; height: 1.5rem; color: var(--muted-foreground) }
 .done .tick { color: light-dark(#22753f, #7fd398) }
+.group-size :global(div:has(> label)) { flex: 0 1 10rem }

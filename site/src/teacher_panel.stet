@@ -1,11 +1,14 @@
 // The teacher runs the bee from here. One large button always does the next thing.
+import editing { Draft }
 import icons { Icon }
 import widgets/dialog
 import ../../src/bees { Summary }
 import ../../src/board { Board }
+import ../../src/contest { GroupSize }
 import ../../src/desk { Plan }
 import ../../src/judging { Answer }
-import ./queue { Queue, WithdrawButton }
+import ./layout { Field }
+import ./queue { GroupNames, Queue, WithdrawButton }
 import ./stage { Stage }
 import ./wording { name_group }
 
@@ -21,7 +24,7 @@ pub view TeacherPanel(bee: Summary, scene: Board) {
   }
   if scene.round > 0 { <Stage scene={scene} answer={@answer?.word}/> }
   if @plan is some(plan) {
-    if scene.round == 0 { <Checklist bee={bee} word_count={plan.words_left}/> }
+    if scene.round == 0 { <Checklist bee={bee} plan={plan}/> }
     if scene.at_board is not none {
       if @answer is some(answer) {
         <WhileWriting bee={bee} scene={scene} answer={answer}/>
@@ -29,13 +32,14 @@ pub view TeacherPanel(bee: Summary, scene: Board) {
     } else {
       <NextButton id={bee.id} plan={plan}/>
     }
+    <GroupSizeForm id={bee.id} size={plan.group_size}/>
     if scene.round > 0 {
       <Queue id={bee.id} plan={plan} scene={scene}/>
     }
   }
 }
 
-view Checklist(bee: Summary, word_count: Int) {
+view Checklist(bee: Summary, plan: Plan) {
   <section class="card stack">
     <h2>"Before round 1"</h2>
     <ul class="list checklist">
@@ -48,9 +52,10 @@ view Checklist(bee: Summary, word_count: Int) {
       <Chore
         to="/bees/{bee.id}/words"
         title="Add the words"
-        is_done={word_count >= max(1, bee.entered)}
+        is_done={plan.words_left >= max(1, bee.entered.ceil_div(plan.group_size))}
       >
-        "{word_count} so far. Each round takes one for each student who is in."
+        "{plan.words_left} so far. Each round takes one for each "
+        if plan.group_size == 1 { "student who is in." } else { "group." }
       </Chore>
     </ul>
     <p class="muted">
@@ -68,14 +73,27 @@ view Chore(to: Href, title: Str, is_done: Bool, children: view()) {
 
 view WhileWriting(bee: Summary, scene: Board, answer: Answer) {
   <div class="row waiting">
-    <p>"Read it out. {bee.judge else "The judge"} records the verdict."</p>
+    <p>"Read it out. {bee.judge else "The judge"} records the {if answer.writers.size == 1 { "verdict" } else { "verdicts" }}."</p>
     <button class="end" on.click={await Server.desk.swap_word(bee.id, answer.word_id)}>
       <Icon name={icons.refresh_cw}/>"Swap word"
     </button>
-    for writer in answer.writers {
-      <WithdrawButton id={bee.id} scene={scene} writer={writer}/>
-    }
+    if answer.writers is [only] { <WithdrawButton id={bee.id} scene={scene} writer={only}/> }
   </div>
+  if answer.writers.size > 1 { <GroupNames id={bee.id} scene={scene} writers={answer.writers}/> }
+}
+
+view GroupSizeForm(id: Text, size: GroupSize) {
+  var draft = Draft.of(size)
+
+  <form
+    class="one-line group-size"
+    edits={edit @draft}
+    key={id}
+    on.submit={await Server.desk.set_group_size(id, form)}
+  >
+    <Field label="Writers at a time" inputmode="numeric" value={edit @draft} required/>
+    <button disabled={@draft.value() == size}>"Set"</button>
+  </form>
 }
 
 view NextButton(id: Text, plan: Plan) {
