@@ -2,8 +2,10 @@
 import test_tabs { BrowserTab, css }
 import server/scenarios { wait }
 import ./classroom {
-  call_up, class_of_five, hand_in, large_class, listed, names_at_board, new_classroom, set_size,
+  Classroom, board_of, call_up, class_of_five, hand_in, large_class, listed, names_at_board,
+  new_classroom, set_size,
 }
+import ./appeals
 import ./desk
 import ./main { play }
 
@@ -86,5 +88,82 @@ test "the warning that words are short counts one for each group" with test_tabs
     expect tab.count(css(".alert.warning")) == 0
     tab.click("Call amina and 29 others to the board")
     expect names_at_board(room).size == 30
+  })
+}
+
+// ## The class
+
+test "each writer is told that it's their turn, and the word is shown once" with test_tabs {
+  play(() => {
+    (room, dalia, _) = class_of_five(2)
+    phones = [room.amina, room.chege, dalia].map(it => it.client.open_tab("/bees/{room.id}"))
+    call_up(room, "chege")
+    wait(3s)
+    expect phones.map(it => it.is_visible("It's your turn. Go to the board, and listen."))
+      == [false, true, true]
+    for phone in phones {
+      expect phone.texts(css(".writers li")) == ["chege", "dalia"]
+      expect not phone.received_text().contains("二")
+    }
+
+    hand_in(room, missed_by: ["dalia"])
+    wait(3s)
+    expect phones[0].texts(css(".square")) == ["二"]
+    expect phones[0].texts(css(".verdict")) == ["chege Right", "dalia Wrong"]
+    expect phones.map(it => it.is_visible("Appeal")) == [false, false, true]
+
+    dalia.client.send(Server.appeals.file(room.id, 1, :other, ""))
+    wait(3s)
+    expect phones[0].texts(css(".verdict")) == ["chege Right", "dalia Wrong, under appeal"]
+    phones[0].click("Rounds")
+    expect phones[0].texts(css(".mark")) == ["二 èr Right", "二 èr Wrong, under appeal"]
+  })
+}
+
+// Whether all of these are inside that part of the projector, and the part is inside the screen.
+fn are_within(tab: BrowserTab, items: Str, part: Str) -> Bool {
+  box = tab.bounding_box(css(part))
+  box.y + box.height <= 720.0
+    and box.x + box.width <= 1280.0
+    and tab.bounding_boxes(css(items)).all(it => {
+      it.y >= box.y
+        and it.y + it.height <= box.y + box.height + 1.0
+        and it.x >= box.x
+        and it.x + it.width <= box.x + box.width + 1.0
+    })
+}
+
+fn open_projector(room: Classroom) -> BrowserTab {
+  tab = room.teacher.open_tab("/projector/{room.id}")
+  tab.resize(1280, 720)
+  tab
+}
+
+test "the projector names a whole class, and then gives each verdict, without scrolling"
+    with test_tabs {
+  set_time_limit(2m)
+  play(() => {
+    (count, line) = each(
+      (30, "一, yi1"),
+      (
+        60,
+        "中华人民共和国/中華人民共和國, zhong1hua2 ren2min2 gong4he2guo2, the People's Republic of China",
+      ),
+    )
+    room = large_class(count, pasted: line)
+    set_size(room, 60)
+    room.teacher.send(Server.desk.begin_round(room.id, 1))
+    (tab, names) = (open_projector(room), board_of(room).entrants.map(it => it.name))
+    call_up(room, "amina")
+    wait(3s)
+    expect tab.texts(css(".writers li")) == names
+      and are_within(tab, ".stage, .writers li", ".front")
+
+    missed_by: [Str] = ["baraka", "Otieno Kamau", "Kipchoge Cheruiyot"]
+    hand_in(room, missed_by: missed_by)
+    wait(3s)
+    expect tab.texts(css(".verdict"))
+      == names.map(name => "{name} {if missed_by.has(name) { "Wrong" } else { "Right" }}")
+    expect tab.count(css(".squares")) == 1 and are_within(tab, ".stage, .verdict", ".front")
   })
 }

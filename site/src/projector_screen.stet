@@ -3,6 +3,7 @@
 import ../../src/bees
 import ../../src/board
 import ./bee_layout { Progress }
+import ./fitted { Fitted }
 import ./layout { Layout }
 import ./stage { Stage }
 import ./standings { Standings }
@@ -20,7 +21,7 @@ view ProjectorScreen(id: Text) at "/projector/{id}" in Layout {
     class.crowded={@scene.entrants.size > 24}
   >
     <header><h1>{@bee.title}</h1><Progress bee={@bee}/></header>
-    <div class="front"><Stage scene={@scene}/></div>
+    <Fitted class="front"><Stage scene={@scene}/></Fitted>
     <div class="names"><Standings scene={@scene}/></div>
   </main>
 }

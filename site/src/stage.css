@@ -16,3 +16,14 @@ p { font-size: 1em }
 .verdict.right { color: #12301f; background: #a5e3b5 }
 .announcement { padding: .4em .9em; border-radius: .4em; font-weight: 600; color: #3a2b05; background: #f1d38a }
 .trophy { width: 5em; height: 5em; color: #f1d38a; stroke-width: 1.25 }
+
+/* A large group leaves less room for its word. */
+.shared-word { display: flex; flex-flow: row wrap; align-items: center; justify-content: center; gap: .3em 1em }
+.shared-word.many :global(.squares) { font-size: 4.5em }
+.shared-word.many :global(.squares.long) { font-size: 3em }
+.writers { display: flex; flex-wrap: wrap; justify-content: center; gap: .3em; margin: 0; padding: 0; list-style: none; font-size: 1.2em }
+.writers.many { font-size: 1em }
+.writers li { margin: 0; padding: .2em .55em; border-radius: .4em; font-weight: 600; line-height: 1.2; text-align: start }
+.writers li:not(.verdict) { color: #fffdf5; background: #ffffff1f }
+.writers small { font-size: .75em; font-weight: 400; color: inherit }
+.sign { flex: none; width: 1em; height: 1em; stroke-width: 3 }

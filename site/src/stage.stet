@@ -17,6 +17,8 @@ pub view Stage(scene: Board, answer: Word? = none) {
       <Writing group={group} answer={answer}/>
     } else if scene.latest is [latest] {
       <Judged attempt={latest}/>
+    } else if scene.latest is [first, ..] {
+      <JudgedGroup first={first} attempts={scene.latest}/>
     } else {
       <EmptySquare/>
       <h2>
@@ -30,13 +32,20 @@ pub view Stage(scene: Board, answer: Word? = none) {
   </section>
 }
 
+// The teacher and the judge have a list of the writers below, so theirs doesn't repeat it.
 view Writing(group: AtBoard, answer: Word?) {
   <p class="eyebrow">"{round_label(group.round, group.is_makeup)} · At the board"</p>
-  <h2>{name_group(group.writers)}</h2>
+  if answer is not none or group.writers.size == 1 {
+    <h2>{name_group(group.writers)}</h2>
+  } else {
+    <ul class="writers" class.many={group.writers.size > 8}>
+      for writer in group.writers { <li>{writer.name}</li> }
+    </ul>
+  }
   if answer is some(shown) {
     <Spelling entry={shown}/>
   } else {
-    <EmptySquare/>
+    if group.writers.size <= 8 { <EmptySquare/> }
     <p>"The word appears here once it's judged."</p>
   }
 }
@@ -49,6 +58,22 @@ view Judged(attempt: Attempt) {
     <Icon name={if attempt.is_right { icons.check } else { icons.x }}/>
     {verdict_label(attempt)}
   </p>
+}
+
+view JudgedGroup(first: Attempt, attempts: List<Attempt>) {
+  <p class="eyebrow">{round_label(first.round, first.is_makeup)}</p>
+  <div class="shared-word" class.many={attempts.size > 8}><Spelling entry={first.word}/></div>
+  <ul class="writers" class.many={attempts.size > 8}>
+    for attempt in attempts {
+      <li class="verdict" class.right={attempt.is_right}>
+        <Icon name={if attempt.is_right { icons.check } else { icons.x }} class="sign"/>
+        <span>
+          "{attempt.name} "
+          <small class.sr-only={attempt.appeal is none}>{verdict_label(attempt)}</small>
+        </span>
+      </li>
+    }
+  </ul>
 }
 
 view Spelling(entry: Word) {
