@@ -167,3 +167,27 @@ test "the projector names a whole class, and then gives each verdict, without sc
     expect tab.count(css(".squares")) == 1 and are_within(tab, ".stage, .verdict", ".front")
   })
 }
+
+test "the standings fill the projector, and never overflow it" with test_tabs {
+  set_time_limit(2m)
+  play(() => {
+    // A name's line used to be 12 pixels high in both.
+    (count, least_height) = each((30, 16.0), (60, 12.0))
+    room = large_class(count)
+    set_size(room, 10)
+    room.teacher.send(Server.desk.begin_round(room.id, 1))
+    tab = open_projector(room)
+    for step in 0..3 {
+      if step == 1 { call_up(room, "amina") }
+      if step == 2 {
+        hand_in(room, missed_by: ["baraka", "chege", "Otieno Kamau"])
+      }
+
+      wait(3s)
+      (space, tiles) = (tab.bounding_box(css(".names")), tab.bounding_boxes(css(".names li")))
+      expect tiles.size == count and are_within(tab, ".names li", ".names")
+      expect tiles.any(it => it.y + it.height > space.y + 0.95 * space.height)
+      expect tab.bounding_box(css(".names strong", text: "amina")).height >= least_height
+    }
+  })
+}

@@ -17,11 +17,10 @@ view ProjectorScreen(id: Text) at "/projector/{id}" in Layout {
   <title>"Projector · {@bee.title}"</title>
   <main
     class="projector"
-    class.roomy={@scene.entrants.size <= 14}
     class.crowded={@scene.entrants.size > 24}
   >
     <header><h1>{@bee.title}</h1><Progress bee={@bee}/></header>
     <Fitted class="front"><Stage scene={@scene}/></Fitted>
-    <div class="names"><Standings scene={@scene}/></div>
+    <Fitted class="names"><Standings scene={@scene}/></Fitted>
   </main>
 }

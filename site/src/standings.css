@@ -1,6 +1,6 @@
-.standings { display: grid; gap: .7em; align-content: start }
+.standings { display: flex; flex-direction: column; gap: .7em }
 h2 { margin: 0; font-size: 1.2em }
-ul { display: grid; grid-template-columns: repeat(auto-fill, minmax(10.5em, 1fr)); gap: .45em; margin: 0 0 .6em; padding: 0; list-style: none }
+ul { display: grid; flex: auto; grid-template-columns: repeat(auto-fill, minmax(10.5em, 1fr)); gap: .45em; margin: 0 0 .6em; padding: 0; list-style: none }
 li { display: flex; align-items: center; gap: .5em; min-height: 3.3em; padding: .35em .55em; border: 1px solid var(--border); border-radius: var(--radius); background: var(--card) }
 li div { display: grid; line-height: 1.2; overflow-wrap: anywhere }
 strong { font-size: .9em; font-weight: 600 }
