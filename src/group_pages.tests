@@ -2,8 +2,8 @@
 import test_tabs { BrowserTab, css }
 import server/scenarios { wait }
 import ./classroom {
-  Classroom, board_of, call_up, class_of_five, hand_in, large_class, listed, names_at_board,
-  new_classroom, set_size,
+  Classroom, answer_id, board_of, call_up, class_of_five, hand_in, large_class, listed,
+  names_at_board, new_classroom, set_size, verdicts,
 }
 import ./appeals
 import ./desk
@@ -88,6 +88,103 @@ test "the warning that words are short counts one for each group" with test_tabs
     expect tab.count(css(".alert.warning")) == 0
     tab.click("Call amina and 29 others to the board")
     expect names_at_board(room).size == 30
+  })
+}
+
+// ## The judge
+
+fn marks_shown(tab: BrowserTab) -> List<Text> {
+  tab.texts(css(".sheet strong, .sheet [aria-pressed=true]"))
+}
+
+test "the judge marks each writer, changes their mind, and hands the marks in" with test_tabs {
+  play(() => {
+    (room, _, _) = class_of_five(3)
+    call_up(room, "amina")
+    tab = room.judge.client.open_tab("/bees/{room.id}")
+    expect tab.texts(css(".square")) == ["一"] and marks_shown(tab) == ["amina", "baraka", "chege"]
+    for label in ["Mark amina wrong", "Mark baraka wrong", "Mark amina right"] { tab.click(label) }
+    expect tab.is_visible("1 right, 1 wrong, 1 still to mark")
+      and tab.is_disabled("Hand in the marks")
+
+    tab.click("Rounds")
+    tab.click("Live")
+    tab.click("Mark chege wrong")
+    expect marks_shown(tab) == ["amina", "Right", "baraka", "Wrong", "chege", "Wrong"]
+    wait(3s)
+    expect verdicts(room).is_empty()
+
+    tab.set_network(each(:ok, :lost_request(1), :lost_reply(1), :repeat(5s)))
+    tab.click("Hand in the marks")
+    wait(45s)
+    expect verdicts(room) == ["amina 一 right", "baraka 一 wrong", "chege 一 wrong"]
+  })
+}
+
+test "a withdrawal keeps the judge's other marks, and a swap clears them" with test_tabs {
+  play(() => {
+    (room, dalia, _) = class_of_five(4)
+    call_up(room, "amina")
+    tab = room.judge.client.open_tab("/bees/{room.id}")
+    for label in ["Mark amina right", "Mark baraka wrong", "Mark dalia right"] { tab.click(label) }
+    room.teacher.send(Server.desk.withdraw(room.id, dalia.id))
+    wait(3s)
+    expect marks_shown(tab) == ["amina", "Right", "baraka", "Wrong", "chege"]
+
+    room.teacher.send(Server.desk.swap_word(room.id, answer_id(room)))
+    wait(3s)
+    expect marks_shown(tab) == ["amina", "baraka", "chege"]
+
+    // Whether or not they've been marked, the last writer takes one press.
+    is_marked = each(false, true)
+    tab.click(if is_marked { "Mark amina wrong" } else { "Mark baraka right" })
+    for student in [room.baraka, room.chege] {
+      room.teacher.send(Server.desk.withdraw(room.id, student.id))
+    }
+
+    wait(3s)
+    tab.click(if is_marked { "Hand in the marks" } else { "Wrong" })
+    expect verdicts(room) == ["amina 三 wrong"]
+  })
+}
+
+test "the judge can correct each of a group's verdicts that hasn't been appealed" with test_tabs {
+  play(() => {
+    (room, _, _) = class_of_five(3)
+    call_up(room, "amina")
+    hand_in(room, missed_by: ["baraka", "chege"])
+    room.chege.client.send(Server.appeals.file(room.id, 2, :misjudged, ""))
+    tab = room.judge.client.open_tab("/bees/{room.id}")
+    tab.click("Correct a mark")
+    expect tab.texts(css(".corrections button"))
+      == ["Change amina to wrong", "Change baraka to right"]
+    tab.click("Change baraka to right")
+    tab.click("Change amina to wrong")
+    expect verdicts(room) == ["amina 一 wrong", "baraka 一 right", "chege 一 wrong"]
+  })
+}
+
+test "on a phone, a group of 30 has large buttons, and the answer stays in sight" with test_tabs {
+  set_time_limit(2m)
+  play(() => {
+    room = large_class(30)
+    set_size(room, 30)
+    room.teacher.send(Server.desk.begin_round(room.id, 1))
+    call_up(room, "amina")
+    tab = room.judge.client.open_tab("/bees/{room.id}")
+    tab.resize(360, 740)
+    expect tab.bounding_boxes(css(".sheet button"))
+      .all(it => it.width >= 44.0 and it.height >= 44.0)
+    expect not tab.overflows_horizontally(css("html"))
+    for i, name in names_at_board(room) {
+      tab.click("Mark {name} {if i % 4 == 0 { "wrong" } else { "right" }}")
+      answer = tab.bounding_box(css(".squares"))
+      expect answer.y >= tab.bounding_box(css(".shell > header")).height
+        and answer.y + answer.height < 740.0
+    }
+
+    tab.click("Hand in the marks")
+    expect board_of(room).latest.map(it => it.is_right) == List.filled_by(30, i => i % 4 != 0)
   })
 }
 

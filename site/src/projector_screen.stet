@@ -15,10 +15,7 @@ view ProjectorScreen(id: Text) at "/projector/{id}" in Layout {
   task live { await Server.follow_changes() }
 
   <title>"Projector · {@bee.title}"</title>
-  <main
-    class="projector"
-    class.crowded={@scene.entrants.size > 24}
-  >
+  <main class="projector" class.crowded={@scene.entrants.size > 24}>
     <header><h1>{@bee.title}</h1><Progress bee={@bee}/></header>
     <Fitted class="front"><Stage scene={@scene}/></Fitted>
     <Fitted class="names"><Standings scene={@scene}/></Fitted>

@@ -73,13 +73,19 @@ view Chore(to: Href, title: Str, is_done: Bool, children: view()) {
 
 view WhileWriting(bee: Summary, scene: Board, answer: Answer) {
   <div class="row waiting">
-    <p>"Read it out. {bee.judge else "The judge"} records the {if answer.writers.size == 1 { "verdict" } else { "verdicts" }}."</p>
+    <p>
+      "Read it out. {bee.judge else "The judge"} records the {if answer.writers.size == 1 { "verdict" } else { "verdicts" }}."
+    </p>
     <button class="end" on.click={await Server.desk.swap_word(bee.id, answer.word_id)}>
       <Icon name={icons.refresh_cw}/>"Swap word"
     </button>
-    if answer.writers is [only] { <WithdrawButton id={bee.id} scene={scene} writer={only}/> }
+    if answer.writers is [only] {
+      <WithdrawButton id={bee.id} scene={scene} writer={only}/>
+    }
   </div>
-  if answer.writers.size > 1 { <GroupNames id={bee.id} scene={scene} writers={answer.writers}/> }
+  if answer.writers.size > 1 {
+    <GroupNames id={bee.id} scene={scene} writers={answer.writers}/>
+  }
 }
 
 view GroupSizeForm(id: Text, size: GroupSize) {
