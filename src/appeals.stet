@@ -1,6 +1,7 @@
 // Making appeals, and deciding them.
 import server/backend { User }
 import ./access
+import ./account { name_of }
 import ./as_given { edits_one_turn, is_competing, is_teaching, turn_at }
 import ./board { Attempt }
 import ./contest { Appeal, Contest, Ground, Note, Ruling, Turn }
@@ -15,6 +16,7 @@ pub data Case {
   exchange: Exchange?,       // This is none for the rest of the class.
   makeup_rounds: List<Int>,  // What the student owes, or would if it were upheld now.
   is_round_at_stake: Bool,   // Whether upholding it would make the others' misses count.
+  also_wrong: List<Text>,    // For the teacher, the names of the others who missed that word.
 }
 
 // `appealable` has the user's own misses that they can still appeal. `cases` has those that
@@ -25,6 +27,7 @@ export query docket(user: User, db: State, id: Text) -> Docket {
   claim if succeeds { result.cases.all(filed => is_discreet(user, db, id, filed)) }
 
   bee = access.bee(db, user, id, :follow)
+  is_teacher = access.seat(user, bee) == :teacher
   var found = Docket {}
   for index, turn in reverse bee.contest.turns {
     invariant found.cases.all(filed => is_discreet(user, db, id, filed))
@@ -35,6 +38,7 @@ export query docket(user: User, db: State, id: Text) -> Docket {
         exchange: if access.may_read_appeal(user, bee, turn) { exchange(appeal) } else { none },
         makeup_rounds: makeup_rounds(bee.contest, turn),
         is_round_at_stake: not bee.contest.has_right_answer(turn.slot.round),
+        also_wrong: if is_teacher { also_wrong(db, bee.contest, turn) } else { [] },
       })
     } else if not bee.is_over() and bee.contest.appeal_refusal(user.id, turn) is none {
       found.appealable.push(board.attempt(db, bee.contest, index))
@@ -54,6 +58,15 @@ spec fn is_discreet(user: User, db: State, id: Str, filed: Case) -> Bool {
 
 fn exchange(appeal: Appeal) -> Exchange {
   Exchange { ground: appeal.ground, note: appeal.note, reply: appeal.ruling?.reply else "" }
+}
+
+// A word is read to only one group, so these students wrote it at the same time.
+fn also_wrong(db: State, bee: Contest, appealed: Turn) -> List<Text> {
+  bee.turns
+    .filter(
+      turn => turn.word == appealed.word and turn.slot != appealed.slot and not turn.is_right()
+    )
+    .map(turn => name_of(db, turn.slot.student_id))
 }
 
 // If a student has appealed more than once, what they owe goes with their latest appeal.

@@ -3,7 +3,7 @@ import test_tabs { BrowserTab, css }
 import server/scenarios { wait }
 import ./classroom {
   Classroom, answer_id, board_of, call_up, class_of_five, hand_in, large_class, listed,
-  names_at_board, new_classroom, set_size, verdicts,
+  names_at_board, new_classroom, set_size, standings, verdicts,
 }
 import ./appeals
 import ./desk
@@ -88,6 +88,29 @@ test "the warning that words are short counts one for each group" with test_tabs
     expect tab.count(css(".alert.warning")) == 0
     tab.click("Call amina and 29 others to the board")
     expect names_at_board(room).size == 30
+  })
+}
+
+test "beside an appeal, the teacher sees who else is marked wrong on that word" with test_tabs {
+  play(() => {
+    (room, dalia, _) = class_of_five(4)
+    for name in ["amina", "eshe"] {
+      call_up(room, name)
+      hand_in(room, missed_by: ["amina", "chege", "dalia", "eshe"])
+    }
+
+    room.chege.client.send(Server.appeals.file(room.id, 2, :variant_form, ""))
+    tab = room.teacher.open_tab("/bees/{room.id}/appeals")
+    expect tab.texts(css(".also-wrong")) == ["Also marked wrong on this word: amina, dalia"]
+
+    // A decision is for one student, whose word then no longer counts as wrong.
+    tab.click("Uphold chege's appeal")
+    tab.click("Uphold it")
+    expect standings(room) == [:out(1), :still_in, :still_in, :out(1), :out(1)]
+    dalia.client.send(Server.appeals.file(room.id, 3, :variant_form, ""))
+    wait(3s)
+    expect tab.texts(css(".case h2")) == ["dalia", "chege"]
+    expect tab.texts(css(".also-wrong"))[0] == "Also marked wrong on this word: amina"
   })
 }
 

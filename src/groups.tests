@@ -114,6 +114,8 @@ test "an appeal locks only its own verdict, and a stand-in judge locks them all"
       and e.message == too_late
     room.judge.client.send(Server.judging.correct(room.id, 3, :right))
     room.judge.client.send(Server.judging.correct(room.id, 0, :wrong))
+    expect room.teacher.send(Server.appeals.docket(room.id)).cases.map(it => it.also_wrong)
+      == [["amina", "eshe"]]
 
     room.teacher.send(Server.appeals.decide(room.id, 2, true, ""))
     expect standings(room) == [:out(1), :still_in, :still_in, :still_in, :out(1)]

@@ -49,6 +49,9 @@ view CaseCard(id: Text, filed: Case, is_teacher: Bool) {
       <p class="muted">"Also accepted: " <span lang="zh">{@attempt.word.variants}</span></p>
     }
     if filed.exchange is some(exchange) { <Reasons exchange={exchange}/> }
+    if not filed.also_wrong.is_empty() {
+      <p class="also-wrong">"Also marked wrong on this word: {filed.also_wrong.join(", ")}"</p>
+    }
     if @attempt.appeal == :pending {
       <p class="muted stakes">{stakes(filed)}</p>
       if is_teacher { <Decision id={id} filed={filed}/> }
