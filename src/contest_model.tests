@@ -1,7 +1,9 @@
 // Plays random bees beside a model, which keeps score as a teacher would on paper: by crossing
 // names out as it goes. The contest works standings out from its record, so they share no code.
 import random { Rng }
-import ./contest { Contest, Ruling, Slot, Standing, Turn, any_word, contest_of, marks_for }
+import ./contest {
+  Contest, Group, GroupSize, Mark, Reading, Ruling, Slot, Standing, Turn, any_word, contest_of,
+}
 
 data Pupil {
   out_in: Int? = none,
@@ -27,6 +29,28 @@ pub fn Paper.standing(self, id: Str) -> Standing {
   if pupil.out_in is some(round) { return :out(round) }
   if not @debts(id).is_empty() { return :making_up(@debts(id)) }
   if pupil.has_missed and not @is_round_over() { :at_risk } else { :still_in }
+}
+
+// The teacher's list has each makeup word by itself, and then the rest of the round in groups.
+pub fn Paper.list(self, size: Int, at_board: Group?) -> List<Group> {
+  var makeups = List<Group>(), groups = List<Group>()
+  for id, pupil in @pupils {
+    round_at_board = if at_board?.student_ids.has(id) == true { at_board?.round } else { none }
+    if @standing(id) is :making_up(rounds) {
+      for round in rounds {
+        if round != round_at_board { makeups.push(Group { student_ids: [id], round }) }
+      }
+    }
+
+    if not pupil.is_due or round_at_board is not none { continue }
+    if (groups.last()?.student_ids.size else size) == size {
+      groups.push(Group { student_ids: [], round: @round })
+    }
+
+    groups[groups.size - 1].student_ids.push(id)
+  }
+
+  makeups + groups
 }
 
 fn Paper.next_round(self) -> Paper {
@@ -60,6 +84,7 @@ pub type Event =
   | nothing_new
   | new_round
   | marked(slot: Slot, is_right: Bool)
+  | group_marked(round: Int, marks: List<Mark>)
   | left(student_id: Text)
   | entered(student_id: Text)
 
@@ -68,6 +93,9 @@ fn Paper.note(edit self, event: Event) {
     :nothing_new => {}
     :new_round => self = @next_round()
     :marked(slot, is_right) => @mark(slot, is_right)
+    :group_marked(round, marks) => for mark in marks {
+      @mark(Slot { student_id: mark.student_id, round }, mark.verdict is :right)
+    }
     :left(student_id) => @pupils[student_id] = Pupil { has_left: true }
     :entered(student_id) => @pupils[student_id].out_in = none
   }
@@ -81,8 +109,21 @@ pub fn paper_after(student_ids: [Text], latecomer_id: Str, events: [Event]) -> P
   paper
 }
 
+// These are shuffled, since the judge may send them in any order.
+pub fn random_marks(student_ids: [Text], chance: F64, edit rng: Rng) -> List<Mark> {
+  var marks = student_ids.map(student_id => {
+    Mark { student_id, verdict: if rng.chance(chance) { :right } else { :wrong } }
+  })
+
+  rng.shuffle(edit marks)
+  marks
+}
+
+pub fn random_size(largest: GroupSize, edit rng: Rng) -> GroupSize { 1 + rng.below(largest) }
+
 // Tries one random thing, which the contest may refuse.
-fn take_step(edit bee: Contest, edit rng: Rng) -> Event {
+fn take_step(edit bee: Contest, edit rng: Rng, largest_group: GroupSize) -> Event {
+  if rng.chance(0.1) { bee.group_size = random_size(largest_group, edit rng) }
   student_id = copy bee.contestants[rng.below(bee.contestants.size)]
   latest = bee.turns.find_last_where(turn => turn.slot.student_id == student_id) else -1
   is_right = rng.chance(0.6)
@@ -94,13 +135,9 @@ fn take_step(edit bee: Contest, edit rng: Rng) -> Event {
     8..=19 => bee.call_to_board(rng.choice(bee.queue()) else return :nothing_new)
     20..=31 => {
       reading = copy (bee.at_board else return :nothing_new)
-      writer = reading.group.student_ids[0]
-      bee.record(
-        reading.word_id,
-        any_word,
-        marks_for(writer, if is_right { :right } else { :wrong }),
-      )
-      return :marked(Slot { student_id: writer, round: reading.group.round }, is_right)
+      marks = random_marks(reading.group.student_ids, 0.6, edit rng)
+      bee.record(reading.word_id, any_word, marks)
+      return :group_marked(reading.group.round, marks)
     }
     32..=34 => bee.appeal(student_id, latest, :other, "")
     35..=38 => {
@@ -128,11 +165,13 @@ fn can_go_on(bee: Contest) -> Bool {
 }
 
 test "a random bee agrees with the paper, never gets stuck, and never loses everyone" (seed: u32) {
+  largest_group = each(1, 4)
   var rng = random.new(seed), bee = contest_of(each("a b", "a b c d"), word_count: 300)
   var paper = Paper { pupils: Map.of(bee.contestants, id => (id, Pupil {})) }
   for _ in 0..300 {
-    paper.note(take_step(edit bee, edit rng) catch _ { :nothing_new })
+    paper.note(take_step(edit bee, edit rng, largest_group) catch _ { :nothing_new })
     for id in bee.contestants { expect bee.standing(id) == paper.standing(id) }
+    expect bee.queue() == paper.list(bee.group_size, bee.at_board?.group)
     expect can_go_on(bee) and not bee.remaining().is_empty()
   }
 }
@@ -140,7 +179,10 @@ test "a random bee agrees with the paper, never gets stuck, and never loses ever
 // Tries one of the things that `take_step` leaves out.
 fn interrupt(edit bee: Contest, edit rng: Rng) {
   match rng.below(12) {
-    0..=1 => bee.correct(bee.turns.size - 1, if rng.chance(0.5) { :right } else { :wrong })
+    0..=1 => bee.correct(
+      bee.turns.size - 1 - rng.below(bee.group_size),
+      if rng.chance(0.5) { :right } else { :wrong },
+    )
     2 => bee.swap_word(copy (bee.at_board else return).word_id)
     3 if rng.chance(0.1) => bee.enter(["late"])
     else => {}
@@ -150,16 +192,17 @@ fn interrupt(edit bee: Contest, edit rng: Rng) {
 test "corrections, swaps and latecomers can't repeat a word or crown the wrong student" (
   seed: u32,
 ) {
+  largest_group = each(1, 4)
   var rng = random.new(seed), bee = contest_of("a b c", word_count: 400), words_read = List<Text>()
   for step in 0..400 {
     earlier = copy bee.at_board
     if step % 2 == 0 {
-      _ = take_step(edit bee, edit rng) catch _ {}
+      _ = take_step(edit bee, edit rng, largest_group) catch _ {}
     } else {
       interrupt(edit bee, edit rng) catch _ {}
     }
 
-    if bee.at_board is some(reading) and bee.at_board != earlier {
+    if bee.at_board is some(reading) and not is_same_reading(bee, earlier, reading) {
       expect not words_read.has(reading.word_id) and not bee.deck.has(reading.word_id)
       words_read.push(reading.word_id)
     }
@@ -167,6 +210,13 @@ test "corrections, swaps and latecomers can't repeat a word or crown the wrong s
     expect can_go_on(bee) and not bee.remaining().is_empty()
     if bee.champion_refusal() is none { expect was_never_beaten(bee, bee.remaining()[0]) }
   }
+}
+
+// Whether this is the word that was at the board, with the same writers but for any who have left.
+fn is_same_reading(bee: Contest, earlier: Reading?, reading: Reading) -> Bool {
+  was = earlier else return false
+  student_ids = was.group.student_ids.filter(id => not bee.withdrawn.has(id))
+  reading.word_id == was.word_id and reading.group == Group { ..was.group, student_ids }
 }
 
 // Whether they were right in every round that anyone was.
@@ -181,6 +231,7 @@ fn results_of(bee: Contest, student_id: Str) -> (Standing, List<Turn>) {
 }
 
 test "whatever happens after a stand-in is seated, their results stay as they were" (seed: u32) {
+  largest_group = each(1, 4)
   var rng = random.new(seed), bee = contest_of("a b c d e", word_count: 400)
   var seated = Map<Text, (Standing, List<Turn>)>()
   for _ in 0..400 {
@@ -193,7 +244,7 @@ test "whatever happens after a stand-in is seated, their results stay as they we
     }
 
     if rng.chance(0.5) {
-      _ = take_step(edit bee, edit rng) catch _ {}
+      _ = take_step(edit bee, edit rng, largest_group) catch _ {}
     } else {
       interrupt(edit bee, edit rng) catch _ {}
     }

@@ -181,3 +181,21 @@ test "only the teacher sets the size, from 1 to 60, and only until the end" {
     expect room.teacher.send(Server.desk.plan(next_id)).group_size == 60
   })
 }
+
+test "a group's verdicts are saved all together or not at all, even if the server or its disk fails" {
+  play(() => {
+    (room, _, _) = class_of_five(3)
+    call_up(room, "amina")
+    var marks = all_marked(room, :right)
+    marks[1].verdict = :wrong
+    handing_in = Server.judging.record(room.id, answer_id(room), marks)
+    same_call = room.judge.client.with_header("idempotency-key", "first group")
+    _ = simulate(() => same_call.post_call(handing_in))
+
+    as_given: List<Text> = ["amina 一 right", "baraka 一 wrong", "chege 一 right"]
+    expect verdicts(room) == if names_at_board(room).size == 3 { [] } else { as_given }
+    same_call.send(handing_in)
+    expect verdicts(room) == as_given
+    expect room.teacher.send(Server.board.history(room.id)).attempts.size == 3
+  })
+}

@@ -1,12 +1,13 @@
 // Calls that arrive together, at the moments when the order matters most. Each race has to end as
 // if one call had come first. A scene is too long for `simulate` to try it in many orders, so these
 // take a generated lead, and each input is run in a different order of the server's tasks.
+import calls
 import tasks
 import server/scenarios { Reply, set_disk_fault, wait }
 import ./appeals
 import ./classroom {
-  all_marked, answer_id, board_of, call_up, latest_of, names_at_board, new_classroom, play_round,
-  standings,
+  all_marked, answer_id, board_of, call_up, class_of_five, hand_in, verdicts, latest_of,
+  names_at_board, new_classroom, play_round, standings,
 }
 import ./desk
 import ./judging
@@ -174,5 +175,50 @@ test "of two calls to the board, exactly one is accepted" (lead: Lead) {
     expect is_amina != is_baraka
       and names_at_board(room) == [if is_amina { "amina" } else { "baraka" }]
     expect room.teacher.send(Server.desk.plan(room.id)).words_left == 9
+  })
+}
+
+// ## Groups
+
+test "a group's marks or a writer's withdrawal is accepted, and never both" (lead: Lead) {
+  play(() => {
+    (room, _, _) = class_of_five(3)
+    call_up(room, "amina")
+    (word_id, marks) = (answer_id(room), all_marked(room, :right))
+    (is_judged, is_withdrawn) = race(
+      lead,
+      () => room.judge.client.post_call(Server.judging.record(room.id, word_id, marks)),
+      () => room.teacher.post_call(Server.desk.withdraw(room.id, room.baraka.id)),
+    )
+    expect is_judged != is_withdrawn and verdicts(room).size == if is_judged { 3 } else { 0 }
+    expect names_at_board(room) == if is_judged { [] } else { ["amina", "chege"] }
+  })
+}
+
+test "a call that races a new size brings the group that was named, or nobody" (lead: Lead) {
+  play(() => {
+    (room, _, _) = class_of_five(2)
+    pair = [room.amina.id, room.baraka.id]
+    (is_called, is_resized) = race(
+      lead,
+      () => room.teacher.post_call(Server.desk.call_to_board(room.id, pair, 1)),
+      () => room.teacher.post_call(Server.desk.set_group_size(room.id, calls.Edit.of(2, 3))),
+    )
+    expect is_resized and names_at_board(room) == if is_called { ["amina", "baraka"] } else { [] }
+  })
+}
+
+test "an appeal and a correction of another writer's verdict are both saved" (lead: Lead) {
+  play(() => {
+    (room, _, _) = class_of_five(3)
+    call_up(room, "amina")
+    hand_in(room, missed_by: ["baraka", "chege"])
+    expect race(
+      lead,
+      () => room.judge.client.post_call(Server.judging.correct(room.id, 1, :right)),
+      () => room.chege.client.post_call(Server.appeals.file(room.id, 2, :misjudged, "")),
+    ) == (true, true)
+    expect board_of(room).latest.map(it => (it.is_right, it.appeal is not none))
+      == [(true, false), (true, false), (false, true)]
   })
 }

@@ -7,9 +7,9 @@ import test_tabs { BrowserTab }
 import server/scenarios { wait }
 import ./appeals
 import ./board
-import ./classroom { Classroom, all_marked, answer_id, board_of, new_classroom, pupil }
-import ./contest { Slot, Verdict }
-import ./contest_model { Event, paper_after }
+import ./classroom { Classroom, answer_id, board_of, ids_of, new_classroom, pupil, set_size }
+import ./contest { Group, Mark, Slot, Verdict }
+import ./contest_model { Event, paper_after, random_marks, random_size }
 import ./desk
 import ./judging
 import ./main { play }
@@ -22,7 +22,9 @@ with scenarios
 // What someone who sat beside the teacher would have noted. Words are noted by their characters.
 data Notes {
   events: List<Event> = [],
-  latest_verdict: Int = 0,  // Its place in `events`.
+  verdict_places: List<Int> = [],  // For each turn, the place of its verdict in `events`.
+  size: Int = 1,
+  at_board: Group? = none,
   unused: List<Text> = [],
   read: List<Text> = [],
   judged: List<Text> = [],
@@ -102,19 +104,21 @@ fn characters_at_board(room: Classroom) -> Text {
 fn move_on(room: Classroom, edit notes: Notes, edit rng: Rng) {
   plan = room.teacher.send(Server.desk.plan(room.id))
   ready = plan.queue.filter(due => due.refusal is none)
-  if board_of(room).at_board is some(group) and group.writers is [writer] {
-    is_right = rng.chance(0.7)
-    room.judge.client.send(
-      Server.judging.record(room.id, answer_id(room), all_marked(room, verdict_of(is_right)))
-    )
-    notes.latest_verdict = notes.events.size
-    notes.events.push(:marked(Slot { student_id: writer.student_id, round: group.round }, is_right))
-    notes.judged.push(notes.read.last() else panic("a word was read"))
+  if notes.at_board.take() is some(group) {
+    marks = random_marks(group.student_ids, 0.7, edit rng)
+    room.judge.client.send(Server.judging.record(room.id, answer_id(room), marks))
+    for student_id in group.student_ids {
+      is_right = marks.has(Mark { student_id, verdict: :right })
+      notes.verdict_places.push(notes.events.size)
+      notes.events.push(:marked(Slot { student_id, round: group.round }, is_right))
+      notes.judged.push(notes.read.last() else panic("a word was read"))
+    }
   } else if plan.next_step is :begin_round(round) and (ready.is_empty() or rng.chance(0.3)) {
     room.teacher.send(Server.desk.begin_round(room.id, round))
     notes.events.push(:new_round)
   } else if rng.choice(ready) is some(due) {
-    room.teacher.send(Server.desk.call_to_board(room.id, classroom.ids_of(due), due.round))
+    room.teacher.send(Server.desk.call_to_board(room.id, ids_of(due), due.round))
+    notes.at_board = Group { student_ids: ids_of(due), round: due.round }
     expect due.word?.characters == characters_at_board(room)
     notes.read_out(characters_at_board(room))
   }
@@ -122,6 +126,14 @@ fn move_on(room: Classroom, edit notes: Notes, edit rng: Rng) {
 
 fn verdict_of(is_right: Bool) -> Verdict {
   if is_right { :right } else { :wrong }
+}
+
+// In a third of the bees, everyone writes alone.
+fn resize_groups(room: Classroom, seed: Int, edit notes: Notes, edit rng: Rng) {
+  if seed % 3 == 0 or not rng.chance(0.1) { return }
+  size = random_size(4, edit rng)
+  set_size(room, size)
+  notes.size = size
 }
 
 // Offers a contestant the judge's seat, and then gives it back to Juma.
@@ -153,7 +165,7 @@ fn interrupt(room: Classroom, late_id: Str, edit notes: Notes, edit rng: Rng) {
     }
     14..=15 => {
       room.judge.client.send(Server.judging.correct(room.id, latest.index, verdict_of(is_right)))
-      notes.events[notes.latest_verdict] =
+      notes.events[notes.verdict_places[latest.index]] =
         :marked(Slot { student_id: student.id, round: latest.round }, is_right)
     }
     16..=17 => {
@@ -164,6 +176,8 @@ fn interrupt(room: Classroom, late_id: Str, edit notes: Notes, edit rng: Rng) {
     18 => {
       room.teacher.send(Server.desk.withdraw(room.id, student.id))
       notes.events.push(:left(student.id))
+      if edit notes.at_board is some(group) { group.student_ids.retain(id => id != student.id) }
+      if notes.at_board?.student_ids.size == 0 { notes.at_board = none }
     }
     19..=20 => stand_in(room, student.id, edit notes)
     else => {
@@ -183,7 +197,13 @@ fn compare(room: Classroom, late_id: Str, notes: Notes) {
     expect entrant.standing is :out(_) | :withdrawn and not entrant.is_appealing
   }
 
-  expect room.teacher.send(Server.desk.plan(room.id)).everyone_missed == paper.is_wiped()
+  plan = room.teacher.send(Server.desk.plan(room.id))
+  expect plan.everyone_missed == paper.is_wiped()
+  expect plan.queue.map(due => Group { student_ids: ids_of(due), round: due.round })
+    == paper.list(notes.size, notes.at_board)
+  expect plan.queue.filter_map(due => due.word).map(it => Text(it.characters))
+    == notes.unused[..min(plan.queue.size, notes.unused.size)]
+  expect board_of(room).at_board?.writers.map(it => it.student_id) == notes.at_board?.student_ids
 
   expect unused_characters(room) == notes.unused
   history = room.amina.client.send(Server.board.history(room.id))
@@ -196,6 +216,7 @@ test "a random bee agrees with the notes, and reads each listed word once" (seed
     (room, late) = (new_classroom(pasted: ""), pupil("dalia"))
     var rng = random.new(seed), notes = Notes {}
     for _ in 0..120 {
+      resize_groups(room, seed, edit notes, edit rng)
       match rng.below(10) {
         0..=1 => change_words(room, edit notes, edit rng)
         2..=5 => interrupt(room, late.id, edit notes, edit rng) catch refusal {
@@ -226,8 +247,14 @@ fn compare_buttons(room: Classroom, tab: BrowserTab) {
   }
 
   for due in plan.queue {
-    expect tab.is_enabled("Call {due.writers[0].name} for round {due.round}")
-      == (due.refusal is none)
+    names = due.writers.map(it => it.name)
+    label = match names {
+      [first, _, _, _] => "{first} and 3 others"
+      [first, second, third] => "{first}, {second} and {third}"
+      else => names.join(" and ")
+    }
+
+    expect tab.is_enabled("Call {label} for round {due.round}") == (due.refusal is none)
   }
 }
 
@@ -243,6 +270,7 @@ test "the teacher's page offers just the steps that the server allows" (seed: Pa
     var rng = random.new(u32(seed)), notes = Notes {}
     for _ in 0..3 { paste_words(room, edit notes, edit rng) }
     for _ in 0..60 {
+      resize_groups(room, seed, edit notes, edit rng)
       match rng.below(10) {
         0 => paste_words(room, edit notes, edit rng)
         1..=3 => interrupt(room, late.id, edit notes, edit rng) catch refusal {

@@ -4,7 +4,7 @@ import calls { Edit }
 import server/scenarios { Reply, anonymous }
 import server/two_worlds
 import ./appeals
-import ./classroom { Classroom, call_up, new_classroom, play_round, pupil }
+import ./classroom { Classroom, call_up, new_classroom, play_round, pupil, set_size }
 import ./desk
 import ./main { play }
 import ./people { invited }
@@ -64,6 +64,24 @@ test "a contestant can't tell what the word at the board is" {
     )
     room.teacher.send(Server.desk.begin_round(room.id, 1))
     call_up(room, "amina")
+  })
+}
+
+test "no writer can tell what their group's word is, even one who is withdrawn meanwhile" {
+  set_time_limit(5m)
+  two_worlds.run(play, worlds => {
+    room = new_classroom()
+    set_size(room, 3)
+    first = unused_at(room, 0)
+    _ = worlds.secretly_either(
+      owner: room.teacher,
+      outsiders: [room.amina.client, room.baraka.client],
+      () => rewrite(room, first, lion),
+      () => rewrite(room, first, giraffe),
+    )
+    room.teacher.send(Server.desk.begin_round(room.id, 1))
+    call_up(room, "amina")
+    room.teacher.send(Server.desk.withdraw(room.id, room.baraka.id))
   })
 }
 
