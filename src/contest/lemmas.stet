@@ -26,3 +26,31 @@ proof fn new_round_is_sound(was: Contest, now: Contest, lineup: [Text]) {
   claim every id in lineup { fair_play.owes_nothing(now, id) }
   claim every turn in now.turns { turn.slot.round < now.lineups.size }
 }
+
+proof fn parts_have_no_repeats(parts: [List<Text>]) {
+  require has_no_repeats(parts.flat_map(part => part))
+
+  claim every part in parts { has_no_repeats(part) }
+
+  if parts.last() is some(last) {
+    earlier = parts[..parts.size - 1]
+    prove parts.flat_map(part => part) == earlier.flat_map(part => part) + last
+    prove has_no_repeats(last)
+    parts_have_no_repeats(earlier)
+  }
+}
+
+proof fn all_places_differ(ids: [Text]) {
+  require has_no_repeats(ids)
+
+  claim every i, id in ids {
+    every j in 0..i { ids[j] != id }
+  }
+
+  prove every i, id in ids { not ids[..i].has(id) } by {
+    prove ids == ids[..i] + ids[i..]
+    count_join(ids[..i], ids[i..], it => it == id)
+    prove ids[i..][0] == id
+    prove ids[i..].count(it => it == id) >= 1
+  }
+}

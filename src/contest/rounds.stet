@@ -73,6 +73,18 @@ pub fn Contest.call_to_board(edit self, group: Group) {
   place = @queue().find(group)
     else fail calls.invalid("The list has changed, so choose again whom to call.")
   if @call_refusal(group, place) is some(reason) { fail calls.invalid(reason) }
+  prove if is_sound(self) {
+    every id in group.student_ids { fair_play.is_left(self, id) }
+  }
+
+  prove if is_sound(self) {
+    every student_id in group.student_ids {
+      slot = Slot { student_id, round: group.round }
+      soundness.is_current(self, slot)
+        and (@was_lined_up(slot) or fair_play.anyone_was_right(self, group.round))
+    }
+  }
+
   @at_board = Reading { group, word_id: draw(edit @deck, place) }
   @is_verdict_fresh = false
 }
@@ -116,6 +128,7 @@ pub fn Contest.record(edit self, word_id: Str, word: Word, marks: [Mark]) {
     fail calls.invalid("Give one mark to each student who is at the board now.")
   }
 
+  proof if is_sound(self) { all_places_differ(writers) }
   @turns.append(List.filled_by(writers.size, place => {
     student_id = writers[place]
     Turn {
@@ -151,6 +164,13 @@ pub fn Contest.correct(edit self, turn_index: Int, verdict: Verdict) {
 // put the others out could leave, and nobody would be left.
 pub fn Contest.withdraw(edit self, student_id: Str) {
   claim if is_sound(old self) { is_sound(self) }
+
+  // Everyone else who was at the board goes on writing the same word.
+  claim if old @at_board is some(reading) {
+    every id in reading.group.student_ids {
+      id == student_id or (fair_play.is_writing(self, id) and @at_board?.word_id == reading.word_id)
+    }
+  }
 
   if not @is_writing(student_id) and not @queue().any(it => it.student_ids.has(student_id)) {
     fail calls.invalid("Only a student who is due to write can be withdrawn.")
