@@ -1,5 +1,5 @@
 #!/usr/bin/env python3
-"""Plays a bee of 60 contestants and 500 words on the built server, from sign-up to champion."""
+"""Plays bees of 60 contestants and 500 words on the built server, one at a time and all at once."""
 import re
 import time
 from concurrent.futures import ThreadPoolExecutor
@@ -43,11 +43,9 @@ def read_queue(teacher, judge, bee, is_right):
         judge.call("judging/record", id=bee, word_id=answer["word_id"], marks=marks)
 
 
-def play():
-    teacher = Person()
-    teacher.call("account/sign_in", email="li@example.com", password=PASSWORD)
-    judge, students = join("judge"), [join(f"student{n:02}") for n in range(CLASS_SIZE)]
+def play(teacher, judge, students, group_size):
     bee, ids = set_up(teacher)
+    teacher.call("desk/set_group_size", id=bee, size={"was": 1, "now": group_size})
 
     # All but two miss their first word, and win an appeal as late as they can.
     for number in range(1, ROUNDS):
@@ -71,4 +69,8 @@ def play():
 
 
 with serving(ADMIN_EMAIL="li@example.com", ADMIN_PASSWORD=PASSWORD):
-    play()
+    teacher = Person()
+    teacher.call("account/sign_in", email="li@example.com", password=PASSWORD)
+    judge, students = join("judge"), [join(f"student{n:02}") for n in range(CLASS_SIZE)]
+    for group_size in (1, CLASS_SIZE):
+        play(teacher, judge, students, group_size)
