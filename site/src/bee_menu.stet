@@ -72,7 +72,7 @@ view RematchForm(id: Text, on.close) {
     >
       <Field label="Name of the new bee" name="title" required/>
       <small class="muted">
-        "It starts with the same contestants and judge, and no words. A contestant who stood in as judge competes again."
+        "It starts with the same contestants, judge and writers at a time, and no words. A contestant who stood in as judge competes again."
       </small>
       <footer>
         <button type="button" on.click={on.close()}>"Cancel"</button>
