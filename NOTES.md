@@ -37,8 +37,9 @@ Each says what the app does today.
 - "Writers at a time" is from 1 to 60, and starts at 1, also in a bee that was saved before there were groups. The teacher may change it until the end, which doesn't affect a group that's at the board. "New bee with this class" copies it.
 - The students still to write in the round are cut, in their listed order, into groups of that size, and the last may be smaller. They're cut afresh whenever that list or the size changes, and a call for a group that has since changed is refused.
 - Each group gets one word, and the warning that words are short counts them so. The large button calls the first group, and the teacher may call any other that has a word.
+- Before round 1, the teacher's checklist asks for a word for each group.
 - The judge marks each writer of a group, with nothing marked beforehand, and hands the marks in together. A lone writer takes one press.
-- Marks are refused unless there's exactly one for each student now at the board, for the word now at the board. If a writer is withdrawn, the judge's page keeps the other marks. A swap clears them.
+- Marks are refused unless there's exactly one for each student now at the board, for the word now at the board. If a writer is withdrawn, the judge's page keeps the other marks. A swap clears them, and so does reloading the page, since they aren't saved anywhere until they're handed in.
 - Withdrawing one writer leaves the others writing the same word. If none is left, the word is spent.
 - Each student appeals for themselves, and a decision affects only that verdict. Beside an appeal, the teacher sees who else is marked wrong on that word.
 - Each writer's own page tells them that it's their turn. The projector names the writers, and then shows the word once, with each one's verdict. A group of 30 fits 1280 by 720 without scrolling, and the standings fill their space.

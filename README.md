@@ -1,9 +1,9 @@
 # Mandarin Character Bee
 
-A classroom elimination contest in writing Chinese characters. The teacher reads out a word, a student writes it on the board, and a student judge records it as right or wrong. One miss is out, unless everyone misses. A student can appeal, and if the teacher agrees, they make up the rounds that they missed and rejoin.
+A classroom elimination contest in writing Chinese characters. The teacher reads out a word, a student or a whole group writes it, and a student judge marks each of them right or wrong. One miss is out, unless everyone misses. A student can appeal, and if the teacher agrees, they make up the rounds that they missed and rejoin.
 
-- **The teacher** picks the students and a judge, pastes a word list or adds a ready-made pack, and runs the bee with one large button.
-- **The judge** sees the answer and its accepted variants on their phone, and presses Right or Wrong. If they have to leave, a contestant who has finished can stand in.
+- **The teacher** picks the students and a judge, pastes a word list or adds a ready-made pack, and runs the bee with one large button. "Writers at a time" sets the size of a group, from 1 to 60.
+- **The judge** sees the answer and its accepted variants on their phone, and presses Right or Wrong. For a group, they mark each writer and then hand the marks in together. If they have to leave, a contestant who has finished can stand in.
 - **Students** follow who remains, appeal, and revise from the scoresheet.
 - **The projector** shows the class the board, and no word until it's judged.
 
@@ -34,32 +34,34 @@ The proofs take the store and sign-in on trust, and say nothing of a call that p
 
 **Of every mutation,** and also checked as each change is saved (src/state.stet, src/edit_rules.stet):
 - No champion is named until the last round is over, with nobody at the board, no appeal or makeup word outstanding, and nobody else in. A student who has been withdrawn owes nothing. After that the bee and its words can only be deleted.
-- Only a bee's own teacher decides an appeal, and the decision is final. Only they change its students, its judge, its words or its rounds, and only while they're still a teacher.
+- Only a bee's own teacher decides an appeal, and the decision is final. Only they change its students, its judge, its words, its group size or its rounds, and only while they're still a teacher.
 - Only a student can be entered or made the judge. Only the judge records a verdict, and only while they're still a student.
 - A contestant can only become the judge as a stand-in, who is out or withdrawn and has no appeal waiting. A stand-in never appeals again, whoever judges later.
-- A verdict is for the student at the board. Only the latest can be changed, and not once it's appealed or the teacher has called someone, begun a round or seated a new stand-in.
+- A group's verdicts are saved all together or not at all, one for each student at the board. Only the latest group's can be changed, and not one that has been appealed, nor any once the teacher has called someone, begun a round or seated a new stand-in.
 - A student appeals only their own misses. No appeal is erased, and its ground and note never change.
 - A bee starts with an empty record. No judged word, lineup or withdrawal is taken out of it, and no contestant once it has begun.
 - A round begins only after the last is over, with exactly the students who are in and owe nothing. If everyone has missed, it waits for that round's appeals.
-- The word at the board comes from the unused list, and it's the one that's saved with the verdict for the class to see. A word that has been read never changes or goes back on that list.
+- The word at the board comes from the unused list, and it's the one that's saved with each verdict for the class to see. While it stays at the board, nobody joins its group, and nobody leaves unless they're withdrawn. A word that has been read never changes or goes back on that list.
 - A student can't change anyone's name, even their own, once they've joined.
 
 **Of every bee that this code has played,** starting from an empty server (src/soundness.stet, src/word_soundness.stet):
-- Once a bee has begun, somebody is always left in, and nobody who is out is at the board.
+- Once a bee has begun, somebody is always left in, and nobody who is out is at the board. Nobody is in a group twice, and a makeup word is written alone.
 - A stand-in judge never comes back in, writes another word or wins, and no verdict on a word of theirs changes.
-- No word is read twice. No two of a bee's words share an accepted form, so none that's unused or at the board has been shown as another's answer. That holds however they're added, edited, moved, removed, shuffled or swapped. Picking the forms out of what the teacher typed, with its numbers and punctuation, is only tested.
+- A word is read once, to one group. No two of a bee's words share an accepted form, so none that's unused or at the board has been shown as another's answer. That holds however they're added, edited, moved, removed, shuffled or swapped. Picking the forms out of what the teacher typed, with its numbers and punctuation, is only tested.
 
-Bees that another release saved aren't covered by those three. So at each change, and when a release with new rules starts, the server also checks that somebody is left, that no stand-in is back in or at the board, and that no word has been judged twice or listed twice. That check goes by the main characters alone, so an older bee may still have two words that share another form, or differ only by a list number or punctuation.
+Bees that another release saved aren't covered by those three. So at each change, and when a release with new rules starts, the server also checks that somebody is left, that no stand-in is back in or at the board, and that no word has been judged for two groups or listed twice. That check goes by the main characters alone, so an older bee may still have two words that share another form, or differ only by a list number or punctuation.
 
 **Of particular requests:**
-- A verdict, a correction, an appeal and a decision are each saved as they were given, on the right turn. Each is accepted just when the rules allow it.
+- A group's marks, a correction, an appeal and a decision are each saved as they were given, on the right turns. Each is accepted just when the rules allow it. For marks, that means one for each student now at the board, for the word now at the board.
+- Setting the size changes nothing else in the contest, so a group that's at the board stays as it is.
 - The teacher can always name a student who has won, and that's who is saved.
 - Deleting a bee deletes its words, and no other bee's.
 
 **Of the functions that work the contest out:**
 - Once a bee has begun, a contestant may stand in just if they're out or withdrawn, with no appeal waiting. That changes nobody's results, and makes the latest verdict too late to correct.
-- A student who hasn't been withdrawn is out just if they missed in a round that somebody got right, where an upheld appeal counts as right. So a round that everyone misses eliminates nobody.
+- A student who hasn't been withdrawn is out just if they missed in a round that somebody got right, where an upheld appeal counts as right. So a round that everyone misses eliminates nobody, and a group that all miss are out if anyone else gets that round right.
 - A returning student owes a word for each round that went on without them and that somebody got right, and none for a round that everyone missed.
+- A call brings just the group that was named, and a swap keeps that group. Withdrawing one writer leaves the others with the same word.
 - Deciding an appeal can't put anyone out, if somebody was already right in that round.
 
 **Of secrets:**
@@ -70,13 +72,14 @@ Bees that another release saved aren't covered by those three. So at each change
 ## What's only tested
 - That no other route gives away a word, or an appeal's reason or reply, and that an outsider can't tell that a bee exists. src/secrets.tests changes each secret and compares the replies.
 - That a bee with a judge and words to spare can't get stuck, and that the standings which the class is sent agree with a separate model. Random bees are played on the contest's functions, and through the routes while the teacher changes the words.
+- That the teacher's list has everyone who is due, in the right groups, which random bees compare with a separate model. Who else is shown as wrong beside an appeal.
 - That the words which are listed, including makeup words, are the ones that are read, and in what order. Who may be withdrawn, the limits on a bee's size, and that the teacher's other fair requests are accepted.
-- Races. src/races.tests sends eight pairs of calls on a slow disk, with either one ahead by up to 100 ms. They include an appeal against the naming of the champion, against the next round after everyone has missed, and against that student's seat as judge.
-- Reading pasted lists, tone marks, accounts, lost replies and restarts.
-- Everything on the page, including the questions that it asks first, which the server doesn't insist on. In random bees, the teacher's buttons are compared with what the server allows. The screens were looked at without a Chinese font, so the characters' own look is unchecked. No teacher has reviewed the word packs.
+- Races. src/races.tests sends eleven pairs of calls on a slow disk, with either one ahead by up to 100 ms. They include an appeal against the naming of the champion, against the next round after everyone has missed, and against that student's seat as judge, and a group's marks against a withdrawal.
+- Reading pasted lists, tone marks, accounts, lost replies and restarts. test/older_bee.py plays a bee that was saved before there were groups.
+- Everything on the page, including the questions that it asks first, which the server doesn't insist on. In random bees, the teacher's buttons are compared with what the server allows. Groups of 30 and 60 are measured on a projector of 1280 by 720, and 30 on the judge's phone. The screens were looked at without a Chinese font, so the characters' own look is unchecked. No teacher has reviewed the word packs.
 
 ## Stet's parts
-The page uses the starter's look, data_table, sortable, dialog, menus, toasts, avatar and icons. It leaves out tabs, since each of a bee's screens has its own address, and MultiSelect, since a table's checkboxes enter a whole class at once. Those checkboxes are drawn by hand over data_table's selection module, since the table's own drop each tick that a search hides.
+The page uses the starter's look, data_table, sortable, dialog, menus, toasts, avatar and icons. It leaves out tabs, since each of a bee's screens has its own address, and MultiSelect, since a table's checkboxes enter a whole class at once. Those checkboxes are drawn by hand over data_table's selection module, since the table's own drop each tick that a search hides. The judge's sheet of marks is a plain list, since it's only a name and two large buttons to a row, with nothing to sort or search.
 
 ## Putting it online
 Stet's pages are experimental, and `stet doc KNOWN.pages` lists their known bugs.
