@@ -3,12 +3,12 @@
 ## Open questions
 Each says what the app does today.
 
-- **Is a student whose appeal was upheld still "marked wrong" on that word?** No. Their word counts as right, so they aren't named beside a classmate's appeal. One whose appeal is waiting, or was denied, is.
+- **May the title be shared while an appeal or a makeup word is outstanding?** No, since SPEC.md names no champion then. The button is there but disabled, with the reason beside it. So if the bell rings while a makeup word is owed, the teacher first has it written, which takes a word, or withdraws that student.
 
 ## Rules that always hold
 
 ### Who may see and do what
-- **A teacher** sets up bees. In their own bee, and in no other, they choose the students, the judge, the words and how many write at a time, call students to the board, begin rounds, decide appeals and name the champion.
+- **A teacher** sets up bees. In their own bee, and in no other, they choose the students, the judge, the words and how many write at a time, call students to the board, begin rounds, decide appeals, and name the champion or share the title.
 - **The judge** is a student who isn't competing in that bee, or whose contest is over for good. Only the judge records a word as right or wrong.
 - **A contestant** follows the bee, and may appeal their own misses and nobody else's.
 - **An admin** is a teacher who also gives out roles. That gives no way into another teacher's bee.
@@ -23,8 +23,9 @@ Each says what the app does today.
 - Only the teacher decides appeals, and a decision is final.
 - An upheld appeal makes the word count as right. Before rejoining, the student owes one makeup word for each round that began without them, unless everyone missed it.
 - Nobody who has taken the judge's seat from within the contest ever writes in that bee again, wins it, or changes a verdict on their own word.
-- No champion is named while an appeal or a makeup word is outstanding.
-- The champion is the only student left when a round is over, and once there is one the bee never changes.
+- No champion is named while an appeal or a makeup word is outstanding, and that goes for joint champions too.
+- A bee ends only when a round is over. The title goes to exactly the students who are still in, and they're the ones whom the teacher was shown.
+- Once the champion is named or the title is shared, the bee never changes.
 
 ### Secrets
 - Students never see unused words. So the teacher sees the makeup words, and students see only which rounds are owed.
@@ -41,10 +42,14 @@ Each says what the app does today.
 - The judge marks each writer of a group, with nothing marked beforehand, and hands the marks in together. A lone writer takes one press.
 - Marks are refused unless there's exactly one for each student now at the board, for the word now at the board. If a writer is withdrawn, the judge's page keeps the other marks. A swap clears them, and so does reloading the page, since they aren't saved anywhere until they're handed in.
 - Withdrawing one writer leaves the others writing the same word. If none is left, the word is spent.
-- Each student appeals for themselves, and a decision affects only that verdict. Beside an appeal, the teacher sees who else is marked wrong on that word.
+- Each student appeals for themselves, and a decision affects only that verdict. Beside an appeal, the teacher sees who else is marked wrong on that word. That leaves out a student whose appeal was upheld, but not one whose appeal is waiting or was denied.
 - Each writer's own page tells them that it's their turn. The projector names the writers, and then shows the word once, with each one's verdict. A group of 30 fits 1280 by 720 without scrolling, and the standings fill their space.
 - Each miss can be appealed once. A missed makeup word puts the student out, and can be appealed like any other.
-- Appeals are open until the teacher names the champion. The app never does that by itself, so the runner-up has time to appeal too.
+- Appeals are open until the teacher names the champion or shares the title. The app never does either by itself, so the runner-up has time to appeal too.
+- When a round is over and two or more students are in, the teacher has a small button, "End and share the title". It needs no unused word. Before round 1 and during a round, her page says why she can't share it yet. One student alone is named the champion, and can't share.
+- The page asks before the title is shared, and names every student who would share it. If those who are in have changed since, the request is refused, and she's asked to look again.
+- The title can be shared after a round that everyone missed, even round 1. Everyone who is in shares it, including a latecomer who owes nothing and has yet to write.
+- Joint champions are given in their listed order, and none ranks above another. The board names them all, and 30 fit a projector of 1280 by 720 without scrolling. The badge in a header or the list of bees names up to three, and shortens more to "Amina and 29 others".
 - If everyone is marked wrong and one of them appeals, the next round waits for the teacher's decision. If the appeal is upheld, someone was right after all, so the others are out.
 - Once the next round begins, the misses of a round that everyone missed are forgiven for good, and can't be appealed. The page says so, and asks the teacher first. Other rounds begin without a question.
 - Makeup words are written alone, oldest round first. One for the current round waits until somebody has got that round right, since everyone may yet miss it.
