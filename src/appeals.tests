@@ -150,7 +150,7 @@ test "when an appeal races the naming of the champion, only one of them happens"
       })
 
       expect replies.count(reply => reply.status() == 200) == 1
-      expect board_of(room).entrants[1].is_appealing == (board_of(room).champion is none)
+      expect board_of(room).entrants[1].is_appealing == board_of(room).champions.is_empty()
     })
   })
 }

@@ -19,7 +19,7 @@ pub data Summary {
   entered: Int,
   remaining: Int,
   appeals_waiting: Int,
-  champion: Text?,
+  champions: List<Text>,  // This is empty until the bee is over.
 }
 
 fn summarize(db: State, user: User, id: Str, bee: Bee) -> Summary {
@@ -33,7 +33,7 @@ fn summarize(db: State, user: User, id: Str, bee: Bee) -> Summary {
     entered: bee.contest.contestants.size,
     remaining: bee.contest.remaining().size,
     appeals_waiting: bee.contest.turns.count(turn => turn.outcome() == :pending),
-    champion: bee.contest.champion_id.map(champion_id => name_of(db, champion_id)),
+    champions: bee.contest.champion_ids.map(champion_id => name_of(db, champion_id)),
   }
 }
 

@@ -37,7 +37,7 @@ pub data Board {
   at_board: AtBoard?,
   latest: List<Attempt>,  // The last group's. This is empty once the bee has moved on from them.
   announcement: Text?,
-  champion: Text?,
+  champions: List<Text>,  // This is empty until the bee is over.
 }
 
 export query now(user: User, db: State, id: Text) -> Board {
@@ -53,7 +53,7 @@ export query now(user: User, db: State, id: Text) -> Board {
     }),
     latest: List.filled_by(fresh, place => attempt(db, bee, bee.turns.size - fresh + place)),
     announcement: announcement(db, bee),
-    champion: bee.champion_id.map(champion_id => name_of(db, champion_id)),
+    champions: bee.champion_ids.map(champion_id => name_of(db, champion_id)),
   }
 }
 
@@ -63,7 +63,7 @@ pub fn writers(db: State, group: Group) -> List<Writer> {
 
 // Says where the bee stands, if that isn't plain from who remains.
 fn announcement(db: State, bee: Contest) -> Text? {
-  if bee.round() == 0 or bee.champion_id is not none { return none }
+  if bee.round() == 0 or not bee.champion_ids.is_empty() { return none }
   if bee.next_lineup() is [last_id] {
     return bee.champion_refusal() else "{name_of(db, last_id)} is the last one in. Any appeals?"
   }

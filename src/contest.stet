@@ -65,10 +65,44 @@ pub data Contest {
   at_board: Reading? = none,
   turns: List<Turn> = [],
   is_verdict_fresh: Bool = false,  // Whether the bee has yet to move on from the last group.
-  champion_id: Text? = none,
+  champion_ids: List<Text> = [],  // In their listed order. This is empty until the bee is over.
   stand_ins: List<Text> = [],  // The contestants who have taken the judge's seat, now or earlier.
   group_size: GroupSize = 1,
 }
+
+pub Contest is store.Row {
+  version = 2
+  fn upgrade(take old: OneChampionContest) -> Contest {
+    Contest {
+      contestants: old.contestants,
+      withdrawn: old.withdrawn,
+      deck: old.deck,
+      lineups: old.lineups,
+      at_board: old.at_board,
+      turns: old.turns,
+      is_verdict_fresh: old.is_verdict_fresh,
+      champion_ids: if old.champion_id is some(id) { [id] } else { [] },
+      stand_ins: old.stand_ins,
+      group_size: old.group_size,
+    }
+  }
+}
+
+// This is how a Contest was saved before the title could be shared.
+data OneChampionContest {
+  contestants: List<Text> = [],
+  withdrawn: List<Text> = [],
+  deck: List<Text> = [],
+  lineups: List<List<Text>> = [],
+  at_board: Reading? = none,
+  turns: List<Turn> = [],
+  is_verdict_fresh: Bool = false,
+  champion_id: Text? = none,
+  stand_ins: List<Text> = [],
+  group_size: GroupSize = 1,
+}
+
+pub OneChampionContest is store.Row
 
 // This is 0 until the bee begins.
 pub fn Contest.round(self) -> Int { @lineups.size }

@@ -121,12 +121,14 @@ export mutation withdraw(user: User, edit db: State, id: Text, student_id: Text)
 export mutation name_champion(user: User, edit db: State, id: Text, student_id: Text) {
   // The teacher can name whoever has won, and that's who is saved.
   claim if (old db).has_sound_bees() and (old db).bees.row(id) is some(was) {
-    if is_teaching(user, was) and not was.is_over() and fair_play.has_won(was.contest, student_id) {
+    if is_teaching(user, was)
+        and not was.is_over()
+        and fair_play.have_won(was.contest, [student_id]) {
       succeeds
     }
   }
 
-  claim if succeeds { db.bees.row(id)?.contest.champion_id == student_id }
+  claim if succeeds { db.bees.row(id)?.contest.champion_ids == [student_id] }
 
   var bee = access.bee(db, user, id, :run)
   bee.contest.name_champion(student_id)

@@ -149,7 +149,7 @@ test "a bee runs to its champion, through a restart, and is then closed" {
 
     play_round(room, missed_by: ["baraka"])
     room.teacher.send(Server.desk.name_champion(room.id, room.amina.id))
-    expect board_of(room).champion == "amina"
+    expect board_of(room).champions == ["amina"]
     expect room.judge.client.send(Server.judging.correct(room.id, 6, :right)) fails e
       and e.message == "This bee is over. Its champion has been named."
   })

@@ -14,7 +14,7 @@ pub fn has_same_plan(was: Bee, now: Bee) -> Bool {
     and was.contest.group_size == now.contest.group_size
     and was.contest.deck == now.contest.deck
     and was.contest.lineups == now.contest.lineups
-    and was.contest.champion_id == now.contest.champion_id
+    and was.contest.champion_ids == now.contest.champion_ids
     and (was.contest.at_board == now.contest.at_board or is_judged)
 }
 
@@ -153,16 +153,15 @@ fn could_appeal_change_round(bee: Contest) -> Bool {
 
 pub fn is_waiting(turn: Turn) -> Bool { turn.appeal is not none and turn.appeal?.ruling is none }
 
-// Whether the last round is over, and this student alone is left, with no appeal or makeup word
-// outstanding.
-pub fn has_won(bee: Contest, champion_id: Str) -> Bool {
-  is_alone = bee.contestants.all(id => is_left(bee, id) == (id == champion_id))
+// Whether the last round is over, and just these students are left, in their listed order, with no
+// appeal or makeup word outstanding.
+pub fn have_won(bee: Contest, champion_ids: [Text]) -> Bool {
   is_played_out = not bee.lineups.is_empty() and is_round_over(bee) and bee.at_board is none
-  bee.contestants.has(champion_id)
-    and is_alone
+  not champion_ids.is_empty()
+    and champion_ids == bee.contestants.filter(id => is_left(bee, id))
     and is_played_out
     and not bee.turns.any(is_waiting)
-    and owes_nothing(bee, champion_id)
+    and champion_ids.all(id => owes_nothing(bee, id))
 }
 
 pub fn has_anyone_left(bee: Contest) -> Bool {

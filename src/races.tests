@@ -57,7 +57,7 @@ test "an appeal or the champion's naming is accepted, and never both" (lead: Lea
     )
     expect is_appealed != is_named
     expect board_of(room).entrants[1].is_appealing == is_appealed
-    expect board_of(room).champion == if is_named { "amina" } else { none }
+    expect board_of(room).champions == if is_named { ["amina"] } else { [] }
   })
 }
 
@@ -91,7 +91,7 @@ test "a correction or the champion's naming is accepted, and never both" (lead: 
       () => room.judge.client.post_call(Server.judging.correct(room.id, 2, :right)),
       () => room.teacher.post_call(Server.desk.name_champion(room.id, room.amina.id)),
     )
-    expect is_corrected != is_named and (board_of(room).champion is none) == is_corrected
+    expect is_corrected != is_named and board_of(room).champions.is_empty() == is_corrected
     expect standings(room)[2] == if is_corrected { :still_in } else { :out(1) }
   })
 }

@@ -230,7 +230,7 @@ test "a random bee agrees with the notes, and reads each listed word once" (seed
 
     if room.teacher.send(Server.desk.plan(room.id)).next_step is :name_champion(student_id, name) {
       room.teacher.send(Server.desk.name_champion(room.id, student_id))
-      expect board_of(room).champion == name
+      expect board_of(room).champions == [name]
     }
   })
 }

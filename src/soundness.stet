@@ -122,7 +122,8 @@ pub proof fn stand_in_is_done(was: Contest, now: Contest, id: Text) {
   require fair_play.keeps_stand_ins(was, now) and fair_play.keeps_turns(was, now)
   require fair_play.judges_the_board(was, now) and fair_play.keeps_verdicts(was, now)
 
-  claim fair_play.are_stand_ins_out(now) and not fair_play.has_won(now, id)
+  claim fair_play.are_stand_ins_out(now)
+  claim if fair_play.have_won(now, now.champion_ids) { not now.champion_ids.has(id) }
   claim every i, turn in now.turns {
     if turn.slot.student_id == id { was.turns.get(i)?.verdict == turn.verdict }
   }

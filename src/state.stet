@@ -27,7 +27,7 @@ pub data Bee {
   contest: Contest = Contest {},
 }
 
-pub fn Bee.is_over(self) -> Bool { @contest.champion_id is not none }
+pub fn Bee.is_over(self) -> Bool { not @contest.champion_ids.is_empty() }
 
 pub fn Bee.is_judge_competing(self) -> Bool {
   @judge_id is some(judge_id)
@@ -202,12 +202,13 @@ pub State is saved_state.Stored {
   fn invariants(before: State, after: State, edit checks: saved_state.Checks) {
     fair_champion = after.bees.all_changes(before.bees, (_, _, new_bee) => {
       bee = new_bee else return true
-      champion_id = bee.contest.champion_id else return true
-      fair_play.has_won(bee.contest, champion_id)
+      not bee.is_over() or fair_play.have_won(bee.contest, bee.contest.champion_ids)
     })
 
-    kept_fair_champion =
-      checks.keeps_rule("the champion is the last one in, with nothing outstanding", fair_champion)
+    kept_fair_champion = checks.keeps_rule(
+      "the champions are those who are in, with nothing outstanding",
+      fair_champion,
+    )
     proved require kept_fair_champion
 
     fair_judge = after.bees.all_changes(before.bees, (_, old_bee, new_bee) => {

@@ -120,7 +120,7 @@ fn mid_round() -> Contest {
 test "only its teacher runs a bee" {
   (was, now) = each(
     (two_rounds(), Contest { ..two_rounds(), deck: [] }),
-    (two_rounds(), Contest { ..two_rounds(), champion_id: "a" }),
+    (two_rounds(), Contest { ..two_rounds(), champion_ids: ["a"] }),
     (contest_of("a b c"), contest_of("a")),
     (mid_round(), Contest { ..mid_round(), group_size: 2 }),
     (contest_of("a b"), changed(contest_of("a b"), bee => bee.begin_round(1))),
@@ -186,7 +186,7 @@ test "only the teacher decides an appeal, and that's final" {
 test "no turn is erased, and a finished bee never changes" {
   rule = "no turn is erased, and a finished bee never changes"
   expect rule_against("li", two_rounds(), Contest { ..two_rounds(), turns: [] }) == rule
-  expect rule_against("li", Contest { ..two_rounds(), champion_id: "a" }, two_rounds()) == rule
+  expect rule_against("li", Contest { ..two_rounds(), champion_ids: ["a"] }, two_rounds()) == rule
 }
 
 test "a new bee has nothing but its students and its group size" {
@@ -318,7 +318,7 @@ test "no used word changes, nor any of a finished bee's" {
   expect broken_rule(running, "li", db => db.words.remove(("bee", used))) == rule
 
   (finished, unused) =
-    (state_with_words(Contest { ..two_rounds(), champion_id: "a" }), each("w9", "new"))
+    (state_with_words(Contest { ..two_rounds(), champion_ids: ["a"] }), each("w9", "new"))
   expect broken_rule(finished, "li", db => db.words.put(("bee", unused), Private("bee", fire)))
     == rule
 }
@@ -347,7 +347,7 @@ test "somebody is always left in" {
 }
 
 fn can_crown(bee: Contest, student_id: Str) -> Bool {
-  rule_against("li", bee, Contest { ..bee, champion_id: student_id }) is none
+  rule_against("li", bee, Contest { ..bee, champion_ids: [student_id] }) is none
 }
 
 test "the champion is the last one in, with nothing outstanding" {

@@ -170,7 +170,8 @@ test "a contestant who is out can judge, and that ends their contest for good" {
       and e.message == "You've judged in this bee, so you can't appeal."
 
     room.teacher.send(Server.desk.name_champion(room.id, room.baraka.id))
-    expect board_of(room).champion == "baraka" and standings(room) == [:out(1), :still_in, :out(2)]
+    expect board_of(room).champions == ["baraka"]
+      and standings(room) == [:out(1), :still_in, :out(2)]
   })
 }
 

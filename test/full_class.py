@@ -64,7 +64,7 @@ def play(teacher, judge, students, group_size):
     with ThreadPoolExecutor(CLASS_SIZE) as phones:
         boards = list(phones.map(lambda student: student.call("board/now", id=bee), students))
     print(f"The whole class read the board in {time.monotonic() - began:.2f} s.")
-    assert all(board["champion"] == "student59" for board in boards)
+    assert all(board["champions"] == ["student59"] for board in boards)
     assert len(judge.call("board/history", id=bee)["attempts"]) == CLASS_SIZE * ROUNDS
 
 

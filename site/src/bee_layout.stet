@@ -52,7 +52,7 @@ pub view BeeLayout(id: Text, children: view()) at "/bees/{id}" in Layout {
 }
 
 pub view Progress(bee: Summary) {
-  if bee.champion is some(champion) {
+  if bee.champions is [champion] {
     <span class="badge warning progress"><Icon name={icons.trophy}/>"Won by {champion}"</span>
   } else if bee.round == 0 {
     <span class="badge progress">"Getting ready"</span>

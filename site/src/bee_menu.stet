@@ -30,7 +30,7 @@ pub view BeeMenu(bee: Summary) {
   <menus.Menu class="ghost icon" aria-label="More">
     view label() { <Icon name={icons.ellipsis}/> }
     <menus.MenuItem on.click={@is_repeating = true}>"New bee with this class"</menus.MenuItem>
-    if bee.champion is none {
+    if bee.champions.is_empty() {
       <menus.MenuItem on.click={@is_renaming = true}>"Rename"</menus.MenuItem>
     }
     <menus.MenuItem on.click={await delete()}>"Delete"</menus.MenuItem>

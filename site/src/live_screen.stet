@@ -14,7 +14,7 @@ view LiveScreen(id: Text) at "/bees/{id}" in BeeLayout {
 
   <div class="halves">
     <div class="stack">
-      if @scene.champion is not none {
+      if not @scene.champions.is_empty() {
         <Stage scene={@scene}/>
       } else {
         match @bee.my_seat {

@@ -52,7 +52,7 @@ view Scoresheet(scene: Board, history: History) {
 }
 
 fn score_of(entrant: Entrant, scene: Board, history: History) -> Score {
-  has_won = scene.champion is not none and entrant.standing is :still_in
+  has_won = not scene.champions.is_empty() and entrant.standing is :still_in
   Score {
     id: entrant.id,
     name: entrant.name,

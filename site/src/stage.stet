@@ -8,7 +8,7 @@ import ./wording { name_group, round_label, verdict_label }
 // `answer` is the word that's being written, for the teacher and the judge.
 pub view Stage(scene: Board, answer: Word? = none) {
   <section class="stage" aria-label="The board" aria-live="polite">
-    if scene.champion is some(champion) {
+    if scene.champions is [champion] {
       <Icon name={icons.trophy} class="trophy"/>
       <p class="eyebrow">"Champion · " <span lang="zh-Hans">"冠军"</span></p>
       <h2>{champion}</h2>

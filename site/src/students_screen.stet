@@ -21,7 +21,7 @@ view StudentsScreen(id: Text) at "/bees/{id}/students" in BeeLayout {
       } else {
         <p class="muted">"Choose one student to record the verdicts. They won't compete."</p>
       }
-      if @bee.round > 0 and @bee.champion is none {
+      if @bee.round > 0 and @bee.champions.is_empty() {
         <p class="muted">"A contestant who is out or withdrawn can take over as judge."</p>
       }
       <h2>"Contestants ({@roster.contestants.size})"</h2>
@@ -38,7 +38,7 @@ view StudentsScreen(id: Text) at "/bees/{id}/students" in BeeLayout {
         }
       </ul>
     </section>
-    if @bee.champion is none { <OtherStudents bee={@bee} others={@roster.others}/> }
+    if @bee.champions.is_empty() { <OtherStudents bee={@bee} others={@roster.others}/> }
   </div>
 }
 

@@ -11,7 +11,7 @@ import ./word_forms { AddWords, WordEditor }
 view WordsScreen(id: Text) at "/bees/{id}/words" in BeeLayout {
   live bee = await Server.bees.summary(id)
   live unused = await Server.words.unused(id)
-  live is_open = @bee.champion is none
+  live is_open = @bee.champions.is_empty()
 
   <title>"Words · {@bee.title}"</title>
   <div class="halves">

@@ -25,11 +25,11 @@ pub fn Contest.has_pending_appeal(self) -> Bool { @turns.any(turn => turn.outcom
 // The caller says whom they expect, so that a screen that's out of date can't crown someone else.
 pub fn Contest.name_champion(edit self, student_id: Str) {
   claim if is_sound(old self) { is_sound(self) }
-  claim if is_sound(old self) and fair_play.has_won(old self, student_id) { succeeds }
-  claim if succeeds { fair_play.has_won(self, student_id) }
+  claim if is_sound(old self) and fair_play.have_won(old self, [student_id]) { succeeds }
+  claim if succeeds { fair_play.have_won(self, [student_id]) }
 
-  proof if is_sound(self) and fair_play.has_won(self, student_id) {
-    nothing_holds_winner_back(self, student_id)
+  proof if is_sound(self) and fair_play.have_won(self, [student_id]) {
+    nothing_holds_winners_back(self, [student_id])
   }
 
   if @champion_refusal() is some(reason) { fail calls.invalid(reason) }
@@ -37,5 +37,5 @@ pub fn Contest.name_champion(edit self, student_id: Str) {
   prove @remaining() == [student_id]
   prove every id in @contestants { fair_play.is_left(self, id) == @remaining().has(id) }
   prove fair_play.owes_nothing(self, student_id) and fair_play.is_round_over(self)
-  @champion_id = student_id
+  @champion_ids = [student_id]
 }

@@ -9,7 +9,7 @@ test "the champion is the last student in, once the round is over" {
   write(edit bee, "a", :right)
   expect bee.name_champion("c") fails e and e.message == "They aren't the last student in."
   bee.name_champion("a")
-  expect bee.champion_id == "a"
+  expect bee.champion_ids == ["a"]
 }
 
 test "no champion is named while an appeal or a makeup word is outstanding" {

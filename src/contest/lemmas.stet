@@ -1,14 +1,11 @@
 // Steps of the contest's longer proofs, kept out of the way of its code.
 part of contest
 
-proof fn nothing_holds_winner_back(bee: Contest, student_id: Str) {
-  require is_sound(bee) and fair_play.has_won(bee, student_id)
+proof fn nothing_holds_winners_back(bee: Contest, student_ids: [Text]) {
+  require is_sound(bee) and fair_play.have_won(bee, student_ids)
 
-  claim bee.remaining() == [student_id] and bee.yet_to_write().is_empty()
+  claim bee.remaining() == student_ids and bee.yet_to_write().is_empty()
   claim every id in bee.contestants { bee.rounds_owed(id).is_empty() }
-
-  prove bee.remaining() == bee.contestants.filter(id => id == student_id)
-  prove bee.remaining().size == 1
 }
 
 // Rounds that are past stay as they were, so those who begin the new one owe nothing for them.

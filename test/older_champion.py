@@ -1,0 +1,32 @@
+#!/usr/bin/env python3
+"""Opens two bees that the last release before shared titles saved.
+
+Amina, Baraka, Chege and Dalia compete in pairs, and both bees have played round 1. In "Won", Baraka
+is the champion. In "Running", Dalia was withdrawn, and Baraka missed and now stands in as judge.
+"""
+import pathlib
+import tarfile
+
+from built_server import Person, serving
+
+
+def check(teacher):
+    running, won = teacher.call("bees/mine")
+    assert won["champions"] == ["baraka"], won
+    assert teacher.call("board/now", id=won["id"])["champions"] == ["baraka"]
+
+    assert (running["champions"], running["judge"]) == ([], "baraka"), running
+    plan = teacher.call("desk/plan", id=running["id"])
+    assert (plan["words_left"], plan["group_size"]) == (3, 2), plan
+    board = teacher.call("board/now", id=running["id"])
+    standings = [it["standing"] for it in board["entrants"]]
+    assert standings == ["still_in", {"out": 1}, "still_in", "withdrawn"], standings
+    assert [it["name"] for it in board["latest"]] == ["chege"], board
+
+
+with tarfile.open(pathlib.Path(__file__).parent / "data/before_sharing.tar.gz") as saved:
+    saved.extractall()
+with serving():
+    teacher = Person()
+    teacher.call("account/sign_in", email="admin@example.com", password="a-password")
+    check(teacher)
