@@ -43,6 +43,10 @@ pub fn bee(db: State, user: User, id: Str, action: Action) -> Bee {
   held = seat(user, saved) else fail no_such_bee()
   if refusal(action, held) is some(reason) { fail calls.forbidden(reason) }
   if saved.is_over() and action is :run | :record | :appeal | :decide {
+    if saved.contest.champion_ids.size > 1 {
+      fail calls.invalid("This bee is over. Its title has been shared.")
+    }
+
     fail calls.invalid("This bee is over. Its champion has been named.")
   }
 

@@ -96,6 +96,10 @@ fn set_up_bees(class: Classroom, name: Str) {
   class.judge.client.send(Server.judging.correct(finished.id, 2, :wrong))
   class.teacher.send(Server.desk.name_champion(finished.id, class.amina.id))
 
+  shared = another_bee(class, name)
+  play_round(shared, missed_by: ["absent-{name}"])
+  class.teacher.send(Server.desk.share_title(shared.id, [class.amina.id, class.baraka.id]))
+
   running = another_bee(class, name)
   play_round(running, missed_by: ["student-{name}"])
   class.amina.client.send(Server.appeals.file(running.id, 0, :other, "{name}'s reason"))

@@ -117,6 +117,11 @@ pub fn hand_in(room: Classroom, missed_by: [Str] = []) {
   room.judge.client.send(Server.judging.record(room.id, answer.word_id, marks))
 }
 
+// Asks to share the title among these students.
+pub fn share(room: Classroom, pupils: [Pupil]) {
+  room.teacher.send(Server.desk.share_title(room.id, pupils.map(it => it.id)))
+}
+
 pub fn set_size(room: Classroom, size: GroupSize) {
   was = room.teacher.send(Server.desk.plan(room.id)).group_size
   _ = room.teacher.send(Server.desk.set_group_size(room.id, calls.Edit.of(was, size)))

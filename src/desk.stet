@@ -134,3 +134,9 @@ export mutation name_champion(user: User, edit db: State, id: Text, student_id: 
   bee.contest.name_champion(student_id)
   db.bees.put(id, bee)
 }
+
+export mutation share_title(user: User, edit db: State, id: Text, student_ids: List<Text>) {
+  var bee = access.bee(db, user, id, :run)
+  bee.contest.share_title(student_ids)
+  db.bees.put(id, bee)
+}

@@ -361,6 +361,33 @@ test "the champion is the last one in, with nothing outstanding" {
   expect can_crown(bee, "a")
 }
 
+fn can_share(bee: Contest, students: Str) -> Bool {
+  rule_against("li", bee, Contest { ..bee, champion_ids: contest.ids_of(students) }) is none
+}
+
+test "joint champions are just those who are in, in order, with nothing outstanding" {
+  var bee = contest_of("a b c d")
+  expect not can_share(bee, "a b c d") and not can_share(mid_round(), "a b")
+  play_round(edit bee, missed_by: "d")
+  expect can_share(bee, "a b c")
+  expect not can_share(bee, each("a", "a b", "a b c d", "b a c", "a b c c"))
+
+  play_round(edit bee)
+  index = appeal_latest(edit bee, "d")
+  expect not can_share(bee, "a b c")
+  bee.decide(index, upheld)
+  expect not can_share(bee, "a b c") and not can_share(bee, "a b c d")
+  write(edit bee, "d", :right)
+  expect can_share(bee, "a b c d")
+}
+
+test "once the title is shared, the bee never changes" {
+  running = changed(contest_of("a b c"), bee => play_round(edit bee, missed_by: "c"))
+  was = Contest { ..running, champion_ids: ["a", "b"] }
+  expect rule_against("li", was, each(running, Contest { ..was, group_size: 2 }))
+    == "no turn is erased, and a finished bee never changes"
+}
+
 test "the last one in isn't champion before the bee begins, or until the round is over" {
   expect not can_crown(contest_of("a"), "a")
 

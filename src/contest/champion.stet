@@ -1,8 +1,8 @@
 // Ending the bee.
 part of contest
 
-// Says why no champion can be named yet, if none can.
-pub fn Contest.champion_refusal(self) -> Text? {
+// Says why the bee can't end yet, however many students are in.
+fn Contest.ending_refusal(self) -> Text? {
   if @round() == 0 { return "The bee hasn't begun." }
   if @has_pending_appeal() {
     return "No champion can be named while an appeal is waiting."
@@ -16,9 +16,31 @@ pub fn Contest.champion_refusal(self) -> Text? {
     return "Round {@round()} isn't over yet."
   }
 
+  none
+}
+
+// Says why no lone champion can be named yet, if none can.
+pub fn Contest.champion_refusal(self) -> Text? {
+  if @ending_refusal() is some(reason) { return reason }
   if @remaining().size != 1 { return "More than one student is still in." }
   none
 }
+
+// Says why the students who are in can't share the title, if they can't.
+pub fn Contest.sharing_refusal(self) -> Text? {
+  if @round() == 0 { return "The title can't be shared before round 1." }
+  if not @is_between_rounds() {
+    return "The title can't be shared until round {@round()} is over."
+  }
+
+  if @remaining().size < 2 {
+    return "Only one student is still in, so the title can't be shared."
+  }
+
+  @ending_refusal()
+}
+
+pub fn Contest.is_between_rounds(self) -> Bool { @round() > 0 and @yet_to_write().is_empty() }
 
 pub fn Contest.has_pending_appeal(self) -> Bool { @turns.any(turn => turn.outcome() == :pending) }
 
@@ -38,4 +60,14 @@ pub fn Contest.name_champion(edit self, student_id: Str) {
   prove every id in @contestants { fair_play.is_left(self, id) == @remaining().has(id) }
   prove fair_play.owes_nothing(self, student_id) and fair_play.is_round_over(self)
   @champion_ids = [student_id]
+}
+
+// The caller lists the students whom the teacher was shown, for the same reason.
+pub fn Contest.share_title(edit self, student_ids: [Text]) {
+  if student_ids != @remaining() {
+    fail calls.invalid("The students who are still in have changed, so look again.")
+  }
+
+  if @sharing_refusal() is some(reason) { fail calls.invalid(reason) }
+  @champion_ids = student_ids
 }

@@ -25,3 +25,50 @@ test "no champion is named while an appeal or a makeup word is outstanding" {
   bee.record("w5", any_word, marks_for("c", :wrong))
   bee.name_champion("a")
 }
+
+// ## Sharing the title
+
+fn refusal_to_share(bee: Contest, students: Str) -> Text? {
+  var ended = copy bee
+  ended.share_title(ids_of(students)) catch refusal {
+    expect ended == bee
+    return "{refusal.message}"
+  }
+
+  expect ended == Contest { ..bee, champion_ids: ids_of(students) }
+  none
+}
+
+test "the title is shared by all who are in, in their listed order, and nobody else" {
+  var bee = contest_of("d b a c")
+  play_round(edit bee, missed_by: "b")
+  expect refusal_to_share(bee, "d a c") is none
+  expect refusal_to_share(bee, each("", "d", "d a", "d b a c", "a c d", "d a c c", "d a stranger"))
+    == "The students who are still in have changed, so look again."
+}
+
+test "the title isn't shared while an appeal or a makeup word is outstanding" {
+  var bee = contest_of("a b c")
+  play_round(edit bee, missed_by: "c")
+  play_round(edit bee)
+  index = appeal_latest(edit bee, "c")
+  expect refusal_to_share(bee, "a b") == "No champion can be named while an appeal is waiting."
+  bee.decide(index, upheld)
+  owed = "No champion can be named while a makeup word is owed."
+  expect refusal_to_share(bee, "a b c") == owed
+  bee.call_to_board(bee.queue()[0])
+  expect refusal_to_share(bee, "a b c") == owed
+
+  (missed_by, champions) = each(("", "a b c"), ("c", "a b"))
+  judge(edit bee, missed_by: missed_by)
+  expect refusal_to_share(bee, champions) is none
+}
+
+test "a latecomer shares the title only once they owe nothing" {
+  var bee = contest_of("a b")
+  (missed_by, refusal) =
+    each(("a b", none), ("", some("No champion can be named while a makeup word is owed.")))
+  play_round(edit bee, missed_by: missed_by)
+  bee.enter(["late"])
+  expect refusal_to_share(bee, "a b late") == refusal
+}
