@@ -241,7 +241,7 @@ test "each writer is told that it's their turn, and the word is shown once" with
 }
 
 // Whether all of these are inside that part of the projector, and the part is inside the screen.
-fn are_within(tab: BrowserTab, items: Str, part: Str) -> Bool {
+pub fn are_within(tab: BrowserTab, items: Str, part: Str) -> Bool {
   box = tab.bounding_box(css(part))
   box.y + box.height <= 720.0
     and box.x + box.width <= 1280.0
@@ -253,7 +253,7 @@ fn are_within(tab: BrowserTab, items: Str, part: Str) -> Bool {
     })
 }
 
-fn open_projector(room: Classroom) -> BrowserTab {
+pub fn open_projector(room: Classroom) -> BrowserTab {
   tab = room.teacher.open_tab("/projector/{room.id}")
   tab.resize(1280, 720)
   tab

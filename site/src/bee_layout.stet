@@ -4,6 +4,7 @@ import ../../src/account
 import ../../src/bees { Summary }
 import ./bee_menu { BeeMenu }
 import ./layout { AccountMenu, Brand, Layout, NavLink }
+import ./wording { name_few }
 
 pub view BeeLayout(id: Text, children: view()) at "/bees/{id}" in Layout {
   live name = await Server.account.my_name()
@@ -54,6 +55,10 @@ pub view BeeLayout(id: Text, children: view()) at "/bees/{id}" in Layout {
 pub view Progress(bee: Summary) {
   if bee.champions is [champion] {
     <span class="badge warning progress"><Icon name={icons.trophy}/>"Won by {champion}"</span>
+  } else if not bee.champions.is_empty() {
+    <span class="badge warning progress joint">
+      <Icon name={icons.trophy}/>"Joint champions: {name_few(bee.champions)}"
+    </span>
   } else if bee.round == 0 {
     <span class="badge progress">"Getting ready"</span>
   } else {

@@ -53,11 +53,12 @@ view Scoresheet(scene: Board, history: History) {
 
 fn score_of(entrant: Entrant, scene: Board, history: History) -> Score {
   has_won = not scene.champions.is_empty() and entrant.standing is :still_in
+  title = if scene.champions.size > 1 { "Joint champion" } else { "Champion" }
   Score {
     id: entrant.id,
     name: entrant.name,
     right: history.attempts.count(it => it.student_id == entrant.id and it.is_right),
-    standing: if has_won { "Champion" } else { standing_label(entrant) },
+    standing: if has_won { title } else { standing_label(entrant) },
   }
 }
 

@@ -27,3 +27,4 @@ p { font-size: 1em }
 .writers li:not(.verdict) { color: #fffdf5; background: #ffffff1f }
 .writers small { font-size: .75em; font-weight: 400; color: inherit }
 .sign { flex: none; width: 1em; height: 1em; stroke-width: 3 }
+.champions:not(.many) { font: 1.6em var(--font-heading) }

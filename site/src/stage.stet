@@ -13,6 +13,8 @@ pub view Stage(scene: Board, answer: Word? = none) {
       <p class="eyebrow">"Champion · " <span lang="zh-Hans">"冠军"</span></p>
       <h2>{champion}</h2>
       <p>"The last one standing, after {scene.round.with_noun("round", "rounds")}."</p>
+    } else if not scene.champions.is_empty() {
+      <JointChampions names={scene.champions} round={scene.round}/>
     } else if scene.at_board is some(group) {
       <Writing group={group} answer={answer}/>
     } else if scene.latest is [latest] {
@@ -30,6 +32,16 @@ pub view Stage(scene: Board, answer: Word? = none) {
     }
     if scene.announcement is some(news) { <p class="announcement">{news}</p> }
   </section>
+}
+
+// Every name is drawn alike, since none ranks above another.
+view JointChampions(names: List<Text>, round: Int) {
+  <Icon name={icons.trophy} class="trophy"/>
+  <p class="eyebrow">"Joint champions · " <span lang="zh-Hans">"并列冠军"</span></p>
+  <ul class="writers champions" class.many={names.size > 8}>
+    for place, name in names key place { <li>{name}</li> }
+  </ul>
+  <p>"Still standing after {round.with_noun("round", "rounds")}."</p>
 }
 
 // The teacher and the judge have a list of the writers below, so theirs doesn't repeat it.

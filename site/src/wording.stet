@@ -25,16 +25,20 @@ pub fn standing_label(entrant: Entrant) -> Text {
   }
 }
 
-// Names up to three writers, and counts the rest of a larger group.
-pub fn name_group(writers: [Writer]) -> Text {
-  match writers {
-    [] => "nobody"
-    [only] => only.name
-    [first, second] => "{first.name} and {second.name}"
-    [first, second, third] => "{first.name}, {second.name} and {third.name}"
-    [first, ..] => "{first.name} and {writers.size - 1} others"
-  }
+pub fn name_group(writers: [Writer]) -> Text { name_few(writers.map(it => it.name)) }
+
+// Gives up to three names, and counts the rest of a longer list.
+pub fn name_few(names: [Text]) -> Text {
+  if names.size > 3 { "{names[0]} and {names.size - 1} others" } else { name_all(names) }
 }
+
+pub fn name_all(names: [Text]) -> Text {
+  last = names.last() else return "nobody"
+  if names.size == 1 { last } else { "{names[..names.size - 1].join(", ")} and {last}" }
+}
+
+expect name_few(["Amina", "Baraka", "Chege"]) == "Amina, Baraka and Chege"
+expect name_few(["Amina", "Baraka", "Chege", "Dalia"]) == "Amina and 3 others"
 
 pub fn list_rounds(rounds: [Int]) -> Text {
   last = rounds.last() else return "no rounds"
