@@ -3,7 +3,7 @@
 import server/backend { User }
 import ./access
 import ./account { name_of }
-import ./contest { Contest, Group, Outcome, Standing }
+import ./contest { Contest, Outcome, Standing }
 import ./state { State }
 import ./word { Word }
 
@@ -47,7 +47,7 @@ export query now(user: User, db: State, id: Text) -> Board {
     round: bee.round(),
     entrants: bee.contestants.map(student_id => entrant(db, user, bee, student_id)),
     at_board: bee.at_board.map(reading => AtBoard {
-      writers: writers(db, reading.group),
+      writers: writers(db, reading.group.student_ids),
       round: reading.group.round,
       is_makeup: bee.is_for_makeup(reading.group),
     }),
@@ -57,8 +57,8 @@ export query now(user: User, db: State, id: Text) -> Board {
   }
 }
 
-pub fn writers(db: State, group: Group) -> List<Writer> {
-  group.student_ids.map(student_id => Writer { student_id, name: name_of(db, student_id) })
+pub fn writers(db: State, student_ids: [Text]) -> List<Writer> {
+  student_ids.map(student_id => Writer { student_id, name: name_of(db, student_id) })
 }
 
 // Says where the bee stands, if that isn't plain from who remains.

@@ -20,10 +20,14 @@ pub type NextStep =
   | name_champion(student_id: Text, name: Text)
   | wait(reason: Text)
 
+// The students who are in, and why they can't share the title now, if they can't.
+pub data Sharing { students: List<Writer>, is_between_rounds: Bool, refusal: Text? }
+
 // `everyone_missed` says that beginning the next round would forgive this one's misses.
 pub data Plan {
   queue: List<Waiting>,
   next_step: NextStep,
+  sharing: Sharing,
   words_left: Int,
   everyone_missed: Bool,
   group_size: GroupSize,
@@ -34,7 +38,7 @@ export query plan(user: User, db: State, id: Text) -> Plan {
   var queue = List<Waiting>()
   for place, group in bee.contest.queue() {
     queue.push(Waiting {
-      writers: board.writers(db, group),
+      writers: board.writers(db, group.student_ids),
       round: group.round,
       is_makeup: bee.contest.is_for_makeup(group),
       word: bee.contest.deck.get(place).map(word_id => by_id[word_id]),
@@ -46,6 +50,11 @@ export query plan(user: User, db: State, id: Text) -> Plan {
   Plan {
     queue,
     next_step: next_step(db, bee),
+    sharing: Sharing {
+      students: board.writers(db, bee.contest.remaining()),
+      is_between_rounds: bee.contest.is_between_rounds(),
+      refusal: bee.contest.sharing_refusal(),
+    },
     words_left: bee.contest.deck.size,
     everyone_missed: round > 0 and bee.contest.everyone_missed(round),
     group_size: bee.contest.group_size,

@@ -19,7 +19,7 @@ export query answer(user: User, db: State, id: Text) -> Answer? {
   Answer {
     word_id: reading.word_id,
     word: try access.word_at_board(db, user, id),
-    writers: board.writers(db, reading.group),
+    writers: board.writers(db, reading.group.student_ids),
   }
 }
 

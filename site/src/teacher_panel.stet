@@ -3,14 +3,14 @@ import editing { Draft }
 import icons { Icon }
 import widgets/dialog
 import ../../src/bees { Summary }
-import ../../src/board { Board }
+import ../../src/board { Board, Writer }
 import ../../src/contest { GroupSize }
-import ../../src/desk { Plan }
+import ../../src/desk { Plan, Sharing }
 import ../../src/judging { Answer }
 import ./layout { Field }
 import ./queue { GroupNames, Queue, WithdrawButton }
 import ./stage { Stage }
-import ./wording { name_group }
+import ./wording { name_all, name_group }
 
 pub view TeacherPanel(bee: Summary, scene: Board) {
   live plan = Server.desk.plan(bee.id)
@@ -32,6 +32,7 @@ pub view TeacherPanel(bee: Summary, scene: Board) {
     } else {
       <NextButton id={bee.id} plan={plan}/>
     }
+    <ShareTitle id={bee.id} sharing={plan.sharing}/>
     <GroupSizeForm id={bee.id} size={plan.group_size}/>
     if scene.round > 0 {
       <Queue id={bee.id} plan={plan} scene={scene}/>
@@ -158,4 +159,28 @@ view CrownButton(id: Text, student_id: Text, name: Text) {
   >
     <Icon name={icons.trophy}/>"Name {name} the champion"
   </button>
+}
+
+// The button is hidden, and never removed, since that would close a question that it has opened.
+view ShareTitle(id: Text, sharing: Sharing) {
+  <div class="row sharing" hidden={sharing.students.size < 2}>
+    <button
+      class="small"
+      hidden={not sharing.is_between_rounds}
+      disabled={sharing.refusal is not none}
+      on.click={await share_title(id, sharing.students)}
+    >
+      <Icon name={icons.trophy}/>"End and share the title"
+    </button>
+    if sharing.refusal is some(reason) { <small class="muted">{reason}</small> }
+  </div>
+}
+
+// This sends the students whom the question named, even if the page has moved on behind it.
+fn share_title(id: Text, students: List<Writer>) {
+  names = name_all(students.map(it => it.name))
+  detail = "{names} will be joint champions. This ends the bee, and nobody can appeal afterward. Ask for any last appeals first."
+  if await dialog.confirm("Share the title?", detail: detail, accept: "End the bee") {
+    await Server.desk.share_title(id, students.map(it => it.student_id))
+  }
 }
