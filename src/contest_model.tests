@@ -31,6 +31,14 @@ pub fn Paper.standing(self, id: Str) -> Standing {
   if pupil.has_missed and not @is_round_over() { :at_risk } else { :still_in }
 }
 
+// Who would share the title if the teacher ended the bee now. It's none if she can't, apart from
+// any appeal that's waiting, which the paper doesn't note.
+pub fn Paper.joint_champions(self) -> List<Text>? {
+  still_in = @pupils.keys().filter(id => @standing(id) is not :out(_) | :withdrawn)
+  is_settled = @round > 0 and @is_round_over() and still_in.all(id => @debts(id).is_empty())
+  if is_settled and still_in.size >= 2 { still_in } else { none }
+}
+
 // The teacher's list has each makeup word by itself, and then the rest of the round in groups.
 pub fn Paper.list(self, size: Int, at_board: Group?) -> List<Group> {
   var makeups = List<Group>(), groups = List<Group>()
@@ -164,6 +172,12 @@ fn can_go_on(bee: Contest) -> Bool {
     or bee.champion_refusal() is none
 }
 
+fn champions_if_shared(bee: Contest) -> List<Text>? {
+  var ended = copy bee
+  ended.share_title(bee.remaining()) catch _ { return none }
+  ended.champion_ids
+}
+
 test "a random bee agrees with the paper, never gets stuck, and never loses everyone" (seed: u32) {
   largest_group = each(1, 4)
   var rng = random.new(seed), bee = contest_of(each("a b", "a b c d"), word_count: 300)
@@ -172,6 +186,8 @@ test "a random bee agrees with the paper, never gets stuck, and never loses ever
     paper.note(take_step(edit bee, edit rng, largest_group) catch _ { :nothing_new })
     for id in bee.contestants { expect bee.standing(id) == paper.standing(id) }
     expect bee.queue() == paper.list(bee.group_size, bee.at_board?.group)
+    expect champions_if_shared(bee)
+      == if bee.has_pending_appeal() { none } else { paper.joint_champions() }
     expect can_go_on(bee) and not bee.remaining().is_empty()
   }
 }
@@ -209,6 +225,7 @@ test "corrections, swaps and latecomers can't repeat a word or crown the wrong s
 
     expect can_go_on(bee) and not bee.remaining().is_empty()
     if bee.champion_refusal() is none { expect was_never_beaten(bee, bee.remaining()[0]) }
+    for id in champions_if_shared(bee) else [] { expect was_never_beaten(bee, id) }
   }
 }
 

@@ -222,3 +222,29 @@ test "an appeal and a correction of another writer's verdict are both saved" (le
       == [(true, false), (true, false), (false, true)]
   })
 }
+
+// ## A shared title
+
+test "the title is shared or another call is accepted, and never both" (lead: Lead) {
+  set_time_limit(2m)
+  play(() => {
+    (room, dalia) = (new_classroom(), classroom.pupil("dalia"))
+    play_round(room, missed_by: ["chege"])
+    (caller, call) = each(
+      (room.chege.client, Server.appeals.file(room.id, 2, :misjudged, "")),
+      (room.judge.client, Server.judging.correct(room.id, 2, :right)),
+      (room.teacher, Server.desk.begin_round(room.id, 2)),
+      (room.teacher, Server.students.enter(room.id, [dalia.id])),
+    )
+    (is_accepted, is_shared) = race(
+      lead,
+      () => caller.post_call(call),
+      () => room.teacher.post_call(Server.desk.share_title(room.id, [
+        room.amina.id,
+        room.baraka.id,
+      ])),
+    )
+    expect is_accepted != is_shared
+    expect board_of(room).champions == if is_shared { ["amina", "baraka"] } else { [] }
+  })
+}

@@ -187,6 +187,10 @@ fn interrupt(room: Classroom, late_id: Str, edit notes: Notes, edit rng: Rng) {
   }
 }
 
+fn offered_title(plan: desk.Plan) -> List<Text>? {
+  if plan.sharing.refusal is none { plan.sharing.students.map(it => it.student_id) } else { none }
+}
+
 fn compare(room: Classroom, late_id: Str, notes: Notes) {
   paper = paper_after([room.amina.id, room.baraka.id, room.chege.id], late_id, notes.events)
   entrants = board_of(room).entrants
@@ -199,6 +203,8 @@ fn compare(room: Classroom, late_id: Str, notes: Notes) {
 
   plan = room.teacher.send(Server.desk.plan(room.id))
   expect plan.everyone_missed == paper.is_wiped()
+  expect offered_title(plan)
+    == if entrants.any(it => it.is_appealing) { none } else { paper.joint_champions() }
   expect plan.queue.map(due => Group { student_ids: ids_of(due), round: due.round })
     == paper.list(notes.size, notes.at_board)
   expect plan.queue.filter_map(due => due.word).map(it => Text(it.characters))
@@ -228,9 +234,15 @@ test "a random bee agrees with the notes, and reads each listed word once" (seed
       compare(room, late.id, notes)
     }
 
-    if room.teacher.send(Server.desk.plan(room.id)).next_step is :name_champion(student_id, name) {
+    plan = room.teacher.send(Server.desk.plan(room.id))
+    if plan.next_step is :name_champion(student_id, name) {
       room.teacher.send(Server.desk.name_champion(room.id, student_id))
       expect board_of(room).champions == [name]
+    }
+
+    if offered_title(plan) is some(student_ids) {
+      room.teacher.send(Server.desk.share_title(room.id, student_ids))
+      expect board_of(room).champions == plan.sharing.students.map(it => it.name)
     }
   })
 }
@@ -241,6 +253,9 @@ fn compare_buttons(room: Classroom, tab: BrowserTab) {
   if scene.at_board is not none { return }
   wait(3s)
   expect tab.is_visible("Begin round {scene.round + 1}") == (plan.next_step is :begin_round(_))
+  can_share =
+    tab.is_visible("End and share the title") and tab.is_enabled("End and share the title")
+  expect can_share == (offered_title(plan) is not none)
   for entrant in scene.entrants {
     has_won = plan.next_step == :name_champion(entrant.id, entrant.name)
     expect tab.is_visible("Name {entrant.name} the champion") == has_won

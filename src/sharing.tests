@@ -84,3 +84,16 @@ test "the last student in can't share the title" {
     expect board_of(room).champions.is_empty()
   })
 }
+
+test "the title goes to all of them or to nobody, even if the server crashes or its disk fails" {
+  play(() => {
+    room = new_classroom()
+    play_round(room, missed_by: ["chege"])
+    request = Server.desk.share_title(room.id, [room.amina.id, room.baraka.id])
+    same_call = room.teacher.with_header("idempotency-key", "the-bell")
+    _ = simulate(() => same_call.post_call(request))
+    expect board_of(room).champions is [] | ["amina", "baraka"]
+    same_call.send(request)
+    expect board_of(room).champions == ["amina", "baraka"]
+  })
+}

@@ -68,9 +68,20 @@ def play(teacher, judge, students, group_size):
     assert len(judge.call("board/history", id=bee)["attempts"]) == CLASS_SIZE * ROUNDS
 
 
+def share_among_all(teacher, judge):
+    bee, ids = set_up(teacher)
+    teacher.call("desk/set_group_size", id=bee, size={"was": 1, "now": CLASS_SIZE})
+    for number in range(1, ROUNDS + 1):
+        teacher.call("desk/begin_round", id=bee, round=number)
+        read_queue(teacher, judge, bee, lambda _: True)
+    teacher.call("desk/share_title", id=bee, student_ids=ids)
+    assert judge.call("board/now", id=bee)["champions"] == [f"student{n:02}" for n in range(CLASS_SIZE)]
+
+
 with serving(ADMIN_EMAIL="li@example.com", ADMIN_PASSWORD=PASSWORD):
     teacher = Person()
     teacher.call("account/sign_in", email="li@example.com", password=PASSWORD)
     judge, students = join("judge"), [join(f"student{n:02}") for n in range(CLASS_SIZE)]
     for group_size in (1, CLASS_SIZE):
         play(teacher, judge, students, group_size)
+    share_among_all(teacher, judge)

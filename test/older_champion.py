@@ -1,5 +1,5 @@
 #!/usr/bin/env python3
-"""Opens two bees that the last release before shared titles saved.
+"""Opens two bees that the last release before shared titles saved, and ends the running one.
 
 Amina, Baraka, Chege and Dalia compete in pairs, and both bees have played round 1. In "Won", Baraka
 is the champion. In "Running", Dalia was withdrawn, and Baraka missed and now stands in as judge.
@@ -22,6 +22,10 @@ def check(teacher):
     standings = [it["standing"] for it in board["entrants"]]
     assert standings == ["still_in", {"out": 1}, "still_in", "withdrawn"], standings
     assert [it["name"] for it in board["latest"]] == ["chege"], board
+
+    student_ids = [it["student_id"] for it in plan["sharing"]["students"]]
+    teacher.call("desk/share_title", id=running["id"], student_ids=student_ids)
+    assert [it["champions"] for it in teacher.call("bees/mine")] == [["amina", "chege"], ["baraka"]]
 
 
 with tarfile.open(pathlib.Path(__file__).parent / "data/before_sharing.tar.gz") as saved:
