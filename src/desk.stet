@@ -46,12 +46,12 @@ export query plan(user: User, db: State, id: Text) -> Plan {
     })
   }
 
-  round = bee.contest.round()
+  (round, still_in) = (bee.contest.round(), bee.contest.remaining())
   Plan {
     queue,
-    next_step: next_step(db, bee),
+    next_step: next_step(db, bee, still_in),
     sharing: Sharing {
-      students: board.writers(db, bee.contest.remaining()),
+      students: board.writers(db, still_in),
       is_between_rounds: bee.contest.is_between_rounds(),
       refusal: bee.contest.sharing_refusal(),
     },
@@ -61,8 +61,8 @@ export query plan(user: User, db: State, id: Text) -> Plan {
   }
 }
 
-fn next_step(db: State, bee: Bee) -> NextStep {
-  if bee.contest.round() > 0 and bee.contest.remaining() is [last_id] {
+fn next_step(db: State, bee: Bee, still_in: [Text]) -> NextStep {
+  if bee.contest.round() > 0 and still_in is [last_id] {
     if bee.contest.champion_refusal() is some(reason) { return :wait(reason) }
     return :name_champion(last_id, name_of(db, last_id))
   }
