@@ -145,6 +145,22 @@ export mutation name_champion(user: User, edit db: State, id: Text, student_id: 
 }
 
 export mutation share_title(user: User, edit db: State, id: Text, student_ids: List<Text>) {
+  // The teacher can share the title just among all who are in, once nothing is outstanding.
+  claim if (old db).has_sound_bees() {
+    succeeds
+      == ((old db).bees.row(id) is some(was)
+        and is_teaching(user, was)
+        and not was.is_over()
+        and student_ids.size >= 2
+        and fair_play.have_won(was.contest, student_ids))
+  }
+
+  // It goes to the students whom she was shown, and nothing else in the contest changes.
+  claim if succeeds {
+    (old db).bees.row(id)?.contest is some(was)
+      and db.bees.row(id)?.contest == Contest { ..was, champion_ids: student_ids }
+  }
+
   var bee = access.bee(db, user, id, :run)
   bee.contest.share_title(student_ids)
   db.bees.put(id, bee)

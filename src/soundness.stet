@@ -123,7 +123,10 @@ pub proof fn stand_in_is_done(was: Contest, now: Contest, id: Text) {
   require fair_play.judges_the_board(was, now) and fair_play.keeps_verdicts(was, now)
 
   claim fair_play.are_stand_ins_out(now)
-  claim if fair_play.have_won(now, now.champion_ids) { not now.champion_ids.has(id) }
+  claim every ids: List<Text> {
+    if fair_play.have_won(now, ids) { not ids.has(id) }
+  }
+
   claim every i, turn in now.turns {
     if turn.slot.student_id == id { was.turns.get(i)?.verdict == turn.verdict }
   }
@@ -132,4 +135,25 @@ pub proof fn stand_in_is_done(was: Contest, now: Contest, id: Text) {
 pub proof fn somebody_is_left(bee: Contest) {
   require is_sound(bee)
   claim fair_play.has_anyone_left(bee)
+}
+
+// The harms that a title mustn't do, however many share it.
+pub proof fn title_wrongs_nobody(bee: Contest, champion_ids: [Text]) {
+  require fair_play.have_won(bee, champion_ids)
+
+  // Nobody is left out unless they were withdrawn, or have a miss that no appeal has overturned.
+  claim every id in bee.contestants {
+    champion_ids.has(id) or bee.withdrawn.has(id) or any turn in bee.turns {
+      turn.slot.student_id == id
+        and turn.verdict is :wrong
+        and turn.outcome() is none | some(:denied)
+    }
+  }
+
+  // No champion has missed in a round that somebody got right.
+  claim every miss in bee.turns {
+    if champion_ids.has(miss.slot.student_id) and not miss.is_right() {
+      every turn in bee.turns { turn.slot.round != miss.slot.round or not turn.is_right() }
+    }
+  }
 }

@@ -64,10 +64,21 @@ pub fn Contest.name_champion(edit self, student_id: Str) {
 
 // The caller lists the students whom the teacher was shown, for the same reason.
 pub fn Contest.share_title(edit self, student_ids: [Text]) {
+  spec is_fair = student_ids.size >= 2 and fair_play.have_won(old self, student_ids)
+  claim if is_sound(old self) { is_sound(self) and succeeds == is_fair }
+  claim if succeeds { is_fair and fair_play.have_won(self, student_ids) }
+
+  proof if is_sound(self) and fair_play.have_won(self, student_ids) {
+    nothing_holds_winners_back(self, student_ids)
+  }
+
   if student_ids != @remaining() {
     fail calls.invalid("The students who are still in have changed, so look again.")
   }
 
   if @sharing_refusal() is some(reason) { fail calls.invalid(reason) }
+  prove every id in @contestants { fair_play.is_left(self, id) == @remains(id) }
+  prove student_ids == @contestants.filter(id => fair_play.is_left(self, id))
+  prove student_ids.all(id => fair_play.owes_nothing(self, id)) and fair_play.is_round_over(self)
   @champion_ids = student_ids
 }
