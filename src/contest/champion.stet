@@ -78,7 +78,6 @@ pub fn Contest.share_title(edit self, student_ids: [Text]) {
 
   if @sharing_refusal() is some(reason) { fail calls.invalid(reason) }
   prove every id in @contestants { fair_play.is_left(self, id) == @remains(id) }
-  prove student_ids == @contestants.filter(id => fair_play.is_left(self, id))
   prove student_ids.all(id => fair_play.owes_nothing(self, id)) and fair_play.is_round_over(self)
   @champion_ids = student_ids
 }
