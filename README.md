@@ -2,7 +2,7 @@
 
 A classroom elimination contest in writing Chinese characters. The teacher reads out a word, a student or a whole group writes it, and a student judge marks each of them right or wrong. One miss is out, unless everyone misses. A student can appeal, and if the teacher agrees, they make up the rounds that they missed and rejoin.
 
-- **The teacher** picks the students and a judge, pastes a word list or adds a ready-made pack, and runs the bee with one large button. "Writers at a time" sets the size of a group, from 1 to 60.
+- **The teacher** picks the students and a judge, pastes a word list or adds a ready-made pack, and runs the bee with one large button. "Writers at a time" sets the size of a group, from 1 to 60. If the bell rings first, she can end the bee between rounds, and everyone who is still in shares the title.
 - **The judge** sees the answer and its accepted variants on their phone, and presses Right or Wrong. For a group, they mark each writer and then hand the marks in together. If they have to leave, a contestant who has finished can stand in.
 - **Students** follow who remains, appeal, and revise from the scoresheet.
 - **The projector** shows the class the board, and no word until it's judged.
@@ -33,8 +33,8 @@ A bee that was saved before these rules keeps its words as they are, even a repe
 The proofs take the store and sign-in on trust, and say nothing of a call that panics.
 
 **Of every mutation,** and also checked as each change is saved (src/state.stet, src/edit_rules.stet):
-- No champion is named until the last round is over, with nobody at the board, no appeal or makeup word outstanding, and nobody else in. A student who has been withdrawn owes nothing. After that the bee and its words can only be deleted.
-- Only a bee's own teacher decides an appeal, and the decision is final. Only they change its students, its judge, its words, its group size or its rounds, and only while they're still a teacher.
+- No champion is named, alone or jointly, until the last round is over, with nobody at the board and no appeal or makeup word outstanding. The champions are exactly the students who are still in, in their listed order. So no champion has a miss standing in a round that somebody got right, and nobody is left out unless they were withdrawn or have a miss standing. A student who has been withdrawn owes nothing. After that the bee and its words can only be deleted.
+- Only a bee's own teacher decides an appeal, and the decision is final. Only they change its students, its judge, its words, its group size or its rounds, or end it, and only while they're still a teacher.
 - Only a student can be entered or made the judge. Only the judge records a verdict, and only while they're still a student.
 - A contestant can only become the judge as a stand-in, who is out or withdrawn and has no appeal waiting. A stand-in never appeals again, whoever judges later.
 - A group's verdicts are saved all together or not at all, one for each student at the board. Only the latest group's can be changed, and not one that has been appealed, nor any once the teacher has called someone, begun a round or seated a new stand-in.
@@ -55,6 +55,7 @@ Bees that another release saved aren't covered by those three. So at each change
 - A group's marks, a correction, an appeal and a decision are each saved as they were given, on the right turns. Each is accepted just when the rules allow it. For marks, that means one for each student now at the board, for the word now at the board.
 - Setting the size changes nothing else in the contest, so a group that's at the board stays as it is.
 - The teacher can always name a student who has won, and that's who is saved.
+- A request to share the title is accepted just if it's from the bee's teacher, the bee is running and could end as above, and it lists all who are in, who are two or more. It needs no unused word. Those students are saved, and nothing else in the contest changes. That the page sends the students whom its question named is only tested.
 - Deleting a bee deletes its words, and no other bee's.
 
 **Of the functions that work the contest out:**
@@ -73,10 +74,11 @@ Bees that another release saved aren't covered by those three. So at each change
 - That no other route gives away a word, or an appeal's reason or reply, and that an outsider can't tell that a bee exists. src/secrets.tests changes each secret and compares the replies.
 - That a bee with a judge and words to spare can't get stuck, and that the standings which the class is sent agree with a separate model. Random bees are played on the contest's functions, and through the routes while the teacher changes the words.
 - That the teacher's list has everyone who is due, in the right groups, which random bees compare with a separate model. Who else is shown as wrong beside an appeal.
+- That the teacher is offered a shared title at the right times, which random bees compare with that model, the reasons that she's given, and that each screen shows the champions who were saved.
 - That the words which are listed, including makeup words, are the ones that are read, and in what order. Who may be withdrawn, the limits on a bee's size, and that the teacher's other fair requests are accepted.
-- Races. src/races.tests sends eleven pairs of calls on a slow disk, with either one ahead by up to 100 ms. They include an appeal against the naming of the champion, against the next round after everyone has missed, and against that student's seat as judge, and a group's marks against a withdrawal.
-- Reading pasted lists, tone marks, accounts, lost replies and restarts. test/older_bee.py plays a bee that was saved before there were groups.
-- Everything on the page, including the questions that it asks first, which the server doesn't insist on. In random bees, the teacher's buttons are compared with what the server allows. Groups of 30 and 60 are measured on a projector of 1280 by 720, and 30 on the judge's phone. The screens were looked at without a Chinese font, so the characters' own look is unchecked. No teacher has reviewed the word packs.
+- Races. src/races.tests sends fifteen pairs of calls on a slow disk, with either one ahead by up to 100 ms. They include an appeal against the naming of the champion, against the next round after everyone has missed, and against that student's seat as judge, a group's marks against a withdrawal, and a shared title against an appeal, a correction, the next round and a latecomer.
+- Reading pasted lists, tone marks, accounts, lost replies and restarts. test/older_bee.py plays a bee that was saved before there were groups, and test/older_champion.py opens a finished bee and a running one from before the title could be shared.
+- Everything on the page, including the questions that it asks first, which the server doesn't insist on. In random bees, the teacher's buttons are compared with what the server allows. Groups of 30 and 60, and as many joint champions, are measured on a projector of 1280 by 720, and a group of 30 on the judge's phone. The screens were looked at without a Chinese font, so the characters' own look is unchecked. No teacher has reviewed the word packs.
 
 ## Stet's parts
 The page uses the starter's look, data_table, sortable, dialog, menus, toasts, avatar and icons. It leaves out tabs, since each of a bee's screens has its own address, and MultiSelect, since a table's checkboxes enter a whole class at once. Those checkboxes are drawn by hand over data_table's selection module, since the table's own drop each tick that a search hides. The judge's sheet of marks is a plain list, since it's only a name and two large buttons to a row, with nothing to sort or search.
