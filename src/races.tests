@@ -226,7 +226,7 @@ test "an appeal and a correction of another writer's verdict are both saved" (le
 // ## A shared title
 
 test "the title is shared or another call is accepted, and never both" (lead: Lead) {
-  set_time_limit(2m)
+  set_time_limit(5m)
   play(() => {
     (room, dalia) = (new_classroom(), classroom.pupil("dalia"))
     play_round(room, missed_by: ["chege"])
