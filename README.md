@@ -25,50 +25,58 @@ Each line has the word, any other forms after slashes, the pinyin, and perhaps a
 
 - **A list number is dropped.** That's digits at the start of a line, followed at once by a full stop, 、 or a closing bracket, wide or narrow. So `3月` is kept whole, but `1.5米` becomes 5米. The editor drops nothing, so mend such a word there. Any other numbering, such as `1 学校`, `1: 学校`, `①学校`, `A. 学校` or `一、学校`, stays in the word and makes it differ from 学校, so take it out first.
 - **Quotation marks and brackets are refused** in a word or another form, whether it's pasted or edited. That includes `(1) 学校`. They're kept in the pinyin and the meaning.
-- **Punctuation, symbols and spaces don't make two words different.** A repeat is skipped, and the first is kept as it was typed. Letters and digits do count, and forms that are divided only by a space or a full stop, as in `学校 學校`, are one long word. Meanings aren't compared, so one that quotes an unused word gives it away.
+- **Punctuation, symbols and spaces don't make two words different.** A repeat is skipped, and the first is kept as it was typed. Letters and digits do count. Put a slash after the word and before its other forms, since `学校 學校`, `学校、學校` or `学校；學校` is one long word, which differs from 学校 and gives it away. Meanings aren't compared, so one that quotes an unused word gives it away.
 
 A bee that was saved before these rules keeps its words as they are, even a repeat. New words are compared with them by these rules.
 
 ## What's proved
-The proofs take the store and sign-in on trust, and say nothing of a call that panics.
+The proofs are about the server, and not the page. They take the store and sign-in on trust, and say nothing of a call that panics.
 
-**Of every mutation,** and also checked as each change is saved (src/state.stet, src/edit_rules.stet):
-- No champion is named, alone or jointly, until the last round is over, with nobody at the board and no appeal or makeup word outstanding. The champions are exactly the students who are still in, in their listed order. So no champion has a miss standing in a round that somebody got right, and nobody is left out unless they were withdrawn or have a miss standing. A student who has been withdrawn owes nothing. After that the bee and its words can only be deleted.
-- Only a bee's own teacher decides an appeal, and the decision is final. Only they change its students, its judge, its words, its group size or its rounds, or end it, and only while they're still a teacher.
+Two terms are used below. A miss *stands* unless its appeal was upheld. A *stand-in* is a contestant who took over as judge after the bee began.
+
+**Of every change that's saved.** The server also checks these as it saves (src/state.stet, src/edit_rules.stet).
+- A bee ends only once its last round is over, with nobody at the board and no appeal or makeup word outstanding. Words that a withdrawn student owed don't count.
+- The champions are exactly the students who are still in, in their listed order. So no champion has a miss standing in a round that somebody got right, and nobody is left out unless they were withdrawn or have a miss standing.
+- A bee that has ended never changes, and nor do its words. It can only be deleted.
+- Only a bee's own teacher decides an appeal, and the decision is final.
+- Only that teacher changes the bee's students, judge, words, group size or rounds, or ends or deletes it, and only while they're still a teacher.
 - Only a student can be entered or made the judge. Only the judge records a verdict, and only while they're still a student.
-- A contestant can only become the judge as a stand-in, who is out or withdrawn and has no appeal waiting. A stand-in never appeals again, whoever judges later.
-- A group's verdicts are saved all together or not at all, one for each student at the board. Only the latest group's can be changed, and not one that has been appealed, nor any once the teacher has called someone, begun a round or seated a new stand-in.
-- A student appeals only their own misses. No appeal is erased, and its ground and note never change.
-- A bee starts with an empty record. No judged word, lineup or withdrawal is taken out of it, and no contestant once it has begun.
+- The judge isn't competing. A contestant can stand in only if they're out or withdrawn, with no appeal waiting. They never appeal again, whoever judges later.
+- A group's verdicts are saved all together or not at all, one for each student at the board.
+- Only the latest group's verdicts can be corrected. It's too late once that verdict is appealed, or the teacher calls someone, begins a round or seats a new stand-in.
+- A student appeals only their own misses. No appeal is erased, and its reason never changes.
+- A bee starts with an empty record. No judged word, round or withdrawal is taken out of it, and no contestant once it has begun.
 - A round begins only after the last is over, with exactly the students who are in and owe nothing. If everyone has missed, it waits for that round's appeals.
-- The word at the board comes from the unused list, and it's the one that's saved with each verdict for the class to see. While it stays at the board, nobody joins its group, and nobody leaves unless they're withdrawn. A word that has been read never changes or goes back on that list.
+- The word at the board comes from the unused list, and it's the one that's saved with each verdict. A word that has been read never changes or goes back on that list.
+- While a word is at the board, nobody joins its group, and nobody leaves unless they're withdrawn.
 - A student can't change anyone's name, even their own, once they've joined.
 
-**Of every bee that this code has played,** starting from an empty server (src/soundness.stet, src/word_soundness.stet):
+**On a server that started empty with this release** (src/soundness.stet, src/word_soundness.stet, src/desk.stet):
 - Once a bee has begun, somebody is always left in, and nobody who is out is at the board. Nobody is in a group twice, and a makeup word is written alone.
-- A stand-in judge never comes back in, writes another word or wins, and no verdict on a word of theirs changes.
-- A word is read once, to one group. No two of a bee's words share an accepted form, so none that's unused or at the board has been shown as another's answer. That holds however they're added, edited, moved, removed, shuffled or swapped. Picking the forms out of what the teacher typed, with its numbers and punctuation, is only tested.
+- A stand-in never comes back in, writes another word or wins, and no verdict on a word of theirs changes.
+- A word is read once, to one group.
+- No two of a bee's words share an accepted form, however the list is changed. So one word's answer is never another's that's still to come. Picking the forms out of what the teacher typed is only tested, and meanings aren't compared. "Word lists" above says how a word can still be given away.
+- The teacher is never refused when she names a student who has won, or shares the title among the two or more who are in, if the bee may end by the first rule above. She needs no unused word.
 
-Bees that another release saved aren't covered by those three. So at each change, and when a release with new rules starts, the server also checks that somebody is left, that no stand-in is back in or at the board, and that no word has been judged for two groups or listed twice. That check goes by the main characters alone, so an older bee may still have two words that share another form, or differ only by a list number or punctuation.
+These five aren't proved once the server holds a bee from an earlier release. So at each change, and when a release with new rules starts, it also checks that somebody is left in, that no stand-in is back in or at the board, and that no two groups were judged on the same main characters. An older bee may still have two words that share another form, or differ only by a list number or punctuation.
 
 **Of particular requests:**
-- A group's marks, a correction, an appeal and a decision are each saved as they were given, on the right turns. Each is accepted just when the rules allow it. For marks, that means one for each student now at the board, for the word now at the board.
-- Setting the size changes nothing else in the contest, so a group that's at the board stays as it is.
-- The teacher can always name a student who has won, and that's who is saved.
-- A request to share the title is accepted just if it's from the bee's teacher, the bee is running and could end as above, and it lists all who are in, who are two or more. It needs no unused word. Those students are saved, and nothing else in the contest changes. That the page sends the students whom its question named is only tested.
+- A group's marks, a correction, an appeal and a decision are each accepted exactly when the rules allow, and saved as they were given, on the right student's word. Marks have to be one for each student now at the board, for the word now at the board.
+- The title goes to just the student or students whom the teacher's request lists. Sharing it changes nothing else in the contest. That the page lists the students whom its question named is only tested.
+- Setting the group size changes nothing else in the contest, so a group that's at the board stays as it is.
 - Deleting a bee deletes its words, and no other bee's.
 
-**Of the functions that work the contest out:**
-- Once a bee has begun, a contestant may stand in just if they're out or withdrawn, with no appeal waiting. That changes nobody's results, and makes the latest verdict too late to correct.
-- A student who hasn't been withdrawn is out just if they missed in a round that somebody got right, where an upheld appeal counts as right. So a round that everyone misses eliminates nobody, and a group that all miss are out if anyone else gets that round right.
+**Of how the contest is worked out.** Passing these answers on to the teacher and the class is only tested.
+- A student who hasn't been withdrawn is out exactly when they have a miss standing in a round that somebody got right. So a round that everyone misses eliminates nobody, and a group that all miss are out if anyone else gets that round right.
 - A returning student owes a word for each round that went on without them and that somebody got right, and none for a round that everyone missed.
-- A call brings just the group that was named, and a swap keeps that group. Withdrawing one writer leaves the others with the same word.
 - Deciding an appeal can't put anyone out, if somebody was already right in that round.
+- Any contestant who is out or withdrawn, with no appeal waiting, can stand in. That changes nobody's results, and makes the latest verdicts too late to correct.
+- A call brings just the group that was named, and a swap keeps that group. Withdrawing one writer leaves the others with the same word.
 
 **Of secrets:**
-- Only two functions can read the table of words. One answers only the bee's teacher. The other gives only the word at the board, and only to the teacher or the judge.
-- Changing a saved word makes no difference to a student's replies or refusals, unless they're the judge and it's at the board. That covers each query that a student may make about bees, the teacher's plan and list of words, and five writes, all listed in src/privacy.stet. It doesn't cover timing, or a route that isn't listed there.
-- The list of appeals gives a reason or a reply only to the student who appealed and the teacher.
+- Only two functions can read the teacher's words. One answers only the bee's teacher. The other gives only the word at the board, and only to the teacher or the judge.
+- What a student is sent, even in a refusal, doesn't depend on any word that hasn't been judged, except that the judge is sent the one at the board. That's proved of the eight queries and five writes in src/privacy.stet, which include everything that a student may ask or do in a bee. It says nothing of other requests, or of how long a reply takes.
+- In the list of appeals, only the teacher and the student who appealed are sent a reason or a reply beside an appeal. That the text is that appeal's, and not another's, is only tested.
 
 ## What's only tested
 - That no other route gives away a word, or an appeal's reason or reply, and that an outsider can't tell that a bee exists. src/secrets.tests changes each secret and compares the replies.
