@@ -171,6 +171,81 @@ test "a withdrawal keeps the judge's other marks, and a swap clears them" with t
   })
 }
 
+// Amina, Baraka and Chege are at the board. The judge's phone is offline, and he has handed in the
+// marks right, right and wrong.
+fn handed_in_offline() -> (Classroom, BrowserTab) {
+  room = new_classroom()
+  set_size(room, 3)
+  room.teacher.send(Server.desk.begin_round(room.id, 1))
+  call_up(room, "amina")
+  tab = room.judge.client.open_tab("/bees/{room.id}")
+  tab.set_network(:offline)
+  for label in ["Mark amina right", "Mark baraka right", "Mark chege wrong", "Hand in the marks"] {
+    tab.click(label)
+  }
+
+  (room, tab)
+}
+
+test "marks that are on their way can't be changed, and are corrected once saved" with test_tabs {
+  play(() => {
+    (room, tab) = handed_in_offline()
+    for has_left in [false, true] {
+      if has_left {
+        tab.click("Rounds")
+        wait(5s)
+        tab.click("Live")
+      }
+
+      expect tab.is_disabled("Mark chege right") and tab.count(css(".sheet button:enabled")) == 0
+      expect tab.texts(css(".tally")) == ["2 right, 1 wrong. The marks are on their way."]
+    }
+
+    tab.set_network(:ok)
+    wait(10s)
+    expect verdicts(room) == ["amina 一 right", "baraka 一 right", "chege 一 wrong"]
+    tab.click("Correct a mark")
+    tab.click("Change chege to right")
+    expect standings(room) == [:still_in, :still_in, :still_in]
+  })
+}
+
+test "if the marks are refused, the judge is told, and the sheet opens with them kept"
+    with test_tabs {
+  play(() => {
+    (room, tab) = handed_in_offline()
+    is_away = each(false, true)
+    if is_away { tab.click("Rounds") }
+    room.teacher.send(Server.desk.withdraw(room.id, room.baraka.id))
+    tab.set_network(:ok)
+    wait(10s)
+    expect tab.screen()
+      .contains("The marks weren't taken. Give one mark to each student who is at the board now.")
+
+    if is_away { tab.click("Live") }
+    expect marks_shown(tab) == ["amina", "Right", "chege", "Wrong"]
+    tab.click("Mark chege right")
+    tab.click("Hand in the marks")
+    expect verdicts(room) == ["amina 一 right", "chege 一 right"]
+  })
+}
+
+test "if the marks can't be sent, the judge is told, and the sheet opens with them kept"
+    with test_tabs {
+  play(() => {
+    (room, tab) = handed_in_offline()
+    wait(45s)
+    expect tab.screen().contains("The marks weren't taken. The server can't be reached.")
+    expect marks_shown(tab) == ["amina", "Right", "baraka", "Right", "chege", "Wrong"]
+    tab.click("Mark chege right")
+    tab.set_network(:ok)
+    wait(10s)
+    expect verdicts(room).is_empty()
+    tab.click("Hand in the marks")
+    expect verdicts(room) == ["amina 一 right", "baraka 一 right", "chege 一 right"]
+  })
+}
+
 test "the judge can correct each of a group's verdicts that hasn't been appealed" with test_tabs {
   play(() => {
     (room, _, _) = class_of_five(3)

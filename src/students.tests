@@ -66,6 +66,22 @@ test "a tick stays while a search hides it, and is entered with the rest" with t
   })
 }
 
+test "a student who is ticked while others are being entered stays ticked" with test_tabs {
+  play(() => {
+    for name in ["amina", "baraka"] { _ = pupil(name) }
+    teacher = signed_in("admin")
+    tab = teacher.open_tab("/bees/{teacher.send(Server.bees.create("Form 2"))}/students")
+    tab.set_network(:offline)
+    for label in ["Select amina", "Enter ticked students", "Select baraka"] { tab.click(label) }
+    tab.set_network(:ok)
+    wait(10s)
+    expect tab.texts(css(".entered strong")) == ["amina"]
+    expect tab.is_checked("Select baraka") and tab.is_visible("1 ticked")
+    tab.click("Enter ticked students")
+    expect tab.texts(css(".entered strong")) == ["amina", "baraka"]
+  })
+}
+
 fn search_for(tab: BrowserTab, name: Str) {
   tab.type("Search", name)
   wait(1s)
