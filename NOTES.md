@@ -27,6 +27,9 @@ Each says what the app does today.
 - A bee ends only when a round is over. The title goes to exactly the students who are still in, and they're the ones whom the teacher was shown.
 - Once the champion is named or the title is shared, the bee never changes.
 
+### What a page shows
+- What a page shows as marked or chosen is what's saved, or the person is told.
+
 ### Secrets
 - Students never see unused words. So the teacher sees the makeup words, and students see only which rounds are owed.
 - Only the teacher and the judge see a word while it's being written, and it counts as used from then on. The class sees it once nobody is still to be judged on it.
@@ -41,9 +44,11 @@ Each says what the app does today.
 - Before round 1, the teacher's checklist asks for a word for each group.
 - The judge marks each writer of a group, with nothing marked beforehand, and hands the marks in together. A lone writer takes one press.
 - Marks are refused unless there's exactly one for each student now at the board, for the word now at the board. If a writer is withdrawn, the judge's page keeps the other marks. A swap clears them, and so does reloading the page, since they aren't saved anywhere until they're handed in.
+- From "Hand in the marks" until the answer comes, the sheet takes no change, and says that the marks are on their way. If they're refused, or can't be sent for 30 seconds, the judge is told, and the sheet opens again with them kept.
 - Withdrawing one writer leaves the others writing the same word. If none is left, the word is spent.
 - Each student appeals for themselves, and a decision affects only that verdict. Beside an appeal, the teacher sees who else is marked wrong on that word. That leaves out a student whose appeal was upheld, but not one whose appeal is waiting or was denied.
 - Each writer's own page tells them that it's their turn. The projector names the writers, and then shows the word once, with each one's verdict. A group of 30 fits 1280 by 720 without scrolling, and the standings fill their space.
+- The teacher's reply to an appeal can't be changed while her decision is on its way.
 - Each miss can be appealed once. A missed makeup word puts the student out, and can be appealed like any other.
 - Appeals are open until the teacher names the champion or shares the title. The app never does either by itself, so the runner-up has time to appeal too.
 - When a round is over and two or more students are in, the teacher has a small button, "End and share the title". It needs no unused word. Before round 1 and during a round, her page says why she can't share it yet. One student alone is named the champion, and can't share.
@@ -74,7 +79,7 @@ Each says what the app does today.
 - In pinyin, a syllable that begins with a, e or o straight after a tone number takes one apostrophe, so xi1an1 is xī'ān. Pinyin that's already saved isn't changed.
 - In a row from a spreadsheet, only tabs divide the columns, so a phrase or its pinyin can have a comma. In a typed line, the first two commas do.
 - Only a teacher can change their own name, so that a student's name on the projector stays the one that the teacher entered.
-- When choosing students, a tick stays while a search hides it. The page shows how many are ticked, and entering them enters them all.
+- When choosing students, a tick stays while a search hides it. The page shows how many are ticked, and entering them enters them all. Those ticks can't be taken back while they're on their way, and a student who is ticked meanwhile stays ticked.
 - Every teacher sees the school's accounts, and can enter any student who has signed up and isn't disabled.
 - A teacher who is made a student can't reach their bees until they're a teacher again.
 - The ready-made packs are shuffled as they're added, and accept traditional forms. Pasted words keep their order.

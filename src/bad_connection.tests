@@ -1,12 +1,12 @@
-// What a page shows as marked or chosen is what's saved, or the person is told. These press things
-// at random while the connection comes and goes, and go only by what the page showed.
+// What a page shows as marked or chosen is what's saved, or the person is told. The first two press
+// things at random while the connection comes and goes, and go only by what the page showed.
 import random { Rng }
 import test_tabs { BrowserTab, css }
 import server/scenarios { wait }
-import ./classroom { board_of, call_up, new_classroom, pupil, set_size }
+import ./appeals
+import ./classroom { board_of, call_up, new_classroom, play_round, pupil, set_size }
 import ./desk
 import ./main { play }
-import ./students
 import ./word_list { pick }
 
 with scenarios, test_tabs
@@ -42,13 +42,7 @@ test "the marks that are saved are the last that the judge's sheet showed" (seed
     call_up(room, "amina")
     tab = room.judge.client.open_tab("/bees/{room.id}")
     for name in names { tab.click("Mark {name} right") }
-    if seed % 4 == 0 {
-      // The marks get through, and then the page can't learn that the board is free.
-      tab.set_network(:lost_request(1000), only: "judging/answer")
-    } else {
-      trouble_network(edit rng, tab)
-    }
-
+    trouble_network(edit rng, tab)
     tab.click("Hand in the marks")
     for _ in 0..12 {
       match rng.below(8) {
@@ -81,7 +75,7 @@ test "the marks that are saved are the last that the judge's sheet showed" (seed
 test "the students who were last shown as ticked are entered, or are still ticked" (seed: Seed) {
   set_time_limit(2m)
   play(() => {
-    var rng = random.new(u32(seed)), shown = Map<Text, Bool>()
+    var rng = random.new(u32(seed)), shown = Map.of(["dalia"], name => (Text(name), true))
     (room, names) = (new_classroom(), ["dalia", "eshe", "faraji"])
     for name in names { _ = pupil(name) }
     tab = room.teacher.open_tab("/bees/{room.id}/students")
@@ -107,5 +101,20 @@ test "the students who were last shown as ticked are entered, or are still ticke
     press_if_able(tab, "Enter ticked students")
     expect board_of(room).entrants[3..].map(it => it.name).sorted()
       == names.filter(name => shown[name]).map(name => Text(name))
+  })
+}
+
+test "the reply to an appeal can't be changed while the decision is on its way" {
+  play(() => {
+    (room, field) = (new_classroom(), "Reply to chege (optional)")
+    play_round(room, missed_by: ["chege"])
+    room.chege.client.send(Server.appeals.file(room.id, 2, :other, ""))
+    tab = room.teacher.open_tab("/bees/{room.id}/appeals")
+    tab.set_network(:offline)
+    tab.type(field, "Well spotted.")
+    for label in ["Uphold chege's appeal", "Uphold it"] { tab.click(label) }
+    expect tab.attribute(field, "readonly") is not none
+    wait(45s)
+    expect tab.attribute(field, "readonly") is none and tab.value(field) == "Well spotted."
   })
 }

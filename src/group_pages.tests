@@ -246,6 +246,17 @@ test "if the marks can't be sent, the judge is told, and the sheet opens with th
   })
 }
 
+test "the judge isn't told that the marks weren't taken, if they may have been" with test_tabs {
+  play(() => {
+    (room, tab) = handed_in_offline()
+    tab.set_network(:lost_reply(1000))
+    wait(1m)
+    expect verdicts(room) == ["amina 一 right", "baraka 一 right", "chege 一 wrong"]
+    expect tab.screen().contains("may or may not have been saved")
+    expect not tab.screen().contains("weren't taken")
+  })
+}
+
 test "the judge can correct each of a group's verdicts that hasn't been appealed" with test_tabs {
   play(() => {
     (room, _, _) = class_of_five(3)

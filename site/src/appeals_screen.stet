@@ -86,6 +86,8 @@ fn stakes(filed: Case) -> Text {
 view Decision(id: Text, filed: Case) {
   var reply: Note = ""
   live name = filed.attempt.name
+  live is_on_its_way =
+    Server.appeals.decide.pending.any(call => call.args.turn_index == filed.attempt.index)
 
   fn decide(is_upheld: Bool) {
     verb = if is_upheld { "Uphold" } else { "Deny" }
@@ -98,7 +100,12 @@ view Decision(id: Text, filed: Case) {
     }
   }
 
-  <Field label="Reply to {@name} (optional)" maxlength="300" value={edit @reply}/>
+  <Field
+    label="Reply to {@name} (optional)"
+    maxlength="300"
+    readonly={@is_on_its_way}
+    value={edit @reply}
+  />
   <div class="row">
     <button class="primary" aria-label="Uphold {@name}'s appeal" on.click={await decide(true)}>
       "Uphold"

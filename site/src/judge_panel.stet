@@ -1,5 +1,6 @@
 // The judge compares what's on the board with the answer, and records a verdict for each writer.
 import browser
+import calls { CallError }
 import icons { Icon }
 import ../../src/board { Attempt, Board }
 import ../../src/contest { Mark, Verdict }
@@ -51,6 +52,7 @@ view MarkSheet(id: Text, answer: Answer) {
   })
 
   live right = @marks.count(mark => mark.verdict is :right)
+  live is_on_its_way = Server.judging.record.pending_for(id) is not none
 
   <ul class="list sheet">
     for writer in answer.writers {
@@ -63,6 +65,7 @@ view MarkSheet(id: Text, answer: Answer) {
             class.wrong={verdict is :wrong and @pencilled.get(place) == verdict}
             aria-label="Mark {writer.name} {verdict.name}"
             aria-pressed={@pencilled.get(place) == verdict}
+            disabled={@is_on_its_way}
             on.click={@pencilled[place] = verdict}
           >
             if verdict is :right {
@@ -76,11 +79,16 @@ view MarkSheet(id: Text, answer: Answer) {
     }
   </ul>
   <p class="muted tally" role="status">
-    "{@right} right, {@marks.size - @right} wrong, {answer.writers.size - @marks.size} still to mark"
+    "{@right} right, {@marks.size - @right} wrong"
+    if @is_on_its_way {
+      ". The marks are on their way."
+    } else {
+      ", {answer.writers.size - @marks.size} still to mark"
+    }
   </p>
   <button
     class="primary hand-in"
-    disabled={@marks.size < answer.writers.size}
+    disabled={@marks.size < answer.writers.size or @is_on_its_way}
     on.click={await hand_in(id, answer.word_id, @marks)}
   >
     "Hand in the marks"
@@ -88,7 +96,11 @@ view MarkSheet(id: Text, answer: Answer) {
 }
 
 fn hand_in(id: Text, word_id: Text, marks: List<Mark>) {
-  await Server.judging.record(id, word_id, marks)
+  await Server.judging.record(id, word_id, marks) catch error {
+    if error.kind is :uncertain { fail error }  // They may have been saved, and it says so.
+    fail CallError { ..error, message: "The marks weren't taken. {error.message}" }
+  }
+
   window.scroll_to(0.0, 0.0)  // The verdicts are shown up there, and so is the next word.
 }
 

@@ -98,13 +98,24 @@ view OtherStudents(bee: Summary, others: List<Student>) {
 
   // The table's own checkboxes would drop each tick that a search hides.
   var ticks = selection.empty<Student>()
-  live ticked = others.filter(student => @ticks.picked.has(student.id))
+
+  // A tick that's on its way can't be taken back.
+  live sent = Server.students.enter.pending.flat_map(call => call.args.student_ids)
+  live ticked = others.filter(student => is_ticked(student.id))
   live shown = with_ids(@table.page.map(row => row.record))
-  live ticked_here = @shown.count(((id, _)) => @ticks.picked.has(id))
+  live ticked_here = @shown.count(((id, _)) => is_ticked(id))
+
+  fn is_ticked(id: Str) -> Bool { @ticks.picked.has(id) or @sent.has(id) }
 
   fn tick(student: Student, is_run: Bool) {
     at = @shown.find_where(((id, _)) => id == student.id) else return
     @ticks.click(@shown, at, is_run)
+  }
+
+  // Anyone who is ticked meanwhile stays ticked.
+  fn enter(chosen: List<Student>) {
+    await Server.students.enter(bee.id, chosen.map(student => student.id))
+    @ticks.set(with_ids(chosen), false)
   }
 
   <section class="card stack">
@@ -119,14 +130,7 @@ view OtherStudents(bee: Summary, others: List<Student>) {
       <data_table.Search table={@table}/>
       <div class="row end">
         <span role="status">"{@ticked.size} ticked"</span>
-        <button
-          class="primary"
-          disabled={@ticked.is_empty()}
-          on.click={
-            await Server.students.enter(bee.id, @ticked.map(student => student.id))
-            @ticks = selection.empty()
-          }
-        >
+        <button class="primary" disabled={@ticked.is_empty()} on.click={await enter(@ticked)}>
           "Enter ticked students"
         </button>
       </div>
@@ -158,7 +162,8 @@ view OtherStudents(bee: Summary, others: List<Student>) {
           <input
             type="checkbox"
             aria-label="Select {student.name}"
-            checked={@ticks.picked.has(student.id)}
+            checked={is_ticked(student.id)}
+            disabled={@sent.has(student.id)}
             on.click={tick(student, event.shift)}
           />
         } else if field == "name" {
