@@ -1,14 +1,20 @@
 // What a bee calls its people, on each person's page.
-import test_tabs { css }
+import random { Rng }
+import test_tabs { BrowserTab, css }
 import unicode
 import server/scenarios { kill, start, wait }
+import ./appeals
 import ./bees
 import ./board
-import ./classroom { Classroom, Pupil, board_of, call_up, new_classroom, set_size }
+import ./classroom {
+  Classroom, Pupil, board_of, all_marked, answer_id, call_up, hand_in, new_classroom, set_size,
+}
 import ./desk
+import ./judging
 import ./main { play }
 import ./people { invited }
 import ./students
+import ./word_list { pick }
 
 with scenarios
 
@@ -32,6 +38,62 @@ fn empty_classroom() -> Classroom {
 
 fn names_in(room: Classroom) -> List<Text> {
   room.teacher.send(Server.board.now(room.id)).entrants.map(it => it.name)
+}
+
+// Plays a bee between Amina and two students with these names. Returns all that each screen and
+// question showed on the way, with the labels of its buttons.
+fn all_screens(one: Str, other: Str) -> List<Text> {
+  room = empty_classroom()
+  (winner, loser) = (entered(room, "one", one), entered(room, "other", other))
+  room.teacher.send(Server.students.enter(room.id, [room.amina.id]))
+  room.teacher.send(Server.desk.begin_round(room.id, 1))
+  (names, live) = (names_in(room), "/bees/{room.id}")
+  tab = room.teacher.open_tab(live)
+  tabs = [
+    tab,
+    room.teacher.open_tab("/projector/{room.id}"),
+    room.judge.client.open_tab(live),
+    winner.client.open_tab(live),
+  ]
+
+  var seen = List<Text>()
+  ask(tab, "Withdraw {names[0]}", "Cancel", edit seen)
+  call_up(room, "amina")
+  look_at(tabs, edit seen)
+  hand_in(room, missed_by: [names[0][..], names[1][..]])
+  wait(3s)
+  tabs[2].click("Correct a mark")
+  winner.client.send(Server.appeals.file(room.id, 0, :other, ""))
+  tab.click("Rounds")
+  look_at(tabs, edit seen)
+  tab.visit("{live}/appeals")
+  ask(tab, "Uphold {names[0]}'s appeal", "Uphold it", edit seen)
+  tab.click("Live")
+  ask(tab, "End and share the title", "Cancel", edit seen)
+
+  room.teacher.send(Server.desk.begin_round(room.id, 2))
+  call_up(room, "amina")
+  hand_in(room, missed_by: ["amina"])
+  tab.click("Students")
+  ask(tab, "Make {names[1]} the judge", "Make them the judge", edit seen)
+  tab.click("Live")
+  tabs_left = [tab, tabs[1], tabs[3], loser.client.open_tab(live), room.amina.client.open_tab("/")]
+  look_at(tabs_left, edit seen)
+  ask(tab, "Name {names[0]} the champion", "End the bee", edit seen)
+  look_at(tabs_left, edit seen)
+  seen
+}
+
+fn look_at(tabs: [BrowserTab], edit seen: List<Text>) {
+  wait(3s)
+  for tab in tabs { seen.push(tab.screen()) }
+}
+
+fn ask(tab: BrowserTab, button: Str, answer: Str, edit seen: List<Text>) {
+  look_at([tab], edit seen)
+  tab.click(button)
+  look_at([tab], edit seen)
+  tab.click(answer)
 }
 
 // ## Namesakes
@@ -91,5 +153,100 @@ test "namesakes are numbered in their listed order, and latecomers change no num
     expect names_in(room) == four
     _ = entered(room, "prank", "Brian Otieno (2)")
     expect names_in(room) == four + ["Brian Otieno (2) (1)"]
+  })
+}
+
+test "no screen, button or question names a namesake without their number" with test_tabs {
+  set_time_limit(2m)
+  play(() => {
+    for screen in all_screens("Brian Otieno", "Brian Otieno") {
+      expect screen.contains("Brian Otieno") or screen.starts_with("at /\n")
+      expect not screen
+        .replace("Brian Otieno (1)", "")
+        .replace("Brian Otieno (2)", "")
+        .contains("Brian")
+    }
+  })
+}
+
+// Each row has names that read the same, and no two rows do.
+const spellings: [[Str]] = [
+  [
+    "Brian Otieno",
+    "BRIAN  otieno",
+    " BrianOtieno",
+    "Brian\u{a0}Oti\u{ad}eno\u{200b}",
+    "Brian\u{2800}Otieno\u{3164}",
+  ],
+  ["Zoë Groß", "ZOE\u{308} GROSS", "Zoe\u{34f}\u{308} Groß", "\u{ff3a}oë\u{3000}Groß"],
+  ["Zoe Groß"],
+]
+
+// A name as it reads: a row of `spellings`, and any numbers that the student typed after it.
+data Reading { row: Int, numbers: List<Int> }
+
+fn spell(edit rng: Rng, reading: Reading) -> Text {
+  var name = pick(edit rng, spellings[reading.row])
+  for n in reading.numbers {
+    name.add(pick(edit rng, [" ({n})", "({n})", " ( {n} )", "（{n}）"]))
+  }
+
+  name
+}
+
+// A name needs a number if it's shared, or if it's what another student is shown as.
+fn needs_number(class: [Reading], reading: Reading) -> Bool {
+  if class.count(it => it == reading) > 1 { return true }
+  var shorter = copy reading
+  last = shorter.numbers.pop() else return false
+  class.count(it => it == shorter) >= last and needs_number(class, shorter)
+}
+
+test "in any class, just those who need a number have one, and every reply gives the same" (
+  seed: u32,
+) {
+  set_time_limit(2m)
+  play(() => {
+    room = empty_classroom()
+    var rng = random.new(seed)
+    var class = List<Reading>()
+    var typed = List<Text>()
+    var pupils = List<Pupil>()
+    for place in 0..2 + rng.below(7) {
+      numbers = List.filled_by(rng.below(2) + rng.below(2), _ => 1 + rng.below(2))
+      class.push(Reading { row: rng.below(2) * rng.below(3), numbers })
+      typed.push(spell(edit rng, class[place]))
+      pupils.push(entered(room, "s{place}", typed[place]))
+    }
+
+    expected = List.filled_by(class.size, place => {
+      number = class[..=place].count(it => it == class[place])
+      if needs_number(class, class[place]) { "{typed[place]} ({number})" } else { typed[place] }
+    })
+
+    teacher = room.teacher
+    expect names_in(room) == expected and Set.of(expected).size == class.size
+    teacher.send(Server.desk.begin_round(room.id, 1))
+    plan = teacher.send(Server.desk.plan(room.id))
+    expect plan.queue[0].writers.map(it => it.name) == expected
+    expect plan.sharing.students.map(it => it.name) == expected
+    call_up(room, expected[0])
+    expect teacher.send(Server.judging.answer(room.id))?.writers.map(it => it.name) == expected
+
+    // The first goes out, and the others keep their numbers.
+    hand_in(room, missed_by: [expected[0][..]])
+    expect names_in(room) == expected
+    expect teacher.send(Server.board.history(room.id)).attempts.map(it => it.name) == expected
+    expect teacher.send(Server.students.roster(room.id)).contestants.map(it => it.name) == expected
+    teacher.send(Server.students.make_judge(room.id, pupils[0].id))
+    winners = pupils[1..].map(it => it.id)
+    if winners is [only] {
+      teacher.send(Server.desk.name_champion(room.id, only))
+    } else {
+      teacher.send(Server.desk.share_title(room.id, winners))
+    }
+
+    summary = teacher.send(Server.bees.summary(room.id))
+    expect summary.judge == expected[0] and summary.champions == expected[1..]
   })
 }
