@@ -1,11 +1,11 @@
 // Making appeals, and deciding them.
 import server/backend { User }
 import ./access
-import ./account { name_of }
 import ./as_given { edits_one_turn, is_competing, is_teaching, turn_at }
 import ./board { Attempt }
 import ./contest { Appeal, Contest, Ground, Note, Ruling, Turn }
 import ./fair_play
+import ./names { Names }
 import ./state { Bee, State }
 
 // What the student and the teacher said to each other.
@@ -28,20 +28,21 @@ export query docket(user: User, db: State, id: Text) -> Docket {
 
   bee = access.bee(db, user, id, :follow)
   is_teacher = access.seat(user, bee) == :teacher
+  called = names.in_bee(db, bee)
   var found = Docket {}
   for index, turn in reverse bee.contest.turns {
     invariant found.cases.all(filed => is_discreet(user, db, id, filed))
 
     if turn.appeal is some(appeal) {
       found.cases.push(Case {
-        attempt: board.attempt(db, bee.contest, index),
+        attempt: board.attempt(called, bee.contest, index),
         exchange: if access.may_read_appeal(user, bee, turn) { exchange(appeal) } else { none },
         makeup_rounds: makeup_rounds(bee.contest, turn),
         is_round_at_stake: not bee.contest.has_right_answer(turn.slot.round),
-        also_wrong: if is_teacher { also_wrong(db, bee.contest, turn) } else { [] },
+        also_wrong: if is_teacher { also_wrong(called, bee.contest, turn) } else { [] },
       })
     } else if not bee.is_over() and bee.contest.appeal_refusal(user.id, turn) is none {
-      found.appealable.push(board.attempt(db, bee.contest, index))
+      found.appealable.push(board.attempt(called, bee.contest, index))
     }
   }
 
@@ -61,12 +62,12 @@ fn exchange(appeal: Appeal) -> Exchange {
 }
 
 // A word is read to only one group, so these students wrote it at the same time.
-fn also_wrong(db: State, bee: Contest, appealed: Turn) -> List<Text> {
+fn also_wrong(called: Names, bee: Contest, appealed: Turn) -> List<Text> {
   bee.turns
     .filter(
       turn => turn.word == appealed.word and turn.slot != appealed.slot and not turn.is_right()
     )
-    .map(turn => name_of(db, turn.slot.student_id))
+    .map(turn => called.of(turn.slot.student_id))
 }
 
 // If a student has appealed more than once, what they owe goes with their latest appeal.

@@ -2,7 +2,7 @@
 import calls { Edit, Seen }
 import server/backend { Staff, Tx, User }
 import ./access
-import ./account { name_of }
+import ./names
 import ./state { Bee, State }
 import ./word_soundness { word_of }
 
@@ -13,6 +13,7 @@ pub data Summary {
   key id: Text,
   title: Title,
   my_seat: Seat,
+  my_name: Text,  // With its number, if a contestant has one.
   teacher: Text,
   judge: Text?,
   round: Int,
@@ -23,17 +24,19 @@ pub data Summary {
 }
 
 fn summarize(db: State, user: User, id: Str, bee: Bee) -> Summary {
+  called = names.in_bee(db, bee)
   Summary {
     id,
     title: bee.title,
     my_seat: access.seat(user, bee) else panic("access only gives a user their own bees"),
-    teacher: name_of(db, bee.teacher_id),
-    judge: bee.judge_id.map(judge_id => name_of(db, judge_id)),
+    my_name: called.of(user.id),
+    teacher: called.of(bee.teacher_id),
+    judge: bee.judge_id.map(judge_id => called.of(judge_id)),
     round: bee.contest.round(),
     entered: bee.contest.contestants.size,
     remaining: bee.contest.remaining().size,
     appeals_waiting: bee.contest.turns.count(turn => turn.outcome() == :pending),
-    champions: bee.contest.champion_ids.map(champion_id => name_of(db, champion_id)),
+    champions: bee.contest.champion_ids.map(champion_id => called.of(champion_id)),
   }
 }
 

@@ -2,8 +2,8 @@
 // even from the teacher's account.
 import server/backend { User }
 import ./access
-import ./account { name_of }
 import ./contest { Contest, Outcome, Standing }
+import ./names { Names }
 import ./state { State }
 import ./word { Word }
 
@@ -41,41 +41,42 @@ pub data Board {
 }
 
 export query now(user: User, db: State, id: Text) -> Board {
-  bee = access.bee(db, user, id, :follow).contest
+  saved = access.bee(db, user, id, :follow)
+  (bee, called) = (saved.contest, names.in_bee(db, saved))
   fresh = bee.fresh_turn_count()
   Board {
     round: bee.round(),
-    entrants: bee.contestants.map(student_id => entrant(db, user, bee, student_id)),
+    entrants: bee.contestants.map(student_id => entrant(called, user, bee, student_id)),
     at_board: bee.at_board.map(reading => AtBoard {
-      writers: writers(db, reading.group.student_ids),
+      writers: writers(called, reading.group.student_ids),
       round: reading.group.round,
       is_makeup: bee.is_for_makeup(reading.group),
     }),
-    latest: List.filled_by(fresh, place => attempt(db, bee, bee.turns.size - fresh + place)),
-    announcement: announcement(db, bee),
-    champions: bee.champion_ids.map(champion_id => name_of(db, champion_id)),
+    latest: List.filled_by(fresh, place => attempt(called, bee, bee.turns.size - fresh + place)),
+    announcement: announcement(called, bee),
+    champions: bee.champion_ids.map(champion_id => called.of(champion_id)),
   }
 }
 
-pub fn writers(db: State, student_ids: [Text]) -> List<Writer> {
-  student_ids.map(student_id => Writer { student_id, name: name_of(db, student_id) })
+pub fn writers(called: Names, student_ids: [Text]) -> List<Writer> {
+  student_ids.map(student_id => Writer { student_id, name: called.of(student_id) })
 }
 
 // Says where the bee stands, if that isn't plain from who remains.
-fn announcement(db: State, bee: Contest) -> Text? {
+fn announcement(called: Names, bee: Contest) -> Text? {
   if bee.round() == 0 or not bee.champion_ids.is_empty() { return none }
   if bee.next_lineup() is [last_id] {
-    return bee.champion_refusal() else "{name_of(db, last_id)} is the last one in. Any appeals?"
+    return bee.champion_refusal() else "{called.of(last_id)} is the last one in. Any appeals?"
   }
 
   if not bee.everyone_missed(bee.round()) { return none }
   "Everyone missed in round {bee.round()}, so it puts nobody out."
 }
 
-fn entrant(db: State, user: User, bee: Contest, id: Str) -> Entrant {
+fn entrant(called: Names, user: User, bee: Contest, id: Str) -> Entrant {
   Entrant {
     id,
-    name: name_of(db, id),
+    name: called.of(id),
     standing: bee.standing(id),
     is_writing: bee.is_writing(id),
     is_appealing: bee.is_appealing(id),
@@ -86,19 +87,20 @@ fn entrant(db: State, user: User, bee: Contest, id: Str) -> Entrant {
 pub data History { attempts: List<Attempt>, missed_by_everyone: List<Int> }
 
 export query history(user: User, db: State, id: Text) -> History {
-  bee = access.bee(db, user, id, :follow).contest
+  saved = access.bee(db, user, id, :follow)
+  (bee, called) = (saved.contest, names.in_bee(db, saved))
   History {
-    attempts: List.filled_by(bee.turns.size, index => attempt(db, bee, index)),
+    attempts: List.filled_by(bee.turns.size, index => attempt(called, bee, index)),
     missed_by_everyone: bee.rounds().filter(round => bee.everyone_missed(round)),
   }
 }
 
-pub fn attempt(db: State, bee: Contest, index: Int) -> Attempt {
+pub fn attempt(called: Names, bee: Contest, index: Int) -> Attempt {
   turn = bee.turns[index]
   Attempt {
     index,
     student_id: turn.slot.student_id,
-    name: name_of(db, turn.slot.student_id),
+    name: called.of(turn.slot.student_id),
     round: turn.slot.round,
     is_makeup: bee.is_makeup(turn.slot),
     word: turn.word,

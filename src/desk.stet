@@ -2,11 +2,11 @@
 import calls { Edit }
 import server/backend { User }
 import ./access
-import ./account { name_of }
 import ./as_given { is_teaching }
 import ./board { Writer }
 import ./contest { Contest, Group, GroupSize }
 import ./fair_play
+import ./names { Names }
 import ./state { Bee, State }
 import ./word { Word }
 
@@ -35,10 +35,11 @@ pub data Plan {
 
 export query plan(user: User, db: State, id: Text) -> Plan {
   (bee, by_id) = (access.bee(db, user, id, :see_plans), access.words(db, user, id))
+  called = names.in_bee(db, bee)
   var queue = List<Waiting>()
   for place, group in bee.contest.queue() {
     queue.push(Waiting {
-      writers: board.writers(db, group.student_ids),
+      writers: board.writers(called, group.student_ids),
       round: group.round,
       is_makeup: bee.contest.is_for_makeup(group),
       word: bee.contest.deck.get(place).map(word_id => by_id[word_id]),
@@ -49,9 +50,9 @@ export query plan(user: User, db: State, id: Text) -> Plan {
   (round, still_in) = (bee.contest.round(), bee.contest.remaining())
   Plan {
     queue,
-    next_step: next_step(db, bee, still_in),
+    next_step: next_step(called, bee, still_in),
     sharing: Sharing {
-      students: board.writers(db, still_in),
+      students: board.writers(called, still_in),
       is_between_rounds: bee.contest.is_between_rounds(),
       refusal: bee.contest.sharing_refusal(),
     },
@@ -61,10 +62,10 @@ export query plan(user: User, db: State, id: Text) -> Plan {
   }
 }
 
-fn next_step(db: State, bee: Bee, still_in: [Text]) -> NextStep {
+fn next_step(called: Names, bee: Bee, still_in: [Text]) -> NextStep {
   if bee.contest.round() > 0 and still_in is [last_id] {
     if bee.contest.champion_refusal() is some(reason) { return :wait(reason) }
-    return :name_champion(last_id, name_of(db, last_id))
+    return :name_champion(last_id, called.of(last_id))
   }
 
   if bee.contest.next_round_refusal() is some(reason) { return :wait(reason) }

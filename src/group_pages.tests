@@ -345,6 +345,11 @@ pub fn open_projector(room: Classroom) -> BrowserTab {
   tab
 }
 
+// Most of a class of 60 have a namesake.
+fn numbered_too(names: [Str]) -> List<Text> {
+  names.flat_map(name => [Text(name), "{name} (1)", "{name} (2)"])
+}
+
 test "the projector names a whole class, and then gives each verdict, without scrolling"
     with test_tabs {
   set_time_limit(2m)
@@ -365,7 +370,7 @@ test "the projector names a whole class, and then gives each verdict, without sc
     expect tab.texts(css(".writers li")) == names
       and are_within(tab, ".stage, .writers li", ".front")
 
-    missed_by: [Str] = ["baraka", "Otieno Kamau", "Kipchoge Cheruiyot"]
+    missed_by = numbered_too(["baraka", "Otieno Kamau", "Kipchoge Cheruiyot"])
     hand_in(room, missed_by: missed_by)
     wait(3s)
     expect tab.texts(css(".verdict"))
@@ -386,7 +391,7 @@ test "the standings fill the projector, and never overflow it" with test_tabs {
     for step in 0..3 {
       if step == 1 { call_up(room, "amina") }
       if step == 2 {
-        hand_in(room, missed_by: ["baraka", "chege", "Otieno Kamau"])
+        hand_in(room, missed_by: numbered_too(["baraka", "chege", "Otieno Kamau"]))
       }
 
       wait(3s)

@@ -7,6 +7,7 @@ import ./as_given { edits_one_turn, is_judging, turn_at }
 import ./board { Writer }
 import ./contest { Group, Mark, Slot, Turn, Verdict }
 import ./fair_play
+import ./names
 import ./state { State }
 import ./word { Word }
 
@@ -15,11 +16,12 @@ pub data Answer { word_id: Text, word: Word, writers: List<Writer> }
 
 // This is none if nobody is at the board.
 export query answer(user: User, db: State, id: Text) -> Answer? {
-  reading = try access.bee(db, user, id, :see_answer).contest.at_board
+  bee = access.bee(db, user, id, :see_answer)
+  reading = try bee.contest.at_board
   Answer {
     word_id: reading.word_id,
     word: try access.word_at_board(db, user, id),
-    writers: board.writers(db, reading.group.student_ids),
+    writers: board.writers(names.in_bee(db, bee), reading.group.student_ids),
   }
 }
 

@@ -6,10 +6,11 @@ import server/backend { Tx, User }
 import server/members { Member }
 import ./access
 import ./account { name_of }
+import ./names
 import ./roles { Role }
 import ./state { Bee, database, State }
 
-// The address tells apart two students who have the same name.
+// The address tells the teacher which of two namesakes is which.
 pub data Student { key id: Text, name: Text, email: Text }
 
 pub Student is fields.Fields
@@ -27,24 +28,25 @@ export query roster(user: User, id: Text) -> Roster {
     .list().items
     .filter(member => is_student(member) and not bee.people().has(member.id))
 
+  called = names.in_bee(database.state(), bee)
   Roster {
-    judge: bee.judge_id.map(judge_id => describe(judge_id)),
-    contestants: bee.contest.contestants.map(student_id => describe(student_id)),
+    judge: bee.judge_id.map(judge_id => describe(judge_id, called.of(judge_id))),
+    contestants: bee.contest.contestants.map(
+      student_id => describe(student_id, called.of(student_id))
+    ),
     may_stand_in: bee.contest.contestants.filter(student_id => {
       not bee.is_over()
         and bee.judge_id != student_id
         and bee.contest.stand_in_refusal(student_id) is none
     }),
-    others: others.map(member => describe(member.id)).sorted_by(it => unicode.name_key(it.name)),
+    others: others
+      .map(member => describe(member.id, name_of(database.state(), member.id)))
+      .sorted_by(it => unicode.name_key(it.name)),
   }
 }
 
-fn describe(id: Str) -> Student {
-  Student {
-    id,
-    name: name_of(database.state(), id),
-    email: database.members().get(id)?.name else "",
-  }
+fn describe(id: Str, name: Str) -> Student {
+  Student { id, name, email: database.members().get(id)?.name else "" }
 }
 
 // An invitation can still be deleted, which would leave a bee with a student who has no name.

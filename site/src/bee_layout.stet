@@ -28,7 +28,7 @@ pub view BeeLayout(id: Text, children: view()) at "/bees/{id}" in Layout {
           <NavLink to="/bees/{id}/words"><Icon name={icons.book_lock}/>"Words"</NavLink>
         }
       </nav>
-      <AccountMenu name={@name}/>
+      <AccountMenu name={@bee.my_name}/>
     </header>
     <main class="flow">
       <header>
@@ -38,6 +38,9 @@ pub view BeeLayout(id: Text, children: view()) at "/bees/{id}" in Layout {
             "With {@bee.teacher}"
             if @bee.judge is some(judge) { ", judged by {judge}" }
           </p>
+          if @bee.my_name != @name {
+            <p class="my-name">"You're " <strong>{@bee.my_name}</strong> " in this bee."</p>
+          }
         </hgroup>
         <div class="row">
           <Progress bee={@bee}/>

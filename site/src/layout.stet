@@ -1,11 +1,11 @@
 // What the screens share.
-import avatar { Avatar }
 import icons { Icon }
 import router
 import widgets/dialog
 import widgets/menus
 import widgets/toasts
 import ../../src/account
+import ./face { Face }
 import ./sign_in { SignInAgain }
 
 // Goes around every screen.
@@ -68,7 +68,7 @@ pub view AccountMenu(name: Str) {
   <div class="row">
     <menus.Menu class="ghost" aria-label="Your account">
       view label() {
-        <Avatar name={name}/> <span class="wide-only">{name}</span>
+        <Face name={name}/> <span class="wide-only">{name}</span>
       }
       <menus.MenuLink href="/">"All bees"</menus.MenuLink>
       <menus.MenuLink href="/account">"Account"</menus.MenuLink>

@@ -1,6 +1,6 @@
 // Who remains, and who is out.
-import avatar { Avatar }
 import ../../src/board { Board, Entrant }
+import ./face { Face }
 import ./wording { standing_label }
 
 pub view Standings(scene: Board) {
@@ -31,7 +31,7 @@ view Tile(entrant: Entrant) {
     class.writing={entrant.is_writing}
     class.unsettled={entrant.is_appealing or entrant.standing is :at_risk | :making_up(_)}
   >
-    <Avatar name={entrant.name} class="face"/>
+    <Face name={entrant.name} class="face"/>
     <div>
       <strong>{entrant.name}</strong>
       if caption(entrant) is some(words) { <small>{words}</small> }

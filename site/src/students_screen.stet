@@ -1,5 +1,4 @@
 // The teacher chooses the contestants and the judge.
-import avatar { Avatar }
 import icons { Icon }
 import extra/data_table
 import extra/data_table/selection
@@ -7,6 +6,7 @@ import widgets/dialog
 import ../../src/bees { Summary }
 import ../../src/students { Student }
 import ./bee_layout { BeeLayout }
+import ./face { Face }
 
 view StudentsScreen(id: Text) at "/bees/{id}/students" in BeeLayout {
   live bee = await Server.bees.summary(id)
@@ -43,7 +43,7 @@ view StudentsScreen(id: Text) at "/bees/{id}/students" in BeeLayout {
 }
 
 view Person(student: Student) {
-  <Avatar name={student.name}/>
+  <Face name={student.name}/>
   <div><strong>{student.name}</strong><small>{student.email}</small></div>
 }
 
