@@ -7,7 +7,8 @@ import ./appeals
 import ./bees
 import ./board
 import ./classroom {
-  Classroom, Pupil, board_of, all_marked, answer_id, call_up, hand_in, new_classroom, set_size,
+  Classroom, Pupil, board_of, all_marked, answer_id, call_up, hand_in, new_classroom, play_round,
+  set_size,
 }
 import ./desk
 import ./judging
@@ -248,5 +249,22 @@ test "in any class, just those who need a number have one, and every reply gives
 
     summary = teacher.send(Server.bees.summary(room.id))
     expect summary.judge == expected[0] and summary.champions == expected[1..]
+  })
+}
+
+// ## Direction
+
+test "a saved name that ends in U+202E doesn't turn the teacher's question backward"
+    with test_tabs {
+  play(() => {
+    room = empty_classroom()
+    _ = entered(room, "zuri", "Zuri\u{202e}")
+    room.teacher.send(Server.students.enter(room.id, [room.amina.id, room.baraka.id]))
+    play_round(room)
+    tab = room.teacher.open_tab("/bees/{room.id}")
+    tab.click("End and share the title")
+    expect tab.texts(css("dialog p")) == [
+      "Zuri, amina and baraka will be joint champions. This ends the bee, and nobody can appeal afterward. Ask for any last appeals first.",
+    ]
   })
 }
