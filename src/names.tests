@@ -3,6 +3,7 @@ import random { Rng }
 import test_tabs { BrowserTab, css }
 import unicode
 import server/scenarios { kill, start, wait }
+import ./account
 import ./appeals
 import ./bees
 import ./board
@@ -13,6 +14,7 @@ import ./classroom {
 import ./desk
 import ./judging
 import ./main { play }
+import ./people
 import ./people { invited }
 import ./students
 import ./word_list { pick }
@@ -266,5 +268,91 @@ test "a saved name that ends in U+202E doesn't turn the teacher's question backw
     expect tab.texts(css("dialog p")) == [
       "Zuri, amina and baraka will be joint champions. This ends the bee, and nobody can appeal afterward. Ask for any last appeals first.",
     ]
+  })
+}
+
+// These follow Unicode's rules for bidirectional text (UAX 9).
+const direction_controls =
+  "\u{61c}\u{200e}\u{200f}\u{202a}\u{202b}\u{202c}\u{202d}\u{202e}\u{2066}\u{2067}\u{2068}\u{2069}"
+
+const paragraph_ends = "\n\r\u{1c}\u{1d}\u{1e}\u{85}\u{2029}"
+
+// Arabic, with a digit and a ligature, and then Hebrew, N'Ko and Adlam.
+const leftward = "محمدعلي\u{663}\u{fdf2}\u{5d0}\u{7ca}\u{1e900}"
+
+// Whether all that could move other text is between U+2068 and U+2069, and can't get out.
+fn keeps_to_itself(text: Str) -> Bool {
+  var is_inside = false
+  for letter in text.chars {
+    if letter == if is_inside { '\u{2069}' } else { '\u{2068}' } {
+      is_inside = not is_inside
+    } else if direction_controls.contains("{letter}")
+        or (if is_inside { paragraph_ends } else { leftward }).contains("{letter}") {
+      return false
+    }
+  }
+
+  not is_inside
+}
+
+test "no name can move the text around it, on any screen or in any question" with test_tabs {
+  set_time_limit(2m)
+  play(() => {
+    (one, other) =
+      each(("Zuri\u{202e}", "\u{2067}Eshe\u{200f}"), ("محمد علي", "\u{2069}محمد\u{2029}علي"))
+    for screen in all_screens(one, other) {
+      expect keeps_to_itself(screen.replace("مع", ""))  // Initials have a box of their own.
+    }
+  })
+}
+
+// Returns a name, and the letters and joiners in it.
+fn any_name(edit rng: Rng) -> (Text, Text) {
+  var name = "", letters = ""
+  for at in 0..1 + rng.below(6) {
+    kind = if at == 0 { rng.below(3) } else { rng.below(4) }
+    choices = [direction_controls, leftward, "Zuri(1)\u{200c}", paragraph_ends][kind]
+    letter = "{choices.chars.list()[rng.below(choices.char_count())]}"
+    name.add(letter)
+    if kind is 1 | 2 { letters.add(letter) }
+  }
+
+  (name, letters)
+}
+
+test "whatever a name has in it, it's sent with all its letters, and keeps to itself" (seed: u32) {
+  set_time_limit(2m)
+  play(() => {
+    var rng = random.new(seed)
+    (room, (name, letters)) = (empty_classroom(), any_name(edit rng))
+    (teacher, (client, id)) = (room.teacher, invited("zuri", shown_as: name))
+    teacher.send(Server.account.rename(name))
+    var sent: List<Text> = [client.send(Server.account.my_name())]
+    sent.append(teacher.send(Server.people.list()).filter(it => it.id == id).map(it => it.name))
+    sent.append(
+      teacher.send(Server.students.roster(room.id)).others
+        .filter(it => it.id == id)
+        .map(it => it.name)
+    )
+    teacher.send(Server.students.enter(room.id, [id]))
+    sent.append(names_in(room) + [client.send(Server.bees.summary(room.id)).teacher])
+    expect sent.size == 5
+    for shown in sent {
+      expect keeps_to_itself(shown)
+      expect unicode.split_where(shown, it => it is ' ' | '\u{2068}' | '\u{2069}').join("")
+        == letters
+    }
+
+    _ = entered(room, "namesake", name)
+    expect names_in(room).all(shown => keeps_to_itself(shown))
+  })
+}
+
+test "a bee's own name doesn't turn the question about it backward" with test_tabs {
+  play(() => {
+    teacher = empty_classroom().teacher
+    tab = teacher.open_tab("/bees/{teacher.send(Server.bees.create("Form\u{202e} 2"))}")
+    for label in ["More", "Delete"] { tab.click(label) }
+    expect tab.texts(css("dialog h2")) == ["Delete Form 2?"]
   })
 }
