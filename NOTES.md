@@ -30,6 +30,7 @@ Each says what the app does today.
 ### What a page shows
 - What a page shows as marked or chosen is what's saved, or the person is told.
 - No two contestants in a bee are shown under the same name.
+- No name changes how the text around it reads.
 - Students don't see each other's addresses.
 
 ### Secrets
@@ -84,6 +85,7 @@ Each says what the app does today.
 - Contestants whose names read the same are numbered in their listed order, as "Brian Otieno (1)" and "Brian Otieno (2)", wherever that bee names them. Capitals, spacing, invisible characters and wide letters are ignored. Accents count, and so does a look-alike letter from another alphabet.
 - A contestant whose own name matches a numbered one is numbered in turn, as "Brian Otieno (2) (1)". A judge who was never a contestant isn't numbered.
 - A numbered student is told their number at the top of the bee's screens, and the teacher sees it beside their address. Going out, a withdrawal or a latecomer changes no number. Taking a namesake off before round 1 does, and so does a contestant who is made a teacher and changes their name.
+- A name is saved as it was typed, and shown without any invisible mark that sets a direction. A name in Arabic reads from the right in its own place in the sentence, so its number is on its left.
 - When choosing students, a tick stays while a search hides it. The page shows how many are ticked, and entering them enters them all. Those ticks can't be taken back while they're on their way, and a student who is ticked meanwhile stays ticked.
 - Every teacher sees the school's accounts, and can enter any student who has signed up and isn't disabled.
 - A teacher who is made a student can't reach their bees until they're a teacher again.

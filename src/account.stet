@@ -1,6 +1,7 @@
 // Joining, signing in, and a user's own account.
 import calls
 import server/backend { Password, Session, Staff, User }
+import ../share/direction
 import ../share/joining { anyone_may_join }
 import ./account_mail
 import ./roles { Role }
@@ -8,7 +9,10 @@ import ./state { database, State }
 
 pub type UserName = state.UserName
 
-pub fn name_of(db: State, user_id: Str) -> Text { db.names.get(user_id) else "" }
+// A name is saved as it was typed, and this makes it safe to put in a sentence.
+pub fn name_of(db: State, user_id: Str) -> Text {
+  direction.contained(db.names.get(user_id) else "")
+}
 
 export query my_name(user: User, db: State) -> Text { name_of(db, user.id) }
 

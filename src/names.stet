@@ -1,6 +1,7 @@
 // What a bee calls its people. Nothing here is saved: a number comes from the list of contestants,
 // which only grows once the bee has begun.
 import unicode
+import ../share/direction
 import ./account { name_of }
 import ./state { Bee, State }
 
@@ -35,7 +36,8 @@ fn told_apart(names: [Text]) -> List<Text> {
     typed = names.map(name => reading(name))
     for place, name in names {
       if readings.count(it => it == readings[place]) == 1 { continue }
-      shown[place] = "{name} ({typed[..=place].count(it => it == typed[place])})"
+      number = typed[..=place].count(it => it == typed[place])
+      shown[place] = direction.contained("{name} ({number})")
     }
   }
 

@@ -4,6 +4,7 @@ import fields
 import unicode
 import server/backend { Tx, User }
 import server/members { Member }
+import ../share/direction
 import ./access
 import ./account { name_of }
 import ./names
@@ -41,7 +42,7 @@ export query roster(user: User, id: Text) -> Roster {
     }),
     others: others
       .map(member => describe(member.id, name_of(database.state(), member.id)))
-      .sorted_by(it => unicode.name_key(it.name)),
+      .sorted_by(it => unicode.name_key(direction.plain(it.name))),
   }
 }
 

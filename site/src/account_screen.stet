@@ -1,4 +1,5 @@
 // A user's own account.
+import ../../share/direction
 import ../../src/account
 import ./layout { Field, PlainLayout }
 
@@ -10,7 +11,7 @@ view AccountScreen() at "/account" in PlainLayout {
   <h1>"Your account"</h1>
   <div class="halves">
     <PasswordForm/>
-    if @is_teacher { <NameForm name={@name}/> }
+    if @is_teacher { <NameForm name={direction.plain(@name)}/> }
   </div>
 }
 

@@ -5,6 +5,7 @@ import icons { Icon }
 import router
 import widgets/dialog
 import widgets/menus
+import ../../share/direction
 import ../../src/bees { Summary }
 import ../../src/students
 import ./layout { Field }
@@ -17,7 +18,7 @@ pub view BeeMenu(bee: Summary) {
   fn delete() {
     detail = "Its words and its results go too, for everyone."
     if await dialog.confirm(
-      "Delete {bee.title}?",
+      "Delete {direction.contained(bee.title)}?",
       detail: detail,
       accept: "Delete it",
       is_destructive: true,
