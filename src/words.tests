@@ -39,6 +39,25 @@ test "a teacher pastes, edits, reorders and removes words" with test_tabs {
   })
 }
 
+test "a number in the pinyin becomes a tone mark or stays, pasted or edited" with test_tabs {
+  play(() => {
+    room = new_classroom(pasted: "")
+    tab = room.teacher.open_tab("/bees/{room.id}/words")
+    tab.type(
+      "One word on each line",
+      "绿, LV4\n女儿, NV3ER2\n嗯, ng4\n呣, m2\n3月, 3 yue4\n5月, 5 yue4\n妈妈, ma1ma5",
+    )
+    tab.click("Add these words")
+    marked: List<Text> = ["LǛ", "NǙ'ÉR", "ǹg", "ḿ", "3 yuè", "5 yuè", "māma"]
+    expect tab.texts(css(".deck .pinyin")) == marked
+
+    tab.click("Edit 绿")
+    tab.type("Pinyin", "LU:4")
+    tab.click("Save")
+    expect not tab.is_visible("Save") and deck_of(room).map(it => it.word.pinyin) == marked
+  })
+}
+
 test "a pack comes shuffled, and shuffling again keeps every word" with test_tabs {
   play(() => {
     room = new_classroom(pasted: "")
