@@ -79,6 +79,8 @@ Each says what the app does today.
 - A bee that was saved with both 学校 and `2. 学校` keeps both, so that it plays on as the teacher set it up. Judging the first still shows the second, unless the teacher removes it.
 - 飞机 and 飛機 are different words if neither lists the other as a form, since the app has no table of simplified and traditional characters.
 - Pasted words that the bee already has are skipped. If any line can't be read, none is added. A line with no pinyin, or with characters in its place, can't be read.
+- In pinyin, a number from 1 to 4 straight after a syllable becomes its mark, in place of any that it has, and a 5 there is dropped. That goes for capitals too, and for m, n and ng. Any other number stays as typed, as in `3 yue4`, `ma12` and `MP3`. A syllable is known by how it ends, so `A4` and `CO2` take a mark.
+- A capital V or U: becomes Ü only in letters that lead up to a tone number, so `LV4` is LǛ, and `LV` and `KTV` stay as they are.
 - In pinyin, a syllable that begins with a, e or o straight after a tone number takes one apostrophe, so xi1an1 is xī'ān. Pinyin that's already saved isn't changed.
 - In a row from a spreadsheet, only tabs divide the columns, so a phrase or its pinyin can have a comma. In a typed line, the first two commas do.
 - Only a teacher can change their own name, so that a student's name on the projector stays the one that the teacher entered.

@@ -75,11 +75,14 @@ pub fn tidy(forms: Str, sound: Str, meaning: Str, more_forms: Str) -> Word {
     )
   }
 
+  // Tone numbers alone aren't pinyin.
+  is_pinyin_missing = unicode.trim_where(sound, it => it.is_space() or it is '1'..='5').is_empty()
   Word {
     characters: Characters.of(unicode.nfkc(unicode.trim(characters)))
       else fail calls.invalid("Put a comma after the word, which can have up to 8 characters."),
-    pinyin: Pinyin.of(pinyin.with_tone_marks(unicode.trim(sound)))
-      else fail calls.invalid("Give the pinyin after a comma, in up to 60 letters."),
+    pinyin: Pinyin.of(
+      if is_pinyin_missing { "" } else { pinyin.with_tone_marks(unicode.trim(sound)) }
+    ) else fail calls.invalid("Give the pinyin after a comma, in up to 60 letters."),
     meaning: Meaning.of(unicode.trim(meaning)) else fail calls.invalid("The meaning is too long."),
     variants: Variants.of(unicode.trim_where(variants else "", it => it.is_space() or it == '/'))
       else fail calls.invalid("There are too many other forms."),

@@ -11,7 +11,8 @@ test "a list can be typed with either comma, or pasted from a spreadsheet" {
 test "a mistake is reported with its line" {
   expect parse("水, shui3\n\nhuo3, 火") fails e
     and e.message == "Line 3: Begin with the word in Chinese characters."
-  expect parse("水") fails e and e.message.starts_with("Line 1: Give the pinyin")
+  expect parse(each("水", "水, 3", "水\t1\tshui3")) fails e
+    and e.message.starts_with("Line 1: Give the pinyin")
   expect parse("水 shui3 water") fails e and e.message.starts_with("Line 1: Put a comma")
   expect parse("水, shui3, {"w".repeat(101)}") fails e and e.message.contains("meaning is too long")
 }
