@@ -17,6 +17,11 @@ test "a mistake is reported with its line" {
   expect parse("水, shui3, {"w".repeat(101)}") fails e and e.message.contains("meaning is too long")
 }
 
+test "a word that's too long is refused for that alone, if its line has a comma" {
+  expect parse("一二三四五六七八九{each(", yi1", "，yi1", "\tyi1", ",", "/壹, yi1")}") fails e
+    and e.message == "Line 1: A word can have up to 8 characters."
+}
+
 test "no part of a line is taken for another" {
   expect parse("你好，老师\tnǐ hǎo, lǎoshī\thello, teacher")
     == [Word { characters: "你好,老师", pinyin: "nǐ hǎo, lǎoshī", meaning: "hello, teacher" }]

@@ -1,7 +1,7 @@
 import random { Rng }
 import test_tabs { css }
 import unicode
-import server/scenarios
+import server/scenarios { wait }
 import ./account { signed_in }
 import ./bees
 import ./classroom { Classroom, board_of, latest_of, new_classroom, write }
@@ -55,6 +55,32 @@ test "a number in the pinyin becomes a tone mark or stays, pasted or edited" wit
     tab.type("Pinyin", "LU:4")
     tab.click("Save")
     expect not tab.is_visible("Save") and deck_of(room).map(it => it.word.pinyin) == marked
+  })
+}
+
+test "an ellipsis is kept as it's typed, and takes one square" with test_tabs {
+  play(() => {
+    room = new_classroom(
+      pasted: "因为…所以…, yin1wei4 suo3yi3\n虽然……但是……, sui1ran2 dan4shi4\n太……了, tai4 le5"
+    )
+    typed: List<Text> = ["因为…所以…", "虽然……但是……", "太……了"]
+    tab = room.teacher.open_tab("/bees/{room.id}/words")
+    tab.type("One word on each line", "太...了, tai4 le5")
+    tab.click("Add these words")
+    expect tab.is_visible("Added 0 words. Skipped 1 that this bee already has.")
+    tab.click("Edit 虽然……但是……")
+    tab.type("Meaning", "although")
+    tab.click("Save")
+    expect tab.texts(css(".deck .hanzi")) == typed and tab.is_visible("although")
+
+    room.teacher.send(Server.desk.begin_round(room.id, 1))
+    tab.click("Live")
+    for place, (name, squares) in [("amina", 6), ("baraka", 8), ("chege", 4)] {
+      write(room, name, :right)
+      wait(3s)
+      expect tab.count(css(".square")) == squares
+      expect tab.texts(css(".square")).join("") == typed[place]
+    }
   })
 }
 
