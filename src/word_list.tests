@@ -91,6 +91,29 @@ test "a quotation mark or a bracket is refused anywhere in a word's forms, and n
   }
 }
 
+test "every character counts as one, and never makes a word differ from another way of typing it" {
+  set_time_limit(2m)
+  for code in 0..0x30000 {
+    letter = Char.of(code) else continue
+    typed = "一二三{letter}四五六七"
+    plain = unicode.nfkc(typed)
+    if plain == typed and code > 0xff { continue }  // Nothing tidies the others.
+    added = tidy(typed, "yi1", "", "") catch e {
+      expect e.message.starts_with("Leave out quotation marks and brackets")
+      continue
+    }
+
+    if letter is '/' | '\u{ff0f}' { continue }  // That begins another form.
+    expect added.characters == if plain.char_count() == 8 { plain } else { typed }
+    expect tidy("{typed}八", "yi1", "", "") fails e and e.message.contains("up to 8 characters")
+
+    short = tidy("学{letter}", "xue2", "", "")
+    if Characters.of(unicode.nfkc(short.characters)) is some(characters) {
+      expect short.is_like(Word { characters, pinyin: "xué" })
+    }
+  }
+}
+
 test "any text is either read or refused" (text: Text) {
   _ = parse(each("", "水,") + text) catch e { expect e.kind is :invalid }
 }
