@@ -75,6 +75,7 @@ Each says what the app does today.
 - A contestant who is made a teacher goes on competing. Like any teacher they can then read the ready-made packs, change their own name, and disable a rival's account or the judge's.
 - A bee has at most 60 contestants, and 500 unused words at a time. Words can be added while it runs.
 - Two words are the same if any form that's accepted for one is accepted for the other, ignoring spaces, invisible characters, punctuation, symbols and a list number. So a bee that has 学校/學校 can't also have 學校.
+- A word has up to 8 characters. Each … is kept as typed, counts as one and takes one square, and so does any other character that stands for several, such as ‼ or ℃. A longer word is refused for its length, and only a line with no comma or tab is asked for a comma. Words that are already saved aren't changed.
 - Only a list number of digits, followed by a full stop, 、 or a closing bracket, is dropped, since 3月 and 一、二 can be words. So `1 学校`, `①学校` and `一、学校` each differ from 学校.
 - A bee that was saved with both 学校 and `2. 学校` keeps both, so that it plays on as the teacher set it up. Judging the first still shows the second, unless the teacher removes it.
 - 飞机 and 飛機 are different words if neither lists the other as a form, since the app has no table of simplified and traditional characters.

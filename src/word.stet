@@ -30,15 +30,15 @@ pub fn Word.forms(self) -> List<Text> {
   claim terminates
 
   // A comma may be inside a phrase or between two forms, so this reads it both ways.
-  variants = unicode.nfkc(@variants)
-  typed = [@characters[..]]
+  (characters, variants) = (unicode.nfkc(@characters), unicode.nfkc(@variants))
+  typed = [characters[..]]
     + unicode.split_where(variants, mark => mark == '/')
     + unicode.split_where(variants, mark => mark is '/' | ',' | ';' | '、')
 
   // The editor keeps a list number, and a word from an earlier release may have brackets.
   unnumbered = typed.map(without_list_number)
   parts = unnumbered.flat_map(form => unicode.split_where(form, is_quote_or_bracket))
-  [as_written(@characters)] + (typed + unnumbered + parts).filter(has_chinese).map(as_written)
+  [as_written(characters)] + (typed + unnumbered + parts).filter(has_chinese).map(as_written)
 }
 
 pub fn Word.is_like(self, other: Word) -> Bool {

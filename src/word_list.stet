@@ -28,7 +28,8 @@ fn parse_line(line: Str) -> Word {
   is_row = is_spreadsheet_row(line)
   (forms, rest) = first_column(line, is_row)
   (sound, meaning) = first_column(rest, is_row)
-  tidy(forms, sound, without_commas_at_ends(meaning), "")
+  has_columns = unicode.split_where(line, it => it == '\t' or is_comma(it)).size > 1
+  tidy(forms, sound, without_commas_at_ends(meaning), "", lacks_comma: not has_columns)
 }
 
 // Whether the line has a tab, and nothing but the word before it.
@@ -54,7 +55,13 @@ fn without_commas_at_ends(column: Str) -> Str {
 fn is_comma(letter: Char) -> Bool { letter is ',' | '，' }
 
 // Makes a word of what was typed, or says what's wrong with it.
-pub fn tidy(forms: Str, sound: Str, meaning: Str, more_forms: Str) -> Word {
+pub fn tidy(
+  forms: Str,
+  sound: Str,
+  meaning: Str,
+  more_forms: Str,
+  lacks_comma: Bool = false,
+) -> Word {
   typed = "{forms}/{more_forms}".replace("\u{ff0f}", "/")  // That's the wide slash.
   (characters, variants) = typed.cut('/')
   if not has_chinese(characters) {
@@ -75,11 +82,17 @@ pub fn tidy(forms: Str, sound: Str, meaning: Str, more_forms: Str) -> Word {
     )
   }
 
+  too_long = if lacks_comma {
+    "Put a comma after the word, which can have up to 8 characters."
+  } else {
+    "A word can have up to 8 characters."
+  }
+
   // Tone numbers alone aren't pinyin.
   is_pinyin_missing = unicode.trim_where(sound, it => it.is_space() or it is '1'..='5').is_empty()
   Word {
-    characters: Characters.of(unicode.nfkc(unicode.trim(characters)))
-      else fail calls.invalid("Put a comma after the word, which can have up to 8 characters."),
+    characters: Characters.of(in_usual_form(unicode.trim(characters)))
+      else fail calls.invalid(too_long),
     pinyin: Pinyin.of(
       if is_pinyin_missing { "" } else { pinyin.with_tone_marks(unicode.trim(sound)) }
     ) else fail calls.invalid("Give the pinyin after a comma, in up to 60 letters."),
@@ -87,4 +100,20 @@ pub fn tidy(forms: Str, sound: Str, meaning: Str, more_forms: Str) -> Word {
     variants: Variants.of(unicode.trim_where(variants else "", it => it.is_space() or it == '/'))
       else fail calls.invalid("There are too many other forms."),
   }
+}
+
+// This is NFKC, which mends the look-alikes that come from a PDF, except that it keeps a character
+// that would become several, as … would become three full stops.
+fn in_usual_form(typed: Str) -> Text {
+  var usual = "", run = ""
+  for letter in typed.chars {
+    if unicode.nfkc("{letter}").char_count() == 1 {
+      run.push_char(letter)
+    } else {
+      usual.add("{unicode.nfkc(run)}{letter}")
+      run = ""
+    }
+  }
+
+  usual + unicode.nfkc(run)
 }
