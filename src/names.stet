@@ -29,15 +29,20 @@ fn told_apart(names: [Text]) -> List<Text> {
   }
 
   // A student may have joined as "Brian (2)". Then that name needs a number too, in the next pass.
-  var shown = names.map(name => copy name)
+  typed = names.map(name => reading(name))
+  var shown = names.map(name => copy name), readings = copy typed
   for _ in 0..=names.size {
-    readings = shown.map(name => reading(name))
+    invariant readings == shown.map(name => reading(name)) and shown.size == names.size
+
     if Set.of(readings).size == readings.size { return shown }
-    typed = names.map(name => reading(name))
+    is_repeated = readings.map(one => readings.count(other => other == one) > 1)
     for place, name in names {
-      if readings.count(it => it == readings[place]) == 1 { continue }
+      invariant readings == shown.map(it => reading(it)) and shown.size == names.size
+
+      if not is_repeated[place] { continue }
       number = typed[..=place].count(it => it == typed[place])
       shown[place] = direction.contained("{name} ({number})")
+      readings[place] = reading(shown[place])
     }
   }
 

@@ -9,15 +9,19 @@ from built_server import Person, serving, wait_for
 PASSWORD = "chalk-and-brush"
 CLASS_SIZE, WORD_COUNT, ROUNDS = 60, 500, 8
 
+# Everyone has a namesake, and a name of the greatest length.
+NAMES = [f"student{n // 2:02}".ljust(100, "é") for n in range(CLASS_SIZE)]
+NUMBERED = [f"{name} ({n % 2 + 1})" for n, name in enumerate(NAMES)]
+
 
 def mailed_codes():
     with open("server.log") as log:
         return re.findall(r"mail: +(\w{4}-\w{4}-\w{4})\n", log.read())
 
 
-def join(name):
+def join(login, name):
     student, earlier = Person(), len(mailed_codes())
-    details = {"name": name, "email": f"{name}@example.com", "password": PASSWORD}
+    details = {"name": name, "email": f"{login}@example.com", "password": PASSWORD}
     student.call("account/join", **details)
     student.call("account/join", **details, code=wait_for(lambda: mailed_codes()[earlier:])[0])
     return student
@@ -25,7 +29,8 @@ def join(name):
 
 def set_up(teacher):
     bee = teacher.call("bees/create", title="The whole year")
-    judge_id, *student_ids = [it["id"] for it in teacher.call("students/roster", id=bee)["others"]]
+    others = teacher.call("students/roster", id=bee)["others"]
+    judge_id, *student_ids = [it["id"] for it in sorted(others, key=lambda it: it["email"])]
     teacher.call("students/enter", id=bee, student_ids=student_ids)
     teacher.call("students/make_judge", id=bee, student_id=judge_id)
     lines = [f"{chr(0x4E00 + n)}, zi4, {'m' * 100}" for n in range(WORD_COUNT)]
@@ -64,7 +69,7 @@ def play(teacher, judge, students, group_size):
     with ThreadPoolExecutor(CLASS_SIZE) as phones:
         boards = list(phones.map(lambda student: student.call("board/now", id=bee), students))
     print(f"The whole class read the board in {time.monotonic() - began:.2f} s.")
-    assert all(board["champions"] == ["student59"] for board in boards)
+    assert all(board["champions"] == [NUMBERED[-1]] for board in boards)
     assert len(judge.call("board/history", id=bee)["attempts"]) == CLASS_SIZE * ROUNDS
 
 
@@ -75,13 +80,14 @@ def share_among_all(teacher, judge):
         teacher.call("desk/begin_round", id=bee, round=number)
         read_queue(teacher, judge, bee, lambda _: True)
     teacher.call("desk/share_title", id=bee, student_ids=ids)
-    assert judge.call("board/now", id=bee)["champions"] == [f"student{n:02}" for n in range(CLASS_SIZE)]
+    assert judge.call("board/now", id=bee)["champions"] == NUMBERED
 
 
 with serving(ADMIN_EMAIL="li@example.com", ADMIN_PASSWORD=PASSWORD):
     teacher = Person()
     teacher.call("account/sign_in", email="li@example.com", password=PASSWORD)
-    judge, students = join("judge"), [join(f"student{n:02}") for n in range(CLASS_SIZE)]
+    judge = join("judge", "judge")
+    students = [join(f"student{n:02}", name) for n, name in enumerate(NAMES)]
     for group_size in (1, CLASS_SIZE):
         play(teacher, judge, students, group_size)
     share_among_all(teacher, judge)
