@@ -28,7 +28,7 @@
 
 .my-standing { font-size: 1.05rem; font-weight: 600 }
 .progress { justify-self: start; font-size: .875rem }
-.progress.joint { flex: initial; max-width: 100%; height: auto; white-space: normal; overflow-wrap: anywhere }
+.progress.won { flex: initial; max-width: 100%; height: auto; white-space: normal; overflow-wrap: anywhere }
 
 .bee-cards { display: grid; grid-template-columns: repeat(auto-fill, minmax(min(18rem, 100%), 1fr)); gap: 1rem; padding: 0; list-style: none }
 .bee-cards .card { display: grid; gap: .5rem; height: 100%; color: inherit; text-decoration: none }

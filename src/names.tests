@@ -172,6 +172,21 @@ test "no screen, button or question names a namesake without their number" with 
   })
 }
 
+test "the badge doesn't push a champion's number off a phone" with test_tabs {
+  play(() => {
+    (room, name) = (empty_classroom(), "Brian Otieno Odhiambo Wekesa Cheruiyot")
+    (winner, _) = (entered(room, "one", name), entered(room, "other", name))
+    room.teacher.send(Server.desk.begin_round(room.id, 1))
+    call_up(room, "{name} (1)")
+    hand_in(room, missed_by: ["{name} (2)"[..]])
+    room.teacher.send(Server.desk.name_champion(room.id, winner.id))
+    tab = winner.client.open_tab(each("/", "/bees/{room.id}"))
+    tab.resize(360, 740)
+    expect tab.is_visible("Won by {name} (1)")
+    expect not tab.overflows_horizontally(css(each("html", ".progress")))
+  })
+}
+
 // Each row has names that read the same, and no two rows do.
 const spellings: [[Str]] = [
   [

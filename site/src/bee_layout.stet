@@ -57,9 +57,9 @@ pub view BeeLayout(id: Text, children: view()) at "/bees/{id}" in Layout {
 
 pub view Progress(bee: Summary) {
   if bee.champions is [champion] {
-    <span class="badge warning progress"><Icon name={icons.trophy}/>"Won by {champion}"</span>
+    <span class="badge warning progress won"><Icon name={icons.trophy}/>"Won by {champion}"</span>
   } else if not bee.champions.is_empty() {
-    <span class="badge warning progress joint">
+    <span class="badge warning progress won">
       <Icon name={icons.trophy}/>"Joint champions: {name_few(bee.champions)}"
     </span>
   } else if bee.round == 0 {
