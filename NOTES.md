@@ -1,9 +1,7 @@
 # Notes
 
 ## Open questions
-Each says what the app does today.
-
-- **May the title be shared while an appeal or a makeup word is outstanding?** No, since SPEC.md names no champion then. The button is there but disabled, with the reason beside it. So if the bell rings while a makeup word is owed, the teacher first has it written, which takes a word, or withdraws that student.
+There are none.
 
 ## Rules that always hold
 
@@ -55,6 +53,7 @@ Each says what the app does today.
 - Each miss can be appealed once. A missed makeup word puts the student out, and can be appealed like any other.
 - Appeals are open until the teacher names the champion or shares the title. The app never does either by itself, so the runner-up has time to appeal too.
 - When a round is over and two or more students are in, the teacher has a small button, "End and share the title". It needs no unused word. Before round 1 and during a round, her page says why she can't share it yet. One student alone is named the champion, and can't share.
+- While an appeal or a makeup word is outstanding, that button is disabled, with the reason beside it. So if the bell rings while a makeup word is owed, the teacher first has it written, or withdraws that student.
 - The page asks before the title is shared, and names every student who would share it. If those who are in have changed since, the request is refused, and she's asked to look again.
 - The title can be shared after a round that everyone missed, even round 1. Everyone who is in shares it, including a latecomer who owes nothing and has yet to write.
 - Joint champions are given in their listed order, and none ranks above another. The board names them all, and 30 fit a projector of 1280 by 720 without scrolling. The badge in a header or the list of bees names up to three, and shortens more to "Amina and 29 others".
@@ -79,14 +78,14 @@ Each says what the app does today.
 - Only a list number of digits, followed by a full stop, 、 or a closing bracket, is dropped, since 3月 and 一、二 can be words. So `1 学校`, `①学校` and `一、学校` each differ from 学校.
 - A bee that was saved with both 学校 and `2. 学校` keeps both, so that it plays on as the teacher set it up. Judging the first still shows the second, unless the teacher removes it.
 - 飞机 and 飛機 are different words if neither lists the other as a form, since the app has no table of simplified and traditional characters.
-- Pasted words that the bee already has are skipped. If any line can't be read, none is added. A line with no pinyin, or with characters in its place, can't be read.
+- Pasted words that the bee already has are skipped. If any line can't be read, none is added. A line with no pinyin, or with characters or just tone numbers in its place, can't be read.
 - In pinyin, a number from 1 to 4 straight after a syllable becomes its mark, in place of any that it has, and a 5 there is dropped. That goes for capitals too, and for m, n and ng. Any other number stays as typed, as in `3 yue4`, `ma12` and `MP3`. A syllable is known by how it ends, so `A4` and `CO2` take a mark.
 - A capital V or U: becomes Ü only in letters that lead up to a tone number, so `LV4` is LǛ, and `LV` and `KTV` stay as they are.
 - In pinyin, a syllable that begins with a, e or o straight after a tone number takes one apostrophe, so xi1an1 is xī'ān. Pinyin that's already saved isn't changed.
 - In a row from a spreadsheet, only tabs divide the columns, so a phrase or its pinyin can have a comma. In a typed line, the first two commas do.
 - Only a teacher can change their own name, so that a student's name on the projector stays the one that the teacher entered.
 - Contestants whose names read the same are numbered in their listed order, as "Brian Otieno (1)" and "Brian Otieno (2)", wherever that bee names them. Capitals, spacing, invisible characters and wide letters are ignored. Accents count, and so does a look-alike letter from another alphabet.
-- A contestant whose own name matches a numbered one is numbered in turn, as "Brian Otieno (2) (1)". A judge who was never a contestant isn't numbered.
+- A contestant whose own name matches a numbered one is numbered in turn, as "Brian Otieno (2) (1)". The judge isn't numbered, unless they're a stand-in.
 - A numbered student is told their number at the top of the bee's screens, and the teacher sees it beside their address. Going out, a withdrawal or a latecomer changes no number. Taking a namesake off before round 1 does, and so does a contestant who is made a teacher and changes their name.
 - A name is saved as it was typed, and shown without any invisible mark that sets a direction. A name in Arabic reads from the right in its own place in the sentence, so its number is on its left.
 - When choosing students, a tick stays while a search hides it. The page shows how many are ticked, and entering them enters them all. Those ticks can't be taken back while they're on their way, and a student who is ticked meanwhile stays ticked.

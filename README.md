@@ -7,7 +7,7 @@ A classroom elimination contest in writing Chinese characters. The teacher reads
 - **Students** follow who remains, appeal, and revise from the scoresheet.
 - **The projector** shows the class the board, and no word until it's judged.
 
-NOTES.md has the full rules, and the questions that are still open.
+Contestants with the same name are numbered, as "Brian Otieno (1)" and "Brian Otieno (2)". NOTES.md has the full rules.
 
 ## Starting it
 
@@ -21,7 +21,7 @@ Open http://127.0.0.1:8081 and sign in as that admin, who can run bees and make 
 Start reading at src/contest.stet for the contest, src/state.stet for what's saved and the rules on it, and src/access.stet for who may do what. The page is in site/src/.
 
 ## Word lists
-Each line has the word, any other forms after slashes, the pinyin, and perhaps a meaning: `学校/學校, xue2xiao4, school`. Three simple rules tidy a pasted list, and each has its limits.
+Each line has the word, any other forms after slashes, the pinyin, and perhaps a meaning: `学校/學校, xue2xiao4, school`. A word has up to 8 characters, and each … is one. A tone number straight after a syllable becomes its mark, and any other number stays. Three simple rules tidy a pasted list, and each has its limits.
 
 - **A list number is dropped.** That's digits at the start of a line, followed at once by a full stop, 、 or a closing bracket, wide or narrow. So `3月` is kept whole, but `1.5米` becomes 5米. The editor drops nothing, so mend such a word there. Any other numbering, such as `1 学校`, `1: 学校`, `①学校`, `A. 学校` or `一、学校`, stays in the word and makes it differ from 学校, so take it out first.
 - **Quotation marks and brackets are refused** in a word or another form, whether it's pasted or edited. That includes `(1) 学校`. They're kept in the pinyin and the meaning.
@@ -73,6 +73,9 @@ These five aren't proved once the server holds a bee from an earlier release. So
 - Any contestant who is out or withdrawn, with no appeal waiting, can stand in. That changes nobody's results, and makes the latest verdicts too late to correct.
 - A call brings just the group that was named, and a swap keeps that group. Withdrawing one writer leaves the others with the same word.
 
+**Of names:**
+- That no two contestants are given names that read the same is checked on every call, and it's proved that the numbering can't return without passing that check (src/names.stet). What counts as reading the same, who gets which number, and that each screen shows it are only tested.
+
 **Of secrets:**
 - Only two functions can read the teacher's words. One answers only the bee's teacher. The other gives only the word at the board, and only to the teacher or the judge.
 - What a student is sent, even in a refusal, doesn't depend on any word that hasn't been judged, except that the judge is sent the one at the board. That's proved of the eight queries and five writes in src/privacy.stet, which include everything that a student may ask or do in a bee. It says nothing of other requests, or of how long a reply takes.
@@ -85,6 +88,8 @@ These five aren't proved once the server holds a bee from an earlier release. So
 - That the teacher is offered a shared title at the right times, which random bees compare with that model, the reasons that she's given, and that each screen shows the champions who were saved.
 - That the words which are listed, including makeup words, are the ones that are read, and in what order. Who may be withdrawn, the limits on a bee's size, and that the teacher's other fair requests are accepted.
 - Races. src/races.tests sends fifteen pairs of calls on a slow disk, with either one ahead by up to 100 ms. They include an appeal against the naming of the champion, against the next round after everyone has missed, and against that student's seat as judge, a group's marks against a withdrawal, and a shared title against an appeal, a correction, the next round and a latecomer.
+- That no name changes how the text around it reads. src/names.tests draws names from direction marks and several scripts, and goes through a bee's screens and questions. It checks the text that the browser is given, and the result was looked at in Chromium.
+- That the marks and ticks which a page shows are the ones that are saved. src/bad_connection.tests presses them at random while the connection comes and goes.
 - Reading pasted lists, tone marks, accounts, lost replies and restarts. test/older_bee.py plays a bee that was saved before there were groups, and test/older_champion.py opens a finished bee and a running one from before the title could be shared.
 - Everything on the page, including the questions that it asks first, which the server doesn't insist on. In random bees, the teacher's buttons are compared with what the server allows. Groups of 30 and 60, and as many joint champions, are measured on a projector of 1280 by 720, and a group of 30 on the judge's phone. The screens were looked at without a Chinese font, so the characters' own look is unchecked. No teacher has reviewed the word packs.
 
