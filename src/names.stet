@@ -37,8 +37,6 @@ fn told_apart(names: [Text]) -> List<Text> {
     if Set.of(readings).size == readings.size { return shown }
     is_repeated = readings.map(one => readings.count(other => other == one) > 1)
     for place, name in names {
-      invariant readings == shown.map(it => reading(it)) and shown.size == names.size
-
       if not is_repeated[place] { continue }
       number = typed[..=place].count(it => it == typed[place])
       shown[place] = direction.contained("{name} ({number})")

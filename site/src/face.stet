@@ -3,4 +3,6 @@ import avatar { Avatar }
 import ../../share/direction
 
 // A namesake's number isn't one of their initials.
-pub view Face(name: Str, ...span) { <Avatar name={direction.plain(name).cut_text(" (").0} aria-hidden="true" .../> }
+pub view Face(name: Str, ...span) {
+  <Avatar name={direction.plain(name).cut_text(" (").0} aria-hidden="true" .../>
+}
