@@ -1,6 +1,5 @@
 // Keeps a name from changing how the text around it reads. A name goes into sentences, labels and
 // questions as plain text, so this can't be left to the markup.
-import unicode
 
 // A name that's written from the right is isolated, or two side by side would change places.
 pub fn contained(name: Str) -> Text {
@@ -17,7 +16,7 @@ pub fn plain(name: Str) -> Text {
   var kept = ""
   for letter in name.chars {
     if is_direction_mark(letter) { continue }
-    is_break = unicode.category(letter) is :control | :line_separator | :paragraph_separator
+    is_break = letter is '\u{0}'..='\u{1f}' | '\u{7f}'..='\u{9f}' | '\u{2028}' | '\u{2029}'
     kept.push_char(if is_break { ' ' } else { letter })
   }
 
