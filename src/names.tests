@@ -332,7 +332,8 @@ fn any_name(edit rng: Rng) -> (Text, Text) {
     if kind is 1 | 2 { letters.add(letter) }
   }
 
-  (name, letters)
+  // Nobody can join under a blank name, and a joiner by itself counts as blank.
+  if name.is_blank() { any_name(edit rng) } else { (name, letters) }
 }
 
 test "whatever a name has in it, it's sent with all its letters, and keeps to itself" (seed: u32) {
