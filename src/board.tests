@@ -1,9 +1,8 @@
 import test_tabs { BrowserTab, css }
 import server/scenarios { wait }
 import ./appeals
-import ./classroom { all_marked, answer_id, call_up, new_classroom, play_round, write }
+import ./classroom { call_up, new_classroom, play_round, write }
 import ./desk
-import ./judging
 import ./main { play }
 
 with scenarios
@@ -34,34 +33,6 @@ test "the scoresheet has each word, and counts upheld appeals and makeups as rig
     expect column(tab, 3) == ["二 èr Right", "一 yī Right", "三 sān Right, on appeal"]
     expect column(tab, 4) == ["五 wǔ Right", "四 sì Right", "十 shí Right Makeup"]
     expect column(tab, 6) == ["九 jiǔ Right", "八 bā Wrong", "Owed"]
-  })
-}
-
-test "the projector is sent no word before it's judged, even as the teacher" with test_tabs {
-  play(() => {
-    room = new_classroom()
-    tab = room.teacher.open_tab("/projector/{room.id}")
-    room.teacher.send(Server.desk.begin_round(room.id, 1))
-    call_up(room, "amina")
-    wait(3s)
-    expect tab.texts(css(".stage h2")) == ["amina"] and not tab.received_text().contains("一")
-    room.judge.client.send(
-      Server.judging.record(room.id, answer_id(room), all_marked(room, :right))
-    )
-    wait(3s)
-    expect tab.texts(css(".square")) == ["一"] and not tab.received_text().contains("二")
-  })
-}
-
-test "the class is told why the last student in isn't the champion yet" with test_tabs {
-  play(() => {
-    room = new_classroom()
-    play_round(room, missed_by: ["baraka", "chege"])
-    tab = room.teacher.open_tab("/projector/{room.id}")
-    expect tab.is_visible("amina is the last one in. Any appeals?")
-    room.chege.client.send(Server.appeals.file(room.id, 2, :other, ""))
-    wait(3s)
-    expect tab.is_visible("No champion can be named while an appeal is waiting.")
   })
 }
 

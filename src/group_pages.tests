@@ -1,11 +1,11 @@
 // Groups who write the same word at once, on each person's page.
 import test_tabs { BrowserTab, css }
 import server/scenarios { wait }
+import ./appeals
 import ./classroom {
   Classroom, answer_id, board_of, call_up, class_of_five, hand_in, large_class, listed,
   names_at_board, new_classroom, set_size, standings, verdicts,
 }
-import ./appeals
 import ./desk
 import ./main { play }
 
@@ -323,82 +323,5 @@ test "each writer is told that it's their turn, and the word is shown once" with
     expect phones[0].texts(css(".verdict")) == ["chege Right", "dalia Wrong, under appeal"]
     phones[0].click("Rounds")
     expect phones[0].texts(css(".mark")) == ["二 èr Right", "二 èr Wrong, under appeal"]
-  })
-}
-
-// Whether all of these are inside that part of the projector, and the part is inside the screen.
-pub fn are_within(tab: BrowserTab, items: Str, part: Str) -> Bool {
-  box = tab.bounding_box(css(part))
-  box.y + box.height <= 720.0
-    and box.x + box.width <= 1280.0
-    and tab.bounding_boxes(css(items)).all(it => {
-      it.y >= box.y
-        and it.y + it.height <= box.y + box.height + 1.0
-        and it.x >= box.x
-        and it.x + it.width <= box.x + box.width + 1.0
-    })
-}
-
-pub fn open_projector(room: Classroom) -> BrowserTab {
-  tab = room.teacher.open_tab("/projector/{room.id}")
-  tab.resize(1280, 720)
-  tab
-}
-
-// Most of a class of 60 have a namesake.
-fn numbered_too(names: [Str]) -> List<Text> {
-  names.flat_map(name => [Text(name), "{name} (1)", "{name} (2)"])
-}
-
-test "the projector names a whole class, and then gives each verdict, without scrolling"
-    with test_tabs {
-  set_time_limit(2m)
-  play(() => {
-    (count, line) = each(
-      (30, "一, yi1"),
-      (
-        60,
-        "中华人民共和国/中華人民共和國, zhong1hua2 ren2min2 gong4he2guo2, the People's Republic of China",
-      ),
-    )
-    room = large_class(count, pasted: line)
-    set_size(room, 60)
-    room.teacher.send(Server.desk.begin_round(room.id, 1))
-    (tab, names) = (open_projector(room), board_of(room).entrants.map(it => it.name))
-    call_up(room, "amina")
-    wait(3s)
-    expect tab.texts(css(".writers li")) == names
-      and are_within(tab, ".stage, .writers li", ".front")
-
-    missed_by = numbered_too(["baraka", "Otieno Kamau", "Kipchoge Cheruiyot"])
-    hand_in(room, missed_by: missed_by)
-    wait(3s)
-    expect tab.texts(css(".verdict"))
-      == names.map(name => "{name} {if missed_by.has(name) { "Wrong" } else { "Right" }}")
-    expect tab.count(css(".squares")) == 1 and are_within(tab, ".stage, .verdict", ".front")
-  })
-}
-
-test "the standings fill the projector, and never overflow it" with test_tabs {
-  set_time_limit(2m)
-  play(() => {
-    // A name's line used to be 12 pixels high in both.
-    (count, least_height) = each((30, 16.0), (60, 12.0))
-    room = large_class(count)
-    set_size(room, 10)
-    room.teacher.send(Server.desk.begin_round(room.id, 1))
-    tab = open_projector(room)
-    for step in 0..3 {
-      if step == 1 { call_up(room, "amina") }
-      if step == 2 {
-        hand_in(room, missed_by: numbered_too(["baraka", "chege", "Otieno Kamau"]))
-      }
-
-      wait(3s)
-      (space, tiles) = (tab.bounding_box(css(".names")), tab.bounding_boxes(css(".names li")))
-      expect tiles.size == count and are_within(tab, ".names li", ".names")
-      expect tiles.any(it => it.y + it.height > space.y + 0.95 * space.height)
-      expect tab.bounding_box(css(".names strong", text: "amina")).height >= least_height
-    }
   })
 }

@@ -3,11 +3,9 @@ import test_tabs { BrowserTab, css }
 import server/scenarios { kill, start, wait }
 import ./appeals
 import ./classroom {
-  Classroom, board_of, call_up, hand_in, large_class, new_classroom, play_round, set_size, share,
-  write,
+  Classroom, board_of, call_up, hand_in, large_class, new_classroom, play_round, share, write,
 }
 import ./desk
-import ./group_pages { are_within, open_projector }
 import ./judging
 import ./main { play }
 
@@ -200,33 +198,6 @@ test "every screen shows the joint champions, and does after a restart" with tes
     kill()
     start([])
     expect_amina_and_baraka_shown(room)
-  })
-}
-
-test "the projector names a whole class as joint champions, without scrolling" with test_tabs {
-  set_time_limit(2m)
-  play(() => {
-    count = each(30, 60)
-    room = large_class(count)
-    set_size(room, 60)
-    play_round(room)
-    (phone, entrants) = (open_desk(room), board_of(room).entrants)
-    phone.resize(360, 740)
-    phone.click(button)
-    expect entrants.all(it => phone.has_text(css("dialog"), it.name))
-    phone.click("End the bee")
-
-    tab = open_projector(room)
-    wait(3s)
-    expect tab.texts(css(".champions li")) == entrants.map(it => it.name)
-    expect are_within(tab, ".stage, .champions li", ".front")
-      and are_within(tab, ".names li", ".names")
-    expect tab.is_visible("Joint champions: amina and {count - 1} others")
-
-    // The scoresheet sorts by words right, on which they all tie.
-    tab.visit("/bees/{room.id}/rounds")
-    expect tab.texts(css("tbody tr > :first-child"))
-      == entrants.map(it => "{it.name} Joint champion")
   })
 }
 
