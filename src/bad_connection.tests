@@ -1,76 +1,15 @@
 // What a page shows as marked or chosen is what's saved, or the person is told. The first two press
 // things at random while the connection comes and goes, and go only by what the page showed.
-import random { Rng }
-import test_tabs { BrowserTab, css }
+import random
+import test_tabs
 import server/scenarios { wait }
 import ./appeals
-import ./classroom { board_of, call_up, new_classroom, play_round, pupil, set_size }
-import ./desk
+import ./classroom { board_of, new_classroom, play_round, pupil }
 import ./main { play }
 import ./word_list { pick }
+import ./screens/bad_connection { Seed, pause, press_if_able, trouble_network }
 
 with scenarios, test_tabs
-
-// Each run takes up to a second in a browser.
-type Seed = Int where 0 <= it < 40
-
-fn trouble_network(edit rng: Rng, tab: BrowserTab) {
-  match rng.below(4) {
-    0 => tab.set_network(:offline)
-    1 => tab.set_network(:late_request(5s), optional: true)
-    2 => tab.set_network(:late_reply(5s), optional: true)
-    else => tab.set_network(:lost_reply(3), optional: true)
-  }
-}
-
-fn press_if_able(tab: BrowserTab, target: Str) {
-  if tab.is_visible(target) and tab.is_enabled(target) { tab.click(target) }
-}
-
-// After 30 seconds, the page gives up on a save.
-fn pause(edit rng: Rng) {
-  wait(if rng.chance(0.1) { 35s } else { 600ms })
-}
-
-test "the marks that are saved are the last that the judge's sheet showed" (seed: Seed) {
-  set_time_limit(2m)
-  play(() => {
-    var rng = random.new(u32(seed)), shown = List.filled(3, true)
-    (room, names) = (new_classroom(), ["amina", "baraka", "chege"])
-    set_size(room, 3)
-    room.teacher.send(Server.desk.begin_round(room.id, 1))
-    call_up(room, "amina")
-    tab = room.judge.client.open_tab("/bees/{room.id}")
-    for name in names { tab.click("Mark {name} right") }
-    trouble_network(edit rng, tab)
-    tab.click("Hand in the marks")
-    for _ in 0..12 {
-      match rng.below(8) {
-        0 => tab.set_network(:ok)
-        1 => press_if_able(tab, pick(edit rng, ["Rounds", "Live"]))
-        2 | 3 => press_if_able(tab, "Hand in the marks")
-        else =>
-          press_if_able(tab, "Mark {pick(edit rng, names)} {pick(edit rng, ["right", "wrong"])}")
-      }
-
-      if tab.is_visible(css(".sheet")) {
-        shown = tab.texts(css(".sheet [aria-pressed=true]")).map(mark => mark == "Right")
-      }
-
-      pause(edit rng)
-    }
-
-    // If nothing has been saved by now, the sheet is open, and still has his marks.
-    tab.set_network(:ok)
-    wait(45s)
-    if board_of(room).latest.is_empty() {
-      tab.click("Live")
-      tab.click("Hand in the marks")
-    }
-
-    expect board_of(room).latest.map(it => it.is_right) == shown
-  })
-}
 
 test "the students who were last shown as ticked are entered, or are still ticked" (seed: Seed) {
   set_time_limit(2m)

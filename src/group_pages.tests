@@ -3,8 +3,8 @@ import test_tabs { BrowserTab, css }
 import server/scenarios { wait }
 import ./appeals
 import ./classroom {
-  Classroom, answer_id, board_of, call_up, class_of_five, hand_in, large_class, listed,
-  names_at_board, new_classroom, set_size, standings, verdicts,
+  call_up, class_of_five, hand_in, large_class, listed, names_at_board, new_classroom, set_size,
+  standings,
 }
 import ./desk
 import ./main { play }
@@ -111,189 +111,6 @@ test "beside an appeal, the teacher sees who else is marked wrong on that word" 
     wait(3s)
     expect tab.texts(css(".case h2")) == ["dalia", "chege"]
     expect tab.texts(css(".also-wrong"))[0] == "Also marked wrong on this word: amina"
-  })
-}
-
-// ## The judge
-
-fn marks_shown(tab: BrowserTab) -> List<Text> {
-  tab.texts(css(".sheet strong, .sheet [aria-pressed=true]"))
-}
-
-test "the judge marks each writer, changes their mind, and hands the marks in" with test_tabs {
-  play(() => {
-    (room, _, _) = class_of_five(3)
-    call_up(room, "amina")
-    tab = room.judge.client.open_tab("/bees/{room.id}")
-    expect tab.texts(css(".square")) == ["一"] and marks_shown(tab) == ["amina", "baraka", "chege"]
-    for label in ["Mark amina wrong", "Mark baraka wrong", "Mark amina right"] { tab.click(label) }
-    expect tab.is_visible("1 right, 1 wrong, 1 still to mark")
-      and tab.is_disabled("Hand in the marks")
-
-    tab.click("Rounds")
-    tab.click("Live")
-    tab.click("Mark chege wrong")
-    expect marks_shown(tab) == ["amina", "Right", "baraka", "Wrong", "chege", "Wrong"]
-    wait(3s)
-    expect verdicts(room).is_empty()
-
-    tab.set_network(each(:ok, :lost_request(1), :lost_reply(1), :repeat(5s)))
-    tab.click("Hand in the marks")
-    wait(45s)
-    expect verdicts(room) == ["amina 一 right", "baraka 一 wrong", "chege 一 wrong"]
-  })
-}
-
-test "a withdrawal keeps the judge's other marks, and a swap clears them" with test_tabs {
-  play(() => {
-    (room, dalia, _) = class_of_five(4)
-    call_up(room, "amina")
-    tab = room.judge.client.open_tab("/bees/{room.id}")
-    for label in ["Mark amina right", "Mark baraka wrong", "Mark dalia right"] { tab.click(label) }
-    room.teacher.send(Server.desk.withdraw(room.id, dalia.id))
-    wait(3s)
-    expect marks_shown(tab) == ["amina", "Right", "baraka", "Wrong", "chege"]
-
-    room.teacher.send(Server.desk.swap_word(room.id, answer_id(room)))
-    wait(3s)
-    expect marks_shown(tab) == ["amina", "baraka", "chege"]
-
-    // Whether or not they've been marked, the last writer takes one press.
-    is_marked = each(false, true)
-    tab.click(if is_marked { "Mark amina wrong" } else { "Mark baraka right" })
-    for student in [room.baraka, room.chege] {
-      room.teacher.send(Server.desk.withdraw(room.id, student.id))
-    }
-
-    wait(3s)
-    tab.click(if is_marked { "Hand in the marks" } else { "Wrong" })
-    expect verdicts(room) == ["amina 三 wrong"]
-  })
-}
-
-// Amina, Baraka and Chege are at the board. The judge's phone is offline, and he has handed in the
-// marks right, right and wrong.
-fn handed_in_offline() -> (Classroom, BrowserTab) {
-  room = new_classroom()
-  set_size(room, 3)
-  room.teacher.send(Server.desk.begin_round(room.id, 1))
-  call_up(room, "amina")
-  tab = room.judge.client.open_tab("/bees/{room.id}")
-  tab.set_network(:offline)
-  for label in ["Mark amina right", "Mark baraka right", "Mark chege wrong", "Hand in the marks"] {
-    tab.click(label)
-  }
-
-  (room, tab)
-}
-
-test "marks that are on their way can't be changed, and are corrected once saved" with test_tabs {
-  play(() => {
-    (room, tab) = handed_in_offline()
-    for has_left in [false, true] {
-      if has_left {
-        tab.click("Rounds")
-        wait(5s)
-        tab.click("Live")
-      }
-
-      expect tab.is_disabled("Mark chege right") and tab.count(css(".sheet button:enabled")) == 0
-      expect tab.texts(css(".tally")) == ["2 right, 1 wrong. The marks are on their way."]
-    }
-
-    tab.set_network(:ok)
-    wait(10s)
-    expect verdicts(room) == ["amina 一 right", "baraka 一 right", "chege 一 wrong"]
-    tab.click("Correct a mark")
-    tab.click("Change chege to right")
-    expect standings(room) == [:still_in, :still_in, :still_in]
-  })
-}
-
-test "if the marks are refused, the judge is told, and the sheet opens with them kept"
-    with test_tabs {
-  play(() => {
-    (room, tab) = handed_in_offline()
-    is_away = each(false, true)
-    if is_away { tab.click("Rounds") }
-    room.teacher.send(Server.desk.withdraw(room.id, room.baraka.id))
-    tab.set_network(:ok)
-    wait(10s)
-    expect tab.screen()
-      .contains("The marks weren't taken. Give one mark to each student who is at the board now.")
-
-    if is_away { tab.click("Live") }
-    expect marks_shown(tab) == ["amina", "Right", "chege", "Wrong"]
-    tab.click("Mark chege right")
-    tab.click("Hand in the marks")
-    expect verdicts(room) == ["amina 一 right", "chege 一 right"]
-  })
-}
-
-test "if the marks can't be sent, the judge is told, and the sheet opens with them kept"
-    with test_tabs {
-  play(() => {
-    (room, tab) = handed_in_offline()
-    wait(45s)
-    expect tab.screen().contains("The marks weren't taken. The server can't be reached.")
-    expect marks_shown(tab) == ["amina", "Right", "baraka", "Right", "chege", "Wrong"]
-    tab.click("Mark chege right")
-    tab.set_network(:ok)
-    wait(10s)
-    expect verdicts(room).is_empty()
-    tab.click("Hand in the marks")
-    expect verdicts(room) == ["amina 一 right", "baraka 一 right", "chege 一 right"]
-  })
-}
-
-test "the judge isn't told that the marks weren't taken, if they may have been" with test_tabs {
-  play(() => {
-    (room, tab) = handed_in_offline()
-    tab.set_network(:lost_reply(1000))
-    wait(1m)
-    expect verdicts(room) == ["amina 一 right", "baraka 一 right", "chege 一 wrong"]
-    expect tab.screen().contains("may or may not have been saved")
-    expect not tab.screen().contains("weren't taken")
-  })
-}
-
-test "the judge can correct each of a group's verdicts that hasn't been appealed" with test_tabs {
-  play(() => {
-    (room, _, _) = class_of_five(3)
-    call_up(room, "amina")
-    hand_in(room, missed_by: ["baraka", "chege"])
-    room.chege.client.send(Server.appeals.file(room.id, 2, :misjudged, ""))
-    tab = room.judge.client.open_tab("/bees/{room.id}")
-    tab.click("Correct a mark")
-    expect tab.texts(css(".corrections button"))
-      == ["Change amina to wrong", "Change baraka to right"]
-    tab.click("Change baraka to right")
-    tab.click("Change amina to wrong")
-    expect verdicts(room) == ["amina 一 wrong", "baraka 一 right", "chege 一 wrong"]
-  })
-}
-
-test "on a phone, a group of 30 has large buttons, and the answer stays in sight" with test_tabs {
-  set_time_limit(2m)
-  play(() => {
-    room = large_class(30)
-    set_size(room, 30)
-    room.teacher.send(Server.desk.begin_round(room.id, 1))
-    call_up(room, "amina")
-    tab = room.judge.client.open_tab("/bees/{room.id}")
-    tab.resize(360, 740)
-    expect tab.bounding_boxes(css(".sheet button"))
-      .all(it => it.width >= 44.0 and it.height >= 44.0)
-    expect not tab.overflows_horizontally(css("html"))
-    for i, name in names_at_board(room) {
-      tab.click("Mark {name} {if i % 4 == 0 { "wrong" } else { "right" }}")
-      answer = tab.bounding_box(css(".squares"))
-      expect answer.y >= tab.bounding_box(css(".shell > header")).height
-        and answer.y + answer.height < 740.0
-    }
-
-    tab.click("Hand in the marks")
-    expect board_of(room).latest.map(it => it.is_right) == List.filled_by(30, i => i % 4 != 0)
   })
 }
 
