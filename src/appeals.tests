@@ -1,21 +1,12 @@
 import tasks
 import test_tabs { css }
-import server/scenarios { kill, start, wait }
+import server/scenarios { wait }
 import ./account { signed_in }
-import ./classroom { Classroom, board_of, latest_of, new_classroom, play_round, standings, write }
+import ./classroom { after_three_rounds, board_of, new_classroom, play_round, standings, write }
 import ./desk
 import ./main { play }
 
 with scenarios
-
-// Chege missed turn 2 in round 1, and Baraka turn 6 in round 3. That leaves Amina.
-fn after_three_rounds() -> Classroom {
-  room = new_classroom()
-  play_round(room, missed_by: ["chege"])
-  play_round(room)
-  play_round(room, missed_by: ["baraka"])
-  room
-}
 
 test "a student appeals, and is told which rounds they owe but not the words" with test_tabs {
   play(() => {
@@ -42,48 +33,6 @@ test "a student appeals, and is told which rounds they owe but not the words" wi
       == ["amina", "chege", "Owes 2 words"]
     chege.click("Appeals")
     expect chege.is_visible("Well argued.") and not chege.received_text().contains("八")
-  })
-}
-
-test "the teacher reads the makeup words that were listed, and the student rejoins" with test_tabs {
-  play(() => {
-    room = after_three_rounds()
-    room.chege.client.send(Server.appeals.file(room.id, 2, :variant_form, ""))
-    room.teacher.send(Server.appeals.decide(room.id, 2, true, ""))
-    kill()
-    start([])
-
-    tab = room.teacher.open_tab("/bees/{room.id}")
-    expect tab.texts(css(".makeups .hanzi")) == ["八", "九"]
-      and tab.is_disabled("Call chege for round 3")
-    expect tab.is_visible("Call chege for a makeup word")
-    for listed in ["八", "九"] {
-      expect room.teacher.send(Server.desk.name_champion(room.id, room.amina.id)) fails e
-        and e.message == "No champion can be named while a makeup word is owed."
-      write(room, "chege", :right)
-      expect latest_of(room)?.word.characters == listed
-    }
-
-    wait(3s)
-    tab.click("Begin round 4")
-    expect tab.texts(css(".this-round strong")) == ["amina", "chege"]
-    expect tab.is_visible("There's no word left for them. Add more words.")
-  })
-}
-
-test "the teacher can begin the next round while a makeup word is owed" with test_tabs {
-  play(() => {
-    room = new_classroom()
-    play_round(room, missed_by: ["chege"])
-    play_round(room)
-    room.chege.client.send(Server.appeals.file(room.id, 2, :variant_form, ""))
-    room.teacher.send(Server.appeals.decide(room.id, 2, true, ""))
-
-    tab = room.teacher.open_tab("/bees/{room.id}")
-    expect tab.is_visible("Call chege for a makeup word")
-    tab.click("Begin round 3")
-    expect tab.texts(css(".this-round strong")) == ["amina", "baraka"]
-    expect standings(room) == [:still_in, :still_in, :making_up([2, 3])]
   })
 }
 

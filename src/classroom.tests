@@ -127,6 +127,15 @@ pub fn set_size(room: Classroom, size: GroupSize) {
   _ = room.teacher.send(Server.desk.set_group_size(room.id, calls.Edit.of(was, size)))
 }
 
+// Chege missed turn 2 in round 1, and Baraka turn 6 in round 3. That leaves Amina.
+pub fn after_three_rounds() -> Classroom {
+  room = new_classroom()
+  play_round(room, missed_by: ["chege"])
+  play_round(room)
+  play_round(room, missed_by: ["baraka"])
+  room
+}
+
 // Dalia and Eshe compete too, and round 1 has begun. Returns the class, and those two.
 pub fn class_of_five(size: GroupSize) -> (Classroom, Pupil, Pupil) {
   (room, dalia, eshe) = (new_classroom(), pupil("dalia"), pupil("eshe"))

@@ -1,9 +1,6 @@
 import tasks
-import test_tabs { css, in_row }
-import server/scenarios { kill, start, wait }
+import server/scenarios { kill, start }
 import ./account { signed_in }
-import ./appeals
-import ./bees
 import ./classroom {
   all_marked, answer_id, board_of, call_up, latest_of, new_classroom, play_round, standings, write,
 }
@@ -15,127 +12,6 @@ import ./students
 import ./words
 
 with scenarios
-
-// ## Through the page
-
-test "a new bee tells its teacher what it still needs" with test_tabs {
-  play(() => {
-    room = new_classroom(pasted: "")
-    tab = room.teacher.open_tab("/bees/{room.id}")
-    expect tab.texts(css(".checklist .done a")) == ["Enter the students", "Choose a judge"]
-    expect tab.is_visible("Add some words first.") and not tab.is_visible("Begin round 1")
-    expect room.teacher.send(Server.desk.begin_round(room.id, 1)) fails e
-      and e.message == "Add some words first."
-
-    unjudged = room.teacher.send(Server.bees.create("Form 3"))
-    expect room.teacher.send(Server.desk.begin_round(unjudged, 1)) fails e
-      and e.message == "Choose a judge first."
-  })
-}
-
-test "a teacher runs a bee from its first round to its champion" with test_tabs {
-  play(() => {
-    room = new_classroom()
-    (tab, judge) =
-      (room.teacher.open_tab("/bees/{room.id}"), room.judge.client.open_tab("/bees/{room.id}"))
-    tab.click("Begin round 1")
-    expect tab.texts(css(".this-round strong, .this-round .hanzi"))
-      == ["amina", "一", "baraka", "二", "chege", "三"]
-    tab.click("Withdraw chege")
-    tab.click("Withdraw")
-
-    tab.click("Call baraka for round 1")
-    expect tab.texts(css(".square")) == ["二"]
-    tab.click("Swap word")
-    expect tab.texts(css(".square")) == ["三"] and tab.has_text(css("main"), "8 unused words left.")
-    wait(3s)
-    judge.click("Right")
-    wait(3s)
-    tab.click("Call amina to the board")
-    wait(3s)
-    judge.click("Wrong")
-    wait(3s)
-
-    tab.click("Name baraka the champion")
-    tab.click("End the bee")
-    expect tab.is_visible("Won by baraka") and tab.texts(css(".stage h2")) == ["baraka"]
-    tab.click("Rounds")
-    expect tab.texts(css(".standing")) == ["Champion", "Out in round 1", "Withdrawn"]
-    tab.visit("/")
-    expect tab.is_visible("3 contestants") and tab.is_visible("Won by baraka")
-  })
-}
-
-test "the teacher is asked before misses are forgiven, and can wait for an appeal" with test_tabs {
-  play(() => {
-    room = new_classroom()
-    play_round(room, missed_by: ["amina", "baraka", "chege"])
-    tab = room.teacher.open_tab("/bees/{room.id}")
-    tab.click("Begin round 2")
-    expect tab.has_text(css("dialog"), "Nobody can appeal round 1 afterward.")
-    tab.click("Cancel")
-    expect board_of(room).round == 1
-
-    room.amina.client.send(Server.appeals.file(room.id, 0, :misjudged, ""))
-    room.teacher.send(Server.appeals.decide(room.id, 0, true, ""))
-    expect standings(room) == [:still_in, :out(1), :out(1)]
-
-    // The round has a right answer now, so nothing is forgiven.
-    room.baraka.client.send(Server.appeals.file(room.id, 1, :misjudged, ""))
-    room.teacher.send(Server.appeals.decide(room.id, 1, true, ""))
-    wait(3s)
-    tab.click("Begin round 2")
-    expect tab.count(css("dialog")) == 0 and board_of(room).round == 2
-  })
-}
-
-test "the button beside a makeup word asks too, and goes on if the teacher agrees" with test_tabs {
-  play(() => {
-    room = new_classroom()
-    play_round(room, missed_by: ["chege"])
-    play_round(room)
-    play_round(room, missed_by: ["amina", "baraka"])
-    room.chege.client.send(Server.appeals.file(room.id, 2, :misjudged, ""))
-    room.teacher.send(Server.appeals.decide(room.id, 2, true, ""))
-    tab = room.teacher.open_tab("/bees/{room.id}")
-    expect tab.is_visible("Call chege for a makeup word")
-    tab.click("Begin round 4")
-    expect tab.has_text(css("dialog"), "Nobody can appeal round 3 afterward.")
-    tab.click("Forgive and begin")
-    expect tab.texts(css(".this-round strong")) == ["amina", "baraka"]
-  })
-}
-
-test "the question before a withdrawal says how many makeup words are cancelled" with test_tabs {
-  play(() => {
-    room = new_classroom()
-    play_round(room, missed_by: ["amina"])
-    play_round(room)
-    play_round(room)
-    room.amina.client.send(Server.appeals.file(room.id, 0, :misjudged, ""))
-    room.teacher.send(Server.appeals.decide(room.id, 0, true, ""))
-    tab = room.teacher.open_tab("/bees/{room.id}")
-    tab.click(in_row("Makeup for round 2", "Withdraw amina"))
-    expect tab.has_text(css("dialog"), "2 makeup words will be cancelled.")
-    tab.click("Cancel")
-
-    // The word at the board is still owed.
-    write(room, "amina", :right)
-    call_up(room, "amina")
-    wait(3s)
-    tab.click("Withdraw amina")
-    expect tab.has_text(css("dialog"), "1 makeup word will be cancelled.")
-    tab.click("Withdraw")
-    expect standings(room) == [:withdrawn, :still_in, :still_in]
-
-    tab.click("Begin round 4")
-    tab.click("Withdraw baraka")
-    expect tab.has_text(css("dialog"), "Withdraw baraka?")
-      and not tab.has_text(css("dialog"), "makeup")
-  })
-}
-
-// ## Without the page, as anyone could call the server
 
 test "a bee runs to its champion, through a restart, and is then closed" {
   play(() => {

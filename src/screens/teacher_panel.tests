@@ -1,0 +1,256 @@
+// The Live screen, as the teacher sees it.
+import test_tabs { BrowserTab, css, in_row }
+import server/scenarios { kill, start, wait }
+import ../appeals
+import ../bees
+import ../classroom {
+  after_three_rounds, board_of, call_up, class_of_five, hand_in, large_class, latest_of, listed,
+  names_at_board, new_classroom, play_round, set_size, standings, write,
+}
+import ../desk
+import ../main { play }
+
+with scenarios, test_tabs
+
+test "a new bee tells its teacher what it still needs" {
+  play(() => {
+    room = new_classroom(pasted: "")
+    tab = room.teacher.open_tab("/bees/{room.id}")
+    expect tab.texts(css(".checklist .done a")) == ["Enter the students", "Choose a judge"]
+    expect tab.is_visible("Add some words first.") and not tab.is_visible("Begin round 1")
+    expect room.teacher.send(Server.desk.begin_round(room.id, 1)) fails e
+      and e.message == "Add some words first."
+
+    unjudged = room.teacher.send(Server.bees.create("Form 3"))
+    expect room.teacher.send(Server.desk.begin_round(unjudged, 1)) fails e
+      and e.message == "Choose a judge first."
+  })
+}
+
+test "a teacher runs a bee from its first round to its champion" {
+  play(() => {
+    room = new_classroom()
+    (tab, judge) =
+      (room.teacher.open_tab("/bees/{room.id}"), room.judge.client.open_tab("/bees/{room.id}"))
+    tab.click("Begin round 1")
+    expect tab.texts(css(".this-round strong, .this-round .hanzi"))
+      == ["amina", "一", "baraka", "二", "chege", "三"]
+    tab.click("Withdraw chege")
+    tab.click("Withdraw")
+
+    tab.click("Call baraka for round 1")
+    expect tab.texts(css(".square")) == ["二"]
+    tab.click("Swap word")
+    expect tab.texts(css(".square")) == ["三"] and tab.has_text(css("main"), "8 unused words left.")
+    wait(3s)
+    judge.click("Right")
+    wait(3s)
+    tab.click("Call amina to the board")
+    wait(3s)
+    judge.click("Wrong")
+    wait(3s)
+
+    tab.click("Name baraka the champion")
+    tab.click("End the bee")
+    expect tab.is_visible("Won by baraka") and tab.texts(css(".stage h2")) == ["baraka"]
+    tab.click("Rounds")
+    expect tab.texts(css(".standing")) == ["Champion", "Out in round 1", "Withdrawn"]
+    tab.visit("/")
+    expect tab.is_visible("3 contestants") and tab.is_visible("Won by baraka")
+  })
+}
+
+// ## Groups
+
+fn type_size(tab: BrowserTab, size: Int) {
+  tab.type("Writers at a time", "{size}")
+  tab.click("Set")
+}
+
+test "the teacher sets the size, and calls any group with the word that's listed" {
+  play(() => {
+    (room, _, _) = class_of_five(1)
+    tab = room.teacher.open_tab("/bees/{room.id}")
+    expect tab.value("Writers at a time") == "1"
+    for size in [0, 61] {
+      type_size(tab, size)
+      expect tab.has_text(css(".group-size"), "Choose from 1 to 60 writers.")
+    }
+
+    type_size(tab, 2)
+    expect tab.texts(css(".this-round strong, .this-round .hanzi"))
+      == ["amina", "baraka", "一", "chege", "dalia", "二", "eshe", "三"]
+    tab.click("Call chege and dalia for round 1")
+    expect tab.texts(css(".square")) == ["二"] and names_at_board(room) == ["chege", "dalia"]
+    hand_in(room)
+
+    wait(3s)
+    tab.click("Withdraw baraka")
+    tab.click("Withdraw")
+    tab.click("Call amina and eshe to the board")
+    tab.click("Withdraw amina")
+    tab.click("Withdraw")
+    expect tab.texts(css(".square")) == ["一"] and names_at_board(room) == ["eshe"]
+  })
+}
+
+test "before round 1, a bee needs a word for each group" {
+  play(() => {
+    room = new_classroom(pasted: "一, yi1")
+    tab = room.teacher.open_tab("/bees/{room.id}")
+    type_size(tab, 2)
+    expect tab.count(css(".checklist .done")) == 2
+    type_size(tab, 3)
+    expect tab.count(css(".checklist .done")) == 3
+    expect tab.is_visible("1 so far. Each round takes one for each group.")
+  })
+}
+
+test "the warning that words are short counts one for each group" {
+  play(() => {
+    room = large_class(30, pasted: "一, yi1")
+    set_size(room, 10)
+    room.teacher.send(Server.desk.begin_round(room.id, 1))
+    tab = room.teacher.open_tab("/bees/{room.id}")
+    expect tab.has_text(css(".alert.warning"), "1 unused word left.")
+    expect tab.count(css(".this-round .buttons button")) == 3
+    expect tab.count(css(".this-round .buttons button:enabled")) == 1
+    expect tab.is_enabled("Call amina and 9 others for round 1")
+
+    type_size(tab, 30)
+    expect tab.count(css(".alert.warning")) == 0
+    tab.click("Call amina and 29 others to the board")
+    expect names_at_board(room).size == 30
+  })
+}
+
+// ## A round that everyone missed
+
+test "the teacher is asked before misses are forgiven, and can wait for an appeal" {
+  play(() => {
+    room = new_classroom()
+    play_round(room, missed_by: ["amina", "baraka", "chege"])
+    tab = room.teacher.open_tab("/bees/{room.id}")
+    tab.click("Begin round 2")
+    expect tab.has_text(css("dialog"), "Nobody can appeal round 1 afterward.")
+    tab.click("Cancel")
+    expect board_of(room).round == 1
+
+    room.amina.client.send(Server.appeals.file(room.id, 0, :misjudged, ""))
+    room.teacher.send(Server.appeals.decide(room.id, 0, true, ""))
+    expect standings(room) == [:still_in, :out(1), :out(1)]
+
+    // The round has a right answer now, so nothing is forgiven.
+    room.baraka.client.send(Server.appeals.file(room.id, 1, :misjudged, ""))
+    room.teacher.send(Server.appeals.decide(room.id, 1, true, ""))
+    wait(3s)
+    tab.click("Begin round 2")
+    expect tab.count(css("dialog")) == 0 and board_of(room).round == 2
+  })
+}
+
+test "the teacher is asked before the misses of every group are forgiven" {
+  play(() => {
+    (room, _, _) = class_of_five(3)
+    for name in ["amina", "dalia"] {
+      call_up(room, name)
+      hand_in(room, missed_by: ["amina", "baraka", "chege", "dalia", "eshe"])
+    }
+
+    tab = room.teacher.open_tab("/bees/{room.id}")
+    tab.click("Begin round 2")
+    expect tab.has_text(css("dialog"), "Nobody can appeal round 1 afterward.")
+    tab.click("Forgive and begin")
+    expect listed(room) == ["amina baraka chege 三", "dalia eshe 四"]
+  })
+}
+
+test "the button beside a makeup word asks too, and goes on if the teacher agrees" {
+  play(() => {
+    room = new_classroom()
+    play_round(room, missed_by: ["chege"])
+    play_round(room)
+    play_round(room, missed_by: ["amina", "baraka"])
+    room.chege.client.send(Server.appeals.file(room.id, 2, :misjudged, ""))
+    room.teacher.send(Server.appeals.decide(room.id, 2, true, ""))
+    tab = room.teacher.open_tab("/bees/{room.id}")
+    expect tab.is_visible("Call chege for a makeup word")
+    tab.click("Begin round 4")
+    expect tab.has_text(css("dialog"), "Nobody can appeal round 3 afterward.")
+    tab.click("Forgive and begin")
+    expect tab.texts(css(".this-round strong")) == ["amina", "baraka"]
+  })
+}
+
+// ## Makeup words
+
+test "the teacher reads the makeup words that were listed, and the student rejoins" {
+  play(() => {
+    room = after_three_rounds()
+    room.chege.client.send(Server.appeals.file(room.id, 2, :variant_form, ""))
+    room.teacher.send(Server.appeals.decide(room.id, 2, true, ""))
+    kill()
+    start([])
+
+    tab = room.teacher.open_tab("/bees/{room.id}")
+    expect tab.texts(css(".makeups .hanzi")) == ["八", "九"]
+      and tab.is_disabled("Call chege for round 3")
+    expect tab.is_visible("Call chege for a makeup word")
+    for listed in ["八", "九"] {
+      expect room.teacher.send(Server.desk.name_champion(room.id, room.amina.id)) fails e
+        and e.message == "No champion can be named while a makeup word is owed."
+      write(room, "chege", :right)
+      expect latest_of(room)?.word.characters == listed
+    }
+
+    wait(3s)
+    tab.click("Begin round 4")
+    expect tab.texts(css(".this-round strong")) == ["amina", "chege"]
+    expect tab.is_visible("There's no word left for them. Add more words.")
+  })
+}
+
+test "the teacher can begin the next round while a makeup word is owed" {
+  play(() => {
+    room = new_classroom()
+    play_round(room, missed_by: ["chege"])
+    play_round(room)
+    room.chege.client.send(Server.appeals.file(room.id, 2, :variant_form, ""))
+    room.teacher.send(Server.appeals.decide(room.id, 2, true, ""))
+
+    tab = room.teacher.open_tab("/bees/{room.id}")
+    expect tab.is_visible("Call chege for a makeup word")
+    tab.click("Begin round 3")
+    expect tab.texts(css(".this-round strong")) == ["amina", "baraka"]
+    expect standings(room) == [:still_in, :still_in, :making_up([2, 3])]
+  })
+}
+
+test "the question before a withdrawal says how many makeup words are cancelled" {
+  play(() => {
+    room = new_classroom()
+    play_round(room, missed_by: ["amina"])
+    play_round(room)
+    play_round(room)
+    room.amina.client.send(Server.appeals.file(room.id, 0, :misjudged, ""))
+    room.teacher.send(Server.appeals.decide(room.id, 0, true, ""))
+    tab = room.teacher.open_tab("/bees/{room.id}")
+    tab.click(in_row("Makeup for round 2", "Withdraw amina"))
+    expect tab.has_text(css("dialog"), "2 makeup words will be cancelled.")
+    tab.click("Cancel")
+
+    // The word at the board is still owed.
+    write(room, "amina", :right)
+    call_up(room, "amina")
+    wait(3s)
+    tab.click("Withdraw amina")
+    expect tab.has_text(css("dialog"), "1 makeup word will be cancelled.")
+    tab.click("Withdraw")
+    expect standings(room) == [:withdrawn, :still_in, :still_in]
+
+    tab.click("Begin round 4")
+    tab.click("Withdraw baraka")
+    expect tab.has_text(css("dialog"), "Withdraw baraka?")
+      and not tab.has_text(css("dialog"), "makeup")
+  })
+}
