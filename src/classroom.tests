@@ -127,6 +127,24 @@ pub fn set_size(room: Classroom, size: GroupSize) {
   _ = room.teacher.send(Server.desk.set_group_size(room.id, calls.Edit.of(was, size)))
 }
 
+// A bee with a judge, words and no contestants, who will all write as one group.
+pub fn empty_classroom() -> Classroom {
+  room = new_classroom()
+  for student in [room.amina, room.baraka, room.chege] {
+    room.teacher.send(Server.students.take_off(room.id, student.id))
+  }
+
+  set_size(room, 60)
+  room
+}
+
+// Enters a new student, whose address begins with `login`.
+pub fn entered(room: Classroom, login: Str, name: Str) -> Pupil {
+  (client, id) = invited(login, shown_as: name)
+  room.teacher.send(Server.students.enter(room.id, [id]))
+  Pupil { client, id }
+}
+
 // Chege missed turn 2 in round 1, and Baraka turn 6 in round 3. That leaves Amina.
 pub fn after_three_rounds() -> Classroom {
   room = new_classroom()

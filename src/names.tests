@@ -1,43 +1,19 @@
 // What a bee calls its people, on each person's page.
 import random { Rng }
 import test_tabs { BrowserTab, css }
-import unicode
 import server/scenarios { kill, start, wait }
-import ./account
 import ./appeals
 import ./bees
 import ./board
-import ./classroom {
-  Classroom, Pupil, board_of, all_marked, answer_id, call_up, hand_in, new_classroom, play_round,
-  set_size,
-}
+import ./classroom { Classroom, Pupil, call_up, empty_classroom, entered, hand_in }
 import ./desk
 import ./judging
 import ./main { play }
-import ./people
 import ./people { invited }
 import ./students
 import ./word_list { pick }
 
 with scenarios
-
-// Enters a new student, whose address begins with `login`.
-fn entered(room: Classroom, login: Str, name: Str) -> Pupil {
-  (client, id) = invited(login, shown_as: name)
-  room.teacher.send(Server.students.enter(room.id, [id]))
-  Pupil { client, id }
-}
-
-// A bee with a judge, words and no contestants, who will all write as one group.
-fn empty_classroom() -> Classroom {
-  room = new_classroom()
-  for student in [room.amina, room.baraka, room.chege] {
-    room.teacher.send(Server.students.take_off(room.id, student.id))
-  }
-
-  set_size(room, 60)
-  room
-}
 
 fn names_in(room: Classroom) -> List<Text> {
   room.teacher.send(Server.board.now(room.id)).entrants.map(it => it.name)
@@ -270,21 +246,6 @@ test "in any class, just those who need a number have one, and every reply gives
 }
 
 // ## Direction
-
-test "a saved name that ends in U+202E doesn't turn the teacher's question backward"
-    with test_tabs {
-  play(() => {
-    room = empty_classroom()
-    _ = entered(room, "zuri", "Zuri\u{202e}")
-    room.teacher.send(Server.students.enter(room.id, [room.amina.id, room.baraka.id]))
-    play_round(room)
-    tab = room.teacher.open_tab("/bees/{room.id}")
-    tab.click("End and share the title")
-    expect tab.texts(css("dialog p")) == [
-      "Zuri, amina and baraka will be joint champions. This ends the bee, and nobody can appeal afterward. Ask for any last appeals first.",
-    ]
-  })
-}
 
 // These follow Unicode's rules for bidirectional text (UAX 9).
 const direction_controls =

@@ -4,11 +4,15 @@ import server/scenarios { kill, start, wait }
 import ../appeals
 import ../bees
 import ../classroom {
-  after_three_rounds, board_of, call_up, class_of_five, hand_in, large_class, latest_of, listed,
-  names_at_board, new_classroom, play_round, set_size, standings, write,
+  after_three_rounds, board_of, call_up, class_of_five, empty_classroom, entered, hand_in,
+  large_class, latest_of, listed, names_at_board, new_classroom, play_round, set_size, standings,
+  write,
 }
 import ../desk
+import ../judging
 import ../main { play }
+import ../students
+import ./tabs { open_desk }
 
 with scenarios, test_tabs
 
@@ -252,5 +256,167 @@ test "the question before a withdrawal says how many makeup words are cancelled"
     tab.click("Withdraw baraka")
     expect tab.has_text(css("dialog"), "Withdraw baraka?")
       and not tab.has_text(css("dialog"), "makeup")
+  })
+}
+
+// ## Ending the bee
+
+const share_button = "End and share the title"
+
+fn ask_about(tab: BrowserTab, names: Str) {
+  tab.click(share_button)
+  expect tab.texts(css("dialog p"))[0].starts_with("{names} will be joint champions.")
+}
+
+test "the teacher is asked first, and then those who are in share the title" {
+  play(() => {
+    room = new_classroom()
+    play_round(room, missed_by: ["chege"])
+    tab = open_desk(room)
+    expect tab.texts(css(".next")) == ["Begin round 2"]
+    ask_about(tab, "amina and baraka")
+    expect board_of(room).champions.is_empty()
+    tab.click("End the bee")
+    expect tab.texts(css(".champions li")) == ["amina", "baraka"]
+      and not tab.is_visible(share_button)
+  })
+}
+
+test "until a round is over the teacher is told why not, and then she can cancel" {
+  play(() => {
+    room = new_classroom()
+    tab = open_desk(room)
+    expect tab.texts(css(".sharing")) == ["The title can't be shared before round 1."]
+    tab.click("Begin round 1")
+    for name in ["amina", "baraka"] { write(room, name, :right) }
+    for is_called in [false, true] {
+      if is_called { call_up(room, "chege") }
+      wait(3s)
+      expect tab.texts(css(".sharing")) == ["The title can't be shared until round 1 is over."]
+    }
+
+    hand_in(room)
+    wait(3s)
+    ask_about(tab, "amina, baraka and chege")
+    tab.click("Cancel")
+    tab.click("Begin round 2")
+    expect board_of(room).round == 2 and board_of(room).champions.is_empty()
+  })
+}
+
+const look_again = "The students who are still in have changed, so look again."
+
+test "if those who are in change behind the question, she's asked to look again" {
+  play(() => {
+    room = new_classroom()
+    play_round(room)
+    tab = open_desk(room)
+    ask_about(tab, "amina, baraka and chege")
+    room.judge.client.send(Server.judging.correct(room.id, 2, :wrong))
+    wait(each(0s, 3s))  // Her page may or may not have heard.
+    tab.click("End the bee")
+    expect tab.screen().contains(look_again) and board_of(room).champions.is_empty()
+
+    wait(3s)
+    ask_about(tab, "amina and baraka")
+    tab.click("End the bee")
+    expect board_of(room).champions == ["amina", "baraka"]
+  })
+}
+
+test "she's asked to look again even if the change has taken the button away" {
+  play(() => {
+    room = new_classroom()
+    play_round(room, missed_by: ["amina"])
+    tab = open_desk(room)
+    ask_about(tab, "baraka and chege")
+    room.judge.client.send(Server.judging.correct(room.id, 2, :wrong))
+    wait(3s)
+    tab.click("End the bee")
+    expect tab.screen().contains(look_again) and board_of(room).champions.is_empty()
+  })
+}
+
+test "an appeal and then a makeup word hold the title back, and she's told so" {
+  play(() => {
+    room = new_classroom()
+    play_round(room, missed_by: ["chege"])
+    play_round(room)
+    tab = open_desk(room)
+    ask_about(tab, "amina and baraka")
+    room.chege.client.send(Server.appeals.file(room.id, 2, :variant_form, ""))
+    wait(3s)
+    tab.click("End the bee")
+    expect board_of(room).champions.is_empty() and tab.is_disabled(share_button)
+    expect tab.texts(css(".sharing small"))
+      == ["No champion can be named while an appeal is waiting."]
+
+    room.teacher.send(Server.appeals.decide(room.id, 2, true, ""))
+    for is_called in [false, true] {
+      if is_called { call_up(room, "chege") }
+      wait(3s)
+      expect tab.is_disabled(share_button)
+      expect tab.texts(css(".sharing small"))
+        == ["No champion can be named while a makeup word is owed."]
+    }
+
+    hand_in(room)
+    wait(3s)
+    ask_about(tab, "amina, baraka and chege")
+  })
+}
+
+test "the title is shared after a round that everyone missed, with no word left" {
+  play(() => {
+    room = new_classroom(pasted: "一, yi1\n二, er4\n三, san1\n四, si4\n五, wu3")
+    play_round(room, missed_by: ["chege"])
+    play_round(room, missed_by: ["amina", "baraka"])
+    tab = open_desk(room)
+    expect tab.is_visible("Add some words first.")
+    ask_about(tab, "amina and baraka")
+    tab.click("End the bee")
+    expect tab.texts(css(".champions li")) == ["amina", "baraka"]
+  })
+}
+
+test "a student who was withdrawn doesn't share the title" {
+  play(() => {
+    room = new_classroom()
+    room.teacher.send(Server.desk.begin_round(room.id, 1))
+    room.teacher.send(Server.desk.withdraw(room.id, room.baraka.id))
+    for name in ["amina", "chege"] { write(room, name, :right) }
+    tab = open_desk(room)
+    ask_about(tab, "amina and chege")
+    tab.click("End the bee")
+    expect tab.texts(css(".gone strong, .gone small")) == ["baraka", "Withdrawn"]
+    tab.click("Rounds")
+    expect tab.texts(css("tbody tr > :first-child"))
+      == ["amina Joint champion", "chege Joint champion", "baraka Withdrawn"]
+  })
+}
+
+test "the last student in is named the champion, with no offer to share" {
+  play(() => {
+    room = new_classroom()
+    play_round(room, missed_by: ["baraka", "chege"])
+    tab = open_desk(room)
+    expect not tab.is_visible(share_button)
+    tab.click("Name amina the champion")
+    tab.click("End the bee")
+    expect tab.texts(css(".stage .eyebrow, .stage h2")) == ["Champion · 冠军", "amina"]
+  })
+}
+
+test "a saved name that ends in U+202E doesn't turn the teacher's question backward" {
+  play(() => {
+    room = empty_classroom()
+    _ = entered(room, "zuri", "Zuri\u{202e}")
+    room.teacher.send(Server.students.enter(room.id, [room.amina.id, room.baraka.id]))
+    play_round(room)
+    tab = room.teacher.open_tab("/bees/{room.id}")
+    tab.click("End and share the title")
+    expect tab.texts(css("dialog p")) == [
+      "Zuri, amina and baraka will be joint champions. This ends the bee, and nobody can appeal afterward. Ask for any last appeals first.",
+    ]
   })
 }
