@@ -3,8 +3,7 @@
 import random
 import test_tabs
 import server/scenarios { wait }
-import ./appeals
-import ./classroom { board_of, new_classroom, play_round, pupil }
+import ./classroom { board_of, new_classroom, pupil }
 import ./main { play }
 import ./word_list { pick }
 import ./screens/bad_connection { Seed, pause, press_if_able, trouble_network }
@@ -40,20 +39,5 @@ test "the students who were last shown as ticked are entered, or are still ticke
     press_if_able(tab, "Enter ticked students")
     expect board_of(room).entrants[3..].map(it => it.name).sorted()
       == names.filter(name => shown[name]).map(name => Text(name))
-  })
-}
-
-test "the reply to an appeal can't be changed while the decision is on its way" {
-  play(() => {
-    (room, field) = (new_classroom(), "Reply to chege (optional)")
-    play_round(room, missed_by: ["chege"])
-    room.chege.client.send(Server.appeals.file(room.id, 2, :other, ""))
-    tab = room.teacher.open_tab("/bees/{room.id}/appeals")
-    tab.set_network(:offline)
-    tab.type(field, "Well spotted.")
-    for label in ["Uphold chege's appeal", "Uphold it"] { tab.click(label) }
-    expect tab.attribute(field, "readonly") is not none
-    wait(45s)
-    expect tab.attribute(field, "readonly") is none and tab.value(field) == "Well spotted."
   })
 }

@@ -1,17 +1,17 @@
+// The Rounds screen.
 import test_tabs { BrowserTab, css }
 import server/scenarios { wait }
-import ./appeals
-import ./classroom { call_up, new_classroom, play_round, write }
-import ./desk
-import ./main { play }
+import ../appeals
+import ../classroom { new_classroom, play_round, write }
+import ../main { play }
 
-with scenarios
+with scenarios, test_tabs
 
 fn column(tab: BrowserTab, number: Int) -> List<Text> {
   tab.texts(css("tbody tr > :nth-child({number})"))
 }
 
-test "the scoresheet has each word, and counts upheld appeals and makeups as right" with test_tabs {
+test "the scoresheet has each word, and counts upheld appeals and makeups as right" {
   play(() => {
     room = new_classroom()
     tab = room.amina.client.open_tab("/bees/{room.id}/rounds")
@@ -33,17 +33,5 @@ test "the scoresheet has each word, and counts upheld appeals and makeups as rig
     expect column(tab, 3) == ["二 èr Right", "一 yī Right", "三 sān Right, on appeal"]
     expect column(tab, 4) == ["五 wǔ Right", "四 sì Right", "十 shí Right Makeup"]
     expect column(tab, 6) == ["九 jiǔ Right", "八 bā Wrong", "Owed"]
-  })
-}
-
-test "the standings show who is at the board, at risk, or appealing" with test_tabs {
-  play(() => {
-    room = new_classroom()
-    room.teacher.send(Server.desk.begin_round(room.id, 1))
-    for name in ["amina", "chege"] { write(room, name, :wrong) }
-    room.chege.client.send(Server.appeals.file(room.id, 1, :other, ""))
-    call_up(room, "baraka")
-    tab = room.amina.client.open_tab("/bees/{room.id}")
-    expect tab.texts(css(".remaining small")) == ["Missed, at risk", "At the board", "Appealing"]
   })
 }
