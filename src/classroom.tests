@@ -8,7 +8,7 @@ import ./desk { Waiting }
 import ./judging
 import ./people { invited }
 import ./students
-import ./words
+import ./words { UnusedWord }
 
 pub data Pupil { client: TestClient, id: Text }
 
@@ -66,6 +66,10 @@ pub fn names_at_board(room: Classroom) -> List<Text> {
 
 pub fn standings(room: Classroom) -> List<Standing> {
   board_of(room).entrants.map(it => it.standing)
+}
+
+pub fn deck_of(room: Classroom) -> List<UnusedWord> {
+  room.teacher.send(Server.words.unused(room.id))
 }
 
 pub fn ids_of(due: Waiting) -> List<Text> { due.writers.map(it => it.student_id) }
@@ -143,6 +147,16 @@ pub fn entered(room: Classroom, login: Str, name: Str) -> Pupil {
   (client, id) = invited(login, shown_as: name)
   room.teacher.send(Server.students.enter(room.id, [id]))
   Pupil { client, id }
+}
+
+// Baraka and Chege are right, and then Amina is wrong, on turn 2.
+pub fn after_amina_misses() -> Classroom {
+  room = new_classroom()
+  room.teacher.send(Server.desk.begin_round(room.id, 1))
+  write(room, "baraka", :right)
+  write(room, "chege", :right)
+  write(room, "amina", :wrong)
+  room
 }
 
 // Chege missed turn 2 in round 1, and Baraka turn 6 in round 3. That leaves Amina.
