@@ -60,6 +60,10 @@ pub fn latest_of(room: Classroom) -> Attempt? {
   copy latest.first()
 }
 
+pub fn names_in(room: Classroom) -> List<Text> {
+  room.teacher.send(Server.board.now(room.id)).entrants.map(it => it.name)
+}
+
 pub fn names_at_board(room: Classroom) -> List<Text> {
   board_of(room).at_board?.writers.map(it => it.name) else []
 }

@@ -1,11 +1,8 @@
-// What a bee calls its people, on each person's page.
 import random { Rng }
-import test_tabs { BrowserTab, css }
-import server/scenarios { kill, start, wait }
-import ./appeals
+import server/scenarios
 import ./bees
 import ./board
-import ./classroom { Classroom, Pupil, call_up, empty_classroom, entered, hand_in }
+import ./classroom { Pupil, call_up, empty_classroom, entered, hand_in, names_in }
 import ./desk
 import ./judging
 import ./main { play }
@@ -15,153 +12,7 @@ import ./word_list { pick }
 
 with scenarios
 
-fn names_in(room: Classroom) -> List<Text> {
-  room.teacher.send(Server.board.now(room.id)).entrants.map(it => it.name)
-}
-
-// Plays a bee between Amina and two students with these names. Returns all that each screen and
-// question showed on the way, with the labels of its buttons.
-fn all_screens(one: Str, other: Str) -> List<Text> {
-  room = empty_classroom()
-  (winner, loser) = (entered(room, "one", one), entered(room, "other", other))
-  room.teacher.send(Server.students.enter(room.id, [room.amina.id]))
-  room.teacher.send(Server.desk.begin_round(room.id, 1))
-  (names, live) = (names_in(room), "/bees/{room.id}")
-  tab = room.teacher.open_tab(live)
-  tabs = [
-    tab,
-    room.teacher.open_tab("/projector/{room.id}"),
-    room.judge.client.open_tab(live),
-    winner.client.open_tab(live),
-  ]
-
-  var seen = List<Text>()
-  ask(tab, "Withdraw {names[0]}", "Cancel", edit seen)
-  call_up(room, "amina")
-  look_at(tabs, edit seen)
-  hand_in(room, missed_by: [names[0][..], names[1][..]])
-  wait(3s)
-  tabs[2].click("Correct a mark")
-  winner.client.send(Server.appeals.file(room.id, 0, :other, ""))
-  tab.click("Rounds")
-  look_at(tabs, edit seen)
-  tab.visit("{live}/appeals")
-  ask(tab, "Uphold {names[0]}'s appeal", "Uphold it", edit seen)
-  tab.click("Live")
-  ask(tab, "End and share the title", "Cancel", edit seen)
-
-  room.teacher.send(Server.desk.begin_round(room.id, 2))
-  call_up(room, "amina")
-  hand_in(room, missed_by: ["amina"])
-  tab.click("Students")
-  ask(tab, "Make {names[1]} the judge", "Make them the judge", edit seen)
-  tab.click("Live")
-  tabs_left = [tab, tabs[1], tabs[3], loser.client.open_tab(live), room.amina.client.open_tab("/")]
-  look_at(tabs_left, edit seen)
-  ask(tab, "Name {names[0]} the champion", "End the bee", edit seen)
-  look_at(tabs_left, edit seen)
-  seen
-}
-
-fn look_at(tabs: [BrowserTab], edit seen: List<Text>) {
-  wait(3s)
-  for tab in tabs { seen.push(tab.screen()) }
-}
-
-fn ask(tab: BrowserTab, button: Str, answer: Str, edit seen: List<Text>) {
-  look_at([tab], edit seen)
-  tab.click(button)
-  look_at([tab], edit seen)
-  tab.click(answer)
-}
-
 // ## Namesakes
-
-// Two Brian Otienos are at the board, with Amina between them. Returns the class, and those two.
-fn two_brians() -> (Classroom, Pupil, Pupil) {
-  room = empty_classroom()
-  first = entered(room, "brian", "Brian Otieno")
-  room.teacher.send(Server.students.enter(room.id, [room.amina.id]))
-  second = entered(room, "otieno", "Brian Otieno")
-  room.teacher.send(Server.desk.begin_round(room.id, 1))
-  call_up(room, "amina")
-  (room, first, second)
-}
-
-test "namesakes are numbered in their listed order, and latecomers change no number"
-    with test_tabs {
-  play(() => {
-    (room, first, second) = two_brians()
-    judge = room.judge.client.open_tab("/bees/{room.id}")
-    expect judge.texts(css(".sheet strong")) == ["Brian Otieno (1)", "amina", "Brian Otieno (2)"]
-    for mark in ["Brian Otieno (1) wrong", "amina right", "Brian Otieno (2) right"] {
-      judge.click("Mark {mark}")
-    }
-
-    judge.click("Hand in the marks")
-    expect room.teacher.open_tab("/projector/{room.id}").texts(css(".gone strong"))
-      == ["Brian Otieno (1)"]
-
-    phone = second.client.open_tab("/bees/{room.id}")
-    phone.resize(360, 740)
-    expect phone.is_visible("You're Brian Otieno (2) in this bee.")
-    expect phone.is_visible("You're still in.") and not phone.received_text().contains("brian@")
-    expect phone.texts(css(".face")) == ["a", "BO", "BO"]
-    expect room.amina.client.open_tab("/bees/{room.id}").count(css(".my-name")) == 0
-
-    tab = room.teacher.open_tab("/bees/{room.id}")
-    tab.click("End and share the title")
-    expect tab.texts(css("dialog p"))[0].starts_with("amina and Brian Otieno (2) will be joint")
-    tab.click("Cancel")
-    tab.click("Students")
-    expect tab.texts(css(".entered strong, .entered small")) == [
-      "Brian Otieno (1)", "brian@example.com",
-      "amina", "amina@example.com",
-      "Brian Otieno (2)", "otieno@example.com",
-    ]
-
-    other_id = room.teacher.send(Server.students.rematch(room.id, "Term 2"))
-    room.teacher.send(Server.students.take_off(other_id, first.id))
-    expect names_in(Classroom { ..room, id: other_id }) == ["amina", "Brian Otieno"]
-
-    four: List<Text> = ["Brian Otieno (1)", "amina", "Brian Otieno (2)", "brian otieno (3)"]
-    _ = entered(room, "late", "brian otieno")
-    expect names_in(room) == four
-    kill()
-    start([])
-    expect names_in(room) == four
-    _ = entered(room, "prank", "Brian Otieno (2)")
-    expect names_in(room) == four + ["Brian Otieno (2) (1)"]
-  })
-}
-
-test "no screen, button or question names a namesake without their number" with test_tabs {
-  set_time_limit(2m)
-  play(() => {
-    for screen in all_screens("Brian Otieno", "Brian Otieno") {
-      expect screen.contains("Brian Otieno") or screen.starts_with("at /\n")
-      expect not screen
-        .replace("Brian Otieno (1)", "")
-        .replace("Brian Otieno (2)", "")
-        .contains("Brian")
-    }
-  })
-}
-
-test "the badge doesn't push a champion's number off a phone" with test_tabs {
-  play(() => {
-    (room, name) = (empty_classroom(), "Brian Otieno Odhiambo Wekesa Cheruiyot")
-    (winner, _) = (entered(room, "one", name), entered(room, "other", name))
-    room.teacher.send(Server.desk.begin_round(room.id, 1))
-    call_up(room, "{name} (1)")
-    hand_in(room, missed_by: ["{name} (2)"[..]])
-    room.teacher.send(Server.desk.name_champion(room.id, winner.id))
-    tab = winner.client.open_tab(each("/", "/bees/{room.id}"))
-    tab.resize(360, 740)
-    expect tab.is_visible("Won by {name} (1)")
-    expect not tab.overflows_horizontally(css(each("html", ".progress")))
-  })
-}
 
 // Each row has names that read the same, and no two rows do.
 const spellings: [[Str]] = [
@@ -257,7 +108,7 @@ const paragraph_ends = "\n\r\u{1c}\u{1d}\u{1e}\u{85}\u{2029}"
 const leftward = "محمدعلي\u{663}\u{fdf2}\u{5d0}\u{7ca}\u{1e900}"
 
 // Whether all that could move other text is between U+2068 and U+2069, and can't get out.
-fn keeps_to_itself(text: Str) -> Bool {
+pub fn keeps_to_itself(text: Str) -> Bool {
   var is_inside = false
   for letter in text.chars {
     if letter == if is_inside { '\u{2069}' } else { '\u{2068}' } {
@@ -269,17 +120,6 @@ fn keeps_to_itself(text: Str) -> Bool {
   }
 
   not is_inside
-}
-
-test "no name can move the text around it, on any screen or in any question" with test_tabs {
-  set_time_limit(2m)
-  play(() => {
-    (one, other) =
-      each(("Zuri\u{202e}", "\u{2067}Eshe\u{200f}"), ("محمد علي", "\u{2069}محمد\u{2029}علي"))
-    for screen in all_screens(one, other) {
-      expect keeps_to_itself(screen.replace("مع", ""))  // Initials have a box of their own.
-    }
-  })
 }
 
 // Returns a name, and the letters and joiners in it.
@@ -322,14 +162,5 @@ test "whatever a name has in it, it's sent with all its letters, and keeps to it
 
     _ = entered(room, "namesake", name)
     expect names_in(room).all(shown => keeps_to_itself(shown))
-  })
-}
-
-test "a bee's own name doesn't turn the question about it backward" with test_tabs {
-  play(() => {
-    teacher = empty_classroom().teacher
-    tab = teacher.open_tab("/bees/{teacher.send(Server.bees.create("Form\u{202e} 2"))}")
-    for label in ["More", "Delete"] { tab.click(label) }
-    expect tab.texts(css("dialog h2")) == ["Delete Form 2?"]
   })
 }

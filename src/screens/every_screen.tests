@@ -1,0 +1,194 @@
+// What has to hold on all of a bee's screens at once.
+import test_tabs { BrowserTab, css }
+import server/scenarios { kill, start, wait }
+import ../appeals
+import ../classroom {
+  Classroom, Pupil, call_up, empty_classroom, entered, hand_in, names_in, new_classroom, play_round,
+  share,
+}
+import ../desk
+import ../main { play }
+import ../names { keeps_to_itself }
+import ../students
+
+with scenarios, test_tabs
+
+// ## The end of a bee
+
+fn expect_amina_and_baraka_shown(room: Classroom) {
+  badge = "Joint champions: amina and baraka"
+  projector = room.teacher.open_tab("/projector/{room.id}")
+  expect projector.texts(css(".champions li")) == ["amina", "baraka"]
+    and projector.is_visible(badge)
+
+  for person in [
+    room.teacher,
+    room.judge.client,
+    room.amina.client,
+    room.baraka.client,
+    room.chege.client,
+  ] {
+    tab = person.open_tab("/")
+    expect tab.is_visible(badge)
+    tab.visit("/bees/{room.id}")
+    expect tab.is_visible("Joint champions · 并列冠军") and tab.is_visible(badge)
+    expect tab.texts(css(".champions li")) == ["amina", "baraka"]
+    expect tab.texts(css(".gone strong, .gone small")) == ["chege", "Out in round 1"]
+    tab.click("Rounds")
+    expect tab.texts(css("tbody tr > :first-child"))
+      == ["amina Joint champion", "baraka Joint champion", "chege Out in round 1"]
+    tab.close()
+  }
+}
+
+test "every screen shows the joint champions, and does after a restart" {
+  set_time_limit(2m)
+  play(() => {
+    room = new_classroom()
+    play_round(room, missed_by: ["chege"])
+    share(room, [room.amina, room.baraka])
+    expect_amina_and_baraka_shown(room)
+    kill()
+    start([])
+    expect_amina_and_baraka_shown(room)
+  })
+}
+
+// ## Names
+
+// Two Brian Otienos are at the board, with Amina between them. Returns the class, and those two.
+fn two_brians() -> (Classroom, Pupil, Pupil) {
+  room = empty_classroom()
+  first = entered(room, "brian", "Brian Otieno")
+  room.teacher.send(Server.students.enter(room.id, [room.amina.id]))
+  second = entered(room, "otieno", "Brian Otieno")
+  room.teacher.send(Server.desk.begin_round(room.id, 1))
+  call_up(room, "amina")
+  (room, first, second)
+}
+
+test "namesakes are numbered in their listed order, and latecomers change no number" {
+  play(() => {
+    (room, first, second) = two_brians()
+    judge = room.judge.client.open_tab("/bees/{room.id}")
+    expect judge.texts(css(".sheet strong")) == ["Brian Otieno (1)", "amina", "Brian Otieno (2)"]
+    for mark in ["Brian Otieno (1) wrong", "amina right", "Brian Otieno (2) right"] {
+      judge.click("Mark {mark}")
+    }
+
+    judge.click("Hand in the marks")
+    expect room.teacher.open_tab("/projector/{room.id}").texts(css(".gone strong"))
+      == ["Brian Otieno (1)"]
+
+    phone = second.client.open_tab("/bees/{room.id}")
+    phone.resize(360, 740)
+    expect phone.is_visible("You're Brian Otieno (2) in this bee.")
+    expect phone.is_visible("You're still in.") and not phone.received_text().contains("brian@")
+    expect phone.texts(css(".face")) == ["a", "BO", "BO"]
+    expect room.amina.client.open_tab("/bees/{room.id}").count(css(".my-name")) == 0
+
+    tab = room.teacher.open_tab("/bees/{room.id}")
+    tab.click("End and share the title")
+    expect tab.texts(css("dialog p"))[0].starts_with("amina and Brian Otieno (2) will be joint")
+    tab.click("Cancel")
+    tab.click("Students")
+    expect tab.texts(css(".entered strong, .entered small")) == [
+      "Brian Otieno (1)", "brian@example.com",
+      "amina", "amina@example.com",
+      "Brian Otieno (2)", "otieno@example.com",
+    ]
+
+    other_id = room.teacher.send(Server.students.rematch(room.id, "Term 2"))
+    room.teacher.send(Server.students.take_off(other_id, first.id))
+    expect names_in(Classroom { ..room, id: other_id }) == ["amina", "Brian Otieno"]
+
+    four: List<Text> = ["Brian Otieno (1)", "amina", "Brian Otieno (2)", "brian otieno (3)"]
+    _ = entered(room, "late", "brian otieno")
+    expect names_in(room) == four
+    kill()
+    start([])
+    expect names_in(room) == four
+    _ = entered(room, "prank", "Brian Otieno (2)")
+    expect names_in(room) == four + ["Brian Otieno (2) (1)"]
+  })
+}
+
+// Plays a bee between Amina and two students with these names. Returns all that each screen and
+// question showed on the way, with the labels of its buttons.
+fn all_screens(one: Str, other: Str) -> List<Text> {
+  room = empty_classroom()
+  (winner, loser) = (entered(room, "one", one), entered(room, "other", other))
+  room.teacher.send(Server.students.enter(room.id, [room.amina.id]))
+  room.teacher.send(Server.desk.begin_round(room.id, 1))
+  (names, live) = (names_in(room), "/bees/{room.id}")
+  tab = room.teacher.open_tab(live)
+  tabs = [
+    tab,
+    room.teacher.open_tab("/projector/{room.id}"),
+    room.judge.client.open_tab(live),
+    winner.client.open_tab(live),
+  ]
+
+  var seen = List<Text>()
+  ask(tab, "Withdraw {names[0]}", "Cancel", edit seen)
+  call_up(room, "amina")
+  look_at(tabs, edit seen)
+  hand_in(room, missed_by: [names[0][..], names[1][..]])
+  wait(3s)
+  tabs[2].click("Correct a mark")
+  winner.client.send(Server.appeals.file(room.id, 0, :other, ""))
+  tab.click("Rounds")
+  look_at(tabs, edit seen)
+  tab.visit("{live}/appeals")
+  ask(tab, "Uphold {names[0]}'s appeal", "Uphold it", edit seen)
+  tab.click("Live")
+  ask(tab, "End and share the title", "Cancel", edit seen)
+
+  room.teacher.send(Server.desk.begin_round(room.id, 2))
+  call_up(room, "amina")
+  hand_in(room, missed_by: ["amina"])
+  tab.click("Students")
+  ask(tab, "Make {names[1]} the judge", "Make them the judge", edit seen)
+  tab.click("Live")
+  tabs_left = [tab, tabs[1], tabs[3], loser.client.open_tab(live), room.amina.client.open_tab("/")]
+  look_at(tabs_left, edit seen)
+  ask(tab, "Name {names[0]} the champion", "End the bee", edit seen)
+  look_at(tabs_left, edit seen)
+  seen
+}
+
+fn look_at(tabs: [BrowserTab], edit seen: List<Text>) {
+  wait(3s)
+  for tab in tabs { seen.push(tab.screen()) }
+}
+
+fn ask(tab: BrowserTab, button: Str, answer: Str, edit seen: List<Text>) {
+  look_at([tab], edit seen)
+  tab.click(button)
+  look_at([tab], edit seen)
+  tab.click(answer)
+}
+
+test "no screen, button or question names a namesake without their number" {
+  set_time_limit(2m)
+  play(() => {
+    for screen in all_screens("Brian Otieno", "Brian Otieno") {
+      expect screen.contains("Brian Otieno") or screen.starts_with("at /\n")
+      expect not screen
+        .replace("Brian Otieno (1)", "")
+        .replace("Brian Otieno (2)", "")
+        .contains("Brian")
+    }
+  })
+}
+
+test "no name can move the text around it, on any screen or in any question" {
+  set_time_limit(2m)
+  play(() => {
+    (one, other) =
+      each(("Zuri\u{202e}", "\u{2067}Eshe\u{200f}"), ("محمد علي", "\u{2069}محمد\u{2029}علي"))
+    for screen in all_screens(one, other) {
+      expect keeps_to_itself(screen.replace("مع", ""))  // Initials have a box of their own.
+    }
+  })
+}
