@@ -1,6 +1,7 @@
 // A class for the scenes to share. Amina, Baraka and Chege compete, and Juma judges.
 import calls
 import server/scenarios { TestClient }
+import ./appeals
 import ./bees
 import ./board { Attempt, Board }
 import ./contest { GroupSize, Mark, Standing, Verdict }
@@ -74,6 +75,19 @@ pub fn standings(room: Classroom) -> List<Standing> {
 
 pub fn deck_of(room: Classroom) -> List<UnusedWord> {
   room.teacher.send(Server.words.unused(room.id))
+}
+
+// Everything that the routes about a bee send this student.
+pub fn all_sent_to(room: Classroom, student: Pupil) -> Text {
+  [
+    student.client.post_call(Server.board.now(room.id)),
+    student.client.post_call(Server.board.history(room.id)),
+    student.client.post_call(Server.appeals.docket(room.id)),
+    student.client.post_call(Server.judging.answer(room.id)),
+    student.client.post_call(Server.desk.plan(room.id)),
+  ]
+    .map(reply => reply.body)
+    .join("\n")
 }
 
 pub fn ids_of(due: Waiting) -> List<Text> { due.writers.map(it => it.student_id) }

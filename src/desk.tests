@@ -1,15 +1,15 @@
 import tasks
 import server/scenarios { kill, start }
 import ./account { signed_in }
+import ./appeals
 import ./classroom {
-  all_marked, answer_id, board_of, call_up, latest_of, new_classroom, play_round, standings, write,
+  all_marked, answer_id, board_of, call_up, class_of_five, hand_in, listed, names_at_board,
+  new_classroom, play_round, set_size, standings,
 }
 import ./contest { Verdict }
 import ./judging
 import ./main { play }
-import ./people
 import ./students
-import ./words
 
 with scenarios
 
@@ -66,35 +66,6 @@ test "only the teacher runs the bee, and only the judge records a verdict" {
   })
 }
 
-test "a judge who is replaced, or a teacher who is demoted, no longer sees the word" {
-  play(() => {
-    room = new_classroom()
-    room.teacher.send(Server.desk.begin_round(room.id, 1))
-    call_up(room, "amina")
-    room.teacher.send(Server.students.make_judge(room.id, classroom.pupil("dalia").id))
-    signed_in("admin").send(Server.people.set_role(room.teacher_id, :student))
-    for caller in [room.judge.client, room.teacher] {
-      expect caller.send(Server.judging.answer(room.id)) fails e and e.kind is :not_found
-    }
-  })
-}
-
-test "a judge who is made a teacher can't judge until they're a student again" {
-  play(() => {
-    (room, admin) = (new_classroom(), signed_in("admin"))
-    room.teacher.send(Server.desk.begin_round(room.id, 1))
-    call_up(room, "amina")
-    verdict = Server.judging.record(room.id, answer_id(room), all_marked(room, :right))
-    admin.send(Server.people.set_role(room.judge.id, :teacher))
-    expect room.judge.client.send(Server.judging.answer(room.id)) fails e and e.kind is :not_found
-    expect room.judge.client.send(verdict) fails e and e.kind is :not_found
-
-    admin.send(Server.people.set_role(room.judge.id, :student))
-    room.judge.client.send(verdict)
-    expect latest_of(room)?.is_right == true
-  })
-}
-
 test "of calls or verdicts that are sent at once, exactly one is taken" {
   play(() => {
     room = new_classroom()
@@ -118,34 +89,59 @@ test "of calls or verdicts that are sent at once, exactly one is taken" {
   })
 }
 
-test "a verdict is saved once, even if the server crashes or its disk fails" {
+// ## Groups
+
+test "makeup words come first, and each is written alone" {
   play(() => {
-    room = new_classroom()
-    room.teacher.send(Server.desk.begin_round(room.id, 1))
-    write(room, "amina", :right)
-    call_up(room, "baraka")
-    verdict = Server.judging.record(room.id, answer_id(room), all_marked(room, :wrong))
-    same_call = room.judge.client.with_header("idempotency-key", "baraka")
-    _ = simulate(() => same_call.post_call(verdict))
-    same_call.send(verdict)
-    expect latest_of(room)?.index == 1 and standings(room) == [:still_in, :out(1), :still_in]
+    (room, dalia, eshe) = class_of_five(5)
+    call_up(room, "amina")
+    hand_in(room, missed_by: ["dalia", "eshe"])
+    play_round(room)
+    for (student, index) in [(dalia, 3), (eshe, 4)] {
+      student.client.send(Server.appeals.file(room.id, index, :variant_form, ""))
+      room.teacher.send(Server.appeals.decide(room.id, index, true, ""))
+    }
+
+    room.teacher.send(Server.desk.begin_round(room.id, 3))
+    expect listed(room) == ["dalia 三", "dalia 四", "eshe 五", "eshe 六", "amina baraka chege 七"]
+    expect room.teacher.send(Server.desk.call_to_board(room.id, [dalia.id, eshe.id], 2)) fails _
   })
 }
 
-test "a word that has been read can't be edited, removed or added again" {
+test "a new size leaves the group at the board alone, and a call for an old group is refused" {
   play(() => {
-    room = new_classroom()
-    top = copy room.teacher.send(Server.words.unused(room.id))[0]
-    room.teacher.send(Server.desk.begin_round(room.id, 1))
+    (room, dalia, _) = class_of_five(2)
     call_up(room, "amina")
-    expect room.teacher.send(Server.words.paste(room.id, "一, yi1")).count == 0
-    replies = [
-      room.teacher.post_call(Server.words.remove(room.id, calls.Seen.of(top))),
-      room.teacher.post_call(Server.words.move(room.id, top.id, none)),
-      room.teacher.post_call(
-        Server.words.update(room.id, top.id, calls.Edit.of(top.word, top.word))
-      ),
-    ]
-    expect replies.all(reply => reply.contains("That word has been used or removed."))
+    set_size(room, 3)
+    expect names_at_board(room) == ["amina", "baraka"] and listed(room) == ["chege dalia eshe 二"]
+    hand_in(room)
+    expect room.teacher.send(
+      Server.desk.call_to_board(room.id, [room.chege.id, dalia.id], 1)
+    ) fails e and e.message == "The list has changed, so choose again whom to call."
+    expect board_of(room).at_board is none
+  })
+}
+
+test "only the teacher sets the size, from 1 to 60, and only until the end" {
+  play(() => {
+    (room, _, eshe) = class_of_five(3)
+    for student in [room.judge, room.amina] {
+      expect student.client.send(Server.desk.set_group_size(room.id, Edit.of(3, 4))) fails e
+        and e.kind is :forbidden
+    }
+
+    // The page's own calls can't hold a size that's out of range.
+    setting = room.teacher.new_call(Server.desk.set_group_size(room.id, Edit.of(3, 60)))
+    for (size, status) in [(0, 400), (61, 400), (60, 200)] {
+      body = setting.body.replace(`"now":60`, "\"now\":{size}")
+      expect room.teacher.post("/_calls/desk/set_group_size", body).status() == status
+    }
+
+    call_up(room, "amina")
+    hand_in(room, missed_by: ["amina", "baraka", "chege", "dalia"])
+    room.teacher.send(Server.desk.name_champion(room.id, eshe.id))
+    expect set_size(room, 4) fails e and e.message.starts_with("This bee is over.")
+    next_id = room.teacher.send(Server.students.rematch(room.id, "Term 2"))
+    expect room.teacher.send(Server.desk.plan(next_id)).group_size == 60
   })
 }

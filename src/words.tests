@@ -3,7 +3,7 @@ import unicode
 import server/scenarios
 import ./account { signed_in }
 import ./bees
-import ./classroom { deck_of, latest_of, new_classroom, write }
+import ./classroom { call_up, deck_of, latest_of, new_classroom, write }
 import ./desk
 import ./main { play }
 import ./word_list { pick }
@@ -58,6 +58,24 @@ test "list numbers are dropped, and a paste with brackets or quotation marks add
     }
 
     expect deck_of(room).map(it => it.word.characters) == ["学校", "老师", "3月"]
+  })
+}
+
+test "a word that has been read can't be edited, removed or added again" {
+  play(() => {
+    room = new_classroom()
+    top = copy room.teacher.send(Server.words.unused(room.id))[0]
+    room.teacher.send(Server.desk.begin_round(room.id, 1))
+    call_up(room, "amina")
+    expect room.teacher.send(Server.words.paste(room.id, "一, yi1")).count == 0
+    replies = [
+      room.teacher.post_call(Server.words.remove(room.id, calls.Seen.of(top))),
+      room.teacher.post_call(Server.words.move(room.id, top.id, none)),
+      room.teacher.post_call(
+        Server.words.update(room.id, top.id, calls.Edit.of(top.word, top.word))
+      ),
+    ]
+    expect replies.all(reply => reply.contains("That word has been used or removed."))
   })
 }
 
