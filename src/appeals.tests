@@ -1,7 +1,6 @@
-import tasks
 import server/scenarios
 import ./account { signed_in }
-import ./classroom { after_three_rounds, board_of }
+import ./classroom { after_three_rounds }
 import ./desk
 import ./main { play }
 
@@ -24,22 +23,6 @@ test "only the student appeals, and only their own teacher decides" {
     }
 
     expect signed_in("admin").send(upholding) fails e and e.kind is :not_found
-  })
-}
-
-test "when an appeal races the naming of the champion, only one of them happens" {
-  play(() => {
-    room = after_three_rounds()
-    simulate(only: [], () => {
-      replies = tasks.map_index(2, i => if i == 0 {
-        room.baraka.client.post_call(Server.appeals.file(room.id, 6, :misjudged, ""))
-      } else {
-        room.teacher.post_call(Server.desk.name_champion(room.id, room.amina.id))
-      })
-
-      expect replies.count(reply => reply.status() == 200) == 1
-      expect board_of(room).entrants[1].is_appealing == board_of(room).champions.is_empty()
-    })
   })
 }
 

@@ -1,14 +1,15 @@
 // Calls that arrive together, at the moments when the order matters most. Each race has to end as
-// if one call had come first. A scene is too long for `simulate` to try it in many orders, so these
-// take a generated lead, and each input is run in a different order of the server's tasks.
+// if one call had come first. A scene is too long for `simulate` to try it in many orders, so most
+// of these take a generated lead, and each input is run in a different order of the server's tasks.
 import calls
 import tasks
 import server/scenarios { Reply, set_disk_fault, wait }
 import ./appeals
 import ./classroom {
-  all_marked, answer_id, board_of, call_up, class_of_five, hand_in, verdicts, latest_of,
-  names_at_board, new_classroom, play_round, standings,
+  after_three_rounds, all_marked, answer_id, board_of, call_up, class_of_five, hand_in, latest_of,
+  names_at_board, new_classroom, play_round, pupil, standings, verdicts,
 }
+import ./contest { Verdict }
 import ./desk
 import ./judging
 import ./main { play }
@@ -228,7 +229,7 @@ test "an appeal and a correction of another writer's verdict are both saved" (le
 test "the title is shared or another call is accepted, and never both" (lead: Lead) {
   set_time_limit(5m)
   play(() => {
-    (room, dalia) = (new_classroom(), classroom.pupil("dalia"))
+    (room, dalia) = (new_classroom(), pupil("dalia"))
     play_round(room, missed_by: ["chege"])
     (caller, call) = each(
       (room.chege.client, Server.appeals.file(room.id, 2, :misjudged, "")),
@@ -246,5 +247,47 @@ test "the title is shared or another call is accepted, and never both" (lead: Le
     )
     expect is_accepted != is_shared
     expect board_of(room).champions == if is_shared { ["amina", "baraka"] } else { [] }
+  })
+}
+
+// ## At the same instant
+
+// These have no lead and a fast disk. `simulate` tries each in a few orders of the server's tasks.
+test "when an appeal races the naming of the champion, only one of them happens" {
+  play(() => {
+    room = after_three_rounds()
+    simulate(only: [], () => {
+      replies = tasks.map_index(2, i => if i == 0 {
+        room.baraka.client.post_call(Server.appeals.file(room.id, 6, :misjudged, ""))
+      } else {
+        room.teacher.post_call(Server.desk.name_champion(room.id, room.amina.id))
+      })
+
+      expect replies.count(reply => reply.status() == 200) == 1
+      expect board_of(room).entrants[1].is_appealing == board_of(room).champions.is_empty()
+    })
+  })
+}
+
+test "of calls or verdicts that are sent at once, exactly one is taken" {
+  play(() => {
+    room = new_classroom()
+    room.teacher.send(Server.desk.begin_round(room.id, 1))
+    simulate(only: [], () => {
+      ids = [room.amina.id, room.baraka.id, room.chege.id]
+      called = tasks.map_index(
+        3,
+        i => room.teacher.post_call(Server.desk.call_to_board(room.id, [ids[i]], 1)),
+      )
+      expect called.count(reply => reply.status() == 200) == 1
+
+      (word_id, sheets) = (answer_id(room), Verdict.all.map(verdict => all_marked(room, verdict)))
+      judged = tasks.map_index(2, i => {
+        room.judge.client.post_call(Server.judging.record(room.id, word_id, sheets[i]))
+      })
+
+      expect judged.count(reply => reply.status() == 200) == 1
+      expect room.teacher.send(Server.desk.plan(room.id)).words_left == 9
+    })
   })
 }
