@@ -4,7 +4,7 @@ import server/two_worlds
 import ./account { joined, signed_in }
 import ./appeals
 import ./bees
-import ./classroom { Classroom, answer_id, call_up, play_round, pupil, set_size, write }
+import ./classroom { Classroom, answer_id, call_up, play_round, pupil, set_size, start_round }
 import ./desk
 import ./judging
 import ./main { play }
@@ -103,7 +103,7 @@ fn set_up_bees(class: Classroom, name: Str) {
   running = another_bee(class, name)
   play_round(running, missed_by: ["student-{name}"])
   class.amina.client.send(Server.appeals.file(running.id, 0, :other, "{name}'s reason"))
-  class.teacher.send(Server.desk.begin_round(running.id, 2))
+  start_round(running, 2)
   class.teacher.send(Server.desk.withdraw(running.id, class.chege.id))
   call_up(running, "left-{name}")
   class.teacher.send(Server.desk.swap_word(running.id, answer_id(running)))

@@ -2,9 +2,10 @@
 import calls
 import server/scenarios { TestClient }
 import ./appeals
+import ./appeals
 import ./bees
 import ./board { Attempt, Board }
-import ./contest { GroupSize, Mark, Standing, Verdict }
+import ./contest { Ground, GroupSize, Mark, Standing, Verdict }
 import ./desk { Waiting }
 import ./judging
 import ./people { invited }
@@ -92,6 +93,10 @@ pub fn all_sent_to(room: Classroom, student: Pupil) -> Text {
 
 pub fn ids_of(due: Waiting) -> List<Text> { due.writers.map(it => it.student_id) }
 
+pub fn start_round(room: Classroom, round: Int) {
+  room.teacher.send(Server.desk.begin_round(room.id, round))
+}
+
 // Calls a student for the first word that they're due, along with the rest of their group.
 pub fn call_up(room: Classroom, name: Str) {
   queue = room.teacher.send(Server.desk.plan(room.id)).queue
@@ -118,7 +123,7 @@ pub fn write(room: Classroom, name: Str, verdict: Verdict) {
 
 // Plays a whole round, in which everyone is right but the students in `missed_by`.
 pub fn play_round(room: Classroom, missed_by: [Str] = []) {
-  room.teacher.send(Server.desk.begin_round(room.id, board_of(room).round + 1))
+  start_round(room, board_of(room).round + 1)
   for due in room.teacher.send(Server.desk.plan(room.id)).queue {
     if due.is_makeup { continue }
     call_up(room, due.writers[0].name)
@@ -137,6 +142,17 @@ pub fn hand_in(room: Classroom, missed_by: [Str] = []) {
   })
 
   room.judge.client.send(Server.judging.record(room.id, answer.word_id, marks))
+}
+
+// The student appeals that turn, and the teacher upholds it.
+pub fn win_appeal(
+  room: Classroom,
+  student: Pupil,
+  turn_index: Int,
+  ground: Ground = :variant_form,
+) {
+  student.client.send(Server.appeals.file(room.id, turn_index, ground, ""))
+  room.teacher.send(Server.appeals.decide(room.id, turn_index, true, ""))
 }
 
 // Asks to share the title among these students.
@@ -167,10 +183,19 @@ pub fn entered(room: Classroom, login: Str, name: Str) -> Pupil {
   Pupil { client, id }
 }
 
+// Round 1 has begun, and Amina is at the board, with the rest of a group of this size.
+pub fn with_amina_at_board(size: GroupSize = 1) -> Classroom {
+  room = new_classroom()
+  if size > 1 { set_size(room, size) }
+  start_round(room, 1)
+  call_up(room, "amina")
+  room
+}
+
 // Baraka and Chege are right, and then Amina is wrong, on turn 2.
 pub fn after_amina_misses() -> Classroom {
   room = new_classroom()
-  room.teacher.send(Server.desk.begin_round(room.id, 1))
+  start_round(room, 1)
   write(room, "baraka", :right)
   write(room, "chege", :right)
   write(room, "amina", :wrong)
@@ -191,7 +216,7 @@ pub fn class_of_five(size: GroupSize) -> (Classroom, Pupil, Pupil) {
   (room, dalia, eshe) = (new_classroom(), pupil("dalia"), pupil("eshe"))
   room.teacher.send(Server.students.enter(room.id, [dalia.id, eshe.id]))
   set_size(room, size)
-  room.teacher.send(Server.desk.begin_round(room.id, 1))
+  start_round(room, 1)
   (room, dalia, eshe)
 }
 

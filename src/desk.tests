@@ -3,7 +3,8 @@ import ./account { signed_in }
 import ./appeals
 import ./classroom {
   all_marked, answer_id, board_of, call_up, class_of_five, hand_in, listed, names_at_board,
-  new_classroom, play_round, pupil, set_size, share, standings, write,
+  new_classroom, play_round, pupil, set_size, share, standings, start_round, win_appeal,
+  with_amina_at_board, write,
 }
 import ./judging
 import ./main { play }
@@ -33,9 +34,7 @@ test "a bee runs to its champion, through a restart, and is then closed" {
 
 test "only the teacher runs the bee, and only the judge records a verdict" {
   play(() => {
-    room = new_classroom()
-    room.teacher.send(Server.desk.begin_round(room.id, 1))
-    call_up(room, "amina")
+    room = with_amina_at_board()
     word_id = answer_id(room)
     for (caller, status) in [
       (room.amina.client, 403),
@@ -74,12 +73,9 @@ test "makeup words come first, and each is written alone" {
     call_up(room, "amina")
     hand_in(room, missed_by: ["dalia", "eshe"])
     play_round(room)
-    for (student, index) in [(dalia, 3), (eshe, 4)] {
-      student.client.send(Server.appeals.file(room.id, index, :variant_form, ""))
-      room.teacher.send(Server.appeals.decide(room.id, index, true, ""))
-    }
+    for (student, index) in [(dalia, 3), (eshe, 4)] { win_appeal(room, student, index) }
 
-    room.teacher.send(Server.desk.begin_round(room.id, 3))
+    start_round(room, 3)
     expect listed(room) == ["dalia 三", "dalia 四", "eshe 五", "eshe 六", "amina baraka chege 七"]
     expect room.teacher.send(Server.desk.call_to_board(room.id, [dalia.id, eshe.id], 2)) fails _
   })
@@ -165,7 +161,7 @@ test "only the bee's teacher shares the title, and only between rounds" {
     expect share(room, everyone) fails e
       and e.message == "The title can't be shared before round 1."
 
-    room.teacher.send(Server.desk.begin_round(room.id, 1))
+    start_round(room, 1)
     for name in ["amina", "baraka"] { write(room, name, :right) }
     too_soon = "The title can't be shared until round 1 is over."
     expect share(room, everyone) fails e and e.message == too_soon

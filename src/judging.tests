@@ -3,7 +3,8 @@ import ./account { signed_in }
 import ./appeals
 import ./classroom {
   Classroom, all_marked, all_sent_to, answer_id, call_up, class_of_five, hand_in, latest_of,
-  names_at_board, new_classroom, pupil, standings, verdicts, write,
+  names_at_board, new_classroom, pupil, standings, start_round, verdicts, with_amina_at_board,
+  write,
 }
 import ./desk
 import ./main { play }
@@ -77,9 +78,7 @@ test "an appeal locks only its own verdict, and a stand-in judge locks them all"
 
 test "a judge who is replaced, or a teacher who is demoted, no longer sees the word" {
   play(() => {
-    room = new_classroom()
-    room.teacher.send(Server.desk.begin_round(room.id, 1))
-    call_up(room, "amina")
+    room = with_amina_at_board()
     room.teacher.send(Server.students.make_judge(room.id, pupil("dalia").id))
     signed_in("admin").send(Server.people.set_role(room.teacher_id, :student))
     for caller in [room.judge.client, room.teacher] {
@@ -91,7 +90,7 @@ test "a judge who is replaced, or a teacher who is demoted, no longer sees the w
 test "a judge who is made a teacher can't judge until they're a student again" {
   play(() => {
     (room, admin) = (new_classroom(), signed_in("admin"))
-    room.teacher.send(Server.desk.begin_round(room.id, 1))
+    start_round(room, 1)
     call_up(room, "amina")
     verdict = Server.judging.record(room.id, answer_id(room), all_marked(room, :right))
     admin.send(Server.people.set_role(room.judge.id, :teacher))
@@ -107,7 +106,7 @@ test "a judge who is made a teacher can't judge until they're a student again" {
 test "a verdict is saved once, even if the server crashes or its disk fails" {
   play(() => {
     room = new_classroom()
-    room.teacher.send(Server.desk.begin_round(room.id, 1))
+    start_round(room, 1)
     write(room, "amina", :right)
     call_up(room, "baraka")
     verdict = Server.judging.record(room.id, answer_id(room), all_marked(room, :wrong))

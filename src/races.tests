@@ -7,7 +7,8 @@ import server/scenarios { Reply, set_disk_fault, wait }
 import ./appeals
 import ./classroom {
   after_three_rounds, all_marked, answer_id, board_of, call_up, class_of_five, hand_in, latest_of,
-  names_at_board, new_classroom, play_round, pupil, standings, verdicts,
+  names_at_board, new_classroom, play_round, pupil, standings, start_round, verdicts,
+  with_amina_at_board,
 }
 import ./contest { Verdict }
 import ./desk
@@ -149,9 +150,7 @@ test "a correction that brings a student back or their seat as judge is accepted
 
 test "a verdict or a swap of that word is accepted, and never both" (lead: Lead) {
   play(() => {
-    room = new_classroom()
-    room.teacher.send(Server.desk.begin_round(room.id, 1))
-    call_up(room, "amina")
+    room = with_amina_at_board()
     (word_id, marks) = (answer_id(room), all_marked(room, :wrong))
     (is_judged, is_swapped) = race(
       lead,
@@ -167,7 +166,7 @@ test "a verdict or a swap of that word is accepted, and never both" (lead: Lead)
 test "of two calls to the board, exactly one is accepted" (lead: Lead) {
   play(() => {
     room = new_classroom()
-    room.teacher.send(Server.desk.begin_round(room.id, 1))
+    start_round(room, 1)
     (is_amina, is_baraka) = race(
       lead,
       () => room.teacher.post_call(Server.desk.call_to_board(room.id, [room.amina.id], 1)),
@@ -272,7 +271,7 @@ test "when an appeal races the naming of the champion, only one of them happens"
 test "of calls or verdicts that are sent at once, exactly one is taken" {
   play(() => {
     room = new_classroom()
-    room.teacher.send(Server.desk.begin_round(room.id, 1))
+    start_round(room, 1)
     simulate(only: [], () => {
       ids = [room.amina.id, room.baraka.id, room.chege.id]
       called = tasks.map_index(

@@ -7,7 +7,9 @@ import test_tabs { BrowserTab }
 import server/scenarios { wait }
 import ./appeals
 import ./board
-import ./classroom { Classroom, answer_id, board_of, ids_of, new_classroom, pupil, set_size }
+import ./classroom {
+  Classroom, answer_id, board_of, ids_of, new_classroom, pupil, set_size, start_round,
+}
 import ./contest { Group, Mark, Slot, Verdict }
 import ./contest_model { Event, paper_after, random_marks, random_size }
 import ./desk
@@ -114,7 +116,7 @@ fn move_on(room: Classroom, edit notes: Notes, edit rng: Rng) {
       notes.judged.push(notes.read.last() else panic("a word was read"))
     }
   } else if plan.next_step is :begin_round(round) and (ready.is_empty() or rng.chance(0.3)) {
-    room.teacher.send(Server.desk.begin_round(room.id, round))
+    start_round(room, round)
     notes.events.push(:new_round)
   } else if rng.choice(ready) is some(due) {
     room.teacher.send(Server.desk.call_to_board(room.id, ids_of(due), due.round))

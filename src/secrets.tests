@@ -4,7 +4,9 @@ import calls { Edit }
 import server/scenarios { Reply, anonymous }
 import server/two_worlds
 import ./appeals
-import ./classroom { Classroom, call_up, new_classroom, play_round, pupil, set_size }
+import ./classroom {
+  Classroom, call_up, new_classroom, play_round, pupil, set_size, start_round, win_appeal,
+}
 import ./desk
 import ./main { play }
 import ./people { invited }
@@ -32,8 +34,7 @@ test "no student can tell what an unused word is, even the judge or the one who 
     play_round(room, missed_by: ["chege"])
     play_round(room)
     play_round(room)
-    room.chege.client.send(Server.appeals.file(room.id, 2, :variant_form, ""))
-    room.teacher.send(Server.appeals.decide(room.id, 2, true, ""))
+    win_appeal(room, room.chege, 2)
     second_makeup = unused_at(room, 1)
     _ = worlds.secretly_either(
       owner: room.teacher,
@@ -62,7 +63,7 @@ test "a contestant can't tell what the word at the board is" {
       () => rewrite(room, first, lion),
       () => rewrite(room, first, giraffe),
     )
-    room.teacher.send(Server.desk.begin_round(room.id, 1))
+    start_round(room, 1)
     call_up(room, "amina")
   })
 }
@@ -79,7 +80,7 @@ test "no writer can tell what their group's word is, even one who is withdrawn m
       () => rewrite(room, first, lion),
       () => rewrite(room, first, giraffe),
     )
-    room.teacher.send(Server.desk.begin_round(room.id, 1))
+    start_round(room, 1)
     call_up(room, "amina")
     room.teacher.send(Server.desk.withdraw(room.id, room.baraka.id))
   })

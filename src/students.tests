@@ -4,7 +4,7 @@ import ./bees
 import ./board
 import ./classroom {
   Classroom, Pupil, after_amina_misses, all_marked, answer_id, board_of, call_up, new_classroom,
-  play_round, pupil, standings, write,
+  play_round, pupil, standings, start_round, write,
 }
 import ./desk
 import ./judging
@@ -65,7 +65,7 @@ test "a contestant who is out can judge, and that ends their contest for good" {
     expect amina.send(filing) fails e and e.kind is :forbidden
     expect amina.send(Server.board.history(room.id)) == results
 
-    room.teacher.send(Server.desk.begin_round(room.id, 2))
+    start_round(room, 2)
     call_up(room, "baraka")
     verdict = Server.judging.record(room.id, answer_id(room), all_marked(room, :right))
     expect room.judge.client.send(verdict) fails e and e.kind is :not_found
@@ -103,7 +103,7 @@ test "a contestant who is in, or whose appeal is waiting, can't judge" {
 test "a contestant who is withdrawn can judge, and one who is only at risk can't" {
   play(() => {
     room = new_classroom()
-    room.teacher.send(Server.desk.begin_round(room.id, 1))
+    start_round(room, 1)
     room.teacher.send(Server.desk.withdraw(room.id, room.chege.id))
     stood_in = judged_by(room, room.chege)
     write(stood_in, "amina", :wrong)

@@ -3,8 +3,7 @@ import unicode
 import server/scenarios
 import ./account { signed_in }
 import ./bees
-import ./classroom { call_up, deck_of, latest_of, new_classroom, write }
-import ./desk
+import ./classroom { call_up, deck_of, latest_of, new_classroom, start_round, write }
 import ./main { play }
 import ./word_list { pick }
 
@@ -27,7 +26,7 @@ test "the class isn't shown an unused word as another word's accepted form" {
     room = new_classroom(
       pasted: "学校/學校, xue2xiao4\n學校, xue2xiao4\n学\u{200b}校, xue2xiao4\n水, shui3"
     )
-    room.teacher.send(Server.desk.begin_round(room.id, 1))
+    start_round(room, 1)
     write(room, "amina", :right)
     expect latest_of(room)?.word.variants == "學校"
     expect deck_of(room).map(it => it.word.characters) == ["水"]
@@ -38,7 +37,7 @@ test "the class isn't shown an unused word that was pasted again with marks arou
   play(() => {
     room =
       new_classroom(pasted: "学校, xue2xiao4\n2. 学校, xue2xiao4\n学校。, xue2xiao4\n水, shui3")
-    room.teacher.send(Server.desk.begin_round(room.id, 1))
+    start_round(room, 1)
     write(room, "amina", :right)
     expect latest_of(room)?.word.characters == "学校"
     expect deck_of(room).map(it => it.word.characters) == ["水"]
@@ -65,7 +64,7 @@ test "a word that has been read can't be edited, removed or added again" {
   play(() => {
     room = new_classroom()
     top = copy room.teacher.send(Server.words.unused(room.id))[0]
-    room.teacher.send(Server.desk.begin_round(room.id, 1))
+    start_round(room, 1)
     call_up(room, "amina")
     expect room.teacher.send(Server.words.paste(room.id, "一, yi1")).count == 0
     replies = [

@@ -3,7 +3,8 @@ import test_tabs { css }
 import server/scenarios { wait }
 import ../appeals
 import ../classroom {
-  after_three_rounds, call_up, class_of_five, hand_in, new_classroom, play_round, standings, write,
+  after_three_rounds, call_up, class_of_five, hand_in, new_classroom, play_round, standings,
+  win_appeal, write,
 }
 import ../main { play }
 
@@ -58,11 +59,9 @@ test "the teacher is warned when upholding would put others out, and may deny" {
 test "a student who wins two appeals has what they owe listed once" {
   play(() => {
     room = after_three_rounds()
-    room.chege.client.send(Server.appeals.file(room.id, 2, :variant_form, ""))
-    room.teacher.send(Server.appeals.decide(room.id, 2, true, ""))
+    win_appeal(room, room.chege, 2)
     write(room, "chege", :wrong)
-    room.chege.client.send(Server.appeals.file(room.id, 7, :misjudged, ""))
-    room.teacher.send(Server.appeals.decide(room.id, 7, true, ""))
+    win_appeal(room, room.chege, 7, ground: :misjudged)
     tab = room.chege.client.open_tab("/bees/{room.id}/appeals")
     expect tab.texts(css(".case hgroup p")) == ["Makeup for round 2", "Round 1"]
     expect tab.texts(css(".case .alert")) == ["Still to make up: round 3."]

@@ -4,6 +4,7 @@ import server/scenarios { wait }
 import ../bees
 import ../classroom {
   board_of, call_up, empty_classroom, entered, hand_in, large_class, new_classroom, play_round,
+  start_round,
 }
 import ../desk
 import ../main { play }
@@ -77,7 +78,7 @@ test "the badge doesn't push a champion's number off a phone" {
   play(() => {
     (room, name) = (empty_classroom(), "Brian Otieno Odhiambo Wekesa Cheruiyot")
     (winner, _) = (entered(room, "one", name), entered(room, "other", name))
-    room.teacher.send(Server.desk.begin_round(room.id, 1))
+    start_round(room, 1)
     call_up(room, "{name} (1)")
     hand_in(room, missed_by: ["{name} (2)"[..]])
     room.teacher.send(Server.desk.name_champion(room.id, winner.id))

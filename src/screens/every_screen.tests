@@ -4,9 +4,8 @@ import server/scenarios { kill, start, wait }
 import ../appeals
 import ../classroom {
   Classroom, Pupil, call_up, empty_classroom, entered, hand_in, names_in, new_classroom, play_round,
-  share,
+  share, start_round,
 }
-import ../desk
 import ../main { play }
 import ../names { keeps_to_itself }
 import ../students
@@ -62,7 +61,7 @@ fn two_brians() -> (Classroom, Pupil, Pupil) {
   first = entered(room, "brian", "Brian Otieno")
   room.teacher.send(Server.students.enter(room.id, [room.amina.id]))
   second = entered(room, "otieno", "Brian Otieno")
-  room.teacher.send(Server.desk.begin_round(room.id, 1))
+  start_round(room, 1)
   call_up(room, "amina")
   (room, first, second)
 }
@@ -119,7 +118,7 @@ fn all_screens(one: Str, other: Str) -> List<Text> {
   room = empty_classroom()
   (winner, loser) = (entered(room, "one", one), entered(room, "other", other))
   room.teacher.send(Server.students.enter(room.id, [room.amina.id]))
-  room.teacher.send(Server.desk.begin_round(room.id, 1))
+  start_round(room, 1)
   (names, live) = (names_in(room), "/bees/{room.id}")
   tab = room.teacher.open_tab(live)
   tabs = [
@@ -144,7 +143,7 @@ fn all_screens(one: Str, other: Str) -> List<Text> {
   tab.click("Live")
   ask(tab, "End and share the title", "Cancel", edit seen)
 
-  room.teacher.send(Server.desk.begin_round(room.id, 2))
+  start_round(room, 2)
   call_up(room, "amina")
   hand_in(room, missed_by: ["amina"])
   tab.click("Students")

@@ -5,7 +5,7 @@ import server/scenarios { wait }
 import ../appeals
 import ../classroom {
   Classroom, answer_id, board_of, call_up, class_of_five, hand_in, large_class, latest_of,
-  names_at_board, new_classroom, set_size, standings, verdicts,
+  names_at_board, new_classroom, set_size, standings, start_round, verdicts, with_amina_at_board,
 }
 import ../desk
 import ../main { play }
@@ -21,7 +21,7 @@ test "the judge sees the answer first, and the class sees it once it's judged" {
     room = new_classroom()
     (judge, amina) =
       (room.judge.client.open_tab("/bees/{room.id}"), room.amina.client.open_tab("/bees/{room.id}"))
-    room.teacher.send(Server.desk.begin_round(room.id, 1))
+    start_round(room, 1)
     call_up(room, "amina")
     wait(3s)
     expect judge.texts(css(".square")) == ["一"] and judge.is_visible("Also accepted: 壹")
@@ -42,9 +42,7 @@ test "the judge sees the answer first, and the class sees it once it's judged" {
 
 test "a verdict is recorded once, whatever the network does" {
   play(() => {
-    room = new_classroom()
-    room.teacher.send(Server.desk.begin_round(room.id, 1))
-    call_up(room, "amina")
+    room = with_amina_at_board()
     tab = room.judge.client.open_tab("/bees/{room.id}")
     tab.set_network(each(:lost_request(1), :lost_reply(1), :repeat(5s)))
     tab.click("Right")
@@ -55,9 +53,7 @@ test "a verdict is recorded once, whatever the network does" {
 
 test "a verdict that arrives after its word was swapped isn't applied to the new word" {
   play(() => {
-    room = new_classroom()
-    room.teacher.send(Server.desk.begin_round(room.id, 1))
-    call_up(room, "amina")
+    room = with_amina_at_board()
     tab = room.judge.client.open_tab("/bees/{room.id}")
     tab.set_network(:late_request(2s))
     tab.click("Wrong")
@@ -146,7 +142,7 @@ test "on a phone, a group of 30 has large buttons, and the answer stays in sight
   play(() => {
     room = large_class(30)
     set_size(room, 30)
-    room.teacher.send(Server.desk.begin_round(room.id, 1))
+    start_round(room, 1)
     call_up(room, "amina")
     tab = room.judge.client.open_tab("/bees/{room.id}")
     tab.resize(360, 740)
@@ -170,10 +166,7 @@ test "on a phone, a group of 30 has large buttons, and the answer stays in sight
 // Amina, Baraka and Chege are at the board. The judge's phone is offline, and he has handed in the
 // marks right, right and wrong.
 fn handed_in_offline() -> (Classroom, BrowserTab) {
-  room = new_classroom()
-  set_size(room, 3)
-  room.teacher.send(Server.desk.begin_round(room.id, 1))
-  call_up(room, "amina")
+  room = with_amina_at_board(size: 3)
   tab = room.judge.client.open_tab("/bees/{room.id}")
   tab.set_network(:offline)
   for label in ["Mark amina right", "Mark baraka right", "Mark chege wrong", "Hand in the marks"] {
@@ -257,7 +250,7 @@ test "the marks that are saved are the last that the judge's sheet showed" (seed
     var rng = random.new(u32(seed)), shown = List.filled(3, true)
     (room, names) = (new_classroom(), ["amina", "baraka", "chege"])
     set_size(room, 3)
-    room.teacher.send(Server.desk.begin_round(room.id, 1))
+    start_round(room, 1)
     call_up(room, "amina")
     tab = room.judge.client.open_tab("/bees/{room.id}")
     for name in names { tab.click("Mark {name} right") }

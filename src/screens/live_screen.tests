@@ -2,8 +2,9 @@
 import test_tabs { css }
 import server/scenarios { wait }
 import ../appeals
-import ../classroom { call_up, class_of_five, hand_in, new_classroom, play_round, write }
-import ../desk
+import ../classroom {
+  call_up, class_of_five, hand_in, new_classroom, play_round, start_round, write,
+}
 import ../main { play }
 
 with scenarios, test_tabs
@@ -25,7 +26,7 @@ test "a student follows who remains, and is told when everyone has missed" {
 test "the standings show who is at the board, at risk, or appealing" {
   play(() => {
     room = new_classroom()
-    room.teacher.send(Server.desk.begin_round(room.id, 1))
+    start_round(room, 1)
     for name in ["amina", "chege"] { write(room, name, :wrong) }
     room.chege.client.send(Server.appeals.file(room.id, 1, :other, ""))
     call_up(room, "baraka")

@@ -4,9 +4,8 @@ import server/scenarios { wait }
 import ../appeals
 import ../classroom {
   all_marked, answer_id, board_of, call_up, hand_in, large_class, new_classroom, play_round,
-  set_size,
+  set_size, start_round,
 }
-import ../desk
 import ../judging
 import ../main { play }
 import ./tabs { open_projector }
@@ -17,7 +16,7 @@ test "the projector is sent no word before it's judged, even as the teacher" {
   play(() => {
     room = new_classroom()
     tab = room.teacher.open_tab("/projector/{room.id}")
-    room.teacher.send(Server.desk.begin_round(room.id, 1))
+    start_round(room, 1)
     call_up(room, "amina")
     wait(3s)
     expect tab.texts(css(".stage h2")) == ["amina"] and not tab.received_text().contains("一")
@@ -73,7 +72,7 @@ test "the projector names a whole class, and then gives each verdict, without sc
     )
     room = large_class(count, pasted: line)
     set_size(room, 60)
-    room.teacher.send(Server.desk.begin_round(room.id, 1))
+    start_round(room, 1)
     (tab, names) = (open_projector(room), board_of(room).entrants.map(it => it.name))
     call_up(room, "amina")
     wait(3s)
@@ -96,7 +95,7 @@ test "the standings fill the projector, and never overflow it" {
     (count, least_height) = each((30, 16.0), (60, 12.0))
     room = large_class(count)
     set_size(room, 10)
-    room.teacher.send(Server.desk.begin_round(room.id, 1))
+    start_round(room, 1)
     tab = open_projector(room)
     for step in 0..3 {
       if step == 1 { call_up(room, "amina") }

@@ -1,8 +1,7 @@
 // The Rounds screen.
 import test_tabs { BrowserTab, css }
 import server/scenarios { wait }
-import ../appeals
-import ../classroom { new_classroom, play_round, write }
+import ../classroom { new_classroom, play_round, win_appeal, write }
 import ../main { play }
 
 with scenarios, test_tabs
@@ -21,8 +20,7 @@ test "the scoresheet has each word, and counts upheld appeals and makeups as rig
     play_round(room)
     play_round(room, missed_by: ["amina", "baraka"])
     play_round(room, missed_by: ["amina"])
-    room.chege.client.send(Server.appeals.file(room.id, 2, :variant_form, ""))
-    room.teacher.send(Server.appeals.decide(room.id, 2, true, ""))
+    win_appeal(room, room.chege, 2)
     write(room, "chege", :right)
     wait(3s)
 

@@ -4,7 +4,7 @@ import test_tabs { BrowserTab, css }
 import server/scenarios { wait }
 import ../account { signed_in }
 import ../bees
-import ../classroom { after_amina_misses, board_of, call_up, new_classroom, pupil }
+import ../classroom { after_amina_misses, board_of, call_up, new_classroom, pupil, start_round }
 import ../desk
 import ../main { play }
 import ../word_list { pick }
@@ -53,7 +53,7 @@ test "the page offers the seat to those who have finished, and asks first" {
     expect amina.has_text(css("main"), "You're the judge.")
     expect not amina.is_visible("Appeal") and not amina.is_visible("Change it to right")
 
-    room.teacher.send(Server.desk.begin_round(room.id, 2))
+    start_round(room, 2)
     for (name, verdict) in [("baraka", "Right"), ("chege", "Wrong")] {
       call_up(room, name)
       wait(3s)

@@ -6,7 +6,7 @@ import ../bees
 import ../classroom {
   after_three_rounds, board_of, call_up, class_of_five, empty_classroom, entered, hand_in,
   large_class, latest_of, listed, names_at_board, new_classroom, play_round, set_size, standings,
-  write,
+  start_round, win_appeal, write,
 }
 import ../desk
 import ../judging
@@ -114,7 +114,7 @@ test "the warning that words are short counts one for each group" {
   play(() => {
     room = large_class(30, pasted: "一, yi1")
     set_size(room, 10)
-    room.teacher.send(Server.desk.begin_round(room.id, 1))
+    start_round(room, 1)
     tab = room.teacher.open_tab("/bees/{room.id}")
     expect tab.has_text(css(".alert.warning"), "1 unused word left.")
     expect tab.count(css(".this-round .buttons button")) == 3
@@ -140,13 +140,11 @@ test "the teacher is asked before misses are forgiven, and can wait for an appea
     tab.click("Cancel")
     expect board_of(room).round == 1
 
-    room.amina.client.send(Server.appeals.file(room.id, 0, :misjudged, ""))
-    room.teacher.send(Server.appeals.decide(room.id, 0, true, ""))
+    win_appeal(room, room.amina, 0, ground: :misjudged)
     expect standings(room) == [:still_in, :out(1), :out(1)]
 
     // The round has a right answer now, so nothing is forgiven.
-    room.baraka.client.send(Server.appeals.file(room.id, 1, :misjudged, ""))
-    room.teacher.send(Server.appeals.decide(room.id, 1, true, ""))
+    win_appeal(room, room.baraka, 1, ground: :misjudged)
     wait(3s)
     tab.click("Begin round 2")
     expect tab.count(css("dialog")) == 0 and board_of(room).round == 2
@@ -175,8 +173,7 @@ test "the button beside a makeup word asks too, and goes on if the teacher agree
     play_round(room, missed_by: ["chege"])
     play_round(room)
     play_round(room, missed_by: ["amina", "baraka"])
-    room.chege.client.send(Server.appeals.file(room.id, 2, :misjudged, ""))
-    room.teacher.send(Server.appeals.decide(room.id, 2, true, ""))
+    win_appeal(room, room.chege, 2, ground: :misjudged)
     tab = room.teacher.open_tab("/bees/{room.id}")
     expect tab.is_visible("Call chege for a makeup word")
     tab.click("Begin round 4")
@@ -191,8 +188,7 @@ test "the button beside a makeup word asks too, and goes on if the teacher agree
 test "the teacher reads the makeup words that were listed, and the student rejoins" {
   play(() => {
     room = after_three_rounds()
-    room.chege.client.send(Server.appeals.file(room.id, 2, :variant_form, ""))
-    room.teacher.send(Server.appeals.decide(room.id, 2, true, ""))
+    win_appeal(room, room.chege, 2)
     kill()
     start([])
 
@@ -219,8 +215,7 @@ test "the teacher can begin the next round while a makeup word is owed" {
     room = new_classroom()
     play_round(room, missed_by: ["chege"])
     play_round(room)
-    room.chege.client.send(Server.appeals.file(room.id, 2, :variant_form, ""))
-    room.teacher.send(Server.appeals.decide(room.id, 2, true, ""))
+    win_appeal(room, room.chege, 2)
 
     tab = room.teacher.open_tab("/bees/{room.id}")
     expect tab.is_visible("Call chege for a makeup word")
@@ -236,8 +231,7 @@ test "the question before a withdrawal says how many makeup words are cancelled"
     play_round(room, missed_by: ["amina"])
     play_round(room)
     play_round(room)
-    room.amina.client.send(Server.appeals.file(room.id, 0, :misjudged, ""))
-    room.teacher.send(Server.appeals.decide(room.id, 0, true, ""))
+    win_appeal(room, room.amina, 0, ground: :misjudged)
     tab = room.teacher.open_tab("/bees/{room.id}")
     tab.click(in_row("Makeup for round 2", "Withdraw amina"))
     expect tab.has_text(css("dialog"), "2 makeup words will be cancelled.")
@@ -382,7 +376,7 @@ test "the title is shared after a round that everyone missed, with no word left"
 test "a student who was withdrawn doesn't share the title" {
   play(() => {
     room = new_classroom()
-    room.teacher.send(Server.desk.begin_round(room.id, 1))
+    start_round(room, 1)
     room.teacher.send(Server.desk.withdraw(room.id, room.baraka.id))
     for name in ["amina", "chege"] { write(room, name, :right) }
     tab = open_desk(room)

@@ -1,8 +1,7 @@
 // The Words screen.
 import test_tabs { css }
 import server/scenarios { wait }
-import ../classroom { deck_of, new_classroom, write }
-import ../desk
+import ../classroom { deck_of, new_classroom, start_round, write }
 import ../main { play }
 import ../packs
 
@@ -68,7 +67,7 @@ test "an ellipsis is kept as it's typed, and takes one square" {
     tab.click("Save")
     expect tab.texts(css(".deck .hanzi")) == typed and tab.is_visible("although")
 
-    room.teacher.send(Server.desk.begin_round(room.id, 1))
+    start_round(room, 1)
     tab.click("Live")
     for place, (name, squares) in [("amina", 6), ("baraka", 8), ("chege", 4)] {
       write(room, name, :right)
