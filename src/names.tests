@@ -2,13 +2,13 @@ import random { Rng }
 import server/scenarios
 import ./bees
 import ./board
+import ./chance { pick }
 import ./classroom { Pupil, call_up, empty_classroom, entered, hand_in, names_in }
 import ./desk
 import ./judging
 import ./main { play }
 import ./people { invited }
 import ./students
-import ./word_list { pick }
 
 with scenarios
 

@@ -1,5 +1,5 @@
 import random
-import ./word_list { pick }
+import ./chance { pick }
 
 // Each row has a syllable as it's typed, and as a dictionary prints it in tones 1 to 5.
 const syllables: [[Str]] = [

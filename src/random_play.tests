@@ -15,6 +15,7 @@ import ./contest_model { Event, paper_after, random_marks, random_size }
 import ./desk
 import ./judging
 import ./main { play }
+import ./screens/tabs { open_desk }
 import ./students
 import ./word { Characters, Word }
 import ./words
@@ -283,7 +284,7 @@ test "the teacher's page offers just the steps that the server allows" (seed: Pa
   set_time_limit(2m)
   play(() => {
     (room, late) = (new_classroom(pasted: ""), pupil("dalia"))
-    tab = room.teacher.open_tab("/bees/{room.id}")
+    tab = open_desk(room)
     var rng = random.new(u32(seed)), notes = Notes {}
     for _ in 0..3 { paste_words(room, edit notes, edit rng) }
     for _ in 0..60 {

@@ -1,4 +1,5 @@
 import random { Rng }
+import ./chance { pick }
 
 test "a list can be typed with either comma, or pasted from a spreadsheet" {
   expect parse("学校/學校, xue2xiao4, school\n\n水，shuǐ\r\n 走\tzou3\tto walk, to leave") == [
@@ -30,8 +31,6 @@ test "no part of a line is taken for another" {
   expect parse(each("水\t\twater", "水,,water", "学校\t學校\txue2xiao4\tschool")) fails e
     and e.message.starts_with("Line 1: Give the pinyin")
 }
-
-pub fn pick(edit rng: Rng, choices: [Str]) -> Text { Text(choices[rng.below(choices.size)]) }
 
 // Half of these are empty. A word processor puts a tab after its numbers.
 fn any_list_number(edit rng: Rng) -> Text {

@@ -3,9 +3,9 @@ import unicode
 import server/scenarios
 import ./account { signed_in }
 import ./bees
+import ./chance { pick }
 import ./classroom { call_up, deck_of, latest_of, new_classroom, start_round, write }
 import ./main { play }
-import ./word_list { pick }
 
 with scenarios
 

@@ -7,19 +7,20 @@ import ../classroom {
   win_appeal, write,
 }
 import ../main { play }
+import ./tabs { open_desk, open_live }
 
 with scenarios, test_tabs
 
 test "a student appeals, and is told which rounds they owe but not the words" {
   play(() => {
     room = after_three_rounds()
-    chege = room.chege.client.open_tab("/bees/{room.id}")
+    chege = open_live(room, room.chege)
     chege.click("Appeal")
     chege.type("Anything to add?", "I used the banker's form.")
     chege.click("Send appeal")
     expect chege.is_visible("Your appeal is with your teacher.") and not chege.is_visible("Appeal")
 
-    teacher = room.teacher.open_tab("/bees/{room.id}")
+    teacher = open_desk(room)
     expect teacher.is_visible("No champion can be named while an appeal is waiting.")
     teacher.click("Decide 1 appeal")
     expect teacher.is_visible("I used the banker's form.")

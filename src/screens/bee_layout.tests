@@ -9,6 +9,7 @@ import ../classroom {
 import ../desk
 import ../main { play }
 import ../people
+import ./tabs { open_desk, open_live }
 
 with scenarios, test_tabs
 
@@ -17,8 +18,8 @@ with scenarios, test_tabs
 test "a teacher renames a bee and deletes it, and a student who is watching is told" {
   play(() => {
     room = new_classroom()
-    tab = room.teacher.open_tab("/bees/{room.id}")
-    amina = room.amina.client.open_tab("/bees/{room.id}")
+    tab = open_desk(room)
+    amina = open_live(room, room.amina)
     tab.click("More")
     tab.click("Rename")
     tab.type("Name of this bee", "The final")
@@ -39,7 +40,7 @@ test "a new bee for the same class has everyone back in, but for those who left"
     room = new_classroom()
     play_round(room, missed_by: ["amina"])
     room.teacher.send(Server.people.set_disabled(room.chege.id, true))
-    tab = room.teacher.open_tab("/bees/{room.id}")
+    tab = open_desk(room)
     tab.click("More")
     tab.click("New bee with this class")
     tab.type("Name of the new bee", "Term 2")

@@ -9,6 +9,7 @@ import ../classroom {
 import ../main { play }
 import ../names { keeps_to_itself }
 import ../students
+import ./tabs { open_desk, open_live, open_projector }
 
 with scenarios, test_tabs
 
@@ -16,7 +17,7 @@ with scenarios, test_tabs
 
 fn expect_amina_and_baraka_shown(room: Classroom) {
   badge = "Joint champions: amina and baraka"
-  projector = room.teacher.open_tab("/projector/{room.id}")
+  projector = open_projector(room)
   expect projector.texts(css(".champions li")) == ["amina", "baraka"]
     and projector.is_visible(badge)
 
@@ -69,24 +70,23 @@ fn two_brians() -> (Classroom, Pupil, Pupil) {
 test "namesakes are numbered in their listed order, and latecomers change no number" {
   play(() => {
     (room, first, second) = two_brians()
-    judge = room.judge.client.open_tab("/bees/{room.id}")
+    judge = open_live(room, room.judge)
     expect judge.texts(css(".sheet strong")) == ["Brian Otieno (1)", "amina", "Brian Otieno (2)"]
     for mark in ["Brian Otieno (1) wrong", "amina right", "Brian Otieno (2) right"] {
       judge.click("Mark {mark}")
     }
 
     judge.click("Hand in the marks")
-    expect room.teacher.open_tab("/projector/{room.id}").texts(css(".gone strong"))
-      == ["Brian Otieno (1)"]
+    expect open_projector(room).texts(css(".gone strong")) == ["Brian Otieno (1)"]
 
-    phone = second.client.open_tab("/bees/{room.id}")
+    phone = open_live(room, second)
     phone.resize(360, 740)
     expect phone.is_visible("You're Brian Otieno (2) in this bee.")
     expect phone.is_visible("You're still in.") and not phone.received_text().contains("brian@")
     expect phone.texts(css(".face")) == ["a", "BO", "BO"]
-    expect room.amina.client.open_tab("/bees/{room.id}").count(css(".my-name")) == 0
+    expect open_live(room, room.amina).count(css(".my-name")) == 0
 
-    tab = room.teacher.open_tab("/bees/{room.id}")
+    tab = open_desk(room)
     tab.click("End and share the title")
     expect tab.texts(css("dialog p"))[0].starts_with("amina and Brian Otieno (2) will be joint")
     tab.click("Cancel")
@@ -119,14 +119,8 @@ fn all_screens(one: Str, other: Str) -> List<Text> {
   (winner, loser) = (entered(room, "one", one), entered(room, "other", other))
   room.teacher.send(Server.students.enter(room.id, [room.amina.id]))
   start_round(room, 1)
-  (names, live) = (names_in(room), "/bees/{room.id}")
-  tab = room.teacher.open_tab(live)
-  tabs = [
-    tab,
-    room.teacher.open_tab("/projector/{room.id}"),
-    room.judge.client.open_tab(live),
-    winner.client.open_tab(live),
-  ]
+  (names, tab) = (names_in(room), open_desk(room))
+  tabs = [tab, open_projector(room), open_live(room, room.judge), open_live(room, winner)]
 
   var seen = List<Text>()
   ask(tab, "Withdraw {names[0]}", "Cancel", edit seen)
@@ -138,7 +132,7 @@ fn all_screens(one: Str, other: Str) -> List<Text> {
   winner.client.send(Server.appeals.file(room.id, 0, :other, ""))
   tab.click("Rounds")
   look_at(tabs, edit seen)
-  tab.visit("{live}/appeals")
+  tab.visit("/bees/{room.id}/appeals")
   ask(tab, "Uphold {names[0]}'s appeal", "Uphold it", edit seen)
   tab.click("Live")
   ask(tab, "End and share the title", "Cancel", edit seen)
@@ -149,7 +143,7 @@ fn all_screens(one: Str, other: Str) -> List<Text> {
   tab.click("Students")
   ask(tab, "Make {names[1]} the judge", "Make them the judge", edit seen)
   tab.click("Live")
-  tabs_left = [tab, tabs[1], tabs[3], loser.client.open_tab(live), room.amina.client.open_tab("/")]
+  tabs_left = [tab, tabs[1], tabs[3], open_live(room, loser), room.amina.client.open_tab("/")]
   look_at(tabs_left, edit seen)
   ask(tab, "Name {names[0]} the champion", "End the bee", edit seen)
   look_at(tabs_left, edit seen)

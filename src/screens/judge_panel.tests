@@ -3,14 +3,15 @@ import random
 import test_tabs { BrowserTab, css }
 import server/scenarios { wait }
 import ../appeals
+import ../chance { pick }
 import ../classroom {
   Classroom, answer_id, board_of, call_up, class_of_five, hand_in, large_class, latest_of,
   names_at_board, new_classroom, set_size, standings, start_round, verdicts, with_amina_at_board,
 }
 import ../desk
 import ../main { play }
-import ../word_list { pick }
 import ./bad_connection { Seed, pause, press_if_able, trouble_network }
+import ./tabs { open_live }
 
 with scenarios, test_tabs
 
@@ -19,8 +20,7 @@ with scenarios, test_tabs
 test "the judge sees the answer first, and the class sees it once it's judged" {
   play(() => {
     room = new_classroom()
-    (judge, amina) =
-      (room.judge.client.open_tab("/bees/{room.id}"), room.amina.client.open_tab("/bees/{room.id}"))
+    (judge, amina) = (open_live(room, room.judge), open_live(room, room.amina))
     start_round(room, 1)
     call_up(room, "amina")
     wait(3s)
@@ -43,7 +43,7 @@ test "the judge sees the answer first, and the class sees it once it's judged" {
 test "a verdict is recorded once, whatever the network does" {
   play(() => {
     room = with_amina_at_board()
-    tab = room.judge.client.open_tab("/bees/{room.id}")
+    tab = open_live(room, room.judge)
     tab.set_network(each(:lost_request(1), :lost_reply(1), :repeat(5s)))
     tab.click("Right")
     wait(45s)
@@ -54,7 +54,7 @@ test "a verdict is recorded once, whatever the network does" {
 test "a verdict that arrives after its word was swapped isn't applied to the new word" {
   play(() => {
     room = with_amina_at_board()
-    tab = room.judge.client.open_tab("/bees/{room.id}")
+    tab = open_live(room, room.judge)
     tab.set_network(:late_request(2s))
     tab.click("Wrong")
     room.teacher.send(Server.desk.swap_word(room.id, answer_id(room)))
@@ -74,7 +74,7 @@ test "the judge marks each writer, changes their mind, and hands the marks in" {
   play(() => {
     (room, _, _) = class_of_five(3)
     call_up(room, "amina")
-    tab = room.judge.client.open_tab("/bees/{room.id}")
+    tab = open_live(room, room.judge)
     expect tab.texts(css(".square")) == ["一"] and marks_shown(tab) == ["amina", "baraka", "chege"]
     for label in ["Mark amina wrong", "Mark baraka wrong", "Mark amina right"] { tab.click(label) }
     expect tab.is_visible("1 right, 1 wrong, 1 still to mark")
@@ -98,7 +98,7 @@ test "a withdrawal keeps the judge's other marks, and a swap clears them" {
   play(() => {
     (room, dalia, _) = class_of_five(4)
     call_up(room, "amina")
-    tab = room.judge.client.open_tab("/bees/{room.id}")
+    tab = open_live(room, room.judge)
     for label in ["Mark amina right", "Mark baraka wrong", "Mark dalia right"] { tab.click(label) }
     room.teacher.send(Server.desk.withdraw(room.id, dalia.id))
     wait(3s)
@@ -127,7 +127,7 @@ test "the judge can correct each of a group's verdicts that hasn't been appealed
     call_up(room, "amina")
     hand_in(room, missed_by: ["baraka", "chege"])
     room.chege.client.send(Server.appeals.file(room.id, 2, :misjudged, ""))
-    tab = room.judge.client.open_tab("/bees/{room.id}")
+    tab = open_live(room, room.judge)
     tab.click("Correct a mark")
     expect tab.texts(css(".corrections button"))
       == ["Change amina to wrong", "Change baraka to right"]
@@ -144,7 +144,7 @@ test "on a phone, a group of 30 has large buttons, and the answer stays in sight
     set_size(room, 30)
     start_round(room, 1)
     call_up(room, "amina")
-    tab = room.judge.client.open_tab("/bees/{room.id}")
+    tab = open_live(room, room.judge)
     tab.resize(360, 740)
     expect tab.bounding_boxes(css(".sheet button"))
       .all(it => it.width >= 44.0 and it.height >= 44.0)
@@ -167,7 +167,7 @@ test "on a phone, a group of 30 has large buttons, and the answer stays in sight
 // marks right, right and wrong.
 fn handed_in_offline() -> (Classroom, BrowserTab) {
   room = with_amina_at_board(size: 3)
-  tab = room.judge.client.open_tab("/bees/{room.id}")
+  tab = open_live(room, room.judge)
   tab.set_network(:offline)
   for label in ["Mark amina right", "Mark baraka right", "Mark chege wrong", "Hand in the marks"] {
     tab.click(label)
@@ -252,7 +252,7 @@ test "the marks that are saved are the last that the judge's sheet showed" (seed
     set_size(room, 3)
     start_round(room, 1)
     call_up(room, "amina")
-    tab = room.judge.client.open_tab("/bees/{room.id}")
+    tab = open_live(room, room.judge)
     for name in names { tab.click("Mark {name} right") }
     trouble_network(edit rng, tab)
     tab.click("Hand in the marks")

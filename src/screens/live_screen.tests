@@ -6,6 +6,7 @@ import ../classroom {
   call_up, class_of_five, hand_in, new_classroom, play_round, start_round, write,
 }
 import ../main { play }
+import ./tabs { open_live }
 
 with scenarios, test_tabs
 
@@ -14,7 +15,7 @@ test "a student follows who remains, and is told when everyone has missed" {
     room = new_classroom()
     play_round(room, missed_by: ["baraka"])
     play_round(room, missed_by: ["amina", "chege"])
-    tab = room.baraka.client.open_tab("/bees/{room.id}")
+    tab = open_live(room, room.baraka)
     expect tab.is_visible("Round 2 · 2 of 3 left") and tab.is_visible("You went out in round 1.")
     expect tab.texts(css(".standings h2")) == ["Still in (2)", "Out (1)"]
     expect tab.texts(css(".remaining strong")) == ["amina", "chege"]
@@ -30,7 +31,7 @@ test "the standings show who is at the board, at risk, or appealing" {
     for name in ["amina", "chege"] { write(room, name, :wrong) }
     room.chege.client.send(Server.appeals.file(room.id, 1, :other, ""))
     call_up(room, "baraka")
-    tab = room.amina.client.open_tab("/bees/{room.id}")
+    tab = open_live(room, room.amina)
     expect tab.texts(css(".remaining small")) == ["Missed, at risk", "At the board", "Appealing"]
   })
 }
@@ -38,7 +39,7 @@ test "the standings show who is at the board, at risk, or appealing" {
 test "each writer is told that it's their turn, and the word is shown once" {
   play(() => {
     (room, dalia, _) = class_of_five(2)
-    phones = [room.amina, room.chege, dalia].map(it => it.client.open_tab("/bees/{room.id}"))
+    phones = [room.amina, room.chege, dalia].map(it => open_live(room, it))
     call_up(room, "chege")
     wait(3s)
     expect phones.map(it => it.is_visible("It's your turn. Go to the board, and listen."))

@@ -8,14 +8,14 @@ import ../classroom {
 }
 import ../judging
 import ../main { play }
-import ./tabs { open_projector }
+import ./tabs { open_desk, open_projector }
 
 with scenarios, test_tabs
 
 test "the projector is sent no word before it's judged, even as the teacher" {
   play(() => {
     room = new_classroom()
-    tab = room.teacher.open_tab("/projector/{room.id}")
+    tab = open_projector(room)
     start_round(room, 1)
     call_up(room, "amina")
     wait(3s)
@@ -32,7 +32,7 @@ test "the class is told why the last student in isn't the champion yet" {
   play(() => {
     room = new_classroom()
     play_round(room, missed_by: ["baraka", "chege"])
-    tab = room.teacher.open_tab("/projector/{room.id}")
+    tab = open_projector(room)
     expect tab.is_visible("amina is the last one in. Any appeals?")
     room.chege.client.send(Server.appeals.file(room.id, 2, :other, ""))
     wait(3s)
@@ -119,7 +119,7 @@ test "the projector names a whole class as joint champions, without scrolling" {
     room = large_class(count)
     set_size(room, 60)
     play_round(room)
-    (phone, entrants) = (room.teacher.open_tab("/bees/{room.id}"), board_of(room).entrants)
+    (phone, entrants) = (open_desk(room), board_of(room).entrants)
     phone.resize(360, 740)
     phone.click("End and share the title")
     expect entrants.all(it => phone.has_text(css("dialog"), it.name))

@@ -4,11 +4,12 @@ import test_tabs { BrowserTab, css }
 import server/scenarios { wait }
 import ../account { signed_in }
 import ../bees
+import ../chance { pick }
 import ../classroom { after_amina_misses, board_of, call_up, new_classroom, pupil, start_round }
 import ../desk
 import ../main { play }
-import ../word_list { pick }
 import ./bad_connection { Seed, pause, press_if_able, trouble_network }
+import ./tabs { open_live }
 
 with scenarios, test_tabs
 
@@ -35,7 +36,7 @@ test "the page offers the seat to those who have finished, and asks first" {
   play(() => {
     room = after_amina_misses()
     tab = room.teacher.open_tab("/bees/{room.id}/students")
-    amina = room.amina.client.open_tab("/bees/{room.id}")
+    amina = open_live(room, room.amina)
     expect tab.count(css(".entered button")) == 1 and amina.is_visible("Appeal")
     tab.click("Make amina the judge")
     expect tab.has_text(
@@ -76,6 +77,11 @@ test "the page offers the seat to those who have finished, and asks first" {
 
 // ## Ticking
 
+fn open_new_bee() -> BrowserTab {
+  teacher = signed_in("admin")
+  teacher.open_tab("/bees/{teacher.send(Server.bees.create("Form 2"))}/students")
+}
+
 fn search_for(tab: BrowserTab, name: Str) {
   tab.type("Search", name)
   wait(1s)
@@ -84,8 +90,7 @@ fn search_for(tab: BrowserTab, name: Str) {
 test "a tick stays while a search hides it, and is entered with the rest" {
   play(() => {
     for name in ["amina", "baraka", "chege", "dalia"] { _ = pupil(name) }
-    teacher = signed_in("admin")
-    tab = teacher.open_tab("/bees/{teacher.send(Server.bees.create("Form 2"))}/students")
+    tab = open_new_bee()
     for name in ["amina", "chege"] {
       search_for(tab, name)
       expect tab.count(css("tbody tr")) == 1
@@ -116,8 +121,7 @@ test "a tick stays while a search hides it, and is entered with the rest" {
 test "a run of students, or all of them on every page, can be ticked at once" {
   play(() => {
     for number in 10..37 { _ = pupil("s{number}") }
-    teacher = signed_in("admin")
-    tab = teacher.open_tab("/bees/{teacher.send(Server.bees.create("Form 2"))}/students")
+    tab = open_new_bee()
     tab.click("Select s11")
     tab.key_down("shift")
     tab.click("Select s14")
@@ -137,8 +141,7 @@ test "a run of students, or all of them on every page, can be ticked at once" {
 test "a student who is ticked while others are being entered stays ticked" {
   play(() => {
     for name in ["amina", "baraka"] { _ = pupil(name) }
-    teacher = signed_in("admin")
-    tab = teacher.open_tab("/bees/{teacher.send(Server.bees.create("Form 2"))}/students")
+    tab = open_new_bee()
     tab.set_network(:offline)
     for label in ["Select amina", "Enter ticked students", "Select baraka"] { tab.click(label) }
     tab.set_network(:ok)

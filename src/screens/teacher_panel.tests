@@ -12,14 +12,14 @@ import ../desk
 import ../judging
 import ../main { play }
 import ../students
-import ./tabs { open_desk }
+import ./tabs { open_desk, open_live }
 
 with scenarios, test_tabs
 
 test "a new bee tells its teacher what it still needs" {
   play(() => {
     room = new_classroom(pasted: "")
-    tab = room.teacher.open_tab("/bees/{room.id}")
+    tab = open_desk(room)
     expect tab.texts(css(".checklist .done a")) == ["Enter the students", "Choose a judge"]
     expect tab.is_visible("Add some words first.") and not tab.is_visible("Begin round 1")
     expect room.teacher.send(Server.desk.begin_round(room.id, 1)) fails e
@@ -34,8 +34,7 @@ test "a new bee tells its teacher what it still needs" {
 test "a teacher runs a bee from its first round to its champion" {
   play(() => {
     room = new_classroom()
-    (tab, judge) =
-      (room.teacher.open_tab("/bees/{room.id}"), room.judge.client.open_tab("/bees/{room.id}"))
+    (tab, judge) = (open_desk(room), open_live(room, room.judge))
     tab.click("Begin round 1")
     expect tab.texts(css(".this-round strong, .this-round .hanzi"))
       == ["amina", "一", "baraka", "二", "chege", "三"]
@@ -74,7 +73,7 @@ fn type_size(tab: BrowserTab, size: Int) {
 test "the teacher sets the size, and calls any group with the word that's listed" {
   play(() => {
     (room, _, _) = class_of_five(1)
-    tab = room.teacher.open_tab("/bees/{room.id}")
+    tab = open_desk(room)
     expect tab.value("Writers at a time") == "1"
     for size in [0, 61] {
       type_size(tab, size)
@@ -101,7 +100,7 @@ test "the teacher sets the size, and calls any group with the word that's listed
 test "before round 1, a bee needs a word for each group" {
   play(() => {
     room = new_classroom(pasted: "一, yi1")
-    tab = room.teacher.open_tab("/bees/{room.id}")
+    tab = open_desk(room)
     type_size(tab, 2)
     expect tab.count(css(".checklist .done")) == 2
     type_size(tab, 3)
@@ -115,7 +114,7 @@ test "the warning that words are short counts one for each group" {
     room = large_class(30, pasted: "一, yi1")
     set_size(room, 10)
     start_round(room, 1)
-    tab = room.teacher.open_tab("/bees/{room.id}")
+    tab = open_desk(room)
     expect tab.has_text(css(".alert.warning"), "1 unused word left.")
     expect tab.count(css(".this-round .buttons button")) == 3
     expect tab.count(css(".this-round .buttons button:enabled")) == 1
@@ -134,7 +133,7 @@ test "the teacher is asked before misses are forgiven, and can wait for an appea
   play(() => {
     room = new_classroom()
     play_round(room, missed_by: ["amina", "baraka", "chege"])
-    tab = room.teacher.open_tab("/bees/{room.id}")
+    tab = open_desk(room)
     tab.click("Begin round 2")
     expect tab.has_text(css("dialog"), "Nobody can appeal round 1 afterward.")
     tab.click("Cancel")
@@ -159,7 +158,7 @@ test "the teacher is asked before the misses of every group are forgiven" {
       hand_in(room, missed_by: ["amina", "baraka", "chege", "dalia", "eshe"])
     }
 
-    tab = room.teacher.open_tab("/bees/{room.id}")
+    tab = open_desk(room)
     tab.click("Begin round 2")
     expect tab.has_text(css("dialog"), "Nobody can appeal round 1 afterward.")
     tab.click("Forgive and begin")
@@ -174,7 +173,7 @@ test "the button beside a makeup word asks too, and goes on if the teacher agree
     play_round(room)
     play_round(room, missed_by: ["amina", "baraka"])
     win_appeal(room, room.chege, 2, ground: :misjudged)
-    tab = room.teacher.open_tab("/bees/{room.id}")
+    tab = open_desk(room)
     expect tab.is_visible("Call chege for a makeup word")
     tab.click("Begin round 4")
     expect tab.has_text(css("dialog"), "Nobody can appeal round 3 afterward.")
@@ -192,7 +191,7 @@ test "the teacher reads the makeup words that were listed, and the student rejoi
     kill()
     start([])
 
-    tab = room.teacher.open_tab("/bees/{room.id}")
+    tab = open_desk(room)
     expect tab.texts(css(".makeups .hanzi")) == ["八", "九"]
       and tab.is_disabled("Call chege for round 3")
     expect tab.is_visible("Call chege for a makeup word")
@@ -217,7 +216,7 @@ test "the teacher can begin the next round while a makeup word is owed" {
     play_round(room)
     win_appeal(room, room.chege, 2)
 
-    tab = room.teacher.open_tab("/bees/{room.id}")
+    tab = open_desk(room)
     expect tab.is_visible("Call chege for a makeup word")
     tab.click("Begin round 3")
     expect tab.texts(css(".this-round strong")) == ["amina", "baraka"]
@@ -232,7 +231,7 @@ test "the question before a withdrawal says how many makeup words are cancelled"
     play_round(room)
     play_round(room)
     win_appeal(room, room.amina, 0, ground: :misjudged)
-    tab = room.teacher.open_tab("/bees/{room.id}")
+    tab = open_desk(room)
     tab.click(in_row("Makeup for round 2", "Withdraw amina"))
     expect tab.has_text(css("dialog"), "2 makeup words will be cancelled.")
     tab.click("Cancel")
@@ -407,7 +406,7 @@ test "a saved name that ends in U+202E doesn't turn the teacher's question backw
     _ = entered(room, "zuri", "Zuri\u{202e}")
     room.teacher.send(Server.students.enter(room.id, [room.amina.id, room.baraka.id]))
     play_round(room)
-    tab = room.teacher.open_tab("/bees/{room.id}")
+    tab = open_desk(room)
     tab.click("End and share the title")
     expect tab.texts(css("dialog p")) == [
       "Zuri, amina and baraka will be joint champions. This ends the bee, and nobody can appeal afterward. Ask for any last appeals first.",
