@@ -1,5 +1,7 @@
 import server/scenarios
-import ./classroom { all_sent_to, call_up, class_of_five, hand_in, listed, standings, verdicts }
+import ./classroom {
+  all_sent_to, call_up, class_of_five, hand_in, listed, play_word, standings, verdicts,
+}
 import ./desk
 import ./judging
 import ./main { play }
@@ -28,13 +30,11 @@ test "each group has one word, which the class sees once it's judged" {
 test "it's the round, and not the group, that decides whether everyone missed" {
   play(() => {
     (room, _, _) = class_of_five(3)
-    call_up(room, "amina")
-    hand_in(room, missed_by: ["amina", "baraka", "chege"])
+    play_word(room, "amina", missed_by: ["amina", "baraka", "chege"])
     expect standings(room) == [:at_risk, :at_risk, :at_risk, :still_in, :still_in]
 
     is_eshe_right = each(false, true)
-    call_up(room, "dalia")
-    hand_in(room, missed_by: if is_eshe_right { ["dalia"] } else { ["dalia", "eshe"] })
+    play_word(room, "dalia", missed_by: if is_eshe_right { ["dalia"] } else { ["dalia", "eshe"] })
     expect standings(room)[..4].all(it => it == if is_eshe_right { :out(1) } else { :still_in })
     expect standings(room)[4] is :still_in
     expect room.teacher.send(Server.desk.plan(room.id)).everyone_missed == not is_eshe_right

@@ -4,7 +4,7 @@ import server/scenarios { TestClient }
 import ./appeals
 import ./appeals
 import ./bees
-import ./board { Attempt, Board }
+import ./board { Board }
 import ./contest { Ground, GroupSize, Mark, Standing, Verdict }
 import ./desk { Waiting }
 import ./judging
@@ -54,13 +54,6 @@ pub fn new_classroom(pasted: Str = numbers) -> Classroom {
 }
 
 pub fn board_of(room: Classroom) -> Board { room.amina.client.send(Server.board.now(room.id)) }
-
-// The latest verdict, if it's still fresh, in a bee whose students write alone.
-pub fn latest_of(room: Classroom) -> Attempt? {
-  latest = board_of(room).latest
-  expect latest.size <= 1
-  copy latest.first()
-}
 
 pub fn names_in(room: Classroom) -> List<Text> {
   room.teacher.send(Server.board.now(room.id)).entrants.map(it => it.name)
@@ -116,9 +109,10 @@ pub fn all_marked(room: Classroom, verdict: Verdict) -> List<Mark> {
   answer.writers.map(it => Mark { student_id: it.student_id, verdict })
 }
 
-pub fn write(room: Classroom, name: Str, verdict: Verdict) {
+// Calls a student and their group, and marks them all right but the students in `missed_by`.
+pub fn play_word(room: Classroom, name: Str, missed_by: [Str] = []) {
   call_up(room, name)
-  room.judge.client.send(Server.judging.record(room.id, answer_id(room), all_marked(room, verdict)))
+  hand_in(room, missed_by: missed_by)
 }
 
 // Plays a whole round, in which everyone is right but the students in `missed_by`.
@@ -126,8 +120,7 @@ pub fn play_round(room: Classroom, missed_by: [Str] = []) {
   start_round(room, board_of(room).round + 1)
   for due in room.teacher.send(Server.desk.plan(room.id)).queue {
     if due.is_makeup { continue }
-    call_up(room, due.writers[0].name)
-    hand_in(room, missed_by: missed_by)
+    play_word(room, due.writers[0].name, missed_by: missed_by)
   }
 }
 
@@ -196,9 +189,9 @@ pub fn with_amina_at_board(size: GroupSize = 1) -> Classroom {
 pub fn after_amina_misses() -> Classroom {
   room = new_classroom()
   start_round(room, 1)
-  write(room, "baraka", :right)
-  write(room, "chege", :right)
-  write(room, "amina", :wrong)
+  play_word(room, "baraka")
+  play_word(room, "chege")
+  play_word(room, "amina", missed_by: ["amina"])
   room
 }
 

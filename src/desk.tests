@@ -3,8 +3,8 @@ import ./account { signed_in }
 import ./appeals
 import ./classroom {
   all_marked, answer_id, board_of, call_up, class_of_five, hand_in, listed, names_at_board,
-  new_classroom, play_round, pupil, set_size, share, standings, start_round, win_appeal,
-  with_amina_at_board, write,
+  new_classroom, play_round, play_word, pupil, set_size, share, standings, start_round, win_appeal,
+  with_amina_at_board,
 }
 import ./judging
 import ./main { play }
@@ -70,8 +70,7 @@ test "only the teacher runs the bee, and only the judge records a verdict" {
 test "makeup words come first, and each is written alone" {
   play(() => {
     (room, dalia, eshe) = class_of_five(5)
-    call_up(room, "amina")
-    hand_in(room, missed_by: ["dalia", "eshe"])
+    play_word(room, "amina", missed_by: ["dalia", "eshe"])
     play_round(room)
     for (student, index) in [(dalia, 3), (eshe, 4)] { win_appeal(room, student, index) }
 
@@ -110,8 +109,7 @@ test "only the teacher sets the size, from 1 to 60, and only until the end" {
       expect room.teacher.post("/_calls/desk/set_group_size", body).status() == status
     }
 
-    call_up(room, "amina")
-    hand_in(room, missed_by: ["amina", "baraka", "chege", "dalia"])
+    play_word(room, "amina", missed_by: ["amina", "baraka", "chege", "dalia"])
     room.teacher.send(Server.desk.name_champion(room.id, eshe.id))
     expect set_size(room, 4) fails e and e.message.starts_with("This bee is over.")
     next_id = room.teacher.send(Server.students.rematch(room.id, "Term 2"))
@@ -162,7 +160,7 @@ test "only the bee's teacher shares the title, and only between rounds" {
       and e.message == "The title can't be shared before round 1."
 
     start_round(room, 1)
-    for name in ["amina", "baraka"] { write(room, name, :right) }
+    for name in ["amina", "baraka"] { play_word(room, name) }
     too_soon = "The title can't be shared until round 1 is over."
     expect share(room, everyone) fails e and e.message == too_soon
     call_up(room, "chege")

@@ -2,9 +2,8 @@ import server/scenarios
 import ./account { signed_in }
 import ./appeals
 import ./classroom {
-  Classroom, all_marked, all_sent_to, answer_id, call_up, class_of_five, hand_in, latest_of,
-  names_at_board, new_classroom, pupil, standings, start_round, verdicts, with_amina_at_board,
-  write,
+  Classroom, all_marked, all_sent_to, answer_id, board_of, call_up, class_of_five, names_at_board,
+  new_classroom, play_word, pupil, standings, start_round, verdicts, with_amina_at_board,
 }
 import ./desk
 import ./main { play }
@@ -55,8 +54,7 @@ test "marks are refused unless there's one for each writer now, for the word now
 test "an appeal locks only its own verdict, and a stand-in judge locks them all" {
   play(() => {
     (room, _, eshe) = class_of_five(5)
-    call_up(room, "amina")
-    hand_in(room, missed_by: ["chege", "dalia", "eshe"])
+    play_word(room, "amina", missed_by: ["chege", "dalia", "eshe"])
     room.chege.client.send(Server.appeals.file(room.id, 2, :misjudged, ""))
     too_late = "It's too late to correct that verdict."
     expect room.judge.client.send(Server.judging.correct(room.id, 2, :right)) fails e
@@ -99,7 +97,7 @@ test "a judge who is made a teacher can't judge until they're a student again" {
 
     admin.send(Server.people.set_role(room.judge.id, :student))
     room.judge.client.send(verdict)
-    expect latest_of(room)?.is_right == true
+    expect verdicts(room) == ["amina 一 right"]
   })
 }
 
@@ -107,13 +105,14 @@ test "a verdict is saved once, even if the server crashes or its disk fails" {
   play(() => {
     room = new_classroom()
     start_round(room, 1)
-    write(room, "amina", :right)
+    play_word(room, "amina")
     call_up(room, "baraka")
     verdict = Server.judging.record(room.id, answer_id(room), all_marked(room, :wrong))
     same_call = room.judge.client.with_header("idempotency-key", "baraka")
     _ = simulate(() => same_call.post_call(verdict))
     same_call.send(verdict)
-    expect latest_of(room)?.index == 1 and standings(room) == [:still_in, :out(1), :still_in]
+    expect board_of(room).latest.map(it => it.index) == [1]
+    expect standings(room) == [:still_in, :out(1), :still_in]
   })
 }
 

@@ -6,8 +6,8 @@ import tasks
 import server/scenarios { Reply, set_disk_fault, wait }
 import ./appeals
 import ./classroom {
-  after_three_rounds, all_marked, answer_id, board_of, call_up, class_of_five, hand_in, latest_of,
-  names_at_board, new_classroom, play_round, pupil, standings, start_round, verdicts,
+  after_three_rounds, all_marked, answer_id, board_of, call_up, class_of_five, names_at_board,
+  new_classroom, play_round, play_word, pupil, standings, start_round, verdicts,
   with_amina_at_board,
 }
 import ./contest { Verdict }
@@ -107,9 +107,8 @@ test "a correction or an appeal of that verdict is accepted, and never both" (le
       () => room.judge.client.post_call(Server.judging.correct(room.id, 2, :right)),
       () => room.chege.client.post_call(Server.appeals.file(room.id, 2, :misjudged, "")),
     )
-    latest = latest_of(room) else panic("the verdict is still fresh")
-    expect is_corrected != is_appealed
-    expect latest.is_right == is_corrected and (latest.appeal == :pending) == is_appealed
+    latest = board_of(room).latest.map(it => (it.is_right, it.appeal == :pending))
+    expect is_corrected != is_appealed and latest == [(is_corrected, is_appealed)]
   })
 }
 
@@ -158,7 +157,7 @@ test "a verdict or a swap of that word is accepted, and never both" (lead: Lead)
       () => room.teacher.post_call(Server.desk.swap_word(room.id, word_id)),
     )
     expect is_judged != is_swapped
-    expect latest_of(room)?.word.characters == if is_judged { "一" } else { none }
+    expect verdicts(room) == if is_judged { ["amina 一 wrong"] } else { [] }
     expect room.teacher.send(Server.desk.plan(room.id)).words_left == if is_judged { 9 } else { 8 }
   })
 }
@@ -211,8 +210,7 @@ test "a call that races a new size brings the group that was named, or nobody" (
 test "an appeal and a correction of another writer's verdict are both saved" (lead: Lead) {
   play(() => {
     (room, _, _) = class_of_five(3)
-    call_up(room, "amina")
-    hand_in(room, missed_by: ["baraka", "chege"])
+    play_word(room, "amina", missed_by: ["baraka", "chege"])
     expect race(
       lead,
       () => room.judge.client.post_call(Server.judging.correct(room.id, 1, :right)),

@@ -4,7 +4,7 @@ import ./bees
 import ./board
 import ./classroom {
   Classroom, Pupil, after_amina_misses, all_marked, answer_id, board_of, call_up, new_classroom,
-  play_round, pupil, standings, start_round, write,
+  play_round, play_word, pupil, standings, start_round,
 }
 import ./desk
 import ./judging
@@ -70,7 +70,7 @@ test "a contestant who is out can judge, and that ends their contest for good" {
     verdict = Server.judging.record(room.id, answer_id(room), all_marked(room, :right))
     expect room.judge.client.send(verdict) fails e and e.kind is :not_found
     amina.send(verdict)
-    write(stood_in, "chege", :wrong)
+    play_word(stood_in, "chege", missed_by: ["chege"])
 
     _ = judged_by(room, room.judge)
     kill()
@@ -106,9 +106,9 @@ test "a contestant who is withdrawn can judge, and one who is only at risk can't
     start_round(room, 1)
     room.teacher.send(Server.desk.withdraw(room.id, room.chege.id))
     stood_in = judged_by(room, room.chege)
-    write(stood_in, "amina", :wrong)
+    play_word(stood_in, "amina", missed_by: ["amina"])
     expect judged_by(room, room.amina) fails e and e.message.contains("they're competing")
-    write(stood_in, "baraka", :right)
+    play_word(stood_in, "baraka")
     expect standings(room) == [:out(1), :still_in, :withdrawn]
   })
 }

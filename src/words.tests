@@ -4,7 +4,7 @@ import server/scenarios
 import ./account { signed_in }
 import ./bees
 import ./chance { pick }
-import ./classroom { call_up, deck_of, latest_of, new_classroom, start_round, write }
+import ./classroom { board_of, call_up, deck_of, new_classroom, play_word, start_round, verdicts }
 import ./main { play }
 
 with scenarios
@@ -27,8 +27,8 @@ test "the class isn't shown an unused word as another word's accepted form" {
       pasted: "学校/學校, xue2xiao4\n學校, xue2xiao4\n学\u{200b}校, xue2xiao4\n水, shui3"
     )
     start_round(room, 1)
-    write(room, "amina", :right)
-    expect latest_of(room)?.word.variants == "學校"
+    play_word(room, "amina")
+    expect board_of(room).latest.map(it => it.word.variants) == ["學校"]
     expect deck_of(room).map(it => it.word.characters) == ["水"]
   })
 }
@@ -38,8 +38,8 @@ test "the class isn't shown an unused word that was pasted again with marks arou
     room =
       new_classroom(pasted: "学校, xue2xiao4\n2. 学校, xue2xiao4\n学校。, xue2xiao4\n水, shui3")
     start_round(room, 1)
-    write(room, "amina", :right)
-    expect latest_of(room)?.word.characters == "学校"
+    play_word(room, "amina")
+    expect verdicts(room) == ["amina 学校 right"]
     expect deck_of(room).map(it => it.word.characters) == ["水"]
   })
 }

@@ -3,8 +3,7 @@ import test_tabs { css }
 import server/scenarios { wait }
 import ../appeals
 import ../classroom {
-  after_three_rounds, call_up, class_of_five, hand_in, new_classroom, play_round, standings,
-  win_appeal, write,
+  after_three_rounds, class_of_five, new_classroom, play_round, play_word, standings, win_appeal,
 }
 import ../main { play }
 import ./tabs { open_desk, open_live }
@@ -61,7 +60,7 @@ test "a student who wins two appeals has what they owe listed once" {
   play(() => {
     room = after_three_rounds()
     win_appeal(room, room.chege, 2)
-    write(room, "chege", :wrong)
+    play_word(room, "chege", missed_by: ["chege"])
     win_appeal(room, room.chege, 7, ground: :misjudged)
     tab = room.chege.client.open_tab("/bees/{room.id}/appeals")
     expect tab.texts(css(".case hgroup p")) == ["Makeup for round 2", "Round 1"]
@@ -73,8 +72,7 @@ test "beside an appeal, the teacher sees who else is marked wrong on that word" 
   play(() => {
     (room, dalia, _) = class_of_five(4)
     for name in ["amina", "eshe"] {
-      call_up(room, name)
-      hand_in(room, missed_by: ["amina", "chege", "dalia", "eshe"])
+      play_word(room, name, missed_by: ["amina", "chege", "dalia", "eshe"])
     }
 
     room.chege.client.send(Server.appeals.file(room.id, 2, :variant_form, ""))

@@ -3,7 +3,7 @@ import test_tabs { css }
 import server/scenarios { wait }
 import ../bees
 import ../classroom {
-  board_of, call_up, empty_classroom, entered, hand_in, large_class, new_classroom, play_round,
+  board_of, empty_classroom, entered, large_class, new_classroom, play_round, play_word,
   start_round,
 }
 import ../desk
@@ -80,8 +80,7 @@ test "the badge doesn't push a champion's number off a phone" {
     (room, name) = (empty_classroom(), "Brian Otieno Odhiambo Wekesa Cheruiyot")
     (winner, _) = (entered(room, "one", name), entered(room, "other", name))
     start_round(room, 1)
-    call_up(room, "{name} (1)")
-    hand_in(room, missed_by: ["{name} (2)"[..]])
+    play_word(room, "{name} (1)", missed_by: ["{name} (2)"[..]])
     room.teacher.send(Server.desk.name_champion(room.id, winner.id))
     tab = winner.client.open_tab(each("/", "/bees/{room.id}"))
     tab.resize(360, 740)

@@ -4,7 +4,7 @@ import server/scenarios { kill, start, wait }
 import ../appeals
 import ../classroom {
   Classroom, Pupil, call_up, empty_classroom, entered, hand_in, names_in, new_classroom, play_round,
-  share, start_round,
+  play_word, share, start_round,
 }
 import ../main { play }
 import ../names { keeps_to_itself }
@@ -138,8 +138,7 @@ fn all_screens(one: Str, other: Str) -> List<Text> {
   ask(tab, "End and share the title", "Cancel", edit seen)
 
   start_round(room, 2)
-  call_up(room, "amina")
-  hand_in(room, missed_by: ["amina"])
+  play_word(room, "amina", missed_by: ["amina"])
   tab.click("Students")
   ask(tab, "Make {names[1]} the judge", "Make them the judge", edit seen)
   tab.click("Live")

@@ -5,8 +5,8 @@ import server/scenarios { wait }
 import ../appeals
 import ../chance { pick }
 import ../classroom {
-  Classroom, answer_id, board_of, call_up, class_of_five, hand_in, large_class, latest_of,
-  names_at_board, new_classroom, set_size, standings, start_round, verdicts, with_amina_at_board,
+  Classroom, answer_id, board_of, call_up, class_of_five, large_class, names_at_board,
+  new_classroom, play_word, set_size, standings, start_round, verdicts, with_amina_at_board,
 }
 import ../desk
 import ../main { play }
@@ -47,7 +47,7 @@ test "a verdict is recorded once, whatever the network does" {
     tab.set_network(each(:lost_request(1), :lost_reply(1), :repeat(5s)))
     tab.click("Right")
     wait(45s)
-    expect latest_of(room)?.index == 0 and tab.is_visible("Change it to wrong")
+    expect board_of(room).latest.map(it => it.index) == [0] and tab.is_visible("Change it to wrong")
   })
 }
 
@@ -124,8 +124,7 @@ test "a withdrawal keeps the judge's other marks, and a swap clears them" {
 test "the judge can correct each of a group's verdicts that hasn't been appealed" {
   play(() => {
     (room, _, _) = class_of_five(3)
-    call_up(room, "amina")
-    hand_in(room, missed_by: ["baraka", "chege"])
+    play_word(room, "amina", missed_by: ["baraka", "chege"])
     room.chege.client.send(Server.appeals.file(room.id, 2, :misjudged, ""))
     tab = open_live(room, room.judge)
     tab.click("Correct a mark")

@@ -3,7 +3,7 @@ import test_tabs { css }
 import server/scenarios { wait }
 import ../appeals
 import ../classroom {
-  call_up, class_of_five, hand_in, new_classroom, play_round, start_round, write,
+  call_up, class_of_five, hand_in, new_classroom, play_round, play_word, start_round,
 }
 import ../main { play }
 import ./tabs { open_live }
@@ -28,7 +28,7 @@ test "the standings show who is at the board, at risk, or appealing" {
   play(() => {
     room = new_classroom()
     start_round(room, 1)
-    for name in ["amina", "chege"] { write(room, name, :wrong) }
+    for name in ["amina", "chege"] { play_word(room, name, missed_by: [name]) }
     room.chege.client.send(Server.appeals.file(room.id, 1, :other, ""))
     call_up(room, "baraka")
     tab = open_live(room, room.amina)

@@ -1,7 +1,7 @@
 // The Rounds screen.
 import test_tabs { BrowserTab, css }
 import server/scenarios { wait }
-import ../classroom { new_classroom, play_round, win_appeal, write }
+import ../classroom { new_classroom, play_round, play_word, win_appeal }
 import ../main { play }
 
 with scenarios, test_tabs
@@ -21,7 +21,7 @@ test "the scoresheet has each word, and counts upheld appeals and makeups as rig
     play_round(room, missed_by: ["amina", "baraka"])
     play_round(room, missed_by: ["amina"])
     win_appeal(room, room.chege, 2)
-    write(room, "chege", :right)
+    play_word(room, "chege")
     wait(3s)
 
     expect tab.texts(css("thead th"))[2..]

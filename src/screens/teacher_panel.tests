@@ -5,8 +5,8 @@ import ../appeals
 import ../bees
 import ../classroom {
   after_three_rounds, board_of, call_up, class_of_five, empty_classroom, entered, hand_in,
-  large_class, latest_of, listed, names_at_board, new_classroom, play_round, set_size, standings,
-  start_round, win_appeal, write,
+  large_class, listed, names_at_board, new_classroom, play_round, play_word, set_size, standings,
+  start_round, verdicts, win_appeal,
 }
 import ../desk
 import ../judging
@@ -154,8 +154,7 @@ test "the teacher is asked before the misses of every group are forgiven" {
   play(() => {
     (room, _, _) = class_of_five(3)
     for name in ["amina", "dalia"] {
-      call_up(room, name)
-      hand_in(room, missed_by: ["amina", "baraka", "chege", "dalia", "eshe"])
+      play_word(room, name, missed_by: ["amina", "baraka", "chege", "dalia", "eshe"])
     }
 
     tab = open_desk(room)
@@ -195,11 +194,11 @@ test "the teacher reads the makeup words that were listed, and the student rejoi
     expect tab.texts(css(".makeups .hanzi")) == ["八", "九"]
       and tab.is_disabled("Call chege for round 3")
     expect tab.is_visible("Call chege for a makeup word")
-    for listed in ["八", "九"] {
+    for characters in ["八", "九"] {
       expect room.teacher.send(Server.desk.name_champion(room.id, room.amina.id)) fails e
         and e.message == "No champion can be named while a makeup word is owed."
-      write(room, "chege", :right)
-      expect latest_of(room)?.word.characters == listed
+      play_word(room, "chege")
+      expect verdicts(room) == ["chege {characters} right"]
     }
 
     wait(3s)
@@ -237,7 +236,7 @@ test "the question before a withdrawal says how many makeup words are cancelled"
     tab.click("Cancel")
 
     // The word at the board is still owed.
-    write(room, "amina", :right)
+    play_word(room, "amina")
     call_up(room, "amina")
     wait(3s)
     tab.click("Withdraw amina")
@@ -281,7 +280,7 @@ test "until a round is over the teacher is told why not, and then she can cancel
     tab = open_desk(room)
     expect tab.texts(css(".sharing")) == ["The title can't be shared before round 1."]
     tab.click("Begin round 1")
-    for name in ["amina", "baraka"] { write(room, name, :right) }
+    for name in ["amina", "baraka"] { play_word(room, name) }
     for is_called in [false, true] {
       if is_called { call_up(room, "chege") }
       wait(3s)
@@ -377,7 +376,7 @@ test "a student who was withdrawn doesn't share the title" {
     room = new_classroom()
     start_round(room, 1)
     room.teacher.send(Server.desk.withdraw(room.id, room.baraka.id))
-    for name in ["amina", "chege"] { write(room, name, :right) }
+    for name in ["amina", "chege"] { play_word(room, name) }
     tab = open_desk(room)
     ask_about(tab, "amina and chege")
     tab.click("End the bee")

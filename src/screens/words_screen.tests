@@ -1,7 +1,7 @@
 // The Words screen.
 import test_tabs { css }
 import server/scenarios { wait }
-import ../classroom { deck_of, new_classroom, start_round, write }
+import ../classroom { deck_of, new_classroom, play_word, start_round }
 import ../main { play }
 import ../packs
 
@@ -70,7 +70,7 @@ test "an ellipsis is kept as it's typed, and takes one square" {
     start_round(room, 1)
     tab.click("Live")
     for place, (name, squares) in [("amina", 6), ("baraka", 8), ("chege", 4)] {
-      write(room, name, :right)
+      play_word(room, name)
       wait(3s)
       expect tab.count(css(".square")) == squares
       expect tab.texts(css(".square")).join("") == typed[place]
