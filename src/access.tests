@@ -92,20 +92,20 @@ fn set_up_bees(class: Classroom, name: Str) {
   set_size(another_bee(class, name), 2)
 
   finished = another_bee(class, name)
-  play_round(finished, missed_by: ["left-{name}"])
+  play_round(finished, missed_by: [class.baraka])
   class.judge.client.send(Server.judging.correct(finished.id, 2, :wrong))
   class.teacher.send(Server.desk.name_champion(finished.id, class.amina.id))
 
   shared = another_bee(class, name)
-  play_round(shared, missed_by: ["absent-{name}"])
+  play_round(shared, missed_by: [class.chege])
   class.teacher.send(Server.desk.share_title(shared.id, [class.amina.id, class.baraka.id]))
 
   running = another_bee(class, name)
-  play_round(running, missed_by: ["student-{name}"])
+  play_round(running, missed_by: [class.amina])
   class.amina.client.send(Server.appeals.file(running.id, 0, :other, "{name}'s reason"))
   start_round(running, 2)
   class.teacher.send(Server.desk.withdraw(running.id, class.chege.id))
-  call_up(running, "left-{name}")
+  call_up(running, class.baraka)
   class.teacher.send(Server.desk.swap_word(running.id, answer_id(running)))
 }
 

@@ -22,10 +22,12 @@ pub data Classroom {
   amina: Pupil,
   baraka: Pupil,
   chege: Pupil,
+  others: List<Pupil> = [],  // The rest of a large class.
 }
 
-pub fn pupil(name: Str) -> Pupil {
-  (client, id) = invited(name)
+// A new student, whose address begins with `login`.
+pub fn pupil(login: Str, name: Text? = none) -> Pupil {
+  (client, id) = invited(login, shown_as: name)
   Pupil { client, id }
 }
 
@@ -91,10 +93,15 @@ pub fn start_round(room: Classroom, round: Int) {
 }
 
 // Calls a student for the first word that they're due, along with the rest of their group.
-pub fn call_up(room: Classroom, name: Str) {
+pub fn call_up(room: Classroom, student: Pupil) {
   queue = room.teacher.send(Server.desk.plan(room.id)).queue
-  due = queue.first_where(it => it.writers.any(writer => writer.name == name))
-    else panic("they aren't due")
+  call_group(
+    room,
+    queue.first_where(it => ids_of(it).has(student.id)) else panic("they aren't due"),
+  )
+}
+
+pub fn call_group(room: Classroom, due: Waiting) {
   room.teacher.send(Server.desk.call_to_board(room.id, ids_of(due), due.round))
 }
 
@@ -110,27 +117,28 @@ pub fn all_marked(room: Classroom, verdict: Verdict) -> List<Mark> {
 }
 
 // Calls a student and their group, and marks them all right but the students in `missed_by`.
-pub fn play_word(room: Classroom, name: Str, missed_by: [Str] = []) {
-  call_up(room, name)
+pub fn play_word(room: Classroom, student: Pupil, missed_by: [Pupil] = []) {
+  call_up(room, student)
   hand_in(room, missed_by: missed_by)
 }
 
 // Plays a whole round, in which everyone is right but the students in `missed_by`.
-pub fn play_round(room: Classroom, missed_by: [Str] = []) {
+pub fn play_round(room: Classroom, missed_by: [Pupil] = []) {
   start_round(room, board_of(room).round + 1)
   for due in room.teacher.send(Server.desk.plan(room.id)).queue {
     if due.is_makeup { continue }
-    play_word(room, due.writers[0].name, missed_by: missed_by)
+    call_group(room, due)
+    hand_in(room, missed_by: missed_by)
   }
 }
 
 // Marks everyone at the board right, but the students in `missed_by`.
-pub fn hand_in(room: Classroom, missed_by: [Str] = []) {
+pub fn hand_in(room: Classroom, missed_by: [Pupil] = []) {
   answer = room.judge.client.send(Server.judging.answer(room.id)) else panic("nobody is there")
   marks = answer.writers.map(it => {
     Mark {
       student_id: it.student_id,
-      verdict: if missed_by.has(it.name) { :wrong } else { :right },
+      verdict: if missed_by.any(student => student.id == it.student_id) { :wrong } else { :right },
     }
   })
 
@@ -169,11 +177,11 @@ pub fn empty_classroom() -> Classroom {
   room
 }
 
-// Enters a new student, whose address begins with `login`.
+// Enters a new student.
 pub fn entered(room: Classroom, login: Str, name: Str) -> Pupil {
-  (client, id) = invited(login, shown_as: name)
-  room.teacher.send(Server.students.enter(room.id, [id]))
-  Pupil { client, id }
+  student = pupil(login, name: name)
+  room.teacher.send(Server.students.enter(room.id, [student.id]))
+  student
 }
 
 // Round 1 has begun, and Amina is at the board, with the rest of a group of this size.
@@ -181,7 +189,7 @@ pub fn with_amina_at_board(size: GroupSize = 1) -> Classroom {
   room = new_classroom()
   if size > 1 { set_size(room, size) }
   start_round(room, 1)
-  call_up(room, "amina")
+  call_up(room, room.amina)
   room
 }
 
@@ -189,18 +197,18 @@ pub fn with_amina_at_board(size: GroupSize = 1) -> Classroom {
 pub fn after_amina_misses() -> Classroom {
   room = new_classroom()
   start_round(room, 1)
-  play_word(room, "baraka")
-  play_word(room, "chege")
-  play_word(room, "amina", missed_by: ["amina"])
+  play_word(room, room.baraka)
+  play_word(room, room.chege)
+  play_word(room, room.amina, missed_by: [room.amina])
   room
 }
 
 // Chege missed turn 2 in round 1, and Baraka turn 6 in round 3. That leaves Amina.
 pub fn after_three_rounds() -> Classroom {
   room = new_classroom()
-  play_round(room, missed_by: ["chege"])
+  play_round(room, missed_by: [room.chege])
   play_round(room)
-  play_round(room, missed_by: ["baraka"])
+  play_round(room, missed_by: [room.baraka])
   room
 }
 
@@ -233,10 +241,10 @@ const family_names = ["Kamau", "Odhiambo", "Wekesa", "Cheruiyot", "Mohamed"]
 // Amina, Baraka and Chege are joined by students with full names, to make a class of this many.
 pub fn large_class(count: Int, pasted: Str = numbers) -> Classroom {
   room = new_classroom(pasted: pasted)
-  ids = List.filled_by(count - 3, i => {
-    invited("s{i}", shown_as: "{given_names[i % 6]} {family_names[i / 6 % 5]}").1
+  others = List.filled_by(count - 3, i => {
+    pupil("s{i}", name: "{given_names[i % 6]} {family_names[i / 6 % 5]}")
   })
 
-  room.teacher.send(Server.students.enter(room.id, ids))
-  room
+  room.teacher.send(Server.students.enter(room.id, others.map(it => it.id)))
+  Classroom { ..room, others }
 }

@@ -17,14 +17,14 @@ with scenarios
 test "a bee runs to its champion, through a restart, and is then closed" {
   play(() => {
     room = new_classroom()
-    play_round(room, missed_by: ["chege"])
-    play_round(room, missed_by: ["amina", "baraka"])
+    play_round(room, missed_by: [room.chege])
+    play_round(room, missed_by: [room.amina, room.baraka])
     kill()
     start([])
     expect standings(room) == [:still_in, :still_in, :out(1)]
     expect board_of(room).announcement == "Everyone missed in round 2, so it puts nobody out."
 
-    play_round(room, missed_by: ["baraka"])
+    play_round(room, missed_by: [room.baraka])
     room.teacher.send(Server.desk.name_champion(room.id, room.amina.id))
     expect board_of(room).champions == ["amina"]
     expect room.judge.client.send(Server.judging.correct(room.id, 6, :right)) fails e
@@ -70,7 +70,7 @@ test "only the teacher runs the bee, and only the judge records a verdict" {
 test "makeup words come first, and each is written alone" {
   play(() => {
     (room, dalia, eshe) = class_of_five(5)
-    play_word(room, "amina", missed_by: ["dalia", "eshe"])
+    play_word(room, room.amina, missed_by: [dalia, eshe])
     play_round(room)
     for (student, index) in [(dalia, 3), (eshe, 4)] { win_appeal(room, student, index) }
 
@@ -83,7 +83,7 @@ test "makeup words come first, and each is written alone" {
 test "a new size leaves the group at the board alone, and a call for an old group is refused" {
   play(() => {
     (room, dalia, _) = class_of_five(2)
-    call_up(room, "amina")
+    call_up(room, room.amina)
     set_size(room, 3)
     expect names_at_board(room) == ["amina", "baraka"] and listed(room) == ["chege dalia eshe 二"]
     hand_in(room)
@@ -96,7 +96,7 @@ test "a new size leaves the group at the board alone, and a call for an old grou
 
 test "only the teacher sets the size, from 1 to 60, and only until the end" {
   play(() => {
-    (room, _, eshe) = class_of_five(3)
+    (room, dalia, eshe) = class_of_five(3)
     for student in [room.judge, room.amina] {
       expect student.client.send(Server.desk.set_group_size(room.id, Edit.of(3, 4))) fails e
         and e.kind is :forbidden
@@ -109,7 +109,7 @@ test "only the teacher sets the size, from 1 to 60, and only until the end" {
       expect room.teacher.post("/_calls/desk/set_group_size", body).status() == status
     }
 
-    play_word(room, "amina", missed_by: ["amina", "baraka", "chege", "dalia"])
+    play_word(room, room.amina, missed_by: [room.amina, room.baraka, room.chege, dalia])
     room.teacher.send(Server.desk.name_champion(room.id, eshe.id))
     expect set_size(room, 4) fails e and e.message.starts_with("This bee is over.")
     next_id = room.teacher.send(Server.students.rematch(room.id, "Term 2"))
@@ -122,7 +122,7 @@ test "only the teacher sets the size, from 1 to 60, and only until the end" {
 test "once the title is shared, the bee is over, even after a restart" {
   play(() => {
     (room, dalia) = (new_classroom(), pupil("dalia"))
-    play_round(room, missed_by: ["chege"])
+    play_round(room, missed_by: [room.chege])
     share(room, [room.amina, room.baraka])
     ended = board_of(room)
     expect ended.champions == ["amina", "baraka"]
@@ -160,10 +160,10 @@ test "only the bee's teacher shares the title, and only between rounds" {
       and e.message == "The title can't be shared before round 1."
 
     start_round(room, 1)
-    for name in ["amina", "baraka"] { play_word(room, name) }
+    for student in [room.amina, room.baraka] { play_word(room, student) }
     too_soon = "The title can't be shared until round 1 is over."
     expect share(room, everyone) fails e and e.message == too_soon
-    call_up(room, "chege")
+    call_up(room, room.chege)
     expect share(room, everyone) fails e and e.message == too_soon
     hand_in(room)
 
@@ -182,7 +182,7 @@ test "only the bee's teacher shares the title, and only between rounds" {
 test "the last student in can't share the title" {
   play(() => {
     room = new_classroom()
-    play_round(room, missed_by: ["baraka", "chege"])
+    play_round(room, missed_by: [room.baraka, room.chege])
     expect share(room, [room.amina]) fails e
       and e.message == "Only one student is still in, so the title can't be shared."
     expect share(room, [room.amina, room.baraka]) fails e and e.message.contains("look again")
@@ -193,7 +193,7 @@ test "the last student in can't share the title" {
 test "the title goes to all of them or to nobody, even if the server crashes or its disk fails" {
   play(() => {
     room = new_classroom()
-    play_round(room, missed_by: ["chege"])
+    play_round(room, missed_by: [room.chege])
     request = Server.desk.share_title(room.id, [room.amina.id, room.baraka.id])
     same_call = room.teacher.with_header("idempotency-key", "the-bell")
     _ = simulate(() => same_call.post_call(request))

@@ -23,7 +23,7 @@ fn refusal_of(room: Classroom, word_id: Text, marks: List<Mark>) -> Text? {
 test "marks are refused unless there's one for each writer now, for the word now" {
   play(() => {
     (room, dalia, eshe) = class_of_five(5)
-    call_up(room, "amina")
+    call_up(room, room.amina)
     (first_word, five) = (answer_id(room), all_marked(room, :right))
     four = five.filter(mark => mark.student_id != eshe.id)
     one_each = "Give one mark to each student who is at the board now."
@@ -53,8 +53,8 @@ test "marks are refused unless there's one for each writer now, for the word now
 
 test "an appeal locks only its own verdict, and a stand-in judge locks them all" {
   play(() => {
-    (room, _, eshe) = class_of_five(5)
-    play_word(room, "amina", missed_by: ["chege", "dalia", "eshe"])
+    (room, dalia, eshe) = class_of_five(5)
+    play_word(room, room.amina, missed_by: [room.chege, dalia, eshe])
     room.chege.client.send(Server.appeals.file(room.id, 2, :misjudged, ""))
     too_late = "It's too late to correct that verdict."
     expect room.judge.client.send(Server.judging.correct(room.id, 2, :right)) fails e
@@ -89,7 +89,7 @@ test "a judge who is made a teacher can't judge until they're a student again" {
   play(() => {
     (room, admin) = (new_classroom(), signed_in("admin"))
     start_round(room, 1)
-    call_up(room, "amina")
+    call_up(room, room.amina)
     verdict = Server.judging.record(room.id, answer_id(room), all_marked(room, :right))
     admin.send(Server.people.set_role(room.judge.id, :teacher))
     expect room.judge.client.send(Server.judging.answer(room.id)) fails e and e.kind is :not_found
@@ -105,8 +105,8 @@ test "a verdict is saved once, even if the server crashes or its disk fails" {
   play(() => {
     room = new_classroom()
     start_round(room, 1)
-    play_word(room, "amina")
-    call_up(room, "baraka")
+    play_word(room, room.amina)
+    call_up(room, room.baraka)
     verdict = Server.judging.record(room.id, answer_id(room), all_marked(room, :wrong))
     same_call = room.judge.client.with_header("idempotency-key", "baraka")
     _ = simulate(() => same_call.post_call(verdict))
@@ -119,7 +119,7 @@ test "a verdict is saved once, even if the server crashes or its disk fails" {
 test "a group's verdicts are saved all together or not at all, even if the server or its disk fails" {
   play(() => {
     (room, _, _) = class_of_five(3)
-    call_up(room, "amina")
+    call_up(room, room.amina)
     var marks = all_marked(room, :right)
     marks[1].verdict = :wrong
     handing_in = Server.judging.record(room.id, answer_id(room), marks)

@@ -75,11 +75,11 @@ test "in any class, just those who need a number have one, and every reply gives
     plan = teacher.send(Server.desk.plan(room.id))
     expect plan.queue[0].writers.map(it => it.name) == expected
     expect plan.sharing.students.map(it => it.name) == expected
-    call_up(room, expected[0])
+    call_up(room, pupils[0])
     expect teacher.send(Server.judging.answer(room.id))?.writers.map(it => it.name) == expected
 
     // The first goes out, and the others keep their numbers.
-    hand_in(room, missed_by: [expected[0][..]])
+    hand_in(room, missed_by: [pupils[0]])
     expect names_in(room) == expected
     expect teacher.send(Server.board.history(room.id)).attempts.map(it => it.name) == expected
     expect teacher.send(Server.students.roster(room.id)).contestants.map(it => it.name) == expected

@@ -51,7 +51,7 @@ fn race(
 test "an appeal or the champion's naming is accepted, and never both" (lead: Lead) {
   play(() => {
     room = new_classroom()
-    play_round(room, missed_by: ["baraka", "chege"])
+    play_round(room, missed_by: [room.baraka, room.chege])
     (is_appealed, is_named) = race(
       lead,
       () => room.baraka.client.post_call(Server.appeals.file(room.id, 1, :misjudged, "")),
@@ -68,7 +68,7 @@ test "after everyone has missed, an appeal or the next round is accepted, and ne
 ) {
   play(() => {
     room = new_classroom()
-    play_round(room, missed_by: ["amina", "baraka", "chege"])
+    play_round(room, missed_by: [room.amina, room.baraka, room.chege])
     (is_appealed, has_begun) = race(
       lead,
       () => room.amina.client.post_call(Server.appeals.file(room.id, 0, :misjudged, "")),
@@ -87,7 +87,7 @@ test "after everyone has missed, an appeal or the next round is accepted, and ne
 test "a correction or the champion's naming is accepted, and never both" (lead: Lead) {
   play(() => {
     room = new_classroom()
-    play_round(room, missed_by: ["baraka", "chege"])
+    play_round(room, missed_by: [room.baraka, room.chege])
     (is_corrected, is_named) = race(
       lead,
       () => room.judge.client.post_call(Server.judging.correct(room.id, 2, :right)),
@@ -101,7 +101,7 @@ test "a correction or the champion's naming is accepted, and never both" (lead: 
 test "a correction or an appeal of that verdict is accepted, and never both" (lead: Lead) {
   play(() => {
     room = new_classroom()
-    play_round(room, missed_by: ["chege"])
+    play_round(room, missed_by: [room.chege])
     (is_corrected, is_appealed) = race(
       lead,
       () => room.judge.client.post_call(Server.judging.correct(room.id, 2, :right)),
@@ -115,7 +115,7 @@ test "a correction or an appeal of that verdict is accepted, and never both" (le
 test "an appeal or that student's seat as judge is accepted, and never both" (lead: Lead) {
   play(() => {
     room = new_classroom()
-    play_round(room, missed_by: ["amina"])
+    play_round(room, missed_by: [room.amina])
 
     // The judge is forbidden to appeal, which is another kind of refusal.
     (is_appealed, is_seated) = race(
@@ -133,7 +133,7 @@ test "a correction that brings a student back or their seat as judge is accepted
 ) {
   play(() => {
     room = new_classroom()
-    play_round(room, missed_by: ["amina", "baraka"])
+    play_round(room, missed_by: [room.amina, room.baraka])
 
     // A judge who has been replaced is no longer in the bee.
     (is_corrected, is_seated) = race(
@@ -182,7 +182,7 @@ test "of two calls to the board, exactly one is accepted" (lead: Lead) {
 test "a group's marks or a writer's withdrawal is accepted, and never both" (lead: Lead) {
   play(() => {
     (room, _, _) = class_of_five(3)
-    call_up(room, "amina")
+    call_up(room, room.amina)
     (word_id, marks) = (answer_id(room), all_marked(room, :right))
     (is_judged, is_withdrawn) = race(
       lead,
@@ -210,7 +210,7 @@ test "a call that races a new size brings the group that was named, or nobody" (
 test "an appeal and a correction of another writer's verdict are both saved" (lead: Lead) {
   play(() => {
     (room, _, _) = class_of_five(3)
-    play_word(room, "amina", missed_by: ["baraka", "chege"])
+    play_word(room, room.amina, missed_by: [room.baraka, room.chege])
     expect race(
       lead,
       () => room.judge.client.post_call(Server.judging.correct(room.id, 1, :right)),
@@ -227,7 +227,7 @@ test "the title is shared or another call is accepted, and never both" (lead: Le
   set_time_limit(5m)
   play(() => {
     (room, dalia) = (new_classroom(), pupil("dalia"))
-    play_round(room, missed_by: ["chege"])
+    play_round(room, missed_by: [room.chege])
     (caller, call) = each(
       (room.chege.client, Server.appeals.file(room.id, 2, :misjudged, "")),
       (room.judge.client, Server.judging.correct(room.id, 2, :right)),

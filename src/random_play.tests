@@ -8,7 +8,7 @@ import server/scenarios { wait }
 import ./appeals
 import ./board
 import ./classroom {
-  Classroom, answer_id, board_of, ids_of, new_classroom, pupil, set_size, start_round,
+  Classroom, answer_id, board_of, call_group, ids_of, new_classroom, pupil, set_size, start_round,
 }
 import ./contest { Group, Mark, Slot, Verdict }
 import ./contest_model { Event, paper_after, random_marks, random_size }
@@ -120,7 +120,7 @@ fn move_on(room: Classroom, edit notes: Notes, edit rng: Rng) {
     start_round(room, round)
     notes.events.push(:new_round)
   } else if rng.choice(ready) is some(due) {
-    room.teacher.send(Server.desk.call_to_board(room.id, ids_of(due), due.round))
+    call_group(room, due)
     notes.at_board = Group { student_ids: ids_of(due), round: due.round }
     expect due.word?.characters == characters_at_board(room)
     notes.read_out(characters_at_board(room))

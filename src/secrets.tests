@@ -31,7 +31,7 @@ test "no student can tell what an unused word is, even the judge or the one who 
   set_time_limit(5m)
   two_worlds.run(play, worlds => {
     room = new_classroom()
-    play_round(room, missed_by: ["chege"])
+    play_round(room, missed_by: [room.chege])
     play_round(room)
     play_round(room)
     win_appeal(room, room.chege, 2)
@@ -42,7 +42,7 @@ test "no student can tell what an unused word is, even the judge or the one who 
       () => rewrite(room, second_makeup, lion),
       () => rewrite(room, second_makeup, giraffe),
     )
-    call_up(room, "chege")
+    call_up(room, room.chege)
 
     // A refusal mustn't confirm a guess.
     for student in [room.chege.client, room.judge.client] {
@@ -64,7 +64,7 @@ test "a contestant can't tell what the word at the board is" {
       () => rewrite(room, first, giraffe),
     )
     start_round(room, 1)
-    call_up(room, "amina")
+    call_up(room, room.amina)
   })
 }
 
@@ -81,7 +81,7 @@ test "no writer can tell what their group's word is, even one who is withdrawn m
       () => rewrite(room, first, giraffe),
     )
     start_round(room, 1)
-    call_up(room, "amina")
+    call_up(room, room.amina)
     room.teacher.send(Server.desk.withdraw(room.id, room.baraka.id))
   })
 }
@@ -90,7 +90,7 @@ test "neither a classmate nor the judge can tell what the teacher replied" {
   set_time_limit(5m)
   two_worlds.run(play, worlds => {
     room = new_classroom()
-    play_round(room, missed_by: ["chege"])
+    play_round(room, missed_by: [room.chege])
     room.chege.client.send(Server.appeals.file(room.id, 2, :misjudged, ""))
     _ = worlds.secretly_either(
       owner: room.teacher,
@@ -105,7 +105,7 @@ test "neither a classmate nor the judge can tell why a student appealed" {
   set_time_limit(5m)
   two_worlds.run(play, worlds => {
     room = new_classroom()
-    play_round(room, missed_by: ["chege"])
+    play_round(room, missed_by: [room.chege])
     _ = worlds.secretly_either(
       owner: room.chege.client,
       outsiders: [room.amina.client, room.judge.client],

@@ -66,11 +66,11 @@ test "a contestant who is out can judge, and that ends their contest for good" {
     expect amina.send(Server.board.history(room.id)) == results
 
     start_round(room, 2)
-    call_up(room, "baraka")
+    call_up(room, room.baraka)
     verdict = Server.judging.record(room.id, answer_id(room), all_marked(room, :right))
     expect room.judge.client.send(verdict) fails e and e.kind is :not_found
     amina.send(verdict)
-    play_word(stood_in, "chege", missed_by: ["chege"])
+    play_word(stood_in, room.chege, missed_by: [room.chege])
 
     _ = judged_by(room, room.judge)
     kill()
@@ -106,9 +106,9 @@ test "a contestant who is withdrawn can judge, and one who is only at risk can't
     start_round(room, 1)
     room.teacher.send(Server.desk.withdraw(room.id, room.chege.id))
     stood_in = judged_by(room, room.chege)
-    play_word(stood_in, "amina", missed_by: ["amina"])
+    play_word(stood_in, room.amina, missed_by: [room.amina])
     expect judged_by(room, room.amina) fails e and e.message.contains("they're competing")
-    play_word(stood_in, "baraka")
+    play_word(stood_in, room.baraka)
     expect standings(room) == [:out(1), :still_in, :withdrawn]
   })
 }
@@ -116,7 +116,7 @@ test "a contestant who is withdrawn can judge, and one who is only at risk can't
 test "no judge can bring a stand-in back by correcting the answer that put them out" {
   play(() => {
     room = new_classroom()
-    play_round(room, missed_by: ["amina", "baraka"])
+    play_round(room, missed_by: [room.amina, room.baraka])
     judge = judged_by(judged_by(room, room.amina), each(room.amina, room.judge)).judge
     expect judge.client.send(Server.judging.correct(room.id, 2, :wrong)) fails e
       and e.message == "It's too late to correct that verdict."

@@ -27,7 +27,7 @@ test "the class isn't shown an unused word as another word's accepted form" {
       pasted: "学校/學校, xue2xiao4\n學校, xue2xiao4\n学\u{200b}校, xue2xiao4\n水, shui3"
     )
     start_round(room, 1)
-    play_word(room, "amina")
+    play_word(room, room.amina)
     expect board_of(room).latest.map(it => it.word.variants) == ["學校"]
     expect deck_of(room).map(it => it.word.characters) == ["水"]
   })
@@ -38,7 +38,7 @@ test "the class isn't shown an unused word that was pasted again with marks arou
     room =
       new_classroom(pasted: "学校, xue2xiao4\n2. 学校, xue2xiao4\n学校。, xue2xiao4\n水, shui3")
     start_round(room, 1)
-    play_word(room, "amina")
+    play_word(room, room.amina)
     expect verdicts(room) == ["amina 学校 right"]
     expect deck_of(room).map(it => it.word.characters) == ["水"]
   })
@@ -65,7 +65,7 @@ test "a word that has been read can't be edited, removed or added again" {
     room = new_classroom()
     top = copy room.teacher.send(Server.words.unused(room.id))[0]
     start_round(room, 1)
-    call_up(room, "amina")
+    call_up(room, room.amina)
     expect room.teacher.send(Server.words.paste(room.id, "一, yi1")).count == 0
     replies = [
       room.teacher.post_call(Server.words.remove(room.id, calls.Seen.of(top))),

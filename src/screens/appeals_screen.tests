@@ -41,7 +41,7 @@ test "a student appeals, and is told which rounds they owe but not the words" {
 test "the teacher is warned when upholding would put others out, and may deny" {
   play(() => {
     room = new_classroom()
-    play_round(room, missed_by: ["amina", "baraka", "chege"])
+    play_round(room, missed_by: [room.amina, room.baraka, room.chege])
     room.amina.client.send(Server.appeals.file(room.id, 0, :misjudged, "Look again."))
     classmate = room.baraka.client.open_tab("/bees/{room.id}/appeals")
     expect classmate.is_visible("Waiting") and not classmate.is_visible("Uphold amina's appeal")
@@ -60,7 +60,7 @@ test "a student who wins two appeals has what they owe listed once" {
   play(() => {
     room = after_three_rounds()
     win_appeal(room, room.chege, 2)
-    play_word(room, "chege", missed_by: ["chege"])
+    play_word(room, room.chege, missed_by: [room.chege])
     win_appeal(room, room.chege, 7, ground: :misjudged)
     tab = room.chege.client.open_tab("/bees/{room.id}/appeals")
     expect tab.texts(css(".case hgroup p")) == ["Makeup for round 2", "Round 1"]
@@ -70,9 +70,9 @@ test "a student who wins two appeals has what they owe listed once" {
 
 test "beside an appeal, the teacher sees who else is marked wrong on that word" {
   play(() => {
-    (room, dalia, _) = class_of_five(4)
-    for name in ["amina", "eshe"] {
-      play_word(room, name, missed_by: ["amina", "chege", "dalia", "eshe"])
+    (room, dalia, eshe) = class_of_five(4)
+    for student in [room.amina, eshe] {
+      play_word(room, student, missed_by: [room.amina, room.chege, dalia, eshe])
     }
 
     room.chege.client.send(Server.appeals.file(room.id, 2, :variant_form, ""))
@@ -93,7 +93,7 @@ test "beside an appeal, the teacher sees who else is marked wrong on that word" 
 test "the reply to an appeal can't be changed while the decision is on its way" {
   play(() => {
     (room, field) = (new_classroom(), "Reply to chege (optional)")
-    play_round(room, missed_by: ["chege"])
+    play_round(room, missed_by: [room.chege])
     room.chege.client.send(Server.appeals.file(room.id, 2, :other, ""))
     tab = room.teacher.open_tab("/bees/{room.id}/appeals")
     tab.set_network(:offline)

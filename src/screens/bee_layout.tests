@@ -38,7 +38,7 @@ test "a teacher renames a bee and deletes it, and a student who is watching is t
 test "a new bee for the same class has everyone back in, but for those who left" {
   play(() => {
     room = new_classroom()
-    play_round(room, missed_by: ["amina"])
+    play_round(room, missed_by: [room.amina])
     room.teacher.send(Server.people.set_disabled(room.chege.id, true))
     tab = open_desk(room)
     tab.click("More")
@@ -64,7 +64,7 @@ test "a bee's own name doesn't turn the question about it backward" {
 test "three joint champions with full names fit a phone" {
   play(() => {
     room = large_class(6)
-    play_round(room, missed_by: ["amina", "baraka", "chege"])
+    play_round(room, missed_by: [room.amina, room.baraka, room.chege])
     room.teacher.send(
       Server.desk.share_title(room.id, board_of(room).entrants[3..].map(it => it.id))
     )
@@ -78,9 +78,9 @@ test "three joint champions with full names fit a phone" {
 test "the badge doesn't push a champion's number off a phone" {
   play(() => {
     (room, name) = (empty_classroom(), "Brian Otieno Odhiambo Wekesa Cheruiyot")
-    (winner, _) = (entered(room, "one", name), entered(room, "other", name))
+    (winner, loser) = (entered(room, "one", name), entered(room, "other", name))
     start_round(room, 1)
-    play_word(room, "{name} (1)", missed_by: ["{name} (2)"[..]])
+    play_word(room, winner, missed_by: [loser])
     room.teacher.send(Server.desk.name_champion(room.id, winner.id))
     tab = winner.client.open_tab(each("/", "/bees/{room.id}"))
     tab.resize(360, 740)

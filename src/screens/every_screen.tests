@@ -45,7 +45,7 @@ test "every screen shows the joint champions, and does after a restart" {
   set_time_limit(2m)
   play(() => {
     room = new_classroom()
-    play_round(room, missed_by: ["chege"])
+    play_round(room, missed_by: [room.chege])
     share(room, [room.amina, room.baraka])
     expect_amina_and_baraka_shown(room)
     kill()
@@ -63,7 +63,7 @@ fn two_brians() -> (Classroom, Pupil, Pupil) {
   room.teacher.send(Server.students.enter(room.id, [room.amina.id]))
   second = entered(room, "otieno", "Brian Otieno")
   start_round(room, 1)
-  call_up(room, "amina")
+  call_up(room, room.amina)
   (room, first, second)
 }
 
@@ -124,9 +124,9 @@ fn all_screens(one: Str, other: Str) -> List<Text> {
 
   var seen = List<Text>()
   ask(tab, "Withdraw {names[0]}", "Cancel", edit seen)
-  call_up(room, "amina")
+  call_up(room, room.amina)
   look_at(tabs, edit seen)
-  hand_in(room, missed_by: [names[0][..], names[1][..]])
+  hand_in(room, missed_by: [winner, loser])
   wait(3s)
   tabs[2].click("Correct a mark")
   winner.client.send(Server.appeals.file(room.id, 0, :other, ""))
@@ -138,7 +138,7 @@ fn all_screens(one: Str, other: Str) -> List<Text> {
   ask(tab, "End and share the title", "Cancel", edit seen)
 
   start_round(room, 2)
-  play_word(room, "amina", missed_by: ["amina"])
+  play_word(room, room.amina, missed_by: [room.amina])
   tab.click("Students")
   ask(tab, "Make {names[1]} the judge", "Make them the judge", edit seen)
   tab.click("Live")

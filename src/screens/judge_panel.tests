@@ -22,7 +22,7 @@ test "the judge sees the answer first, and the class sees it once it's judged" {
     room = new_classroom()
     (judge, amina) = (open_live(room, room.judge), open_live(room, room.amina))
     start_round(room, 1)
-    call_up(room, "amina")
+    call_up(room, room.amina)
     wait(3s)
     expect judge.texts(css(".square")) == ["一"] and judge.is_visible("Also accepted: 壹")
     expect amina.is_visible("It's your turn. Go to the board, and listen.")
@@ -73,7 +73,7 @@ fn marks_shown(tab: BrowserTab) -> List<Text> {
 test "the judge marks each writer, changes their mind, and hands the marks in" {
   play(() => {
     (room, _, _) = class_of_five(3)
-    call_up(room, "amina")
+    call_up(room, room.amina)
     tab = open_live(room, room.judge)
     expect tab.texts(css(".square")) == ["一"] and marks_shown(tab) == ["amina", "baraka", "chege"]
     for label in ["Mark amina wrong", "Mark baraka wrong", "Mark amina right"] { tab.click(label) }
@@ -97,7 +97,7 @@ test "the judge marks each writer, changes their mind, and hands the marks in" {
 test "a withdrawal keeps the judge's other marks, and a swap clears them" {
   play(() => {
     (room, dalia, _) = class_of_five(4)
-    call_up(room, "amina")
+    call_up(room, room.amina)
     tab = open_live(room, room.judge)
     for label in ["Mark amina right", "Mark baraka wrong", "Mark dalia right"] { tab.click(label) }
     room.teacher.send(Server.desk.withdraw(room.id, dalia.id))
@@ -124,7 +124,7 @@ test "a withdrawal keeps the judge's other marks, and a swap clears them" {
 test "the judge can correct each of a group's verdicts that hasn't been appealed" {
   play(() => {
     (room, _, _) = class_of_five(3)
-    play_word(room, "amina", missed_by: ["baraka", "chege"])
+    play_word(room, room.amina, missed_by: [room.baraka, room.chege])
     room.chege.client.send(Server.appeals.file(room.id, 2, :misjudged, ""))
     tab = open_live(room, room.judge)
     tab.click("Correct a mark")
@@ -142,7 +142,7 @@ test "on a phone, a group of 30 has large buttons, and the answer stays in sight
     room = large_class(30)
     set_size(room, 30)
     start_round(room, 1)
-    call_up(room, "amina")
+    call_up(room, room.amina)
     tab = open_live(room, room.judge)
     tab.resize(360, 740)
     expect tab.bounding_boxes(css(".sheet button"))
@@ -250,7 +250,7 @@ test "the marks that are saved are the last that the judge's sheet showed" (seed
     (room, names) = (new_classroom(), ["amina", "baraka", "chege"])
     set_size(room, 3)
     start_round(room, 1)
-    call_up(room, "amina")
+    call_up(room, room.amina)
     tab = open_live(room, room.judge)
     for name in names { tab.click("Mark {name} right") }
     trouble_network(edit rng, tab)

@@ -3,8 +3,8 @@ import test_tabs { BrowserTab, css }
 import server/scenarios { wait }
 import ../appeals
 import ../classroom {
-  all_marked, answer_id, board_of, call_up, hand_in, large_class, new_classroom, play_round,
-  set_size, start_round,
+  Classroom, Pupil, all_marked, answer_id, board_of, call_up, hand_in, large_class, new_classroom,
+  play_round, set_size, start_round,
 }
 import ../judging
 import ../main { play }
@@ -17,7 +17,7 @@ test "the projector is sent no word before it's judged, even as the teacher" {
     room = new_classroom()
     tab = open_projector(room)
     start_round(room, 1)
-    call_up(room, "amina")
+    call_up(room, room.amina)
     wait(3s)
     expect tab.texts(css(".stage h2")) == ["amina"] and not tab.received_text().contains("一")
     room.judge.client.send(
@@ -31,7 +31,7 @@ test "the projector is sent no word before it's judged, even as the teacher" {
 test "the class is told why the last student in isn't the champion yet" {
   play(() => {
     room = new_classroom()
-    play_round(room, missed_by: ["baraka", "chege"])
+    play_round(room, missed_by: [room.baraka, room.chege])
     tab = open_projector(room)
     expect tab.is_visible("amina is the last one in. Any appeals?")
     room.chege.client.send(Server.appeals.file(room.id, 2, :other, ""))
@@ -55,9 +55,9 @@ fn are_within(tab: BrowserTab, items: Str, part: Str) -> Bool {
     })
 }
 
-// Most of a class of 60 have a namesake.
-fn numbered_too(names: [Str]) -> List<Text> {
-  names.flat_map(name => [Text(name), "{name} (1)", "{name} (2)"])
+// The students who come after Chege, at these places among every 30.
+fn spread_out(room: Classroom, places: [Int]) -> List<Pupil> {
+  (places + places.map(place => place + 30)).filter_map(place => copy room.others.get(place))
 }
 
 test "the projector names a whole class, and then gives each verdict, without scrolling" {
@@ -73,17 +73,19 @@ test "the projector names a whole class, and then gives each verdict, without sc
     room = large_class(count, pasted: line)
     set_size(room, 60)
     start_round(room, 1)
-    (tab, names) = (open_projector(room), board_of(room).entrants.map(it => it.name))
-    call_up(room, "amina")
+    (tab, entrants) = (open_projector(room), board_of(room).entrants)
+    call_up(room, room.amina)
     wait(3s)
-    expect tab.texts(css(".writers li")) == names
+    expect tab.texts(css(".writers li")) == entrants.map(it => it.name)
       and are_within(tab, ".stage, .writers li", ".front")
 
-    missed_by = numbered_too(["baraka", "Otieno Kamau", "Kipchoge Cheruiyot"])
+    missed_by = [room.baraka] + spread_out(room, [1, 23])
     hand_in(room, missed_by: missed_by)
     wait(3s)
-    expect tab.texts(css(".verdict"))
-      == names.map(name => "{name} {if missed_by.has(name) { "Wrong" } else { "Right" }}")
+    expect tab.texts(css(".verdict")) == entrants.map(entrant => {
+      "{entrant.name} {if missed_by.any(it => it.id == entrant.id) { "Wrong" } else { "Right" }}"
+    })
+
     expect tab.count(css(".squares")) == 1 and are_within(tab, ".stage, .verdict", ".front")
   })
 }
@@ -98,9 +100,9 @@ test "the standings fill the projector, and never overflow it" {
     start_round(room, 1)
     tab = open_projector(room)
     for step in 0..3 {
-      if step == 1 { call_up(room, "amina") }
+      if step == 1 { call_up(room, room.amina) }
       if step == 2 {
-        hand_in(room, missed_by: numbered_too(["baraka", "chege", "Otieno Kamau"]))
+        hand_in(room, missed_by: [room.baraka, room.chege] + spread_out(room, [1]))
       }
 
       wait(3s)

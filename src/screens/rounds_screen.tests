@@ -16,12 +16,12 @@ test "the scoresheet has each word, and counts upheld appeals and makeups as rig
     tab = room.amina.client.open_tab("/bees/{room.id}/rounds")
     expect tab.is_visible("Each word appears here once it has been judged.")
 
-    play_round(room, missed_by: ["chege"])
+    play_round(room, missed_by: [room.chege])
     play_round(room)
-    play_round(room, missed_by: ["amina", "baraka"])
-    play_round(room, missed_by: ["amina"])
+    play_round(room, missed_by: [room.amina, room.baraka])
+    play_round(room, missed_by: [room.amina])
     win_appeal(room, room.chege, 2)
-    play_word(room, "chege")
+    play_word(room, room.chege)
     wait(3s)
 
     expect tab.texts(css("thead th"))[2..]

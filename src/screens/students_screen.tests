@@ -55,8 +55,8 @@ test "the page offers the seat to those who have finished, and asks first" {
     expect not amina.is_visible("Appeal") and not amina.is_visible("Change it to right")
 
     start_round(room, 2)
-    for (name, verdict) in [("baraka", "Right"), ("chege", "Wrong")] {
-      call_up(room, name)
+    for (student, verdict) in [(room.baraka, "Right"), (room.chege, "Wrong")] {
+      call_up(room, student)
       wait(3s)
       amina.click(verdict)
     }

@@ -132,7 +132,7 @@ test "the warning that words are short counts one for each group" {
 test "the teacher is asked before misses are forgiven, and can wait for an appeal" {
   play(() => {
     room = new_classroom()
-    play_round(room, missed_by: ["amina", "baraka", "chege"])
+    play_round(room, missed_by: [room.amina, room.baraka, room.chege])
     tab = open_desk(room)
     tab.click("Begin round 2")
     expect tab.has_text(css("dialog"), "Nobody can appeal round 1 afterward.")
@@ -152,9 +152,9 @@ test "the teacher is asked before misses are forgiven, and can wait for an appea
 
 test "the teacher is asked before the misses of every group are forgiven" {
   play(() => {
-    (room, _, _) = class_of_five(3)
-    for name in ["amina", "dalia"] {
-      play_word(room, name, missed_by: ["amina", "baraka", "chege", "dalia", "eshe"])
+    (room, dalia, eshe) = class_of_five(3)
+    for student in [room.amina, dalia] {
+      play_word(room, student, missed_by: [room.amina, room.baraka, room.chege, dalia, eshe])
     }
 
     tab = open_desk(room)
@@ -168,9 +168,9 @@ test "the teacher is asked before the misses of every group are forgiven" {
 test "the button beside a makeup word asks too, and goes on if the teacher agrees" {
   play(() => {
     room = new_classroom()
-    play_round(room, missed_by: ["chege"])
+    play_round(room, missed_by: [room.chege])
     play_round(room)
-    play_round(room, missed_by: ["amina", "baraka"])
+    play_round(room, missed_by: [room.amina, room.baraka])
     win_appeal(room, room.chege, 2, ground: :misjudged)
     tab = open_desk(room)
     expect tab.is_visible("Call chege for a makeup word")
@@ -197,7 +197,7 @@ test "the teacher reads the makeup words that were listed, and the student rejoi
     for characters in ["八", "九"] {
       expect room.teacher.send(Server.desk.name_champion(room.id, room.amina.id)) fails e
         and e.message == "No champion can be named while a makeup word is owed."
-      play_word(room, "chege")
+      play_word(room, room.chege)
       expect verdicts(room) == ["chege {characters} right"]
     }
 
@@ -211,7 +211,7 @@ test "the teacher reads the makeup words that were listed, and the student rejoi
 test "the teacher can begin the next round while a makeup word is owed" {
   play(() => {
     room = new_classroom()
-    play_round(room, missed_by: ["chege"])
+    play_round(room, missed_by: [room.chege])
     play_round(room)
     win_appeal(room, room.chege, 2)
 
@@ -226,7 +226,7 @@ test "the teacher can begin the next round while a makeup word is owed" {
 test "the question before a withdrawal says how many makeup words are cancelled" {
   play(() => {
     room = new_classroom()
-    play_round(room, missed_by: ["amina"])
+    play_round(room, missed_by: [room.amina])
     play_round(room)
     play_round(room)
     win_appeal(room, room.amina, 0, ground: :misjudged)
@@ -236,8 +236,8 @@ test "the question before a withdrawal says how many makeup words are cancelled"
     tab.click("Cancel")
 
     // The word at the board is still owed.
-    play_word(room, "amina")
-    call_up(room, "amina")
+    play_word(room, room.amina)
+    call_up(room, room.amina)
     wait(3s)
     tab.click("Withdraw amina")
     expect tab.has_text(css("dialog"), "1 makeup word will be cancelled.")
@@ -263,7 +263,7 @@ fn ask_about(tab: BrowserTab, names: Str) {
 test "the teacher is asked first, and then those who are in share the title" {
   play(() => {
     room = new_classroom()
-    play_round(room, missed_by: ["chege"])
+    play_round(room, missed_by: [room.chege])
     tab = open_desk(room)
     expect tab.texts(css(".next")) == ["Begin round 2"]
     ask_about(tab, "amina and baraka")
@@ -280,9 +280,9 @@ test "until a round is over the teacher is told why not, and then she can cancel
     tab = open_desk(room)
     expect tab.texts(css(".sharing")) == ["The title can't be shared before round 1."]
     tab.click("Begin round 1")
-    for name in ["amina", "baraka"] { play_word(room, name) }
+    for student in [room.amina, room.baraka] { play_word(room, student) }
     for is_called in [false, true] {
-      if is_called { call_up(room, "chege") }
+      if is_called { call_up(room, room.chege) }
       wait(3s)
       expect tab.texts(css(".sharing")) == ["The title can't be shared until round 1 is over."]
     }
@@ -319,7 +319,7 @@ test "if those who are in change behind the question, she's asked to look again"
 test "she's asked to look again even if the change has taken the button away" {
   play(() => {
     room = new_classroom()
-    play_round(room, missed_by: ["amina"])
+    play_round(room, missed_by: [room.amina])
     tab = open_desk(room)
     ask_about(tab, "baraka and chege")
     room.judge.client.send(Server.judging.correct(room.id, 2, :wrong))
@@ -332,7 +332,7 @@ test "she's asked to look again even if the change has taken the button away" {
 test "an appeal and then a makeup word hold the title back, and she's told so" {
   play(() => {
     room = new_classroom()
-    play_round(room, missed_by: ["chege"])
+    play_round(room, missed_by: [room.chege])
     play_round(room)
     tab = open_desk(room)
     ask_about(tab, "amina and baraka")
@@ -345,7 +345,7 @@ test "an appeal and then a makeup word hold the title back, and she's told so" {
 
     room.teacher.send(Server.appeals.decide(room.id, 2, true, ""))
     for is_called in [false, true] {
-      if is_called { call_up(room, "chege") }
+      if is_called { call_up(room, room.chege) }
       wait(3s)
       expect tab.is_disabled(share_button)
       expect tab.texts(css(".sharing small"))
@@ -361,8 +361,8 @@ test "an appeal and then a makeup word hold the title back, and she's told so" {
 test "the title is shared after a round that everyone missed, with no word left" {
   play(() => {
     room = new_classroom(pasted: "一, yi1\n二, er4\n三, san1\n四, si4\n五, wu3")
-    play_round(room, missed_by: ["chege"])
-    play_round(room, missed_by: ["amina", "baraka"])
+    play_round(room, missed_by: [room.chege])
+    play_round(room, missed_by: [room.amina, room.baraka])
     tab = open_desk(room)
     expect tab.is_visible("Add some words first.")
     ask_about(tab, "amina and baraka")
@@ -376,7 +376,7 @@ test "a student who was withdrawn doesn't share the title" {
     room = new_classroom()
     start_round(room, 1)
     room.teacher.send(Server.desk.withdraw(room.id, room.baraka.id))
-    for name in ["amina", "chege"] { play_word(room, name) }
+    for student in [room.amina, room.chege] { play_word(room, student) }
     tab = open_desk(room)
     ask_about(tab, "amina and chege")
     tab.click("End the bee")
@@ -390,7 +390,7 @@ test "a student who was withdrawn doesn't share the title" {
 test "the last student in is named the champion, with no offer to share" {
   play(() => {
     room = new_classroom()
-    play_round(room, missed_by: ["baraka", "chege"])
+    play_round(room, missed_by: [room.baraka, room.chege])
     tab = open_desk(room)
     expect not tab.is_visible(share_button)
     tab.click("Name amina the champion")

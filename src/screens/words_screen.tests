@@ -69,8 +69,8 @@ test "an ellipsis is kept as it's typed, and takes one square" {
 
     start_round(room, 1)
     tab.click("Live")
-    for place, (name, squares) in [("amina", 6), ("baraka", 8), ("chege", 4)] {
-      play_word(room, name)
+    for place, (student, squares) in [(room.amina, 6), (room.baraka, 8), (room.chege, 4)] {
+      play_word(room, student)
       wait(3s)
       expect tab.count(css(".square")) == squares
       expect tab.texts(css(".square")).join("") == typed[place]
