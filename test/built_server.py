@@ -3,11 +3,14 @@ import contextlib
 import http.cookiejar
 import json
 import os
+import pathlib
 import subprocess
+import tarfile
 import time
 import urllib.request
 
 URL = os.environ["URL"].rstrip("/")
+PASSWORD = "a-password"  # Everyone has this one, in the archives in data/ too.
 
 
 class Person:
@@ -22,6 +25,18 @@ class Person:
             return json.loads(self.browser.open(request, timeout=30).read() or "null")
         except urllib.error.HTTPError as refusal:
             raise AssertionError(f"{export}: {refusal.read().decode()}") from None
+
+
+def signed_in(login):
+    person = Person()
+    person.call("account/sign_in", email=f"{login}@example.com", password=PASSWORD)
+    return person
+
+
+def unpack(archive):
+    """Gives the server the data that an earlier release saved."""
+    with tarfile.open(pathlib.Path(__file__).parent / "data" / archive) as saved:
+        saved.extractall()
 
 
 def wait_for(find):

@@ -4,9 +4,8 @@ import re
 import time
 from concurrent.futures import ThreadPoolExecutor
 
-from built_server import Person, serving, wait_for
+from built_server import PASSWORD, Person, serving, signed_in, wait_for
 
-PASSWORD = "chalk-and-brush"
 CLASS_SIZE, WORD_COUNT, ROUNDS = 60, 500, 8
 
 # Everyone has a namesake, and a name of the greatest length.
@@ -84,8 +83,7 @@ def share_among_all(teacher, judge):
 
 
 with serving(ADMIN_EMAIL="li@example.com", ADMIN_PASSWORD=PASSWORD):
-    teacher = Person()
-    teacher.call("account/sign_in", email="li@example.com", password=PASSWORD)
+    teacher = signed_in("li")
     judge = join("judge", "judge")
     students = [join(f"student{n:02}", name) for n, name in enumerate(NAMES)]
     for group_size in (1, CLASS_SIZE):

@@ -4,16 +4,7 @@
 Amina, Baraka, Chege, Dalia and Eshe compete, Juma judges, and the words are 一 to 十. Amina has
 missed 一 in round 1, and Baraka is at the board with 二.
 """
-import pathlib
-import tarfile
-
-from built_server import Person, serving
-
-
-def signed_in(name):
-    person = Person()
-    person.call("account/sign_in", email=f"{name}@example.com", password="a-password")
-    return person
+from built_server import serving, signed_in, unpack
 
 
 def play():
@@ -56,7 +47,6 @@ def play():
     assert teacher.call("desk/plan", id=next_bee)["group_size"] == 4
 
 
-with tarfile.open(pathlib.Path(__file__).parent / "data/before_groups.tar.gz") as saved:
-    saved.extractall()
+unpack("before_groups.tar.gz")
 with serving():
     play()

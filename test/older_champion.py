@@ -4,10 +4,7 @@
 Amina, Baraka, Chege and Dalia compete in pairs, and both bees have played round 1. In "Won", Baraka
 is the champion. In "Running", Dalia was withdrawn, and Baraka missed and now stands in as judge.
 """
-import pathlib
-import tarfile
-
-from built_server import Person, serving
+from built_server import serving, signed_in, unpack
 
 
 def check(teacher):
@@ -28,9 +25,6 @@ def check(teacher):
     assert [it["champions"] for it in teacher.call("bees/mine")] == [["amina", "chege"], ["baraka"]]
 
 
-with tarfile.open(pathlib.Path(__file__).parent / "data/before_sharing.tar.gz") as saved:
-    saved.extractall()
+unpack("before_sharing.tar.gz")
 with serving():
-    teacher = Person()
-    teacher.call("account/sign_in", email="admin@example.com", password="a-password")
-    check(teacher)
+    check(signed_in("admin"))
