@@ -190,6 +190,24 @@ test "the last student in can't share the title" {
   })
 }
 
+test "if several things stand in the way, each ending has its own first reason" {
+  play(() => {
+    room = new_classroom()
+    start_round(room, 1)
+    play_word(room, room.amina)
+    play_word(room, room.baraka, missed_by: [room.baraka])
+    room.baraka.client.send(Server.appeals.file(room.id, 1, :misjudged, ""))
+    expect room.teacher.send(Server.desk.name_champion(room.id, room.amina.id)) fails e
+      and e.message == "No champion can be named while an appeal is waiting."
+    expect share(room, [room.amina, room.chege]) fails e
+      and e.message == "The title can't be shared until round 1 is over."
+
+    play_word(room, room.chege, missed_by: [room.chege])
+    expect share(room, [room.amina]) fails e
+      and e.message == "Only one student is still in, so the title can't be shared."
+  })
+}
+
 test "the title goes to all of them or to nobody, even if the server crashes or its disk fails" {
   play(() => {
     room = new_classroom()

@@ -3,7 +3,7 @@ import server/scenarios
 import ./bees
 import ./board
 import ./chance { pick }
-import ./classroom { Pupil, call_up, empty_classroom, entered, hand_in, names_in }
+import ./classroom { Classroom, Pupil, call_up, empty_classroom, entered, hand_in, names_in, pupil }
 import ./desk
 import ./judging
 import ./main { play }
@@ -13,6 +13,25 @@ import ./students
 with scenarios
 
 // ## Namesakes
+
+test "the judge isn't numbered, and a namesake who is entered again comes last" {
+  play(() => {
+    (room, name) = (empty_classroom(), "Brian Otieno")
+    brians = ["one", "two", "three"].map(login => entered(room, login, name))
+    room.teacher.send(Server.students.make_judge(room.id, pupil("four", name: name).id))
+    expect shown_as(room, brians) == ["{name} (1)", "{name} (2)", "{name} (3)"]
+    expect room.teacher.send(Server.bees.summary(room.id)).judge == name
+
+    room.teacher.send(Server.students.take_off(room.id, brians[0].id))
+    expect shown_as(room, brians[1..]) == ["{name} (1)", "{name} (2)"]
+    room.teacher.send(Server.students.enter(room.id, [brians[0].id]))
+    expect shown_as(room, brians) == ["{name} (3)", "{name} (1)", "{name} (2)"]
+  })
+}
+
+fn shown_as(room: Classroom, pupils: [Pupil]) -> List<Text> {
+  pupils.map(it => it.client.send(Server.bees.summary(room.id)).my_name)
+}
 
 // Each row has names that read the same, and no two rows do.
 const spellings: [[Str]] = [

@@ -3,8 +3,8 @@ import ./appeals
 import ./bees
 import ./board
 import ./classroom {
-  Classroom, Pupil, after_amina_misses, all_marked, answer_id, board_of, call_up, new_classroom,
-  play_round, play_word, pupil, standings, start_round,
+  Classroom, Pupil, after_amina_misses, all_marked, answer_id, board_of, call_up, entered,
+  new_classroom, play_round, play_word, pupil, set_size, standings, start_round, verdicts,
 }
 import ./desk
 import ./judging
@@ -119,6 +119,26 @@ test "no judge can bring a stand-in back by correcting the answer that put them 
     play_round(room, missed_by: [room.amina, room.baraka])
     judge = judged_by(judged_by(room, room.amina), each(room.amina, room.judge)).judge
     expect judge.client.send(Server.judging.correct(room.id, 2, :wrong)) fails e
+      and e.message == "It's too late to correct that verdict."
+  })
+}
+
+test "a stand-in's verdicts can be corrected by the next judge, until she's seated again" {
+  play(() => {
+    room = new_classroom()
+    _ = entered(room, "eshe", "eshe")
+    set_size(room, 2)
+    start_round(room, 1)
+    play_word(room, room.amina, missed_by: [room.amina])
+    play_word(judged_by(room, room.amina), room.chege, missed_by: [room.chege])
+
+    _ = judged_by(room, room.judge)
+    room.judge.client.send(Server.judging.correct(room.id, 2, :right))
+    room.judge.client.send(Server.judging.correct(room.id, 3, :wrong))
+    expect verdicts(room) == ["chege 二 right", "eshe 二 wrong"]
+
+    _ = judged_by(room, room.amina)
+    expect room.amina.client.send(Server.judging.correct(room.id, 2, :wrong)) fails e
       and e.message == "It's too late to correct that verdict."
   })
 }

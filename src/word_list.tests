@@ -23,6 +23,36 @@ test "a word that's too long is refused for that alone, if its line has a comma"
     and e.message == "Line 1: A word can have up to 8 characters."
 }
 
+fn refusal_of(line: Str) -> Text? {
+  _ = parse(line) catch refusal { return "{refusal.message}" }
+  none
+}
+
+test "a line with several mistakes is refused for the one that's looked for first" {
+  expect refusal_of("(一二三四五六七八九), 九")
+    == "Line 1: Leave out quotation marks and brackets, and put any other form of the word after a slash."
+  expect refusal_of("一二三四五六七八九, 九")
+    == "Line 1: Give the pinyin in letters, and put any other form of the word after a slash."
+  expect refusal_of("一二三四五六七八九, 3") == "Line 1: A word can have up to 8 characters."
+}
+
+fn line_of(forms: Size, letters: Size, meaning: Size) -> Text {
+  "水/{"氵".repeat(forms)}, {"s".repeat(letters)}, {"w".repeat(meaning)}"
+}
+
+test "the other forms, the pinyin and the meaning can each be as long as their limit" {
+  expect parse(line_of(40, 60, 100)).size == 1
+  expect refusal_of(line_of(41, 60, 100)) == "Line 1: There are too many other forms."
+  expect refusal_of(line_of(41, 60, 101)) == "Line 1: The meaning is too long."
+  expect refusal_of(line_of(each(40, 41), 61, each(100, 101)))
+    == "Line 1: Give the pinyin after a comma, in up to 60 letters."
+}
+
+test "with no tone number, v and u: become ü, and their capitals stay" {
+  expect parse("绿, lv\n律, lu:\n路, LV\n率, LU:\n女, Nv3").map(it => it.pinyin)
+    == ["lü", "lü", "LV", "LU:", "Nǚ"]
+}
+
 test "no part of a line is taken for another" {
   expect parse("你好，老师\tnǐ hǎo, lǎoshī\thello, teacher")
     == [Word { characters: "你好,老师", pinyin: "nǐ hǎo, lǎoshī", meaning: "hello, teacher" }]

@@ -13,6 +13,21 @@ import ./tabs { open_desk, open_live }
 
 with scenarios, test_tabs
 
+// ## The heading
+
+test "a student with no namesake isn't told their name, whatever it has in it" {
+  play(() => {
+    room = new_classroom()
+    (zuri, maryam) = (entered(room, "zuri", "Zuri Kamau (Form 2)"), entered(room, "maryam", "مريم"))
+    for student in [zuri, maryam] {
+      tab = open_live(room, student)
+      expect tab.texts(css(".remaining strong"))[3] == "Zuri Kamau (Form 2)"
+      expect tab.texts(css(".remaining .face"))[3] == "ZK"
+      expect not tab.screen().contains("in this bee")
+    }
+  })
+}
+
 // ## The menu
 
 test "a teacher renames a bee and deletes it, and a student who is watching is told" {

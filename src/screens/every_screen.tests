@@ -54,6 +54,31 @@ test "every screen shows the joint champions, and does after a restart" {
   })
 }
 
+test "a latecomer shares the title without writing, and the bee can no longer be edited" {
+  play(() => {
+    room = new_classroom()
+    three = [room.amina, room.baraka, room.chege]
+    play_round(room, missed_by: three)
+    share(room, three + [entered(room, "eshe", "eshe")])
+    tab = open_desk(room)
+    tab.click("Rounds")
+    expect tab.texts(css("tbody tr > :first-child"))
+      == ["amina", "baraka", "chege", "eshe"].map(name => "{name} Joint champion")
+    expect tab.texts(css("tbody tr > :nth-child(2)")) == ["0", "0", "0", "0"]
+    expect tab.texts(css("tbody tr > :nth-child(3)"))
+      == ["一 yī Wrong", "二 èr Wrong", "三 sān Wrong", ""]
+
+    tab.click("Students")
+    expect tab.texts(css("main h2")) == ["Judge", "Contestants (4)"]
+    expect not tab.screen().contains("can take over as judge")
+    tab.click("Words")
+    expect tab.texts(css("main h2")) == ["Unused words (7)"] and tab.count(css(".hanzi")) == 7
+    expect tab.count(css(".halves button")) == 0
+    tab.click("More")
+    expect tab.texts(css("[role=menuitem]")) == ["New bee with this class", "Delete"]
+  })
+}
+
 // ## Names
 
 // Two Brian Otienos are at the board, with Amina between them. Returns the class, and those two.
