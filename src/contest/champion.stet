@@ -1,32 +1,18 @@
 // Ending the bee.
 part of contest
 
-// Says why the bee can't end yet, however many students are in.
-fn Contest.ending_refusal(self) -> Text? {
-  if @round() == 0 { return "The bee hasn't begun." }
-  if @has_pending_appeal() {
-    return "No champion can be named while an appeal is waiting."
-  }
-
-  if @contestants.any(id => not @rounds_owed(id).is_empty()) {
-    return "No champion can be named while a makeup word is owed."
-  }
-
-  if @at_board is not none or not @yet_to_write().is_empty() {
-    return "Round {@round()} isn't over yet."
-  }
-
-  none
-}
-
-// Says why no lone champion can be named yet, if none can.
+// Says why no lone champion can be named yet, if none can. The order decides which reason is given.
+// What's outstanding comes before the round, since it could bring a rival back.
 pub fn Contest.champion_refusal(self) -> Text? {
-  if @ending_refusal() is some(reason) { return reason }
+  if @round() == 0 { return "The bee hasn't begun." }
+  if @outstanding_refusal() is some(reason) { return reason }
+  if not @is_between_rounds() { return "Round {@round()} isn't over yet." }
   if @remaining().size != 1 { return "More than one student is still in." }
   none
 }
 
-// Says why the students who are in can't share the title, if they can't.
+// Says why the students who are in can't share the title, if they can't. Here what's outstanding
+// comes last, since the teacher has no button to press until two or more are in after a round.
 pub fn Contest.sharing_refusal(self) -> Text? {
   if @round() == 0 { return "The title can't be shared before round 1." }
   if not @is_between_rounds() {
@@ -37,7 +23,22 @@ pub fn Contest.sharing_refusal(self) -> Text? {
     return "Only one student is still in, so the title can't be shared."
   }
 
-  @ending_refusal()
+  @outstanding_refusal()
+}
+
+// An appeal or a makeup word holds back either ending.
+fn Contest.outstanding_refusal(self) -> Text? {
+  if @has_pending_appeal() {
+    return "No champion can be named while an appeal is waiting."
+  }
+
+  // Between rounds, a word at the board can only be a makeup word.
+  is_making_up = @at_board is not none and @is_between_rounds()
+  if is_making_up or @contestants.any(id => not @rounds_owed(id).is_empty()) {
+    return "No champion can be named while a makeup word is owed."
+  }
+
+  none
 }
 
 pub fn Contest.is_between_rounds(self) -> Bool { @round() > 0 and @yet_to_write().is_empty() }
