@@ -53,7 +53,7 @@ export query now(user: User, db: State, id: Text) -> Board {
       is_makeup: bee.is_for_makeup(reading.group),
     }),
     latest: List.filled_by(fresh, place => attempt(called, bee, bee.turns.size - fresh + place)),
-    announcement: announcement(called, bee),
+    announcement: if saved.is_over() { none } else { announcement(called, bee) },
     champions: bee.champion_ids.map(champion_id => called.of(champion_id)),
   }
 }
@@ -62,9 +62,9 @@ pub fn writers(called: Names, student_ids: [Text]) -> List<Writer> {
   student_ids.map(student_id => Writer { student_id, name: called.of(student_id) })
 }
 
-// Says where the bee stands, if that isn't plain from who remains.
+// Says where a running bee stands, if that isn't plain from who remains.
 fn announcement(called: Names, bee: Contest) -> Text? {
-  if bee.round() == 0 or not bee.champion_ids.is_empty() { return none }
+  if bee.round() == 0 { return none }
   if bee.next_lineup() is [last_id] {
     return bee.champion_refusal() else "{called.of(last_id)} is the last one in. Any appeals?"
   }

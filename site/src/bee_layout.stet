@@ -3,6 +3,7 @@ import icons { Icon }
 import ../../src/account
 import ../../src/bees { Summary }
 import ./bee_menu { BeeMenu }
+import ./ending { ending_of }
 import ./layout { AccountMenu, Brand, Layout, NavLink }
 import ./wording { name_few }
 
@@ -56,17 +57,22 @@ pub view BeeLayout(id: Text, children: view()) at "/bees/{id}" in Layout {
 }
 
 pub view Progress(bee: Summary) {
-  if bee.champions is [champion] {
-    <span class="badge warning progress won"><Icon name={icons.trophy}/>"Won by {champion}"</span>
-  } else if not bee.champions.is_empty() {
-    <span class="badge warning progress won">
-      <Icon name={icons.trophy}/>"Joint champions: {name_few(bee.champions)}"
-    </span>
-  } else if bee.round == 0 {
-    <span class="badge progress">"Getting ready"</span>
-  } else {
-    <span class="badge success progress">
-      "Round {bee.round} · {bee.remaining} of {bee.entered} left"
-    </span>
+  match ending_of(bee.champions) {
+    :won(champion) => {
+      <span class="badge warning progress won">
+        <Icon name={icons.trophy}/>"Won by {champion}"
+      </span>
+    }
+    :shared(champions) => {
+      <span class="badge warning progress won">
+        <Icon name={icons.trophy}/>"Joint champions: {name_few(champions)}"
+      </span>
+    }
+    :not_yet if bee.round == 0 => <span class="badge progress">"Getting ready"</span>
+    :not_yet => {
+      <span class="badge success progress">
+        "Round {bee.round} · {bee.remaining} of {bee.entered} left"
+      </span>
+    }
   }
 }

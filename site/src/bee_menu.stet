@@ -8,6 +8,7 @@ import widgets/menus
 import ../../share/direction
 import ../../src/bees { Summary }
 import ../../src/students
+import ./ending { is_over }
 import ./layout { Field }
 
 pub view BeeMenu(bee: Summary) {
@@ -31,7 +32,7 @@ pub view BeeMenu(bee: Summary) {
   <menus.Menu class="ghost icon" aria-label="More">
     view label() { <Icon name={icons.ellipsis}/> }
     <menus.MenuItem on.click={@is_repeating = true}>"New bee with this class"</menus.MenuItem>
-    if bee.champions.is_empty() {
+    if not is_over(bee.champions) {
       <menus.MenuItem on.click={@is_renaming = true}>"Rename"</menus.MenuItem>
     }
     <menus.MenuItem on.click={await delete()}>"Delete"</menus.MenuItem>

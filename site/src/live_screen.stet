@@ -2,6 +2,7 @@
 import ../../src/bees
 import ../../src/board
 import ./bee_layout { BeeLayout }
+import ./ending { is_over }
 import ./judge_panel { JudgePanel }
 import ./my_standing { MyStanding }
 import ./stage { Stage }
@@ -14,7 +15,7 @@ view LiveScreen(id: Text) at "/bees/{id}" in BeeLayout {
 
   <div class="halves">
     <div class="stack">
-      if not @scene.champions.is_empty() {
+      if is_over(@scene.champions) {
         <Stage scene={@scene}/>
       } else {
         match @bee.my_seat {

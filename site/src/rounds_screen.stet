@@ -4,6 +4,7 @@ import icons { Icon }
 import extra/data_table
 import ../../src/board { Attempt, Board, Entrant, History }
 import ./bee_layout { BeeLayout }
+import ./ending { Ending, ending_of }
 import ./wording { standing_label, verdict_label }
 
 data Score { id: Text, name: Text, right: Int, standing: Text }
@@ -22,7 +23,8 @@ view RoundsScreen(id: Text) at "/bees/{id}/rounds" in BeeLayout {
 }
 
 view Scoresheet(scene: Board, history: History) {
-  live scores = scene.entrants.map(entrant => score_of(entrant, scene, history))
+  live ended = ending_of(scene.champions)
+  live scores = scene.entrants.map(entrant => score_of(entrant, @ended, history))
   live columns = columns_for(scene.round, history)
   var query = data_table.Query { page_size: 100 }  // The whole class fits on one page.
   live table = data_table.table(
@@ -51,14 +53,12 @@ view Scoresheet(scene: Board, history: History) {
   </data_table.Table>
 }
 
-fn score_of(entrant: Entrant, scene: Board, history: History) -> Score {
-  has_won = not scene.champions.is_empty() and entrant.standing is :still_in
-  title = if scene.champions.size > 1 { "Joint champion" } else { "Champion" }
+fn score_of(entrant: Entrant, ended: Ending, history: History) -> Score {
   Score {
     id: entrant.id,
     name: entrant.name,
     right: history.attempts.count(it => it.student_id == entrant.id and it.is_right),
-    standing: if has_won { title } else { standing_label(entrant) },
+    standing: ended.title_of(entrant.name) else standing_label(entrant),
   }
 }
 

@@ -2,19 +2,19 @@
 import icons { Icon }
 import ../../src/board { AtBoard, Attempt, Board }
 import ../../src/word { Word }
+import ./ending { ending_of }
 import ./hanzi { EmptySquare, Squares }
 import ./wording { name_group, round_label, verdict_label }
 
 // `answer` is the word that's being written, for the teacher and the judge.
 pub view Stage(scene: Board, answer: Word? = none) {
+  live ended = ending_of(scene.champions)
+
   <section class="stage" aria-label="The board" aria-live="polite">
-    if scene.champions is [champion] {
-      <Icon name={icons.trophy} class="trophy"/>
-      <p class="eyebrow">"Champion · " <span lang="zh-Hans">"冠军"</span></p>
-      <h2>{champion}</h2>
-      <p>"The last one standing, after {scene.round.with_noun("round", "rounds")}."</p>
-    } else if not scene.champions.is_empty() {
-      <JointChampions names={scene.champions} round={scene.round}/>
+    if @ended is :won(champion) {
+      <Champion name={champion} round={scene.round}/>
+    } else if @ended is :shared(champions) {
+      <JointChampions names={champions} round={scene.round}/>
     } else if scene.at_board is some(group) {
       <Writing group={group} answer={answer}/>
     } else if scene.latest is [latest] {
@@ -32,6 +32,13 @@ pub view Stage(scene: Board, answer: Word? = none) {
     }
     if scene.announcement is some(news) { <p class="announcement">{news}</p> }
   </section>
+}
+
+view Champion(name: Text, round: Int) {
+  <Icon name={icons.trophy} class="trophy"/>
+  <p class="eyebrow">"Champion · " <span lang="zh-Hans">"冠军"</span></p>
+  <h2>{name}</h2>
+  <p>"The last one standing, after {round.with_noun("round", "rounds")}."</p>
 }
 
 // Every name is drawn alike, since none ranks above another.

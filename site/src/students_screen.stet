@@ -6,11 +6,13 @@ import widgets/dialog
 import ../../src/bees { Summary }
 import ../../src/students { Student }
 import ./bee_layout { BeeLayout }
+import ./ending { is_over }
 import ./face { Face }
 
 view StudentsScreen(id: Text) at "/bees/{id}/students" in BeeLayout {
   live bee = await Server.bees.summary(id)
   live roster = await Server.students.roster(id)
+  live is_open = not is_over(@bee.champions)
 
   <title>"Students · {@bee.title}"</title>
   <div class="halves">
@@ -21,7 +23,7 @@ view StudentsScreen(id: Text) at "/bees/{id}/students" in BeeLayout {
       } else {
         <p class="muted">"Choose one student to record the verdicts. They won't compete."</p>
       }
-      if @bee.round > 0 and @bee.champions.is_empty() {
+      if @bee.round > 0 and @is_open {
         <p class="muted">"A contestant who is out or withdrawn can take over as judge."</p>
       }
       <h2>"Contestants ({@roster.contestants.size})"</h2>
@@ -38,7 +40,7 @@ view StudentsScreen(id: Text) at "/bees/{id}/students" in BeeLayout {
         }
       </ul>
     </section>
-    if @bee.champions.is_empty() { <OtherStudents bee={@bee} others={@roster.others}/> }
+    if @is_open { <OtherStudents bee={@bee} others={@roster.others}/> }
   </div>
 }
 

@@ -151,8 +151,7 @@ view CrownButton(id: Text, student_id: Text, name: Text) {
   <button
     class="primary next"
     on.click={
-      detail = "This ends the bee, and nobody can appeal afterward. Ask for any last appeals first."
-      if await dialog.confirm("Name {name} the champion?", detail: detail, accept: "End the bee") {
+      if await confirm_ending("Name {name} the champion?") {
         await Server.desk.name_champion(id, student_id)
       }
     }
@@ -179,8 +178,12 @@ view ShareTitle(id: Text, sharing: Sharing) {
 // This sends the students whom the question named, even if the page has moved on behind it.
 fn share_title(id: Text, students: List<Writer>) {
   names = name_all(students.map(it => it.name))
-  detail = "{names} will be joint champions. This ends the bee, and nobody can appeal afterward. Ask for any last appeals first."
-  if await dialog.confirm("Share the title?", detail: detail, accept: "End the bee") {
+  if await confirm_ending("Share the title?", outcome: "{names} will be joint champions. ") {
     await Server.desk.share_title(id, students.map(it => it.student_id))
   }
+}
+
+fn confirm_ending(question: Text, outcome: Text = "") -> Bool {
+  warning = "This ends the bee, and nobody can appeal afterward. Ask for any last appeals first."
+  await dialog.confirm(question, detail: outcome + warning, accept: "End the bee")
 }

@@ -5,13 +5,14 @@ import extra/sortable { Sortable }
 import ../../src/bees
 import ../../src/words { UnusedWord }
 import ./bee_layout { BeeLayout }
+import ./ending { is_over }
 import ./hanzi { WordLine }
 import ./word_forms { AddWords, WordEditor }
 
 view WordsScreen(id: Text) at "/bees/{id}/words" in BeeLayout {
   live bee = await Server.bees.summary(id)
   live unused = await Server.words.unused(id)
-  live is_open = @bee.champions.is_empty()
+  live is_open = not is_over(@bee.champions)
 
   <title>"Words · {@bee.title}"</title>
   <div class="halves">
