@@ -5,10 +5,8 @@
 import calls
 import unicode
 import ./pinyin
-import ./word {
-  Characters, Meaning, Pinyin, Variants, Word, has_chinese, is_quote_or_bracket,
-  without_list_number,
-}
+import ./word { Characters, Meaning, Pinyin, Variants, Word }
+import ./word_text { has_chinese, in_usual_form, is_quote_or_bracket, without_list_number }
 
 pub fn parse(pasted: Str) -> List<Word> {
   var found = List<Word>()
@@ -100,20 +98,4 @@ pub fn tidy(
     variants: Variants.of(unicode.trim_where(variants else "", it => it.is_space() or it == '/'))
       else fail calls.invalid("There are too many other forms."),
   }
-}
-
-// This is NFKC, which mends the look-alikes that come from a PDF, except that it keeps a character
-// that would become several, as … would become three full stops.
-fn in_usual_form(typed: Str) -> Text {
-  var usual = "", run = ""
-  for letter in typed.chars {
-    if unicode.nfkc("{letter}").char_count() == 1 {
-      run.push_char(letter)
-    } else {
-      usual.add("{unicode.nfkc(run)}{letter}")
-      run = ""
-    }
-  }
-
-  usual + unicode.nfkc(run)
 }
