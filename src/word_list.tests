@@ -1,5 +1,6 @@
 import random { Rng }
 import ./chance { pick }
+import ./typed_word { to_word }
 
 test "a list can be typed with either comma, or pasted from a spreadsheet" {
   expect parse("学校/學校, xue2xiao4, school\n\n水，shuǐ\r\n 走\tzou3\tto walk, to leave") == [
@@ -90,14 +91,14 @@ test "a line or the editor gives back the word that was written, or refuses it" 
       + pick(edit rng, ["", "\t", gap])
     if sound.is_blank() or sound == "學校" {
       expect parse(line) fails e and e.message.starts_with("Line 1: Give the pinyin")
-      expect tidy(typed, sound, meaning, "") fails e and e.message.starts_with("Give the pinyin")
+      expect to_word(typed, sound, meaning) fails e and e.message.starts_with("Give the pinyin")
       continue
     }
 
     written = Word { characters: characters.replace("，", ","), pinyin: sound, meaning, variants }
     expect parse(line) == [written]
-    expect tidy(typed, sound, meaning, "") == written
-    expect tidy(characters, sound, meaning, variants) == written
+    expect to_word(typed, sound, meaning) == written
+    expect to_word(characters, sound, meaning, more_forms: variants) == written
   }
 }
 
@@ -111,35 +112,13 @@ test "a quotation mark or a bracket is refused anywhere in a word's forms, and n
       "学校/學校/斈校{mark}",
     ] {
       expect parse("{forms}, xue2xiao4") fails e and e.message.starts_with("Line 1: Leave out")
-      expect tidy(forms, "xue2xiao4", "", "") fails e and e.message.starts_with("Leave out")
-      expect tidy("水", "shui3", "", forms) fails e and e.message.starts_with("Leave out")
+      expect to_word(forms, "xue2xiao4", "") fails e and e.message.starts_with("Leave out")
+      expect to_word("水", "shui3", "", more_forms: forms) fails e
+        and e.message.starts_with("Leave out")
     }
 
     expect parse("女儿, nǚ'ér, {mark}daughter")
       == [Word { characters: "女儿", pinyin: "nǚ'ér", meaning: "{mark}daughter" }]
-  }
-}
-
-test "every character counts as one, and never makes a word differ from another way of typing it" {
-  set_time_limit(2m)
-  for code in 0..0x30000 {
-    letter = Char.of(code) else continue
-    typed = "一二三{letter}四五六七"
-    plain = unicode.nfkc(typed)
-    if plain == typed and code > 0xff { continue }  // Nothing tidies the others.
-    added = tidy(typed, "yi1", "", "") catch e {
-      expect e.message.starts_with("Leave out quotation marks and brackets")
-      continue
-    }
-
-    if letter is '/' | '\u{ff0f}' { continue }  // That begins another form.
-    expect added.characters == if plain.char_count() == 8 { plain } else { typed }
-    expect tidy("{typed}八", "yi1", "", "") fails e and e.message.contains("up to 8 characters")
-
-    short = tidy("学{letter}", "xue2", "", "")
-    if Characters.of(unicode.nfkc(short.characters)) is some(characters) {
-      expect short.is_like(Word { characters, pinyin: "xué" })
-    }
   }
 }
 

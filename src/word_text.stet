@@ -9,6 +9,14 @@ pub fn has_chinese(text: Str) -> Bool {
   false
 }
 
+pub fn has_quote_or_bracket(text: Str) -> Bool {
+  for mark in unicode.nfkc(text).chars {
+    if is_quote_or_bracket(mark) { return true }
+  }
+
+  false
+}
+
 pub fn is_quote_or_bracket(mark: Char) -> Bool {
   mark is '"' | '\'' | '`' | '<' | '>'
     or unicode.category(mark) is :open_punctuation | :close_punctuation | :initial_punctuation

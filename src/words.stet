@@ -7,6 +7,7 @@ import ./access
 import ./contest { Contest }
 import ./packs { Pack }
 import ./state { Bee, State }
+import ./typed_word
 import ./word { Word, are_unlike }
 import ./word_list
 import ./word_soundness {
@@ -158,7 +159,15 @@ export mutation update(
   _ = place_of(access.bee(db, user, id, :run), word_id)
   by_id = access.words(db, user, id)
   typed = change.over(by_id[word_id])
-  edited = word_list.tidy(typed.characters, typed.pinyin, typed.meaning, typed.variants)
+  edited = typed_word.to_word(
+    typed.characters,
+    typed.pinyin,
+    typed.meaning,
+    more_forms: typed.variants,
+  ) catch mistake {
+    fail calls.invalid(mistake.message)
+  }
+
   if by_id.any((other_id, other) => other_id != word_id and other.is_like(edited)) {
     fail calls.invalid("This bee has that word already.")
   }

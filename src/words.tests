@@ -59,6 +59,17 @@ test "list numbers are dropped, and a paste with brackets or quotation marks add
   })
 }
 
+test "the editor is told of a mistake in the same words as a pasted line" {
+  play(() => {
+    room = new_classroom()
+    top = copy deck_of(room)[0]
+    change = Edit.of(top.word, Word { ..top.word, pinyin: "3" })
+    expect room.teacher.send(Server.words.update(room.id, top.id, change)) fails e
+      and e.kind is :invalid
+      and e.message == "Give the pinyin after a comma, in up to 60 letters."
+  })
+}
+
 test "a word that has been read can't be edited, removed or added again" {
   play(() => {
     room = new_classroom()
