@@ -7,7 +7,7 @@ const accents: [Str] = ["\u{304}", "\u{301}", "\u{30C}", "\u{300}"]
 // Turns "xue2xiao4" into "xuéxiào". It leaves pinyin that has its marks as it is, and any number
 // that isn't a tone.
 pub fn with_tone_marks(typed: Str) -> Text {
-  text = unicode.nfc(typed).replace("v", "ü").replace("u:", "ü")
+  text = with_umlauts(unicode.nfc(typed), is_before_tone: false)
   var marked = "", rest = text[..]
   while not rest.is_empty() {
     (before, from_number) = unicode.split_prefix_where(rest, it => not it.is_digit())
@@ -32,7 +32,8 @@ pub fn with_tone_marks(typed: Str) -> Text {
 // none if the number isn't a tone, or the letters don't end in a syllable.
 fn with_tone(run: Str, number: Str) -> Text? {
   if number == "5" and run is "r" | "R" { return run }  // Some dictionaries write nǎr as na3r5.
-  var letters = unicode.graphemes(with_capital_umlauts(run)).list().map(letter => Text(letter))
+  spelled = with_umlauts(run, is_before_tone: true)
+  var letters = unicode.graphemes(spelled).list().map(letter => Text(letter))
   at = try accented_place(letters.map(letter => bare_letter(letter)))
   if number != "5" {
     accent = try accents.get(try ["1", "2", "3", "4"].find(number))
@@ -43,11 +44,17 @@ fn with_tone(run: Str, number: Str) -> Text? {
   letters.join("")
 }
 
-// Unlike v, a capital V is often meant as it is, as in KTV.
-fn with_capital_umlauts(run: Str) -> Text {
-  var spelled = run.replace("U:", "Ü")
-  for initial in "LNJQXYlnjqxy".chars { spelled = spelled.replace("{initial}V", "{initial}Ü") }
-  spelled
+// A keyboard has no ü, so it's typed as v or u:. Those always stand for it. Their capitals are
+// often meant as they are, as in KTV, so they only count in letters that lead up to a tone number,
+// and V only after an initial that ü can follow.
+fn with_umlauts(typed: Str, is_before_tone: Bool) -> Text {
+  var spelled = typed.replace("v", "ü").replace("u:", "ü")
+  if not is_before_tone { return spelled }
+  if spelled.has('V') {
+    for initial in "LNJQXYlnjqxy".chars { spelled = spelled.replace("{initial}V", "{initial}Ü") }
+  }
+
+  spelled.replace("U:", "Ü")
 }
 
 // The accent goes on an a or an e, or on the o of "ou", or else on the last vowel. A syllable with
