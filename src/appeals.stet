@@ -28,21 +28,21 @@ export query docket(user: User, db: State, id: Text) -> Docket {
 
   bee = access.bee(db, user, id, :follow)
   is_teacher = access.seat(user, bee) == :teacher
-  called = names.in_bee(db, bee)
+  names = Names.in_bee(db, bee)
   var found = Docket {}
   for index, turn in reverse bee.contest.turns {
     invariant found.cases.all(filed => is_discreet(user, db, id, filed))
 
     if turn.appeal is some(appeal) {
       found.cases.push(Case {
-        attempt: board.attempt(called, bee.contest, index),
+        attempt: board.attempt(names, bee.contest, index),
         exchange: if access.may_read_appeal(user, bee, turn) { exchange(appeal) } else { none },
         makeup_rounds: makeup_rounds(bee.contest, turn),
         is_round_at_stake: not bee.contest.has_right_answer(turn.slot.round),
-        also_wrong: if is_teacher { also_wrong(called, bee.contest, turn) } else { [] },
+        also_wrong: if is_teacher { also_wrong(names, bee.contest, turn) } else { [] },
       })
     } else if not bee.is_over() and bee.contest.appeal_refusal(user.id, turn) is none {
-      found.appealable.push(board.attempt(called, bee.contest, index))
+      found.appealable.push(board.attempt(names, bee.contest, index))
     }
   }
 
@@ -62,24 +62,24 @@ fn exchange(appeal: Appeal) -> Exchange {
 }
 
 // A word is read to only one group, so these students wrote it at the same time.
-fn also_wrong(called: Names, bee: Contest, appealed: Turn) -> List<Text> {
-  bee.turns
+fn also_wrong(names: Names, contest: Contest, appealed: Turn) -> List<Text> {
+  contest.turns
     .filter(
       turn => turn.word == appealed.word and turn.slot != appealed.slot and not turn.is_right()
     )
-    .map(turn => called.of(turn.slot.student_id))
+    .map(turn => names.of(turn.slot.student_id))
 }
 
 // If a student has appealed more than once, what they owe goes with their latest appeal.
-fn makeup_rounds(bee: Contest, appealed: Turn) -> List<Int> {
+fn makeup_rounds(contest: Contest, appealed: Turn) -> List<Int> {
   (student_id, round) = (appealed.slot.student_id, appealed.slot.round)
-  has_later_appeal = bee.turns.any(turn => {
+  has_later_appeal = contest.turns.any(turn => {
     turn.slot.student_id == student_id and turn.slot.round > round and turn.appeal is not none
   })
 
   match appealed.outcome() {
-    some(:pending) => bee.rounds_missed(student_id)
-    some(:upheld) if not has_later_appeal => bee.rounds_owed(student_id)
+    some(:pending) => contest.rounds_missed(student_id)
+    some(:upheld) if not has_later_appeal => contest.rounds_owed(student_id)
     else => []
   }
 }

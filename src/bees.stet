@@ -2,7 +2,7 @@
 import calls { Edit, Seen }
 import server/backend { Staff, Tx, User }
 import ./access
-import ./names
+import ./names { Names }
 import ./state { Bee, State }
 import ./word_soundness { word_of }
 
@@ -24,19 +24,19 @@ pub data Summary {
 }
 
 fn summarize(db: State, user: User, id: Str, bee: Bee) -> Summary {
-  called = names.in_bee(db, bee)
+  names = Names.in_bee(db, bee)
   Summary {
     id,
     title: bee.title,
     my_seat: access.seat(user, bee) else panic("access only gives a user their own bees"),
-    my_name: called.of(user.id),
-    teacher: called.of(bee.teacher_id),
-    judge: bee.judge_id.map(judge_id => called.of(judge_id)),
+    my_name: names.of(user.id),
+    teacher: names.of(bee.teacher_id),
+    judge: bee.judge_id.map(judge_id => names.of(judge_id)),
     round: bee.contest.round(),
     entered: bee.contest.contestants.size,
     remaining: bee.contest.remaining().size,
     appeals_waiting: bee.contest.turns.count(turn => turn.outcome() == :pending),
-    champions: bee.contest.champion_ids.map(champion_id => called.of(champion_id)),
+    champions: bee.contest.champion_ids.map(champion_id => names.of(champion_id)),
   }
 }
 

@@ -41,45 +41,48 @@ pub data Board {
 }
 
 export query now(user: User, db: State, id: Text) -> Board {
-  saved = access.bee(db, user, id, :follow)
-  (bee, called) = (saved.contest, names.in_bee(db, saved))
-  fresh = bee.fresh_turn_count()
+  bee = access.bee(db, user, id, :follow)
+  (contest, names) = (bee.contest, Names.in_bee(db, bee))
+  fresh = contest.fresh_turn_count()
   Board {
-    round: bee.round(),
-    entrants: bee.contestants.map(student_id => entrant(called, user, bee, student_id)),
-    at_board: bee.at_board.map(reading => AtBoard {
-      writers: writers(called, reading.group.student_ids),
+    round: contest.round(),
+    entrants: contest.contestants.map(student_id => entrant(names, user, contest, student_id)),
+    at_board: contest.at_board.map(reading => AtBoard {
+      writers: writers(names, reading.group.student_ids),
       round: reading.group.round,
-      is_makeup: bee.is_for_makeup(reading.group),
+      is_makeup: contest.is_for_makeup(reading.group),
     }),
-    latest: List.filled_by(fresh, place => attempt(called, bee, bee.turns.size - fresh + place)),
-    announcement: if saved.is_over() { none } else { announcement(called, bee) },
-    champions: bee.champion_ids.map(champion_id => called.of(champion_id)),
+    latest: List.filled_by(
+      fresh,
+      place => attempt(names, contest, contest.turns.size - fresh + place),
+    ),
+    announcement: if bee.is_over() { none } else { announcement(names, contest) },
+    champions: contest.champion_ids.map(champion_id => names.of(champion_id)),
   }
 }
 
-pub fn writers(called: Names, student_ids: [Text]) -> List<Writer> {
-  student_ids.map(student_id => Writer { student_id, name: called.of(student_id) })
+pub fn writers(names: Names, student_ids: [Text]) -> List<Writer> {
+  student_ids.map(student_id => Writer { student_id, name: names.of(student_id) })
 }
 
 // Says where a running bee stands, if that isn't plain from who remains.
-fn announcement(called: Names, bee: Contest) -> Text? {
-  if bee.round() == 0 { return none }
-  if bee.next_lineup() is [last_id] {
-    return bee.champion_refusal() else "{called.of(last_id)} is the last one in. Any appeals?"
+fn announcement(names: Names, contest: Contest) -> Text? {
+  if contest.round() == 0 { return none }
+  if contest.next_lineup() is [last_id] {
+    return contest.champion_refusal() else "{names.of(last_id)} is the last one in. Any appeals?"
   }
 
-  if not bee.everyone_missed(bee.round()) { return none }
-  "Everyone missed in round {bee.round()}, so it puts nobody out."
+  if not contest.everyone_missed(contest.round()) { return none }
+  "Everyone missed in round {contest.round()}, so it puts nobody out."
 }
 
-fn entrant(called: Names, user: User, bee: Contest, id: Str) -> Entrant {
+fn entrant(names: Names, user: User, contest: Contest, id: Str) -> Entrant {
   Entrant {
     id,
-    name: called.of(id),
-    standing: bee.standing(id),
-    is_writing: bee.is_writing(id),
-    is_appealing: bee.is_appealing(id),
+    name: names.of(id),
+    standing: contest.standing(id),
+    is_writing: contest.is_writing(id),
+    is_appealing: contest.is_appealing(id),
     is_me: id == user.id,
   }
 }
@@ -87,22 +90,22 @@ fn entrant(called: Names, user: User, bee: Contest, id: Str) -> Entrant {
 pub data History { attempts: List<Attempt>, missed_by_everyone: List<Int> }
 
 export query history(user: User, db: State, id: Text) -> History {
-  saved = access.bee(db, user, id, :follow)
-  (bee, called) = (saved.contest, names.in_bee(db, saved))
+  bee = access.bee(db, user, id, :follow)
+  (contest, names) = (bee.contest, Names.in_bee(db, bee))
   History {
-    attempts: List.filled_by(bee.turns.size, index => attempt(called, bee, index)),
-    missed_by_everyone: bee.rounds().filter(round => bee.everyone_missed(round)),
+    attempts: List.filled_by(contest.turns.size, index => attempt(names, contest, index)),
+    missed_by_everyone: contest.rounds().filter(round => contest.everyone_missed(round)),
   }
 }
 
-pub fn attempt(called: Names, bee: Contest, index: Int) -> Attempt {
-  turn = bee.turns[index]
+pub fn attempt(names: Names, contest: Contest, index: Int) -> Attempt {
+  turn = contest.turns[index]
   Attempt {
     index,
     student_id: turn.slot.student_id,
-    name: called.of(turn.slot.student_id),
+    name: names.of(turn.slot.student_id),
     round: turn.slot.round,
-    is_makeup: bee.is_makeup(turn.slot),
+    is_makeup: contest.is_makeup(turn.slot),
     word: turn.word,
     is_right: turn.is_right(),
     appeal: turn.outcome(),

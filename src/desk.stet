@@ -35,11 +35,11 @@ pub data Plan {
 
 export query plan(user: User, db: State, id: Text) -> Plan {
   (bee, by_id) = (access.bee(db, user, id, :see_plans), access.words(db, user, id))
-  called = names.in_bee(db, bee)
+  names = Names.in_bee(db, bee)
   var queue = List<Waiting>()
   for place, group in bee.contest.queue() {
     queue.push(Waiting {
-      writers: board.writers(called, group.student_ids),
+      writers: board.writers(names, group.student_ids),
       round: group.round,
       is_makeup: bee.contest.is_for_makeup(group),
       word: bee.contest.deck.get(place).map(word_id => by_id[word_id]),
@@ -50,9 +50,9 @@ export query plan(user: User, db: State, id: Text) -> Plan {
   (round, still_in) = (bee.contest.round(), bee.contest.remaining())
   Plan {
     queue,
-    next_step: next_step(called, bee, still_in),
+    next_step: next_step(names, bee, still_in),
     sharing: Sharing {
-      students: board.writers(called, still_in),
+      students: board.writers(names, still_in),
       is_between_rounds: bee.contest.is_between_rounds(),
       refusal: bee.contest.sharing_refusal(),
     },
@@ -62,10 +62,10 @@ export query plan(user: User, db: State, id: Text) -> Plan {
   }
 }
 
-fn next_step(called: Names, bee: Bee, still_in: [Text]) -> NextStep {
+fn next_step(names: Names, bee: Bee, still_in: [Text]) -> NextStep {
   if bee.contest.round() > 0 and still_in is [last_id] {
     if bee.contest.champion_refusal() is some(reason) { return :wait(reason) }
-    return :name_champion(last_id, called.of(last_id))
+    return :name_champion(last_id, names.of(last_id))
   }
 
   if bee.contest.next_round_refusal() is some(reason) { return :wait(reason) }

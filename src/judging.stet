@@ -7,7 +7,7 @@ import ./as_given { edits_one_turn, is_judging, turn_at }
 import ./board { Writer }
 import ./contest { Group, Mark, Slot, Turn, Verdict }
 import ./fair_play
-import ./names
+import ./names { Names }
 import ./state { State }
 import ./word { Word }
 
@@ -21,7 +21,7 @@ export query answer(user: User, db: State, id: Text) -> Answer? {
   Answer {
     word_id: reading.word_id,
     word: try access.word_at_board(db, user, id),
-    writers: board.writers(names.in_bee(db, bee), reading.group.student_ids),
+    writers: board.writers(Names.in_bee(db, bee), reading.group.student_ids),
   }
 }
 

@@ -27,7 +27,7 @@ claim never uses private_rows.read_as except [access.words, access.word_at_board
 // A bee's people are named by names.stet, so that no reply leaves out a namesake's number. The
 // roster also lists students who aren't in the bee.
 claim never uses account.name_of except [
-  names.in_bee,
+  names.Names.in_bee,
   account.my_name,
   people.list,
   students.roster,

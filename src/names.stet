@@ -7,7 +7,7 @@ import ./state { Bee, State }
 
 pub type Names { by_id: Map<Text, Text> }
 
-pub fn in_bee(db: State, bee: Bee) -> Names {
+pub fn Names.in_bee(db: State, bee: Bee) -> Names {
   var by_id = Map<Text, Text>()
   for id in bee.people() { by_id[id] = name_of(db, id) }
   contestants = bee.contest.contestants

@@ -7,7 +7,7 @@ import server/members { Member }
 import ../share/direction
 import ./access
 import ./account { name_of }
-import ./names
+import ./names { Names }
 import ./roles { Role }
 import ./state { Bee, database, State }
 
@@ -29,11 +29,11 @@ export query roster(user: User, id: Text) -> Roster {
     .list().items
     .filter(member => is_student(member) and not bee.people().has(member.id))
 
-  called = names.in_bee(database.state(), bee)
+  names = Names.in_bee(database.state(), bee)
   Roster {
-    judge: bee.judge_id.map(judge_id => describe(judge_id, called.of(judge_id))),
+    judge: bee.judge_id.map(judge_id => describe(judge_id, names.of(judge_id))),
     contestants: bee.contest.contestants.map(
-      student_id => describe(student_id, called.of(student_id))
+      student_id => describe(student_id, names.of(student_id))
     ),
     may_stand_in: bee.contest.contestants.filter(student_id => {
       not bee.is_over()

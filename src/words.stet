@@ -97,12 +97,12 @@ fn without_repeats(saved: Map<Text, Word>, offered: [Word]) -> List<Word> {
   kept
 }
 
-fn add_word(edit saved: Saved, bee_id: Str, edit bee: Contest, word_id: Str, new_word: Word) {
-  claim if are_in_place(old saved, bee_id, old bee) { are_in_place(saved, bee_id, bee) }
+fn add_word(edit saved: Saved, bee_id: Str, edit contest: Contest, word_id: Str, new_word: Word) {
+  claim if are_in_place(old saved, bee_id, old contest) { are_in_place(saved, bee_id, contest) }
   claim if all_differ(old saved) and is_new(old saved, bee_id, new_word) { all_differ(saved) }
 
   saved.insert((bee_id, word_id), Private(bee_id, new_word))
-  bee.deck.push(word_id)
+  contest.deck.push(word_id)
   proof puts_one_word(old saved, saved, bee_id, word_id, new_word)
 }
 
