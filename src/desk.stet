@@ -20,8 +20,11 @@ pub type NextStep =
   | name_champion(student_id: Text, name: Text)
   | wait(reason: Text)
 
+// A student who is still in.
+pub data Contender { key student_id: Text, name: Text }
+
 // The students who are in, and why they can't share the title now, if they can't.
-pub data Sharing { students: List<Writer>, is_between_rounds: Bool, refusal: Text? }
+pub data Sharing { students: List<Contender>, is_between_rounds: Bool, refusal: Text? }
 
 // `everyone_missed` says that beginning the next round would forgive this one's misses.
 pub data Plan {
@@ -52,7 +55,7 @@ export query plan(user: User, db: State, id: Text) -> Plan {
     queue,
     next_step: next_step(names, bee, still_in),
     sharing: Sharing {
-      students: board.writers(names, still_in),
+      students: still_in.map(student_id => Contender { student_id, name: names.of(student_id) }),
       is_between_rounds: bee.contest.is_between_rounds(),
       refusal: bee.contest.sharing_refusal(),
     },

@@ -25,36 +25,36 @@ pub fn Names.of(self, id: Str) -> Text { @by_id[id] }
 fn told_apart(names: [Text]) -> List<Text> {
   claim result.size == names.size
   claim every i, name in result {
-    every j, other in result { i == j or reading(name) != reading(other) }
+    every j, other in result { i == j or key_of(name) != key_of(other) }
   }
 
   // A student may have joined as "Brian (2)". Then that name needs a number too, in the next pass.
-  typed = names.map(name => reading(name))
-  var shown = names.map(name => copy name), readings = copy typed
+  own_keys = names.map(name => key_of(name))
+  var shown = names.map(name => copy name), keys = copy own_keys
   for _ in 0..=names.size {
-    invariant readings == shown.map(name => reading(name)) and shown.size == names.size
+    invariant keys == shown.map(name => key_of(name)) and shown.size == names.size
 
-    if Set.of(readings).size == readings.size { return shown }
-    is_repeated = readings.map(one => readings.count(other => other == one) > 1)
+    if Set.of(keys).size == keys.size { return shown }
+    is_repeated = keys.map(one => keys.count(other => other == one) > 1)
     for place, name in names {
       if not is_repeated[place] { continue }
-      number = typed[..=place].count(it => it == typed[place])
+      number = own_keys[..=place].count(it => it == own_keys[place])
       shown[place] = direction.contained("{name} ({number})")
-      readings[place] = reading(shown[place])
+      keys[place] = key_of(shown[place])
     }
   }
 
   panic("two numbered names never read the same, so each pass numbers another")
 }
 
-// Two names read the same if this is the same for both.
-fn reading(name: Str) -> Text {
-  seen = unicode.split_where(unicode.nfkd(name), is_unseen).join("")
+// Two names read the same if they have the same key.
+fn key_of(name: Str) -> Text {
+  seen = unicode.split_where(unicode.nfkd(name), is_ignored_in_name).join("")
   unicode.nfkd(unicode.fold_full(seen))
 }
 
-// U+2800 is a Braille cell with no dots.
-fn is_unseen(letter: Char) -> Bool {
+// These leave no ink. U+2800 is a Braille cell with no dots.
+fn is_ignored_in_name(letter: Char) -> Bool {
   letter.is_space()
     or letter == '\u{2800}'
     or unicode.is_default_ignorable(letter)

@@ -47,11 +47,11 @@ const spellings: [[Str]] = [
 ]
 
 // A name as it reads: a row of `spellings`, and any numbers that the student typed after it.
-data Reading { row: Int, numbers: List<Int> }
+data PlainName { row: Int, numbers: List<Int> }
 
-fn spell(edit rng: Rng, reading: Reading) -> Text {
-  var name = pick(edit rng, spellings[reading.row])
-  for n in reading.numbers {
+fn spell(edit rng: Rng, plain: PlainName) -> Text {
+  var name = pick(edit rng, spellings[plain.row])
+  for n in plain.numbers {
     name.add(pick(edit rng, [" ({n})", "({n})", " ( {n} )", "（{n}）"]))
   }
 
@@ -59,9 +59,9 @@ fn spell(edit rng: Rng, reading: Reading) -> Text {
 }
 
 // A name needs a number if it's shared, or if it's what another student is shown as.
-fn needs_number(class: [Reading], reading: Reading) -> Bool {
-  if class.count(it => it == reading) > 1 { return true }
-  var shorter = copy reading
+fn needs_number(class: [PlainName], plain: PlainName) -> Bool {
+  if class.count(it => it == plain) > 1 { return true }
+  var shorter = copy plain
   last = shorter.numbers.pop() else return false
   class.count(it => it == shorter) >= last and needs_number(class, shorter)
 }
@@ -73,12 +73,12 @@ test "in any class, just those who need a number have one, and every reply gives
   play(() => {
     room = empty_classroom()
     var rng = random.new(seed)
-    var class = List<Reading>()
+    var class = List<PlainName>()
     var typed = List<Text>()
     var pupils = List<Pupil>()
     for place in 0..2 + rng.below(7) {
       numbers = List.filled_by(rng.below(2) + rng.below(2), _ => 1 + rng.below(2))
-      class.push(Reading { row: rng.below(2) * rng.below(3), numbers })
+      class.push(PlainName { row: rng.below(2) * rng.below(3), numbers })
       typed.push(spell(edit rng, class[place]))
       pupils.push(entered(room, "s{place}", typed[place]))
     }

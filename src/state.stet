@@ -154,9 +154,9 @@ pub State is saved_state.Stored {
     seats_students = bees.all_changes(before.bees, (_, old_bee, new_bee) => {
       bee = new_bee else return true
       has_fair_judge =
-        bee.judge_id == old_bee?.judge_id or (bee.judge_id is some(id) and is_student(id, tx))
+        bee.judge_id == old_bee?.judge_id or (bee.judge_id is some(id) and has_student_role(id, tx))
       has_fair_judge and bee.contest.contestants.all(id => {
-        old_bee?.contest.contestants.has(id) == true or is_student(id, tx)
+        old_bee?.contest.contestants.has(id) == true or has_student_role(id, tx)
       })
     })
 
@@ -240,7 +240,7 @@ pub fn is_run_by(bee: Bee, tx: saved_state.Tx) -> Bool {
   bee.teacher_id == tx.user_id and is_staff(tx)
 }
 
-fn is_student(member_id: Str, tx: saved_state.Tx) -> Bool {
+fn has_student_role(member_id: Str, tx: saved_state.Tx) -> Bool {
   tx.members.get(member_id)?.role == Role.student.rank()
 }
 

@@ -27,7 +27,7 @@ export query roster(user: User, id: Text) -> Roster {
   bee = access.bee(database.state(), user, id, :see_plans)
   others = database.members()
     .list().items
-    .filter(member => is_student(member) and not bee.people().has(member.id))
+    .filter(member => is_current_student(member) and not bee.people().has(member.id))
 
   names = Names.in_bee(database.state(), bee)
   Roster {
@@ -51,12 +51,12 @@ fn describe(id: Str, name: Str) -> Student {
 }
 
 // An invitation can still be deleted, which would leave a bee with a student who has no name.
-fn is_student(member: Member) -> Bool {
+fn is_current_student(member: Member) -> Bool {
   member.role == Role.student.rank() and not member.disabled and not member.invited
 }
 
-fn is_student_id(tx: Tx, id: Str) -> Bool {
-  tx.members.get(id) is some(member) and is_student(member)
+fn may_be_seated(tx: Tx, id: Str) -> Bool {
+  tx.members.get(id) is some(member) and is_current_student(member)
 }
 
 fn not_a_student() -> calls.CallError {
@@ -65,7 +65,7 @@ fn not_a_student() -> calls.CallError {
 
 export mutation enter(user: User, edit db: State, edit tx: Tx, id: Text, student_ids: List<Text>) {
   var bee = access.bee(db, user, id, :run)
-  if not student_ids.all(student_id => is_student_id(tx, student_id)) { fail not_a_student() }
+  if not student_ids.all(student_id => may_be_seated(tx, student_id)) { fail not_a_student() }
   bee.contest.enter(student_ids)
   if student_ids.any(student_id => bee.judge_id == student_id) {
     fail calls.invalid("The judge can't compete too.")
@@ -82,7 +82,7 @@ export mutation take_off(user: User, edit db: State, id: Text, student_id: Text)
 
 export mutation make_judge(user: User, edit db: State, edit tx: Tx, id: Text, student_id: Text) {
   var bee = access.bee(db, user, id, :run)
-  if not is_student_id(tx, student_id) { fail not_a_student() }
+  if not may_be_seated(tx, student_id) { fail not_a_student() }
   bee.set_judge(student_id)
   db.bees.put(id, bee)
 }
@@ -99,10 +99,10 @@ export mutation rematch(
   earlier = access.bee(db, user, id, :see_plans)
   var bee = Bee { title, teacher_id: user.id }
   bee.contest.group_size = earlier.contest.group_size
-  bee.contest.enter(earlier.contest.contestants.filter(student_id => is_student_id(tx, student_id)))
-  prove bee.contest.contestants.all(student_id => is_student_id(tx, student_id))
+  bee.contest.enter(earlier.contest.contestants.filter(student_id => may_be_seated(tx, student_id)))
+  prove bee.contest.contestants.all(student_id => may_be_seated(tx, student_id))
   if earlier.judge_id is some(judge_id)
-      and is_student_id(tx, judge_id)
+      and may_be_seated(tx, judge_id)
       and not earlier.contest.stand_ins.has(judge_id) {
     bee.set_judge(judge_id)
   }

@@ -41,7 +41,7 @@ pub fn in_usual_form(typed: Str) -> Text {
 
 // Drops the "1.", "2、" or "3)" that begins a line of a numbered list.
 pub fn without_list_number(line: Str) -> Str {
-  (_, seen) = unicode.split_prefix_where(line, is_unseen)
+  (_, seen) = unicode.split_prefix_where(line, is_space_or_invisible)
   (digits, rest) = unicode.split_prefix_where(seen, unicode.is_digit)
   (marks, item) = unicode.split_prefix_where(rest, ends_list_number)
   if digits.is_empty() or marks.is_empty() { line } else { unicode.trim(item) }
@@ -53,11 +53,13 @@ fn ends_list_number(mark: Char) -> Bool {
 
 // A form with nothing but what a student would have to write.
 pub fn as_written(form: Str) -> Text {
-  unicode.split_where(form, it => is_unseen(it) or is_punctuation(it)).join("")
+  unicode.split_where(form, it => is_space_or_invisible(it) or is_punctuation(it)).join("")
 }
 
 // Text that's copied from a web page or a PDF often has spaces or invisible characters in it.
-fn is_unseen(letter: Char) -> Bool { letter.is_space() or unicode.is_default_ignorable(letter) }
+fn is_space_or_invisible(letter: Char) -> Bool {
+  letter.is_space() or unicode.is_default_ignorable(letter)
+}
 
 // Unicode counts ～ as a symbol, and `nfkc` turns ‾ into an accent. Some radicals are symbols too,
 // but a student may be asked to write those.

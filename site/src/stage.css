@@ -9,8 +9,8 @@ h2, p { margin: 0 }
 h2 { font: 700 2em / 1.15 var(--font-heading); color: #fffdf5 }
 p { font-size: 1em }
 .eyebrow { font-size: .8em; font-weight: 600; letter-spacing: .12em; text-transform: uppercase; color: #f1d38a }
-.reading { font-size: 1.3em }
-.reading strong { font-weight: 500; color: #fffdf5 }
+.pronunciation { font-size: 1.3em }
+.pronunciation strong { font-weight: 500; color: #fffdf5 }
 .variants span { font: 1.6em / 1 var(--font-hanzi); vertical-align: middle; color: #fffdf5 }
 .verdict { display: flex; align-items: center; gap: .35em; padding: .3em 1em; border-radius: 2em; font-weight: 700; color: #fff; background: #c23b30 }
 .verdict.right { color: #12301f; background: #a5e3b5 }

@@ -97,7 +97,7 @@ view JudgedGroup(first: Attempt, attempts: List<Attempt>) {
 
 view Spelling(entry: Word) {
   <Squares characters={entry.characters}/>
-  <p class="reading">
+  <p class="pronunciation">
     <strong>{entry.pinyin}</strong>
     if not entry.meaning.is_empty() { " · {entry.meaning}" }
   </p>

@@ -3,9 +3,9 @@ import editing { Draft }
 import icons { Icon }
 import widgets/dialog
 import ../../src/bees { Summary }
-import ../../src/board { Board, Writer }
+import ../../src/board { Board }
 import ../../src/contest { GroupSize }
-import ../../src/desk { Plan, Sharing }
+import ../../src/desk { Contender, Plan, Sharing }
 import ../../src/judging { Answer }
 import ./layout { Field }
 import ./queue { GroupNames, Queue, WithdrawButton }
@@ -176,7 +176,7 @@ view ShareTitle(id: Text, sharing: Sharing) {
 }
 
 // This sends the students whom the question named, even if the page has moved on behind it.
-fn share_title(id: Text, students: List<Writer>) {
+fn share_title(id: Text, students: List<Contender>) {
   names = name_all(students.map(it => it.name))
   if await confirm_ending("Share the title?", outcome: "{names} will be joint champions. ") {
     await Server.desk.share_title(id, students.map(it => it.student_id))
