@@ -123,73 +123,43 @@ pub State is saved_state.Stored {
   // This runs after every change, whichever mutation, job or sign-up made it. If a rule is broken,
   // nothing is saved. state.tests breaks each of them on purpose.
   fn rules(before: State, after: State, edit tx: saved_state.Tx) {
-    State { names, bees, words } = after
-
-    is_joining = names.all_changes(before.names, (member_id, old_name, _) => {
-      member_id == tx.user_id and old_name is none
-    })
+    State { names: _, bees: _, words: _ } = after  // A new table won't compile until it's listed.
 
     kept_names = tx.keeps_rule(
       "a student sets no name but their own, as they join",
-      is_joining or is_staff(tx),
+      is_only_joining(before, after, tx) or is_staff(tx),
     )
     proved require kept_names
 
-    has_owner = bees.all_changes(before.bees, (_, old_bee, new_bee) => match (old_bee, new_bee) {
-      (none, some(added)) => is_run_by(added, tx)
-      (some(removed), none) => is_run_by(removed, tx)
-      else => old_bee?.teacher_id == new_bee?.teacher_id
-    })
-
-    kept_has_owner = tx.keeps_rule("a bee belongs to the teacher who set it up", has_owner)
+    kept_has_owner =
+      tx.keeps_rule("a bee belongs to the teacher who set it up", keeps_owners(before, after, tx))
     proved require kept_has_owner
 
-    is_own_list = words.all_changes(before.words, ((bee_id, _), _, _) => {
-      before.bees.get(bee_id) is some(bee) and is_run_by(bee, tx)
-    })
-
-    kept_is_own_list = tx.keeps_rule("only its teacher changes a bee's words", is_own_list)
+    kept_is_own_list =
+      tx.keeps_rule("only its teacher changes a bee's words", edits_own_words(before, after, tx))
     proved require kept_is_own_list
 
-    seats_students = bees.all_changes(before.bees, (_, old_bee, new_bee) => {
-      bee = new_bee else return true
-      has_fair_judge =
-        bee.judge_id == old_bee?.judge_id or (bee.judge_id is some(id) and has_student_role(id, tx))
-      has_fair_judge and bee.contest.contestants.all(id => {
-        old_bee?.contest.contestants.has(id) == true or has_student_role(id, tx)
-      })
-    })
-
-    kept_seats_students =
-      tx.keeps_rule("only a student is entered, or made the judge", seats_students)
+    kept_seats_students = tx.keeps_rule(
+      "only a student is entered, or made the judge",
+      seats_only_students(before, after, tx),
+    )
     proved require kept_seats_students
 
-    starts_blank = bees.all_changes(before.bees, (_, old_bee, new_bee) => {
-      added = new_bee?.contest else return true
-      old_bee is not none
-        or added == Contest { contestants: added.contestants, group_size: added.group_size }
-    })
-
-    kept_starts_blank =
-      tx.keeps_rule("a new bee has nothing but its students and its group size", starts_blank)
+    kept_starts_blank = tx.keeps_rule(
+      "a new bee has nothing but its students and its group size",
+      adds_blank_bees(before, after),
+    )
     proved require kept_starts_blank
 
-    fair_edits = all_edits(before, after, (id, was, now) => {
-      EditRule.all.all(rule => rule.allows(before, tx, id, was, now))
-    })
-
+    fair_edits = follows_edit_rules(before, after, tx)
     if not fair_edits { name_broken_rule(before, after, edit tx) }
     kept_fair_edits = tx.keeps_rule("each edit of a bee follows edit_rules.stet", fair_edits)
     proved require kept_fair_edits
 
-    used_words_stand = words.all_changes(before.words, ((bee_id, word_id), old_word, _) => {
-      if not bees.has(bee_id) { return true }  // It's being deleted.
-      was = before.bees.get(bee_id) else return true
-      not was.is_over() and (old_word is none or was.contest.deck.has(word_id))
-    })
-
-    kept_used_words_stand =
-      tx.keeps_rule("no used word changes, nor any of a finished bee's", used_words_stand)
+    kept_used_words_stand = tx.keeps_rule(
+      "no used word changes, nor any of a finished bee's",
+      keeps_used_words(before, after),
+    )
     proved require kept_used_words_stand
 
     // The tests that break a rule on purpose skip its proof. package.stet lets nothing else do so.
@@ -233,6 +203,63 @@ pub State is saved_state.Stored {
     )
   }
 }
+
+// ## What each rule asks of a change
+
+fn is_only_joining(before: State, after: State, tx: saved_state.Tx) -> Bool {
+  after.names.all_changes(before.names, (member_id, old_name, _) => {
+    member_id == tx.user_id and old_name is none
+  })
+}
+
+fn keeps_owners(before: State, after: State, tx: saved_state.Tx) -> Bool {
+  after.bees.all_changes(before.bees, (_, old_bee, new_bee) => match (old_bee, new_bee) {
+    (none, some(added)) => is_run_by(added, tx)
+    (some(removed), none) => is_run_by(removed, tx)
+    else => old_bee?.teacher_id == new_bee?.teacher_id
+  })
+}
+
+fn edits_own_words(before: State, after: State, tx: saved_state.Tx) -> Bool {
+  after.words.all_changes(before.words, ((bee_id, _), _, _) => {
+    before.bees.get(bee_id) is some(bee) and is_run_by(bee, tx)
+  })
+}
+
+fn seats_only_students(before: State, after: State, tx: saved_state.Tx) -> Bool {
+  after.bees.all_changes(before.bees, (_, old_bee, new_bee) => {
+    bee = new_bee else return true
+    has_fair_judge =
+      bee.judge_id == old_bee?.judge_id or (bee.judge_id is some(id) and has_student_role(id, tx))
+    has_fair_judge and bee.contest.contestants.all(id => {
+      old_bee?.contest.contestants.has(id) == true or has_student_role(id, tx)
+    })
+  })
+}
+
+fn adds_blank_bees(before: State, after: State) -> Bool {
+  after.bees.all_changes(before.bees, (_, old_bee, new_bee) => {
+    added = new_bee?.contest else return true
+    old_bee is not none
+      or added == Contest { contestants: added.contestants, group_size: added.group_size }
+  })
+}
+
+fn follows_edit_rules(before: State, after: State, tx: saved_state.Tx) -> Bool {
+  all_edits(before, after, (id, was, now) => {
+    EditRule.all.all(rule => rule.allows(before, tx, id, was, now))
+  })
+}
+
+fn keeps_used_words(before: State, after: State) -> Bool {
+  after.words.all_changes(before.words, ((bee_id, word_id), old_word, _) => {
+    if not after.bees.has(bee_id) { return true }  // It's being deleted.
+    was = before.bees.get(bee_id) else return true
+    not was.is_over() and (old_word is none or was.contest.deck.has(word_id))
+  })
+}
+
+// ## What the rules share
 
 pub fn is_staff(tx: saved_state.Tx) -> Bool { tx.role >= Role.teacher.rank() }
 
