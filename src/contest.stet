@@ -9,6 +9,7 @@ part contest/groups
 part contest/lemmas
 part contest/rounds
 part contest/standing
+part contest/upgrades
 
 import calls
 import server/store
@@ -25,24 +26,12 @@ pub data Slot { student_id: Text, round: Int }
 // The students who write one word at the same time. There may be just one.
 pub data Group { student_ids: List<Text>, round: Int }
 
+fn alone(slot: Slot) -> Group { Group { student_ids: [slot.student_id], round: slot.round } }
+
 pub type GroupSize = Int where 1 <= it <= 60, "Choose from 1 to 60 writers."
 
 // A word that has been read out, and not yet judged.
 pub data Reading { group: Group, word_id: Text } where not group.student_ids.is_empty()
-
-pub Reading is store.Row {
-  version = 2
-  fn upgrade(take old: LoneReading) -> Reading {
-    Reading { group: alone(old.slot), word_id: old.word_id }
-  }
-}
-
-// This is how a Reading was saved before there were groups.
-data LoneReading { slot: Slot, word_id: Text }
-
-pub LoneReading is store.Row
-
-fn alone(slot: Slot) -> Group { Group { student_ids: [slot.student_id], round: slot.round } }
 
 // What the judge hands in for one writer.
 pub data Mark { student_id: Text, verdict: Verdict }
@@ -69,40 +58,6 @@ pub data Contest {
   stand_ins: List<Text> = [],  // The contestants who have taken the judge's seat, now or earlier.
   group_size: GroupSize = 1,
 }
-
-pub Contest is store.Row {
-  version = 2
-  fn upgrade(take old: OneChampionContest) -> Contest {
-    Contest {
-      contestants: old.contestants,
-      withdrawn: old.withdrawn,
-      deck: old.deck,
-      lineups: old.lineups,
-      at_board: old.at_board,
-      turns: old.turns,
-      is_verdict_fresh: old.is_verdict_fresh,
-      champion_ids: if old.champion_id is some(id) { [id] } else { [] },
-      stand_ins: old.stand_ins,
-      group_size: old.group_size,
-    }
-  }
-}
-
-// This is how a Contest was saved before the title could be shared.
-data OneChampionContest {
-  contestants: List<Text> = [],
-  withdrawn: List<Text> = [],
-  deck: List<Text> = [],
-  lineups: List<List<Text>> = [],
-  at_board: Reading? = none,
-  turns: List<Turn> = [],
-  is_verdict_fresh: Bool = false,
-  champion_id: Text? = none,
-  stand_ins: List<Text> = [],
-  group_size: GroupSize = 1,
-}
-
-pub OneChampionContest is store.Row
 
 // This is 0 until the bee begins.
 pub fn Contest.round(self) -> Int { @lineups.size }
