@@ -1,13 +1,13 @@
 // The teacher chooses the contestants and the judge.
 import icons { Icon }
 import extra/data_table
-import extra/data_table/selection
 import widgets/dialog
 import ../../src/bees { Summary }
 import ../../src/students { Student }
 import ./bee_layout { BeeLayout }
 import ./ending { is_over }
 import ./face { Face }
+import ./ticking { ticking }
 
 view StudentsScreen(id: Text) at "/bees/{id}/students" in BeeLayout {
   live bee = await Server.bees.summary(id)
@@ -97,27 +97,12 @@ view OtherStudents(bee: Summary, others: List<Student>) {
     data_table.actions_column("Judge", width: 130),
   ]
   live table = data_table.table(others, student => student.id, @columns)
-
-  // The table's own checkboxes would drop each tick that a search hides.
-  var ticks = selection.empty<Student>()
-
-  // A tick that's on its way can't be taken back.
-  live sent = Server.students.enter.pending.flat_map(call => call.args.student_ids)
-  live ticked = others.filter(student => is_ticked(student.id))
-  live shown = with_ids(@table.page.map(row => row.record))
-  live ticked_here = @shown.count(((id, _)) => is_ticked(id))
-
-  fn is_ticked(id: Str) -> Bool { @ticks.picked.has(id) or @sent.has(id) }
-
-  fn tick(student: Student, is_run: Bool) {
-    at = @shown.find_where(((id, _)) => id == student.id) else return
-    @ticks.click(@shown, at, is_run)
-  }
+  live ticks = ticking(others, @table.page.map(row => row.record))
 
   // Anyone who is ticked meanwhile stays ticked.
   fn enter(chosen: List<Student>) {
     await Server.students.enter(bee.id, chosen.map(student => student.id))
-    @ticks.set(with_ids(chosen), false)
+    @ticks.set(chosen, false)
   }
 
   <section class="card stack">
@@ -131,60 +116,66 @@ view OtherStudents(bee: Summary, others: List<Student>) {
     <div class="row">
       <data_table.Search table={@table}/>
       <div class="row end">
-        <span role="status">"{@ticked.size} ticked"</span>
-        <button class="primary" disabled={@ticked.is_empty()} on.click={await enter(@ticked)}>
+        <span role="status">"{@ticks.ticked.size} ticked"</span>
+        <button
+          class="primary"
+          disabled={@ticks.ticked.is_empty()}
+          on.click={await enter(@ticks.ticked)}
+        >
           "Enter ticked students"
         </button>
       </div>
     </div>
-    <data_table.Table
-      table={@table}
-      label="Other students"
-      empty="There's nobody else."
-      cards={false}
-      class="others"
-    >
-      view header(index, column) {
-        if column.field == "tick" {
-          <th scope="col">
-            <input
-              type="checkbox"
-              aria-label="Select all rows shown"
-              checked={0 < @ticked_here == @shown.size}
-              indeterminate={0 < @ticked_here < @shown.size}
-              on.change={@ticks.set(@shown, checked)}
-            />
-          </th>
-        } else {
-          <data_table.Header table={@table} index={index} column={column}/>
-        }
-      }
-      view cell(student, field) {
-        if field == "tick" {
-          <input
-            type="checkbox"
-            aria-label="Select {student.name}"
-            checked={is_ticked(student.id)}
-            disabled={@sent.has(student.id)}
-            on.click={tick(student, event.shift)}
-          />
-        } else if field == "name" {
-          <div>{student.name}</div><small class="muted">{student.email}</small>
-        } else {
-          <MakeJudge id={bee.id} student={student}/>
-        }
-      }
-    </data_table.Table>
-    if not @ticked.is_empty() {
+    <TickTable id={bee.id} table={@table} ticks={@ticks}/>
+    if not @ticks.ticked.is_empty() {
       <div class="row">
-        <button class="ghost small" on.click={@ticks.set(with_ids(@table.matching_rows()), true)}>
+        <button class="ghost small" on.click={@ticks.set(@table.matching_rows(), true)}>
           "Select all {@table.matching_rows().size}"
         </button>
-        <button class="ghost small" on.click={@ticks = selection.empty()}>"Clear selection"</button>
+        <button class="ghost small" on.click={@ticks.clear()}>"Clear selection"</button>
       </div>
     }
     <data_table.Footer table={@table}/>
   </section>
 }
 
-fn with_ids(rows: [Student]) -> List<(Text, Student)> { rows.map(student => (student.id, student)) }
+view TickTable(id: Text, table: data_table.table<Student>, ticks: ticking) {
+  <data_table.Table
+    table={table}
+    label="Other students"
+    empty="There's nobody else."
+    cards={false}
+    class="others"
+  >
+    view header(index, column) {
+      if column.field == "tick" {
+        <th scope="col">
+          <input
+            type="checkbox"
+            aria-label="Select all rows shown"
+            checked={ticks.has_all_shown}
+            indeterminate={ticks.has_some_shown}
+            on.change={ticks.set_shown(checked)}
+          />
+        </th>
+      } else {
+        <data_table.Header table={table} index={index} column={column}/>
+      }
+    }
+    view cell(student, field) {
+      if field == "tick" {
+        <input
+          type="checkbox"
+          aria-label="Select {student.name}"
+          checked={ticks.has(student)}
+          disabled={ticks.sent.has(student.id)}
+          on.click={ticks.click(student, event.shift)}
+        />
+      } else if field == "name" {
+        <div>{student.name}</div><small class="muted">{student.email}</small>
+      } else {
+        <MakeJudge id={id} student={student}/>
+      }
+    }
+  </data_table.Table>
+}
