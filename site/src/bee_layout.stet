@@ -8,8 +8,12 @@ import ./layout { AccountMenu, Brand, Layout, NavLink }
 import ./wording { name_few }
 
 pub view BeeLayout(id: Text, children: view()) at "/bees/{id}" in Layout {
-  live name = await Server.account.my_name()
+  live account_name = await Server.account.my_name()
   live bee = await Server.bees.summary(id)
+
+  // A bee calls people by their account's name, and adds a number only if they have a namesake.
+  // Looking for the number wouldn't do, since a student's own name may end in one.
+  live has_namesake = @bee.my_name != @account_name
 
   task live { await Server.follow_changes() }
 
@@ -39,7 +43,7 @@ pub view BeeLayout(id: Text, children: view()) at "/bees/{id}" in Layout {
             "With {@bee.teacher}"
             if @bee.judge is some(judge) { ", judged by {judge}" }
           </p>
-          if @bee.my_name != @name {
+          if @has_namesake {
             <p class="my-name">"You're " <strong>{@bee.my_name}</strong> " in this bee."</p>
           }
         </hgroup>

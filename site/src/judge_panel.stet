@@ -2,7 +2,7 @@
 import browser
 import calls { CallError }
 import icons { Icon }
-import ../../src/board { Attempt, Board }
+import ../../src/board { Attempt, Board, Writer }
 import ../../src/contest { Mark, Verdict }
 import ../../src/judging { Answer }
 import ./stage { Stage }
@@ -10,6 +10,10 @@ import ./stage { Stage }
 // The marks that haven't been handed in, by the word's id and the student's. So a swap clears them,
 // and neither a withdrawal nor a look at another screen does.
 var pencilled = Map<(Text, Text), Verdict>()
+
+fn is_marked(answer: Answer, writer: Writer) -> Bool {
+  @pencilled.has((answer.word_id, writer.student_id))
+}
 
 pub view JudgePanel(id: Text, scene: Board) {
   live loaded = Server.judging.answer(id)
@@ -19,7 +23,9 @@ pub view JudgePanel(id: Text, scene: Board) {
     <Stage scene={scene} answer={@answer?.word}/>
   </div>
   if @answer is some(answer) {
-    if answer.writers is [only] and not @pencilled.has((answer.word_id, only.student_id)) {
+    // A lone writer takes one press. But if withdrawals have left one who is already marked, the
+    // sheet stays, or the judge would lose that mark.
+    if answer.writers is [only] and not is_marked(answer, only) {
       <Verdicts key={answer.word_id} id={id} word_id={answer.word_id} student_id={only.student_id}/>
     } else {
       <MarkSheet key={answer.word_id} id={id} answer={answer}/>
