@@ -42,6 +42,13 @@ The teacher can add a ready-made pack, or paste a list. Each line has the word, 
 - **A repeat is skipped,** and the first is kept as it was typed. Two words are the same if they share any form, ignoring spaces, invisible characters, punctuation, symbols and a list number. So a bee that has `学校/學校` can't also have `學校`.
 - **A repeat that isn't noticed gives a word away.** `学校 學校` and `学校、學校` are each one long word, so use a slash. 飞机 and 飛機 differ unless one lists the other. Meanings aren't compared, so don't quote one word in another's. A bee that was saved before these rules keeps any repeats that it has.
 
+## Known limits
+- English in the pinyin's place is taken for pinyin, and a row with two words side by side adds only the left one.
+- A "Begin round" that arrives after a correction can forgive a round that everyone missed, without asking the teacher first.
+- A student who is put back in a bee has to reload their page.
+- A latecomer who owes nothing can't be removed until the next round, and shares the title if the bee ends first.
+- A replaced judge can be entered as a contestant, and a round can begin while the judge's account is disabled.
+
 ## What's proved
 The proofs are about the server, and not the page. They take the store and sign-in on trust, and say nothing of a call that panics.
 
