@@ -3,10 +3,9 @@ import test_tabs { BrowserTab, css }
 import server/scenarios { wait }
 import ../appeals
 import ../classroom {
-  Classroom, Pupil, all_marked, answer_id, board_of, call_up, hand_in, large_class, new_classroom,
-  play_round, set_size, start_round,
+  Classroom, Pupil, board_of, call_up, hand_in, large_class, new_classroom, play_round, set_size,
+  start_round,
 }
-import ../judging
 import ../main { play }
 import ./tabs { open_desk, open_projector }
 
@@ -20,9 +19,7 @@ test "the projector is sent no word before it's judged, even as the teacher" {
     call_up(room, room.amina)
     wait(3s)
     expect tab.texts(css(".stage h2")) == ["amina"] and not tab.received_text().contains("一")
-    room.judge.client.send(
-      Server.judging.record(room.id, answer_id(room), all_marked(room, :right))
-    )
+    hand_in(room)
     wait(3s)
     expect tab.texts(css(".square")) == ["一"] and not tab.received_text().contains("二")
   })
