@@ -3,7 +3,9 @@ import server/scenarios
 import ./bees
 import ./board
 import ./chance { pick }
-import ./classroom { Classroom, Pupil, call_up, empty_classroom, entered, hand_in, names_in, pupil }
+import ./classroom {
+  Classroom, Pupil, call_up, empty_classroom, entered, hand_in, names_in, pupil, start_round,
+}
 import ./desk
 import ./judging
 import ./main { play }
@@ -90,7 +92,7 @@ test "in any class, just those who need a number have one, and every reply gives
 
     teacher = room.teacher
     expect names_in(room) == expected and Set.of(expected).size == class.size
-    teacher.send(Server.desk.begin_round(room.id, 1))
+    start_round(room, 1)
     plan = teacher.send(Server.desk.plan(room.id))
     expect plan.queue[0].writers.map(it => it.name) == expected
     expect plan.sharing.students.map(it => it.name) == expected
